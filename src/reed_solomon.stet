@@ -1,0 +1,92 @@
+// Checks and repairs one block of codewords: its data, followed by its check codewords.
+import ./field
+
+// The error-correction check. Read as a polynomial, an intact block has the first `check_count`
+// powers of 2 as roots.
+pub fn passes_check(block: [u8], check_count: Size) -> Bool {
+  every i in 0..check_count { syndrome(block, i) == 0 }
+}
+
+fn syndrome(block: [u8], i: Int) -> u8 { field.evaluate(block, field.power_of_two(i)) }
+
+// Whether the blocks have the same size, and differ in at most `limit` codewords.
+pub fn is_within(a: [u8], b: [u8], limit: Int) -> Bool {
+  if a.size != b.size { return false }
+  var differences = 0
+  for i in 0..a.size {
+    if a[i] != b[i] { differences += 1 }
+  }
+
+  differences <= limit
+}
+
+// Returns the intact block that's at most `limit` codewords from `received`, if there is one.
+pub fn repair(received: [u8], check_count: Size, limit: Size) -> List<u8>? {
+  claim if result is some(block) {
+    passes_check(block, check_count) and is_within(block, received, limit)
+  }
+
+  block = try propose_repair(received, check_count)
+  if passes_check(block, check_count) and is_within(block, received, limit) { block } else { none }
+}
+
+// Finds the wrong codewords by Chien's search, and their values by Forney's formula. With too much
+// damage, the answer can be anything.
+fn propose_repair(received: [u8], check_count: Size) -> List<u8>? {
+  syndromes = List.filled_by(check_count, i => syndrome(received, i))
+  locator = error_locator(syndromes)
+  evaluator =
+    List.filled_by(check_count, i => product_coefficient(locator, syndromes, i)).reversed()
+  derivative = List
+    .filled_by(locator.size - 1, i => if i % 2 == 0 { locator[i + 1] } else { u8(0) })
+    .reversed()
+  highest_first = locator.reversed()
+
+  var block = copy received
+  for at in 0..block.size {
+    degree = block.size - 1 - at
+    x = field.power_of_two(-degree)
+    if field.evaluate(highest_first, x) != 0 { continue }
+    slope = field.evaluate(derivative, x)
+    if slope == 0 { return none }  // No real set of errors gives a repeated root.
+    error = field.divide(field.evaluate(evaluator, x), slope)
+    block[at] ^= field.multiply(field.power_of_two(degree), error)
+  }
+
+  block
+}
+
+// The Berlekamp-Massey algorithm. Returns the polynomial whose roots say where the errors are, with
+// its lowest coefficient first.
+fn error_locator(syndromes: [u8]) -> List<u8> {
+  var locator: List<u8> = [1], correction: List<u8> = [1], error_count = 0
+  for step in 0..syndromes.size {
+    correction.insert(0, 0)
+    discrepancy = product_coefficient(locator, syndromes, step)
+    if discrepancy == 0 { continue }
+
+    var next = copy locator
+    next.grow_to(max(locator.size, correction.size), 0)
+    for i, coefficient in correction { next[i] ^= field.multiply(discrepancy, coefficient) }
+    if 2 * error_count <= step {
+      correction = locator.map(coefficient => field.divide(coefficient, discrepancy))
+      error_count = step + 1 - error_count
+    }
+
+    locator = next
+  }
+
+  locator
+}
+
+// One coefficient of the product of two polynomials, whose lowest coefficients come first.
+fn product_coefficient(a: [u8], b: [u8], degree: Int) -> u8 {
+  require 0 <= degree < b.size
+
+  var sum: u8 = 0
+  for i, coefficient in a.first_items(degree + 1) {
+    sum ^= field.multiply(coefficient, b[degree - i])
+  }
+
+  sum
+}
