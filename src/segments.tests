@@ -1,0 +1,65 @@
+// Packs a string of 0s and 1s, in which spaces are ignored, and fills the last byte with 0s.
+fn packed(bits: Str) -> List<u8> {
+  var bytes = List<u8>()
+  for at, bit in bits.replace(" ", "").bytes {
+    if at % 8 == 0 { bytes.push(0) }
+    if bit == '1' { bytes[at / 8] |= u8(1) << (7 - at % 8) }
+  }
+
+  bytes
+}
+
+fn text_of(bits: Str) -> Text { payload(packed(bits)).utf8_lossy() }
+
+const letter_a = "0100 00000001 01100001"
+
+test "the standard's examples" {
+  expect text_of("0001 0000001000 0000001100 0101011001 1000011") == "01234567"
+  expect text_of("0010 000000101 00111001110 11100111001 000010") == "AC-42"
+}
+
+test "segments are joined, up to the terminator" {
+  expect text_of("{letter_a} 0001 0000000001 0111 0000 11101100 {letter_a}") == "a7"
+  expect text_of("0000") == ""
+}
+
+test "a full code needs no terminator" {
+  expect text_of("{letter_a} {letter_a}") == "aa"
+  expect text_of("0001 0000000010 1100011") == "99"
+}
+
+test "the marker for UTF-8 is accepted, and any other is named" {
+  expect text_of("0111 00011010 0100 00000010 11000011 10101001") == "é"
+  expect text_of("0111 00010100 {letter_a}") fails Problem.unsupported(:eci(20))
+  expect text_of("0111 10000011 10000011 {letter_a}") fails Problem.unsupported(:eci(899))
+  expect text_of("0111 11000001 00000000 00011010") fails Problem.unsupported(:eci(65_562))
+}
+
+test "an unsupported segment refuses the whole payload, wherever it is" {
+  before = each("", letter_a)
+  expect text_of("{before} 1000 00000001 0110110011111") fails Problem.unsupported(:kanji)
+  expect text_of("{before} 0011 0000 0001 00000000") fails Problem.unsupported(:structured_append)
+  expect text_of("{before} 0101 {letter_a}") fails Problem.unsupported(:fnc1)
+  expect text_of("{before} 1001 00100101 {letter_a}") fails Problem.unsupported(:fnc1)
+  expect text_of("{before} 1101 0001") fails Problem.unsupported(:hanzi)
+  expect text_of("{before} 1111") fails Problem.unsupported(:reserved(15))
+}
+
+test "a value outside its alphabet, or a count past the end, is malformed" {
+  bits = each(
+    "0001 0000000011 1111101000",
+    "0001 0000000010 1100100",
+    "0001 0000000001 1010",
+    "0010 000000010 11111101001",
+    "0010 000000001 101101",
+    "0100 00000010 01100001",
+    "0100",
+    "0111 11100000",
+  )
+  expect text_of(bits) fails Problem.malformed
+}
+
+test "any data gives a payload or a problem" (data: List<u8>) {
+  bytes = payload(data) catch _ { return }
+  expect bytes.size <= 3 * data.size
+}
