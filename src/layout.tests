@@ -1,0 +1,25 @@
+test "each version has room for the standard's number of codewords and leftover bits" {
+  version = each(1..7)
+  places = data_places(version)
+  expect places.size / 8 == [26, 44, 70, 100, 134, 172][version - 1]
+  expect places.size % 8 == if version == 1 { 0 } else { 7 }
+}
+
+test "every square has exactly one job" {
+  version = each(1..7)
+  [first, second] = format_places(version)
+  places = data_places(version) + first + second
+  for y in 0..side_of(version) {
+    for x in 0..side_of(version) {
+      point = Point { x, y }
+      expect places.count(place => place == point) == Int(fixed_square(version, point) is none)
+    }
+  }
+}
+
+test "the data starts at the bottom right, and ends at the left edge" {
+  places = data_places(1).map(point => (point.x, point.y))
+  expect places[..4] == [(20, 20), (19, 20), (20, 19), (19, 19)]
+  expect places[22..26] == [(20, 9), (19, 9), (18, 9), (17, 9)]
+  expect places.last() == (0, 12)
+}
