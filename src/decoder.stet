@@ -1,0 +1,97 @@
+// Reads an upright grid: finds its format, removes the mask, repairs the data and decodes it.
+import ./blocks { Checked }
+import ./formats { Format }
+import ./grid { Grid, square_of }
+import ./layout { Point, Version }
+import ./segments
+
+pub type Decoded {
+  pub readonly version: Version,
+  pub readonly format: Format,
+  pub readonly payload: List<u8>,
+  pub readonly received: Grid,
+  pub readonly repaired: Grid,
+}
+
+// Why a code has no payload. No case has room for a part of one.
+pub type Refusal =
+  | unsupported_version(Int)
+  | unsupported_encoding(segments.Encoding)
+  | malformed  // The check passed, but the data isn't a valid stream of segments.
+  | beyond_repair
+  | unreadable_format
+
+// Fails with a Refusal. `version` is any of the standard's, and has to match the grid's size.
+pub fn decode(received: Grid, any_version: Int) -> Decoded {
+  require received.side == layout.side_of(any_version)
+
+  version = Version.of(any_version) else fail Refusal.unsupported_version(any_version)
+  candidates = formats.candidates(read_format_words(received, version))
+  if candidates.is_empty() { fail Refusal.unreadable_format }
+
+  for format in candidates {
+    codewords = read_codewords(received, version, format)
+    checked = blocks.repair(codewords, version, format.level) else continue
+    payload = segments.payload(checked.data()) catch problem {
+      match problem {
+        :unsupported(encoding) => fail Refusal.unsupported_encoding(encoding)
+        :malformed => fail Refusal.malformed
+      }
+    }
+
+    return Decoded {
+      version,
+      format,
+      payload,
+      received,
+      repaired: redraw(checked, version, format),
+    }
+  }
+
+  fail Refusal.beyond_repair
+}
+
+pub fn Decoded.repair_count(self) -> Int { @received.count_differences(@repaired) }
+
+// Here and in the data, an unreadable square is guessed to be light, and left to error correction.
+fn read_format_words(received: Grid, version: Version) -> List<u16> {
+  layout.format_places(version).map(places => {
+    var word: u16 = 0
+    for bit, point in places { word |= u16(received.at(point) is :dark) << bit }
+    word
+  })
+}
+
+fn read_codewords(received: Grid, version: Version, format: Format) -> List<u8> {
+  places = layout.data_places(version)
+  List.filled_by(places.size / 8, at => {
+    var codeword: u8 = 0
+    for point in places[8 * at..8 * at + 8] {
+      codeword = (codeword << 1) | u8((received.at(point) is :dark) != format.flips(point))
+    }
+
+    codeword
+  })
+}
+
+// The code as it was before any damage.
+fn redraw(checked: Checked, version: Version, format: Format) -> Grid {
+  var drawn = Grid.filled_by(
+    layout.side_of(version),
+    point => square_of(layout.fixed_square(version, point) == true),
+  )
+
+  for places in layout.format_places(version) {
+    for bit, point in places {
+      drawn.set(point, square_of(((format.word() >> bit) & 1) == 1))
+    }
+  }
+
+  codewords = checked.codewords() + [0]  // The leftover squares hold 0s.
+  for at, point in layout.data_places(version) {
+    is_set = ((codewords[at / 8] >> (7 - at % 8)) & 1) == 1
+    drawn.set(point, square_of(is_set != format.flips(point)))
+  }
+
+  drawn
+}

@@ -1,0 +1,32 @@
+import ./layout { Point }
+
+// A square is unreadable if something else was printed over it.
+pub type Square = dark | light | unreadable
+
+pub fn square_of(is_dark: Bool) -> Square {
+  if is_dark { :dark } else { :light }
+}
+
+// The squares of one code, turned upright.
+pub type Grid { pub readonly side: Size, squares: List<Square> }
+
+pub fn Grid.filled_by(side: Size, square_at: fn(Point) -> Square) -> Grid {
+  Grid {
+    side,
+    squares: List.filled_by(side * side, i => square_at(Point { x: i % side, y: i / side })),
+  }
+}
+
+pub fn Grid.at(self, point: Point) -> Square { @squares[point.y * @side + point.x] }
+
+pub fn Grid.set(edit self, point: Point, square: Square) {
+  @squares[point.y * @side + point.x] = square
+}
+
+pub fn Grid.count_differences(self, other: Grid) -> Int {
+  require @side == other.side
+
+  var count = 0
+  for i, square in @squares { count += Int(square != other.squares[i]) }
+  count
+}
