@@ -1,0 +1,50 @@
+// Prints codes for the tests, in the ways that programs do.
+import ./encoder { Code }
+
+pub type Turns = Int where 0 <= it <= 3
+pub type Border = Int where 0 <= it <= 4
+
+pub data Style {
+  is_halved: Bool = true,
+  is_doubled: Bool = false,
+  is_inverted: Bool = false,
+  is_trimmed: Bool = false,  // Trailing spaces are lost.
+  turns: Turns = 0,          // clockwise
+  border: Border = 0,
+}
+
+pub fn turned(code: Code, turns: Int) -> Code {
+  if turns == 0 { return code }
+  side = code.size
+  turned(List.filled_by(side, y => List.filled_by(side, x => code[side - 1 - x][y])), turns - 1)
+}
+
+pub fn draw(upright: Code, style: Style = Style {}) -> List<Text> {
+  code = turned(upright, style.turns)
+  side = code.size + 2 * style.border
+  inked = List.filled_by(side, y => List.filled_by(side, x => {
+    (code.get(y - style.border)?.get(x - style.border) == true) != style.is_inverted
+  }))
+
+  var lines = List<Text>(), y = 0
+  while y < side {
+    below = if style.is_halved { y + 1 } else { y }
+    var line = ""
+    for x in 0..side {
+      glyph = [" ", "▀", "▄", "█"][Int(inked[y][x]) + 2 * Int(below < side and inked[below][x])]
+      line.add(glyph.repeat(if style.is_doubled { 2 } else { 1 }))
+    }
+
+    lines.push(if style.is_trimmed { line.trim_end() } else { line })
+    y = below + 1
+  }
+
+  lines
+}
+
+// Prints `text` over a line, starting at the character in `column`.
+pub fn overprint(line: Str, column: Int, text: Str) -> Text {
+  var characters = line.char_list()
+  for i, character in text.char_list() { characters[column + i] = character }
+  characters.map(character => "{character}").join("")
+}

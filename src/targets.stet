@@ -1,0 +1,88 @@
+// Finds corner targets: the nested squares in three corners of every code.
+import ./canvas { Canvas }
+import ./grid { Square, square_of }
+import ./layout { Point, target_side }
+import ./lines { Shade }
+
+// The ways to draw a square, with its size in pixels.
+pub table Scale       | width: Int | height: Int | label: Str {
+  half_blocks         | 1          | 1           | "half blocks"
+  doubled_half_blocks | 2          | 1           | "half blocks in doubled columns"
+  single_columns      | 1          | 2           | "single columns"
+  doubled_columns     | 2          | 2           | "doubled columns"
+}
+
+// How a code is drawn. A target shows which shade is dark, so inverted colors need no special case.
+pub data Look { scale: Scale, dark: Shade, light: Shade }
+
+// `center` is the top left pixel of the middle square.
+pub data Target { center: Point, look: Look }
+
+// Enough for a word that was printed across one row of a target.
+const max_flaws = target_side
+
+// The top left pixel of the square that's this many squares right of and below the center.
+pub fn Target.pixel(self, right: Int, down: Int) -> Point {
+  Point { x: @center.x + right * @look.scale.width, y: @center.y + down * @look.scale.height }
+}
+
+// Reads the square whose top left pixel is `corner`. All of its pixels have to agree.
+pub fn Look.square(self, canvas: Canvas, corner: Point) -> Square {
+  shade = canvas.shade(corner)
+  for y in corner.y..corner.y + @scale.height {
+    for x in corner.x..corner.x + @scale.width {
+      if canvas.shade(Point { x, y }) != shade { return :unreadable }
+    }
+  }
+
+  if shade == @dark { :dark } else if shade == @light { :light } else { :unreadable }
+}
+
+// Whether all but at most `limit` of the target's squares are right.
+pub fn Target.matches(self, canvas: Canvas, limit: Int) -> Bool {
+  var flaws = 0
+  for y in 0..target_side {
+    for x in 0..target_side {
+      square = @look.square(canvas, @pixel(x - 3, y - 3))
+      if square != square_of(layout.is_dark_in_target(x, y)) { flaws += 1 }
+      if flaws > limit { return false }
+    }
+  }
+
+  true
+}
+
+// A target is found from any of its three middle rows, where it has a stripe of three dark squares
+// between light ones.
+pub fn find_all(canvas: Canvas) -> Set<Target> {
+  var found = Set<Target>()
+  for y in 0..canvas.height() {
+    var (start, end) = canvas.span(y)
+    while start < end {
+      dark = canvas.shade(Point { x: start, y })
+      var after = start + 1
+      while after < end and canvas.shade(Point { x: after, y }) == dark { after += 1 }
+      add_targets_on_stripe(canvas, Point { x: start, y }, after - start, edit found)
+      start = after
+    }
+  }
+
+  found
+}
+
+fn add_targets_on_stripe(canvas: Canvas, start: Point, length: Int, edit found: Set<Target>) {
+  dark = canvas.shade(start)
+  light = canvas.shade(Point { ..start, x: start.x - 1 })
+  if dark is :text or light is :text or light == dark { return }
+  if canvas.shade(Point { ..start, x: start.x + length }) != light { return }
+
+  for scale in Scale.all {
+    // A square that's two pixels tall fills a line, and doesn't straddle two.
+    if length != 3 * scale.width or start.y % scale.height != 0 { continue }
+    for rows_down in -1..=1 {
+      center = Point { x: start.x + scale.width, y: start.y + rows_down * scale.height }
+      target = Target { center, look: Look { scale, dark, light } }
+      if target.matches(canvas, max_flaws) { found.add(target) }
+    }
+  }
+}
