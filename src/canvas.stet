@@ -15,3 +15,11 @@ pub fn Canvas.shade(self, pixel: Point) -> Shade {
   if not 0 <= pixel.y < @height() { return :text }
   @lines[pixel.y / 2].shade(pixel.x, pixel.y % 2 == 0)
 }
+
+// Where a pixel is in the log.
+pub data Place { line: Int, is_bottom: Bool, column: Int }
+
+pub fn Canvas.place(self, pixel: Point) -> Place? {
+  if not 0 <= pixel.y < @height() { return none }
+  Place { line: @lines[pixel.y / 2].number, is_bottom: pixel.y % 2 == 1, column: pixel.x }
+}

@@ -1,5 +1,6 @@
 // A plain encoder for the tests, written from the standard. It shares no code with the decoder.
 // A code is its rows of squares, with true for dark, and a level is 0 to 3 for L, M, Q and H.
+import random
 
 pub type Code = List<List<Bool>>
 
@@ -187,4 +188,12 @@ test "the encoder draws what another one does" {
 test "the encoder gives the standard's check codewords for 01234567" {
   expect codewords("00010000001000000000110001010110011000011", 1, 1)[16..]
     == [0xa5, 0x24, 0xd4, 0xc1, 0xed, 0x36, 0xc7, 0x87, 0x2c, 0x55]
+}
+
+// A code of any version with its targets and timing lines, and noise in place of the rest.
+pub fn noise_code(version: Int) -> Code {
+  side = 17 + 4 * version
+  drawn = frame(side)
+  var rng = random.new(u64(version))
+  List.filled_by(side, i => List.filled_by(side, j => drawn.get((i, j)) else rng.chance(0.5)))
 }

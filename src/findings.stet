@@ -1,0 +1,92 @@
+// Finds the codes in some lines, and decides between readings that claim the same characters.
+import ./canvas { Canvas, Place }
+import ./decoder { Decoded, Refusal }
+import ./frames { Frame }
+import ./layout { Point }
+import ./lines { Line }
+import ./targets
+
+pub type Outcome = decoded(Frame, Decoded) | refused(Refusal)
+
+// A rectangle of a canvas, by the place in the log at which each row of its pixels starts.
+type Area { starts: List<Place>, width: Int } where starts.size > 0
+
+pub type Finding { area: Area, has_timing: Bool, pub readonly outcome: Outcome }
+
+pub fn Finding.first_line(self) -> Int { @area.starts[0].line }
+pub fn Finding.last_line(self) -> Int { @area.starts[@area.starts.size - 1].line }
+
+// Returns the findings in the order of the log.
+pub fn find_all(lines: [Line]) -> List<Finding> {
+  var candidates = candidates_on(Canvas.new(lines))
+  candidates.sort_by(candidate => candidate.rank())
+
+  var findings = List<Finding>(), taken = Set<Place>()
+  for candidate in take candidates {
+    if candidate.area.overlaps(taken) { continue }
+    candidate.area.add_to(edit taken)
+    findings.push(candidate)
+  }
+
+  findings.sort_by(finding => (finding.first_line(), finding.area.starts[0].column))
+  findings
+}
+
+fn candidates_on(canvas: Canvas) -> List<Finding> {
+  var candidates = List<Finding>()
+  for frame in frames.find_all(targets.find_all(canvas)) {
+    has_timing = frame.has_timing(canvas)
+
+    // A large frame is never decoded, so only its timing shows that it's a code.
+    if frame.version > layout.max_version and not has_timing { continue }
+    candidates.push(Finding {
+      area: area_of(frame, canvas),
+      has_timing,
+      outcome: read(frame, canvas),
+    })
+  }
+
+  candidates
+}
+
+fn read(frame: Frame, canvas: Canvas) -> Outcome {
+  decoded = decoder.decode(frame.grid(canvas), frame.version) catch refusal {
+    return :refused(refusal)
+  }
+
+  :decoded(frame, decoded)
+}
+
+// Where candidates overlap, the one with the best evidence, and so the lowest rank, is the finding.
+fn Finding.rank(self) -> (Int, Int) {
+  match @outcome {
+    :decoded(_, decoded) => (0, decoded.repair_count())
+    :refused(:unsupported_encoding(_) | :malformed) => (1, 0)  // The check passed.
+    :refused(:unsupported_version(_) | :beyond_repair | :unreadable_format) =>
+      (if @has_timing { 2 } else { 3 }, @area.width)
+  }
+}
+
+fn area_of(frame: Frame, canvas: Canvas) -> Area {
+  scale = frame.corner.look.scale
+  a = frame.pixel(Point { x: 0, y: 0 })
+  b = frame.pixel(Point { x: frame.side() - 1, y: frame.side() - 1 })
+  var starts = List<Place>()
+  for y in min(a.y, b.y)..max(a.y, b.y) + scale.height {
+    if canvas.place(Point { x: min(a.x, b.x), y }) is some(place) { starts.push(place) }
+  }
+
+  Area { starts, width: frame.side() * scale.width }
+}
+
+fn Area.overlaps(self, places: Set<Place>) -> Bool {
+  @starts.any(start => any i in 0..@width {
+    places.has(Place { ..start, column: start.column + i })
+  })
+}
+
+fn Area.add_to(self, edit places: Set<Place>) {
+  for start in @starts {
+    for i in 0..@width { places.add(Place { ..start, column: start.column + i }) }
+  }
+}

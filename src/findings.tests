@@ -1,0 +1,82 @@
+import ./drawing { Style, draw, overprint }
+import ./encoder { byte_segment, code_of, encode }
+import ./formats { Mask }
+import ./layout { Version }
+
+type LevelIndex = Int where 0 <= it <= 3
+type Payload = List<u8> where it.size <= 7  // This fits any version at any level.
+
+fn findings_in(rows: [Text]) -> List<Finding> {
+  find_all(List.filled_by(rows.size, i => Line { number: i + 1, cells: lines.read_cells(rows[i]) }))
+}
+
+fn summary(finding: Finding) -> Text {
+  match finding.outcome {
+    :decoded(_, decoded) => "{decoded.payload.utf8_lossy()}, {decoded.repair_count()} repaired"
+    :refused(refusal) => "{refusal}"
+  }
+}
+
+fn summaries(rows: [Text]) -> List<Text> { findings_in(rows).map(summary) }
+
+fn beside(left: [Text], right: [Text], gap: Int) -> List<Text> {
+  List.filled_by(left.size, i => "{left[i]}{" ".repeat(gap)}{right[i]}")
+}
+
+test "a code gives the same bytes however it's drawn" (
+  payload: Payload,
+  version: Version,
+  level: LevelIndex,
+  mask: Mask,
+  style: Style,
+) {
+  [finding] = findings_in(draw(encode(byte_segment(payload), version, level, mask), style))
+    else panic("expected one finding")
+  :decoded(frame, decoded) = finding.outcome else panic("expected a payload")
+  expect decoded.payload == payload and decoded.repair_count() == 0
+  expect frame.turn.degrees == 90 * style.turns
+}
+
+test "every style is read" {
+  style = Style {
+    is_halved: each(true, false),
+    is_doubled: each(true, false),
+    is_inverted: each(true, false),
+    is_trimmed: true,
+    turns: each(0..4),
+    border: each(0, 1),
+  }
+
+  expect summaries(draw(code_of("pay", 1), style)) == ["pay, 0 repaired"]
+}
+
+test "a finding has the lines that its squares are on" {
+  rows = ["start"] + draw(code_of("pay", 1), Style { border: 3, turns: each(0..4) })
+  expect findings_in(rows).map(finding => (finding.first_line(), finding.last_line())) == [(3, 13)]
+}
+
+test "four codes in a square are each found once, though their targets also line up" {
+  (gap, turns) = (each(0, 3, 7), each(0..4))
+  codes =
+    ["a", "b", "c", "d"].map(text => draw(code_of(text, 1), Style { is_halved: false, turns }))
+  rows = beside(codes[0], codes[1], gap) + List.filled(gap, "") + beside(codes[2], codes[3], gap)
+  expect summaries(rows) == ["a, 0 repaired", "b, 0 repaired", "c, 0 repaired", "d, 0 repaired"]
+}
+
+test "a code whose timing line was printed over is still read" {
+  var rows = draw(code_of("pay", 1), Style { is_halved: false })
+  rows[6] = overprint(rows[6], 8, "retry")
+  expect summaries(rows) == ["pay, 5 repaired"]
+}
+
+test "a code with too much printed over it is refused" {
+  var rows = draw(code_of("pay", 1), Style { is_halved: false })
+  for row in 6..21 { rows[row] = overprint(rows[row], 8, "retry, retry") }
+  expect summaries(rows) == ["beyond_repair"]
+}
+
+test "a larger code is named by its version" {
+  version = each(7, 8, 21, 40)
+  rows = draw(encoder.noise_code(version), Style { turns: version % 4, is_inverted: version == 8 })
+  expect summaries(rows) == ["unsupported_version({version})"]
+}
