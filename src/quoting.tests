@@ -1,0 +1,30 @@
+test escape {
+  "Café 東京 5€"        => "Café 東京 5€"
+  `say "a\x41"`         => `say \"a\\x41\"`
+  "a\r\nb\u{1b}[2J"     => `a\x0d\x0ab\x1b[2J`
+  "\u{9b}\u{202e}"      => `\xc2\x9b\xe2\x80\xae`
+  "a\u{200b}b\u{a0}"    => `a\xe2\x80\x8bb\xc2\xa0`
+  [0xff, 0xc3, 0, 0x7f] => `\xff\xc3\x00\x7f`
+}
+
+fn unescape(text: Str) -> List<u8> {
+  var bytes = List<u8>(), at = 0
+  while at < text.size {
+    if text.bytes[at..].starts_with(`\x`) {
+      bytes.push(u8(text[at + 2..at + 4].parse_digits(16) else panic("not hexadecimal")))
+      at += 4
+    } else {
+      if text[at] == '\\' { at += 1 }
+      bytes.push(text[at])
+      at += 1
+    }
+  }
+
+  bytes
+}
+
+test "the exact bytes can be read back" (bytes: List<u8>, text: Text) {
+  payload = concat([text, bytes])
+  expect unescape(escape(payload)) == payload
+  expect escape(payload).char_list().all(character => not character.is_unsafe_to_print())
+}

@@ -1,0 +1,93 @@
+// The words and the picture that are printed for each finding.
+import ./decoder { Decoded, Refusal }
+import ./findings { Finding }
+import ./frames { Frame }
+import ./grid { Square }
+import ./layout { Point, max_version }
+import ./quoting
+import ./segments { Encoding }
+
+pub fn describe(finding: Finding) -> Text {
+  place = "lines {finding.first_line()}-{finding.last_line()}"
+  match finding.outcome {
+    :decoded(frame, decoded) => {
+      heading = "{place}: {details(frame, decoded)}"
+      [heading, payload_line(decoded), repairs_line(decoded), picture(decoded)].join("\n")
+    }
+    :refused(refusal) => "{place}: not decoded: {reason(refusal)}"
+  }
+}
+
+fn details(frame: Frame, decoded: Decoded) -> Text {
+  look = frame.corner.look
+  format = decoded.format
+  var text = "{size(decoded.version)}, level {format.level.letter}, mask {format.mask}"
+  text.add(", {look.scale.label}")
+  if look.dark is :paper { text.add(", inverted") }
+  if frame.turn is not :upright { text.add(", turned {frame.turn.degrees}° clockwise") }
+  text
+}
+
+fn size(version: Int) -> Text {
+  side = layout.side_of(version)
+  "version {version} ({side}x{side})"
+}
+
+fn payload_line(decoded: Decoded) -> Text {
+  "payload ({decoded.payload.size.with_noun("byte", "bytes")}): \"{quoting.escape(decoded.payload)}\""
+}
+
+fn repairs_line(decoded: Decoded) -> Text {
+  count = decoded.repair_count()
+  if count == 0 { return "repaired: nothing" }
+  "repaired: {count.with_noun("square", "squares")} (## is now dark, ░░ is now light)"
+}
+
+// These marks are read as ink and paper, so the picture is itself a code that we can read.
+table mark(repaired: Square, was_right: Bool) -> Str {
+  :dark | true  => "██"
+  :dark | false => "##"
+  _     | true  => "  "
+  _     | false => "░░"
+}
+
+// The code upright, inside a box that leaves a margin of one square.
+fn picture(decoded: Decoded) -> Text {
+  side = decoded.repaired.side
+  edge = "─".repeat(2 * side + 4)
+  margin = "│{" ".repeat(2 * side + 4)}│\n"
+  var text = "┌{edge}┐\n{margin}"
+  for y in 0..side {
+    text.add("│  ")
+    for x in 0..side {
+      square = decoded.repaired.at(Point { x, y })
+      text.add(mark(square, square == decoded.received.at(Point { x, y })))
+    }
+
+    text.add("  │\n")
+  }
+
+  text + "{margin}└{edge}┘"
+}
+
+fn reason(refusal: Refusal) -> Text {
+  match refusal {
+    :unsupported_version(version) =>
+      "unsupported size: {size(version)}; versions 1 to {max_version} are read"
+    :unsupported_encoding(encoding) => "unsupported encoding: {encoding_name(encoding)}"
+    :malformed => "malformed: the error-correction check passed, but the data isn't valid"
+    :beyond_repair => "damaged: the error-correction check failed"
+    :unreadable_format => "damaged: neither copy of the format can be read"
+  }
+}
+
+fn encoding_name(encoding: Encoding) -> Text {
+  match encoding {
+    :kanji => "Kanji"
+    :hanzi => "Hanzi"
+    :structured_append => "structured append"
+    :fnc1 => "FNC1"
+    :eci(number) => "ECI {number}"
+    :reserved(indicator) => "reserved mode {indicator}"
+  }
+}
