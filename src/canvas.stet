@@ -1,25 +1,49 @@
-// Lines of a log, stacked into one picture.
+// Lines of a log, lined up and stacked into one picture.
+import ./alignment { Alignment }
 import ./layout { Point }
 import ./lines { Line, Shade }
 
-pub type Canvas { lines: [Line] }
+// A line by its index, and the column of it that's at x = 0.
+data Row { index: Int, shift: Int }
 
-pub fn Canvas.new(lines: [Line]) -> Canvas { Canvas { lines } }
+pub type Canvas { lines: [Line], rows: List<Row> }
 
-pub fn Canvas.height(self) -> Int { 2 * @lines.size }
+// Every different picture that the lines can be read as.
+pub fn all_of(lines: [Line]) -> List<Canvas> {
+  var layouts = List<List<Row>>()
+  for alignment in Alignment.all { layouts.push_unique(rows_of(lines, alignment)) }
+  layouts.map(rows => Canvas { lines, rows })
+}
 
-// The columns that a row of pixels has in the log: the first, and the one after the last.
-pub fn Canvas.span(self, y: Int) -> (Int, Int) { (0, @lines[y / 2].cells.size) }
+// Shifts are counted from the first line's, so that alignments which agree give equal rows.
+fn rows_of(lines: [Line], alignment: Alignment) -> List<Row> {
+  first = lines.first_where(line => line.has_ink()) else return []
+  origin = alignment.anchor(first)
+  List.filled_by(lines.size, index => {
+    line = lines[index]
+    Row { index, shift: if line.has_ink() { alignment.anchor(line) - origin } else { 0 } }
+  })
+}
+
+pub fn Canvas.height(self) -> Int { 2 * @rows.size }
+
+// The first x at which a row of pixels has a character of the log, and the one after the last.
+pub fn Canvas.span(self, y: Int) -> (Int, Int) {
+  row = @rows[y / 2]
+  (-row.shift, @lines[row.index].cells.size - row.shift)
+}
 
 pub fn Canvas.shade(self, pixel: Point) -> Shade {
   if not 0 <= pixel.y < @height() { return :text }
-  @lines[pixel.y / 2].shade(pixel.x, pixel.y % 2 == 0)
+  row = @rows[pixel.y / 2]
+  @lines[row.index].shade(pixel.x + row.shift, pixel.y % 2 == 0)
 }
 
-// Where a pixel is in the log.
+// Where a pixel is in the log, which is the same on every canvas.
 pub data Place { line: Int, is_bottom: Bool, column: Int }
 
 pub fn Canvas.place(self, pixel: Point) -> Place? {
   if not 0 <= pixel.y < @height() { return none }
-  Place { line: @lines[pixel.y / 2].number, is_bottom: pixel.y % 2 == 1, column: pixel.x }
+  row = @rows[pixel.y / 2]
+  Place { line: @lines[row.index].number, is_bottom: pixel.y % 2 == 1, column: pixel.x + row.shift }
 }

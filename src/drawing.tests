@@ -48,3 +48,40 @@ pub fn overprint(line: Str, column: Int, text: Str) -> Text {
   for i, character in text.char_list() { characters[column + i] = character }
   characters.map(character => "{character}").join("")
 }
+
+// The ways that a logger wraps the lines of a code.
+pub type Logger =
+  | bare
+  | fixed
+  | numbered
+  | padded_level
+  | uneven_time
+  | uneven_time_and_padded_level
+  | tabbed
+  | first_line_only
+  | first_line_only_without_space
+  | build_step
+  | wide_names
+  | quoted
+
+pub fn logged(rows: [Text], logger: Logger) -> List<Text> {
+  List.filled_by(rows.size, i => {
+    time = "09:14:02.{7.pow(i % 5)}"
+    level = ["INFO ", "DEBUG", "WARN "][i % 3]
+    row = rows[i]
+    match logger {
+      :bare => row
+      :fixed => "09:14:02 till-7 | {row}"
+      :numbered => "{i + 95}:{row}"
+      :padded_level => "{level} {row}"
+      :uneven_time => "{time}Z {row}"
+      :uneven_time_and_padded_level => "{time}Z {level} {row}"
+      :tabbed => "{time}\t{level.trim()}\t{row}"
+      :first_line_only => if i == 0 { "{time} scan this: {row}" } else { row }
+      :first_line_only_without_space => if i == 0 { "{time} code={row}" } else { row }
+      :build_step => "#12 █ {time} {row}"
+      :wide_names => "{["東京", "Zürich", "Rio"][i % 3]}> {row}"
+      :quoted => "time={time} msg=\"{row}\" seq={i * i}"
+    }
+  })
+}

@@ -18,7 +18,7 @@ pub fn Finding.last_line(self) -> Int { @area.starts[@area.starts.size - 1].line
 
 // Returns the findings in the order of the log.
 pub fn find_all(lines: [Line]) -> List<Finding> {
-  var candidates = candidates_on(Canvas.new(lines))
+  var candidates = canvas.all_of(lines).flat_map(candidates_on)
   candidates.sort_by(candidate => candidate.rank())
 
   var findings = List<Finding>(), taken = Set<Place>()

@@ -1,4 +1,4 @@
-import ./drawing { Style, draw, overprint }
+import ./drawing { Logger, Style, draw, logged, overprint }
 import ./encoder { byte_segment, code_of, encode }
 import ./formats { Mask }
 import ./layout { Version }
@@ -7,7 +7,7 @@ type LevelIndex = Int where 0 <= it <= 3
 type Payload = List<u8> where it.size <= 7  // This fits any version at any level.
 
 fn findings_in(rows: [Text]) -> List<Finding> {
-  find_all(List.filled_by(rows.size, i => Line { number: i + 1, cells: lines.read_cells(rows[i]) }))
+  find_all(List.filled_by(rows.size, i => Line(i + 1, lines.read_cells(rows[i]))))
 }
 
 fn summary(finding: Finding) -> Text {
@@ -29,9 +29,10 @@ test "a code gives the same bytes however it's drawn" (
   level: LevelIndex,
   mask: Mask,
   style: Style,
+  logger: Logger,
 ) {
-  [finding] = findings_in(draw(encode(byte_segment(payload), version, level, mask), style))
-    else panic("expected one finding")
+  rows = logged(draw(encode(byte_segment(payload), version, level, mask), style), logger)
+  [finding] = findings_in(rows) else panic("expected one finding")
   :decoded(frame, decoded) = finding.outcome else panic("expected a payload")
   expect decoded.payload == payload and decoded.repair_count() == 0
   expect frame.turn.degrees == 90 * style.turns
@@ -79,4 +80,24 @@ test "a larger code is named by its version" {
   version = each(7, 8, 21, 40)
   rows = draw(encoder.noise_code(version), Style { turns: version % 4, is_inverted: version == 8 })
   expect summaries(rows) == ["unsupported_version({version})"]
+}
+
+test "every logger's prefixes are seen through" {
+  style = Style { is_inverted: each(true, false), is_trimmed: true, border: each(0, 2) }
+  expect summaries(logged(draw(code_of("pay"), style), each(Logger.all))) == ["pay, 0 repaired"]
+}
+
+test "with uneven indents, a border of ink or the lines' ends show where the rows belong" {
+  is_inverted = each(true, false)
+  rows = draw(code_of("pay"), Style { is_inverted, border: 2 })
+  indented = List.filled_by(rows.size, i => {
+    "{" ".repeat(i % 4)}{rows[i]}{if is_inverted { " ".repeat(i % 3) } else { "" }}"
+  })
+
+  expect summaries(indented) == ["pay, 0 repaired"]
+}
+
+test "a refused code is named once, behind any prefix" {
+  rows = draw(encoder.noise_code(7), Style { is_inverted: each(true, false), border: 1 })
+  expect summaries(logged(rows, each(Logger.all))) == ["unsupported_version(7)"]
 }

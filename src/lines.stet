@@ -5,7 +5,25 @@
 pub type Shade = paper | ink | text
 
 pub data Cell { top: Shade, bottom: Shade }
-pub data Line { number: Int, cells: List<Cell> }
+
+pub fn Cell.is_text(self) -> Bool { @top is :text }
+
+pub fn Cell.has_ink(self) -> Bool {
+  not @is_text() and (@top is not :paper or @bottom is not :paper)
+}
+
+// A line without ink keeps no cells. Nothing shows where its prefix ends, so it's all paper.
+pub type Line { pub readonly number: Int, pub readonly cells: List<Cell> }
+
+// Text after the last ink is dropped, since a logger may have put it in place of trailing spaces.
+pub fn Line.new(number: Int, cells: [Cell]) -> Line {
+  last_ink = cells.find_last_where(cell => cell.has_ink()) else return Line { number, cells: [] }
+  var end = last_ink + 1
+  while end < cells.size and not cells[end].is_text() { end += 1 }
+  Line { number, cells: cells[..end] }
+}
+
+pub fn Line.has_ink(self) -> Bool { not @cells.is_empty() }
 
 // Beyond the line's ends there's paper, since logs often lose their trailing spaces.
 pub fn Line.shade(self, column: Int, is_top: Bool) -> Shade {

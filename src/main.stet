@@ -27,9 +27,8 @@ fn print_findings(found: [Finding], edit tally: Tally) {
 
 fn scan(file: cli.FileOrDash?) -> Tally {
   var log = List<Line>(), tally = Tally {}
-  io.reader_or_stdin(file?.path()).each_line(bytes => {
-    log.push(Line { number: log.size + 1, cells: lines.read_cells(bytes) })
-  })
+  io.reader_or_stdin(file?.path())
+    .each_line(bytes => { log.push(Line(log.size + 1, lines.read_cells(bytes))) })
 
   print_findings(findings.find_all(log), edit tally)
   tally

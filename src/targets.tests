@@ -3,8 +3,8 @@ import ./encoder { code_of }
 import ./lines { Line }
 
 fn targets_in(rows: [Text]) -> List<Target> {
-  read = rows.map(row => Line { number: 1, cells: lines.read_cells(row) })
-  find_all(Canvas.new(read)).keys()
+  read = rows.map(row => Line(1, lines.read_cells(row)))
+  find_all(canvas.all_of(read)[0]).keys()
 }
 
 test "a code has three targets, however it's drawn" (style: Style) {
