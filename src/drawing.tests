@@ -1,5 +1,7 @@
 // Prints codes for the tests, in the ways that programs do.
 import ./encoder { Code }
+import ./escapes { Pen }
+import ./lines { Line }
 
 pub type Turns = Int where 0 <= it <= 3
 pub type Border = Int where 0 <= it <= 4
@@ -63,6 +65,7 @@ pub type Logger =
   | build_step
   | wide_names
   | quoted
+  | tinted
 
 pub fn logged(rows: [Text], logger: Logger) -> List<Text> {
   List.filled_by(rows.size, i => {
@@ -81,7 +84,14 @@ pub fn logged(rows: [Text], logger: Logger) -> List<Text> {
       :first_line_only_without_space => if i == 0 { "{time} code={row}" } else { row }
       :build_step => "#12 █ {time} {row}"
       :wide_names => "{["東京", "Zürich", "Rio"][i % 3]}> {row}"
+      :tinted => "\u{1b}[44m {time} \u{1b}[0m \u{1b}[3{1 + i % 6}m{row}\u{1b}[0m"
       :quoted => "time={time} msg=\"{row}\" seq={i * i}"
     }
   })
+}
+
+pub fn read_lines(rows: [Text]) -> List<Line> {
+  var pen = Pen {}, read = List<Line>()
+  for i, row in rows { read.push(Line(i + 1, lines.read_cells(row, edit pen))) }
+  read
 }

@@ -6,9 +6,7 @@ import ./layout { Version }
 type LevelIndex = Int where 0 <= it <= 3
 type Payload = List<u8> where it.size <= 7  // This fits any version at any level.
 
-fn findings_in(rows: [Text]) -> List<Finding> {
-  find_all(List.filled_by(rows.size, i => Line(i + 1, lines.read_cells(rows[i]))))
-}
+fn findings_in(rows: [Text]) -> List<Finding> { find_all(drawing.read_lines(rows)) }
 
 fn summary(finding: Finding) -> Text {
   match finding.outcome {
@@ -100,4 +98,24 @@ test "with uneven indents, a border of ink or the lines' ends show where the row
 test "a refused code is named once, behind any prefix" {
   rows = draw(encoder.noise_code(7), Style { is_inverted: each(true, false), border: 1 })
   expect summaries(logged(rows, each(Logger.all))) == ["unsupported_version(7)"]
+}
+
+test "a square can be drawn with colors, hashes or shades" {
+  (dark, light) = each(
+    ("\u{1b}[40m  \u{1b}[0m", "\u{1b}[47m  \u{1b}[0m"),
+    ("\u{1b}[48;2;0;0;90m  \u{1b}[m", "\u{1b}[48;5;52m  \u{1b}[m"),
+    ("\u{1b}[0m  ", "\u{1b}[7m  \u{1b}[0m"),
+    ("\u{1b}[30m██", "\u{1b}[97m██"),
+    ("##", "  "),
+    ("██", "░░"),
+  )
+
+  rows = code_of("pay").map(row => row.map(is_dark => if is_dark { dark } else { light }).join(""))
+  expect summaries(logged(rows, each(:bare, :numbered))) == ["pay, 0 repaired"]
+}
+
+test "colors that are set once hold for the lines that follow" {
+  var rows = draw(code_of("pay"))
+  rows[0] = "\u{1b}[30;47m{rows[0]}"
+  expect summaries(rows) == ["pay, 0 repaired"]
 }

@@ -1,8 +1,9 @@
 // Turns a line of a log into cells, one for each character. A cell is two pixels tall, since a half
 // block can color each half by itself.
+import ./escapes { Color, Pen }
 
-// What a pixel shows. Either ink or paper can be a code's dark color.
-pub type Shade = paper | ink | text
+// What a pixel shows. Any two shades but text can be a code's dark and light, either way around.
+pub type Shade = paper | ink | colored(Color) | text
 
 pub data Cell { top: Shade, bottom: Shade }
 
@@ -31,13 +32,7 @@ pub fn Line.shade(self, column: Int, is_top: Bool) -> Shade {
   if is_top { cell.top } else { cell.bottom }
 }
 
-table Glyph | top: Shade | bottom: Shade {
-  blank     | :paper     | :paper
-  full      | :ink       | :ink
-  upper     | :ink       | :paper
-  lower     | :paper     | :ink
-  other     | :text      | :text
-}
+type Glyph = blank | full | upper | lower | other
 
 table glyph_of(character: Char) -> Glyph {
   ' ' or '\u{a0}' or '░' or '▒' => :blank
@@ -52,14 +47,44 @@ fn is_in_hash_run(bytes: [u8], at: Int) -> Bool {
   bytes[at] == '#' and (bytes.get(at - 1) == '#' or bytes.get(at + 1) == '#')
 }
 
-pub fn read_cells(bytes: [u8]) -> List<Cell> {
+// `pen` has the colors in force, which carry over from one line to the next.
+pub fn read_cells(bytes: [u8], edit pen: Pen) -> List<Cell> {
   var cells = List<Cell>(), at = 0
   while at < bytes.size {
-    (character, size) = bytes.decode_char(at) else ('\u{fffd}', 1)
-    glyph = if is_in_hash_run(bytes, at) { Glyph.full } else { glyph_of(character) }
-    cells.push(Cell { top: glyph.top, bottom: glyph.bottom })
-    at += size
+    if bytes[at] == escapes.escape {
+      at += pen.apply_escape(bytes[at..])
+    } else if bytes[at] < ' ' and bytes[at] != '\t' {
+      at += 1  // A control character takes no room.
+    } else {
+      (character, size) = bytes.decode_char(at) else ('\u{fffd}', 1)
+      cells.push(paint(if is_in_hash_run(bytes, at) { :full } else { glyph_of(character) }, pen))
+      at += size
+    }
   }
 
   cells
+}
+
+fn paint(glyph: Glyph, pen: Pen) -> Cell {
+  (mark, ground) = shades_of(pen)
+  match glyph {
+    :blank => Cell { top: ground, bottom: ground }
+    :full => Cell { top: mark, bottom: mark }
+    :upper => Cell { top: mark, bottom: ground }
+    :lower => Cell { top: ground, bottom: mark }
+    :other => Cell { top: :text, bottom: :text }
+  }
+}
+
+// The shades of a glyph and of what's behind it. Loggers tint whole lines, and not always alike, so
+// on bare paper every color is just ink. Black is kept apart, for codes in black and white blocks.
+fn shades_of(pen: Pen) -> (Shade, Shade) {
+  is_on_paper = pen.background is none and not pen.is_reversed
+  foreground: Shade = match pen.foreground {
+    some(color) if color.is_black() or not is_on_paper => :colored(color)
+    else => :ink
+  }
+
+  background: Shade = if pen.background is some(color) { :colored(color) } else { :paper }
+  if pen.is_reversed { (background, foreground) } else { (foreground, background) }
 }

@@ -3,6 +3,7 @@
 // Reads a log, and prints a report on each QR code that's drawn in it.
 import cli
 import io
+import ./escapes { Pen }
 import ./findings { Finding }
 import ./lines { Line }
 import ./report
@@ -26,9 +27,10 @@ fn print_findings(found: [Finding], edit tally: Tally) {
 }
 
 fn scan(file: cli.FileOrDash?) -> Tally {
-  var log = List<Line>(), tally = Tally {}
-  io.reader_or_stdin(file?.path())
-    .each_line(bytes => { log.push(Line(log.size + 1, lines.read_cells(bytes))) })
+  var log = List<Line>(), tally = Tally {}, pen = Pen {}
+  io.reader_or_stdin(file?.path()).each_line(bytes => {
+    log.push(Line(log.size + 1, lines.read_cells(bytes, edit pen)))
+  })
 
   print_findings(findings.find_all(log), edit tally)
   tally

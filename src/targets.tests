@@ -1,10 +1,8 @@
 import ./drawing { Style, draw, overprint }
 import ./encoder { code_of }
-import ./lines { Line }
 
 fn targets_in(rows: [Text]) -> List<Target> {
-  read = rows.map(row => Line(1, lines.read_cells(row)))
-  find_all(canvas.all_of(read)[0]).keys()
+  find_all(canvas.all_of(drawing.read_lines(rows))[0]).keys()
 }
 
 test "a code has three targets, however it's drawn" (style: Style) {

@@ -1,0 +1,101 @@
+// Follows a terminal's escape sequences, as far as they decide the color of a cell.
+
+pub type Color = palette(u8) | rgb(u8, u8, u8)
+
+pub fn Color.is_black(self) -> Bool { self is :palette(0 | 16) | :rgb(0, 0, 0) }
+
+// The colors in force. None is the terminal's default.
+pub data Pen { foreground: Color? = none, background: Color? = none, is_reversed: Bool = false }
+
+pub const escape: u8 = 0x1b
+const bell: u8 = 0x07
+
+// Applies the sequence that `bytes` begins with, and returns its size. One that's cut off takes the
+// rest of the line.
+pub fn Pen.apply_escape(edit self, bytes: [u8]) -> Int {
+  require bytes.size > 0
+
+  if bytes.get(1) == '[' {
+    end = end_of_run(bytes, 2, 0x3f)
+    if bytes.get(end) == 'm' { @apply_parameters(bytes[2..end]) }
+    return after_final_byte(bytes, end)
+  }
+
+  // A title or a link runs up to a bell, or to the sequence that ends it.
+  if bytes.get(1) == ']' {
+    return 2 + (bytes[2..].find_where(byte => byte == bell or byte == escape) else bytes.size - 2)
+  }
+
+  after_final_byte(bytes, end_of_run(bytes, 1, 0x2f))
+}
+
+// Skips bytes from a space up to `highest`.
+fn end_of_run(bytes: [u8], start: Int, highest: u8) -> Int {
+  var end = start
+  while end < bytes.size and ' ' <= bytes[end] <= highest { end += 1 }
+  end
+}
+
+fn after_final_byte(bytes: [u8], at: Int) -> Int {
+  if bytes.get(at) is some('0'..='~') { at + 1 } else { at }
+}
+
+fn Pen.apply_parameters(edit self, text: [u8]) {
+  parameters = text.split(';').list()
+  var at = 0
+  while at < parameters.size {
+    parts = parameters[at].split(':').list()
+    at += 1
+    code = number(parts[0]) else continue
+    match code {
+      0 => self = Pen {}
+      7 => @is_reversed = true
+      27 => @is_reversed = false
+      30..=37 => @foreground = :palette(code - 30)
+      39 => @foreground = none
+      40..=47 => @background = :palette(code - 40)
+      49 => @background = none
+      90..=97 => @foreground = :palette(code - 90 + 8)
+      100..=107 => @background = :palette(code - 100 + 8)
+      38 | 48 | 58 => {
+        color = if parts.size > 1 {
+          color_after_colons(parts[1..])
+        } else {
+          next_color(parameters, edit at)
+        }
+
+        if color is none { return }  // A terminal gives up on the rest, too.
+        if code == 38 { @foreground = color }
+        if code == 48 { @background = color }  // 58 only colors an underline.
+      }
+      else => {}
+    }
+  }
+}
+
+// Reads "5;N" or "2;R;G;B", and moves `at` past it.
+fn next_color(parameters: [[u8]], edit at: Int) -> Color? {
+  match parameters[at..] {
+    [kind, index, ..] if number(kind) == 5 => {
+      at += 2
+      :palette(try number(index))
+    }
+    [kind, red, green, blue, ..] if number(kind) == 2 => {
+      at += 4
+      :rgb(try number(red), try number(green), try number(blue))
+    }
+    else => none
+  }
+}
+
+// The form with colons may have a color space before the red, as in "38:2::R:G:B".
+fn color_after_colons(parts: [[u8]]) -> Color? {
+  var at = 0
+  if parts is [kind, _, red, green, blue] { return next_color([kind, red, green, blue], edit at) }
+  next_color(parts, edit at)
+}
+
+// An empty parameter means 0.
+fn number(digits: [u8]) -> u8? {
+  if digits.is_empty() { 0 } else { u8.of(try digits.parse_digits(10)) }
+}
