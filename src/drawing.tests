@@ -10,6 +10,7 @@ pub data Style {
   is_halved: Bool = true,
   is_doubled: Bool = false,
   is_inverted: Bool = false,
+  is_mirrored: Bool = false,
   is_trimmed: Bool = false,  // Trailing spaces are lost.
   turns: Turns = 0,          // clockwise
   border: Border = 0,
@@ -22,7 +23,8 @@ pub fn turned(code: Code, turns: Int) -> Code {
 }
 
 pub fn draw(upright: Code, style: Style = Style {}) -> List<Text> {
-  code = turned(upright, style.turns)
+  mirrored = List.filled_by(upright.size, x => upright.map(row => row[x]))
+  code = turned(if style.is_mirrored { mirrored } else { upright }, style.turns)
   side = code.size + 2 * style.border
   inked = List.filled_by(side, y => List.filled_by(side, x => {
     (code.get(y - style.border)?.get(x - style.border) == true) != style.is_inverted

@@ -39,11 +39,10 @@ fn candidates_on(canvas: Canvas) -> List<Finding> {
 
     // A large frame is never decoded, so only its timing shows that it's a code.
     if frame.version > layout.max_version and not has_timing { continue }
-    candidates.push(Finding {
-      area: area_of(frame, canvas),
-      has_timing,
-      outcome: read(frame, canvas),
-    })
+    for is_mirrored in [false, true] {
+      outcome = read(Frame { ..frame, is_mirrored }, canvas)
+      candidates.push(Finding { area: area_of(frame, canvas), has_timing, outcome })
+    }
   }
 
   candidates

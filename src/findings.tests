@@ -33,7 +33,7 @@ test "a code gives the same bytes however it's drawn" (
   [finding] = findings_in(rows) else panic("expected one finding")
   :decoded(frame, decoded) = finding.outcome else panic("expected a payload")
   expect decoded.payload == payload and decoded.repair_count() == 0
-  expect frame.turn.degrees == 90 * style.turns
+  expect frame.turn.degrees == 90 * style.turns and frame.is_mirrored == style.is_mirrored
 }
 
 test "every style is read" {
@@ -41,6 +41,7 @@ test "every style is read" {
     is_halved: each(true, false),
     is_doubled: each(true, false),
     is_inverted: each(true, false),
+    is_mirrored: each(true, false),
     is_trimmed: true,
     turns: each(0..4),
     border: each(0, 1),

@@ -12,8 +12,9 @@ pub table Turn  | degrees: Int | right: Int | down: Int {
   three_quarter | 270          | 0          | -1
 }
 
-// `corner` is the target between the other two, which is at the top left of an upright code.
-pub data Frame { corner: Target, turn: Turn, version: Int }
+// `corner` is the target between the other two, which is at the top left of an upright code. A
+// mirrored code has its rows and columns swapped, which its targets don't show.
+pub data Frame { corner: Target, turn: Turn, version: Int, is_mirrored: Bool = false }
 
 const largest_standard_version = 40
 
@@ -40,7 +41,7 @@ pub fn Frame.side(self) -> Int { layout.side_of(@version) }
 
 // Where a square of the upright code is on the canvas.
 pub fn Frame.pixel(self, square: Point) -> Point {
-  (x, y) = (square.x - 3, square.y - 3)
+  (x, y) = if @is_mirrored { (square.y - 3, square.x - 3) } else { (square.x - 3, square.y - 3) }
   @corner.pixel(x * @turn.right - y * @turn.down, x * @turn.down + y * @turn.right)
 }
 

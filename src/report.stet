@@ -24,6 +24,7 @@ fn details(frame: Frame, decoded: Decoded) -> Text {
   var text = "{size(decoded.version)}, level {format.level.letter}, mask {format.mask}"
   text.add(", {look.scale.label}")
   if look.dark is :paper { text.add(", inverted") }
+  if frame.is_mirrored { text.add(", mirrored") }
   if frame.turn is not :upright { text.add(", turned {frame.turn.degrees}° clockwise") }
   text
 }
