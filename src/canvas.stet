@@ -8,10 +8,16 @@ data Row { index: Int, shift: Int }
 
 pub type Canvas { lines: [Line], rows: List<Row> }
 
-// Every different picture that the lines can be read as.
+// Every different picture that the lines can be read as. A line without ink may be a blank row of a
+// code, or another message that came between two of its rows, so both are tried.
 pub fn all_of(lines: [Line]) -> List<Canvas> {
   var layouts = List<List<Row>>()
-  for alignment in Alignment.all { layouts.push_unique(rows_of(lines, alignment)) }
+  for alignment in Alignment.all {
+    rows = rows_of(lines, alignment)
+    layouts.push_unique(rows)
+    layouts.push_unique(rows.filter(row => lines[row.index].has_ink()))
+  }
+
   layouts.map(rows => Canvas { lines, rows })
 }
 

@@ -120,3 +120,22 @@ test "colors that are set once hold for the lines that follow" {
   rows[0] = "\u{1b}[30;47m{rows[0]}"
   expect summaries(rows) == ["pay, 0 repaired"]
 }
+
+test "other messages between a code's lines are passed over" (
+  style: Style,
+  logger: Logger,
+  at: u8,
+) {
+  var rows = logged(draw(code_of("pay"), style), logger)
+  rows.insert(Int(at) % rows.size, "09:14:02 worker #3 is idle")
+  rows.insert(7, "")
+  expect summaries(rows) == ["pay, 0 repaired"]
+}
+
+test "a row with no ink keeps its place" {
+  // A row crosses more codewords than level M can repair, so this code has level H.
+  var rows = draw(encode(byte_segment("pay"), 3, 3, 0), Style { is_halved: false })
+  ink = rows[12].count("█")
+  rows[12] = ""
+  expect summaries(logged(rows, :numbered)) == ["pay, {ink} repaired"]
+}
