@@ -21,10 +21,11 @@ pub type Refusal =
   | beyond_repair
   | unreadable_format
 
-// Fails with a Refusal. `version` is any of the standard's, and has to match the grid's size.
-pub fn decode(received: Grid, any_version: Int) -> Decoded {
-  require received.side == layout.side_of(any_version)
+// Fails with a Refusal.
+pub fn decode(received: Grid) -> Decoded {
+  require received.side % 4 == 1  // Every version's is.
 
+  any_version = layout.version_of(received.side)
   version = Version.of(any_version) else fail Refusal.unsupported_version(any_version)
   candidates = formats.candidates(read_format_words(received, version))
   if candidates.is_empty() { fail Refusal.unreadable_format }

@@ -24,7 +24,7 @@ const repairable = [
 ]
 
 fn grid_of(code: Code) -> Grid { Grid.filled_by(code.size, at => square_of(code[at.y][at.x])) }
-fn read(code: Code) -> Decoded { decode(grid_of(code), (code.size - 17) / 4) }
+fn read(code: Code) -> Decoded { decode(grid_of(code)) }
 
 // Draws a code in which `count(block)` of each block's codewords are wrong.
 fn damaged(
@@ -95,7 +95,7 @@ test "either copy of the format is enough" {
   intact = grid_of(code_of("pay"))
   var received = copy intact
   for point in layout.format_places(2)[each(0, 1)] { received.set(point, :unreadable) }
-  decoded = decode(received, 2)
+  decoded = decode(received)
   expect decoded.repaired == intact and decoded.repair_count() == 15
 }
 
@@ -105,11 +105,11 @@ test "with both copies lost, the format is unreadable" {
     for point in places { received.set(point, :light) }
   }
 
-  expect decode(received, 2) fails Refusal.unreadable_format
+  expect decode(received) fails Refusal.unreadable_format
 }
 
 test "what can't be read is refused by name" {
-  expect decode(Grid.filled_by(45, _ => :dark), 7) fails Refusal.unsupported_version(7)
+  expect decode(Grid.filled_by(45, _ => :dark)) fails Refusal.unsupported_version(7)
   expect read(
     encode(byte_segment("pay") + "1000000000010110110011111", 1, 0, 0)
   ) fails Refusal.unsupported_encoding(:kanji)

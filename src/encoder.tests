@@ -197,3 +197,9 @@ pub fn noise_code(version: Int) -> Code {
   var rng = random.new(u64(version))
   List.filled_by(side, i => List.filled_by(side, j => drawn.get((i, j)) else rng.chance(0.5)))
 }
+
+// A Micro QR code of size M2, with the format of the standard's example, and any data.
+pub const micro_frame = """
+  1111111010101 1000001011101 1011101001101 1011101001111 1011101011100 1000001010001 1111111001111
+  0000000001100 1101000010001 0110101010101 1110011111110 0001010000110 1110100110111
+  """

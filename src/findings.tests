@@ -12,6 +12,8 @@ fn summary(finding: Finding) -> Text {
   match finding.outcome {
     :decoded(_, decoded) => "{decoded.payload.utf8_lossy()}, {decoded.repair_count()} repaired"
     :refused(refusal) => "{refusal}"
+    :micro_code(side) => "micro {side}"
+    :lone_target => "lone target"
   }
 }
 
@@ -138,4 +140,13 @@ test "a row with no ink keeps its place" {
   ink = rows[12].count("█")
   rows[12] = ""
   expect summaries(logged(rows, :numbered)) == ["pay, {ink} repaired"]
+}
+
+test "each target of a code that was cut off is reported" {
+  expect summaries(draw(code_of("pay"))[..8]) == ["lone target", "lone target"]
+}
+
+test "a Micro QR code is named, however it's drawn" (style: Style, logger: Logger) {
+  code = encoder.code_from_rows(encoder.micro_frame)
+  expect summaries(logged(draw(code, style), logger)) == ["micro 13"]
 }

@@ -15,15 +15,19 @@ pub data Format { level: Level, mask: Mask }
 // Any two formats' words differ in at least seven bits.
 const max_wrong_bits = 3
 
-// The 15 bits that stand for the format: five of data and ten of a BCH code, with a fixed scramble.
-pub fn Format.word(self) -> u16 {
-  head = ((@level.bits << 3) | u16(@mask)) << 10
-  var remainder = head
+// The 15 bits that stand for the format, with a fixed scramble so that they're never all light.
+pub fn Format.word(self) -> u16 { with_checks((@level.bits << 3) | u16(@mask)) ^ 0x5412 }
+
+// Five bits of data, followed by the ten of their BCH code.
+pub fn with_checks(data: u16) -> u16 {
+  require data < 32
+
+  var remainder = data << 10
   for bit in reverse 10..format_width {
     if ((remainder >> bit) & 1) == 1 { remainder ^= u16(0x537) << (bit - 10) }
   }
 
-  (head | remainder) ^ 0x5412
+  (data << 10) | remainder
 }
 
 // The formats that the words could be damaged copies of, strongest first. The order matters when

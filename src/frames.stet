@@ -14,7 +14,7 @@ pub table Turn  | degrees: Int | right: Int | down: Int {
 
 // `corner` is the target between the other two, which is at the top left of an upright code. A
 // mirrored code has its rows and columns swapped, which its targets don't show.
-pub data Frame { corner: Target, turn: Turn, version: Int, is_mirrored: Bool = false }
+pub data Frame { corner: Target, turn: Turn, side: Size, is_mirrored: Bool = false }
 
 const largest_standard_version = 40
 
@@ -24,8 +24,8 @@ pub fn find_all(found: Set<Target>) -> List<Frame> {
   for corner in found {
     for turn in Turn.all {
       for version in 1..=largest_standard_version {
-        frame = Frame { corner, turn, version }
-        far = frame.side() - 4
+        frame = Frame { corner, turn, side: layout.side_of(version) }
+        far = frame.side - 4
         if found.has(Target { ..corner, center: frame.pixel(Point { x: far, y: 3 }) })
             and found.has(Target { ..corner, center: frame.pixel(Point { x: 3, y: far }) }) {
           frames.push(frame)
@@ -37,27 +37,25 @@ pub fn find_all(found: Set<Target>) -> List<Frame> {
   frames
 }
 
-pub fn Frame.side(self) -> Int { layout.side_of(@version) }
-
 // Where a square of the upright code is on the canvas.
 pub fn Frame.pixel(self, square: Point) -> Point {
   (x, y) = if @is_mirrored { (square.y - 3, square.x - 3) } else { (square.x - 3, square.y - 3) }
   @corner.pixel(x * @turn.right - y * @turn.down, x * @turn.down + y * @turn.right)
 }
 
-fn Frame.square(self, canvas: Canvas, point: Point) -> Square {
+pub fn Frame.square(self, canvas: Canvas, point: Point) -> Square {
   @corner.look.square(canvas, @pixel(point))
 }
 
 pub fn Frame.grid(self, canvas: Canvas) -> Grid {
-  Grid.filled_by(@side(), point => @square(canvas, point))
+  Grid.filled_by(@side, point => @square(canvas, point))
 }
 
 // Whether three quarters of the dotted lines between the targets are right. Targets of different
 // codes can stand as a code's would, but have no such lines between them.
 pub fn Frame.has_timing(self, canvas: Canvas) -> Bool {
   var right = 0, total = 0
-  for at in target_side + 1..@side() - target_side - 1 {
+  for at in target_side + 1..@side - target_side - 1 {
     for point in [Point { x: at, y: timing_line }, Point { x: timing_line, y: at }] {
       right += Int(@square(canvas, point) == square_of(at % 2 == 0))
       total += 1

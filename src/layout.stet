@@ -12,6 +12,7 @@ pub const timing_line = 6
 
 // The number of squares along each side, for any of the standard's versions.
 pub fn side_of(version: Int) -> Int { 17 + 4 * version }
+pub fn version_of(side: Int) -> Int { (side - 17) / 4 }
 
 // Whether a square of a corner target is dark, counting from the target's own top left.
 pub fn is_dark_in_target(x: Int, y: Int) -> Bool { distance(x, y, 3) != 2 }

@@ -42,6 +42,11 @@ test "a code that isn't decoded gets its reason, no payload, and exit code 3" wi
       encode("{pay}010011111111", 1, 0, 0),
       "malformed: the error-correction check passed, but the data isn't valid",
     ),
+    (encoder.code_from_rows(encoder.micro_frame), "unsupported size: Micro QR (13x13)"),
+    (
+      code_of("pay")[..8].map(row => copy row[..8]),
+      "incomplete: a corner target without the other two",
+    ),
     (encoder.draw(words, 1, 0, 0), "damaged: the error-correction check failed"),
   )
 

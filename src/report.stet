@@ -15,6 +15,8 @@ pub fn describe(finding: Finding) -> Text {
       [heading, payload_line(decoded), repairs_line(decoded), picture(decoded)].join("\n")
     }
     :refused(refusal) => "{place}: not decoded: {reason(refusal)}"
+    :micro_code(side) => "{place}: not decoded: unsupported size: Micro QR ({side}x{side})"
+    :lone_target => "{place}: not decoded: incomplete: a corner target without the other two"
   }
 }
 
