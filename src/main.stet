@@ -3,10 +3,9 @@
 // Reads a log, and prints a report on each QR code that's drawn in it.
 import cli
 import io
-import ./escapes { Pen }
 import ./findings { Finding }
-import ./lines { Line }
 import ./report
+import ./scanner { Scanner }
 
 // Finds QR codes drawn with block characters in a log, and decodes them. Reads standard input if
 // there's no FILE. Exits with 0 if every code was decoded, 1 if there were none, 2 if the log
@@ -27,12 +26,10 @@ fn print_findings(found: [Finding], edit tally: Tally) {
 }
 
 fn scan(file: cli.FileOrDash?) -> Tally {
-  var log = List<Line>(), tally = Tally {}, pen = Pen {}
-  io.reader_or_stdin(file?.path()).each_line(bytes => {
-    log.push(Line(log.size + 1, lines.read_cells(bytes, edit pen)))
-  })
-
-  print_findings(findings.find_all(log), edit tally)
+  var scanner = Scanner(), tally = Tally {}
+  reader = io.reader_or_stdin(file?.path())
+  reader.each_line(bytes => print_findings(scanner.add_line(bytes), edit tally))
+  print_findings(scanner.finish(), edit tally)
   tally
 }
 

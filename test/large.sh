@@ -1,0 +1,22 @@
+#!/bin/sh
+# Runs long logs through the built program, $PROGRAM. It runs in an empty folder.
+set -eu
+sample=$(dirname "$0")/sample.log
+
+# Reads a log from standard input, and checks how many times the sample's payload is reported.
+expect_payloads() {
+  "$PROGRAM" > out
+  count=$(grep -c '^payload (13 bytes): "PAY 12.50 EUR"$' out)
+  [ "$count" = "$1" ] || { echo "expected $1 payloads, but got $count"; exit 1; }
+}
+
+# A million messages, and then 300,000 progress bars, with the sample before and after.
+for filler in '1000000 09:14:02 gateway request path=/v1/pay status=200' '300000 [█████▀   ] 55%'; do
+  { cat "$sample"; yes "${filler#* }" | head -n "${filler%% *}"; cat "$sample"; } | expect_payloads 2
+done
+
+# 5,000 codes with no pause between them.
+yes "$(cat "$sample")" | head -n $((5000 * $(wc -l < "$sample"))) | expect_payloads 5000
+
+# One line of two million characters.
+{ yes '█ ' | head -n 1000000 | tr -d '\n'; echo; cat "$sample"; } | expect_payloads 1
