@@ -48,9 +48,13 @@ pub type Checked { plan: Plan, blocks: List<List<u8>> }
   claim @blocks.size == @plan.block_count
   claim every block in @blocks { reed_solomon.passes_check(block, @plan.check_count) }
 
+pub spec fn Checked.is_for(self, version: Version, level: Level) -> Bool {
+  @plan == plan_for(version, level)
+}
+
 // Returns none if any block is beyond repair.
 pub fn repair(codewords: [u8], version: Version, level: Level) -> Checked? {
-  claim if result is some(checked) { checked.plan == plan_for(version, level) }
+  claim if result is some(checked) { checked.is_for(version, level) }
 
   plan = plan_for(version, level)
   var received = List.filled(plan.block_count, List<u8>())

@@ -11,7 +11,12 @@ pub type Decoded {
   pub readonly payload: List<u8>,
   pub readonly received: Grid,
   pub readonly repaired: Grid,
+  checked: Checked,
 }
+  // A payload is all that some blocks hold, and those have passed the check of its format.
+  claim @checked.is_for(@version, @format.level)
+  claim segments.is_supported_from(@checked.data(), 0)
+  claim @payload == segments.payload(@checked.data())
 
 // Why a code has no payload. No case has room for a part of one.
 pub type Refusal =
@@ -23,7 +28,11 @@ pub type Refusal =
 
 // Fails with a Refusal.
 pub fn decode(received: Grid) -> Decoded {
-  require received.side % 4 == 1  // Every version's is.
+  require received.side % 4 == 1 and received.side >= 21  // Every version's is.
+
+  // A code is refused for its size exactly when it's too large, and the refusal names its version.
+  claim (fails Refusal.unsupported_version(_)) == (received.side > 41)
+  claim if fails Refusal.unsupported_version(named) { 17 + 4 * named == received.side }
 
   any_version = layout.version_of(received.side)
   version = Version.of(any_version) else fail Refusal.unsupported_version(any_version)
@@ -45,6 +54,7 @@ pub fn decode(received: Grid) -> Decoded {
       format,
       payload,
       received,
+      checked,
       repaired: redraw(checked, version, format),
     }
   }

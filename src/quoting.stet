@@ -5,6 +5,8 @@ import unicode
 // Visible UTF-8 is kept as it is. Any other byte is written as \xhh, and a quote or a backslash
 // gets a backslash before it.
 pub fn escape(bytes: [u8]) -> Text {
+  claim every byte in result.bytes { byte >= ' ' and byte != 0x7f }
+
   var text = "", at = 0
   while at < bytes.size {
     if bytes.decode_char(at) is some((character, size)) and is_visible(character) {

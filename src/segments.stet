@@ -19,10 +19,15 @@ const alphanumerics = "0123456789ABCDEFGHIJKLMNOPQRSTUVWXYZ $%*+-./:"
 
 // Returns the whole payload, or fails with a Problem.
 pub fn payload(data: [u8]) -> List<u8> {
+  // There's no payload unless every segment up to the end is one that we read.
+  claim if succeeds { is_supported_from(data, 0) }
+
   var bytes = List<u8>(), at = 0
 
   // A code that's full has no room for the terminator.
   while at + indicator_width <= 8 * data.size {
+    invariant at >= 0 and is_supported_from(data, at) == is_supported_from(data, 0)
+
     indicator = read_bits(data, at, indicator_width)
     body = at + indicator_width
     at = match indicator {
@@ -48,8 +53,13 @@ table other_encoding(indicator: Int) -> Encoding {
 
 // Adds the segment's characters to `bytes`, and returns the bit at which it ends.
 fn read_segment(data: [u8], start: Int, mode: Mode, edit bytes: List<u8>) -> Int {
+  require start >= 0
+  claim if succeeds { result == segment_end(data, start, mode) }
+
   var left = read_bits(data, start, mode.count_width), at = start + mode.count_width
   while left > 0 {
+    invariant left >= 0 and at + body_width(mode, left) == segment_end(data, start, mode)
+
     (count, width) = next_group(mode, left)
     value = read_bits(data, at, width)
     match mode {
@@ -102,8 +112,75 @@ fn read_utf8_marker(data: [u8], start: Int) -> Int {
 }
 
 fn read_bits(data: [u8], start: Int, width: Int) -> Int {
+  require start >= 0 and width >= 0
+  claim if succeeds { result == number_in(data, start, start + width) }
+
   if start + width > 8 * data.size { fail Problem.malformed }
   var value = 0
-  for at in start..start + width { value = 2 * value + Int((data[at / 8] >> (7 - at % 8)) & 1) }
+  for at in start..start + width {
+    invariant value == number_in(data, start, at)
+
+    value = 2 * value + Int((data[at / 8] >> (7 - at % 8)) & 1)
+  }
+
   value
+}
+
+// The standard's rules for where segments begin and end, for the claims.
+
+pub spec fn is_supported_from(data: [u8], at: Int) -> Bool {
+  decreases 8 * data.size - at
+
+  if at + 4 > 8 * data.size { return true }
+  match number_in(data, at, at + 4) {
+    0 => true
+    1 => is_supported_from(data, segment_end(data, at + 4, :numeric))
+    2 => is_supported_from(data, segment_end(data, at + 4, :alphanumeric))
+    4 => is_supported_from(data, segment_end(data, at + 4, :byte))
+    7 => utf8_marker_end(data, at + 4) is some(end) and is_supported_from(data, end)
+    else => false
+  }
+}
+
+spec fn segment_end(data: [u8], start: Int, mode: Mode) -> Int {
+  claim result >= start
+
+  body = start + match mode {
+    :numeric => 10
+    :alphanumeric => 9
+    :byte => 8
+  }
+
+  body + body_width(mode, number_in(data, start, body))
+}
+
+spec fn body_width(mode: Mode, count: Int) -> Int {
+  match mode {
+    :numeric => (10 * count + 2) / 3
+    :alphanumeric => (11 * count + 1) / 2
+    :byte => 8 * count
+  }
+}
+
+// The number 26, after the bits 0, 10 or 110 that say how many bytes it takes.
+spec fn utf8_marker_end(data: [u8], start: Int) -> Int? {
+  head = number_in(data, start, start + 3)
+  (skipped, end) = if head < 4 {
+    (1, start + 8)
+  } else if head < 6 {
+    (2, start + 16)
+  } else {
+    (3, start + 24)
+  }
+
+  if head < 7 and number_in(data, start + skipped, end) == 26 { end } else { none }
+}
+
+// The number in the bits from `start` up to `end`, highest first.
+spec fn number_in(data: [u8], start: Int, end: Int) -> Int {
+  claim result >= 0
+
+  if end <= start or end <= 0 { return 0 }
+  last = end - 1
+  2 * number_in(data, start, last) + Int(((data.get(last / 8) else 0) >> (7 - last % 8)) & 1)
 }
