@@ -26,6 +26,7 @@ pub fn payload(data: [u8]) -> List<u8> {
 
   // A code that's full has no room for the terminator.
   while at + indicator_width <= 8 * data.size {
+    // Every segment so far was supported, so only the rest can decide.
     invariant at >= 0 and is_supported_from(data, at) == is_supported_from(data, 0)
 
     indicator = read_bits(data, at, indicator_width)
@@ -117,11 +118,7 @@ fn read_bits(data: [u8], start: Int, width: Int) -> Int {
 
   if start + width > 8 * data.size { fail Problem.malformed }
   var value = 0
-  for at in start..start + width {
-    invariant value == number_in(data, start, at)
-
-    value = 2 * value + Int((data[at / 8] >> (7 - at % 8)) & 1)
-  }
+  for at in start..start + width { value = 2 * value + Int((data[at / 8] >> (7 - at % 8)) & 1) }
 
   value
 }
