@@ -26,6 +26,7 @@ test "a log without codes exits with 1, and one that can't be read with 2" with 
       == CommandResult { exit_code: 1, stderr: "squarecodes: no QR code found\n" }
     expect run_command("x")
       == CommandResult { exit_code: 2, stderr: "squarecodes: \"x\": no such file or folder\n" }
+    expect run_command("--nonsense").exit_code == 2
     expect run_command("--help").stdout.contains("usage")
   })
 }
@@ -34,9 +35,18 @@ test "a code that isn't decoded gets its reason, no payload, and exit code 3" wi
   pay = byte_segment("pay")
   var words = encoder.codewords(pay, 1, 0)
   for at in 20..23 { words[at] ^= 1 }  // Only checks are wrong, so the data alone would decode.
+  var without_format = code_of("pay")
+  for at in 0..25 {
+    (without_format[8][at], without_format[at][8]) = (false, false)
+  }
+
   (code, reason) = each(
     (encoder.noise_code(7), "unsupported size: version 7 (45x45); versions 1 to 6 are read"),
     (encode("{pay}1000000000010110110011111", 1, 0, 0), "unsupported encoding: Kanji"),
+    (encode("{pay}1101", 1, 0, 0), "unsupported encoding: Hanzi"),
+    (encode("00110000000100000000{pay}", 1, 0, 0), "unsupported encoding: structured append"),
+    (encode("0101{pay}", 1, 0, 0), "unsupported encoding: FNC1"),
+    (encode("{pay}0110", 1, 0, 0), "unsupported encoding: reserved mode 6"),
     (encode("011100010100{pay}", 1, 0, 0), "unsupported encoding: ECI 20"),
     (
       encode("{pay}010011111111", 1, 0, 0),
@@ -47,6 +57,7 @@ test "a code that isn't decoded gets its reason, no payload, and exit code 3" wi
       code_of("pay")[..8].map(row => copy row[..8]),
       "incomplete: a corner target without the other two",
     ),
+    (without_format, "damaged: neither copy of the format can be read"),
     (encoder.draw(words, 1, 0, 0), "damaged: the error-correction check failed"),
   )
 
