@@ -18,3 +18,21 @@
 5. Each code in a log is reported once, in the log's order.
 6. A payload can't control my terminal, or pass for another line of the report.
 7. Nothing in a log crashes the command.
+
+## Other rules
+- `▓` counts as a full block, and `░`, `▒` and a no-break space as blank. A lone `#` is text.
+- Each character is one column, even a tab or a wide one. Cursor movements and carriage returns
+  inside a line are ignored.
+- The smallest codes repair no more than the standard rates them for, which is less than their
+  checks could. A square with text over it is guessed to be light, and counts as repaired.
+- A corner target may have up to seven wrong squares, if one of its three middle rows is intact.
+- A perfect target that belongs to no whole code is reported as incomplete, one line for each. So a
+  code that was cut off usually gets two.
+- Messages between a code's rows are passed over if they have no blocks, `##` or colored background,
+  and there are fewer than 20 in a row. A code may span up to 512 lines.
+- When prefixes are uneven, text that's printed over the start of a row can be taken for part of its
+  prefix. That row is then left to error correction.
+- A code is reported once 20 lines without ink have followed it, or the log ends, or about 4,000
+  lines have gathered. So the report on a live log lags by that much.
+- "Inverted" means that the dark squares are blank. It isn't said of a code that's drawn in colors.
+- What follows a payload's terminator isn't looked at, since encoders pad in different ways.
