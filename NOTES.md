@@ -15,7 +15,7 @@
 3. An unsupported size or encoding is named as such, and none of its payload is printed.
 4. Damage that the code's error correction is rated for is repaired, and the picture marks exactly
    the squares that were repaired.
-5. Each code in a log is reported once, in the log's order.
+5. Each whole code in a log is reported once, in the log's order.
 6. A payload can't control my terminal, or pass for another line of the report.
 7. Nothing in a log crashes the command.
 

@@ -62,7 +62,7 @@ Checked on every call, with a proof that the check can't be skipped:
 Proved:
 - No payload is made unless every segment up to the end of the data has a supported encoding.
 - A grid is refused for its size exactly when it's larger than 41x41, and with the right version.
-- An escaped payload has no ASCII control character, so it has no line break or escape sequence.
+- An escaped payload has no ASCII control character, such as a newline or an escape.
 
 Only tested, mostly against a separate encoder that's checked against published codes:
 - That the check's arithmetic and tables are the standard's, that damage is repaired up to each
