@@ -1,5 +1,6 @@
 // Turns a code's data codewords into its payload. They hold a stream of segments, each of which
 // begins with four bits that name its encoding.
+part rules/segments
 
 // An encoding that we can name, but don't read.
 pub type Encoding = kanji | hanzi | structured_append | fnc1 | eci(Int) | reserved(Int)
@@ -22,12 +23,24 @@ pub fn payload(data: [u8]) -> List<u8> {
   // There's no payload unless every segment up to the end is one that we read.
   claim if succeeds { is_supported_from(data, 0) }
 
+  // Valid, supported data is never refused, and gives exactly the characters that it holds. Other
+  // data is refused for the first thing that's wrong with it.
+  claim match problem_from(data, 0) {
+    none => succeeds and result == characters_from(data, 0)
+    some(problem) => fails problem
+  }
+
+  // Data that's all in supported encodings is never said to have another.
+  claim if is_supported_from(data, 0) { never fails Problem.unsupported(_) }
+
   var bytes = List<u8>(), at = 0
 
   // A code that's full has no room for the terminator.
   while at + indicator_width <= 8 * data.size {
     // Every segment so far was supported, so only the rest can decide.
     invariant at >= 0 and is_supported_from(data, at) == is_supported_from(data, 0)
+    invariant problem_from(data, at) == problem_from(data, 0)
+    invariant bytes + characters_from(data, at) == characters_from(data, 0)
 
     indicator = read_bits(data, at, indicator_width)
     body = at + indicator_width
@@ -56,19 +69,19 @@ table other_encoding(indicator: Int) -> Encoding {
 fn read_segment(data: [u8], start: Int, mode: Mode, edit bytes: List<u8>) -> Int {
   require start >= 0
   claim if succeeds { result == segment_end(data, start, mode) }
+  claim if is_valid_segment(data, start, mode) { succeeds } else { fails Problem.malformed }
+  claim if succeeds { bytes == old bytes + segment_characters(data, start, mode) }
 
   var left = read_bits(data, start, mode.count_width), at = start + mode.count_width
   while left > 0 {
     invariant left >= 0 and at + body_width(mode, left) == segment_end(data, start, mode)
+    invariant 0 <= at <= 8 * data.size
+    invariant is_valid_body(data, at, mode, left) == is_valid_segment(data, start, mode)
+    invariant bytes + body_characters(data, at, mode, left)
+      == old bytes + segment_characters(data, start, mode)
 
     (count, width) = next_group(mode, left)
-    value = read_bits(data, at, width)
-    match mode {
-      :numeric => bytes.extend(spell(value, count, digits))
-      :alphanumeric => bytes.extend(spell(value, count, alphanumerics))
-      :byte => bytes.push(u8(value))
-    }
-
+    add_group(mode, count, read_bits(data, at, width), edit bytes)
     left -= count
     at += width
   }
@@ -86,16 +99,57 @@ table next_group(mode: Mode, left: Int) -> (Int, Int) {
   :byte         | _ => (1, 8)
 }
 
+fn add_group(mode: Mode, count: Int, value: Int, edit bytes: List<u8>) {
+  proved require 1 <= count <= group_size(mode, 3)
+  proved require value >= 0 and (mode is not :byte or value < 256)
+  claim match group(mode, count, value) {
+    some(characters) => succeeds and bytes == old bytes + characters
+    none => fails Problem.malformed
+  }
+
+  prove every i in 0..10 { digits[i] == digit(i) }
+  prove every i in 0..45 { alphanumerics[i] == alphanumeric(i) }
+  match mode {
+    :numeric => bytes.extend(spell(value, count, digits))
+    :alphanumeric => bytes.extend(spell(value, count, alphanumerics))
+    :byte => bytes.push(u8(value))
+  }
+}
+
 // Writes a number as exactly `count` characters of an alphabet.
 fn spell(value: Int, count: Int, alphabet: Str) -> List<u8> {
+  proved require value >= 0 and count >= 0 and alphabet.size > 0
+  claim if excess(value, count, alphabet) == 0 { succeeds } else { fails Problem.malformed }
+  claim if succeeds { result == spelling(value, count, alphabet) }
+
   var characters = List<u8>(), rest = value
-  for _ in 0..count {
+  for done in 0..count {
+    invariant rest >= 0 and excess(rest, count - done, alphabet) == excess(value, count, alphabet)
+    invariant spelling(rest, count - done, alphabet) + characters
+      == spelling(value, count, alphabet)
+
     characters.insert(0, alphabet[rest % alphabet.size])
     rest /= alphabet.size
   }
 
   if rest != 0 { fail Problem.malformed }
   characters
+}
+
+// A number's last `count` places, for the proof of `add_group`.
+spec fn spelling(value: Int, count: Int, alphabet: [u8]) -> [u8] {
+  decreases count
+
+  if count <= 0 or value < 0 or alphabet.size == 0 { return [] }
+  spelling(value / alphabet.size, count - 1, alphabet) + [alphabet[value % alphabet.size]]
+}
+
+// What's left of a number without those places.
+spec fn excess(value: Int, count: Int, alphabet: [u8]) -> Int {
+  require alphabet.size > 0
+  decreases count
+
+  if count <= 0 { value } else { excess(value / alphabet.size, count - 1, alphabet) }
 }
 
 // Reads an ECI segment, which names a character set in one to three bytes, and returns where it
@@ -115,69 +169,11 @@ fn read_utf8_marker(data: [u8], start: Int) -> Int {
 fn read_bits(data: [u8], start: Int, width: Int) -> Int {
   require start >= 0 and width >= 0
   claim if succeeds { result == number_in(data, start, start + width) }
+  claim if start + width <= 8 * data.size { succeeds } else { fails Problem.malformed }
 
   if start + width > 8 * data.size { fail Problem.malformed }
   var value = 0
   for at in start..start + width { value = 2 * value + Int((data[at / 8] >> (7 - at % 8)) & 1) }
 
   value
-}
-
-// The standard's rules for where segments begin and end, for the claims.
-
-pub spec fn is_supported_from(data: [u8], at: Int) -> Bool {
-  decreases 8 * data.size - at
-
-  if at + 4 > 8 * data.size { return true }
-  match number_in(data, at, at + 4) {
-    0 => true
-    1 => is_supported_from(data, segment_end(data, at + 4, :numeric))
-    2 => is_supported_from(data, segment_end(data, at + 4, :alphanumeric))
-    4 => is_supported_from(data, segment_end(data, at + 4, :byte))
-    7 => utf8_marker_end(data, at + 4) is some(end) and is_supported_from(data, end)
-    else => false
-  }
-}
-
-spec fn segment_end(data: [u8], start: Int, mode: Mode) -> Int {
-  claim result >= start
-
-  body = start + match mode {
-    :numeric => 10
-    :alphanumeric => 9
-    :byte => 8
-  }
-
-  body + body_width(mode, number_in(data, start, body))
-}
-
-spec fn body_width(mode: Mode, count: Int) -> Int {
-  match mode {
-    :numeric => (10 * count + 2) / 3
-    :alphanumeric => (11 * count + 1) / 2
-    :byte => 8 * count
-  }
-}
-
-// The number 26, after the bits 0, 10 or 110 that say how many bytes it takes.
-spec fn utf8_marker_end(data: [u8], start: Int) -> Int? {
-  head = number_in(data, start, start + 3)
-  (skipped, end) = if head < 4 {
-    (1, start + 8)
-  } else if head < 6 {
-    (2, start + 16)
-  } else {
-    (3, start + 24)
-  }
-
-  if head < 7 and number_in(data, start + skipped, end) == 26 { end } else { none }
-}
-
-// The number in the bits from `start` up to `end`, highest first.
-spec fn number_in(data: [u8], start: Int, end: Int) -> Int {
-  claim result >= 0
-
-  if end <= start or end <= 0 { return 0 }
-  last = end - 1
-  2 * number_in(data, start, last) + Int(((data.get(last / 8) else 0) >> (7 - last % 8)) & 1)
 }

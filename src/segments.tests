@@ -1,3 +1,5 @@
+import ./encoder
+
 // Packs a string of 0s and 1s, in which spaces are ignored, and fills the last byte with 0s.
 fn packed(bits: Str) -> List<u8> {
   var bytes = List<u8>()
@@ -62,4 +64,50 @@ test "a value outside its alphabet, or a count past the end, is malformed" {
 test "any data gives a payload or a problem" (data: List<u8>) {
   bytes = payload(data) catch _ { return }
   expect bytes.size <= 3 * data.size
+}
+
+type Digits = List<Digit> where it.size <= 255
+type Digit = Int where 0 <= it <= 9
+type Symbols = List<Symbol> where it.size <= 255
+type Symbol = Int where 0 <= it <= 44
+type Octets = List<u8> where it.size <= 255
+type Segment = numeric(Digits) | alphanumeric(Symbols) | byte(Octets) | utf8_marker
+
+// The bits of some values, of which each `widths.size` make one number in this base.
+fn grouped(values: [Int], base: Int, widths: [Int]) -> Text {
+  var bits = ""
+  for chunk in values.chunks(widths.size) {
+    var number = 0
+    for value in chunk { number = base * number + value }
+    bits.add(number.to_radix(2, widths[chunk.size - 1]))
+  }
+
+  bits
+}
+
+test "any run of supported segments reads back" (segments: List<Segment>) {
+  var bits = "", expected = List<u8>()
+  for segment in segments {
+    match segment {
+      :numeric(values) => {
+        bits.add("0001{values.size.to_radix(2, 10)}{grouped(values, 10, [4, 7, 10])}")
+        for value in values { expected.extend("{value}") }
+      }
+      :alphanumeric(values) => {
+        bits.add("0010{values.size.to_radix(2, 9)}{grouped(values, 45, [6, 11])}")
+        for value in values {
+          expected.push(
+            if value < 36 { value.to_radix(36).upper_ascii()[0] } else { " $%*+-./:"[value - 36] }
+          )
+        }
+      }
+      :byte(bytes) => {
+        bits.add(encoder.byte_segment(bytes))
+        expected.extend(bytes)
+      }
+      :utf8_marker => bits.add("0111 00011010")
+    }
+  }
+
+  expect payload(packed(bits)) == expected
 }
