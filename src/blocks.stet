@@ -1,6 +1,8 @@
 // A code's codewords are dealt out to blocks, each of which has its own error correction.
+part rules/blocks, proofs/blocks
+
 import ./formats { Level }
-import ./layout { Version }
+import ./layout { Version, codeword_count }
 import ./reed_solomon
 
 data Plan {
@@ -39,33 +41,73 @@ table plan_row(version: Version, level: Level) -> (Size, Size, Size) {
 }
 
 fn plan_for(version: Version, level: Level) -> Plan {
+  claim result.fits(shape_of(version, level))
+
   (block_count, check_count, repair_limit) = plan_row(version, level)
   Plan { block_count, check_count, repair_limit }
 }
 
 // A code's blocks, all of which have passed the error-correction check.
-pub type Checked { plan: Plan, blocks: List<List<u8>> }
-  claim @blocks.size == @plan.block_count
-  claim every block in @blocks { reed_solomon.passes_check(block, @plan.check_count) }
-
-pub spec fn Checked.is_for(self, version: Version, level: Level) -> Bool {
-  @plan == plan_for(version, level)
+pub type Checked {
+  pub readonly version: Version,
+  pub readonly level: Level,
+  pub readonly blocks: List<List<u8>>,
 }
+  claim are_intact(@blocks, @version, @level)
 
 // Returns none if any block is beyond repair.
 pub fn repair(codewords: [u8], version: Version, level: Level) -> Checked? {
-  claim if result is some(checked) { checked.is_for(version, level) }
+  proved require codewords.size == codeword_count(version)
+  spec given = blocks_in(codewords, version, level)
+
+  // The blocks are those that the codewords hold, and none is repaired beyond its rating.
+  claim if result is some(checked) {
+    checked.version == version
+      and checked.level == level
+      and are_within_rating(checked.blocks, given, version, level)
+  }
+
+  // Intact blocks are never refused or changed.
+  claim if are_intact(given, version, level) { result is some(checked) and checked.blocks == given }
 
   plan = plan_for(version, level)
-  var received = List.filled(plan.block_count, List<u8>())
-  for at, codeword in codewords { received[plan.owner(at, codewords.size)].push(codeword) }
-
+  received = deal(codewords, version, level)
   var blocks = List<List<u8>>()
   for i in 0..plan.block_count {
+    invariant blocks.size == i
+    invariant every b in 0..i {
+      reed_solomon.passes_check(blocks[b], plan.check_count)
+        and reed_solomon.differs_by_at_most(blocks[b], received[b], plan.repair_limit)
+        and if reed_solomon.passes_check(received[b], plan.check_count) { blocks[b] == received[b] }
+    }
+
     blocks.push(try reed_solomon.repair(received[i], plan.check_count, plan.repair_limit))
   }
 
-  Checked { plan, blocks }
+  Checked { version, level, blocks }
+}
+
+fn deal(codewords: [u8], version: Version, level: Level) -> List<List<u8>> {
+  proved require codewords.size == codeword_count(version)
+  spec shape = shape_of(version, level)
+  claim result == blocks_in(codewords, version, level)
+
+  plan = plan_for(version, level)
+  var blocks = List.filled(plan.block_count, List<u8>())
+  for at, codeword in codewords {
+    invariant blocks.size == shape.block_count
+    invariant every b in 0..blocks.size { blocks[b].size == shape.dealt(b, at) }
+    invariant every b in 0..blocks.size {
+      every i in 0..blocks[b].size { codewords.get(shape.position(b, i)) == blocks[b][i] }
+    }
+
+    proof owner_is_next(plan, shape, at)
+    blocks[plan.owner(at, codewords.size)].push(codeword)
+  }
+
+  proof all_are_dealt(shape)
+  prove every b in 0..blocks.size { blocks[b] == shape.block_in(codewords, b) }
+  blocks
 }
 
 // The block that a codeword belongs to. The blocks take turns, first with their data and then with
@@ -78,15 +120,38 @@ fn Plan.owner(self, at: Int, codeword_count: Int) -> Int {
 
 // The data codewords, without the checks.
 pub fn Checked.data(self) -> List<u8> {
+  claim result == data_in(@blocks, @version, @level)
+
+  check_count = plan_for(@version, @level).check_count
   var data = List<u8>()
-  for block in @blocks { data.extend(block[..block.size - @plan.check_count]) }
+  for block in @blocks { data.extend(block[..block.size - check_count]) }
   data
 }
 
 // All the codewords, in the order that they're drawn.
 pub fn Checked.codewords(self) -> List<u8> {
+  spec shape = shape_of(@version, @level)
+  claim result.size == codeword_count(@version) and blocks_in(result, @version, @level) == @blocks
+
+  plan = plan_for(@version, @level)
   count = @blocks.sum(block => block.size)
+  proof sizes_add_up(shape, @blocks)
   var left = copy @blocks, codewords = List<u8>()
-  for at in 0..count { codewords.push(left[@plan.owner(at, count)].remove(0)) }
+  for at in 0..count {
+    invariant codewords.size == at and left.size == @blocks.size
+    invariant every b in 0..left.size {
+      0 <= shape.dealt(b, at) <= @blocks[b].size and left[b] == @blocks[b][shape.dealt(b, at)..]
+    }
+
+    invariant every b in 0..left.size {
+      every i in 0..shape.dealt(b, at) { codewords.get(shape.position(b, i)) == @blocks[b][i] }
+    }
+
+    proof owner_is_next(plan, shape, at)
+    codewords.push(left[plan.owner(at, count)].remove(0))
+  }
+
+  proof all_are_dealt(shape)
+  prove every b in 0..@blocks.size { @blocks[b] == shape.block_in(codewords, b) }
   codewords
 }

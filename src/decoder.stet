@@ -14,7 +14,7 @@ pub type Decoded {
   checked: Checked,
 }
   // A payload is all that some blocks hold, and those have passed the check of its format.
-  claim @checked.is_for(@version, @format.level)
+  claim @checked.version == @version and @checked.level == @format.level
   claim segments.is_supported_from(@checked.data(), 0)
   claim @payload == segments.payload(@checked.data())
 
@@ -74,6 +74,8 @@ fn read_format_words(received: Grid, version: Version) -> List<u16> {
 }
 
 fn read_codewords(received: Grid, version: Version, format: Format) -> List<u8> {
+  claim result.size == layout.codeword_count(version)
+
   places = layout.data_places(version)
   List.filled_by(places.size / 8, at => {
     var codeword: u8 = 0

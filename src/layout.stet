@@ -59,7 +59,22 @@ pub fn format_places(version: Version) -> [List<Point>; 2] {
 
 // The squares that hold the codewords, in order. They zigzag up and down strips that are two
 // squares wide, from the bottom right. Up to seven at the end are left over.
-pub fn data_places(version: Version) -> List<Point> {
+pub fn data_places(version: Version) -> [Point] {
+  claim result.size / 8 == codeword_count(version) by { prove have_room }
+
+  data_places_by_version[version - 1]
+}
+
+const data_places_by_version = List.filled_by(max_version, i => list_data_places(i + 1))
+
+pub fn codeword_count(version: Version) -> Size { [26, 44, 70, 100, 134, 172][version - 1] }
+
+// The build works this out, so that the proofs can rely on it.
+const have_room: Bool = every version in 1..=max_version {
+  data_places_by_version[version - 1].size / 8 == codeword_count(version)
+}
+
+fn list_data_places(version: Version) -> List<Point> {
   side = side_of(version)
   [first_format, second_format] = format_places(version)
   format = Set.of(first_format + second_format)

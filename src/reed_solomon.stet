@@ -10,7 +10,13 @@ pub fn passes_check(block: [u8], check_count: Size) -> Bool {
 fn syndrome(block: [u8], i: Int) -> u8 { field.evaluate(block, field.power_of_two(i)) }
 
 // Whether the blocks have the same size, and differ in at most `limit` codewords.
-pub fn is_within(a: [u8], b: [u8], limit: Int) -> Bool {
+pub spec fn differs_by_at_most(a: [u8], b: [u8], limit: Int) -> Bool {
+  a.size == b.size and range_list(0, a.size).count(i => a.get(i) != b.get(i)) <= limit
+}
+
+fn is_within(a: [u8], b: [u8], limit: Int) -> Bool {
+  claim result == differs_by_at_most(a, b, limit)
+
   if a.size != b.size { return false }
   var differences = 0
   for i in 0..a.size {
@@ -23,8 +29,11 @@ pub fn is_within(a: [u8], b: [u8], limit: Int) -> Bool {
 // Returns the intact block that's at most `limit` codewords from `received`, if there is one.
 pub fn repair(received: [u8], check_count: Size, limit: Size) -> List<u8>? {
   claim if result is some(block) {
-    passes_check(block, check_count) and is_within(block, received, limit)
+    passes_check(block, check_count) and differs_by_at_most(block, received, limit)
   }
+
+  // An intact block is never refused or changed.
+  claim if passes_check(received, check_count) { result == received }
 
   block = try propose_repair(received, check_count)
   if passes_check(block, check_count) and is_within(block, received, limit) { block } else { none }
@@ -33,6 +42,8 @@ pub fn repair(received: [u8], check_count: Size, limit: Size) -> List<u8>? {
 // Finds the wrong codewords by Chien's search, and their values by Forney's formula. With too much
 // damage, the answer can be anything.
 fn propose_repair(received: [u8], check_count: Size) -> List<u8>? {
+  claim if passes_check(received, check_count) { result == received }
+
   syndromes = List.filled_by(check_count, i => syndrome(received, i))
   locator = error_locator(syndromes)
   evaluator =
@@ -59,6 +70,8 @@ fn propose_repair(received: [u8], check_count: Size) -> List<u8>? {
 // The Berlekamp-Massey algorithm. Returns the polynomial whose roots say where the errors are, with
 // its lowest coefficient first.
 fn error_locator(syndromes: [u8]) -> List<u8> {
+  claim if every value in syndromes { value == 0 } { result == [1] }
+
   var locator: List<u8> = [1], correction: List<u8> = [1], error_count = 0
   for step in 0..syndromes.size {
     correction.insert(0, 0)
@@ -82,6 +95,7 @@ fn error_locator(syndromes: [u8]) -> List<u8> {
 // One coefficient of the product of two polynomials, whose lowest coefficients come first.
 fn product_coefficient(a: [u8], b: [u8], degree: Int) -> u8 {
   require 0 <= degree < b.size
+  claim if every coefficient in b { coefficient == 0 } { result == 0 }
 
   var sum: u8 = 0
   for i, coefficient in a.first_items(degree + 1) {

@@ -1,0 +1,53 @@
+// Why dealing codewords out in turn puts each where the standard has it.
+part of blocks
+
+spec fn Plan.fits(self, shape: Shape) -> Bool {
+  @block_count == shape.block_count
+    and @check_count == shape.check_count
+    and @repair_limit == shape.rating
+}
+
+// How many of the first `count` codewords belong to block `b`.
+spec fn Shape.dealt(self, b: Int, count: Int) -> Int {
+  opaque
+
+  claim if count == 0 and @is_possible() and 0 <= b < @block_count { result == 0 }
+
+  turn = max(@block_count, 1)
+  even_count = @short_size() * turn
+  if count <= even_count { return (count + turn - 1 - b) / turn }
+  if count <= @data_count {
+    return @short_size() + Int(0 <= b - @short_count() < count - even_count)
+  }
+
+  @data_size(b) + (count - @data_count + turn - 1 - b) / turn
+}
+
+proof fn owner_is_next(plan: Plan, shape: Shape, at: Int) {
+  require shape.is_possible(), plan.fits(shape), 0 <= at < shape.total()
+
+  spec owner = plan.owner(at, shape.total())
+  claim 0 <= owner < shape.block_count
+  claim 0 <= shape.dealt(owner, at) < shape.block_size(owner)
+  claim shape.position(owner, shape.dealt(owner, at)) == at
+  claim every b in 0..shape.block_count {
+    shape.dealt(b, at + 1) == shape.dealt(b, at) + Int(b == owner)
+  }
+
+  cases shape.block_count == 1, shape.block_count == 2
+}
+
+proof fn all_are_dealt(shape: Shape) {
+  require shape.is_possible()
+  claim every b in 0..shape.block_count { shape.dealt(b, shape.total()) == shape.block_size(b) }
+
+  cases shape.block_count == 1, shape.block_count == 2
+}
+
+proof fn sizes_add_up(shape: Shape, blocks: [List<u8>]) {
+  require shape.is_possible(), blocks.size == shape.block_count
+  require every b in 0..blocks.size { blocks[b].size == shape.block_size(b) }
+  claim blocks.sum(block => block.size) == shape.total()
+
+  cases shape.block_count == 1, shape.block_count == 2
+}
