@@ -1,4 +1,6 @@
 // Reads an upright grid: finds its format, removes the mask, repairs the data and decodes it.
+part rules/decoder, proofs/decoder
+
 import ./blocks { Checked }
 import ./formats { Format }
 import ./grid { Grid, square_of }
@@ -17,6 +19,7 @@ pub type Decoded {
   claim @checked.version == @version and @checked.level == @format.level
   claim segments.is_supported_from(@checked.data(), 0)
   claim @payload == segments.payload(@checked.data())
+  claim is_repair_of(@checked, @received, @format)
 
 // Why a code has no payload. No case has room for a part of one.
 pub type Refusal =
@@ -34,14 +37,37 @@ pub fn decode(received: Grid) -> Decoded {
   claim (fails Refusal.unsupported_version(_)) == (received.side > 41)
   claim if fails Refusal.unsupported_version(named) { 17 + 4 * named == received.side }
 
+  claim if succeeds { result.received == received }
+
+  // A refusal names an encoding only if the code's checked data has that one.
+  claim if fails Refusal.unsupported_encoding(named) { has_problem(received, :unsupported(named)) }
+  claim if fails Refusal.malformed { has_problem(received, :malformed) }
+
+  // An intact code gives exactly what its data holds, or the first thing that's wrong with that.
+  claim every version: Version {
+    every format: Format {
+      if is_intact(received, version, format) {
+        match segments.problem_from(data_in(received, version, format), 0) {
+          none => succeeds
+            and result.payload == segments.characters_from(data_in(received, version, format), 0)
+          some(:unsupported(encoding)) => fails Refusal.unsupported_encoding(encoding)
+          some(:malformed) => fails Refusal.malformed
+        }
+      }
+    }
+  }
+
   any_version = layout.version_of(received.side)
   version = Version.of(any_version) else fail Refusal.unsupported_version(any_version)
-  candidates = formats.candidates(read_format_words(received, version))
+  candidates = read_formats(received, version)
   if candidates.is_empty() { fail Refusal.unreadable_format }
 
-  for format in candidates {
+  for tried, format in candidates {
+    invariant tried == 0 or every other: Format { not is_intact(received, version, other) }
+
     codewords = read_codewords(received, version, format)
     checked = blocks.repair(codewords, version, format.level) else continue
+    prove is_repair_of(checked, received, format)
     payload = segments.payload(checked.data()) catch problem {
       match problem {
         :unsupported(encoding) => fail Refusal.unsupported_encoding(encoding)
@@ -64,27 +90,81 @@ pub fn decode(received: Grid) -> Decoded {
 
 pub fn Decoded.repair_count(self) -> Int { @received.count_differences(@repaired) }
 
+fn read_formats(received: Grid, version: Version) -> List<Format> {
+  proved require received.side == layout.side_of(version)
+  claim every format in result { has_format(received, version, format) }
+  claim every format: Format {
+    if is_intact(received, version, format) {
+      result.has(format) and every other in result { other == format }
+    }
+  }
+
+  words = read_format_words(received, version)
+  prove every format: Format {
+    if is_intact(received, version, format) {
+      words[0] == format.word() and words[1] == format.word()
+    }
+  } by {
+    holds_one_word(received, version, 0, words[0], format.word())
+    holds_one_word(received, version, 1, words[1], format.word())
+  }
+
+  prove every format: Format {
+    every other: Format { other.is_near(format.word()) == (other == format) }
+  } by {
+    formats.words_are_apart(other, format)
+  }
+
+  formats.candidates(words)
+}
+
 // Here and in the data, an unreadable square is guessed to be light, and left to error correction.
-fn read_format_words(received: Grid, version: Version) -> List<u16> {
-  layout.format_places(version).map(places => {
-    var word: u16 = 0
-    for bit, point in places { word |= u16(received.at(point) is :dark) << bit }
-    word
-  })
+fn read_format_words(received: Grid, version: Version) -> [u16; 2] {
+  proved require received.side == layout.side_of(version)
+  claim every which in 0..2 { holds_word(received, version, which, result[which]) }
+
+  [first, second] = layout.format_places(version)
+  [read_word(received, first), read_word(received, second)]
+}
+
+fn read_word(received: Grid, places: [Point]) -> u16 {
+  proved require places.size == 15 and every point in places { point.is_within(received.side) }
+  claim result < 1 << 15 and every bit in 0..15 {
+    has_bit(result, bit) == (received.square(places[bit]) is :dark)
+  }
+
+  var word: u16 = 0
+  for bit, point in places {
+    invariant word < 1 << bit
+    invariant every i in 0..bit { has_bit(word, i) == (received.square(places[i]) is :dark) }
+
+    word |= u16(received.at(point) is :dark) << bit
+  }
+
+  word
 }
 
 fn read_codewords(received: Grid, version: Version, format: Format) -> List<u8> {
-  claim result.size == layout.codeword_count(version)
+  proved require received.side == layout.side_of(version)
+  claim result == codewords_in(received, version, format)
 
   places = layout.data_places(version)
-  List.filled_by(places.size / 8, at => {
-    var codeword: u8 = 0
-    for point in places[8 * at..8 * at + 8] {
-      codeword = (codeword << 1) | u8((received.at(point) is :dark) != format.flips(point))
-    }
+  List.filled_by(places.size / 8, at => read_codeword(received, format, places[8 * at..8 * at + 8]))
+}
 
-    codeword
-  })
+fn read_codeword(received: Grid, format: Format, places: [Point]) -> u8 {
+  proved require received.side <= 41
+  proved require places.size == 8 and every point in places { point.is_within(received.side) }
+  claim result == number_at(received, format, places, 8)
+
+  var codeword: u8 = 0
+  for done, point in places {
+    invariant codeword == number_at(received, format, places, done) and codeword < 1 << done
+
+    codeword = (codeword << 1) | u8((received.at(point) is :dark) != format.flips(point))
+  }
+
+  codeword
 }
 
 // The code as it was before any damage.

@@ -33,9 +33,23 @@ pub fn with_checks(data: u16) -> u16 {
 // The formats that the words could be damaged copies of, strongest first. The order matters when
 // the copies disagree, since a block can also pass the check of a weaker level than its own.
 pub fn candidates(words: [u16]) -> List<Format> {
+  claim every format: Format {
+    result.has(format) == any word in words { format.is_near(word) }
+  }
+
   var found = List<Format>()
-  for level in Level.all {
+  for rank, level in Level.all {
+    invariant every format: Format {
+      found.has(format) == (Int(format.level) < rank and any word in words { format.is_near(word) })
+    }
+
     for mask in 0..8 {
+      invariant every format: Format {
+        found.has(format)
+          == (8 * Int(format.level) + format.mask < 8 * rank + mask
+            and any word in words { format.is_near(word) })
+      }
+
       format = Format { level, mask }
       if words.any(word => (word ^ format.word()).count_ones() <= max_wrong_bits) {
         found.push(format)
@@ -46,8 +60,19 @@ pub fn candidates(words: [u16]) -> List<Format> {
   found
 }
 
+pub spec fn Format.is_near(self, word: u16) -> Bool {
+  opaque
+
+  (word ^ @word()).count_ones() <= 3
+}
+
+// So an intact word is never taken for another format's.
+pub proof fn words_are_apart(a: Format, b: Format) { claim a.is_near(b.word()) == (a == b) }
+
 // Whether the mask flips this square.
 pub fn Format.flips(self, point: Point) -> Bool {
+  claim if point.is_within(41) { result == @is_masked(point.y, point.x) }
+
   Point { x, y } = point
   match @mask {
     0 => (x + y) % 2 == 0
@@ -59,6 +84,24 @@ pub fn Format.flips(self, point: Point) -> Bool {
     6 => (x * y % 2 + x * y % 3) % 2 == 0
     7 => ((x + y) % 2 + x * y % 3) % 2 == 0
   }
+}
+
+// The standard's masks, for the claims, by row and column.
+pub spec fn Format.is_masked(self, i: Int, j: Int) -> Bool {
+  opaque
+
+  remainders = [
+    (i + j) % 2,
+    i % 2,
+    j % 3,
+    (i + j) % 3,
+    (i / 2 + j / 3) % 2,
+    (i * j) % 2 + (i * j) % 3,
+    ((i * j) % 2 + (i * j) % 3) % 2,
+    ((i + j) % 2 + (i * j) % 3) % 2,
+  ]
+
+  remainders[@mask] == 0
 }
 
 test "the words are the standard's" {

@@ -9,6 +9,18 @@ pub fn square_of(is_dark: Bool) -> Square {
 
 // The squares of one code, turned upright.
 pub type Grid { pub readonly side: Size, squares: List<Square> }
+  claim @squares.size == @side * @side
+
+// The square at a point, for the claims. Outside the grid there's nothing to read.
+pub spec fn Grid.square(self, point: Point) -> Square {
+  opaque
+
+  if point.is_within(@side) {
+    @squares.get(point.y * @side + point.x) else :unreadable
+  } else {
+    :unreadable
+  }
+}
 
 pub fn Grid.filled_by(side: Size, square_at: fn(Point) -> Square) -> Grid {
   Grid {
@@ -17,7 +29,11 @@ pub fn Grid.filled_by(side: Size, square_at: fn(Point) -> Square) -> Grid {
   }
 }
 
-pub fn Grid.at(self, point: Point) -> Square { @squares[point.y * @side + point.x] }
+pub fn Grid.at(self, point: Point) -> Square {
+  claim if point.is_within(@side) { result == @square(point) }
+
+  @squares[point.y * @side + point.x]
+}
 
 pub fn Grid.set(edit self, point: Point, square: Square) {
   @squares[point.y * @side + point.x] = square

@@ -3,6 +3,8 @@
 // A square's column and row, counted from the top left.
 pub data Point { x: Int, y: Int }
 
+pub fn Point.is_within(self, side: Int) -> Bool { 0 <= @x < side and 0 <= @y < side }
+
 // The sizes that we read. Version 7 and up have more alignment patterns, and a version field.
 pub const max_version = 6
 pub type Version = Int where 1 <= it <= max_version
@@ -42,6 +44,11 @@ pub const format_width = 15
 
 // The squares of the format's two copies, each from its lowest bit up.
 pub fn format_places(version: Version) -> [List<Point>; 2] {
+  claim every which in 0..2 {
+    result[which].size == 15
+      and every bit in 0..15 { result[which][bit] == format_place(version, which, bit) }
+  }
+
   side = side_of(version)
   beside_corner = List.filled_by(format_width, bit => match bit {
     0..=5 => Point { x: 8, y: bit }
@@ -57,22 +64,42 @@ pub fn format_places(version: Version) -> [List<Point>; 2] {
   [beside_corner, beside_others]
 }
 
+// Where the standard puts a bit of either copy, for the claims.
+pub spec fn format_place(version: Version, which: Int, bit: Int) -> Point {
+  require 0 <= bit < 15
+  claim result.is_within(side_of(version))
+
+  last = 16 + 4 * version
+  if which == 0 {
+    Point {
+      x: [8, 8, 8, 8, 8, 8, 8, 8, 7, 5, 4, 3, 2, 1, 0][bit],
+      y: [0, 1, 2, 3, 4, 5, 7, 8, 8, 8, 8, 8, 8, 8, 8][bit],
+    }
+  } else if bit <= 7 {
+    Point { x: last - bit, y: 8 }
+  } else {
+    Point { x: 8, y: last - (14 - bit) }
+  }
+}
+
 // The squares that hold the codewords, in order. They zigzag up and down strips that are two
 // squares wide, from the bottom right. Up to seven at the end are left over.
 pub fn data_places(version: Version) -> [Point] {
-  claim result.size / 8 == codeword_count(version) by { prove have_room }
+  claim result.size / 8 == codeword_count(version)
+  claim every point in result { point.is_within(side_of(version)) }
 
-  data_places_by_version[version - 1]
+  all_data_places[version - 1].points
 }
 
-const data_places_by_version = List.filled_by(max_version, i => list_data_places(i + 1))
+// The build lists the places and checks them, so that the proofs can rely on these rules.
+type DataPlaces { version: Version, points: List<Point> }
+  where points.size / 8 == codeword_count(version)
+    and points.all(point => point.is_within(side_of(version)))
+
+const all_data_places =
+  List.filled_by(max_version, i => DataPlaces { version: i + 1, points: list_data_places(i + 1) })
 
 pub fn codeword_count(version: Version) -> Size { [26, 44, 70, 100, 134, 172][version - 1] }
-
-// The build works this out, so that the proofs can rely on it.
-const have_room: Bool = every version in 1..=max_version {
-  data_places_by_version[version - 1].size / 8 == codeword_count(version)
-}
 
 fn list_data_places(version: Version) -> List<Point> {
   side = side_of(version)
