@@ -21,6 +21,10 @@ pub type Decoded {
   claim @payload == segments.payload(@checked.data())
   claim is_repair_of(@checked, @received, @format)
 
+  // The repaired grid is a whole code, which holds those same blocks.
+  claim is_whole(@repaired, @version, @format)
+  claim blocks_in(@repaired, @version, @format) == @checked.blocks
+
 // Why a code has no payload. No case has room for a part of one.
 pub type Refusal =
   | unsupported_version(Int)
@@ -81,7 +85,7 @@ pub fn decode(received: Grid) -> Decoded {
       payload,
       received,
       checked,
-      repaired: redraw(checked, version, format),
+      repaired: redraw(checked, format),
     }
   }
 
@@ -168,23 +172,103 @@ fn read_codeword(received: Grid, format: Format, places: [Point]) -> u8 {
 }
 
 // The code as it was before any damage.
-fn redraw(checked: Checked, version: Version, format: Format) -> Grid {
+fn redraw(checked: Checked, format: Format) -> Grid {
+  proved require checked.level == format.level
+  claim is_whole(result, checked.version, format)
+  claim blocks_in(result, checked.version, format) == checked.blocks
+
+  version = checked.version
   var drawn = Grid.filled_by(
     layout.side_of(version),
     point => square_of(layout.fixed_square(version, point) == true),
   )
 
-  for places in layout.format_places(version) {
-    for bit, point in places {
-      drawn.set(point, square_of(((format.word() >> bit) & 1) == 1))
+  spec blank = drawn
+  draw_format(edit drawn, version, format.word())
+  spec framed = drawn
+  draw_codewords(edit drawn, version, format, checked.codewords())
+  prove every which in 0..2 {
+    every bit in 0..15 {
+      drawn.square(layout.format_place(version, which, bit))
+        == framed.square(layout.format_place(version, which, bit))
     }
+  } by {
+    unfold layout.is_for_data(version, layout.format_place(version, which, bit))
   }
 
-  codewords = checked.codewords() + [0]  // The leftover squares hold 0s.
-  for at, point in layout.data_places(version) {
-    is_set = ((codewords[at / 8] >> (7 - at % 8)) & 1) == 1
-    drawn.set(point, square_of(is_set != format.flips(point)))
+  prove is_intact(drawn, version, format)
+  prove every point: Point {
+    layout.fixed_square(version, point) is none or drawn.square(point) == blank.square(point)
+  } by {
+    unfold layout.is_for_data(version, point)
   }
 
   drawn
+}
+
+fn draw_format(edit drawn: Grid, version: Version, word: u16) {
+  proved require drawn.side == layout.side_of(version) and word < 1 << 15
+  claim drawn.side == old drawn.side
+  claim every which in 0..2 { holds_word(drawn, version, which, word) }
+  claim every point: Point {
+    drawn.square(point) == (old drawn).square(point)
+      or (layout.fixed_square(version, point) is none and drawn.square(point) is not :unreadable)
+  }
+
+  proof layout.format_is_apart(version)
+  [first, second] = layout.format_places(version)
+  draw_word(edit drawn, first, word)
+  draw_word(edit drawn, second, word)
+}
+
+fn draw_word(edit drawn: Grid, places: [Point], word: u16) {
+  proved require places.size == 15 and every point in places { point.is_within(drawn.side) }
+  proved require layout.are_distinct(places)
+
+  claim drawn.side == old drawn.side
+  claim every bit in 0..15 { drawn.square(places[bit]) == square_of(has_bit(word, bit)) }
+  claim every point: Point {
+    places.has(point) or drawn.square(point) == (old drawn).square(point)
+  }
+
+  for bit, point in places {
+    invariant drawn.side == old drawn.side
+    invariant every i in 0..bit { drawn.square(places[i]) == square_of(has_bit(word, i)) }
+    invariant every other: Point {
+      places.has(other) or drawn.square(other) == (old drawn).square(other)
+    }
+
+    drawn.set(point, square_of(((word >> bit) & 1) == 1))
+  }
+}
+
+fn draw_codewords(edit drawn: Grid, version: Version, format: Format, codewords: [u8]) {
+  proved require drawn.side == layout.side_of(version)
+    and codewords.size == layout.codeword_count(version)
+  claim drawn.side == old drawn.side
+  claim codewords_in(drawn, version, format) == codewords
+  claim every point: Point {
+    drawn.square(point) == (old drawn).square(point)
+      or (layout.is_for_data(version, point) and drawn.square(point) is not :unreadable)
+  }
+
+  places = layout.data_places(version)
+  padded = codewords + [0]  // The leftover squares hold 0s.
+  for at, point in places {
+    invariant drawn.side == old drawn.side
+    invariant every i in 0..at { bit_at(drawn, format, places[i]) == is_set_in(padded, i) }
+    invariant every other: Point {
+      drawn.square(other) == (old drawn).square(other)
+        or (layout.is_for_data(version, other) and drawn.square(other) is not :unreadable)
+    }
+
+    is_set = ((padded[at / 8] >> (7 - at % 8)) & 1) == 1
+    drawn.set(point, square_of(is_set != format.flips(point)))
+  }
+
+  prove every at in 0..codewords.size {
+    number_at(drawn, format, places[8 * at..8 * at + 8], 8) == codewords[at]
+  } by {
+    reads_back(drawn, format, places, padded, at)
+  }
 }

@@ -16,7 +16,11 @@ pub data Format { level: Level, mask: Mask }
 const max_wrong_bits = 3
 
 // The 15 bits that stand for the format, with a fixed scramble so that they're never all light.
-pub fn Format.word(self) -> u16 { with_checks((@level.bits << 3) | u16(@mask)) ^ 0x5412 }
+pub fn Format.word(self) -> u16 {
+  claim result < 1 << 15
+
+  with_checks((@level.bits << 3) | u16(@mask)) ^ 0x5412
+}
 
 // Five bits of data, followed by the ten of their BCH code.
 pub fn with_checks(data: u16) -> u16 {

@@ -23,6 +23,11 @@ pub spec fn Grid.square(self, point: Point) -> Square {
 }
 
 pub fn Grid.filled_by(side: Size, square_at: fn(Point) -> Square) -> Grid {
+  claim result.side == side
+  claim every point: Point {
+    if point.is_within(side) { result.square(point) == square_at(point) }
+  }
+
   Grid {
     side,
     squares: List.filled_by(side * side, i => square_at(Point { x: i % side, y: i / side })),
@@ -36,6 +41,10 @@ pub fn Grid.at(self, point: Point) -> Square {
 }
 
 pub fn Grid.set(edit self, point: Point, square: Square) {
+  proved require point.is_within(@side)
+  claim @side == old @side and @square(point) == square
+  claim every other: Point { other == point or @square(other) == (old self).square(other) }
+
   @squares[point.y * @side + point.x] = square
 }
 

@@ -1,4 +1,5 @@
 // Where everything is in an upright code, as ISO/IEC 18004 lays it out.
+part rules/layout
 
 // A square's column and row, counted from the top left.
 pub data Point { x: Int, y: Int }
@@ -64,59 +65,41 @@ pub fn format_places(version: Version) -> [List<Point>; 2] {
   [beside_corner, beside_others]
 }
 
-// Where the standard puts a bit of either copy, for the claims.
-pub spec fn format_place(version: Version, which: Int, bit: Int) -> Point {
-  require 0 <= bit < 15
-  claim result.is_within(side_of(version))
-
-  last = 16 + 4 * version
-  if which == 0 {
-    Point {
-      x: [8, 8, 8, 8, 8, 8, 8, 8, 7, 5, 4, 3, 2, 1, 0][bit],
-      y: [0, 1, 2, 3, 4, 5, 7, 8, 8, 8, 8, 8, 8, 8, 8][bit],
-    }
-  } else if bit <= 7 {
-    Point { x: last - bit, y: 8 }
-  } else {
-    Point { x: 8, y: last - (14 - bit) }
-  }
-}
-
 // The squares that hold the codewords, in order. They zigzag up and down strips that are two
 // squares wide, from the bottom right. Up to seven at the end are left over.
-pub fn data_places(version: Version) -> [Point] {
-  claim result.size / 8 == codeword_count(version)
-  claim every point in result { point.is_within(side_of(version)) }
+pub fn data_places(version: Version) -> List<Point> {
+  claim result == zigzag(version) and result.size / 8 == codeword_count(version)
 
-  all_data_places[version - 1].points
-}
-
-// The build lists the places and checks them, so that the proofs can rely on these rules.
-type DataPlaces { version: Version, points: List<Point> }
-  where points.size / 8 == codeword_count(version)
-    and points.all(point => point.is_within(side_of(version)))
-
-const all_data_places =
-  List.filled_by(max_version, i => DataPlaces { version: i + 1, points: list_data_places(i + 1) })
-
-pub fn codeword_count(version: Version) -> Size { [26, 44, 70, 100, 134, 172][version - 1] }
-
-fn list_data_places(version: Version) -> List<Point> {
   side = side_of(version)
   [first_format, second_format] = format_places(version)
   format = Set.of(first_format + second_format)
+  prove every point: Point { format.has(point) == is_for_format(version, point) }
   var places = List<Point>()
   for strip in 0..side / 2 {
+    invariant places == first_strips(version, strip)
+
     edge = side - 1 - 2 * strip
     right = if edge > timing_line { edge } else { edge - 1 }
     for step in 0..side {
+      invariant places == first_strips(version, strip) + strip_start(version, strip, 2 * step)
+
       y = if strip % 2 == 0 { side - 1 - step } else { step }
-      for x in [right, right - 1] {
+      for across, x in [right, right - 1] {
+        invariant places
+          == first_strips(version, strip) + strip_start(version, strip, 2 * step + across)
+
         point = Point { x, y }
+        prove point == strip_square(version, strip, 2 * step + across) and point.is_within(side)
         if fixed_square(version, point) is none and not format.has(point) { places.push(point) }
       }
     }
   }
 
+  if places.size / 8 != codeword_count(version) {
+    panic("every version has room for its codewords")
+  }
+
   places
 }
+
+pub fn codeword_count(version: Version) -> Size { [26, 44, 70, 100, 134, 172][version - 1] }

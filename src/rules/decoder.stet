@@ -1,5 +1,5 @@
-// What a grid holds by the standard's rules, for the claims. They take the data's places, the fixed
-// squares and a format's word from the decoder's own code, which tests check for every version.
+// What a grid holds by the standard's rules, for the claims. They take the fixed squares and a
+// format's word from the decoder's own code, which tests check for every version and format.
 part of decoder
 
 // Whether a grid is a code whose format is undamaged, and whose blocks all pass the check.
@@ -7,6 +7,18 @@ pub spec fn is_intact(code: Grid, version: Version, format: Format) -> Bool {
   code.side == 17 + 4 * version
     and every which in 0..2 { holds_word(code, version, which, format.word()) }
     and blocks.are_intact(blocks_in(code, version, format), version, format.level)
+}
+
+// Whether a grid is intact, with every square readable and its targets and other patterns in place.
+pub spec fn is_whole(code: Grid, version: Version, format: Format) -> Bool {
+  is_intact(code, version, format) and every point: Point {
+    if point.is_within(code.side) {
+      match layout.fixed_square(version, point) {
+        some(is_dark) => code.square(point) == square_of(is_dark)
+        none => code.square(point) is not :unreadable
+      }
+    }
+  }
 }
 
 pub spec fn data_in(code: Grid, version: Version, format: Format) -> [u8] {
@@ -64,7 +76,7 @@ spec fn blocks_in(code: Grid, version: Version, format: Format) -> List<List<u8>
 }
 
 spec fn codewords_in(code: Grid, version: Version, format: Format) -> [u8] {
-  places = layout.data_places(version)
+  places = layout.zigzag(version)
   range_list(0, places.size / 8)
     .map(at => u8.wrap(number_at(code, format, places.slice(8 * at, 8 * at + 8) else [], 8)))
 }
