@@ -35,14 +35,31 @@ pub fn Canvas.height(self) -> Int { 2 * @rows.size }
 
 // The first x at which a row of pixels has a character of the log, and the one after the last.
 pub fn Canvas.span(self, y: Int) -> (Int, Int) {
+  proved require 0 <= y < @height()
+  claim every x: Int { result.0 <= x < result.1 or @shade_at(x, y) is :paper }
+
   row = @rows[y / 2]
   (-row.shift, @lines[row.index].cells.size - row.shift)
 }
 
 pub fn Canvas.shade(self, pixel: Point) -> Shade {
+  claim result == @shade_at(pixel.x, pixel.y)
+
   if not 0 <= pixel.y < @height() { return :text }
   row = @rows[pixel.y / 2]
   @lines[row.index].shade(pixel.x + row.shift, pixel.y % 2 == 0)
+}
+
+// The same for the claims, whose numbers have no limit.
+pub spec fn Canvas.shade_at(self, x: Int, y: Int) -> Shade {
+  opaque
+
+  claim 0 <= y < @height() or result is :text
+
+  if not 0 <= y < 2 * @rows.size { return :text }
+  row = @rows[y / 2]
+  line = @lines.get(row.index) else return :text
+  lines.shade_in(line.cells, x + row.shift, y % 2 == 0)
 }
 
 // Where a pixel is in the log, which is the same on every canvas.

@@ -28,8 +28,20 @@ pub fn Line.has_ink(self) -> Bool { not @cells.is_empty() }
 
 // Beyond the line's ends there's paper, since logs often lose their trailing spaces.
 pub fn Line.shade(self, column: Int, is_top: Bool) -> Shade {
+  claim result == shade_in(@cells, column, is_top)
+
   cell = @cells.get(column) else return :paper
   if is_top { cell.top } else { cell.bottom }
+}
+
+pub spec fn shade_in(cells: [Cell], column: Int, is_top: Bool) -> Shade {
+  if not 0 <= column < cells.size {
+    :paper
+  } else if is_top {
+    cells[column].top
+  } else {
+    cells[column].bottom
+  }
 }
 
 type Glyph = blank | full | upper | lower | other

@@ -1,4 +1,6 @@
 // Finds corner targets: the nested squares in three corners of every code.
+part rules/targets, proofs/targets
+
 import ./canvas { Canvas }
 import ./grid { Square, square_of }
 import ./layout { Point, target_side }
@@ -28,9 +30,20 @@ pub fn Target.pixel(self, right: Int, down: Int) -> Point {
 
 // Reads the square whose top left pixel is `corner`. All of its pixels have to agree.
 pub fn Look.square(self, canvas: Canvas, corner: Point) -> Square {
+  claim if @is_readable() { result == @square_at(canvas, corner.x, corner.y) }
+
   shade = canvas.shade(corner)
   for y in corner.y..corner.y + @scale.height {
+    invariant y == corner.y
+      or (canvas.shade_at(corner.x, corner.y) == shade
+        and canvas.shade_at(corner.x + @scale.width - 1, corner.y) == shade)
+    invariant y <= corner.y + 1
+      or (canvas.shade_at(corner.x, corner.y + 1) == shade
+        and canvas.shade_at(corner.x + @scale.width - 1, corner.y + 1) == shade)
+
     for x in corner.x..corner.x + @scale.width {
+      invariant every left in corner.x..x { canvas.shade_at(left, y) == shade }
+
       if canvas.shade(Point { x, y }) != shade { return :unreadable }
     }
   }
@@ -40,9 +53,15 @@ pub fn Look.square(self, canvas: Canvas, corner: Point) -> Square {
 
 // Whether all but at most `limit` of the target's squares are right.
 pub fn Target.matches(self, canvas: Canvas, limit: Int) -> Bool {
+  claim if @is_perfect(canvas) and limit >= 0 { result }
+
   var flaws = 0
   for y in 0..target_side {
+    invariant flaws == 0 or not @is_perfect(canvas)
+
     for x in 0..target_side {
+      invariant flaws == 0 or not @is_perfect(canvas)
+
       square = @look.square(canvas, @pixel(x - 3, y - 3))
       if square != square_of(layout.is_dark_in_target(x, y)) { flaws += 1 }
       if flaws > limit { return false }
@@ -55,31 +74,121 @@ pub fn Target.matches(self, canvas: Canvas, limit: Int) -> Bool {
 // A target is found from any of its three middle rows, where it has a stripe of three dark squares
 // between light ones.
 pub fn find_all(canvas: Canvas) -> Set<Target> {
+  // No undamaged target is missed, at any scale and in any two shades.
+  claim every target: Target {
+    if target.is_perfect(canvas) { result.has(target) }
+  }
+
   var found = Set<Target>()
+  prove every target: Target {
+    if target.is_perfect(canvas) { target.has_stripe(canvas) }
+  } by {
+    perfect_has_stripe(target, canvas)
+  }
+
   for y in 0..canvas.height() {
-    var (start, end) = canvas.span(y)
-    while start < end {
-      dark = canvas.shade(Point { x: start, y })
-      var after = start + 1
-      while after < end and canvas.shade(Point { x: after, y }) == dark { after += 1 }
-      add_targets_on_stripe(canvas, Point { x: start, y }, after - start, edit found)
-      start = after
+    invariant every target: Target {
+      if target.is_perfect(canvas) and target.center.y < y { found.has(target) }
     }
+
+    add_targets_on_row(canvas, y, edit found)
   }
 
   found
 }
 
+fn add_targets_on_row(canvas: Canvas, y: Int, edit found: Set<Target>) {
+  proved require 0 <= y < canvas.height()
+  claim every target: Target {
+    if (old found).has(target) or (target.is_perfect(canvas) and target.center.y == y) {
+      found.has(target)
+    }
+  }
+
+  prove every target: Target {
+    if target.is_perfect(canvas) { target.has_stripe(canvas) }
+  } by {
+    perfect_has_stripe(target, canvas)
+  }
+
+  var (start, end) = canvas.span(y)
+  while start < end {
+    invariant every target: Target {
+      if (old found).has(target) { found.has(target) }
+    }
+
+    invariant every target: Target {
+      if target.is_perfect(canvas) and target.center.y == y {
+        found.has(target) or start <= target.stripe_start()
+      }
+    }
+
+    dark = canvas.shade(Point { x: start, y })
+    var after = start + 1
+    while after < end and canvas.shade(Point { x: after, y }) == dark {
+      invariant start < after <= end and every x in start..after { canvas.shade_at(x, y) == dark }
+
+      after += 1
+    }
+
+    prove every target: Target {
+      if target.has_stripe(canvas)
+          and target.center.y == y
+          and start <= target.stripe_start() < after {
+        target.stripe_start() == start and after - start == 3 * target.look.scale.width
+      }
+    }
+
+    add_targets_on_stripe(canvas, Point { x: start, y }, after - start, edit found)
+    start = after
+  }
+}
+
 fn add_targets_on_stripe(canvas: Canvas, start: Point, length: Int, edit found: Set<Target>) {
+  claim every target: Target {
+    if (old found).has(target) { found.has(target) }
+  }
+
+  claim every target: Target {
+    if target.is_on_stripe(canvas, start, length) { found.has(target) }
+  }
+
+  prove every target: Target {
+    if target.is_perfect(canvas) { target.has_stripe(canvas) }
+  } by {
+    perfect_has_stripe(target, canvas)
+  }
+
   dark = canvas.shade(start)
   light = canvas.shade(Point { ..start, x: start.x - 1 })
   if dark is :text or light is :text or light == dark { return }
   if canvas.shade(Point { ..start, x: start.x + length }) != light { return }
 
-  for scale in Scale.all {
+  for tried, scale in Scale.all {
+    invariant every target: Target {
+      if (old found).has(target) { found.has(target) }
+    }
+
+    invariant every target: Target {
+      if target.is_on_stripe(canvas, start, length) and Int(target.look.scale) < tried {
+        found.has(target)
+      }
+    }
+
     // A square that's two pixels tall fills a line, and doesn't straddle two.
     if length != 3 * scale.width or start.y % scale.height != 0 { continue }
-    for rows_down in -1..=1 {
+    for rows_down in -1..2 {
+      invariant every target: Target {
+        if (old found).has(target) { found.has(target) }
+      }
+
+      invariant every target: Target {
+        if target.is_on_stripe(canvas, start, length)
+            and Int(target.look.scale) < tried + Int(rows_down > 0) {
+          found.has(target)
+        }
+      }
+
       center = Point { x: start.x + scale.width, y: start.y + rows_down * scale.height }
       target = Target { center, look: Look { scale, dark, light } }
       if target.matches(canvas, max_flaws) { found.add(target) }
