@@ -1,8 +1,10 @@
 // Joins three corner targets into the frame of a code, and rebuilds its grid.
+part rules/frames, proofs/frames
+
 import ./canvas { Canvas }
 import ./grid { Grid, Square, square_of }
 import ./layout { Point, target_side, timing_line }
-import ./targets { Target }
+import ./targets { Look, Target }
 
 // How far a code is turned clockwise, and which way its top row then runs.
 pub table Turn  | degrees: Int | right: Int | down: Int {
@@ -20,40 +22,97 @@ const largest_standard_version = 40
 
 // Every three targets that are drawn alike, and stand as they would in a code of some version.
 pub fn find_all(found: Set<Target>) -> List<Frame> {
+  claim every frame: Frame {
+    if frame.stands_on(found) { result.has(frame) }
+  }
+
   var frames = List<Frame>()
   for corner in found {
-    for turn in Turn.all {
-      for version in 1..=largest_standard_version {
-        frame = Frame { corner, turn, side: layout.side_of(version) }
-        far = frame.side - 4
-        if found.has(Target { ..corner, center: frame.pixel(Point { x: far, y: 3 }) })
-            and found.has(Target { ..corner, center: frame.pixel(Point { x: 3, y: far }) }) {
-          frames.push(frame)
-        }
-      }
+    invariant every frame: Frame {
+      if frame.stands_on(found) { frames.has(frame) or _rest.has(frame.corner) }
     }
+
+    add_frames_at(corner, found, edit frames)
   }
 
   frames
 }
 
+fn add_frames_at(corner: Target, found: Set<Target>, edit frames: List<Frame>) {
+  claim every frame: Frame {
+    if (old frames).has(frame) or (frame.stands_on(found) and frame.corner == corner) {
+      frames.has(frame)
+    }
+  }
+
+  for tried, turn in Turn.all {
+    invariant every other: Frame {
+      if (old frames).has(other)
+          or (other.stands_on(found) and other.corner == corner and Int(other.turn) < tried) {
+        frames.has(other)
+      }
+    }
+
+    for version in 1..largest_standard_version + 1 {
+      invariant every other: Frame {
+        if (old frames).has(other)
+            or (other.stands_on(found)
+              and other.corner == corner
+              and Int(other.turn) < tried + Int(other.side < 17 + 4 * version)) {
+          frames.has(other)
+        }
+      }
+
+      frame = Frame { corner, turn, side: layout.side_of(version) }
+      far = frame.side - 4
+      if found.has(Target { ..corner, center: frame.pixel(Point { x: far, y: 3 }) })
+          and found.has(Target { ..corner, center: frame.pixel(Point { x: 3, y: far }) }) {
+        frames.push(frame)
+      }
+    }
+  }
+}
+
 // Where a square of the upright code is on the canvas.
 pub fn Frame.pixel(self, square: Point) -> Point {
+  claim (result.x, result.y) == @pixel_at(square.x, square.y)
+
   (x, y) = if @is_mirrored { (square.y - 3, square.x - 3) } else { (square.x - 3, square.y - 3) }
   @corner.pixel(x * @turn.right - y * @turn.down, x * @turn.down + y * @turn.right)
 }
 
 pub fn Frame.square(self, canvas: Canvas, point: Point) -> Square {
+  claim if @corner.look.is_readable() { result == @square_at(canvas, point) }
+
   @corner.look.square(canvas, @pixel(point))
 }
 
 pub fn Frame.grid(self, canvas: Canvas) -> Grid {
-  Grid.filled_by(@side, point => @square(canvas, point))
+  claim every code: Grid {
+    if @holds(code, canvas) { result == code }
+  }
+
+  read = Grid.filled_by(@side, point => @square(canvas, point))
+  prove every code: Grid {
+    if @holds(code, canvas) { read == code }
+  } by {
+    grid.same_squares_are_equal(read, code)
+  }
+
+  read
 }
 
 // Whether three quarters of the dotted lines between the targets are right. Targets of different
 // codes can stand as a code's would, but have no such lines between them.
 pub fn Frame.has_timing(self, canvas: Canvas) -> Bool {
+  claim every code: Grid {
+    if has_timing_lines(code)
+        and (@holds(code, canvas)
+          or Frame { ..self, is_mirrored: not @is_mirrored }.holds(code, canvas)) {
+      result
+    }
+  }
+
   var right = 0, total = 0
   for at in target_side + 1..@side - target_side - 1 {
     for point in [Point { x: at, y: timing_line }, Point { x: timing_line, y: at }] {

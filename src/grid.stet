@@ -55,3 +55,19 @@ pub fn Grid.count_differences(self, other: Grid) -> Int {
   for i, square in @squares { count += Int(square != other.squares[i]) }
   count
 }
+
+pub proof fn same_squares_are_equal(a: Grid, b: Grid) {
+  require a.side == b.side,
+    every point: Point {
+      if point.is_within(a.side) { a.square(point) == b.square(point) }
+    }
+
+  claim a == b
+
+  prove every i in 0..a.squares.size { a.squares[i] == b.squares[i] } by {
+    point = Point { x: i % a.side, y: i / a.side }
+    prove point.is_within(a.side) and point.y * a.side + point.x == i
+    unfold a.square(point)
+    unfold b.square(point)
+  }
+}

@@ -1,0 +1,130 @@
+// Why a drawn code's frame is found, and reads it back.
+part of frames
+
+// Whether a frame's three targets are among those that were found.
+pub spec fn Frame.stands_on(self, found: Set<Target>) -> Bool {
+  opaque
+
+  -(1 << 51) <= @corner.center.x <= 1 << 51
+    and -(1 << 51) <= @corner.center.y <= 1 << 51
+    and 21 <= @side <= 177
+    and @side % 4 == 1
+    and not @is_mirrored
+    and found.has(@corner)
+    and found.has(@target_at(@side - 4, 3))
+    and found.has(@target_at(3, @side - 4))
+}
+
+spec fn Frame.target_at(self, x: Int, y: Int) -> Target {
+  require -(1 << 51) <= @corner.center.x <= 1 << 51, -(1 << 51) <= @corner.center.y <= 1 << 51
+  require 0 <= x <= 177, 0 <= y <= 177
+
+  (pixel_x, pixel_y) = @pixel_at(x, y)
+  Target { ..@corner, center: Point { x: pixel_x, y: pixel_y } }
+}
+
+spec fn Frame.pixel_at(self, x: Int, y: Int) -> (Int, Int) {
+  (along, across) = if @is_mirrored { (y - 3, x - 3) } else { (x - 3, y - 3) }
+  (right, down) = match @turn {
+    :upright => (along, across)
+    :quarter => (-across, along)
+    :half => (-along, -across)
+    :three_quarter => (across, -along)
+  }
+
+  (@corner.center.x + right * @corner.look.width(), @corner.center.y + down * @corner.look.height())
+}
+
+spec fn Frame.square_at(self, canvas: Canvas, point: Point) -> Square {
+  (x, y) = @pixel_at(point.x, point.y)
+  @corner.look.square_at(canvas, x, y)
+}
+
+// Whether each of a frame's squares is the code's.
+pub spec fn Frame.holds(self, code: Grid, canvas: Canvas) -> Bool {
+  @side == code.side and @corner.look.is_readable() and every point: Point {
+    if point.is_within(code.side) { @square_at(canvas, point) == code.square(point) }
+  }
+}
+
+pub proof fn frame_holds(drawing: Drawing, code: Grid, canvas: Canvas) {
+  require has_targets(code), drawing.shows(code, canvas)
+  claim drawing.frame(code.side).holds(code, canvas)
+
+  unfold drawing.shows(code, canvas)
+  cases drawing.turn, drawing.is_mirrored, drawing.look.scale
+}
+
+// A target looks the same however it's turned or mirrored.
+proof fn target_is_perfect(drawing: Drawing, code: Grid, canvas: Canvas, left: Int, top: Int) {
+  require code.side <= 177, 0 <= left <= code.side - 7, 0 <= top <= code.side - 7
+  require has_target(code, left, top), drawing.shows(code, canvas)
+
+  spec target = drawing.target_at(left, top, code.side)
+  claim target.is_perfect(canvas)
+
+  unfold drawing.shows(code, canvas)
+  prove every y in 0..7 {
+    every x in 0..7 {
+      target.square_at(canvas, x, y) == targets.target_square(x, y)
+    }
+  } by {
+    target_square_is_right(drawing, code, canvas, left, top, x, y)
+  }
+
+  unfold target.is_perfect(canvas)
+}
+
+proof fn target_square_is_right(
+  drawing: Drawing,
+  code: Grid,
+  canvas: Canvas,
+  left: Int,
+  top: Int,
+  x: Int,
+  y: Int,
+) {
+  require code.side <= 177, 0 <= left <= code.side - 7, 0 <= top <= code.side - 7
+  require has_target(code, left, top), drawing.shows(code, canvas), 0 <= x < 7, 0 <= y < 7
+  claim drawing.target_at(left, top, code.side).square_at(canvas, x, y)
+    == targets.target_square(x, y)
+
+  unfold drawing.shows(code, canvas)
+  (a, b) = match drawing.turn {
+    :upright => (x, y)
+    :quarter => (y, 6 - x)
+    :half => (6 - x, 6 - y)
+    :three_quarter => (6 - y, x)
+  }
+
+  point = if drawing.is_mirrored {
+    Point { x: left + b, y: top + a }
+  } else {
+    Point { x: left + a, y: top + b }
+  }
+
+  prove code.square(point) == targets.target_square(x, y)
+  (pixel_x, pixel_y) = drawing.pixel_of(point.x, point.y, code.side)
+  prove drawing.look.square_at(canvas, pixel_x, pixel_y) == code.square(point)
+  cases drawing.turn, drawing.is_mirrored, drawing.look.scale
+}
+
+pub proof fn frame_stands(drawing: Drawing, code: Grid, canvas: Canvas, found: Set<Target>) {
+  require has_targets(code), drawing.shows(code, canvas)
+  require every target: Target {
+    if target.is_perfect(canvas) { found.has(target) }
+  }
+
+  spec frame = Frame { ..drawing.frame(code.side), is_mirrored: false }
+  claim frame.stands_on(found)
+
+  far = code.side - 7
+  target_is_perfect(drawing, code, canvas, 0, 0)
+  target_is_perfect(drawing, code, canvas, far, 0)
+  target_is_perfect(drawing, code, canvas, 0, far)
+  prove found.has(drawing.target_at(0, 0, code.side))
+  prove found.has(drawing.target_at(far, 0, code.side))
+    and found.has(drawing.target_at(0, far, code.side))
+  unfold frame.stands_on(found)
+  cases drawing.turn, drawing.is_mirrored, drawing.look.scale
+}
