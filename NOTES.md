@@ -28,6 +28,8 @@
 - A corner target may have up to seven wrong squares, if one of its three middle rows is intact.
 - A perfect target that belongs to no whole code is reported as incomplete, one line for each. So a
   code that was cut off usually gets two.
+- Where two readings overlap, only one is reported: the one with fewer repairs, or if they tie, the
+  one whose payload sorts first.
 - Messages between a code's rows are passed over if they have no blocks, `##` or colored background,
   and there are fewer than 20 in a row. A code may span up to 512 lines.
 - When prefixes are uneven, text that's printed over the start of a row can be taken for part of its

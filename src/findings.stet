@@ -78,14 +78,15 @@ fn read_alone(target: Target, canvas: Canvas) -> Finding {
 }
 
 // Where candidates overlap, the one with the best evidence, and so the lowest rank, is the finding.
-fn Finding.rank(self) -> (Int, Int) {
+// A tie between payloads goes by their bytes, since the order of the search depends on the drawing.
+fn Finding.rank(self) -> (Int, Int, [u8]) {
   match @outcome {
-    :decoded(_, decoded) => (0, decoded.repair_count())
-    :refused(:unsupported_encoding(_) | :malformed) => (1, 0)  // The check passed.
+    :decoded(_, decoded) => (0, decoded.repair_count(), decoded.payload)
+    :refused(:unsupported_encoding(_) | :malformed) => (1, 0, [])  // The check passed.
     :refused(:unsupported_version(_) | :beyond_repair | :unreadable_format) =>
-      (if @has_timing { 2 } else { 4 }, @area.width)
-    :micro_code(_) => (3, 0)
-    :lone_target => (5, 0)
+      (if @has_timing { 2 } else { 4 }, @area.width, [])
+    :micro_code(_) => (3, 0, [])
+    :lone_target => (5, 0, [])
   }
 }
 

@@ -150,3 +150,15 @@ test "a Micro QR code is named, however it's drawn" (style: Style, logger: Logge
   code = encoder.code_from_rows(encoder.micro_frame)
   expect summaries(logged(draw(code, style), logger)) == ["micro 13"]
 }
+
+test "two equally good readings give the same bytes however they're turned" {
+  // Two whole codes share a corner target, so they overlap and only one can be reported.
+  (first, second) = each(("a", "b"), ("b", "a"))
+  (lower, upper) = (code_of(first, 1), drawing.turned(code_of(second, 1), 2))
+  both = List.filled_by(35, y => List.filled_by(35, x => {
+    upper.get(y)?.get(x) == true or lower.get(y - 14)?.get(x - 14) == true
+  }))
+
+  style = Style { turns: each(0..4), is_mirrored: each(true, false) }
+  expect summaries(draw(both, style)).filter(text => text != "lone target") == ["a, 0 repaired"]
+}
