@@ -66,7 +66,27 @@ pub spec fn Canvas.shade_at(self, x: Int, y: Int) -> Shade {
 pub data Place { line: Int, is_bottom: Bool, column: Int }
 
 pub fn Canvas.place(self, pixel: Point) -> Place? {
+  claim result == @place_at(pixel.x, pixel.y)
+
   if not 0 <= pixel.y < @height() { return none }
   row = @rows[pixel.y / 2]
   Place { line: @lines[row.index].number, is_bottom: pixel.y % 2 == 1, column: pixel.x + row.shift }
+}
+
+// The places of the pixels at `x`, from `top` up to `end`, for the claims.
+pub spec fn Canvas.places_down(self, x: Int, top: Int, end: Int) -> List<Place> {
+  decreases end - top
+
+  if end <= top { return [] }
+  @places_down(x, top, end - 1) + if @place_at(x, end - 1) is some(place) { [place] } else { [] }
+}
+
+pub spec fn Canvas.place_at(self, x: Int, y: Int) -> Place? {
+  opaque
+
+  if not 0 <= y < 2 * @rows.size { return none }
+  row = @rows[y / 2]
+  line = @lines.get(row.index) else return none
+  if not Int.min_value() <= x + row.shift <= Int.max_value() { return none }
+  Place { line: line.number, is_bottom: y % 2 == 1, column: x + row.shift }
 }

@@ -92,7 +92,13 @@ pub fn decode(received: Grid) -> Decoded {
   fail Refusal.beyond_repair
 }
 
-pub fn Decoded.repair_count(self) -> Int { @received.count_differences(@repaired) }
+pub spec fn Decoded.repairs(self) -> Int { @received.differences(@repaired) }
+
+pub fn Decoded.repair_count(self) -> Int {
+  claim result == @repairs()
+
+  @received.count_differences(@repaired)
+}
 
 fn read_formats(received: Grid, version: Version) -> List<Format> {
   proved require received.side == layout.side_of(version)

@@ -1,7 +1,10 @@
 // Finds the codes in some lines, and decides between readings that claim the same characters.
+part rules/findings
+
 import ./canvas { Canvas, Place }
 import ./decoder { Decoded, Refusal }
-import ./frames { Frame }
+import ./frames { Drawing, Frame }
+import ./grid { Grid }
 import ./layout { Point }
 import ./lines { Line }
 import ./micro
@@ -23,43 +26,132 @@ pub fn Finding.last_line(self) -> Int { @area.starts[@area.starts.size - 1].line
 
 // Returns the findings in the order of the log.
 pub fn find_all(lines: [Line]) -> List<Finding> {
-  var candidates = canvas.all_of(lines).flat_map(candidates_on)
-  candidates.sort_by(candidate => candidate.rank())
+  // However a code is drawn, its reading is reported, unless one that's as good overlaps it.
+  claim every picture in canvas.all_of(lines) {
+    every code: Grid {
+      every drawing: Drawing {
+        if is_findable(code) and drawing.shows(code, picture) {
+          any reading: Finding {
+            reading.is_reading_of(code, drawing, picture) and reading.is_settled_by(result)
+          }
+        }
+      }
+    }
+  }
+
+  // No part of the log is reported twice.
+  claim are_apart(result)
+  claim every i in 1..result.size { result[i - 1].first_line() <= result[i].first_line() }
+
+  var findings = choose(canvas.all_of(lines).flat_map(candidates_on))
+  findings.sort_by(finding => (finding.first_line(), finding.area.starts[0].column))
+  findings
+}
+
+fn choose(take candidates: List<Finding>) -> List<Finding> {
+  claim every candidate in candidates { candidate.is_settled_by(result) }
+  claim are_apart(result)
+
+  var ranked = candidates
+  ranked.sort_by(candidate => candidate.rank())
+  spec order = ranked
+  prove every j in 0..order.size {
+    every i in 0..j { order[i].is_as_good_as(order[j]) }
+  }
 
   var findings = List<Finding>(), taken = Set<Place>()
-  for candidate in take candidates {
+  for at, candidate in take ranked {
+    invariant every place: Place {
+      taken.has(place) == any finding in findings { finding.area.covers(place) }
+    }
+
+    invariant every finding in findings {
+      any i in 0..at { order[i] == finding }
+    }
+
+    invariant every i in 0..at { order[i].is_settled_by(findings) }
+    invariant are_apart(findings)
+
     if candidate.area.overlaps(taken) { continue }
     candidate.area.add_to(edit taken)
     findings.push(candidate)
   }
 
-  findings.sort_by(finding => (finding.first_line(), finding.area.starts[0].column))
   findings
 }
 
 fn candidates_on(canvas: Canvas) -> List<Finding> {
-  found = targets.find_all(canvas)
-  var candidates = List<Finding>()
-  for frame in frames.find_all(found) {
-    has_timing = frame.has_timing(canvas)
-
-    // A large frame is never decoded, so only its timing shows that it's a code.
-    if frame.side > layout.side_of(layout.max_version) and not has_timing { continue }
-    for is_mirrored in [false, true] {
-      outcome = read(Frame { ..frame, is_mirrored }, canvas)
-      candidates.push(Finding { area: area_of(frame, canvas), has_timing, outcome })
+  claim every code: Grid {
+    every drawing: Drawing {
+      if is_findable(code) and drawing.shows(code, canvas) {
+        any reading in result { reading.is_reading_of(code, drawing, canvas) }
+      }
     }
   }
 
+  found = targets.find_all(canvas)
+  standing = frames.find_all(found)
+  prove every code: Grid {
+    every drawing: Drawing {
+      if is_findable(code) and drawing.shows(code, canvas) {
+        standing.has(Frame { ..drawing.frame(code.side), is_mirrored: false })
+      }
+    }
+  } by {
+    frames.frame_stands(drawing, code, canvas, found)
+  }
+
+  var candidates = standing.flat_map(frame => readings_of(frame, canvas))
+
   // With no others to back it up, a target has to be perfect.
+  spec framed = candidates
   for target in found {
+    invariant framed.is_prefix_of(candidates)
+
     if target.matches(canvas, 0) { candidates.push(read_alone(target, canvas)) }
   }
 
   candidates
 }
 
+// A frame read as it stands, and then mirrored.
+fn readings_of(frame: Frame, canvas: Canvas) -> List<Finding> {
+  claim every code: Grid {
+    every drawing: Drawing {
+      if is_findable(code)
+          and drawing.shows(code, canvas)
+          and frame == Frame { ..drawing.frame(code.side), is_mirrored: false } {
+        result.size == 2 and result[Int(drawing.is_mirrored)].is_reading_of(code, drawing, canvas)
+      }
+    }
+  }
+
+  prove every code: Grid {
+    every drawing: Drawing {
+      if is_findable(code) and drawing.shows(code, canvas) {
+        drawing.frame(code.side).holds(code, canvas)
+      }
+    }
+  } by {
+    frames.frame_holds(drawing, code, canvas)
+  }
+
+  has_timing = frame.has_timing(canvas)
+
+  // A large frame is never decoded, so only its timing shows that it's a code.
+  if frame.side > layout.side_of(layout.max_version) and not has_timing { return [] }
+  area = area_of(frame, canvas)
+  [
+    Finding { area, has_timing, outcome: read(Frame { ..frame, is_mirrored: false }, canvas) },
+    Finding { area, has_timing, outcome: read(Frame { ..frame, is_mirrored: true }, canvas) },
+  ]
+}
+
 fn read(frame: Frame, canvas: Canvas) -> Outcome {
+  claim every code: Grid {
+    if frame.holds(code, canvas) { result.is_for(code) }
+  }
+
   decoded = decoder.decode(frame.grid(canvas)) catch refusal { return :refused(refusal) }
   :decoded(frame, decoded)
 }
@@ -91,11 +183,20 @@ fn Finding.rank(self) -> (Int, Int, [u8]) {
 }
 
 fn area_of(frame: Frame, canvas: Canvas) -> Area {
+  claim every drawing: Drawing {
+    if 21 <= frame.side <= 177
+        and frame == Frame { ..drawing.frame(frame.side), is_mirrored: false } {
+      result.is_at(drawing, frame.side, canvas)
+    }
+  }
+
   scale = frame.corner.look.scale
   a = frame.pixel(Point { x: 0, y: 0 })
   b = frame.pixel(Point { x: frame.side - 1, y: frame.side - 1 })
   var starts = List<Place>()
   for y in min(a.y, b.y)..max(a.y, b.y) + scale.height {
+    invariant starts == canvas.places_down(min(a.x, b.x), min(a.y, b.y), y)
+
     if canvas.place(Point { x: min(a.x, b.x), y }) is some(place) { starts.push(place) }
   }
 
@@ -103,13 +204,31 @@ fn area_of(frame: Frame, canvas: Canvas) -> Area {
 }
 
 fn Area.overlaps(self, places: Set<Place>) -> Bool {
+  claim result == any place: Place { @covers(place) and places.has(place) }
+
   @starts.any(start => any i in 0..@width {
     places.has(Place { ..start, column: start.column + i })
   })
 }
 
 fn Area.add_to(self, edit places: Set<Place>) {
-  for start in @starts {
-    for i in 0..@width { places.add(Place { ..start, column: start.column + i }) }
+  claim every place: Place {
+    places.has(place) == ((old places).has(place) or @covers(place))
+  }
+
+  for row, start in @starts {
+    invariant every place: Place {
+      places.has(place)
+        == ((old places).has(place) or any j in 0..row { is_in_run(place, @starts[j], @width) })
+    }
+
+    spec before = places
+    for i in 0..@width {
+      invariant every place: Place {
+        places.has(place) == (before.has(place) or is_in_run(place, start, i))
+      }
+
+      places.add(Place { ..start, column: start.column + i })
+    }
   }
 }

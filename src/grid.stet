@@ -48,8 +48,13 @@ pub fn Grid.set(edit self, point: Point, square: Square) {
   @squares[point.y * @side + point.x] = square
 }
 
+pub spec fn Grid.differences(self, other: Grid) -> Int {
+  range_list(0, @squares.size).count(i => @squares.get(i) != other.squares.get(i))
+}
+
 pub fn Grid.count_differences(self, other: Grid) -> Int {
   require @side == other.side
+  claim result == @differences(other)
 
   var count = 0
   for i, square in @squares { count += Int(square != other.squares[i]) }

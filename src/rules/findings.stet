@@ -1,0 +1,79 @@
+// What has to be reported of a drawn code, for the claims.
+part of findings
+
+// Whether a grid has what a code is found by. A large one is never decoded, so it needs its timing.
+spec fn is_findable(code: Grid) -> Bool {
+  frames.has_targets(code) and (code.side <= 41 or frames.has_timing_lines(code))
+}
+
+// Whether this is what decoding the code's own grid gives, which no drawing can affect, and whether
+// it's where the code is drawn.
+spec fn Finding.is_reading_of(self, code: Grid, drawing: Drawing, canvas: Canvas) -> Bool {
+  opaque
+
+  @outcome.is_for(code)
+    and (@has_timing or not frames.has_timing_lines(code))
+    and @area.is_at(drawing, code.side, canvas)
+}
+
+spec fn Outcome.is_for(self, code: Grid) -> Bool {
+  match self {
+    :decoded(_, decoded) => decoder.decode(code) returns own and own == decoded
+    :refused(refusal) => decoder.decode(code) fails refusal
+    :micro_code(_) | :lone_target => false
+  }
+}
+
+spec fn Area.is_at(self, drawing: Drawing, side: Int, canvas: Canvas) -> Bool {
+  opaque
+
+  @width == side * drawing.look.width()
+    and @starts
+      == canvas.places_down(drawing.left, drawing.top, drawing.top + side * drawing.look.height())
+}
+
+// Whether it's reported, or else another finding has some of its pixels, and as good a claim to
+// them.
+spec fn Finding.is_settled_by(self, reported: [Finding]) -> Bool {
+  any other in reported {
+    other == self or (other.area.meets(@area) and other.is_as_good_as(self))
+  }
+}
+
+// Only a payload can displace a payload, and only if it took no more repairs. Nothing that was
+// merely glimpsed can displace the name of an unsupported size or encoding.
+spec fn Finding.is_as_good_as(self, other: Finding) -> Bool {
+  opaque
+
+  match other.outcome {
+    :decoded(_, theirs) => @outcome is :decoded(_, ours)
+      and (ours.repairs(), ours.payload) <= (theirs.repairs(), theirs.payload)
+    :refused(:unsupported_encoding(_) | :malformed) =>
+      @outcome is :decoded(_, _) | :refused(:unsupported_encoding(_) | :malformed)
+    :refused(:unsupported_version(_)) =>
+      not other.has_timing or @outcome is :decoded(_, _) | :refused(_)
+    else => true
+  }
+}
+
+spec fn Area.meets(self, other: Area) -> Bool {
+  opaque
+
+  any place: Place { @covers(place) and other.covers(place) }
+}
+
+spec fn Area.covers(self, place: Place) -> Bool {
+  any start in @starts { is_in_run(place, start, @width) }
+}
+
+spec fn is_in_run(place: Place, start: Place, width: Int) -> Bool {
+  place.line == start.line
+    and place.is_bottom == start.is_bottom
+    and start.column <= place.column < start.column + width
+}
+
+spec fn are_apart(findings: [Finding]) -> Bool {
+  every i in 0..findings.size {
+    every j in 0..findings.size { i == j or not findings[i].area.meets(findings[j].area) }
+  }
+}
