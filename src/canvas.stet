@@ -11,18 +11,40 @@ pub type Canvas { lines: [Line], rows: List<Row> }
 // Every different picture that the lines can be read as. A line without ink may be a blank row of a
 // code, or another message that came between two of its rows, so both are tried.
 pub fn all_of(lines: [Line]) -> List<Canvas> {
+  // One is the lines just as they're printed.
+  claim if lines.any(line => line.has_ink()) {
+    any canvas in result { canvas.is_printed_by(lines) }
+  }
+
   var layouts = List<List<Row>>()
-  for alignment in Alignment.all {
+  for tried, alignment in Alignment.all {
+    invariant tried == 0 or (layouts.size > 0 and layouts[0] == rows_of(lines, :margin))
+
     rows = rows_of(lines, alignment)
     layouts.push_unique(rows)
     layouts.push_unique(rows.filter(row => lines[row.index].has_ink()))
   }
 
-  layouts.map(rows => Canvas { lines, rows })
+  canvases = layouts.map(rows => Canvas { lines, rows })
+  prove if lines.any(line => line.has_ink()) { canvases[0].is_printed_by(lines) }
+  canvases
+}
+
+// Whether each line gives two rows of pixels, with none shifted.
+pub spec fn Canvas.is_printed_by(self, printed: [Line]) -> Bool {
+  @height() == 2 * printed.size and every y in 0..2 * printed.size {
+    every x: Int {
+      @shade_at(x, y) == lines.shade_in(printed[y / 2].cells, x, y % 2 == 0)
+    }
+  }
 }
 
 // Shifts are counted from the first line's, so that alignments which agree give equal rows.
 fn rows_of(lines: [Line], alignment: Alignment) -> List<Row> {
+  claim if alignment is :margin and lines.any(line => line.has_ink()) {
+    result.size == lines.size and every i, row in result { row.index == i and row.shift == 0 }
+  }
+
   first = lines.first_where(line => line.has_ink()) else return []
   origin = alignment.anchor(first)
   List.filled_by(lines.size, index => {

@@ -1,5 +1,7 @@
 // Turns a line of a log into cells, one for each character. A cell is two pixels tall, since a half
 // block can color each half by itself.
+part rules/lines
+
 import ./escapes { Color, Pen }
 
 // What a pixel shows. Any two shades but text can be a code's dark and light, either way around.
@@ -18,6 +20,14 @@ pub type Line { pub readonly number: Int, pub readonly cells: List<Cell> }
 
 // Text after the last ink is dropped, since a logger may have put it in place of trailing spaces.
 pub fn Line.new(number: Int, cells: [Cell]) -> Line {
+  // Only text is changed, and so no pixel of a code is lost.
+  claim result.number == number
+  claim every column: Int {
+    shade_in(cells, column, true) is :text or every is_top: Bool {
+      shade_in(result.cells, column, is_top) == shade_in(cells, column, is_top)
+    }
+  }
+
   last_ink = cells.find_last_where(cell => cell.has_ink()) else return Line { number, cells: [] }
   var end = last_ink + 1
   while end < cells.size and not cells[end].is_text() { end += 1 }
@@ -32,16 +42,6 @@ pub fn Line.shade(self, column: Int, is_top: Bool) -> Shade {
 
   cell = @cells.get(column) else return :paper
   if is_top { cell.top } else { cell.bottom }
-}
-
-pub spec fn shade_in(cells: [Cell], column: Int, is_top: Bool) -> Shade {
-  if not 0 <= column < cells.size {
-    :paper
-  } else if is_top {
-    cells[column].top
-  } else {
-    cells[column].bottom
-  }
 }
 
 type Glyph = blank | full | upper | lower | other
@@ -61,8 +61,18 @@ fn is_in_hash_run(bytes: [u8], at: Int) -> Bool {
 
 // `pen` has the colors in force, which carry over from one line to the next.
 pub fn read_cells(bytes: [u8], edit pen: Pen) -> List<Cell> {
+  // Without colors, each character is one cell, with ink just where the character has it.
+  claim if old pen == Pen {} and is_plain(bytes) {
+    pen == Pen {} and result == plain_cells(bytes, 0)
+  }
+
   var cells = List<Cell>(), at = 0
   while at < bytes.size {
+    invariant at >= 0
+    invariant if old pen == Pen {} and is_plain(bytes) {
+      pen == Pen {} and cells + plain_cells(bytes, at) == plain_cells(bytes, 0)
+    }
+
     if bytes[at] == escapes.escape {
       at += pen.apply_escape(bytes[at..])
     } else if bytes[at] < ' ' and bytes[at] != '\t' {
