@@ -1,4 +1,6 @@
 // The words and the picture that are printed for each finding.
+part rules/report
+
 import ./decoder { Decoded, Refusal }
 import ./findings { Finding }
 import ./frames { Frame }
@@ -8,6 +10,13 @@ import ./quoting
 import ./segments { Encoding }
 
 pub fn describe(finding: Finding) -> Text {
+  // A payload and a picture are only ever made from this finding's own checked code.
+  claim before quoting.escape(bytes) {
+    finding.outcome is :decoded(_, decoded) and bytes == decoded.payload
+  }
+
+  claim before picture_rows(shown) { finding.outcome is :decoded(_, decoded) and shown == decoded }
+
   place = "lines {finding.first_line()}-{finding.last_line()}"
   match finding.outcome {
     :decoded(frame, decoded) => {
@@ -59,10 +68,21 @@ fn picture(decoded: Decoded) -> Text {
   side = decoded.repaired.side
   edge = "─".repeat(2 * side + 4)
   margin = "│{" ".repeat(2 * side + 4)}│\n"
-  var text = "┌{edge}┐\n{margin}"
+  "┌{edge}┐\n{margin}{picture_rows(decoded)}{margin}└{edge}┘"
+}
+
+fn picture_rows(decoded: Decoded) -> Text {
+  claim result.bytes == rows_of(decoded, decoded.repaired.side)
+
+  side = decoded.repaired.side
+  var text = ""
   for y in 0..side {
+    invariant text.bytes == rows_of(decoded, y)
+
     text.add("│  ")
     for x in 0..side {
+      invariant text.bytes == rows_of(decoded, y) + "│  " + marks_of(decoded, y, x)
+
       square = decoded.repaired.at(Point { x, y })
       text.add(mark(square, square == decoded.received.at(Point { x, y })))
     }
@@ -70,7 +90,7 @@ fn picture(decoded: Decoded) -> Text {
     text.add("  │\n")
   }
 
-  text + "{margin}└{edge}┘"
+  text
 }
 
 fn reason(refusal: Refusal) -> Text {
