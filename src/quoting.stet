@@ -1,17 +1,32 @@
 // Shows a payload's exact bytes on one line. A payload comes from a stranger, so nothing in it may
 // reach the terminal as a control character.
+part rules/quoting, proofs/quoting
+
 import unicode
 
 // Visible UTF-8 is kept as it is. Any other byte is written as \xhh, and a quote or a backslash
 // gets a backslash before it.
 pub fn escape(bytes: [u8]) -> Text {
   claim every byte in result.bytes { byte >= ' ' and byte != 0x7f }
+  claim every character in result.chars { not character.is_unsafe_to_print() }
+
+  // The exact bytes can be read back, and no quote among them ends the payload early.
+  claim reads_as(result, bytes)
 
   var text = "", at = 0
   while at < bytes.size {
+    invariant 0 <= at <= bytes.size and reads_as(text, bytes[..at])
+    invariant every character in text.chars { not character.is_unsafe_to_print() }
+
+    spec before = text.bytes
     if bytes.decode_char(at) is some((character, size)) and is_visible(character) {
       if character is '"' | '\\' { text.push('\\') }
       text.push_char(character)
+      prove "{character}".bytes == bytes[at..at + size]
+      proof if character is not '"' | '\\' {
+        plain_bytes_read_back(before, bytes[..at], bytes[at..at + size])
+      }
+
       at += size
     } else {
       text.add("\\x{bytes[at].hex(2)}")
