@@ -2,6 +2,7 @@
 part rules/decoder, proofs/decoder
 
 import ./blocks { Checked }
+import ./field
 import ./formats { Format }
 import ./grid { Grid, square_of }
 import ./layout { Point, Version }
@@ -15,11 +16,14 @@ pub type Decoded {
   pub readonly repaired: Grid,
   checked: Checked,
 }
-  // A payload is all that some blocks hold, and those have passed the check of its format.
-  claim @checked.version == @version and @checked.level == @format.level
-  claim segments.is_supported_from(@checked.data(), 0)
-  claim @payload == segments.payload(@checked.data())
-  claim is_repair_of(@checked, @received, @format)
+  // The blocks have passed the check, and are the received grid's own, repaired within their
+  // rating.
+  claim @checked.version == @version and is_repair_of(@checked, @received, @format)
+
+  // The payload is all that those blocks hold, and all of that is valid and supported.
+  claim segments.is_supported_from(data_of(@checked), 0)
+  claim segments.problem_from(data_of(@checked), 0) is none
+  claim @payload == segments.characters_from(data_of(@checked), 0)
 
   // The repaired grid is a whole code, which holds those same blocks.
   claim is_whole(@repaired, @version, @format)
@@ -42,6 +46,9 @@ pub fn decode(received: Grid) -> Decoded {
   claim if fails Refusal.unsupported_version(named) { 17 + 4 * named == received.side }
 
   claim if succeeds { result.received == received }
+
+  // No grid crashes the decoder. The two that are let off are tested on every input they take.
+  claim never panics except [layout.data_places, field.divide]
 
   // A refusal names an encoding only if the code's checked data has that one.
   claim if fails Refusal.unsupported_encoding(named) { has_problem(received, :unsupported(named)) }

@@ -25,6 +25,7 @@ pub fn power_of_two(exponent: Int) -> u8 { powers[exponent.floor_mod(period)] }
 
 pub fn divide(a: u8, b: u8) -> u8 {
   require b != 0
+  proved require b != 0
 
   exponent = powers.find(b) else panic("every element but 0 is a power of 2")
   multiply(a, power_of_two(-exponent))

@@ -28,6 +28,7 @@ fn is_within(a: [u8], b: [u8], limit: Int) -> Bool {
 
 // Returns the intact block that's at most `limit` codewords from `received`, if there is one.
 pub fn repair(received: [u8], check_count: Size, limit: Size) -> List<u8>? {
+  proved require check_count <= 255
   claim if result is some(block) {
     passes_check(block, check_count) and differs_by_at_most(block, received, limit)
   }
@@ -42,10 +43,13 @@ pub fn repair(received: [u8], check_count: Size, limit: Size) -> List<u8>? {
 // Finds the wrong codewords by Chien's search, and their values by Forney's formula. With too much
 // damage, the answer can be anything.
 fn propose_repair(received: [u8], check_count: Size) -> List<u8>? {
+  proved require check_count <= 255
   claim if passes_check(received, check_count) { result == received }
+  claim never panics except [field.divide]
 
   syndromes = List.filled_by(check_count, i => syndrome(received, i))
   locator = error_locator(syndromes)
+  prove syndromes.size == check_count and locator.size > 0
   evaluator =
     List.filled_by(check_count, i => product_coefficient(locator, syndromes, i)).reversed()
   derivative = List
@@ -71,6 +75,7 @@ fn propose_repair(received: [u8], check_count: Size) -> List<u8>? {
 // its lowest coefficient first.
 fn error_locator(syndromes: [u8]) -> List<u8> {
   claim if every value in syndromes { value == 0 } { result == [1] }
+  claim result.size > 0
 
   var locator: List<u8> = [1], correction: List<u8> = [1], error_count = 0
   for step in 0..syndromes.size {

@@ -168,12 +168,18 @@ fn read_utf8_marker(data: [u8], start: Int) -> Int {
 
 fn read_bits(data: [u8], start: Int, width: Int) -> Int {
   require start >= 0 and width >= 0
+  proved require width <= 21
+  claim never panics
   claim if succeeds { result == number_in(data, start, start + width) }
   claim if start + width <= 8 * data.size { succeeds } else { fails Problem.malformed }
 
-  if start + width > 8 * data.size { fail Problem.malformed }
+  if start > 8 * data.size - width { fail Problem.malformed }
   var value = 0
-  for at in start..start + width { value = 2 * value + Int((data[at / 8] >> (7 - at % 8)) & 1) }
+  for at in start..start + width {
+    invariant value == number_in(data, start, at)
+
+    value = 2 * value + Int((data[at / 8] >> (7 - at % 8)) & 1)
+  }
 
   value
 }

@@ -25,6 +25,10 @@ pub spec fn data_in(code: Grid, version: Version, format: Format) -> [u8] {
   blocks.data_in(blocks_in(code, version, format), version, format.level)
 }
 
+spec fn data_of(checked: Checked) -> [u8] {
+  blocks.data_in(checked.blocks, checked.version, checked.level)
+}
+
 // Whether checked blocks are a grid's own, read in a format that it shows, and repaired within
 // their rating.
 spec fn is_repair_of(checked: Checked, code: Grid, format: Format) -> Bool {
@@ -44,9 +48,7 @@ spec fn is_repair_of(checked: Checked, code: Grid, format: Format) -> Bool {
 spec fn has_problem(code: Grid, problem: segments.Problem) -> Bool {
   any checked: Checked {
     any format: Format {
-      is_repair_of(checked, code, format)
-        and segments.problem_from(blocks.data_in(checked.blocks, checked.version, checked.level), 0)
-          == problem
+      is_repair_of(checked, code, format) and segments.problem_from(data_of(checked), 0) == problem
     }
   }
 }
