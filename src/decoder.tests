@@ -1,6 +1,6 @@
 import random
 import ./encoder { Code, byte_segment, code_of, encode }
-import ./formats { Mask }
+import ./formats { Level, Mask }
 
 type LevelIndex = Int where 0 <= it <= 3
 
@@ -114,4 +114,23 @@ test "what can't be read is refused by name" {
     encode(byte_segment("pay") + "1000000000010110110011111", 1, 0, 0)
   ) fails Refusal.unsupported_encoding(:kanji)
   expect read(encode("010011111111", 1, 0, 0)) fails Refusal.malformed
+}
+
+// The claims would say nothing of real codes if their rules were wrong, so these try the rules.
+fn expect_whole(code: Grid, version: Version, format: Format, payload: [u8]) {
+  tested claim is_whole(code, version, format)
+  tested claim segments.characters_from(data_in(code, version, format), 0) == payload
+
+  expect decode(code).payload == payload
+}
+
+test "the claims' rules take the test encoder's codes for whole ones" {
+  (version, level) = (each(1..7), each(0..4))
+  format = Format { level: Level.all[3 - level], mask: (4 * version + level) % 8 }
+  expect_whole(
+    grid_of(encode(byte_segment("pay 12"), version, level, format.mask)),
+    version,
+    format,
+    "pay 12",
+  )
 }
