@@ -9,6 +9,7 @@ test anchors_in {
   " ▄█ █"             => [0, 0, 0, 0, 1, 5]
   "█ web: ▄█ █"       => [0, 6, 7, 2, 7, 11]
   "1:█ █ok████"       => [0, 7, 8, 5, 7, 11]
+  "1:███ok█████"      => [0, 2, 3, 0, 2, 12]
   "1: █ █"            => [0, 2, 3, 0, 3, 6]
   ""                  => [0, 0, 0, 0, 0, 0]
 }

@@ -99,6 +99,15 @@ test "either copy of the format is enough" {
   expect decoded.repaired == intact and decoded.repair_count() == 15
 }
 
+test "a copy of the format that has become another's is repaired" {
+  intact = grid_of(code_of("pay"))
+  other = grid_of(encode(byte_segment("pay"), 2, each(0..4), each(0, 3, 7)))
+  var received = copy intact
+  for point in layout.format_places(2)[each(0, 1)] { received.set(point, other.at(point)) }
+  decoded = decode(received)
+  expect decoded.payload == "pay".bytes and decoded.repaired == intact
+}
+
 test "with both copies lost, the format is unreadable" {
   var received = grid_of(code_of("pay"))
   for places in layout.format_places(2) {

@@ -162,3 +162,75 @@ test "two equally good readings give the same bytes however they're turned" {
   style = Style { turns: each(0..4), is_mirrored: each(true, false) }
   expect summaries(draw(both, style)).filter(text => text != "lone target") == ["a, 0 repaired"]
 }
+
+test "a large code is named if three quarters of its timing is right" {
+  (wrong, expected) =
+    each((14, "unsupported_version(7)"), (15, "lone target; lone target; lone target"))
+  var code = encoder.noise_code(7)  // Its two timing lines have 58 squares.
+  for x in 8..8 + wrong { code[6][x] = not code[6][x] }
+  expect summaries(draw(code)).join("; ") == expected
+}
+
+test "four refused codes in a square are each named once, though their targets also line up" {
+  (version, gap) = each((3, 7), (7, 1), (7, 5))
+  code = draw(encoder.noise_code(version), Style { is_halved: false, turns: each(0..4) })
+  rows = beside(code, code, gap) + List.filled(gap, "") + beside(code, code, gap)
+  upper = (1, code.size)
+  lower = (code.size + gap + 1, rows.size)
+  found = findings_in(rows)
+  expect found.map(finding => (finding.first_line(), finding.last_line()))
+    == [upper, upper, lower, lower]
+  expect found.map(summary) == List.filled(4, summaries(code)[0])
+}
+
+test "a target by itself is only reported if it's perfect" {
+  var target = code_of("pay")[..7].map(row => copy row[..7])
+  expect summaries(draw(target)) == ["lone target"]
+  target[0][0] = false
+  expect summaries(draw(target)).is_empty()
+}
+
+test "each kind of Micro QR code is named by its size, if it has its timing" {
+  // The standard's format words for M1, M2-L, M2-M, M3-L, M3-M, M4-L, M4-M and M4-Q, with mask 0.
+  (word, side) = each(
+    (0x4445, 11),
+    (0x55ae, 13),
+    (0x6793, 13),
+    (0x7678, 15),
+    (0x06de, 15),
+    (0x1735, 17),
+    (0x2508, 17),
+    (0x34e3, 17),
+  )
+  full = code_of("pay")
+  var code = List.filled_by(side, y => List.filled_by(side, x => {
+    if x < 8 and y < 8 { full[y][x] } else { (x + y) % 2 == 0 }
+  }))
+
+  for bit in 0..8 { code[bit + 1][8] = ((word >> bit) & 1) == 1 }
+  for bit in 8..15 { code[8][15 - bit] = ((word >> bit) & 1) == 1 }
+  expect summaries(draw(code)) == ["micro {side}"]
+  code[0][side - 1] = false
+  expect summaries(draw(code)) == ["lone target"]
+}
+
+test "a full code with wrong codewords gives the same bytes however it's drawn" (
+  payload: [u8; 44],
+  wrong: [u8; 11],
+  mask: Mask,
+  style: Style,
+  logger: Logger,
+) {
+  // At level H, version 5 has blocks of two sizes, and repairs 11 codewords in each.
+  var words = encoder.codewords(byte_segment(payload), 5, 3)
+  for at in wrong { words[Int(at) % words.size] ^= 0xff }
+  [finding] = findings_in(logged(draw(encoder.draw(words, 5, 3, mask), style), logger))
+    else panic("expected one finding")
+  :decoded(_, decoded) = finding.outcome else panic("expected a payload")
+  expect decoded.payload == payload
+}
+
+test "an unsupported encoding is named however it's drawn" (style: Style, logger: Logger) {
+  code = encode(byte_segment("pay") + "1000000000010110110011111", 1, 0, 0)
+  expect summaries(logged(draw(code, style), logger)) == ["unsupported_encoding(kanji)"]
+}

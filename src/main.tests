@@ -80,6 +80,29 @@ test "a refused code doesn't stop the next from being decoded" with scenarios {
   })
 }
 
+test "the heading says how the code was drawn" with scenarios {
+  (style, words) = each(
+    (Style { is_doubled: true, is_mirrored: true }, "half blocks in doubled columns, mirrored"),
+    (Style { is_halved: false, turns: 2 }, "single columns, turned 180° clockwise"),
+    (Style { is_halved: false, is_doubled: true, is_inverted: true }, "doubled columns, inverted"),
+  )
+
+  with_tool(() => {
+    rows = draw(code_of("pay"), style)
+    expect run_on(rows).stdout.lines()[0]
+      == "lines 1-{rows.size}: version 2 (25x25), level M, mask 3, {words}"
+  })
+}
+
+test "a code that's drawn in colors isn't called inverted" with scenarios {
+  var rows = draw(code_of("pay"), Style { is_inverted: each(true, false), border: 1 })
+  rows[0] = "\u{1b}[30;47m{rows[0]}"
+  with_tool(() => {
+    expect run_on(rows).stdout.lines()[0]
+      == "lines 1-13: version 2 (25x25), level M, mask 3, half blocks"
+  })
+}
+
 type Coordinate = Int where 0 <= it < 25
 
 test "the picture is upright, and marks exactly the squares that were wrong" (

@@ -4,6 +4,7 @@ test escape {
   "a\r\nb\u{1b}[2J"     => `a\x0d\x0ab\x1b[2J`
   "\u{9b}\u{202e}"      => `\xc2\x9b\xe2\x80\xae`
   "a\u{200b}b\u{a0}"    => `a\xe2\x80\x8bb\xc2\xa0`
+  "a\u{3164}b\u{fe0f}"  => `a\xe3\x85\xa4b\xef\xb8\x8f`
   [0xff, 0xc3, 0, 0x7f] => `\xff\xc3\x00\x7f`
 }
 

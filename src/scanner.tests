@@ -69,3 +69,37 @@ test "any bytes in a code's lines leave its payload right or unread" (
 
   expect (found + scanner.finish()).all(finding => summary(finding) is "pay" | "not decoded")
 }
+
+test "a code may span nearly 512 lines, even where the window is cut" {
+  // Each of its 25 rows is followed by as many messages as are passed over.
+  spread = draw(code_of("pay"), Style { is_halved: false })
+    .flat_map(row => [row] + List.filled(19, "waiting"))
+  var scanner = Scanner(), found = List<Finding>()
+  for row in List.filled(each(3580, 3620, 4090), "█") + spread {
+    found.append(scanner.add_line(row))
+  }
+
+  expect (found + scanner.finish()).map(summary) == ["pay"]
+}
+
+test "colors carry over from one line to the next" {
+  var rows = draw(code_of("pay"))
+  rows[0] = "\u{1b}[30;47m{rows[0]}"
+  expect scan(rows, 21) == ["pay"]
+}
+
+type Edge = Int where 0 <= it <= 14
+
+test "a code that's cut on any side gives its own payload or none" (style: Style, cuts: [Edge; 4]) {
+  [top, bottom, left, right] = cuts
+  whole = draw(code_of("pay", 3), style)
+  rows = whole[top..max(whole.size - bottom, top)].map(row => {
+    characters = row.char_list()
+    characters.last_items(max(characters.size - left, 0))
+      .first_items(max(characters.size - left - right, 0))
+      .map(character => "{character}")
+      .join("")
+  })
+
+  expect scan(rows, 64).all(text => text is "pay" | "not decoded")
+}

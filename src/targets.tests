@@ -20,6 +20,16 @@ test "a target is placed by its center" {
   expect found.map(target => (target.center.x, target.center.y)) == [(4, 4), (22, 4), (4, 22)]
 }
 
+test "any one of a target's three middle rows is enough to find it" {
+  intact = each(2..5)
+  var rows = draw(code_of("pay"), Style { is_halved: false })
+  for row in 2..5 {
+    if row != intact { rows[row] = overprint(rows[row], 3, "x") }
+  }
+
+  expect targets_in(rows).size == 3
+}
+
 test "a target survives a word across any one row, but no more" {
   row = each(0..7)
   var rows = draw(code_of("pay"), Style { is_halved: false })
