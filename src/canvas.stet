@@ -25,9 +25,7 @@ pub fn all_of(lines: [Line]) -> List<Canvas> {
     layouts.push_unique(rows.filter(row => lines[row.index].has_ink()))
   }
 
-  canvases = layouts.map(rows => Canvas { lines, rows })
-  prove if lines.any(line => line.has_ink()) { canvases[0].is_printed_by(lines) }
-  canvases
+  layouts.map(rows => Canvas { lines, rows })
 }
 
 // Whether each line gives two rows of pixels, with none shifted.

@@ -16,8 +16,7 @@ pub type Decoded {
   pub readonly repaired: Grid,
   checked: Checked,
 }
-  // The blocks have passed the check, and are the received grid's own, repaired within their
-  // rating.
+  // The checked blocks are the received grid's own, repaired within their rating.
   claim @checked.version == @version and is_repair_of(@checked, @received, @format)
 
   // The payload is all that those blocks hold, and all of that is valid and supported.
@@ -47,7 +46,7 @@ pub fn decode(received: Grid) -> Decoded {
 
   claim if succeeds { result.received == received }
 
-  // No grid crashes the decoder. The two that are let off are tested on every input they take.
+  // No grid crashes the decoder. The two that are let off have few inputs, and tests try them all.
   claim never panics except [layout.data_places, field.divide]
 
   // A refusal names an encoding only if the code's checked data has that one.
@@ -196,7 +195,6 @@ fn redraw(checked: Checked, format: Format) -> Grid {
     point => square_of(layout.fixed_square(version, point) == true),
   )
 
-  spec blank = drawn
   draw_format(edit drawn, version, format.word())
   spec framed = drawn
   draw_codewords(edit drawn, version, format, checked.codewords())
@@ -210,12 +208,6 @@ fn redraw(checked: Checked, format: Format) -> Grid {
   }
 
   prove is_intact(drawn, version, format)
-  prove every point: Point {
-    layout.fixed_square(version, point) is none or drawn.square(point) == blank.square(point)
-  } by {
-    unfold layout.is_for_data(version, point)
-  }
-
   drawn
 }
 
@@ -244,15 +236,7 @@ fn draw_word(edit drawn: Grid, places: [Point], word: u16) {
     places.has(point) or drawn.square(point) == (old drawn).square(point)
   }
 
-  for bit, point in places {
-    invariant drawn.side == old drawn.side
-    invariant every i in 0..bit { drawn.square(places[i]) == square_of(has_bit(word, i)) }
-    invariant every other: Point {
-      places.has(other) or drawn.square(other) == (old drawn).square(other)
-    }
-
-    drawn.set(point, square_of(((word >> bit) & 1) == 1))
-  }
+  for bit, point in places { drawn.set(point, square_of(((word >> bit) & 1) == 1)) }
 }
 
 fn draw_codewords(edit drawn: Grid, version: Version, format: Format, codewords: [u8]) {

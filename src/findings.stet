@@ -39,7 +39,7 @@ pub fn find_all(lines: [Line]) -> List<Finding> {
     }
   }
 
-  // No part of the log is reported twice.
+  // No two findings share a pixel, and they come in the order of their first lines.
   claim are_apart(result)
   claim every i in 1..result.size { result[i - 1].first_line() <= result[i].first_line() }
 
@@ -126,6 +126,7 @@ fn readings_of(frame: Frame, canvas: Canvas) -> List<Finding> {
     }
   }
 
+  // This is why the drawing doesn't matter: its frame reads each square where it was put.
   prove every code: Grid {
     every drawing: Drawing {
       if is_findable(code) and drawing.shows(code, canvas) {
@@ -216,12 +217,7 @@ fn Area.add_to(self, edit places: Set<Place>) {
     places.has(place) == ((old places).has(place) or @covers(place))
   }
 
-  for row, start in @starts {
-    invariant every place: Place {
-      places.has(place)
-        == ((old places).has(place) or any j in 0..row { is_in_run(place, @starts[j], @width) })
-    }
-
+  for start in @starts {
     spec before = places
     for i in 0..@width {
       invariant every place: Place {

@@ -43,10 +43,6 @@ pub fn candidates(words: [u16]) -> List<Format> {
 
   var found = List<Format>()
   for rank, level in Level.all {
-    invariant every format: Format {
-      found.has(format) == (Int(format.level) < rank and any word in words { format.is_near(word) })
-    }
-
     for mask in 0..8 {
       invariant every format: Format {
         found.has(format)

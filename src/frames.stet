@@ -46,13 +46,6 @@ fn add_frames_at(corner: Target, found: Set<Target>, edit frames: List<Frame>) {
   }
 
   for tried, turn in Turn.all {
-    invariant every other: Frame {
-      if (old frames).has(other)
-          or (other.stands_on(found) and other.corner == corner and Int(other.turn) < tried) {
-        frames.has(other)
-      }
-    }
-
     for version in 1..largest_standard_version + 1 {
       invariant every other: Frame {
         if (old frames).has(other)

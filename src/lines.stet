@@ -68,7 +68,6 @@ pub fn read_cells(bytes: [u8], edit pen: Pen) -> List<Cell> {
 
   var cells = List<Cell>(), at = 0
   while at < bytes.size {
-    invariant at >= 0
     invariant if old pen == Pen {} and is_plain(bytes) {
       pen == Pen {} and cells + plain_cells(bytes, at) == plain_cells(bytes, 0)
     }

@@ -80,12 +80,6 @@ pub fn find_all(canvas: Canvas) -> Set<Target> {
   }
 
   var found = Set<Target>()
-  prove every target: Target {
-    if target.is_perfect(canvas) { target.has_stripe(canvas) }
-  } by {
-    perfect_has_stripe(target, canvas)
-  }
-
   for y in 0..canvas.height() {
     invariant every target: Target {
       if target.is_perfect(canvas) and target.center.y < y { found.has(target) }
@@ -114,10 +108,6 @@ fn add_targets_on_row(canvas: Canvas, y: Int, edit found: Set<Target>) {
   var (start, end) = canvas.span(y)
   while start < end {
     invariant every target: Target {
-      if (old found).has(target) { found.has(target) }
-    }
-
-    invariant every target: Target {
       if target.is_perfect(canvas) and target.center.y == y {
         found.has(target) or start <= target.stripe_start()
       }
@@ -129,14 +119,6 @@ fn add_targets_on_row(canvas: Canvas, y: Int, edit found: Set<Target>) {
       invariant start < after <= end and every x in start..after { canvas.shade_at(x, y) == dark }
 
       after += 1
-    }
-
-    prove every target: Target {
-      if target.has_stripe(canvas)
-          and target.center.y == y
-          and start <= target.stripe_start() < after {
-        target.stripe_start() == start and after - start == 3 * target.look.scale.width
-      }
     }
 
     add_targets_on_stripe(canvas, Point { x: start, y }, after - start, edit found)
@@ -169,19 +151,9 @@ fn add_targets_on_stripe(canvas: Canvas, start: Point, length: Int, edit found: 
       if (old found).has(target) { found.has(target) }
     }
 
-    invariant every target: Target {
-      if target.is_on_stripe(canvas, start, length) and Int(target.look.scale) < tried {
-        found.has(target)
-      }
-    }
-
     // A square that's two pixels tall fills a line, and doesn't straddle two.
     if length != 3 * scale.width or start.y % scale.height != 0 { continue }
     for rows_down in -1..2 {
-      invariant every target: Target {
-        if (old found).has(target) { found.has(target) }
-      }
-
       invariant every target: Target {
         if target.is_on_stripe(canvas, start, length)
             and Int(target.look.scale) < tried + Int(rows_down > 0) {

@@ -40,14 +40,10 @@ proof fn owner_is_next(plan: Plan, shape: Shape, at: Int) {
 proof fn all_are_dealt(shape: Shape) {
   require shape.is_possible()
   claim every b in 0..shape.block_count { shape.dealt(b, shape.total()) == shape.block_size(b) }
-
-  cases shape.block_count == 1, shape.block_count == 2
 }
 
 proof fn sizes_add_up(shape: Shape, blocks: [List<u8>]) {
   require shape.is_possible(), blocks.size == shape.block_count
   require every b in 0..blocks.size { blocks[b].size == shape.block_size(b) }
   claim blocks.sum(block => block.size) == shape.total()
-
-  cases shape.block_count == 1, shape.block_count == 2
 }

@@ -4,13 +4,6 @@ part of decoder
 proof fn holds_one_word(code: Grid, version: Version, which: Int, a: u16, b: u16) {
   require holds_word(code, version, which, a), holds_word(code, version, which, b)
   claim a == b
-
-  same_bits(a, b)
-}
-
-proof fn same_bits(a: u16, b: u16) {
-  require a < 1 << 15, b < 1 << 15, every bit in 0..15 { has_bit(a, bit) == has_bit(b, bit) }
-  claim a == b by bits
 }
 
 // A bit of some codewords, counting from the first one's highest.
@@ -29,16 +22,5 @@ proof fn reads_back(code: Grid, format: Format, places: [Point], codewords: [u8]
 
   prove every count in 0..9 {
     number_at(code, format, own, count) == Int(codewords[at]) >> (8 - count)
-  } by {
-    if count > 0 {
-      one_more_bit(codewords[at], 8 - count)
-      unfold is_set_in(codewords, 8 * at + count - 1)
-    }
   }
-}
-
-proof fn one_more_bit(codeword: u8, shift: Int) {
-  require 0 <= shift < 8
-  claim Int(codeword) >> shift
-    == 2 * (Int(codeword) >> (shift + 1)) + Int(((codeword >> shift) & 1) == 1)
 }

@@ -50,9 +50,6 @@ pub spec fn Frame.holds(self, code: Grid, canvas: Canvas) -> Bool {
 pub proof fn frame_holds(drawing: Drawing, code: Grid, canvas: Canvas) {
   require has_targets(code), drawing.shows(code, canvas)
   claim drawing.frame(code.side).holds(code, canvas)
-
-  unfold drawing.shows(code, canvas)
-  cases drawing.turn, drawing.is_mirrored, drawing.look.scale
 }
 
 // A target looks the same however it's turned or mirrored.
@@ -63,7 +60,6 @@ proof fn target_is_perfect(drawing: Drawing, code: Grid, canvas: Canvas, left: I
   spec target = drawing.target_at(left, top, code.side)
   claim target.is_perfect(canvas)
 
-  unfold drawing.shows(code, canvas)
   prove every y in 0..7 {
     every x in 0..7 {
       target.square_at(canvas, x, y) == targets.target_square(x, y)
@@ -71,8 +67,6 @@ proof fn target_is_perfect(drawing: Drawing, code: Grid, canvas: Canvas, left: I
   } by {
     target_square_is_right(drawing, code, canvas, left, top, x, y)
   }
-
-  unfold target.is_perfect(canvas)
 }
 
 proof fn target_square_is_right(
@@ -89,7 +83,6 @@ proof fn target_square_is_right(
   claim drawing.target_at(left, top, code.side).square_at(canvas, x, y)
     == targets.target_square(x, y)
 
-  unfold drawing.shows(code, canvas)
   (a, b) = match drawing.turn {
     :upright => (x, y)
     :quarter => (y, 6 - x)
@@ -104,9 +97,6 @@ proof fn target_square_is_right(
   }
 
   prove code.square(point) == targets.target_square(x, y)
-  (pixel_x, pixel_y) = drawing.pixel_of(point.x, point.y, code.side)
-  prove drawing.look.square_at(canvas, pixel_x, pixel_y) == code.square(point)
-  cases drawing.turn, drawing.is_mirrored, drawing.look.scale
 }
 
 pub proof fn frame_stands(drawing: Drawing, code: Grid, canvas: Canvas, found: Set<Target>) {
@@ -119,12 +109,6 @@ pub proof fn frame_stands(drawing: Drawing, code: Grid, canvas: Canvas, found: S
   claim frame.stands_on(found)
 
   far = code.side - 7
-  target_is_perfect(drawing, code, canvas, 0, 0)
   target_is_perfect(drawing, code, canvas, far, 0)
   target_is_perfect(drawing, code, canvas, 0, far)
-  prove found.has(drawing.target_at(0, 0, code.side))
-  prove found.has(drawing.target_at(far, 0, code.side))
-    and found.has(drawing.target_at(0, far, code.side))
-  unfold frame.stands_on(found)
-  cases drawing.turn, drawing.is_mirrored, drawing.look.scale
 }

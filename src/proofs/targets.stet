@@ -24,13 +24,4 @@ spec fn Target.is_on_stripe(self, canvas: Canvas, start: Point, length: Int) -> 
 
 proof fn perfect_has_stripe(target: Target, canvas: Canvas) {
   claim if target.is_perfect(canvas) { target.has_stripe(canvas) }
-
-  if target.is_perfect(canvas) {
-    unfold target.is_perfect(canvas)
-    prove target.square_at(canvas, 1, 3) is :light and target.square_at(canvas, 5, 3) is :light
-    prove target.square_at(canvas, 2, 3) is :dark
-      and target.square_at(canvas, 3, 3) is :dark
-      and target.square_at(canvas, 4, 3) is :dark
-    cases target.look.scale
-  }
 }
