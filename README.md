@@ -55,19 +55,61 @@ and 3 if a code was found but not decoded. Such a code gets one line that says w
 - Logs of any length, since it keeps only a window of lines.
 
 ## What's proved, and what isn't
-Checked on every call, with a proof that the check can't be skipped:
-- A decoded payload is made from blocks that have all passed the Reed-Solomon check.
-- A block's repair changes no more codewords than the limit that it's given.
+The claims are written against a second statement of the rules, in src/rules/. The lemmas that they
+need are in src/proofs/.
 
-Proved:
-- No payload is made unless every segment up to the end of the data has a supported encoding.
+### Proved
+A payload:
+- It's exactly the characters that its blocks hold, and every segment up to the end of the data is
+  valid and in a supported encoding.
+- Those blocks are the ones in the grid that was read, in a format that's within three squares of
+  one of the grid's two copies.
+- If a code's format is undamaged and its blocks pass the check as they stand, it's never called
+  damaged. It gives its payload, or else the first thing that's wrong with its data.
+
+A refusal:
 - A grid is refused for its size exactly when it's larger than 41x41, and with the right version.
-- An escaped payload has no ASCII control character, such as a newline or an escape.
+- A refusal names an encoding only if that's the first unsupported one in the code's checked data.
 
-Only tested, mostly against a separate encoder that's checked against published codes:
-- That the check's arithmetic and tables are the standard's, that damage is repaired up to each
-  code's rating, and that segments give the right characters.
-- Finding the codes and rebuilding their grids, and so that a code gives the same bytes however
-  it's drawn, and is reported once.
-- The report's words and picture, and the escaping of control characters beyond ASCII.
-- That no log crashes the command.
+The picture:
+- The repaired grid holds the very blocks that the payload came from, with its format, targets and
+  other patterns in place.
+- The picture's rows show that grid, and mark exactly the squares that were read differently.
+
+However a code is drawn:
+- Take a code whose three targets are undamaged, as are its timing lines if it's larger than 41x41.
+  Draw it anywhere, at any of the four scales, in any two shades either way around, at any quarter
+  turn, mirrored or not. It's found, and read as the same grid, so that reading gives the same
+  bytes or the same refusal.
+- That reading is reported, unless a finding that overlaps it is reported in its place. A payload
+  gives way only to a payload that took no more repairs, and a named encoding only to a reading
+  that also passed the check.
+- This is proved of the lines that are searched together, once their rows line up, as they do behind
+  prefixes of equal width. Among those lines, no two findings overlap, and they come in order.
+- On a line without colors or control characters, each block character gives the right two pixels.
+
+Safety:
+- An escaped payload can be read back as its exact bytes. It has no bare quote, control character,
+  line separator, or mark that changes the direction of text.
+- No grid of a standard size crashes the decoder. The proof lets off the listing of the data's
+  places and division in the field, which are tested for every version and every pair of numbers.
+
+### Checked on every call, with a proof that the check can't be skipped
+- Every block of a payload passes the Reed-Solomon check.
+- No block is repaired in more codewords than the standard rates its version and level for.
+- A version has room for the standard's number of codewords.
+
+### Only tested
+Mostly against a separate encoder, which is checked against published codes of version 1:
+- That the check's arithmetic, the formats' words and the fixed patterns are the standard's. The
+  claims share these with the code.
+- That src/rules/ says what the standard does.
+- That damage is repaired, up to each code's rating, since the proofs would allow refusing any
+  damaged code. Likewise that the seven spare squares after the data are redrawn right.
+- Finding a code whose targets are damaged, whose prefixes are uneven, or that has other messages
+  between its rows, and following color escapes.
+- Choosing which lines to search together, and so that each code in a long log is reported once.
+- Naming Micro QR codes and lone targets.
+- The report's words and the picture's box, that the command prints each finding, the exit codes,
+  and the escaping of other invisible characters.
+- That nothing in a log crashes the rest of the command.
