@@ -234,3 +234,9 @@ test "an unsupported encoding is named however it's drawn" (style: Style, logger
   code = encode(byte_segment("pay") + "1000000000010110110011111", 1, 0, 0)
   expect summaries(logged(draw(code, style), logger)) == ["unsupported_encoding(kanji)"]
 }
+
+test "a code with a scratch across a target is read at every turn" {
+  var code = code_of("pay", 1)
+  for x in 2..5 { code[3][x] = false }
+  expect summaries(draw(code, Style { turns: each(0..4) })) == ["pay, 3 repaired"]
+}
