@@ -1,3 +1,4 @@
+import random
 import ./drawing { Logger, Style, draw, logged, overprint }
 import ./encoder { byte_segment, code_of, encode }
 import ./formats { Mask }
@@ -18,6 +19,10 @@ fn summary(finding: Finding) -> Text {
 }
 
 fn summaries(rows: [Text]) -> List<Text> { findings_in(rows).map(summary) }
+
+fn payloads(rows: [Text]) -> List<Text> {
+  findings_in(rows).filter(finding => finding.outcome is :decoded(_, _)).map(summary)
+}
 
 fn beside(left: [Text], right: [Text], gap: Int) -> List<Text> {
   List.filled_by(left.size, i => "{left[i]}{" ".repeat(gap)}{right[i]}")
@@ -239,4 +244,33 @@ test "a code with a scratch across a target is read at every turn" {
   var code = code_of("pay", 1)
   for x in 2..5 { code[3][x] = false }
   expect summaries(draw(code, Style { turns: each(0..4) })) == ["pay, 3 repaired"]
+}
+
+test "a code with any damage to a target gives the same bytes, or none, however it's drawn" (
+  seed: u64,
+  style: Style,
+) {
+  var code = code_of("pay", 1), rng = random.new(seed)
+  (left, top) = [(0, 0), (14, 0), (0, 14)][rng.below(3)]
+  for at in rng.sample(List.filled_by(49, i => i), rng.between(1, 9)) {
+    edit square = code[top + at / 7][left + at % 7]
+    square = not square
+  }
+
+  expect payloads(draw(code, style)) == payloads(draw(code))
+}
+
+test "a target survives a scratch along any of its rows or columns" {
+  var code = code_of("pay", 1)
+  row = each(0..7)
+  for x in 0..7 { code[row][x] = not code[row][x] }
+  style = Style {
+    is_halved: each(true, false),
+    is_doubled: each(true, false),
+    is_inverted: each(true, false),
+    is_trimmed: true,
+    turns: each(0..4),
+  }
+
+  expect summaries(draw(code, style)) == ["pay, 7 repaired"]
 }
