@@ -25,7 +25,8 @@
   inside a line are ignored.
 - The smallest codes repair no more than the standard rates them for, which is less than their
   checks could. A square with text over it is guessed to be light, and counts as repaired.
-- A corner target may have up to seven wrong squares, if one of its three middle rows is intact.
+- A corner target may have up to seven wrong squares, if one of its three middle rows or columns is
+  intact.
 - A perfect target that belongs to no whole code is reported as incomplete, one line for each. So a
   code that was cut off usually gets two.
 - Where two readings overlap, only one is reported: the one with fewer repairs, or if they tie, the

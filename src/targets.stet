@@ -23,6 +23,9 @@ pub data Target { center: Point, look: Look }
 // Enough for a word that was printed across one row of a target.
 const max_flaws = target_side
 
+// Three squares at the largest scale, in pixels.
+const longest_stripe = 6
+
 // The top left pixel of the square that's this many squares right of and below the center.
 pub fn Target.pixel(self, right: Int, down: Int) -> Point {
   Point { x: @center.x + right * @look.scale.width, y: @center.y + down * @look.scale.height }
@@ -71,8 +74,8 @@ pub fn Target.matches(self, canvas: Canvas, limit: Int) -> Bool {
   true
 }
 
-// A target is found from any of its three middle rows, where it has a stripe of three dark squares
-// between light ones.
+// A target is found from any of its three middle rows or columns, where it has a stripe of three
+// dark squares between light ones. Both are searched, so that turning a damaged one can't hide it.
 pub fn find_all(canvas: Canvas) -> Set<Target> {
   // No undamaged target is missed, at any scale and in any two shades.
   claim every target: Target {
@@ -86,6 +89,7 @@ pub fn find_all(canvas: Canvas) -> Set<Target> {
     }
 
     add_targets_on_row(canvas, y, edit found)
+    add_targets_down_from(canvas, y, edit found)
   }
 
   found
@@ -164,6 +168,38 @@ fn add_targets_on_stripe(canvas: Canvas, start: Point, length: Int, edit found: 
       center = Point { x: start.x + scale.width, y: start.y + rows_down * scale.height }
       target = Target { center, look: Look { scale, dark, light } }
       if target.matches(canvas, max_flaws) { found.add(target) }
+    }
+  }
+}
+
+// Adds the targets of the stripes that run down from this row of pixels.
+fn add_targets_down_from(canvas: Canvas, y: Int, edit found: Set<Target>) {
+  proved require 0 <= y < canvas.height()
+  claim every target: Target {
+    if (old found).has(target) { found.has(target) }
+  }
+
+  if y == 0 { return }
+
+  // An inverted stripe can be beyond the end of its line, but then the ink above it isn't.
+  (above, here) = (canvas.span(y - 1), canvas.span(y))
+  for x in min(above.0, here.0)..max(above.1, here.1) {
+    dark = canvas.shade(Point { x, y })
+    light = canvas.shade(Point { x, y: y - 1 })
+    if dark is :text or light is :text or light == dark { continue }
+    var length = 1
+    while length <= longest_stripe and canvas.shade(Point { x, y: y + length }) == dark {
+      length += 1
+    }
+
+    if canvas.shade(Point { x, y: y + length }) != light { continue }
+    for scale in Scale.all {
+      if length != 3 * scale.height or y % scale.height != 0 { continue }
+      for columns_right in -1..2 {
+        center = Point { x: x + columns_right * scale.width, y: y + scale.height }
+        target = Target { center, look: Look { scale, dark, light } }
+        if not found.has(target) and target.matches(canvas, max_flaws) { found.add(target) }
+      }
     }
   }
 }
