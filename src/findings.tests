@@ -1,6 +1,6 @@
 import random
 import ./drawing { Logger, Style, draw, logged, overprint }
-import ./encoder { byte_segment, code_of, encode }
+import ./encoder { Code, byte_segment, code_of, encode }
 import ./formats { Mask }
 import ./layout { Version }
 
@@ -273,4 +273,16 @@ test "a target survives a scratch along any of its rows or columns" {
   }
 
   expect summaries(draw(code, style)) == ["pay, 7 repaired"]
+}
+
+// Prints one code over a part of another, as a sticker would be.
+fn with_inset(outer: Code, inner: Code, left: Int, top: Int) -> Code {
+  List.filled_by(outer.size, y => List.filled_by(outer.size, x => {
+    inner.get(y - top)?.get(x - left) else outer[y][x]
+  }))
+}
+
+test "a large code is named even if a small one is printed inside it" {
+  both = with_inset(encoder.noise_code(10), code_of("inner", 1), 18, 18)
+  expect summaries(draw(both)) == ["unsupported_version(10)", "inner, 0 repaired"]
 }
