@@ -16,17 +16,22 @@ pub type Outcome =
   | micro_code(side: Int)
   | lone_target  // What's left of a code that was cut off, or whose rows don't line up.
 
-// A rectangle of a canvas, by the place in the log at which each row of its pixels starts.
+// Equally wide runs of pixels, by the place in the log at which each starts.
 type Area { starts: List<Place>, width: Int } where starts.size > 0
 
-pub type Finding { area: Area, has_timing: Bool, pub readonly outcome: Outcome }
+pub type Finding {
+  area: Area,
+  corners: Area,  // the part that its targets cover
+  has_timing: Bool,
+  pub readonly outcome: Outcome,
+}
 
 pub fn Finding.first_line(self) -> Int { @area.starts[0].line }
 pub fn Finding.last_line(self) -> Int { @area.starts[@area.starts.size - 1].line }
 
 // Returns the findings in the order of the log.
 pub fn find_all(lines: [Line]) -> List<Finding> {
-  // However a code is drawn, its reading is reported, unless one that's as good overlaps it.
+  // However a code is drawn, its reading is reported, unless it gives way to one that's as good.
   claim every picture in canvas.all_of(lines) {
     every code: Grid {
       every drawing: Drawing {
@@ -142,9 +147,12 @@ fn readings_of(frame: Frame, canvas: Canvas) -> List<Finding> {
   // A large frame is never decoded, so only its timing shows that it's a code.
   if frame.side > layout.side_of(layout.max_version) and not has_timing { return [] }
   area = area_of(frame, canvas)
+  corners = corners_of(frame, canvas)
+  plain = read(Frame { ..frame, is_mirrored: false }, canvas)
+  mirrored = read(Frame { ..frame, is_mirrored: true }, canvas)
   [
-    Finding { area, has_timing, outcome: read(Frame { ..frame, is_mirrored: false }, canvas) },
-    Finding { area, has_timing, outcome: read(Frame { ..frame, is_mirrored: true }, canvas) },
+    Finding { area, corners, has_timing, outcome: plain },
+    Finding { area, corners, has_timing, outcome: mirrored },
   ]
 }
 
@@ -158,16 +166,17 @@ fn read(frame: Frame, canvas: Canvas) -> Outcome {
 }
 
 fn read_alone(target: Target, canvas: Canvas) -> Finding {
+  corners = target_area(target, canvas)
   if micro.frame_at(target, canvas) is some(frame) {
     return Finding {
       area: area_of(frame, canvas),
+      corners,
       has_timing: true,
       outcome: :micro_code(frame.side),
     }
   }
 
-  frame = Frame { corner: target, turn: :upright, side: layout.target_side }
-  Finding { area: area_of(frame, canvas), has_timing: false, outcome: :lone_target }
+  Finding { area: corners, corners, has_timing: false, outcome: :lone_target }
 }
 
 // Where candidates overlap, the one with the best evidence, and so the lowest rank, is the finding.
@@ -202,6 +211,28 @@ fn area_of(frame: Frame, canvas: Canvas) -> Area {
   }
 
   Area { starts, width: frame.side * scale.width }
+}
+
+fn corners_of(frame: Frame, canvas: Canvas) -> Area {
+  claim every drawing: Drawing {
+    if 21 <= frame.side <= 177
+        and frame == Frame { ..drawing.frame(frame.side), is_mirrored: false } {
+      result.is_on_targets(drawing, frame.side, canvas)
+    }
+  }
+
+  far = frame.side - 4
+  right = Target { ..frame.corner, center: frame.pixel(Point { x: far, y: 3 }) }
+  below = Target { ..frame.corner, center: frame.pixel(Point { x: 3, y: far }) }
+  corner = target_area(frame.corner, canvas)
+  starts = corner.starts + target_area(right, canvas).starts + target_area(below, canvas).starts
+  Area { starts, width: corner.width }
+}
+
+fn target_area(target: Target, canvas: Canvas) -> Area {
+  claim result.width == 7 * target.look.width() and result.starts == left_edge(target, canvas)
+
+  area_of(Frame { corner: target, turn: :upright, side: layout.target_side }, canvas)
 }
 
 fn Area.overlaps(self, places: Set<Place>) -> Bool {

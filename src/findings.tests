@@ -286,3 +286,27 @@ test "a large code is named even if a small one is printed inside it" {
   both = with_inset(encoder.noise_code(10), code_of("inner", 1), 18, 18)
   expect summaries(draw(both)) == ["unsupported_version(10)", "inner, 0 repaired"]
 }
+
+type Inset = Int where 9 <= it <= 20
+
+test "a code inside another hides neither, however they're drawn" (
+  left: Inset,
+  top: Inset,
+  turns: drawing.Turns,
+  style: Style,
+  logger: Logger,
+) {
+  (inner, inner_name) = each(
+    (code_of("inner", 1), "inner, 0 repaired"),
+    (encoder.code_from_rows(encoder.micro_frame), "micro 13"),
+  )
+
+  (outer, outer_name) = each(
+    (encoder.noise_code(7), "unsupported_version(7)"),
+    (encoder.draw(List.filled_by(172, i => i), 6, 0, 0), "beyond_repair"),
+  )
+
+  both = with_inset(outer, drawing.turned(inner, turns), left, top)
+  found = summaries(logged(draw(both, style), logger))
+  expect found.size == 2 and found.has(inner_name) and found.has(outer_name)
+}

@@ -14,6 +14,7 @@ spec fn Finding.is_reading_of(self, code: Grid, drawing: Drawing, canvas: Canvas
   @outcome.is_for(code)
     and (@has_timing or not frames.has_timing_lines(code))
     and @area.is_at(drawing, code.side, canvas)
+    and @corners.is_on_targets(drawing, code.side, canvas)
 }
 
 spec fn Outcome.is_for(self, code: Grid) -> Bool {
@@ -32,12 +33,37 @@ spec fn Area.is_at(self, drawing: Drawing, side: Int, canvas: Canvas) -> Bool {
       == canvas.places_down(drawing.left, drawing.top, drawing.top + side * drawing.look.height())
 }
 
-// Whether it's reported, or else another finding has some of its pixels, and as good a claim to
-// them.
+// Whether it's just the drawing's three targets, which mirroring doesn't move.
+spec fn Area.is_on_targets(self, drawing: Drawing, side: Int, canvas: Canvas) -> Bool {
+  opaque
+
+  plain = Drawing { ..drawing, is_mirrored: false }
+  7 <= side <= 177
+    and @width == 7 * drawing.look.width()
+    and @starts
+      == left_edge(plain.target_at(0, 0, side), canvas)
+        + left_edge(plain.target_at(side - 7, 0, side), canvas)
+        + left_edge(plain.target_at(0, side - 7, side), canvas)
+}
+
+spec fn left_edge(target: Target, canvas: Canvas) -> List<Place> {
+  Point { x, y } = target.center
+  (width, height) = (target.look.width(), target.look.height())
+  canvas.places_down(x - 3 * width, y - 3 * height, y + 4 * height)
+}
+
+// Whether it's reported, or else gives way to another finding that's as good.
 spec fn Finding.is_settled_by(self, reported: [Finding]) -> Bool {
   any other in reported {
-    other == self or (other.area.meets(@area) and other.is_as_good_as(self))
+    other == self or (@may_give_way_to(other) and other.is_as_good_as(self))
   }
+}
+
+// A code that passed the check, or that has its timing, isn't hidden by a finding that merely lies
+// in or around it. That has to lay claim to one of its targets.
+spec fn Finding.may_give_way_to(self, other: Finding) -> Bool {
+  passed = @outcome is :decoded(_, _) | :refused(:unsupported_encoding(_) | :malformed)
+  other.corners.meets(@corners) or (not passed and not @has_timing and other.area.meets(@area))
 }
 
 // Only a payload can displace a payload, and only if it took no more repairs. Nothing that was

@@ -71,7 +71,7 @@ pub spec fn Drawing.frame(self, side: Size) -> Frame {
 }
 
 // The target whose top left square, in the upright code, is this one.
-spec fn Drawing.target_at(self, left: Int, top: Int, side: Int) -> Target {
+pub spec fn Drawing.target_at(self, left: Int, top: Int, side: Int) -> Target {
   require side <= 177, 0 <= left <= side - 7, 0 <= top <= side - 7
 
   (x, y) = @pixel_of(left + 3, top + 3, side)
