@@ -29,8 +29,10 @@
   intact.
 - A perfect target that belongs to no whole code is reported as incomplete, one line for each. So a
   code that was cut off usually gets two.
-- Where two readings overlap, only one is reported: the one with fewer repairs, or if they tie, the
-  one whose payload sorts first.
+- Where two readings share a target, only one is reported: the one with fewer repairs, or if they
+  tie, the one whose payload sorts first.
+- A code that's printed inside another is reported, and so is the other. Targets that lie within a
+  reported code, and have neither timing lines nor checked data, aren't.
 - Messages between a code's rows are passed over if they have no blocks, `##` or colored background,
   and there are fewer than 20 in a row. A code may span up to 512 lines.
 - When prefixes are uneven, text that's printed over the start of a row can be taken for part of its

@@ -81,11 +81,13 @@ However a code is drawn:
   Draw it anywhere, at any of the four scales, in any two shades either way around, at any quarter
   turn, mirrored or not. It's found, and read as the same grid, so that reading gives the same
   bytes or the same refusal.
-- That reading is reported, unless a finding that overlaps it is reported in its place. A payload
-  gives way only to a payload that took no more repairs, and a named encoding only to a reading
-  that also passed the check.
+- That reading is reported, unless a finding that shares one of its targets is reported in its
+  place. If it has neither checked data nor timing lines, any finding that overlaps it will do. A
+  payload gives way only to a payload that took no more repairs, and a named encoding only to a
+  reading that also passed the check.
 - This is proved of the lines that are searched together, once their rows line up, as they do behind
-  prefixes of equal width. Among those lines, no two findings overlap, and they come in order.
+  prefixes of equal width. Among those lines, no two findings share a target, and they come in
+  order.
 - On a line without colors or control characters, each block character gives the right two pixels.
 
 Safety:

@@ -44,7 +44,7 @@ pub fn find_all(lines: [Line]) -> List<Finding> {
     }
   }
 
-  // No two findings share a pixel, and they come in the order of their first lines.
+  // No two findings share a target, and they come in the order of their first lines.
   claim are_apart(result)
   claim every i in 1..result.size { result[i - 1].first_line() <= result[i].first_line() }
 
@@ -64,10 +64,14 @@ fn choose(take candidates: List<Finding>) -> List<Finding> {
     every i in 0..j { order[i].is_as_good_as(order[j]) }
   }
 
-  var findings = List<Finding>(), taken = Set<Place>()
+  var findings = List<Finding>(), taken = Set<Place>(), taken_corners = Set<Place>()
   for at, candidate in take ranked {
     invariant every place: Place {
       taken.has(place) == any finding in findings { finding.area.covers(place) }
+    }
+
+    invariant every place: Place {
+      taken_corners.has(place) == any finding in findings { finding.corners.covers(place) }
     }
 
     invariant every finding in findings {
@@ -77,8 +81,10 @@ fn choose(take candidates: List<Finding>) -> List<Finding> {
     invariant every i in 0..at { order[i].is_settled_by(findings) }
     invariant are_apart(findings)
 
-    if candidate.area.overlaps(taken) { continue }
+    if candidate.corners.overlaps(taken_corners) { continue }
+    if candidate.is_doubtful() and candidate.area.overlaps(taken) { continue }
     candidate.area.add_to(edit taken)
+    candidate.corners.add_to(edit taken_corners)
     findings.push(candidate)
   }
 
@@ -179,7 +185,15 @@ fn read_alone(target: Target, canvas: Canvas) -> Finding {
   Finding { area: corners, corners, has_timing: false, outcome: :lone_target }
 }
 
-// Where candidates overlap, the one with the best evidence, and so the lowest rank, is the finding.
+// Whether nothing but targets shows that it's a code, so that it could be a part of another.
+fn Finding.is_doubtful(self) -> Bool {
+  match @outcome {
+    :decoded(_, _) | :refused(:unsupported_encoding(_) | :malformed) => false
+    else => not @has_timing
+  }
+}
+
+// Where candidates compete, the one with the best evidence, and so the lowest rank, is the finding.
 // A tie between payloads goes by their bytes, since the order of the search depends on the drawing.
 fn Finding.rank(self) -> (Int, Int, [u8]) {
   match @outcome {

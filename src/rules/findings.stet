@@ -100,6 +100,6 @@ spec fn is_in_run(place: Place, start: Place, width: Int) -> Bool {
 
 spec fn are_apart(findings: [Finding]) -> Bool {
   every i in 0..findings.size {
-    every j in 0..findings.size { i == j or not findings[i].area.meets(findings[j].area) }
+    every j in 0..findings.size { i == j or not findings[i].corners.meets(findings[j].corners) }
   }
 }
