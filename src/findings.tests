@@ -310,3 +310,8 @@ test "a code inside another hides neither, however they're drawn" (
   found = summaries(logged(draw(both, style), logger))
   expect found.size == 2 and found.has(inner_name) and found.has(outer_name)
 }
+
+test "a mirrored code whose data is damaged isn't said to have lost its format" {
+  code = encoder.draw(List.filled_by(26, i => i), 1, 0, 0)
+  expect summaries(draw(code, Style { is_mirrored: true })) == ["beyond_repair"]
+}
