@@ -315,3 +315,9 @@ test "a mirrored code whose data is damaged isn't said to have lost its format" 
   code = encoder.draw(List.filled_by(26, i => i), 1, 0, 0)
   expect summaries(draw(code, Style { is_mirrored: true })) == ["beyond_repair"]
 }
+
+test "damaged data is named as that in every format, however it's drawn" (style: Style) {
+  code = encoder.draw(List.filled_by(26, i => i), 1, each(0..4), each(0..8))
+  rows = draw(code, Style { ..style, is_mirrored: each(true, false) })
+  expect summaries(rows) == ["beyond_repair"]
+}
