@@ -199,8 +199,11 @@ fn Finding.rank(self) -> (Int, Int, [u8]) {
   match @outcome {
     :decoded(_, decoded) => (0, decoded.repair_count(), decoded.payload)
     :refused(:unsupported_encoding(_) | :malformed) => (1, 0, [])  // The check passed.
-    :refused(:unsupported_version(_) | :beyond_repair | :unreadable_format) =>
-      (if @has_timing { 2 } else { 4 }, @area.width, [])
+    :refused(:unsupported_version(_) | :beyond_repair | :unreadable_format) => {
+      // The smaller frame comes first, and of its two readings, the one that found a format.
+      lacks_format = @outcome is :refused(:unreadable_format)
+      (if @has_timing { 2 } else { 4 }, 2 * @area.width + Int(lacks_format), [])
+    }
     :micro_code(_) => (3, 0, [])
     :lone_target => (5, 0, [])
   }
