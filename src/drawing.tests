@@ -46,6 +46,32 @@ pub fn draw(upright: Code, style: Style = Style {}) -> List<Text> {
   lines
 }
 
+// The ways that programs print a picture in colors.
+pub type Brush = full_blocks | backgrounds | upper_halves | halves_and_full_blocks
+
+// `dark` and `light` are colors of the terminal's palette.
+pub fn painted(code: Code, dark: Int, light: Int, brush: Brush) -> List<Text> {
+  colors = code.map(row => row.map(is_dark => if is_dark { dark } else { light }))
+  step = if brush is :full_blocks | :backgrounds { 1 } else { 2 }
+  List.filled_by(code.size.ceil_div(step), i => {
+    var line = ""
+    for x, top in colors[step * i] {
+      bottom = colors.get(step * i + 1)?.get(x)
+      behind = if bottom is some(color) { "\u{1b}[48;5;{color}m" } else { "" }
+      line.add(match brush {
+        :full_blocks => "\u{1b}[38;5;{top}m██"
+        :backgrounds => "\u{1b}[48;5;{top}m  "
+        :halves_and_full_blocks if bottom == top => "\u{1b}[38;5;{top}m█"
+        else => "{behind}\u{1b}[38;5;{top}m▀"
+      })
+
+      line.add("\u{1b}[0m")
+    }
+
+    line
+  })
+}
+
 // Prints `text` over a line, starting at the character in `column`.
 pub fn overprint(line: Str, column: Int, text: Str) -> Text {
   var characters = line.char_list()

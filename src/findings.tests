@@ -1,5 +1,5 @@
 import random
-import ./drawing { Logger, Style, draw, logged, overprint }
+import ./drawing { Logger, Style, draw, logged, overprint, painted }
 import ./encoder { Code, byte_segment, code_of, encode }
 import ./formats { Mask }
 import ./layout { Version }
@@ -320,4 +320,10 @@ test "damaged data is named as that in every format, however it's drawn" (style:
   code = encoder.draw(List.filled_by(26, i => i), 1, each(0..4), each(0..8))
   rows = draw(code, Style { ..style, is_mirrored: each(true, false) })
   expect summaries(rows) == ["beyond_repair"]
+}
+
+test "a code in colored half blocks keeps its last row, which has no background" {
+  (dark, light) = each((7, 0), (0, 7))
+  code = encode(byte_segment("pay"), 1, 0, 0)
+  expect summaries(painted(code, dark, light, :upper_halves)) == ["pay, 0 repaired"]
 }
