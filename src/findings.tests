@@ -327,3 +327,27 @@ test "a code in colored half blocks keeps its last row, which has no background"
   code = encode(byte_segment("pay"), 1, 0, 0)
   expect summaries(painted(code, dark, light, :upper_halves)) == ["pay, 0 repaired"]
 }
+
+test "a code is read in any two colors, however they're painted" (
+  dark: u8,
+  light: u8,
+  logger: Logger,
+) {
+  if dark == light { return }
+  rows = painted(code_of("pay"), dark, light, each(drawing.Brush.all))
+  expect summaries(logged(rows, logger)) == ["pay, 0 repaired"]
+}
+
+test "a code is read whatever tint each of its lines has" (tints: [u8; 3], style: Style) {
+  rows = draw(code_of("pay"), style)
+  tinted = List.filled_by(rows.size, i => "\u{1b}[38;5;{tints[i % 3]}m{rows[i]}\u{1b}[0m")
+  expect summaries(tinted) == ["pay, 0 repaired"]
+}
+
+test "a code in black blocks is read whatever tints its other blocks have" {
+  rows = code_of("pay").map(row => {
+    List.filled_by(row.size, x => "\u{1b}[3{if row[x] { 0 } else { 1 + x % 7 }}m█").join("")
+  })
+
+  expect summaries(rows) == ["pay, 0 repaired"]
+}
