@@ -21,6 +21,7 @@
 
 ## Other rules
 - `▓` counts as a full block, and `░`, `▒` and a no-break space as blank. A lone `#` is text.
+- Colors are tried as they are, and also as mere tints of ink, with and without black kept apart.
 - Each character is one column, even a tab or a wide one. Cursor movements and carriage returns
   inside a line are ignored.
 - The smallest codes repair no more than the standard rates them for, which is less than their

@@ -1,12 +1,12 @@
 // Lines of a log, lined up and stacked into one picture.
 import ./alignment { Alignment }
 import ./layout { Point }
-import ./lines { Line, Shade }
+import ./lines { Line, Palette, Shade }
 
 // A line by its index, and the column of it that's at x = 0.
 data Row { index: Int, shift: Int }
 
-pub type Canvas { lines: [Line], rows: List<Row> }
+pub type Canvas { lines: [Line], rows: List<Row>, palette: Palette }
 
 // Every different picture that the lines can be read as. A line without ink may be a blank row of a
 // code, or another message that came between two of its rows, so both are tried.
@@ -25,7 +25,28 @@ pub fn all_of(lines: [Line]) -> List<Canvas> {
     layouts.push_unique(rows.filter(row => lines[row.index].has_ink()))
   }
 
-  layouts.map(rows => Canvas { lines, rows })
+  palettes_for(lines).flat_map(palette => layouts.map(rows => Canvas { lines, rows, palette }))
+}
+
+// Each palette merges more colors than the last, and is only worth trying if the lines have those.
+fn palettes_for(lines: [Line]) -> List<Palette> {
+  claim result.has(:all_colors)
+
+  var printed = Set<Shade>()
+  for line in lines {
+    for cell in line.cells {
+      if cell.has_ink() { printed.extend([cell.top, cell.bottom]) }
+    }
+  }
+
+  var palettes = List<Palette>(), last_count = -1
+  for palette in Palette.all {
+    count = Set.of(printed.map(shade => palette.shade(shade))).size
+    if count != last_count { palettes.push(palette) }
+    last_count = count
+  }
+
+  palettes
 }
 
 // Whether each line gives two rows of pixels, with none shifted.
@@ -67,7 +88,7 @@ pub fn Canvas.shade(self, pixel: Point) -> Shade {
 
   if not 0 <= pixel.y < @height() { return :text }
   row = @rows[pixel.y / 2]
-  @lines[row.index].shade(pixel.x + row.shift, pixel.y % 2 == 0)
+  @palette.shade(@lines[row.index].shade(pixel.x + row.shift, pixel.y % 2 == 0))
 }
 
 // The same for the claims, whose numbers have no limit.
@@ -79,7 +100,7 @@ pub spec fn Canvas.shade_at(self, x: Int, y: Int) -> Shade {
   if not 0 <= y < 2 * @rows.size { return :text }
   row = @rows[y / 2]
   line = @lines.get(row.index) else return :text
-  lines.shade_in(line.cells, x + row.shift, y % 2 == 0)
+  @palette.shade(lines.shade_in(line.cells, x + row.shift, y % 2 == 0))
 }
 
 // Where a pixel is in the log, which is the same on every canvas.

@@ -7,6 +7,14 @@ import ./escapes { Color, Pen }
 // What a pixel shows. Any two shades but text can be a code's dark and light, either way around.
 pub type Shade = paper | ink | colored(Color) | text
 
+// Which colors are told apart. They may be what draws a code, or only a logger's tints.
+pub type Palette = all_colors | black_and_ink | just_ink
+
+pub fn Palette.shade(self, printed: Shade) -> Shade {
+  :colored(color) = printed else return printed
+  if self is :all_colors or (self is :black_and_ink and color.is_black()) { printed } else { :ink }
+}
+
 pub data Cell { top: Shade, bottom: Shade }
 
 pub fn Cell.is_text(self) -> Bool { @top is :text }
@@ -97,15 +105,9 @@ fn paint(glyph: Glyph, pen: Pen) -> Cell {
   }
 }
 
-// The shades of a glyph and of what's behind it. Loggers tint whole lines, and not always alike, so
-// on bare paper every color is just ink. Black is kept apart, for codes in black and white blocks.
+// The shades of a glyph and of what's behind it.
 fn shades_of(pen: Pen) -> (Shade, Shade) {
-  is_on_paper = pen.background is none and not pen.is_reversed
-  foreground: Shade = match pen.foreground {
-    some(color) if color.is_black() or not is_on_paper => :colored(color)
-    else => :ink
-  }
-
+  foreground: Shade = if pen.foreground is some(color) { :colored(color) } else { :ink }
   background: Shade = if pen.background is some(color) { :colored(color) } else { :paper }
   if pen.is_reversed { (background, foreground) } else { (foreground, background) }
 }

@@ -31,5 +31,5 @@ test "a byte that isn't UTF-8 is one cell of text" {
 test "colors paint the cells, and escapes and controls take no room" {
   expect pixels("\u{1b}[32;41m ▀█\u{1b}[m\u{f} ") == "122. 112."
   expect pixels("\u{1b}[7m ▀\u{1b}[27m\r ") == "#.. ##."
-  expect pixels("\u{1b}[32m█\u{1b}[30m█") == "#0 #0"
+  expect pixels("\u{1b}[32m█\u{1b}[30m█") == "20 20"
 }
