@@ -351,3 +351,9 @@ test "a code in black blocks is read whatever tints its other blocks have" {
 
   expect summaries(rows) == ["pay, 0 repaired"]
 }
+
+test "a code is read behind a colored badge and a number that grows" {
+  rows = draw(code_of("pay"), Style { is_trimmed: true })
+  badged = List.filled_by(rows.size, i => "\u{1b}[44m  INFO   \u{1b}[0m {i + 95}: {rows[i]}")
+  expect summaries(badged) == ["pay, 0 repaired"]
+}
