@@ -94,6 +94,10 @@ pub type Logger =
   | wide_names
   | quoted
   | tinted
+  | badge
+  | progress_bar
+  | hashes_and_padded_level
+  | after_erased_bar
 
 pub fn logged(rows: [Text], logger: Logger) -> List<Text> {
   List.filled_by(rows.size, i => {
@@ -113,6 +117,10 @@ pub fn logged(rows: [Text], logger: Logger) -> List<Text> {
       :build_step => "#12 █ {time} {row}"
       :wide_names => "{["東京", "Zürich", "Rio"][i % 3]}> {row}"
       :tinted => "\u{1b}[44m {time} \u{1b}[0m \u{1b}[3{1 + i % 6}m{row}\u{1b}[0m"
+      :badge => "\u{1b}[44m  {level}  \u{1b}[0m {time} {row}"
+      :progress_bar => "[{"█".repeat(i % 9)}] {i + 95}% {row}"
+      :hashes_and_padded_level => "### {time} {level} {row}"
+      :after_erased_bar => if i == 0 { "[█████] 100%\r\u{1b}[K{row}" } else { row }
       :quoted => "time={time} msg=\"{row}\" seq={i * i}"
     }
   })
