@@ -11,23 +11,34 @@ pub type Alignment =
   | first_ink           // The code has a border of ink.
   | line_end            // The lines kept their trailing spaces.
 
+// A prefix may have ink in it, and a code may have text over it or after it, so where one ends and
+// the other begins is a guess too.
+pub type Prefix = before_first_picture | all_text
+
+fn Prefix.size(self, line: Line) -> Int {
+  match self {
+    :before_first_picture => first_picture_start(line.cells)
+    :all_text => line.text_end
+  }
+}
+
 // The column of a line that this alignment puts under the same column of the others.
-pub fn Alignment.anchor(self, line: Line) -> Int {
+pub fn Alignment.anchor(self, line: Line, prefix: Prefix) -> Int {
   cells = line.cells[..]
   match self {
     :margin => 0
-    :prefix_end => prefix_size(cells)
+    :prefix_end => prefix.size(line)
     :space_after_prefix => {
-      size = prefix_size(cells)
+      size = prefix.size(line)
       if size == 0 { 0 } else { size + 1 }
     }
     :last_word => {
-      var start = prefix_size(cells)
-      while start > 0 and cells[start - 1].is_text() { start -= 1 }
+      var start = prefix.size(line)
+      while cells.get(start - 1) is some(cell) and cell.is_text() { start -= 1 }
       start
     }
     :first_ink => {
-      var at = prefix_size(cells)
+      var at = prefix.size(line)
       while at < cells.size and not cells[at].has_ink() { at += 1 }
       at
     }
@@ -38,9 +49,9 @@ pub fn Alignment.anchor(self, line: Line) -> Int {
 // A prefix may have a bar or a bullet in it, but a stretch with this much ink is a picture.
 const picture_ink = 3
 
-// Text cuts a line into stretches. The prefix is all that's before the first stretch with enough
-// ink for a picture, or else before the one with the most.
-fn prefix_size(cells: [Cell]) -> Int {
+// Text cuts a line into stretches. This finds the first with enough ink for a picture, or else the
+// one with the most.
+fn first_picture_start(cells: [Cell]) -> Int {
   var best_start = 0, best_ink = 0, start = 0, ink = 0
   for at, cell in cells {
     if cell.is_text() { (start, ink) = (at + 1, 0) }

@@ -1,7 +1,7 @@
 import ./drawing
 
-fn anchors_in(text: Str) -> List<Int> {
-  Alignment.all.map(alignment => alignment.anchor(drawing.read_lines([text])[0]))
+fn anchors_in(text: Str, prefix: Prefix = :before_first_picture) -> List<Int> {
+  Alignment.all.map(alignment => alignment.anchor(drawing.read_lines([text])[0], prefix))
 }
 
 test anchors_in {
@@ -12,4 +12,9 @@ test anchors_in {
   "1:███ok█████"      => [0, 2, 3, 0, 2, 12]
   "1: █ █"            => [0, 2, 3, 0, 3, 6]
   ""                  => [0, 0, 0, 0, 0, 0]
+}
+
+test "a prefix can run to the end of the text, whatever ink it has" {
+  expect anchors_in("███ 9 INFO   ▄█ █", :all_text) == [0, 10, 11, 6, 13, 17]
+  expect anchors_in("███ 9:", :all_text) == [0, 6, 7, 6, 6, 4]
 }

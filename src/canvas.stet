@@ -1,5 +1,5 @@
 // Lines of a log, lined up and stacked into one picture.
-import ./alignment { Alignment }
+import ./alignment { Alignment, Prefix }
 import ./layout { Point }
 import ./lines { Line, Palette, Shade }
 
@@ -8,24 +8,45 @@ data Row { index: Int, shift: Int }
 
 pub type Canvas { lines: [Line], rows: List<Row>, palette: Palette }
 
-// Every different picture that the lines can be read as. A line without ink may be a blank row of a
-// code, or another message that came between two of its rows, so both are tried.
+// Every different picture that the lines can be read as.
 pub fn all_of(lines: [Line]) -> List<Canvas> {
   // One is the lines just as they're printed.
   claim if lines.any(line => line.has_ink()) {
     any canvas in result { canvas.is_printed_by(lines) }
   }
 
-  var layouts = List<List<Row>>()
-  for tried, alignment in Alignment.all {
-    invariant tried == 0 or (layouts.size > 0 and layouts[0] == rows_of(lines, :margin))
-
-    rows = rows_of(lines, alignment)
-    layouts.push_unique(rows)
-    layouts.push_unique(rows.filter(row => lines[row.index].has_ink()))
+  layouts = layouts_of(lines)
+  prove every rows in layouts {
+    if are_as_printed(rows, lines) {
+      Canvas { lines, rows, palette: :all_colors }.is_printed_by(lines)
+    }
   }
 
   palettes_for(lines).flat_map(palette => layouts.map(rows => Canvas { lines, rows, palette }))
+}
+
+// A line without ink may be a blank row of a code, or another message that came between two of its
+// rows, so both are tried.
+fn layouts_of(lines: [Line]) -> List<List<Row>> {
+  spec is_blank = not lines.any(line => line.has_ink())
+  claim is_blank or any rows in result { are_as_printed(rows, lines) }
+
+  var layouts = List<List<Row>>()
+  for tried, alignment in Alignment.all {
+    invariant tried == 0 or is_blank or (layouts.size > 0 and are_as_printed(layouts[0], lines))
+
+    for guessed, prefix in Prefix.all {
+      invariant tried + guessed == 0
+        or is_blank
+        or (layouts.size > 0 and are_as_printed(layouts[0], lines))
+
+      rows = rows_of(lines, alignment, prefix)
+      layouts.push_unique(rows)
+      layouts.push_unique(rows.filter(row => lines[row.index].has_ink()))
+    }
+  }
+
+  layouts
 }
 
 // Each palette merges more colors than the last, and is only worth trying if the lines have those.
@@ -58,17 +79,21 @@ pub spec fn Canvas.is_printed_by(self, printed: [Line]) -> Bool {
   }
 }
 
+spec fn are_as_printed(rows: [Row], lines: [Line]) -> Bool {
+  rows.size == lines.size and every i, row in rows { row.index == i and row.shift == 0 }
+}
+
 // Shifts are counted from the first line's, so that alignments which agree give equal rows.
-fn rows_of(lines: [Line], alignment: Alignment) -> List<Row> {
+fn rows_of(lines: [Line], alignment: Alignment, prefix: Prefix) -> List<Row> {
   claim if alignment is :margin and lines.any(line => line.has_ink()) {
-    result.size == lines.size and every i, row in result { row.index == i and row.shift == 0 }
+    are_as_printed(result, lines)
   }
 
   first = lines.first_where(line => line.has_ink()) else return []
-  origin = alignment.anchor(first)
+  origin = alignment.anchor(first, prefix)
   List.filled_by(lines.size, index => {
     line = lines[index]
-    Row { index, shift: if line.has_ink() { alignment.anchor(line) - origin } else { 0 } }
+    Row { index, shift: if line.has_ink() { alignment.anchor(line, prefix) - origin } else { 0 } }
   })
 }
 

@@ -24,7 +24,11 @@ pub fn Cell.has_ink(self) -> Bool {
 }
 
 // A line without ink keeps no cells. Nothing shows where its prefix ends, so it's all paper.
-pub type Line { pub readonly number: Int, pub readonly cells: List<Cell> }
+pub type Line {
+  pub readonly number: Int,
+  pub readonly cells: List<Cell>,
+  pub readonly text_end: Int,  // the column after the last text, even if that was dropped
+}
 
 // Text after the last ink is dropped, since a logger may have put it in place of trailing spaces.
 pub fn Line.new(number: Int, cells: [Cell]) -> Line {
@@ -36,10 +40,12 @@ pub fn Line.new(number: Int, cells: [Cell]) -> Line {
     }
   }
 
-  last_ink = cells.find_last_where(cell => cell.has_ink()) else return Line { number, cells: [] }
+  text_end = if cells.find_last_where(cell => cell.is_text()) is some(last) { last + 1 } else { 0 }
+  last_ink = cells.find_last_where(cell => cell.has_ink())
+    else return Line { number, cells: [], text_end }
   var end = last_ink + 1
   while end < cells.size and not cells[end].is_text() { end += 1 }
-  Line { number, cells: cells[..end] }
+  Line { number, cells: cells[..end], text_end }
 }
 
 pub fn Line.has_ink(self) -> Bool { not @cells.is_empty() }
