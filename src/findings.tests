@@ -357,3 +357,10 @@ test "a code is read behind a colored badge and a number that grows" {
   badged = List.filled_by(rows.size, i => "\u{1b}[44m  INFO   \u{1b}[0m {i + 95}: {rows[i]}")
   expect summaries(badged) == ["pay, 0 repaired"]
 }
+
+test "an intact code with a blank row is read, though a message comes between its rows" {
+  var rows = draw(encode(byte_segment("pay"), 1, 1, 6), Style { is_halved: false })
+  expect rows[7].is_blank()
+  rows.insert(12, "worker 3 is idle")
+  expect summaries(rows) == ["pay, 0 repaired"]
+}
