@@ -364,3 +364,25 @@ test "an intact code with a blank row is read, though a message comes between it
   rows.insert(12, "worker 3 is idle")
   expect summaries(rows) == ["pay, 0 repaired"]
 }
+
+test "messages anywhere among a code's rows change nothing, even if a row is blank" (
+  version: Version,
+  mask: Mask,
+  style: Style,
+  logger: Logger,
+  messages: [u8; 6],
+) {
+  // The row or the column that runs along two targets is the one that's most often all light.
+  var code = encode(byte_segment("pay"), version, 3, mask)
+  is_row = each(true, false)
+  for at in 0..code.size {
+    if is_row { code[7][at] = false } else { code[at][7] = false }
+  }
+
+  var rows = logged(draw(code, Style { ..style, is_halved: false }), logger)
+  expected = payloads(rows)
+  expect expected.size == 1
+  expect summaries(rows.flat_map(row => [row] + List.filled(1, ""))) == expected
+  for at in messages { rows.insert(Int(at) % rows.size, "worker 3 is idle") }
+  expect summaries(rows) == expected
+}
