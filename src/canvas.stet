@@ -97,6 +97,20 @@ fn rows_of(lines: [Line], alignment: Alignment, prefix: Prefix) -> List<Row> {
   })
 }
 
+// Puts back a line above each of these rows of pixels, if any was passed over there.
+pub fn Canvas.with_lines_above(self, ys: Set<Int>) -> Canvas {
+  var rows = List<Row>()
+  for i, row in @rows {
+    if i > 0 and @rows[i - 1].index < row.index - 1 and ys.has(2 * i) {
+      rows.push(Row { index: row.index - 1, shift: 0 })
+    }
+
+    rows.push(row)
+  }
+
+  Canvas { lines: @lines, rows, palette: @palette }
+}
+
 pub fn Canvas.height(self) -> Int { 2 * @rows.size }
 
 // The first x at which a row of pixels has a character of the log, and the one after the last.

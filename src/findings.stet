@@ -101,6 +101,28 @@ fn candidates_on(canvas: Canvas) -> List<Finding> {
   }
 
   found = targets.find_all(canvas)
+  candidates = read_targets(found, canvas)
+
+  // The row beside two targets is mostly their light margins, so it can be blank in an intact code,
+  // and be passed over along with other messages.
+  restored = canvas.with_lines_above(targets.shared_edges(found))
+  if restored.height() == canvas.height() { return candidates }
+  candidates + read_targets(targets.find_all(restored), restored)
+}
+
+fn read_targets(found: Set<Target>, canvas: Canvas) -> List<Finding> {
+  proved require every target: Target {
+    if target.is_perfect(canvas) { found.has(target) }
+  }
+
+  claim every code: Grid {
+    every drawing: Drawing {
+      if is_findable(code) and drawing.shows(code, canvas) {
+        any reading in result { reading.is_reading_of(code, drawing, canvas) }
+      }
+    }
+  }
+
   standing = frames.find_all(found)
   prove every code: Grid {
     every drawing: Drawing {

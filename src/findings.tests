@@ -382,7 +382,7 @@ test "messages anywhere among a code's rows change nothing, even if a row is bla
   var rows = logged(draw(code, Style { ..style, is_halved: false }), logger)
   expected = payloads(rows)
   expect expected.size == 1
-  expect summaries(rows.flat_map(row => [row] + List.filled(1, ""))) == expected
+  expect summaries(rows.flat_map(row => [row, ""])) == expected
   for at in messages { rows.insert(Int(at) % rows.size, "worker 3 is idle") }
   expect summaries(rows) == expected
 }

@@ -203,3 +203,16 @@ fn add_targets_down_from(canvas: Canvas, y: Int, edit found: Set<Target>) {
     }
   }
 }
+
+// The rows of pixels that have the top or bottom edge of two targets just above them, for targets
+// whose light squares could fill a line with paper.
+pub fn shared_edges(found: Set<Target>) -> Set<Int> {
+  var centers = Set<Int>(), edges = Set<Int>()
+  for target in found {
+    if target.look.scale.height != 2 or target.look.light is not :paper { continue }
+    if centers.has(target.center.y) { edges.extend([target.pixel(0, -3).y, target.pixel(0, 4).y]) }
+    centers.add(target.center.y)
+  }
+
+  edges
+}
