@@ -1,4 +1,5 @@
 // These tests run the real main on a simulated machine.
+import system { FakeEnv, FakeLog, FakeStdin, FakeStdout }
 import server/scenarios { CommandResult, run_command }
 import ./drawing { Style, draw, overprint }
 import ./encoder { byte_segment, code_of, encode }
@@ -123,4 +124,31 @@ test "the picture is upright, and marks exactly the squares that were wrong" (
   with_tool(() => {
     expect run_on(draw(damaged, style)).stdout.lines()[5..30].join("\n") == expected.join("\n")
   })
+}
+
+// Input that fails where it would have ended, as a terminal's does when it hangs up.
+shared type HungUp { unread: List<u8> }
+
+HungUp is Stdin {
+  fn read(edit self, max_bytes: Int) -> Stdin.read {
+    if @unread.is_empty() { return :failed(:other) }
+    rest = @unread.split_off(min(max_bytes, @unread.size))
+    :ok(replace(edit @unread, rest))
+  }
+
+  fn read_into(edit self, edit into: [u8]) -> Stdin.read_into {
+    system.copy_input_(@read(into.size), edit into)
+  }
+
+  fn open_file(self) -> Stdin.open_file { :stream }
+  fn stat_file(self) -> Stdin.stat_file { :stream }
+}
+
+test "a code that was read before the input failed is reported"
+    with Stdin = HungUp { unread: sample_log },
+      Stdout, Console = FakeStdout(),
+      Env = FakeEnv(),
+      Log = FakeLog() {
+  expect main() == 2
+  expect Console.out == sample_report
 }
