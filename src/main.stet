@@ -26,6 +26,11 @@ fn print_findings(found: [Finding], edit tally: Tally) {
 }
 
 fn scan(file: cli.FileOrDash?) -> Tally {
+  // However the reading ends, no line is left unsearched, and no finding is left unprinted.
+  claim after Scanner.add_line(_, _) returned _ { Scanner.finish called }
+  claim after Scanner.add_line(_, _) returned found { print_findings(found, _) called }
+  claim after Scanner.finish(_) returned found { print_findings(found, _) called }
+
   var scanner = Scanner(), tally = Tally {}
   reader = io.reader_or_stdin(file?.path())
   reader.each_line(bytes => print_findings(scanner.add_line(bytes), edit tally))
