@@ -41,5 +41,6 @@
   prefix. That row is then left to error correction.
 - A code is reported once 20 lines without ink have followed it, or the log ends, or about 4,000
   lines have gathered. So the report on a live log lags by that much.
+- If reading fails partway, the codes so far are still reported, and the exit code is 2.
 - "Inverted" means that the dark squares are blank. It isn't said of a code that's drawn in colors.
 - What follows a payload's terminator isn't looked at, since encoders pad in different ways.

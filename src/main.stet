@@ -26,14 +26,18 @@ fn print_findings(found: [Finding], edit tally: Tally) {
 }
 
 fn scan(file: cli.FileOrDash?) -> Tally {
-  // However the reading ends, no line is left unsearched, and no finding is left unprinted.
+  // However the reading ends, the last lines are searched, and all findings are passed on to print.
   claim after Scanner.add_line(_, _) returned _ { Scanner.finish called }
   claim after Scanner.add_line(_, _) returned found { print_findings(found, _) called }
   claim after Scanner.finish(_) returned found { print_findings(found, _) called }
 
   var scanner = Scanner(), tally = Tally {}
   reader = io.reader_or_stdin(file?.path())
-  reader.each_line(bytes => print_findings(scanner.add_line(bytes), edit tally))
+  reader.each_line(bytes => print_findings(scanner.add_line(bytes), edit tally)) catch e {
+    print_findings(scanner.finish(), edit tally)
+    fail e
+  }
+
   print_findings(scanner.finish(), edit tally)
   tally
 }
