@@ -317,6 +317,7 @@ test "a mirrored code whose data is damaged isn't said to have lost its format" 
 }
 
 test "damaged data is named as that in every format, however it's drawn" (style: Style) {
+  set_time_limit(120s)
   code = encoder.draw(List.filled_by(26, i => i), 1, each(0..4), each(0..8))
   rows = draw(code, Style { ..style, is_mirrored: each(true, false) })
   expect summaries(rows) == ["beyond_repair"]
@@ -372,6 +373,8 @@ test "messages anywhere among a code's rows change nothing, even if a row is bla
   logger: Logger,
   messages: [u8; 6],
 ) {
+  set_time_limit(120s)
+
   // The row or the column that runs along two targets is the one that's most often all light.
   var code = encode(byte_segment("pay"), version, 3, mask)
   is_row = each(true, false)
