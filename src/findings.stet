@@ -48,8 +48,11 @@ pub fn find_all(lines: [Line]) -> List<Finding> {
   claim are_apart(result)
   claim every i in 1..result.size { result[i - 1].first_line() <= result[i].first_line() }
 
-  var findings = choose(canvas.all_of(lines).flat_map(candidates_on))
+  candidates = canvas.all_of(lines).flat_map(candidates_on)
+  spec offered = candidates
+  var findings = choose(candidates)
   findings.sort_by(finding => (finding.first_line(), finding.area.starts[0].column))
+  prove every candidate in offered { candidate.is_settled_by(findings) }
   findings
 }
 
