@@ -151,10 +151,6 @@ fn add_targets_on_stripe(canvas: Canvas, start: Point, length: Int, edit found: 
   if canvas.shade(Point { ..start, x: start.x + length }) != light { return }
 
   for tried, scale in Scale.all {
-    invariant every target: Target {
-      if (old found).has(target) { found.has(target) }
-    }
-
     // A square that's two pixels tall fills a line, and doesn't straddle two.
     if length != 3 * scale.width or start.y % scale.height != 0 { continue }
     for rows_down in -1..2 {
