@@ -45,14 +45,17 @@ and 3 if a code was found but not decoded. Such a code gets one line that says w
 
     lines 1-23: not decoded: unsupported size: version 7 (45x45); versions 1 to 6 are read
 
+If the report can't be written, the exit code is 101, or 141 for a closed pipe.
+
 ## What it reads
 - Versions 1 to 6 (21x21 to 41x41), at every level and mask, with numeric, alphanumeric and byte
   segments. Larger codes, Micro QR, Kanji, Hanzi, FNC1, structured append and any ECI but UTF-8 are
   named and not decoded.
 - One or two characters for each square, in full blocks, half blocks, terminal colors or `##`.
-- Codes that are inverted, turned, mirrored, side by side, or without a border.
+- Codes that are inverted, turned, mirrored, side by side, inside another, or without a border.
 - Prefixes, even of uneven width, suffixes, lost trailing spaces, and other messages between rows.
-- Logs of any length, since it keeps only a window of lines.
+- Logs of any length, since it keeps only a window of about 4,000 lines. Those take about ten bytes
+  of memory for each character, and a line's length isn't limited.
 
 ## What's proved, and what isn't
 The claims are written against a second statement of the rules, in src/rules/. The lemmas that they
@@ -90,6 +93,10 @@ However a code is drawn:
   order.
 - On a line without colors or control characters, each block character gives the right two pixels.
 
+The command:
+- The log's last lines are searched even if reading fails, and whatever the scanner returns is passed
+  to the function that prints it.
+
 Safety:
 - An escaped payload can be read back as its exact bytes. It has no bare quote, control character,
   line separator, or mark that changes the direction of text.
@@ -109,7 +116,8 @@ Mostly against a separate encoder, which is checked against published codes of v
 - That damage is repaired, up to each code's rating, since the proofs would allow refusing any
   damaged code. Likewise that the seven spare squares after the data are redrawn right.
 - Finding a code whose targets are damaged, whose prefixes are uneven, or that has other messages
-  between its rows, and following color escapes.
+  between its rows, and following color escapes and tints.
+- That nothing is reported where there's no code. The proofs would allow extra findings.
 - Choosing which lines to search together, and so that each code in a long log is reported once.
 - Naming Micro QR codes and lone targets.
 - The report's words and the picture's box, that the command prints each finding, the exit codes,
