@@ -1,23 +1,7 @@
 # Notes
 
 ## Open questions about the spec
-- How many are "the smallest few sizes"? We read versions 1 to 6 (21 to 41 squares a side, up to
-  134 bytes). A payment payload that's longer than that needs version 7 or more, and is refused.
-- Which encodings are supported? We read numeric, alphanumeric and byte segments, and accept the
-  marker for UTF-8 (ECI 26). Kanji, Hanzi, GS1/FNC1, structured append and other ECIs are refused.
-- Is "a picture of the repaired squares" the whole code? We draw the whole code, upright and
-  repaired, and mark the squares that differ from the log.
-- Should a code be read from just two targets? We need all three, so a code that has lost one is
-  called incomplete even if its data is whole. So is a Micro QR code with a wrong square in its
-  format or timing, and a large code that has lost over a quarter of its timing.
-- Should two codes that share a target both be reported? We report one, and call the other's
-  remaining targets incomplete. Reporting both would risk inventing a code between neighbors.
-- Should a log be replayed as a terminal would show it? We count characters. So a code can be missed
-  if cursor movements stand for its spaces, or its lines end in a bare CR or a written-out `\n`.
-- Which uneven prefixes matter? If trailing spaces are lost and the code has no border of ink, we
-  can't line up rows behind a padded last field that has wide characters or several words in it.
-- Should other drawings be read, or named? We find no code if its squares are over two characters
-  wide, or if its lines alternate with another code's.
+None.
 
 ## Rules that must always hold
 1. A payload is printed only after its error-correction check passes.

@@ -57,6 +57,16 @@ If the report can't be written, the exit code is 101, or 141 for a closed pipe.
 - Logs of any length, since it keeps only a window of about 4,000 lines. Those take about ten bytes
   of memory for each character, and a line's length isn't limited.
 
+It has these limits. **A log that's beyond them can make an intact code look damaged, incomplete or
+absent.**
+- A code needs all three targets. One that has lost a target is called incomplete, as is a Micro QR
+  or large code that's too damaged to recognize.
+- Of two codes that share a target, only one is reported.
+- A log isn't replayed as a terminal would show it. Tabs in place of spaces, twice-escaped text,
+  squares over two characters wide, and two codes whose lines alternate aren't read.
+- A code that lost its trailing spaces may not be read on a colored background, or behind an uneven
+  prefix whose padded last field has wide characters or several words.
+
 ## What's proved, and what isn't
 The claims are written against a second statement of the rules, in src/rules/. The lemmas that they
 need are in src/proofs/.
