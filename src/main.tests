@@ -152,3 +152,18 @@ test "a code that was read before the input failed is reported"
   expect main() == 2
   expect Console.out == sample_report
 }
+
+// Logs that testers sent in, each beside the report that it should give.
+const logs = embed "../test/logs/"
+
+fn expect_report(name: Str, exit_code: u8 = 0) {
+  (_, log) = logs.first_where(file => file.0 == "{name}.log") else panic("no such log")
+  (_, out) = logs.first_where(file => file.0 == "{name}.out") else panic("no such report")
+  with_tool(() => {
+    expect run_command("", input: log) == CommandResult { exit_code, stdout: out.utf8_lossy() }
+  })
+}
+
+test "a code is read when cursor movements stand for its spaces" with scenarios {
+  expect_report(each("skipped", "erased", "huge_moves"))
+}
