@@ -1,5 +1,7 @@
 import ./drawing { Style, draw }
 import ./encoder { code_of }
+import ./report
+import ./rewriting { Sample, skipped }
 
 type Length = Int where 0 <= it <= 70
 type Part = code(Style) | progress(Length) | messages(Length)
@@ -102,4 +104,25 @@ test "a code that's cut on any side gives its own payload or none" (style: Style
   })
 
   expect scan(rows, 64).all(text => text is "pay" | "not decoded")
+}
+
+// What the report says of a finding: its first and last lines, and all the rest.
+fn reports(log: [Text], reach: Size = default_reach) -> List<(Int, Int, Text)> {
+  var scanner = Scanner(reach), found = List<Finding>()
+  for line in log { found.append(scanner.add_line(line)) }
+  (found + scanner.finish()).map(finding => {
+    rest = report.describe(finding).cut(':').1 else panic("expected a colon")
+    (finding.first_line(), finding.last_line(), copy rest)
+  })
+}
+
+type Shortest = Int where 1 <= it <= 5
+
+test "a code gives the same report whether its spaces are printed or skipped" (
+  sample: Sample,
+  shortest: Shortest,
+  is_erased: Bool,
+) {
+  rows = sample.rows()
+  expect reports(rows.map(row => skipped(row, shortest, is_erased))) == reports(rows)
 }
