@@ -1,7 +1,8 @@
 # Notes
 
 ## Open questions about the spec
-None.
+- Is a row's first column 0 or 1, where a move "stops at column 1,000"? We let moves fill a row to
+  1,000 columns, so that's the last that one can leave blank.
 
 ## Rules that must always hold
 1. A payload is printed only after its error-correction check passes.
@@ -12,13 +13,14 @@ None.
    the squares that were repaired.
 5. Each whole code in a log is reported once, in the log's order.
 6. A payload can't control my terminal, or pass for another line of the report.
-7. Nothing in a log crashes the command.
+7. Nothing in a log crashes the command, and no number in a cursor movement exhausts its memory.
+8. A code gives the same bytes and picture whether its spaces are printed or skipped.
 
 ## Other rules
 - `▓` counts as a full block, and `░`, `▒` and a no-break space as blank. A lone `#` is text.
 - Colors are tried as they are, and also as mere tints of ink, with and without black kept apart.
-- Each character is one column, even a tab or a wide one. Cursor movements and carriage returns
-  inside a line are ignored.
+- Each character is one column, even a tab or a wide one. Carriage returns inside a line are
+  ignored, except that a move counts its columns from the last one.
 - The smallest codes repair no more than the standard rates them for, which is less than their
   checks could. A square with text over it is guessed to be light, and counts as repaired.
 - Text after a line's last ink is read as blank, and so is what's beyond its end. Spaces that were

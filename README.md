@@ -54,6 +54,9 @@ If the report can't be written, the exit code is 101, or 141 for a closed pipe.
 - One or two characters for each square, in full blocks, half blocks, terminal colors or `##`.
 - Codes that are inverted, turned, mirrored, side by side, inside another, or without a border.
 - Prefixes, even of uneven width, suffixes, lost trailing spaces, and other messages between rows.
+- Cursor movements in place of spaces. `ESC[nC` leaves n columns with no color, and directly after
+  `ESC[nX` with the same n, it leaves them in the current colors. A missing or zero n is 1. A move
+  stops at column 1,000 of its row, and other movements are ignored.
 - Logs of any length, since it keeps only a window of about 4,000 lines. Those take about ten bytes
   of memory for each character, and a line's length isn't limited.
 

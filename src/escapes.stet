@@ -1,4 +1,4 @@
-// Follows a terminal's escape sequences, as far as they decide the color of a cell.
+// Follows a terminal's escape sequences, as far as they decide the color of a cell or skip some.
 
 pub type Color = palette(u8) | rgb(u8, u8, u8)
 
@@ -27,6 +27,32 @@ pub fn Pen.apply_escape(edit self, bytes: [u8]) -> Int {
   }
 
   after_final_byte(bytes, end_of_run(bytes, 1, 0x2f))
+}
+
+// A movement of the cursor to the right, which takes `size` bytes. Erasing the columns first gives
+// them the colors in force.
+pub data Move { columns: Size, is_erased: Bool, size: Int }
+
+// The move that `bytes` begins with. It can be of any length.
+pub fn move_at(bytes: [u8]) -> Move? {
+  (count, command, size) = try counted_command(bytes)
+  columns = try count.parse_size_clamped()
+  if command == 'C' { return Move { columns, is_erased: false, size } }
+  if command != 'X' { return none }
+  (next_count, next_command, next_size) = try counted_command(bytes[size..])
+  if next_command != 'C' or next_count != count { return none }
+  Move { columns, is_erased: true, size: size + next_size }
+}
+
+const decimal_digits = ascii_set("0123456789")
+
+// Reads a sequence such as ESC[12C, as its count, its last byte and its size. The count stays in
+// digits, so that two can be compared however large they are.
+fn counted_command(bytes: [u8]) -> ([u8], u8, Int)? {
+  if not bytes.starts_with("\u{1b}[") { return none }
+  end = bytes.skip(2, decimal_digits)
+  count = bytes[2..end].trim_start_chars("0")
+  (if count.is_empty() { "1".bytes } else { count }, try bytes.get(end), end + 1)
 }
 
 // Skips bytes from a space up to `highest`.

@@ -73,6 +73,9 @@ fn is_in_hash_run(bytes: [u8], at: Int) -> Bool {
   bytes[at] == '#' and (bytes.get(at - 1) == '#' or bytes.get(at + 1) == '#')
 }
 
+// A move stops once its row is this wide.
+const max_column = 1000
+
 // `pen` has the colors in force, which carry over from one line to the next.
 pub fn read_cells(bytes: [u8], edit pen: Pen) -> List<Cell> {
   // Without colors, each character is one cell, with ink just where the character has it.
@@ -80,13 +83,24 @@ pub fn read_cells(bytes: [u8], edit pen: Pen) -> List<Cell> {
     pen == Pen {} and result == plain_cells(bytes, 0)
   }
 
-  var cells = List<Cell>(), at = 0
+  // A row that's printed over a progress bar counts its columns afresh. If every carriage return
+  // did that, moves could make a line of any width.
+  last_return = bytes.trim_end_chars("\r").find_last('\r')
+  var cells = List<Cell>(), at = 0, row_start = 0
   while at < bytes.size {
     invariant if old pen == Pen {} and is_plain(bytes) {
       pen == Pen {} and cells + plain_cells(bytes, at) == plain_cells(bytes, 0)
     }
 
-    if bytes[at] == escapes.escape {
+    if at == last_return { row_start = cells.size }
+    if escapes.move_at(bytes[at..]) is some(move) {
+      room = max(max_column - (cells.size - row_start), 0)
+      cells.grow_by(
+        min(move.columns, room),
+        paint(:blank, if move.is_erased { pen } else { Pen {} }),
+      )
+      at += move.size
+    } else if bytes[at] == escapes.escape {
       at += pen.apply_escape(bytes[at..])
     } else if bytes[at] < ' ' and bytes[at] != '\t' {
       at += 1  // A control character takes no room.

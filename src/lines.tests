@@ -33,3 +33,39 @@ test "colors paint the cells, and escapes and controls take no room" {
   expect pixels("\u{1b}[7m ▀\u{1b}[27m\r ") == "#.. ##."
   expect pixels("\u{1b}[32m█\u{1b}[30m█") == "20 20"
 }
+
+// The top row of pixels, where ^ stands for the escape character.
+fn top_after_moves(text: Str) -> Text { pixels(text.replace("^", "\u{1b}")).cut(' ').0 }
+
+test top_after_moves {
+  "█^[3C█"             => "#...#"
+  "^[C█^[0C█^[002C█"   => ".#.#..#"
+  "^[41m ^[2C "        => "1..1"
+  "^[7m ^[2C "         => "#..#"
+  "^[41m^[2X^[2C█"     => "11#"
+  "^[7m^[X^[0C^[1X^[C" => "##"
+  "^[41m^[02X^[2C"     => "11"
+  "^[41m^[3X^[2C█"     => "..#"
+  "^[41m^[2X^[1m^[2C"  => ".."
+  "^[41m^[2X^[2X^[2C"  => "11"
+  "^[41m^[2X█"         => "#"
+  "█^[2D^[2A^[9G^[2H█" => "##"
+  "█^[2;3C^[?2C^[2 C█" => "##"
+  "█^[2"               => "#"
+}
+
+test "a move stops at column 1,000, and printed characters don't" {
+  count = each("999", "1000", "1001", "9223372036854775807", "9".repeat(40))
+  expect top_after_moves("█^[{count}C█^[C █") == "#{".".repeat(999)}#.#"
+  expect top_after_moves("^[41m█^[{count}X^[{count}C█^[X^[C") == "#{"1".repeat(999)}#"
+}
+
+test "an erasure and a move with different huge counts aren't a pair" {
+  huge = "9".repeat(40)
+  expect top_after_moves("^[41m^[{huge}8X^[{huge}9C") == ".".repeat(1000)
+}
+
+test "a move counts its columns from the carriage return that its row follows" {
+  bar = "█".repeat(1200)
+  expect top_after_moves("{bar}\r{bar}\r█^[2C█{each("", "\r")}") == "{"#".repeat(2400)}#..#"
+}
