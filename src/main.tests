@@ -167,3 +167,11 @@ fn expect_report(name: Str, exit_code: u8 = 0) {
 test "a code is read when cursor movements stand for its spaces" with scenarios {
   expect_report(each("skipped", "erased", "huge_moves"))
 }
+
+test "a code is read when its rows end in bare carriage returns" with scenarios {
+  expect_report("returns")
+}
+
+test "a backslash in a prefix, or a progress bar before each row, ends no row" with scenarios {
+  expect_report("not_row_ends")
+}

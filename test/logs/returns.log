@@ -1,0 +1,3 @@
+Terminal ready
+scan to pay                                                        ██████████████    ████        ████  ██████████████    ██          ██  ██  ██████████  ██  ██          ██    ██  ██████  ██  ██    ██  ██  ██    ██  ██████  ██    ██  ██████  ██  ██              ██  ██  ██████  ██    ██  ██████  ██        ██      ████  ██  ██████  ██    ██          ██    ████████    ██    ██          ██    ██████████████  ██  ██  ██  ██  ██  ██████████████                    ██████  ██  ██████                    ██          ██  ██                ████    ██████      ██        ██  ████    ██████    ████████████    ██      ██      ████    ██████  ████████    ██  ██  ████    ██████        ████████  ████      ████    ██  ████    ████        ██          ████      ██████████████      ██  ██        ██  ████        ██      ██  ████  ██    ██        ██████    ██████    ████  ██    ██  ████    ██  ██        ██      ██        ██  ██  ██  ██  ██    ██      ██████      ████        ██████████████████                    ██      ██████████      ██    ████    ██████████████    ██████        ██  ██  ██████  ██    ██          ██          ████    ██      ██    ██      ██  ██████  ██          ██  ██████████████  ████      ██  ██████  ██    ████      ██      ██████████  ██    ██  ██████  ██      ██████      ████  ██  ██    ██    ██          ██      ████    ██  ██              ██    ██████████████  ██  ██    ████████  ████████    ██                                                        waiting
+approved
