@@ -126,3 +126,38 @@ test "a code gives the same report whether its spaces are printed or skipped" (
   rows = sample.rows()
   expect reports(rows.map(row => skipped(row, shortest, is_erased))) == reports(rows)
 }
+
+// How a part of a log is put into lines.
+type Packing = lines | returns | mixed_returns | after_progress_bars
+
+// Each row, with what ends it.
+fn packed(rows: [Text], packing: Packing) -> List<Text> {
+  List.filled_by(rows.size, i => match packing {
+    :lines => "{rows[i]}\n"
+    :returns => "{rows[i]}\r"
+    :mixed_returns => "{rows[i]}{if i % 9 == 8 { "\n" } else { "\r" }}"
+    :after_progress_bars => "[█   ] 9%\r[██  ] 45%\r\u{1b}[K{rows[i]}\n"
+  })
+}
+
+data Passage { sample: Sample, packing: Packing, shortest_skip: Shortest? }
+type Passages = List<Passage> where it.size <= 3
+
+test "codes give the same reports, in order and at the log's lines, however their rows end" (
+  passages: Passages,
+) {
+  set_time_limit(120s)
+  var plain = List<Text>(), log = "", line_of_row = List<Int>()
+  for Passage { sample, packing, shortest_skip } in passages {
+    rows = sample.rows()
+    plain.extend(rows)
+    shortened = rows.map(row => skipped(row, shortest_skip else row.size + 1, false))
+    for row in packed(shortened, packing) {
+      line_of_row.push(log.count("\n") + 1)
+      log.add(row)
+    }
+  }
+
+  expect reports(log.lines().map(line => copy line)) == reports(plain)
+    .map(((first, last, rest)) => (line_of_row[first - 1], line_of_row[last - 1], rest))
+}
