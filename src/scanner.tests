@@ -16,7 +16,7 @@ fn scan(rows: [Text], reach: Size) -> List<Text> {
   var scanner = Scanner(reach), found = List<Finding>()
   for row in rows {
     found.append(scanner.add_line(row))
-    expect scanner.window.size < 8 * reach
+    expect scanner.window.lines.size < 8 * reach
   }
 
   (found + scanner.finish()).map(summary)
@@ -51,7 +51,7 @@ test "a code is returned 20 lines after its ink ends, without waiting for the lo
   }
 
   expect scanner.add_line("waiting").map(summary) == ["pay"]
-  expect scanner.window.is_empty() and scanner.finish().is_empty()
+  expect scanner.window.lines.is_empty() and scanner.finish().is_empty()
 }
 
 test "any bytes in a code's lines leave its payload right or unread" (
