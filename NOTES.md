@@ -11,16 +11,18 @@
 3. An unsupported size or encoding is named as such, and none of its payload is printed.
 4. Damage that the code's error correction is rated for is repaired, and the picture marks exactly
    the squares that were repaired.
-5. Each whole code in a log is reported once, in the log's order.
+5. Each whole code in a log is reported once, in the log's order, with the log's own line numbers.
 6. A payload can't control my terminal, or pass for another line of the report.
 7. Nothing in a log crashes the command, and no number in a cursor movement exhausts its memory.
-8. A code gives the same bytes and picture whether its spaces are printed or skipped.
+8. A code gives the same bytes and picture whether its spaces are printed or skipped, and whether
+   its rows are lines or end in carriage returns.
 
 ## Other rules
 - `▓` counts as a full block, and `░`, `▒` and a no-break space as blank. A lone `#` is text.
 - Colors are tried as they are, and also as mere tints of ink, with and without black kept apart.
-- Each character is one column, even a tab or a wide one. Carriage returns inside a line are
-  ignored, except that a move counts its columns from the last one.
+- Each character is one column, even a tab or a wide one.
+- Carriage returns are tried both as ends of rows and as nothing, but for any one code they're all
+  taken the same way. Where they end no row, a move counts its columns from the line's last one.
 - The smallest codes repair no more than the standard rates them for, which is less than their
   checks could. A square with text over it is guessed to be light, and counts as repaired.
 - Text after a line's last ink is read as blank, and so is what's beyond its end. Spaces that were
@@ -34,12 +36,12 @@
 - A code that's printed inside another is reported, and so is the other. Targets that lie within a
   reported code, and have neither timing lines nor checked data, aren't.
 - Messages between a code's rows are passed over if they have no blocks, `##` or colored background,
-  and there are fewer than 20 in a row. A code may span up to 512 lines. Among such messages, a row
-  that's all blank is only recognized if it runs along two targets.
+  and there are fewer than 20 in a row. A code may span up to 512 lines or rows. Among such messages,
+  a row that's all blank is only recognized if it runs along two targets.
 - When prefixes are uneven, text that's printed over the start of a row can be taken for part of its
   prefix. That row is then left to error correction.
 - A code is reported once 20 lines without ink have followed it, or the log ends, or about 4,000
-  lines have gathered. So the report on a live log lags by that much.
+  lines have gathered. Only line feeds count, so the report on a live log lags by that much.
 - If reading fails partway, the codes so far are still reported, and the exit code is 2.
 - "Inverted" means that the dark squares are blank. It isn't said of a code that's drawn in colors.
 - What follows a payload's terminator isn't looked at, since encoders pad in different ways.

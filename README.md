@@ -40,6 +40,9 @@ The sample's code is inverted, on its side, behind a prefix, and has "ok" printe
 The picture is the repaired code, upright. In a payload, a byte that isn't visible UTF-8 is written
 as `\xhh`, and a quote or a backslash has a backslash before it.
 
+Line numbers count only the log's real line feeds, so a code that's wholly in line 2 is at "lines
+2-2". Codes within one line come in the order in which they start.
+
 The exit code is 0 if every code was decoded, 1 if there were none, 2 if the log couldn't be read,
 and 3 if a code was found but not decoded. Such a code gets one line that says why:
 
@@ -57,6 +60,7 @@ If the report can't be written, the exit code is 101, or 141 for a closed pipe.
 - Cursor movements in place of spaces. `ESC[nC` leaves n columns with no color, and directly after
   `ESC[nX` with the same n, it leaves them in the current colors. A missing or zero n is 1. A move
   stops at column 1,000 of its row, and other movements are ignored.
+- Rows that end in a bare carriage return, or that follow a progress bar and a carriage return.
 - Logs of any length, since it keeps only a window of about 4,000 lines. Those take about ten bytes
   of memory for each character, and a line's length isn't limited.
 

@@ -142,7 +142,7 @@ pub spec fn Canvas.shade_at(self, x: Int, y: Int) -> Shade {
   @palette.shade(lines.shade_in(line.cells, x + row.shift, y % 2 == 0))
 }
 
-// Where a pixel is in the log, which is the same on every canvas.
+// Where a pixel is in the lines, which is the same on every canvas.
 pub data Place { line: Int, is_bottom: Bool, column: Int }
 
 pub fn Canvas.place(self, pixel: Point) -> Place? {

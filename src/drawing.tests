@@ -1,7 +1,7 @@
 // Prints codes for the tests, in the ways that programs do.
 import ./encoder { Code }
 import ./escapes { Pen }
-import ./lines { Line }
+import ./lines { Line, Source }
 
 pub type Turns = Int where 0 <= it <= 3
 pub type Border = Int where 0 <= it <= 4
@@ -128,6 +128,10 @@ pub fn logged(rows: [Text], logger: Logger) -> List<Text> {
 
 pub fn read_lines(rows: [Text]) -> List<Line> {
   var pen = Pen {}, read = List<Line>()
-  for i, row in rows { read.push(Line(i + 1, lines.read_cells(row, edit pen))) }
+  for index, row in rows {
+    source = Source { index, start: 0, end: row.size }
+    read.push(Line(index + 1, lines.read_cells(row, edit pen), source))
+  }
+
   read
 }

@@ -29,6 +29,18 @@ pub type Finding {
 pub fn Finding.first_line(self) -> Int { @area.starts[0].line }
 pub fn Finding.last_line(self) -> Int { @area.starts[@area.starts.size - 1].line }
 
+// Its top left pixel, and the left edges of its targets.
+pub fn Finding.start(self) -> Place { @area.starts[0] }
+pub fn Finding.target_edges(self) -> [Place] { @corners.starts }
+
+pub fn Finding.renumbered(take self, number_of: fn(Int) -> Int) -> Finding {
+  Finding { ..self, area: @area.renumbered(number_of), corners: @corners.renumbered(number_of) }
+}
+
+fn Area.renumbered(self, number_of: fn(Int) -> Int) -> Area {
+  Area { ..self, starts: @starts.map(start => Place { ..start, line: number_of(start.line) }) }
+}
+
 // Returns the findings in the order of the log.
 pub fn find_all(lines: [Line]) -> List<Finding> {
   // However a code is drawn, its reading is reported, unless it gives way to one that's as good.
@@ -220,7 +232,7 @@ fn Finding.is_doubtful(self) -> Bool {
 
 // Where candidates compete, the one with the best evidence, and so the lowest rank, is the finding.
 // A tie between payloads goes by their bytes, since the order of the search depends on the drawing.
-fn Finding.rank(self) -> (Int, Int, [u8]) {
+pub fn Finding.rank(self) -> (Int, Int, [u8]) {
   match @outcome {
     :decoded(_, decoded) => (0, decoded.repair_count(), decoded.payload)
     :refused(:unsupported_encoding(_) | :malformed) => (1, 0, [])  // The check passed.

@@ -23,15 +23,20 @@ pub fn Cell.has_ink(self) -> Bool {
   not @is_text() and (@top is not :paper or @bottom is not :paper)
 }
 
+// Some bytes of a line of the log, which is given by its index among those being searched.
+pub data Source { index: Int, start: Int, end: Int }
+
+// One row of characters, which may be only a part of a line of the log.
 // A line without ink keeps no cells. Nothing shows where its prefix ends, so it's all paper.
 pub type Line {
   pub readonly number: Int,
+  pub readonly source: Source,
   pub readonly cells: List<Cell>,
   pub readonly text_end: Int,  // the column after the last text, even if that was dropped
 }
 
 // Text after the last ink is dropped, since a logger may have put it in place of trailing spaces.
-pub fn Line.new(number: Int, cells: [Cell]) -> Line {
+pub fn Line.new(number: Int, cells: [Cell], source: Source) -> Line {
   // Only text is changed, and so no pixel of a code is lost.
   claim result.number == number
   claim every column: Int {
@@ -42,10 +47,10 @@ pub fn Line.new(number: Int, cells: [Cell]) -> Line {
 
   text_end = if cells.find_last_where(cell => cell.is_text()) is some(last) { last + 1 } else { 0 }
   last_ink = cells.find_last_where(cell => cell.has_ink())
-    else return Line { number, cells: [], text_end }
+    else return Line { number, source, cells: [], text_end }
   var end = last_ink + 1
   while end < cells.size and not cells[end].is_text() { end += 1 }
-  Line { number, cells: cells[..end], text_end }
+  Line { number, source, cells: cells[..end], text_end }
 }
 
 pub fn Line.has_ink(self) -> Bool { not @cells.is_empty() }
@@ -83,35 +88,75 @@ pub fn read_cells(bytes: [u8], edit pen: Pen) -> List<Cell> {
     pen == Pen {} and result == plain_cells(bytes, 0)
   }
 
-  // A row that's printed over a progress bar counts its columns afresh. If every carriage return
-  // did that, moves could make a line of any width.
-  last_return = bytes.trim_end_chars("\r").find_last('\r')
-  var cells = List<Cell>(), at = 0, row_start = 0
-  while at < bytes.size {
+  var cursor = Cursor(bytes), cells = List<Cell>()
+  while not cursor.is_done() {
+    invariant cursor.bytes == bytes
     invariant if old pen == Pen {} and is_plain(bytes) {
-      pen == Pen {} and cells + plain_cells(bytes, at) == plain_cells(bytes, 0)
+      pen == Pen {} and cells + plain_cells(bytes, cursor.at) == plain_cells(bytes, 0)
     }
 
-    if at == last_return { row_start = cells.size }
-    if escapes.move_at(bytes[at..]) is some(move) {
-      room = max(max_column - (cells.size - row_start), 0)
-      cells.grow_by(
-        min(move.columns, room),
-        paint(:blank, if move.is_erased { pen } else { Pen {} }),
-      )
-      at += move.size
-    } else if bytes[at] == escapes.escape {
-      at += pen.apply_escape(bytes[at..])
-    } else if bytes[at] < ' ' and bytes[at] != '\t' {
-      at += 1  // A control character takes no room.
-    } else {
-      (character, size) = bytes.decode_char(at) else ('\u{fffd}', 1)
-      cells.push(paint(if is_in_hash_run(bytes, at) { :full } else { glyph_of(character) }, pen))
-      at += size
-    }
+    (cell, count) = cursor.advance(edit pen)
+    cells.grow_by(count, cell)
   }
 
   cells
+}
+
+// Whether any of those cells would have ink.
+pub fn has_ink(bytes: [u8], edit pen: Pen) -> Bool {
+  var cursor = Cursor(bytes), is_inked = false
+  while not cursor.is_done() {
+    (cell, count) = cursor.advance(edit pen)
+    if count > 0 and cell.has_ink() { is_inked = true }
+  }
+
+  is_inked
+}
+
+// For each of those cells, the offset of the character or the move that made it, and then the end.
+pub fn origins(bytes: [u8]) -> List<Int> {
+  var cursor = Cursor(bytes), pen = Pen {}, offsets = List<Int>()
+  while not cursor.is_done() {
+    offset = cursor.at
+    offsets.grow_by(cursor.advance(edit pen).1, offset)
+  }
+
+  offsets + [bytes.size]
+}
+
+type Cursor { bytes: [u8], last_return: Int?, at: Int = 0, column: Int = 0 }
+
+fn Cursor.new(bytes: [u8]) -> Cursor {
+  Cursor { bytes, last_return: bytes.trim_end_chars("\r").find_last('\r') }
+}
+
+fn Cursor.is_done(self) -> Bool { @at >= @bytes.size }
+
+// Reads a character or an escape sequence, and returns a cell and how many columns it fills.
+inline fn Cursor.advance(edit self, edit pen: Pen) -> (Cell, Int) {
+  byte = @bytes[@at]
+  if byte >= ' ' or byte == '\t' {
+    (character, size) = @bytes.decode_char(@at) else ('\u{fffd}', 1)
+    glyph: Glyph = if is_in_hash_run(@bytes, @at) { :full } else { glyph_of(character) }
+    @at += size
+    @column += 1
+    return (paint(glyph, pen), 1)
+  }
+
+  if escapes.move_at(@bytes[@at..]) is some(move) {
+    count = min(move.columns, max(max_column - @column, 0))
+    @at += move.size
+    @column += count
+    return (paint(:blank, if move.is_erased { pen } else { Pen {} }), count)
+  }
+
+  // A row that's printed over a progress bar counts its columns afresh. If every carriage return
+  // did that, moves could make a line of any width.
+  if @at == @last_return { @column = 0 }
+
+  // Any other control character takes no room.
+  @at += if byte == escapes.escape { pen.apply_escape(@bytes[@at..]) } else { 1 }
+  (paint(:blank, pen), 0)
 }
 
 fn paint(glyph: Glyph, pen: Pen) -> Cell {

@@ -2,28 +2,54 @@
 import ./escapes { Pen }
 import ./findings { Finding }
 import ./lines { Line }
+import ./readings { Entry, Reading }
+import ./sightings { Sighting }
 import ./window { Due, Window }
 
 // The largest standard code has 177 rows, and other messages may come between them.
 const default_reach = 512
 
-pub type Scanner { pen: Pen = Pen {}, window: Window<Line> }
+pub type Scanner { reach: Size, pen: Pen = Pen {}, window: Window<Entry> }
 
 // `reach` is the most lines that one code may span.
-pub fn Scanner.new(reach: Size = default_reach) -> Scanner { Scanner { window: Window(reach) } }
+pub fn Scanner.new(reach: Size = default_reach) -> Scanner {
+  Scanner { reach, window: Window(reach) }
+}
 
 // Returns the findings that no later line can change, and that haven't been returned yet.
 pub fn Scanner.add_line(edit self, bytes: [u8]) -> List<Finding> {
-  line = Line(@window.line_count + 1, lines.read_cells(bytes, edit @pen))
-  has_ink = line.has_ink()
-  @window.add(line, has_ink, search)
+  entry = Entry { number: @window.line_count + 1, bytes, pen: @pen }
+  has_ink = readings.has_ink(bytes, edit @pen)
+  @window.add(entry, has_ink, (entries, due) => search(entries, due, @reach))
 }
 
 // Returns the rest of the findings.
-pub fn Scanner.finish(edit self) -> List<Finding> { @window.finish(search) }
+pub fn Scanner.finish(edit self) -> List<Finding> {
+  @window.finish((entries, due) => search(entries, due, @reach))
+}
 
-fn search(lines: [Line], due: Due) -> List<Finding> {
-  var found = findings.find_all(lines)
+fn search(entries: [Entry], due: Due, reach: Size) -> List<Finding> {
+  seen = readings.all_for(entries).flat_map(reading => sightings_in(entries, reading, reach))
+  var found = sightings.merge(seen)
   found.retain(finding => due.has(finding.first_line()))
   found
+}
+
+// A line can hold any number of rows, so those go through a window of their own.
+fn sightings_in(entries: [Entry], reading: Reading, reach: Size) -> List<Sighting> {
+  // It's a little larger, so that lines of one row each are searched in one go.
+  var window = Window<Line>(reach + 1), seen = List<Sighting>()
+  reading.each_row(entries, (cells, source) => {
+    row = Line(window.line_count + 1, cells, source)
+    has_ink = row.has_ink()
+    seen.append(window.add(row, has_ink, (rows, due) => search_rows(rows, due, reading, entries)))
+  })
+
+  seen + window.finish((rows, due) => search_rows(rows, due, reading, entries))
+}
+
+fn search_rows(rows: [Line], due: Due, reading: Reading, entries: [Entry]) -> List<Sighting> {
+  var found = findings.find_all(rows)
+  found.retain(finding => due.has(finding.first_line()))
+  sightings.trace_back(found, rows, reading, entries)
 }

@@ -161,3 +161,37 @@ test "codes give the same reports, in order and at the log's lines, however thei
   expect reports(log.lines().map(line => copy line)) == reports(plain)
     .map(((first, last, rest)) => (line_of_row[first - 1], line_of_row[last - 1], rest))
 }
+
+fn payloads_in(log: Str, reach: Size = default_reach) -> List<Text> {
+  scan(log.lines().map(line => copy line), reach)
+}
+
+test "a code in one line is returned once, wherever the edges of its rows' window fall" {
+  bars: List<Text> = List.filled(each(54..98), "█")
+  rows = bars + draw(code_of("a", 1)) + draw(code_of("b", 1)) + bars
+  expect payloads_in(rows.join("\r"), 11) == ["a", "b"]
+}
+
+test "the targets that one reading sees of a code aren't reported beside another's payload" {
+  rows = draw(code_of("pay"), Style { is_inverted: each(true, false), is_trimmed: true })
+  cut = each(1..12)
+  expect payloads_in("{rows[..cut].join("\n")}\r{rows[cut..].join("\r")}") == ["pay"]
+}
+
+test "two codes that need different readings can share a line" {
+  behind_bars = packed(draw(code_of("b")), :after_progress_bars).join("")
+  expect payloads_in("{draw(code_of("a")).join("\r")}\r{behind_bars}") == ["a", "b"]
+}
+
+test "codes side by side are both returned, though one move crosses a target of each" {
+  style = Style { is_halved: false, is_inverted: true }
+  (left, right) = (draw(code_of("a"), style), draw(code_of("b"), style))
+  rows = List.filled_by(left.size, i => skipped("{left[i]}  {right[i]}", 1, false))
+  expect payloads_in(rows.join(each("\n", "\r"))) == ["a", "b"]
+}
+
+test "rows are read after any number of progress updates, even with their spaces skipped" {
+  updates = each("45%\r", "[██  ] 45%\r").repeat(400)
+  rows = draw(code_of("pay", 1)).map(row => updates + skipped(row, 1, false))
+  expect scan(rows, 21) == ["pay"]
+}
