@@ -32,10 +32,16 @@ fn scan(file: cli.FileOrDash?) -> Tally {
   claim after Scanner.finish(_) returned found { print_findings(found, _) called }
 
   var scanner = Scanner(), tally = Tally {}
-  reader = io.reader_or_stdin(file?.path())
-  reader.each_line(bytes => print_findings(scanner.add_line(bytes), edit tally)) catch e {
-    print_findings(scanner.finish(), edit tally)
-    fail e
+  var reader = io.reader_or_stdin(file?.path())
+  loop {
+    line = reader.read_line() catch e {
+      // The line that was cut short may hold whole codes.
+      print_findings(scanner.add_line(reader.buffered()), edit tally)
+      print_findings(scanner.finish(), edit tally)
+      fail e
+    }
+
+    print_findings(scanner.add_line(line else break), edit tally)
   }
 
   print_findings(scanner.finish(), edit tally)

@@ -175,3 +175,14 @@ test "a code is read when its rows end in bare carriage returns" with scenarios 
 test "a backslash in a prefix, or a progress bar before each row, ends no row" with scenarios {
   expect_report("not_row_ends")
 }
+
+const sample_in_one_line: List<u8> = sample_log.replace("\n", "\r")
+
+test "a code in a line that the failure cut short is reported"
+    with Stdin = HungUp { unread: sample_in_one_line },
+      Stdout, Console = FakeStdout(),
+      Env = FakeEnv(),
+      Log = FakeLog() {
+  expect main() == 2
+  expect Console.out == sample_report.replace("lines 2-12", "lines 1-1")
+}
