@@ -186,3 +186,8 @@ test "a code in a line that the failure cut short is reported"
   expect main() == 2
   expect Console.out == sample_report.replace("lines 2-12", "lines 1-1")
 }
+
+test "a code is read from a JSON log, and refused as it would be if it were plain" with scenarios {
+  (name, exit_code) = each(("json_strings", 0), ("json_colors", 0), ("json_kanji", 3))
+  expect_report(name, u8(exit_code))
+}

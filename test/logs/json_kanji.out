@@ -1,0 +1,1 @@
+lines 1-1: not decoded: unsupported encoding: Kanji
