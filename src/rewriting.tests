@@ -55,3 +55,24 @@ pub fn skipped(row: Str, shortest: Int, is_erased: Bool) -> Text {
 
   text
 }
+
+// Which characters a logger writes as \u and four digits.
+pub type Spelling = controls | all_but_ascii | everything
+
+// The text as it would be inside a JSON string.
+pub fn written_out(text: Str, spelling: Spelling) -> Text {
+  var written = ""
+  for character in text.chars {
+    digits = Int(character).hex(4)
+    written.add(match character {
+      _ if spelling is :everything => `\u` + digits.upper_ascii()
+      '\\' | '"' => "\\{character}"
+      '\n' => `\n`
+      '\r' => `\r`
+      _ if character < ' ' or (character > '~' and spelling is :all_but_ascii) => `\u` + digits
+      else => "{character}"
+    })
+  }
+
+  written
+}

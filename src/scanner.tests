@@ -1,7 +1,7 @@
 import ./drawing { Style, draw }
 import ./encoder { code_of }
 import ./report
-import ./rewriting { Sample, skipped }
+import ./rewriting { Sample, Spelling, skipped, written_out }
 
 type Length = Int where 0 <= it <= 70
 type Part = code(Style) | progress(Length) | messages(Length)
@@ -128,7 +128,15 @@ test "a code gives the same report whether its spaces are printed or skipped" (
 }
 
 // How a part of a log is put into lines.
-type Packing = lines | returns | mixed_returns | after_progress_bars
+type Packing =
+  | lines
+  | returns
+  | mixed_returns
+  | after_progress_bars
+  | one_string(Spelling, has_returns: Bool)
+  | records(Spelling, rows_each: RowsEach)
+
+type RowsEach = Int where 1 <= it <= 9
 
 // Each row, with what ends it.
 fn packed(rows: [Text], packing: Packing) -> List<Text> {
@@ -137,7 +145,21 @@ fn packed(rows: [Text], packing: Packing) -> List<Text> {
     :returns => "{rows[i]}\r"
     :mixed_returns => "{rows[i]}{if i % 9 == 8 { "\n" } else { "\r" }}"
     :after_progress_bars => "[█   ] 9%\r[██  ] 45%\r\u{1b}[K{rows[i]}\n"
+    :one_string(spelling, has_returns) => {
+      end = if i == rows.size - 1 { "" } else if has_returns { "\r\n" } else { "\n" }
+      in_record(written_out(rows[i] + end, spelling), i == 0, i == rows.size - 1)
+    }
+    :records(spelling, rows_each) => {
+      is_last = (i + 1) % rows_each == 0 or i == rows.size - 1
+      in_record(written_out("{rows[i]}\n", spelling), i % rows_each == 0, is_last)
+    }
   })
+}
+
+fn in_record(text: Str, is_first: Bool, is_last: Bool) -> Text {
+  opening = if is_first { `{"level": "info", "msg": "` } else { "" }
+  closing = if is_last { `", "id": 7}` + "\n" } else { "" }
+  "{opening}{text}{closing}"
 }
 
 data Passage { sample: Sample, packing: Packing, shortest_skip: Shortest? }
@@ -194,4 +216,14 @@ test "rows are read after any number of progress updates, even with their spaces
   updates = each("45%\r", "[██  ] 45%\r").repeat(400)
   rows = draw(code_of("pay", 1)).map(row => updates + skipped(row, 1, false))
   expect scan(rows, 21) == ["pay"]
+}
+
+test "codes in several strings of one line give the same reports, in order" (
+  samples: [Sample; 3],
+  spelling: Spelling,
+) {
+  set_time_limit(120s)
+  strings = samples.map(sample => "\"{written_out(sample.rows().join("\n"), spelling)}\"")
+  plain = reports(samples.flat_map(sample => sample.rows()))
+  expect reports(["start", "[{strings.join(", ")}]"]) == plain.map(((_, _, rest)) => (2, 2, rest))
 }
