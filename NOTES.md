@@ -3,6 +3,8 @@
 ## Open questions about the spec
 - Is a row's first column 0 or 1, where a move "stops at column 1,000"? We let moves fill a row to
   1,000 columns, so that's the last that one can leave blank.
+- Should a written-out `\r` end a row by itself, as it would if a till's console were logged as
+  JSON? Only `\n` and `\r\n` were asked for, so it's two characters of text.
 
 ## Rules that must always hold
 1. A payload is printed only after its error-correction check passes.
@@ -15,14 +17,20 @@
 6. A payload can't control my terminal, or pass for another line of the report.
 7. Nothing in a log crashes the command, and no number in a cursor movement exhausts its memory.
 8. A code gives the same bytes and picture whether its spaces are printed or skipped, and whether
-   its rows are lines or end in carriage returns.
+   its rows are lines, end in carriage returns or are written out in a string.
 
 ## Other rules
 - `▓` counts as a full block, and `░`, `▒` and a no-break space as blank. A lone `#` is text.
 - Colors are tried as they are, and also as mere tints of ink, with and without black kept apart.
 - Each character is one column, even a tab or a wide one.
-- Carriage returns are tried both as ends of rows and as nothing, but for any one code they're all
-  taken the same way. Where they end no row, a move counts its columns from the line's last one.
+- A log is tried with and without its carriage returns as ends of rows, its written-out line feeds
+  as ends of rows, and its other escapes undone. Within one code, each kind is all taken one way. If
+  two ways are equally good, the one that undoes more is reported.
+- Where carriage returns end no row, a move counts its columns from the line's last one.
+- `\"` can stand for a quote, and a surrogate pair for one character. `\u000a` and `\u000d` can end
+  a row. Other escapes, such as `\t`, are text. Written-out colors carry over, as real ones do.
+- The quotes around a string that has a written-out line feed can end rows too, so one line may hold
+  codes in several strings.
 - The smallest codes repair no more than the standard rates them for, which is less than their
   checks could. A square with text over it is guessed to be light, and counts as repaired.
 - Text after a line's last ink is read as blank, and so is what's beyond its end. Spaces that were

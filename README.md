@@ -61,6 +61,9 @@ If the report can't be written, the exit code is 101, or 141 for a closed pipe.
   `ESC[nX` with the same n, it leaves them in the current colors. A missing or zero n is 1. A move
   stops at column 1,000 of its row, and other movements are ignored.
 - Rows that end in a bare carriage return, or that follow a progress bar and a carriage return.
+- JSON logs, with one row or whole codes in a string. A written-out `\n` or `\r\n` can end a row,
+  `\u` and four hex digits can stand for any character, and `\\` is one backslash. The line needn't
+  be valid JSON, and a prefix such as `C:\new\run.exe: ` does no harm.
 - Logs of any length, since it keeps only a window of about 4,000 lines. Those take about ten bytes
   of memory for each character, and a line's length isn't limited.
 

@@ -1,72 +1,148 @@
-// A carriage return may end a row of a code, or only a progress bar that comes before one. As with
-// prefixes, we can't know which, so we read a log in each way that could make a difference.
+// A carriage return may end a row of a code, or only a progress bar that comes before one. A
+// backslash may begin an escape, or only be part of a path. As with prefixes, we can't know which,
+// so we read a log in each way that could make a difference.
 import ./escapes { Pen }
 import ./lines { Cell, Source }
+import ./unescaping
 
-// A line of the log as it came, with the colors that were in force before it.
-pub data Entry { number: Int, bytes: List<u8>, pen: Pen }
+// What a backslash can begin.
+pub type Backslashes = nothing | characters | characters_and_line_feeds
 
-pub data Reading { returns_end_rows: Bool }
+pub data Reading { returns_end_rows: Bool, backslashes: Backslashes }
 
-// Each line is one row.
-pub const literal = Reading { returns_end_rows: false }
+// Each line is one row, of the characters that are in the log.
+pub const literal = Reading { returns_end_rows: false, backslashes: :nothing }
 
-// The last is `literal`.
-pub fn all_for(entries: [Entry]) -> List<Reading> {
-  claim result.last() == literal
+// The colors in force, without and with those that were written out.
+pub data Pens { literal: Pen = Pen {}, unescaped: Pen = Pen {} }
 
-  if entries.any(entry => entry.bytes.has('\r')) {
-    [Reading { returns_end_rows: true }, literal]
+// What a line has that the readings differ over.
+data Signs { has_return: Bool = false, has_character: Bool = false, has_line_feed: Bool = false }
+
+// A line of the log as it came.
+pub type Entry {
+  pub readonly number: Int,
+  pub readonly has_ink: Bool,  // in any reading
+  bytes: List<u8>,
+  signs: Signs,
+  pens: Pens,  // before the line
+}
+
+// Leaves `pens` as they are after the line.
+pub fn Entry.new(number: Int, bytes: [u8], edit pens: Pens) -> Entry {
+  before = copy pens
+  signs = signs_in(bytes)
+  var has_ink = lines.has_ink(bytes, edit pens.literal)
+  if signs != Signs {} {
+    fullest = Reading { returns_end_rows: true, backslashes: :characters_and_line_feeds }
+    fullest.each_span(bytes, (start, end, _) => {
+      text = unescaping.unescaped(bytes[start..end])
+      if lines.has_ink(text, edit pens.unescaped) { has_ink = true }
+    })
+  } else if before.unescaped == before.literal {
+    pens.unescaped = pens.literal
   } else {
-    [literal]
-  }
-}
-
-// Whether any reading finds ink in a line. Leaves `pen` as it is after the line.
-pub fn has_ink(bytes: [u8], edit pen: Pen) -> Bool {
-  var is_inked = false
-  if bytes.has('\r') {
-    var split_pen = copy pen
-    is_inked = Reading { returns_end_rows: true }.has_ink(bytes, edit split_pen)
+    _ = lines.has_ink(bytes, edit pens.unescaped)
   }
 
-  literal.has_ink(bytes, edit pen) or is_inked
+  Entry { number, has_ink, bytes, signs, pens: before }
 }
 
-fn Reading.has_ink(self, bytes: [u8], edit pen: Pen) -> Bool {
-  var is_inked = false
-  @each_span(bytes, (start, end) => {
-    if lines.has_ink(bytes[start..end], edit pen) { is_inked = true }
-  })
+fn signs_in(bytes: [u8]) -> Signs {
+  var signs = Signs { has_return: bytes.has('\r') }, at = bytes.find_or_end('\\')
+  while at < bytes.size {
+    if unescaping.character_at(bytes[at..]) is some((character, size)) {
+      if character == '\r' { signs.has_return = true }
+      if character == '\n' { signs.has_line_feed = true } else { signs.has_character = true }
+      at += size
+    } else {
+      at += 1
+    }
 
-  is_inked
+    at += bytes[at..].find_or_end('\\')
+  }
+
+  signs
+}
+
+// Those that undo the most come first, so that a code whose colors were written out is described
+// as it was printed.
+pub fn all_for(entries: [Entry]) -> List<Reading> {
+  claim result.has(literal)
+
+  var tried = List<Backslashes>()
+  if entries.any(entry => entry.signs.has_line_feed) { tried.push(:characters_and_line_feeds) }
+  if entries.any(entry => entry.signs.has_character) { tried.push(:characters) }
+  tried.push(:nothing)
+  unsplit = tried.map(backslashes => Reading { returns_end_rows: false, backslashes })
+  if not entries.any(entry => entry.signs.has_return) { return unsplit }
+  unsplit.flat_map(reading => [Reading { ..reading, returns_end_rows: true }, reading])
 }
 
 // Passes on the rows one at a time, since moves can make them far larger than their bytes.
 pub fn Reading.each_row(self, entries: [Entry], handle: fn(List<Cell>, Source)) {
   first = entries.first() else return
-  var pen = first.pen
+  var pen = if @backslashes is :nothing { first.pens.literal } else { first.pens.unescaped }
   for index, entry in entries {
-    @each_span(entry.bytes, (start, end) => {
-      handle(lines.read_cells(entry.bytes[start..end], edit pen), Source { index, start, end })
+    @each_span(entry.bytes, (start, end, is_outside_string) => {
+      text = @text_of(entry.bytes[start..end])
+      cells = lines.read_cells(text, edit pen)
+
+      // The rest of a record doesn't come between the rows of one string and those of the next.
+      var fresh_pen = Pen {}
+      if is_outside_string and not lines.has_ink(text, edit fresh_pen) { return }
+      handle(cells, Source { index, start, end })
     })
   }
 }
 
-// Where each row of a line starts and ends.
-fn Reading.each_span(self, bytes: [u8], handle: fn(Int, Int)) {
-  var start = 0
-  while @returns_end_rows and bytes[start..].find('\r') is some(size) {
-    handle(start, start + size)
-    start += size + 1
+fn Reading.text_of(self, row: [u8]) -> List<u8> {
+  if @backslashes is :nothing { copy row } else { unescaping.unescaped(row) }
+}
+
+const possible_ends = ascii_set("\r\\\"")
+
+// Where each row of a line starts and ends. The quotes on either side of a written-out line feed
+// end rows too, so that a code's first and last rows are like the others, even if the next string
+// holds another code.
+fn Reading.each_span(self, bytes: [u8], handle: fn(Int, Int, Bool)) {
+  splits_strings = @backslashes is :characters_and_line_feeds
+  var start = 0, at = bytes.find_in_or_end(possible_ends)
+  var last_quote: Int? = none, is_in_string = false, is_after_string = false
+  while at < bytes.size {
+    written = if @backslashes is :nothing { none } else { unescaping.character_at(bytes[at..]) }
+    (character, size) = written else (Char(bytes[at]), 1)
+    if bytes[at] == '"' and is_in_string {
+      if start < at { handle(start, at, false) }
+      (start, is_in_string, is_after_string) = (at + 1, false, true)
+    } else if bytes[at] == '"' {
+      last_quote = at
+    } else if character == '\n' and splits_strings {
+      if last_quote is some(quote) {
+        handle(start, quote, true)
+        start = quote + 1
+      }
+
+      handle(start, at, false)
+      (start, last_quote, is_in_string, is_after_string) = (at + size, none, true, false)
+    } else if character == '\r' and @returns_end_rows {
+      handle(start, at, is_after_string)
+      (start, last_quote, is_after_string) = (at + size, none, false)
+    }
+
+    at += size
+    at += bytes[at..].find_in_or_end(possible_ends)
   }
 
-  handle(start, bytes.size)
+  handle(start, bytes.size, is_after_string)
 }
 
 // For each cell of a row, the offset in its line of the character or the move that made it. The
 // row's end comes last.
 pub fn Reading.origins(self, entries: [Entry], source: Source) -> List<Int> {
   row = entries[source.index].bytes[source.start..source.end]
-  lines.origins(row).map(offset => source.start + offset)
+  in_text = lines.origins(@text_of(row))
+  if @backslashes is :nothing { return in_text.map(at => source.start + at) }
+  in_row = unescaping.origins(row)
+  in_text.map(at => source.start + in_row[at])
 }

@@ -1,15 +1,14 @@
 // Takes a log a line at a time, and returns each finding once.
-import ./escapes { Pen }
 import ./findings { Finding }
 import ./lines { Line }
-import ./readings { Entry, Reading }
+import ./readings { Entry, Pens, Reading }
 import ./sightings { Sighting }
 import ./window { Due, Window }
 
 // The largest standard code has 177 rows, and other messages may come between them.
 const default_reach = 512
 
-pub type Scanner { reach: Size, pen: Pen = Pen {}, window: Window<Entry> }
+pub type Scanner { reach: Size, pens: Pens = Pens {}, window: Window<Entry> }
 
 // `reach` is the most lines that one code may span.
 pub fn Scanner.new(reach: Size = default_reach) -> Scanner {
@@ -18,8 +17,8 @@ pub fn Scanner.new(reach: Size = default_reach) -> Scanner {
 
 // Returns the findings that no later line can change, and that haven't been returned yet.
 pub fn Scanner.add_line(edit self, bytes: [u8]) -> List<Finding> {
-  entry = Entry { number: @window.line_count + 1, bytes, pen: @pen }
-  has_ink = readings.has_ink(bytes, edit @pen)
+  entry = Entry(@window.line_count + 1, bytes, edit @pens)
+  has_ink = entry.has_ink
   @window.add(entry, has_ink, (entries, due) => search(entries, due, @reach))
 }
 

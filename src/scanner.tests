@@ -143,7 +143,7 @@ fn packed(rows: [Text], packing: Packing) -> List<Text> {
   List.filled_by(rows.size, i => match packing {
     :lines => "{rows[i]}\n"
     :returns => "{rows[i]}\r"
-    :mixed_returns => "{rows[i]}{if i % 9 == 8 { "\n" } else { "\r" }}"
+    :mixed_returns => "{rows[i]}{if i % 9 == 8 { "\r\n" } else { "\r" }}"
     :after_progress_bars => "[█   ] 9%\r[██  ] 45%\r\u{1b}[K{rows[i]}\n"
     :one_string(spelling, has_returns) => {
       end = if i == rows.size - 1 { "" } else if has_returns { "\r\n" } else { "\n" }
@@ -226,4 +226,65 @@ test "codes in several strings of one line give the same reports, in order" (
   strings = samples.map(sample => "\"{written_out(sample.rows().join("\n"), spelling)}\"")
   plain = reports(samples.flat_map(sample => sample.rows()))
   expect reports(["start", "[{strings.join(", ")}]"]) == plain.map(((_, _, rest)) => (2, 2, rest))
+}
+
+type Scrap = line_feed | return_and_line_feed | block | color | title | backslash | quote | letter
+type Scraps = List<Scrap> where it.size <= 4
+
+fn spelled(scraps: [Scrap]) -> Text {
+  texts = [`\n`, `\r\n`, `\u2588`, `\u001b[41m`, `\u001b]`, `\\`, `"`, "a"]
+  scraps.map(scrap => texts[Int(scrap)]).join("")
+}
+
+test "backslashes that are only text, before, after or between the rows, lose no code" (
+  style: Style,
+  before: Scraps,
+  after: Scraps,
+  message: Scraps,
+) {
+  set_time_limit(120s)
+  rows = draw(code_of("pay", 1), style)
+  var log = rows.map(row => "C:{spelled(before)}: {row} {spelled(after)}")
+  log.insert(5, "opened {spelled(message)} again")
+  expect scan(log, 64) == ["pay"]
+}
+
+fn overprinted(text: Str) -> List<Text> {
+  var rows = draw(code_of("pay"), Style { is_halved: false })
+  rows[12] = drawing.overprint(rows[12], 9, text)
+  rows
+}
+
+test "text over a code is the same damage with backslashes or quotes in it, however rows end" {
+  text = each(`\n`, `\\`, `""`, `\u2588`)
+  packing = each(Packing.lines, :returns, :one_string(:controls, false))
+  log = packed(overprinted(text), packing).join("").lines().map(line => copy line)
+  expect scan(log, 64) == ["pay"]
+
+  // Unless its backslash is escaped, this may be one block, which is other damage.
+  if text == `\u2588` and packing is :lines | :returns { return }
+  expect reports(log)[0].2 == reports(overprinted("x".repeat(text.size)))[0].2
+}
+
+test "a code whose colors are written out isn't called inverted, though its blocks aren't" {
+  var rows = draw(code_of("pay"), Style { is_inverted: true, border: 1 })
+  rows[0] = "\u{1b}[37;40m{rows[0]}"
+  expect reports(packed(rows, :records(:controls, 1)).map(line => copy line.trim_end()))
+    == reports(rows)
+}
+
+test "as many JSON messages as plain ones may come between a code's records" {
+  rows = draw(code_of("pay", 1))
+  messages: List<Text> = List.filled(19, "waiting")
+  parts = [copy rows[..5], messages, copy rows[5..]]
+  log = parts.flat_map(
+    part => packed(part, :records(:all_but_ascii, if part == messages { 1 } else { 9 }))
+  )
+  expect payloads_in(log.join("")) == ["pay"]
+}
+
+test "rows with written-out blocks are read behind a prefix that has ink or a path in it" {
+  prefix = each(`### `, `C:\new\run.exe: `, "[██  ] 45%\r")
+  records = packed(draw(code_of("pay")), :records(:all_but_ascii, 1))
+  expect payloads_in(records.map(record => "{prefix}{record}").join("")) == ["pay"]
 }
