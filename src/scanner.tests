@@ -288,3 +288,19 @@ test "rows with written-out blocks are read behind a prefix that has ink or a pa
   records = packed(draw(code_of("pay")), :records(:all_but_ascii, 1))
   expect payloads_in(records.map(record => "{prefix}{record}").join("")) == ["pay"]
 }
+
+// With progress bars between its rows, this code has three patches that are nearly targets.
+const lookalike = """
+  111111100100001111101 100000101010101000001 101110101110001011101 101110100110101011101
+  101110100101101011101 100000100110101000001 111111101010101111111 000000001111100000000
+  100000101010111001110 011011010110101010101 111011100001010011110 001111011100000011100
+  001100101000001000111 000000001011111000010 111111100010101101110 100000100101110010100
+  101110100000100000010 101110100010100110100 101110100010001111111 100000100110000110100
+  111111101111010101010
+  """
+
+test "what a wrong reading makes of a code's rows isn't reported beside its payload" {
+  style = Style { is_halved: false, is_doubled: true, border: 1 }
+  rows = draw(encoder.code_from_rows(lookalike), style)
+  expect reports(rows.map(row => "45%|██  | 45\r{row}")) == reports(rows)
+}
