@@ -17,11 +17,11 @@ pub type Outcome =
   | lone_target  // What's left of a code that was cut off, or whose rows don't line up.
 
 // Equally wide runs of pixels, by the place in the log at which each starts.
-type Area { starts: List<Place>, width: Int } where starts.size > 0
+pub data Area { starts: List<Place>, width: Int } where starts.size > 0
 
 pub type Finding {
-  area: Area,
-  corners: Area,  // the part that its targets cover
+  pub readonly area: Area,
+  pub readonly corners: Area,  // the part that its targets cover
   has_timing: Bool,
   pub readonly outcome: Outcome,
 }
@@ -29,16 +29,9 @@ pub type Finding {
 pub fn Finding.first_line(self) -> Int { @area.starts[0].line }
 pub fn Finding.last_line(self) -> Int { @area.starts[@area.starts.size - 1].line }
 
-// Its top left pixel, and the left edges of its targets.
-pub fn Finding.start(self) -> Place { @area.starts[0] }
-pub fn Finding.target_edges(self) -> [Place] { @corners.starts }
-
-pub fn Finding.renumbered(take self, number_of: fn(Int) -> Int) -> Finding {
-  Finding { ..self, area: @area.renumbered(number_of), corners: @corners.renumbered(number_of) }
-}
-
-fn Area.renumbered(self, number_of: fn(Int) -> Int) -> Area {
-  Area { ..self, starts: @starts.map(start => Place { ..start, line: number_of(start.line) }) }
+// The same finding, with its pixels given in other lines and columns.
+pub fn Finding.moved(self, take area: Area, take corners: Area) -> Finding {
+  Finding { area, corners, has_timing: @has_timing, outcome: @outcome }
 }
 
 // Returns the findings in the order of the log.
@@ -60,7 +53,15 @@ pub fn find_all(lines: [Line]) -> List<Finding> {
   claim are_apart(result)
   claim every i in 1..result.size { result[i - 1].first_line() <= result[i].first_line() }
 
-  candidates = canvas.all_of(lines).flat_map(candidates_on)
+  decide(canvas.all_of(lines).flat_map(candidates_on))
+}
+
+// Keeps the best of the candidates that compete, and puts them in order.
+pub fn decide(take candidates: List<Finding>) -> List<Finding> {
+  claim every candidate in candidates { candidate.is_settled_by(result) }
+  claim are_apart(result)
+  claim every i in 1..result.size { result[i - 1].first_line() <= result[i].first_line() }
+
   spec offered = candidates
   var findings = choose(candidates)
   findings.sort_by(finding => (finding.first_line(), finding.area.starts[0].column))
@@ -232,7 +233,7 @@ fn Finding.is_doubtful(self) -> Bool {
 
 // Where candidates compete, the one with the best evidence, and so the lowest rank, is the finding.
 // A tie between payloads goes by their bytes, since the order of the search depends on the drawing.
-pub fn Finding.rank(self) -> (Int, Int, [u8]) {
+fn Finding.rank(self) -> (Int, Int, [u8]) {
   match @outcome {
     :decoded(_, decoded) => (0, decoded.repair_count(), decoded.payload)
     :refused(:unsupported_encoding(_) | :malformed) => (1, 0, [])  // The check passed.

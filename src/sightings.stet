@@ -1,23 +1,18 @@
 // Several readings of a log can see the same code, or pieces of it, each in its own rows and
-// columns. We trace what they saw back to the log's bytes, and keep the best.
+// columns. We trace what they saw back to the log's bytes, and decide between them there.
 import ./canvas { Place }
-import ./findings { Finding }
+import ./findings { Area, Finding }
 import ./lines { Line }
 import ./readings { Entry, Reading }
 
-// A pixel, by what's the same in every reading.
-data Spot {
-  line: Int,
-  offset: Int,  // of the nearest character or move in its row
-  step: Int,    // how many columns it is from the start of that
-  is_bottom: Bool,
-}
+// A cell, by what's the same in every reading: its line, the offset of the nearest character or
+// move in its row, and how many columns it is from the start of that.
+type Spot = (Int, Int, Int)
 
-pub type Sighting {
-  finding: Finding,  // with the log's line numbers
-  start: Spot,
-  edges: List<Spot>,  // down the left of its targets
-}
+// One row of an area's pixels.
+data Run { first: Spot, last: Spot, is_bottom: Bool }
+
+pub type Sighting { finding: Finding, area: List<Run>, corners: List<Run> }
 
 // `found` is from `rows`, which are consecutive rows that `reading` made of `entries`.
 pub fn trace_back(
@@ -28,9 +23,9 @@ pub fn trace_back(
 ) -> List<Sighting> {
   var tracer = Tracer { rows, reading, entries }, sightings = List<Sighting>()
   for finding in take found {
-    start = tracer.spot(finding.start())
-    edges = finding.target_edges().map(place => tracer.spot(place))
-    sightings.push(Sighting { finding: finding.renumbered(row => tracer.line(row)), start, edges })
+    area = tracer.runs(finding.area)
+    corners = tracer.runs(finding.corners)
+    sightings.push(Sighting { finding, area, corners })
   }
 
   sightings
@@ -43,35 +38,44 @@ type Tracer {
   origins: Map<Int, List<Int>> = Map(),  // by row, since one row can cross many codes
 }
 
-fn Tracer.row(self, number: Int) -> read Line { @rows[number - @rows[0].number] }
-
-fn Tracer.line(self, row: Int) -> Int { @entries[@row(row).source.index].number }
-
-fn Tracer.spot(edit self, place: Place) -> Spot {
-  source = @row(place.line).source
-  line = @line(place.line)
-  origins = @origins.get_or_insert_by(place.line, () => @reading.origins(@entries, source))
-  offset = origins[place.column.clamp(0, origins.size - 1)]
-  step = place.column - origins.partition_point(other => other < offset)
-  Spot { line, offset, step, is_bottom: place.is_bottom }
+fn Tracer.runs(edit self, area: Area) -> List<Run> {
+  area.starts.map(start => {
+    first = @spot(start.line, start.column)
+    last = @spot(start.line, start.column + area.width - 1)
+    Run { first, last, is_bottom: start.is_bottom }
+  })
 }
 
-// Returns the findings in the order of the log. Of equally good sightings, the first is kept.
-pub fn merge(take sightings: List<Sighting>) -> List<Finding> {
-  var kept = choose(sightings)
-  kept.sort_by(sighting => (sighting.start.line, sighting.start.offset, sighting.start.step))
-  kept.map(sighting => sighting.finding)
+fn Tracer.spot(edit self, row: Int, column: Int) -> Spot {
+  source = @rows[row - @rows[0].number].source
+  line = @entries[source.index].number
+  origins = @origins.get_or_insert_by(row, () => @reading.origins(@entries, source))
+
+  // A code can reach beyond either end of its row, where spaces were lost.
+  offset = origins[column.clamp(0, origins.size - 1)]
+  (line, offset, column - origins.partition_point(other => other < offset))
 }
 
-fn choose(take sightings: List<Sighting>) -> List<Sighting> {
-  var ranked = sightings
-  ranked.sort_by(sighting => sighting.finding.rank())
-  var kept = List<Sighting>(), taken = Set<Spot>()
-  for sighting in take ranked {
-    if sighting.edges.any(spot => taken.has(spot)) { continue }
-    taken.extend(sighting.edges)
-    kept.push(sighting)
+// Returns the findings in the order of the log, and with its line numbers.
+pub fn merge(sightings: [Sighting]) -> List<Finding> {
+  var stops = sightings.flat_map(seen => (seen.area + seen.corners).map(run => run.first))
+  stops.sort()
+  stops.dedup()
+  findings.decide(sightings.map(seen => {
+    seen.finding.moved(area_of(seen.area, stops), area_of(seen.corners, stops))
+  }))
+}
+
+// Two runs overlap just when one has the other's first cell, so only those cells need columns.
+// They're the `stops`, which are sorted.
+fn area_of(runs: [Run], stops: [Spot]) -> Area {
+  var starts = List<Place>()
+  for run in runs {
+    from = stops.partition_point(stop => stop < run.first)
+    for column in from..stops.partition_point(stop => stop <= run.last) {
+      starts.push(Place { line: run.first.0, is_bottom: run.is_bottom, column })
+    }
   }
 
-  kept
+  Area { starts, width: 1 }
 }
