@@ -134,7 +134,7 @@ fn Reading.each_span(self, bytes: [u8], handle: fn(Int, Int, Bool)) {
     at += bytes[at..].find_in_or_end(possible_ends)
   }
 
-  handle(start, bytes.size, is_after_string)
+  if start < bytes.size or start == 0 { handle(start, bytes.size, is_after_string) }
 }
 
 // For each cell of a row, the offset in its line of the character or the move that made it. The

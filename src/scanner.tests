@@ -143,7 +143,7 @@ fn packed(rows: [Text], packing: Packing) -> List<Text> {
   List.filled_by(rows.size, i => match packing {
     :lines => "{rows[i]}\n"
     :returns => "{rows[i]}\r"
-    :mixed_returns => "{rows[i]}{if i % 9 == 8 { "\r\n" } else { "\r" }}"
+    :mixed_returns => "{rows[i]}{if i % 9 == 8 { "\n" } else { "\r" }}"
     :after_progress_bars => "[█   ] 9%\r[██  ] 45%\r\u{1b}[K{rows[i]}\n"
     :one_string(spelling, has_returns) => {
       end = if i == rows.size - 1 { "" } else if has_returns { "\r\n" } else { "\n" }
@@ -176,6 +176,7 @@ test "codes give the same reports, in order and at the log's lines, however thei
     shortened = rows.map(row => skipped(row, shortest_skip else row.size + 1, false))
     for row in packed(shortened, packing) {
       line_of_row.push(log.count("\n") + 1)
+      if row == "\n" and log.ends_with("\r") { log.add(" ") }  // Or the two would be one ending.
       log.add(row)
     }
   }
@@ -303,4 +304,10 @@ test "what a wrong reading makes of a code's rows isn't reported beside its payl
   style = Style { is_halved: false, is_doubled: true, border: 1 }
   rows = draw(encoder.code_from_rows(lookalike), style)
   expect reports(rows.map(row => "45%|██  | 45\r{row}")) == reports(rows)
+}
+
+test "the carriage return after a line's last row doesn't add a blank one" {
+  // A blank row would complete these inverted targets.
+  rows = draw(code_of("pay"), Style { is_halved: false, is_inverted: true })[..6]
+  expect reports(rows).is_empty() and reports([packed(rows, :returns).join("")]).is_empty()
 }
