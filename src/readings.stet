@@ -65,18 +65,20 @@ fn signs_in(bytes: [u8]) -> Signs {
   signs
 }
 
-// Those that undo the most come first, so that a code whose colors were written out is described
-// as it was printed.
+// The earlier reading wins a tie. So colors that were written out count, as they did when the code
+// was printed, and lines are only split if that helps.
 pub fn all_for(entries: [Entry]) -> List<Reading> {
   claim result.has(literal)
 
   var tried = List<Backslashes>()
-  if entries.any(entry => entry.signs.has_line_feed) { tried.push(:characters_and_line_feeds) }
-  if entries.any(entry => entry.signs.has_character) { tried.push(:characters) }
-  tried.push(:nothing)
+  has_characters = entries.any(entry => entry.signs.has_character)
+  has_line_feeds = entries.any(entry => entry.signs.has_line_feed)
+  tried.push(if has_characters { :characters } else { :nothing })
+  if has_line_feeds { tried.push(:characters_and_line_feeds) }
+  if has_characters { tried.push(:nothing) }
   unsplit = tried.map(backslashes => Reading { returns_end_rows: false, backslashes })
   if not entries.any(entry => entry.signs.has_return) { return unsplit }
-  unsplit.flat_map(reading => [Reading { ..reading, returns_end_rows: true }, reading])
+  unsplit.flat_map(reading => [reading, Reading { ..reading, returns_end_rows: true }])
 }
 
 // Passes on the rows one at a time, since moves can make them far larger than their bytes.

@@ -1,4 +1,4 @@
-import ./drawing { Style, draw }
+import ./drawing { Style, draw, painted }
 import ./encoder { code_of }
 import ./report
 import ./rewriting { Sample, Spelling, skipped, written_out }
@@ -310,4 +310,10 @@ test "the carriage return after a line's last row doesn't add a blank one" {
   // A blank row would complete these inverted targets.
   rows = draw(code_of("pay"), Style { is_halved: false, is_inverted: true })[..6]
   expect reports(rows).is_empty() and reports([packed(rows, :returns).join("")]).is_empty()
+}
+
+test "a path before the rows doesn't change the report on a code that lost its last row" {
+  code = encoder.encode(encoder.byte_segment("pay"), 1, 3, 0)
+  rows = painted(code, 0, 7, :upper_halves)[..10] + ["idle"]
+  expect reports(rows.map(row => `C:\new\run.exe: ` + row)) == reports(rows)
 }
