@@ -65,7 +65,7 @@ If the report can't be written, the exit code is 101, or 141 for a closed pipe.
   `\u` and four hex digits can stand for any character, and `\\` is one backslash. The line needn't
   be valid JSON, and a prefix such as `C:\new\run.exe: ` does no harm.
 - Logs of any length, since it keeps only a window of about 4,000 lines. Those take about ten bytes
-  of memory for each character, and a line's length isn't limited.
+  of memory for each character or skipped column, and a line's length isn't limited.
 
 It has these limits. **A log that's beyond them can make an intact code look damaged, incomplete or
 absent.**
@@ -76,6 +76,8 @@ absent.**
   squares over two characters wide, and two codes whose lines alternate aren't read.
 - A code that lost its trailing spaces may not be read on a colored background, or behind an uneven
   prefix whose padded last field has wide characters or several words.
+- A code whose rows follow progress bars may be missed if its first row is in the same line as the
+  whole of another code.
 
 ## What's proved, and what isn't
 The claims are written against a second statement of the rules, in src/rules/. The lemmas that they
@@ -110,7 +112,8 @@ However a code is drawn:
   reading that also passed the check.
 - This is proved of the lines that are searched together, once their rows line up, as they do behind
   prefixes of equal width. Among those lines, no two findings share a target, and they come in
-  order.
+  order. A log with carriage returns or backslashes is searched in several ways, and the same choice
+  is then made among their findings. Tracing those back to the log is only tested.
 - On a line without colors or control characters, each block character gives the right two pixels.
 
 The command:
@@ -120,6 +123,8 @@ The command:
 Safety:
 - An escaped payload can be read back as its exact bytes. It has no bare quote, control character,
   line separator, or mark that changes the direction of text.
+- No number in a cursor movement crashes the code that parses it, and moves add at most 2,000 cells
+  to a row that's searched: 1,000 on each side of its last carriage return.
 - No grid of a standard size crashes the decoder. The proof lets off the listing of the data's
   places and division in the field, which are tested for every version and every pair of numbers.
 
@@ -137,8 +142,11 @@ Mostly against a separate encoder, which is checked against published codes of v
   damaged code. Likewise that the seven spare squares after the data are redrawn right.
 - Finding a code whose targets are damaged, whose prefixes are uneven, or that has other messages
   between its rows, and following color escapes and tints.
+- That a code gives the same report when its spaces are skipped, or its rows end in carriage returns
+  or are written out in strings, and that the report has the log's own line numbers.
 - That nothing is reported where there's no code. The proofs would allow extra findings.
-- Choosing which lines to search together, and so that each code in a long log is reported once.
+- Choosing which lines to search together, and so that each code in a long log is reported once, and
+  only so many rows are held at a time.
 - Naming Micro QR codes and lone targets.
 - The report's words and the picture's box, that the command prints each finding, the exit codes,
   and the escaping of other invisible characters.

@@ -35,6 +35,9 @@ pub data Move { columns: Size, is_erased: Bool, size: Int }
 
 // The move that `bytes` begins with. It can be of any length.
 pub fn move_at(bytes: [u8]) -> Move? {
+  claim never panics
+  claim if result is some(move) { bytes[0] == escape and 3 <= move.size <= bytes.size }
+
   (count, command, size) = try counted_command(bytes)
   columns = try count.parse_size_clamped()
   if command == 'C' { return Move { columns, is_erased: false, size } }

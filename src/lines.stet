@@ -88,9 +88,16 @@ pub fn read_cells(bytes: [u8], edit pen: Pen) -> List<Cell> {
     pen == Pen {} and result == plain_cells(bytes, 0)
   }
 
+  // Whatever their numbers, moves add at most 1,000 cells on each side of the last carriage return.
+  claim result.size <= bytes.size + 2000
+
   var cursor = Cursor(bytes), cells = List<Cell>()
   while not cursor.is_done() {
-    invariant cursor.bytes == bytes
+    invariant cursor.bytes == bytes and 0 <= cursor.at <= bytes.size and cursor.column >= 0
+    invariant cells.size
+      <= cursor.at
+        + min(cursor.column, 1000)
+        + if cursor.last_return is some(at) and at < cursor.at { 1000 } else { 0 }
     invariant if old pen == Pen {} and is_plain(bytes) {
       pen == Pen {} and cells + plain_cells(bytes, cursor.at) == plain_cells(bytes, 0)
     }

@@ -69,3 +69,14 @@ test "a move counts its columns from the carriage return that its row follows" {
   bar = "█".repeat(1200)
   expect top_after_moves("{bar}\r{bar}\r█^[2C█{each("", "\r")}") == "{"#".repeat(2400)}#..#"
 }
+
+type Fragment = block | space | letter | cr | color | reset | erase | move | huge_move | escape
+
+test "a row's cells, their origins and whether it has ink all agree" (fragments: List<Fragment>) {
+  texts = ["█", " ", "a", "\r", "^[41m", "^[m", "^[2X", "^[2C", "^[{"9".repeat(30)}C", "^"]
+  bytes = fragments.map(fragment => texts[Int(fragment)]).join("").replace("^", "\u{1b}")
+  var pen = Pen {}, other_pen = Pen {}
+  cells = read_cells(bytes, edit pen)
+  expect has_ink(bytes, edit other_pen) == cells.any(cell => cell.has_ink()) and pen == other_pen
+  expect origins(bytes).size == cells.size + 1 and origins(bytes).is_sorted()
+}

@@ -20,3 +20,13 @@ yes "$(cat "$sample")" | head -n $((5000 * $(wc -l < "$sample"))) | expect_paylo
 
 # One line of two million characters.
 { yes '█ ' | head -n 1000000 | tr -d '\n'; echo; cat "$sample"; } | expect_payloads 1
+
+# 1,000 codes in one line, with carriage returns, and then written out in a string.
+yes "$(cat "$sample")" | head -n $((1000 * $(wc -l < "$sample"))) > many
+tr '\n' '\r' < many | expect_payloads 1000
+sed 's/█/\\u2588/g; s/$/\\n/' many | tr -d '\n' | expect_payloads 1000
+
+# 50,000 rows that a huge move fills to the last column, as lines and then in one line.
+yes "$(printf '█\033[99999999999999999999999C█')" | head -n 50000 > moves
+cat moves "$sample" | expect_payloads 1
+cat moves "$sample" | tr '\n' '\r' | expect_payloads 1
