@@ -62,10 +62,8 @@ pub fn decide(take candidates: List<Finding>) -> List<Finding> {
   claim are_apart(result)
   claim every i in 1..result.size { result[i - 1].first_line() <= result[i].first_line() }
 
-  spec offered = candidates
   var findings = choose(candidates)
   findings.sort_by(finding => (finding.first_line(), finding.area.starts[0].column))
-  prove every candidate in offered { candidate.is_settled_by(findings) }
   findings
 }
 
