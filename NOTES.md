@@ -45,8 +45,8 @@
 - A code that's printed inside another is reported, and so is the other. Targets that lie within a
   reported code, and have neither timing lines nor checked data, aren't.
 - Messages between a code's rows are passed over if they have no blocks, `##` or colored background,
-  and there are fewer than 20 in a row. A code may span up to 512 lines or rows. Among such messages,
-  a row that's all blank is only recognized if it runs along two targets.
+  and there are fewer than 20 in a row. A code may span up to 512 lines or rows. Among such
+  messages, a row that's all blank is only recognized if it runs along two targets.
 - When prefixes are uneven, text that's printed over the start of a row can be taken for part of its
   prefix. That row is then left to error correction.
 - A code is reported once 20 lines without ink have followed it, or the log ends, or about 4,000

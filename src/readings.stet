@@ -11,7 +11,7 @@ pub type Backslashes = nothing | characters | characters_and_line_feeds
 pub data Reading { returns_end_rows: Bool, backslashes: Backslashes }
 
 // Each line is one row, of the characters that are in the log.
-pub const literal = Reading { returns_end_rows: false, backslashes: :nothing }
+const literal = Reading { returns_end_rows: false, backslashes: :nothing }
 
 // The colors in force, without and with those that were written out.
 pub data Pens { literal: Pen = Pen {}, unescaped: Pen = Pen {} }
@@ -104,9 +104,9 @@ fn Reading.text_of(self, row: [u8]) -> List<u8> {
 
 const possible_ends = ascii_set("\r\\\"")
 
-// Where each row of a line starts and ends. The quotes on either side of a written-out line feed
-// end rows too, so that a code's first and last rows are like the others, even if the next string
-// holds another code.
+// Passes on where each row of a line starts and ends, and whether it's outside a string that has a
+// written-out line feed. The quotes around such a string end rows too, so that a code's first and
+// last rows are like the others, even if the next string holds another code.
 fn Reading.each_span(self, bytes: [u8], handle: fn(Int, Int, Bool)) {
   splits_strings = @backslashes is :characters_and_line_feeds
   var start = 0, at = bytes.find_in_or_end(possible_ends)
