@@ -317,3 +317,14 @@ test "a path before the rows doesn't change the report on a code that lost its l
   rows = painted(code, 0, 7, :upper_halves)[..10] + ["idle"]
   expect reports(rows.map(row => `C:\new\run.exe: ` + row)) == reports(rows)
 }
+
+test "a code is reported each time, though its next copy starts in the line where it ends" {
+  rows = Sample {
+    kind: each(:intact, :ruined),
+    finish: :colors(:upper_halves),
+    logger: each(:bare, :first_line_only),
+  }.rows()
+
+  first = packed(rows, each(:returns, :mixed_returns)).join("")
+  expect payloads_in(first + rows.join("\n")) == scan(rows, 64) + scan(rows, 64)
+}
