@@ -25,8 +25,8 @@
 - Each character is one column, even a tab or a wide one.
 - A log is tried with and without its carriage returns as ends of rows, its written-out line feeds
   as ends of rows, and its other escapes undone. Within one code, each kind is all taken one way. If
-  two ways are equally good, the one that undoes escapes is reported, and then the one that doesn't
-  split lines.
+  two ways are equally good, the one that undoes more is reported, but lines are left whole if none
+  of them has two rows of ink.
 - Where carriage returns end no row, a move counts its columns from the line's last one.
 - `\"` can stand for a quote, and a surrogate pair for one character. `\u000a` and `\u000d` can end
   a row. Other escapes, such as `\t`, are text. Written-out colors carry over, as real ones do.

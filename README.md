@@ -76,8 +76,8 @@ absent.**
   squares over two characters wide, and two codes whose lines alternate aren't read.
 - A code that lost its trailing spaces may not be read on a colored background, or behind an uneven
   prefix whose padded last field has wide characters or several words.
-- A code whose rows follow progress bars may be missed if its first row is in the same line as the
-  whole of another code.
+- If one code's first row is in the same line as rows of another, and it's damaged or its rows follow
+  progress bars, one of the two may be missed.
 
 ## What's proved, and what isn't
 The claims are written against a second statement of the rules, in src/rules/. The lemmas that they
@@ -145,8 +145,8 @@ Mostly against a separate encoder, which is checked against published codes of v
 - That a code gives the same report when its spaces are skipped, or its rows end in carriage returns
   or are written out in strings, and that the report has the log's own line numbers.
 - That nothing is reported where there's no code. The proofs would allow extra findings.
-- Choosing which lines to search together, and so that each code in a long log is reported once, and
-  only so many rows are held at a time.
+- Choosing which lines to search together, and so that each code in a long log is reported once.
+  Likewise that only so many rows are held at a time.
 - Naming Micro QR codes and lone targets.
 - The report's words and the picture's box, that the command prints each finding, the exit codes,
   and the escaping of other invisible characters.

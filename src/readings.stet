@@ -23,6 +23,7 @@ data Signs { has_return: Bool = false, has_character: Bool = false, has_line_fee
 pub type Entry {
   pub readonly number: Int,
   pub readonly has_ink: Bool,  // in any reading
+  has_stacked_ink: Bool,       // in two or more rows, if it's split
   bytes: List<u8>,
   signs: Signs,
   pens: Pens,  // before the line
@@ -32,12 +33,13 @@ pub type Entry {
 pub fn Entry.new(number: Int, bytes: [u8], edit pens: Pens) -> Entry {
   before = copy pens
   signs = signs_in(bytes)
-  var has_ink = lines.has_ink(bytes, edit pens.literal)
+  has_literal_ink = lines.has_ink(bytes, edit pens.literal)
+  var inked_rows = 0
   if signs != Signs {} {
     fullest = Reading { returns_end_rows: true, backslashes: :characters_and_line_feeds }
     fullest.each_span(bytes, (start, end, _) => {
       text = unescaping.unescaped(bytes[start..end])
-      if lines.has_ink(text, edit pens.unescaped) { has_ink = true }
+      if lines.has_ink(text, edit pens.unescaped) { inked_rows += 1 }
     })
   } else if before.unescaped == before.literal {
     pens.unescaped = pens.literal
@@ -45,7 +47,8 @@ pub fn Entry.new(number: Int, bytes: [u8], edit pens: Pens) -> Entry {
     _ = lines.has_ink(bytes, edit pens.unescaped)
   }
 
-  Entry { number, has_ink, bytes, signs, pens: before }
+  has_ink = has_literal_ink or inked_rows > 0
+  Entry { number, has_ink, has_stacked_ink: inked_rows > 1, bytes, signs, pens: before }
 }
 
 fn signs_in(bytes: [u8]) -> Signs {
@@ -65,20 +68,27 @@ fn signs_in(bytes: [u8]) -> Signs {
   signs
 }
 
-// The earlier reading wins a tie. So colors that were written out count, as they did when the code
-// was printed, and lines are only split if that helps.
+// The earlier reading wins a tie. Those that undo the most come first, so that written-out colors
+// count, and so that a code in whole lines can't borrow a row from another code in its first line.
 pub fn all_for(entries: [Entry]) -> List<Reading> {
   claim result.has(literal)
 
   var tried = List<Backslashes>()
-  has_characters = entries.any(entry => entry.signs.has_character)
-  has_line_feeds = entries.any(entry => entry.signs.has_line_feed)
-  tried.push(if has_characters { :characters } else { :nothing })
-  if has_line_feeds { tried.push(:characters_and_line_feeds) }
-  if has_characters { tried.push(:nothing) }
-  unsplit = tried.map(backslashes => Reading { returns_end_rows: false, backslashes })
-  if not entries.any(entry => entry.signs.has_return) { return unsplit }
-  unsplit.flat_map(reading => [reading, Reading { ..reading, returns_end_rows: true }])
+  if entries.any(entry => entry.signs.has_line_feed) { tried.push(:characters_and_line_feeds) }
+  if entries.any(entry => entry.signs.has_character) { tried.push(:characters) }
+  tried.push(:nothing)
+  var all = tried.map(backslashes => Reading { returns_end_rows: false, backslashes })
+  if entries.any(entry => entry.signs.has_return) {
+    all = all.flat_map(reading => [Reading { ..reading, returns_end_rows: true }, reading])
+  }
+
+  // With no rows to take apart, splitting would only put scraps of text between a code's rows.
+  if not entries.any(entry => entry.has_stacked_ink) { all.sort_by(reading => reading.splits()) }
+  all
+}
+
+fn Reading.splits(self) -> Bool {
+  @returns_end_rows or @backslashes is :characters_and_line_feeds
 }
 
 // Passes on the rows one at a time, since moves can make them far larger than their bytes.
