@@ -328,3 +328,19 @@ test "a code is reported each time, though its next copy starts in the line wher
   first = packed(rows, each(:returns, :mixed_returns)).join("")
   expect payloads_in(first + rows.join("\n")) == scan(rows, 64) + scan(rows, 64)
 }
+
+test "a code behind progress bars is reported, though it starts in the line of another" {
+  first = Sample {
+    kind: :with_blank_row,
+    finish: :blocks(Style { is_halved: false }),
+    logger: :padded_level,
+  }
+
+  (second, expected) = each(
+    (Sample { kind: :ruined, finish: :colors(:backgrounds), logger: :tinted }, "not decoded"),
+    (first, "pay"),
+  )
+
+  log = packed(first.rows(), :returns) + packed(second.rows(), :after_progress_bars)
+  expect payloads_in(log.join("")) == ["pay", expected]
+}
