@@ -27,7 +27,7 @@
   as ends of rows, and its other escapes undone. Within one code, each kind is all taken one way. If
   two ways are equally good, the one that undoes more is reported, but lines are left whole if none
   of them has two rows of ink.
-- Where carriage returns end no row, a move counts its columns from the line's last one.
+- A line is also tried with only what follows its last carriage return, as after a progress bar.
 - `\"` can stand for a quote, and a surrogate pair for one character. `\u000a` and `\u000d` can end
   a row. Other escapes, such as `\t`, are text. Written-out colors carry over, as real ones do.
 - The quotes around a string that has a written-out line feed can end rows too, so one line may hold

@@ -76,8 +76,8 @@ absent.**
   squares over two characters wide, and two codes whose lines alternate aren't read.
 - A code that lost its trailing spaces may not be read on a colored background, or behind an uneven
   prefix whose padded last field has wide characters or several words.
-- If one code's first row is in the same line as rows of another, and it's damaged or its rows follow
-  progress bars, one of the two may be missed.
+- If a code's first row is damaged, and is in the same line as the rows of a similar code, that other
+  code may be missed.
 
 ## What's proved, and what isn't
 The claims are written against a second statement of the rules, in src/rules/. The lemmas that they
@@ -123,8 +123,8 @@ The command:
 Safety:
 - An escaped payload can be read back as its exact bytes. It has no bare quote, control character,
   line separator, or mark that changes the direction of text.
-- No number in a cursor movement crashes the code that parses it, and moves add at most 2,000 cells
-  to a row that's searched: 1,000 on each side of its last carriage return.
+- No number in a cursor movement crashes the code that parses it, and moves add at most 1,000 cells
+  to a row that's searched.
 - No grid of a standard size crashes the decoder. The proof lets off the listing of the data's
   places and division in the field, which are tested for every version and every pair of numbers.
 

@@ -88,16 +88,13 @@ pub fn read_cells(bytes: [u8], edit pen: Pen) -> List<Cell> {
     pen == Pen {} and result == plain_cells(bytes, 0)
   }
 
-  // Whatever their numbers, moves add at most 1,000 cells on each side of the last carriage return.
-  claim result.size <= bytes.size + 2000
+  // Whatever their numbers, moves add at most 1,000 cells.
+  claim result.size <= bytes.size + 1000
 
-  var cursor = Cursor(bytes), cells = List<Cell>()
+  var cursor = Cursor { bytes }, cells = List<Cell>()
   while not cursor.is_done() {
-    invariant cursor.bytes == bytes and 0 <= cursor.at <= bytes.size and cursor.column >= 0
-    invariant cells.size
-      <= cursor.at
-        + min(cursor.column, 1000)
-        + if cursor.last_return is some(at) and at < cursor.at { 1000 } else { 0 }
+    invariant cursor.bytes == bytes and 0 <= cursor.at <= bytes.size
+    invariant cursor.column == cells.size and cells.size <= cursor.at + 1000
     invariant if old pen == Pen {} and is_plain(bytes) {
       pen == Pen {} and cells + plain_cells(bytes, cursor.at) == plain_cells(bytes, 0)
     }
@@ -111,7 +108,7 @@ pub fn read_cells(bytes: [u8], edit pen: Pen) -> List<Cell> {
 
 // Whether any of those cells would have ink.
 pub fn has_ink(bytes: [u8], edit pen: Pen) -> Bool {
-  var cursor = Cursor(bytes), is_inked = false
+  var cursor = Cursor { bytes }, is_inked = false
   while not cursor.is_done() {
     (cell, count) = cursor.advance(edit pen)
     if count > 0 and cell.has_ink() { is_inked = true }
@@ -122,7 +119,7 @@ pub fn has_ink(bytes: [u8], edit pen: Pen) -> Bool {
 
 // For each of those cells, the offset of the character or the move that made it, and then the end.
 pub fn origins(bytes: [u8]) -> List<Int> {
-  var cursor = Cursor(bytes), pen = Pen {}, offsets = List<Int>()
+  var cursor = Cursor { bytes }, pen = Pen {}, offsets = List<Int>()
   while not cursor.is_done() {
     offset = cursor.at
     offsets.grow_by(cursor.advance(edit pen).1, offset)
@@ -131,11 +128,7 @@ pub fn origins(bytes: [u8]) -> List<Int> {
   offsets + [bytes.size]
 }
 
-type Cursor { bytes: [u8], last_return: Int?, at: Int = 0, column: Int = 0 }
-
-fn Cursor.new(bytes: [u8]) -> Cursor {
-  Cursor { bytes, last_return: bytes.trim_end_chars("\r").find_last('\r') }
-}
+type Cursor { bytes: [u8], at: Int = 0, column: Int = 0 }
 
 fn Cursor.is_done(self) -> Bool { @at >= @bytes.size }
 
@@ -156,10 +149,6 @@ inline fn Cursor.advance(edit self, edit pen: Pen) -> (Cell, Int) {
     @column += count
     return (paint(:blank, if move.is_erased { pen } else { Pen {} }), count)
   }
-
-  // A row that's printed over a progress bar counts its columns afresh. If every carriage return
-  // did that, moves could make a line of any width.
-  if @at == @last_return { @column = 0 }
 
   // Any other control character takes no room.
   @at += if byte == escapes.escape { pen.apply_escape(@bytes[@at..]) } else { 1 }

@@ -65,11 +65,6 @@ test "an erasure and a move with different huge counts aren't a pair" {
   expect top_after_moves("^[41m^[{huge}8X^[{huge}9C") == ".".repeat(1000)
 }
 
-test "a move counts its columns from the carriage return that its row follows" {
-  bar = "█".repeat(1200)
-  expect top_after_moves("{bar}\r{bar}\r█^[2C█{each("", "\r")}") == "{"#".repeat(2400)}#..#"
-}
-
 type Fragment = block | space | letter | cr | color | reset | erase | move | huge_move | escape
 
 test "a row's cells, their origins and whether it has ink all agree" (fragments: List<Fragment>) {

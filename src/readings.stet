@@ -8,10 +8,13 @@ import ./unescaping
 // What a backslash can begin.
 pub type Backslashes = nothing | characters | characters_and_line_feeds
 
-pub data Reading { returns_end_rows: Bool, backslashes: Backslashes }
+// What a carriage return does to its row. One that restarts it leaves only what's printed next.
+pub type Returns = end | restart | ignored
+
+pub data Reading { returns: Returns, backslashes: Backslashes }
 
 // Each line is one row, of the characters that are in the log.
-const literal = Reading { returns_end_rows: false, backslashes: :nothing }
+const literal = Reading { returns: :ignored, backslashes: :nothing }
 
 // The colors in force, without and with those that were written out.
 pub data Pens { literal: Pen = Pen {}, unescaped: Pen = Pen {} }
@@ -36,7 +39,7 @@ pub fn Entry.new(number: Int, bytes: [u8], edit pens: Pens) -> Entry {
   has_literal_ink = lines.has_ink(bytes, edit pens.literal)
   var inked_rows = 0
   if signs != Signs {} {
-    fullest = Reading { returns_end_rows: true, backslashes: :characters_and_line_feeds }
+    fullest = Reading { returns: :end, backslashes: :characters_and_line_feeds }
     fullest.each_span(bytes, (start, end, _) => {
       text = unescaping.unescaped(bytes[start..end])
       if lines.has_ink(text, edit pens.unescaped) { inked_rows += 1 }
@@ -77,10 +80,12 @@ pub fn all_for(entries: [Entry]) -> List<Reading> {
   if entries.any(entry => entry.signs.has_line_feed) { tried.push(:characters_and_line_feeds) }
   if entries.any(entry => entry.signs.has_character) { tried.push(:characters) }
   tried.push(:nothing)
-  var all = tried.map(backslashes => Reading { returns_end_rows: false, backslashes })
-  if entries.any(entry => entry.signs.has_return) {
-    all = all.flat_map(reading => [Reading { ..reading, returns_end_rows: true }, reading])
-  }
+  has_return = entries.any(entry => entry.signs.has_return)
+  var all = tried.flat_map(backslashes => {
+    Returns.all
+      .map(returns => Reading { returns, backslashes })
+      .filter(reading => has_return or reading.returns is :ignored)
+  })
 
   // With no rows to take apart, splitting would only put scraps of text between a code's rows.
   if not entries.any(entry => entry.has_stacked_ink) { all.sort_by(reading => reading.splits()) }
@@ -88,7 +93,7 @@ pub fn all_for(entries: [Entry]) -> List<Reading> {
 }
 
 fn Reading.splits(self) -> Bool {
-  @returns_end_rows or @backslashes is :characters_and_line_feeds
+  @returns is :end or @backslashes is :characters_and_line_feeds
 }
 
 // Passes on the rows one at a time, since moves can make them far larger than their bytes.
@@ -96,13 +101,14 @@ pub fn Reading.each_row(self, entries: [Entry], handle: fn(List<Cell>, Source)) 
   first = entries.first() else return
   var pen = if @backslashes is :nothing { first.pens.literal } else { first.pens.unescaped }
   for index, entry in entries {
-    @each_span(entry.bytes, (start, end, is_outside_string) => {
+    @each_span(entry.bytes, (start, end, role) => {
       text = @text_of(entry.bytes[start..end])
       cells = lines.read_cells(text, edit pen)
+      if role is :overwritten { return }
 
       // The rest of a record doesn't come between the rows of one string and those of the next.
       var fresh_pen = Pen {}
-      if is_outside_string and not lines.has_ink(text, edit fresh_pen) { return }
+      if role is :outside_string and not lines.has_ink(text, edit fresh_pen) { return }
       handle(cells, Source { index, start, end })
     })
   }
@@ -112,41 +118,44 @@ fn Reading.text_of(self, row: [u8]) -> List<u8> {
   if @backslashes is :nothing { copy row } else { unescaping.unescaped(row) }
 }
 
+type Role = row | outside_string | overwritten
+
 const possible_ends = ascii_set("\r\\\"")
 
-// Passes on where each row of a line starts and ends, and whether it's outside a string that has a
-// written-out line feed. The quotes around such a string end rows too, so that a code's first and
-// last rows are like the others, even if the next string holds another code.
-fn Reading.each_span(self, bytes: [u8], handle: fn(Int, Int, Bool)) {
+// Passes on where each part of a line starts and ends, and what it is. The quotes around a string
+// that has a written-out line feed end rows too, so that a code's first and last rows are like the
+// others, even if the next string holds another code.
+fn Reading.each_span(self, line: [u8], handle: fn(Int, Int, Role)) {
+  bytes = if @returns is :restart { line.trim_end_chars("\r") } else { line }
   splits_strings = @backslashes is :characters_and_line_feeds
-  var start = 0, at = bytes.find_in_or_end(possible_ends)
-  var last_quote: Int? = none, is_in_string = false, is_after_string = false
+  var start = 0, at = bytes.find_in_or_end(possible_ends), role: Role = :row
+  var last_quote: Int? = none, is_in_string = false
   while at < bytes.size {
     written = if @backslashes is :nothing { none } else { unescaping.character_at(bytes[at..]) }
     (character, size) = written else (Char(bytes[at]), 1)
     if bytes[at] == '"' and is_in_string {
-      if start < at { handle(start, at, false) }
-      (start, is_in_string, is_after_string) = (at + 1, false, true)
+      if start < at { handle(start, at, :row) }
+      (start, role, is_in_string) = (at + 1, :outside_string, false)
     } else if bytes[at] == '"' {
       last_quote = at
     } else if character == '\n' and splits_strings {
       if last_quote is some(quote) {
-        handle(start, quote, true)
+        handle(start, quote, :outside_string)
         start = quote + 1
       }
 
-      handle(start, at, false)
-      (start, last_quote, is_in_string, is_after_string) = (at + size, none, true, false)
-    } else if character == '\r' and @returns_end_rows {
-      handle(start, at, is_after_string)
-      (start, last_quote, is_after_string) = (at + size, none, false)
+      handle(start, at, :row)
+      (start, role, last_quote, is_in_string) = (at + size, :row, none, true)
+    } else if character == '\r' and @returns is not :ignored {
+      handle(start, at, if @returns is :restart { :overwritten } else { role })
+      (start, role, last_quote) = (at + size, :row, none)
     }
 
     at += size
     at += bytes[at..].find_in_or_end(possible_ends)
   }
 
-  if start < bytes.size or start == 0 { handle(start, bytes.size, is_after_string) }
+  if start < bytes.size or start == 0 { handle(start, bytes.size, role) }
 }
 
 // For each cell of a row, the offset in its line of the character or the move that made it. The

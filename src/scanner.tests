@@ -215,7 +215,8 @@ test "codes side by side are both returned, though one move crosses a target of 
 
 test "rows are read after any number of progress updates, even with their spaces skipped" {
   updates = each("45%\r", "[██  ] 45%\r").repeat(400)
-  rows = draw(code_of("pay", 1)).map(row => updates + skipped(row, 1, false))
+  ending = each("", "\r")
+  rows = draw(code_of("pay", 1)).map(row => updates + skipped(row, 1, false) + ending)
   expect scan(rows, 21) == ["pay"]
 }
 
