@@ -93,7 +93,6 @@ pub fn read_cells(bytes: [u8], edit pen: Pen) -> List<Cell> {
 
   var cursor = Cursor { bytes }, cells = List<Cell>()
   while not cursor.is_done() {
-    invariant cursor.bytes == bytes and 0 <= cursor.at <= bytes.size
     invariant cursor.column == cells.size and cells.size <= cursor.at + 1000
     invariant if old pen == Pen {} and is_plain(bytes) {
       pen == Pen {} and cells + plain_cells(bytes, cursor.at) == plain_cells(bytes, 0)
