@@ -1,10 +1,7 @@
 # Notes
 
 ## Open questions about the spec
-- Is a row's first column 0 or 1, where a move "stops at column 1,000"? We let moves fill a row to
-  1,000 columns, so that's the last that one can leave blank.
-- Should a written-out `\r` end a row by itself, as it would if a till's console were logged as
-  JSON? Only `\n` and `\r\n` were asked for, so it's two characters of text.
+None.
 
 ## Rules that must always hold
 1. A payload is printed only after its error-correction check passes.
@@ -18,6 +15,10 @@
 7. Nothing in a log crashes the command, and no number in a cursor movement exhausts its memory.
 8. A code gives the same bytes and picture whether its spaces are printed or skipped, and whether
    its rows are lines, end in carriage returns or are written out in a string.
+9. Rules 2, 4 and 8 hold for every size that's read, which is versions 1 to 25.
+10. A payment is called valid exactly when its checksum is right and it has no other problem. Its
+    fields, as shown, then make up exactly its payload.
+11. `--payment` changes no other line of the report.
 
 ## Other rules
 - `▓` counts as a full block, and `░`, `▒` and a no-break space as blank. A lone `#` is text.
@@ -38,6 +39,10 @@
   lost from a colored background are therefore damage.
 - A corner target may have up to seven wrong squares, if one of its three middle rows or columns is
   intact.
+- The distance between a code's targets gives its version. Version squares that say otherwise are
+  damage, even if both copies agree.
+- A code above version 25 is only named if three quarters of its timing lines are right. A smaller
+  one needs none of them.
 - A perfect target that belongs to no whole code is reported as incomplete, one line for each. So a
   code that was cut off usually gets two.
 - Where two readings share a target, only one is reported: the one with fewer repairs, or if they
@@ -54,3 +59,6 @@
 - If reading fails partway, the codes so far are still reported, and the exit code is 2.
 - "Inverted" means that the dark squares are blank. It isn't said of a code that's drawn in colors.
 - What follows a payload's terminator isn't looked at, since encoders pad in different ways.
+- A payment's characters are Unicode code points, so a combining accent counts as one.
+- Any outer field can be "repeated", even one without a name.
+- A checksum of the wrong length, or in small letters, gets "field 63 should be", like any wrong one.

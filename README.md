@@ -58,8 +58,8 @@ If the report can't be written, the exit code is 101, or 141 for a closed pipe.
 - Codes that are inverted, turned, mirrored, side by side, inside another, or without a border.
 - Prefixes, even of uneven width, suffixes, lost trailing spaces, and other messages between rows.
 - Cursor movements in place of spaces. `ESC[nC` leaves n columns with no color, and directly after
-  `ESC[nX` with the same n, it leaves them in the current colors. A missing or zero n is 1. A move
-  stops at column 1,000 of its row, and other movements are ignored.
+  `ESC[nX` with the same n, it leaves them in the current colors. A missing or zero n is 1. Moves
+  fill a row to 1,000 columns at most, and other movements are ignored.
 - Rows that end in a bare carriage return, or that follow a progress bar and a carriage return.
 - JSON logs, with one row or whole codes in a string. A written-out `\n` or `\r\n` can end a row,
   `\u` and four hex digits can stand for any character, and `\\` is one backslash. The line needn't
@@ -74,6 +74,7 @@ absent.**
 - Of two codes that share a target, only one is reported.
 - A log isn't replayed as a terminal would show it. Tabs in place of spaces, twice-escaped text,
   squares over two characters wide, and two codes whose lines alternate aren't read.
+- A written-out `\r` with no `\n` after it is text, and doesn't end a row.
 - A code that lost its trailing spaces may not be read on a colored background, or behind an uneven
   prefix whose padded last field has wide characters or several words.
 - If a code's first row is damaged, and is in the same line as the rows of a similar code, that other
