@@ -4,24 +4,56 @@ import random
 
 pub type Code = List<List<Bool>>
 
-// For each version and level, how many data codewords each block has.
-const block_data: List<List<List<Int>>> = [
-  [[19], [16], [13], [9]],
-  [[34], [28], [22], [16]],
-  [[55], [44], [17, 17], [13, 13]],
-  [[80], [32, 32], [24, 24], [9, 9, 9, 9]],
-  [[108], [43, 43], [15, 15, 16, 16], [11, 11, 12, 12]],
-  [[68, 68], [27, 27, 27, 27], [19, 19, 19, 19], [15, 15, 15, 15]],
+// For each version and level: the data codewords in a short block, how many blocks are short, and
+// how many have one codeword more.
+const block_groups = [
+  [(19, 1, 0), (16, 1, 0), (13, 1, 0), (9, 1, 0)],
+  [(34, 1, 0), (28, 1, 0), (22, 1, 0), (16, 1, 0)],
+  [(55, 1, 0), (44, 1, 0), (17, 2, 0), (13, 2, 0)],
+  [(80, 1, 0), (32, 2, 0), (24, 2, 0), (9, 4, 0)],
+  [(108, 1, 0), (43, 2, 0), (15, 2, 2), (11, 2, 2)],
+  [(68, 2, 0), (27, 4, 0), (19, 4, 0), (15, 4, 0)],
+  [(78, 2, 0), (31, 4, 0), (14, 2, 4), (13, 4, 1)],
+  [(97, 2, 0), (38, 2, 2), (18, 4, 2), (14, 4, 2)],
+  [(116, 2, 0), (36, 3, 2), (16, 4, 4), (12, 4, 4)],
+  [(68, 2, 2), (43, 4, 1), (19, 6, 2), (15, 6, 2)],
+  [(81, 4, 0), (50, 1, 4), (22, 4, 4), (12, 3, 8)],
+  [(92, 2, 2), (36, 6, 2), (20, 4, 6), (14, 7, 4)],
+  [(107, 4, 0), (37, 8, 1), (20, 8, 4), (11, 12, 4)],
+  [(115, 3, 1), (40, 4, 5), (16, 11, 5), (12, 11, 5)],
+  [(87, 5, 1), (41, 5, 5), (24, 5, 7), (12, 11, 7)],
+  [(98, 5, 1), (45, 7, 3), (19, 15, 2), (15, 3, 13)],
+  [(107, 1, 5), (46, 10, 1), (22, 1, 15), (14, 2, 17)],
+  [(120, 5, 1), (43, 9, 4), (22, 17, 1), (14, 2, 19)],
+  [(113, 3, 4), (44, 3, 11), (21, 17, 4), (13, 9, 16)],
+  [(107, 3, 5), (41, 3, 13), (24, 15, 5), (15, 15, 10)],
+  [(116, 4, 4), (42, 17, 0), (22, 17, 6), (16, 19, 6)],
+  [(111, 2, 7), (46, 17, 0), (24, 7, 16), (13, 34, 0)],
+  [(121, 4, 5), (47, 4, 14), (24, 11, 14), (15, 16, 14)],
+  [(117, 6, 4), (45, 6, 14), (24, 11, 16), (16, 30, 2)],
+  [(106, 8, 4), (47, 8, 13), (24, 7, 22), (15, 22, 13)],
 ]
 
-const total_codewords = [26, 44, 70, 100, 134, 172]
+// How many data codewords each block has.
+fn block_data(version: Int, level: Int) -> List<Int> {
+  (size, short_count, long_count) = block_groups[version - 1][level]
+  List.filled(short_count, size) + List.filled(long_count, size + 1)
+}
 
-pub fn byte_segment(bytes: [u8]) -> Text {
-  "0100" + bytes.size.to_radix(2, 8) + bytes.map(byte => Int(byte).to_radix(2, 8)).join("")
+const total_codewords = [
+  26, 44, 70, 100, 134, 172, 196, 242, 292, 346, 404, 466, 532, 581, 655, 733, 815, 901, 991, 1085,
+  1156, 1258, 1364, 1474, 1588,
+]
+
+pub fn byte_segment(bytes: [u8], version: Int = 1) -> Text {
+  count = bytes.size.to_radix(2, if version < 10 { 8 } else { 16 })
+  "0100" + count + bytes.map(byte => Int(byte).to_radix(2, 8)).join("")
 }
 
 // A code for a text, at level M.
-pub fn code_of(text: Str, version: Int = 2) -> Code { encode(byte_segment(text), version, 1, 3) }
+pub fn code_of(text: Str, version: Int = 2) -> Code {
+  encode(byte_segment(text, version), version, 1, 3)
+}
 
 // `bits` is the segments, as a string of 0s and 1s.
 pub fn encode(bits: Str, version: Int, level: Int, mask: Int) -> Code {
@@ -30,7 +62,7 @@ pub fn encode(bits: Str, version: Int, level: Int, mask: Int) -> Code {
 
 // The block that each codeword belongs to, in the order that they're drawn.
 pub fn owners(version: Int, level: Int) -> List<Int> {
-  sizes = block_data[version - 1][level]
+  sizes = block_data(version, level)
   var list = List<Int>()
   for round in 0..sizes[sizes.size - 1] {
     for block, size in sizes {
@@ -43,7 +75,7 @@ pub fn owners(version: Int, level: Int) -> List<Int> {
 }
 
 pub fn codewords(bits: Str, version: Int, level: Int) -> List<Int> {
-  sizes = block_data[version - 1][level]
+  sizes = block_data(version, level)
   if bits.size > 8 * sizes.sum() { panic("the payload doesn't fit") }
   var stream = "{bits}0000"
   while stream.size % 8 != 0 { stream += "0" }
@@ -120,6 +152,20 @@ fn format_bits(level: Int, mask: Int) -> Text {
   ((head * 1024 + tail) ^ 0b101010000010010).to_radix(2, 15)
 }
 
+fn version_bits(version: Int) -> Text {
+  var tail = version
+  for _ in 0..12 { tail = (tail * 2) ^ (tail / 2048 * 0b1111100100101) }
+  (version * 4096 + tail).to_radix(2, 18)
+}
+
+// They're an even step apart, counting back from the far corner, and the first is always at 6.
+fn alignment_centers(version: Int) -> List<Int> {
+  if version == 1 { return [] }
+  gaps = version / 7 + 1
+  step = 2 * (2 * version + 2).ceil_div(gaps)
+  List.filled_by(gaps + 1, i => if i == 0 { 6 } else { 4 * version + 10 - (gaps - i) * step })
+}
+
 fn is_masked(mask: Int, i: Int, j: Int) -> Bool {
   remainders = [
     (i + j) % 2,
@@ -138,8 +184,19 @@ fn is_masked(mask: Int, i: Int, j: Int) -> Bool {
 pub fn draw(words: [Int], version: Int, level: Int, mask: Int) -> Code {
   side = 17 + 4 * version
   var drawn = frame(side)
-  if version > 1 {
-    stamp(edit drawn, side - 9, side - 9, "##### #...# #.#.# #...# #####")
+  centers = alignment_centers(version)
+  for i in centers {
+    for j in centers {
+      if [(6, 6), (6, side - 7), (side - 7, 6)].has((i, j)) { continue }
+      stamp(edit drawn, i - 2, j - 2, "##### #...# #.#.# #...# #####")
+    }
+  }
+
+  if version >= 7 {
+    for k, bit in version_bits(version).bytes {
+      (i, j) = (5 - k / 3, side - 9 - k % 3)
+      (drawn[(i, j)], drawn[(j, i)]) = (bit == '1', bit == '1')
+    }
   }
 
   drawn[(4 * version + 9, 8)] = true
@@ -188,6 +245,19 @@ test "the encoder draws what another one does" {
 test "the encoder gives the standard's check codewords for 01234567" {
   expect codewords("00010000001000000000110001010110011000011", 1, 1)[16..]
     == [0xa5, 0x24, 0xd4, 0xc1, 0xed, 0x36, 0xc7, 0x87, 0x2c, 0x55]
+}
+
+test "the encoder gives the standard's version bits and alignment marks" {
+  expect version_bits(7) == "000111110010010100"
+  expect alignment_centers(7) == [6, 22, 38]
+  expect alignment_centers(16) == [6, 26, 50, 74]
+  expect alignment_centers(25) == [6, 32, 58, 84, 110]
+}
+
+test "the encoder's blocks all have the same number of checks" {
+  (version, level) = (each(1..26), each(0..4))
+  sizes = block_data(version, level)
+  expect (total_codewords[version - 1] - sizes.sum()) % sizes.size == 0
 }
 
 // A code of any version with its targets and timing lines, and noise in place of the rest.
