@@ -20,9 +20,9 @@ pub type Decoded {
   claim @checked.version == @version and is_repair_of(@checked, @received, @format)
 
   // The payload is all that those blocks hold, and all of that is valid and supported.
-  claim segments.is_supported_from(data_of(@checked), 0)
-  claim segments.problem_from(data_of(@checked), 0) is none
-  claim @payload == segments.characters_from(data_of(@checked), 0)
+  claim segments.is_supported_from(data_of(@checked), @version, 0)
+  claim segments.problem_from(data_of(@checked), @version, 0) is none
+  claim @payload == segments.characters_from(data_of(@checked), @version, 0)
 
   // The repaired grid is a whole code, which holds those same blocks.
   claim is_whole(@repaired, @version, @format)
@@ -57,9 +57,10 @@ pub fn decode(received: Grid) -> Decoded {
   claim every version: Version {
     every format: Format {
       if is_intact(received, version, format) {
-        match segments.problem_from(data_in(received, version, format), 0) {
+        match segments.problem_from(data_in(received, version, format), version, 0) {
           none => succeeds
-            and result.payload == segments.characters_from(data_in(received, version, format), 0)
+            and result.payload
+              == segments.characters_from(data_in(received, version, format), version, 0)
           some(:unsupported(encoding)) => fails Refusal.unsupported_encoding(encoding)
           some(:malformed) => fails Refusal.malformed
         }
@@ -78,7 +79,7 @@ pub fn decode(received: Grid) -> Decoded {
     codewords = read_codewords(received, version, format)
     checked = blocks.repair(codewords, version, format.level) else continue
     prove is_repair_of(checked, received, format)
-    payload = segments.payload(checked.data()) catch problem {
+    payload = segments.payload(checked.data(), version) catch problem {
       match problem {
         :unsupported(encoding) => fail Refusal.unsupported_encoding(encoding)
         :malformed => fail Refusal.malformed

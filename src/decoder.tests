@@ -128,7 +128,7 @@ test "what can't be read is refused by name" {
 // The claims would say nothing of real codes if their rules were wrong, so these try the rules.
 fn expect_whole(code: Grid, version: Version, format: Format, payload: [u8]) {
   tested claim is_whole(code, version, format)
-  tested claim segments.characters_from(data_in(code, version, format), 0) == payload
+  tested claim segments.characters_from(data_in(code, version, format), version, 0) == payload
 
   expect decode(code).payload == payload
 }

@@ -2,15 +2,22 @@
 // begins with four bits that name its encoding.
 part rules/segments
 
+import ./layout { Version }
+
 // An encoding that we can name, but don't read.
 pub type Encoding = kanji | hanzi | structured_append | fnc1 | eci(Int) | reserved(Int)
 pub type Problem = unsupported(Encoding) | malformed
 
-// The counts have these widths up to version 9.
-table Mode     | count_width: Int {
-  numeric      | 10
-  alphanumeric | 9
-  byte         | 8
+type Mode = numeric | alphanumeric | byte
+
+// How many bits a segment's count of characters takes. They widen again at version 27.
+table count_width(mode: Mode, version: Version) -> Int {
+  :numeric      | 1..=9 => 10
+  :numeric      | _     => 12
+  :alphanumeric | 1..=9 => 9
+  :alphanumeric | _     => 11
+  :byte         | 1..=9 => 8
+  :byte         | _     => 16
 }
 
 const indicator_width = 4
@@ -19,36 +26,37 @@ const digits = "0123456789"
 const alphanumerics = "0123456789ABCDEFGHIJKLMNOPQRSTUVWXYZ $%*+-./:"
 
 // Returns the whole payload, or fails with a Problem.
-pub fn payload(data: [u8]) -> List<u8> {
+pub fn payload(data: [u8], version: Version) -> List<u8> {
   // There's no payload unless every segment up to the end is one that we read.
-  claim if succeeds { is_supported_from(data, 0) }
+  claim if succeeds { is_supported_from(data, version, 0) }
 
   // Valid, supported data is never refused, and gives exactly the characters that it holds. Other
   // data is refused for the first thing that's wrong with it.
-  claim match problem_from(data, 0) {
-    none => succeeds and result == characters_from(data, 0)
+  claim match problem_from(data, version, 0) {
+    none => succeeds and result == characters_from(data, version, 0)
     some(problem) => fails problem
   }
 
   // Data that's all in supported encodings is never said to have another.
-  claim if is_supported_from(data, 0) { never fails Problem.unsupported(_) }
+  claim if is_supported_from(data, version, 0) { never fails Problem.unsupported(_) }
 
   var bytes = List<u8>(), at = 0
 
   // A code that's full has no room for the terminator.
   while at + indicator_width <= 8 * data.size {
     // Every segment so far was supported, so only the rest can decide.
-    invariant at >= 0 and is_supported_from(data, at) == is_supported_from(data, 0)
-    invariant problem_from(data, at) == problem_from(data, 0)
-    invariant bytes + characters_from(data, at) == characters_from(data, 0)
+    invariant at >= 0
+      and is_supported_from(data, version, at) == is_supported_from(data, version, 0)
+    invariant problem_from(data, version, at) == problem_from(data, version, 0)
+    invariant bytes + characters_from(data, version, at) == characters_from(data, version, 0)
 
     indicator = read_bits(data, at, indicator_width)
     body = at + indicator_width
     at = match indicator {
       0 => break
-      1 => read_segment(data, body, :numeric, edit bytes)
-      2 => read_segment(data, body, :alphanumeric, edit bytes)
-      4 => read_segment(data, body, :byte, edit bytes)
+      1 => read_segment(data, version, body, :numeric, edit bytes)
+      2 => read_segment(data, version, body, :alphanumeric, edit bytes)
+      4 => read_segment(data, version, body, :byte, edit bytes)
       7 => read_utf8_marker(data, body)
       else => fail Problem.unsupported(other_encoding(indicator))
     }
@@ -66,19 +74,26 @@ table other_encoding(indicator: Int) -> Encoding {
 }
 
 // Adds the segment's characters to `bytes`, and returns the bit at which it ends.
-fn read_segment(data: [u8], start: Int, mode: Mode, edit bytes: List<u8>) -> Int {
+fn read_segment(data: [u8], version: Version, start: Int, mode: Mode, edit bytes: List<u8>) -> Int {
   require start >= 0
-  claim if succeeds { result == segment_end(data, start, mode) }
-  claim if is_valid_segment(data, start, mode) { succeeds } else { fails Problem.malformed }
-  claim if succeeds { bytes == old bytes + segment_characters(data, start, mode) }
+  claim if succeeds { result == segment_end(data, version, start, mode) }
+  claim if is_valid_segment(data, version, start, mode) {
+    succeeds
+  } else {
+    fails Problem.malformed
+  }
 
-  var left = read_bits(data, start, mode.count_width), at = start + mode.count_width
+  claim if succeeds {
+    bytes == old bytes + segment_characters(data, version, start, mode)
+  }
+
+  var at = start + count_width(mode, version), left = read_bits(data, start, at - start)
   while left > 0 {
-    invariant left >= 0 and at + body_width(mode, left) == segment_end(data, start, mode)
+    invariant left >= 0 and at + body_width(mode, left) == segment_end(data, version, start, mode)
     invariant 0 <= at <= 8 * data.size
-    invariant is_valid_body(data, at, mode, left) == is_valid_segment(data, start, mode)
+    invariant is_valid_body(data, at, mode, left) == is_valid_segment(data, version, start, mode)
     invariant bytes + body_characters(data, at, mode, left)
-      == old bytes + segment_characters(data, start, mode)
+      == old bytes + segment_characters(data, version, start, mode)
 
     (count, width) = next_group(mode, left)
     add_group(mode, count, read_bits(data, at, width), edit bytes)

@@ -11,7 +11,7 @@ fn packed(bits: Str) -> List<u8> {
   bytes
 }
 
-fn text_of(bits: Str) -> Text { payload(packed(bits)).utf8_lossy() }
+fn text_of(bits: Str) -> Text { payload(packed(bits), 1).utf8_lossy() }
 
 const letter_a = "0100 00000001 01100001"
 
@@ -61,8 +61,8 @@ test "a value outside its alphabet, or a count past the end, is malformed" {
   expect text_of(bits) fails Problem.malformed
 }
 
-test "any data gives a payload or a problem" (data: List<u8>) {
-  bytes = payload(data) catch _ { return }
+test "any data gives a payload or a problem" (data: List<u8>, version: Version) {
+  bytes = payload(data, version) catch _ { return }
   expect bytes.size <= 3 * data.size
 }
 
@@ -85,16 +85,17 @@ fn grouped(values: [Int], base: Int, widths: [Int]) -> Text {
   bits
 }
 
-test "any run of supported segments reads back" (segments: List<Segment>) {
+test "any run of supported segments reads back" (segments: List<Segment>, version: Version) {
+  wider = if version >= 10 { 2 } else { 0 }
   var bits = "", expected = List<u8>()
   for segment in segments {
     match segment {
       :numeric(values) => {
-        bits.add("0001{values.size.to_radix(2, 10)}{grouped(values, 10, [4, 7, 10])}")
+        bits.add("0001{values.size.to_radix(2, 10 + wider)}{grouped(values, 10, [4, 7, 10])}")
         for value in values { expected.extend("{value}") }
       }
       :alphanumeric(values) => {
-        bits.add("0010{values.size.to_radix(2, 9)}{grouped(values, 45, [6, 11])}")
+        bits.add("0010{values.size.to_radix(2, 9 + wider)}{grouped(values, 45, [6, 11])}")
         for value in values {
           expected.push(
             if value < 36 { value.to_radix(36).upper_ascii()[0] } else { " $%*+-./:"[value - 36] }
@@ -102,12 +103,12 @@ test "any run of supported segments reads back" (segments: List<Segment>) {
         }
       }
       :byte(bytes) => {
-        bits.add(encoder.byte_segment(bytes))
+        bits.add(encoder.byte_segment(bytes, version))
         expected.extend(bytes)
       }
       :utf8_marker => bits.add("0111 00011010")
     }
   }
 
-  expect payload(packed(bits)) == expected
+  expect payload(packed(bits), version) == expected
 }

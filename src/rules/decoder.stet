@@ -48,7 +48,8 @@ spec fn is_repair_of(checked: Checked, code: Grid, format: Format) -> Bool {
 spec fn has_problem(code: Grid, problem: segments.Problem) -> Bool {
   any checked: Checked {
     any format: Format {
-      is_repair_of(checked, code, format) and segments.problem_from(data_of(checked), 0) == problem
+      is_repair_of(checked, code, format)
+        and segments.problem_from(data_of(checked), checked.version, 0) == problem
     }
   }
 }

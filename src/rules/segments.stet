@@ -1,29 +1,29 @@
 // The standard's rules for segments, for the claims. They use none of the reader's code or tables.
 part of segments
 
-pub spec fn is_supported_from(data: [u8], at: Int) -> Bool {
+pub spec fn is_supported_from(data: [u8], version: Version, at: Int) -> Bool {
   decreases 8 * data.size - at
 
   if at + 4 > 8 * data.size { return true }
   match number_in(data, at, at + 4) {
     0 => true
-    1 => is_supported_from(data, segment_end(data, at + 4, :numeric))
-    2 => is_supported_from(data, segment_end(data, at + 4, :alphanumeric))
-    4 => is_supported_from(data, segment_end(data, at + 4, :byte))
-    7 => utf8_marker_end(data, at + 4) is some(end) and is_supported_from(data, end)
+    1 => is_supported_from(data, version, segment_end(data, version, at + 4, :numeric))
+    2 => is_supported_from(data, version, segment_end(data, version, at + 4, :alphanumeric))
+    4 => is_supported_from(data, version, segment_end(data, version, at + 4, :byte))
+    7 => utf8_marker_end(data, at + 4) is some(end) and is_supported_from(data, version, end)
     else => false
   }
 }
 
 // The first thing that's wrong with the segments from this bit on.
-pub spec fn problem_from(data: [u8], at: Int) -> Problem? {
+pub spec fn problem_from(data: [u8], version: Version, at: Int) -> Problem? {
   decreases 8 * data.size - at
 
   if at + 4 > 8 * data.size { return none }
   indicator = number_in(data, at, at + 4)
   if mode_of(indicator) is some(mode) {
-    if not is_valid_segment(data, at + 4, mode) { return :malformed }
-    return problem_from(data, segment_end(data, at + 4, mode))
+    if not is_valid_segment(data, version, at + 4, mode) { return :malformed }
+    return problem_from(data, version, segment_end(data, version, at + 4, mode))
   }
 
   match indicator {
@@ -35,25 +35,25 @@ pub spec fn problem_from(data: [u8], at: Int) -> Problem? {
     0b0111 => {
       (number, end) = eci_at(data, at + 4) else return :malformed
       if end > 8 * data.size { return :malformed }
-      if number == 26 { problem_from(data, end) } else { :unsupported(:eci(number)) }
+      if number == 26 { problem_from(data, version, end) } else { :unsupported(:eci(number)) }
     }
     else => :unsupported(:reserved(indicator))
   }
 }
 
 // What the segments from this bit on hold, if nothing is wrong with them.
-pub spec fn characters_from(data: [u8], at: Int) -> [u8] {
+pub spec fn characters_from(data: [u8], version: Version, at: Int) -> [u8] {
   decreases 8 * data.size - at
 
   if at + 4 > 8 * data.size { return [] }
   indicator = number_in(data, at, at + 4)
   if mode_of(indicator) is some(mode) {
-    return segment_characters(data, at + 4, mode)
-      + characters_from(data, segment_end(data, at + 4, mode))
+    return segment_characters(data, version, at + 4, mode)
+      + characters_from(data, version, segment_end(data, version, at + 4, mode))
   }
 
   if indicator == 0b0111 and utf8_marker_end(data, at + 4) is some(end) {
-    characters_from(data, end)
+    characters_from(data, version, end)
   } else {
     []
   }
@@ -69,28 +69,32 @@ spec fn mode_of(indicator: Int) -> Mode? {
 }
 
 // After its indicator, a segment has a count of its characters, and then its body.
-spec fn body_start(start: Int, mode: Mode) -> Int {
-  start + match mode {
-    :numeric => 10
-    :alphanumeric => 9
-    :byte => 8
+spec fn body_start(version: Version, start: Int, mode: Mode) -> Int {
+  widths = if version < 10 {
+    [10, 9, 8]
+  } else if version < 27 {
+    [12, 11, 16]
+  } else {
+    [14, 13, 16]
   }
+
+  start + widths[Int(mode)]
 }
 
-spec fn segment_end(data: [u8], start: Int, mode: Mode) -> Int {
+spec fn segment_end(data: [u8], version: Version, start: Int, mode: Mode) -> Int {
   claim result >= start
 
-  body = body_start(start, mode)
+  body = body_start(version, start, mode)
   body + body_width(mode, number_in(data, start, body))
 }
 
-spec fn is_valid_segment(data: [u8], start: Int, mode: Mode) -> Bool {
-  body = body_start(start, mode)
+spec fn is_valid_segment(data: [u8], version: Version, start: Int, mode: Mode) -> Bool {
+  body = body_start(version, start, mode)
   is_valid_body(data, body, mode, number_in(data, start, body))
 }
 
-spec fn segment_characters(data: [u8], start: Int, mode: Mode) -> [u8] {
-  body = body_start(start, mode)
+spec fn segment_characters(data: [u8], version: Version, start: Int, mode: Mode) -> [u8] {
+  body = body_start(version, start, mode)
   body_characters(data, body, mode, number_in(data, start, body))
 }
 
