@@ -11,40 +11,49 @@ data Plan {
   repair_limit: Size,  // in each block
 }
 
+// How many blocks there are and how many checks each has, at levels H, Q, M and L.
+table block_counts(version: Version) -> [(Size, Size); 4] {
+  1  => [(1, 17), (1, 13), (1, 10), (1, 7)]
+  2  => [(1, 28), (1, 22), (1, 16), (1, 10)]
+  3  => [(2, 22), (2, 18), (1, 26), (1, 15)]
+  4  => [(4, 16), (2, 26), (2, 18), (1, 20)]
+  5  => [(4, 22), (4, 18), (2, 24), (1, 26)]
+  6  => [(4, 28), (4, 24), (4, 16), (2, 18)]
+  7  => [(5, 26), (6, 18), (4, 18), (2, 20)]
+  8  => [(6, 26), (6, 22), (4, 22), (2, 24)]
+  9  => [(8, 24), (8, 20), (5, 22), (2, 30)]
+  10 => [(8, 28), (8, 24), (5, 26), (4, 18)]
+  11 => [(11, 24), (8, 28), (5, 30), (4, 20)]
+  12 => [(11, 28), (10, 26), (8, 22), (4, 24)]
+  13 => [(16, 22), (12, 24), (9, 22), (4, 26)]
+  14 => [(16, 24), (16, 20), (9, 24), (4, 30)]
+  15 => [(18, 24), (12, 30), (10, 24), (6, 22)]
+  16 => [(16, 30), (17, 24), (10, 28), (6, 24)]
+  17 => [(19, 28), (16, 28), (11, 28), (6, 28)]
+  18 => [(21, 28), (18, 28), (13, 26), (6, 30)]
+  19 => [(25, 26), (21, 26), (14, 26), (7, 28)]
+  20 => [(25, 28), (20, 30), (16, 26), (8, 28)]
+  21 => [(25, 30), (23, 28), (17, 26), (8, 28)]
+  22 => [(34, 24), (23, 30), (17, 28), (9, 28)]
+  23 => [(30, 30), (25, 30), (18, 28), (9, 30)]
+  24 => [(32, 30), (27, 30), (20, 28), (10, 30)]
+  25 => [(35, 30), (29, 30), (21, 28), (12, 26)]
+}
+
 // The standard lets the smallest codes repair less than half as many codewords as they have checks,
 // so that heavy damage is unlikely to pass for another payload.
-table plan_row(version: Version, level: Level) -> (Size, Size, Size) {
-  1 | :low      => (1, 7, 2)
-  1 | :medium   => (1, 10, 4)
-  1 | :quartile => (1, 13, 6)
-  1 | :high     => (1, 17, 8)
-  2 | :low      => (1, 10, 4)
-  2 | :medium   => (1, 16, 8)
-  2 | :quartile => (1, 22, 11)
-  2 | :high     => (1, 28, 14)
-  3 | :low      => (1, 15, 7)
-  3 | :medium   => (1, 26, 13)
-  3 | :quartile => (2, 18, 9)
-  3 | :high     => (2, 22, 11)
-  4 | :low      => (1, 20, 10)
-  4 | :medium   => (2, 18, 9)
-  4 | :quartile => (2, 26, 13)
-  4 | :high     => (4, 16, 8)
-  5 | :low      => (1, 26, 13)
-  5 | :medium   => (2, 24, 12)
-  5 | :quartile => (4, 18, 9)
-  5 | :high     => (4, 22, 11)
-  6 | :low      => (2, 18, 9)
-  6 | :medium   => (4, 16, 8)
-  6 | :quartile => (4, 24, 12)
-  6 | :high     => (4, 28, 14)
+table repair_limit(version: Version, level: Level, check_count: Size) -> Size {
+  1 | :low    | _ => 2
+  1 | :medium | _ => 4
+  2 | :low    | _ => 4
+  _ | _       | _ => check_count / 2
 }
 
 fn plan_for(version: Version, level: Level) -> Plan {
   claim result.fits(shape_of(version, level))
 
-  (block_count, check_count, repair_limit) = plan_row(version, level)
-  Plan { block_count, check_count, repair_limit }
+  (block_count, check_count) = block_counts(version)[Int(level)]
+  Plan { block_count, check_count, repair_limit: repair_limit(version, level, check_count) }
 }
 
 // A code's blocks, all of which have passed the error-correction check.

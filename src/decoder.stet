@@ -41,7 +41,7 @@ pub fn decode(received: Grid) -> Decoded {
   require received.side % 4 == 1 and received.side >= 21  // Every version's is.
 
   // A code is refused for its size exactly when it's too large, and the refusal names its version.
-  claim (fails Refusal.unsupported_version(_)) == (received.side > 41)
+  claim (fails Refusal.unsupported_version(_)) == (received.side > 117)
   claim if fails Refusal.unsupported_version(named) { 17 + 4 * named == received.side }
 
   claim if succeeds { result.received == received }
@@ -170,7 +170,7 @@ fn read_codewords(received: Grid, version: Version, format: Format) -> List<u8> 
 }
 
 fn read_codeword(received: Grid, format: Format, places: [Point]) -> u8 {
-  proved require received.side <= 41
+  proved require received.side <= 117
   proved require places.size == 8 and every point in places { point.is_within(received.side) }
   claim result == number_at(received, format, places, 8)
 

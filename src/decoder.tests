@@ -12,6 +12,25 @@ const byte_capacity = [
   [78, 62, 46, 34],
   [106, 84, 60, 44],
   [134, 106, 74, 58],
+  [154, 122, 86, 64],
+  [192, 152, 108, 84],
+  [230, 180, 130, 98],
+  [271, 213, 151, 119],
+  [321, 251, 177, 137],
+  [367, 287, 203, 155],
+  [425, 331, 241, 177],
+  [458, 362, 258, 194],
+  [520, 412, 292, 220],
+  [586, 450, 322, 250],
+  [644, 504, 364, 280],
+  [718, 560, 394, 310],
+  [792, 624, 442, 338],
+  [858, 666, 482, 382],
+  [929, 711, 509, 403],
+  [1003, 779, 565, 439],
+  [1091, 857, 611, 461],
+  [1171, 911, 661, 511],
+  [1273, 997, 715, 535],
 ]
 
 const repairable = [
@@ -21,6 +40,25 @@ const repairable = [
   [10, 9, 13, 8],
   [13, 12, 9, 11],
   [9, 8, 12, 14],
+  [10, 9, 9, 13],
+  [12, 11, 11, 13],
+  [15, 11, 10, 12],
+  [9, 13, 12, 14],
+  [10, 15, 14, 12],
+  [12, 11, 13, 14],
+  [13, 11, 12, 11],
+  [15, 12, 10, 12],
+  [11, 12, 15, 12],
+  [12, 14, 12, 15],
+  [14, 14, 14, 14],
+  [15, 13, 14, 14],
+  [14, 13, 13, 13],
+  [14, 13, 15, 14],
+  [14, 13, 14, 15],
+  [14, 14, 15, 12],
+  [15, 14, 15, 15],
+  [15, 14, 15, 15],
+  [13, 14, 15, 15],
 ]
 
 fn grid_of(code: Code) -> Grid { Grid.filled_by(code.size, at => square_of(code[at.y][at.x])) }
@@ -53,17 +91,17 @@ test "another encoder's code is read" {
 }
 
 test "every version, level and mask is read, when it's full" {
-  (version, level, mask) = (each(1..7), each(0..4), each(0..8))
+  (version, level, mask) = (each(1..26), each(0..4), each(0..8))
   var rng = random.new(u64(mask))
   payload = rng.bytes(byte_capacity[version - 1][level])
-  decoded = read(encode(byte_segment(payload), version, level, mask))
+  decoded = read(encode(byte_segment(payload, version), version, level, mask))
   expect decoded.payload == payload and decoded.repair_count() == 0
   expect decoded.format.level.letter == ["L", "M", "Q", "H"][level] and decoded.format.mask == mask
 }
 
 test "every block is repaired up to its rating, and one more wrong codeword is refused" {
-  (version, level) = (each(1..7), each(0..4))
-  bits = byte_segment("pay 12")
+  (version, level) = (each(1..26), each(0..4))
+  bits = byte_segment("pay 12", version)
   limit = repairable[version - 1][level]
   decoded = read(damaged(bits, version, level, 5, 1, _ => limit))
   expect decoded.payload == "pay 12".bytes
@@ -83,7 +121,7 @@ test "any damage gives the right payload or none" (
   amount: u8,
 ) {
   count = Int(amount) % 25
-  code = damaged(byte_segment("pay 12"), version, level, mask, seed, _ => count)
+  code = damaged(byte_segment("pay 12", version), version, level, mask, seed, _ => count)
   if count <= repairable[version - 1][level] {
     expect read(code).payload == "pay 12".bytes
   } else {
@@ -118,7 +156,7 @@ test "with both copies lost, the format is unreadable" {
 }
 
 test "what can't be read is refused by name" {
-  expect decode(Grid.filled_by(45, _ => :dark)) fails Refusal.unsupported_version(7)
+  expect decode(Grid.filled_by(121, _ => :dark)) fails Refusal.unsupported_version(26)
   expect read(
     encode(byte_segment("pay") + "1000000000010110110011111", 1, 0, 0)
   ) fails Refusal.unsupported_encoding(:kanji)
@@ -134,10 +172,10 @@ fn expect_whole(code: Grid, version: Version, format: Format, payload: [u8]) {
 }
 
 test "the claims' rules take the test encoder's codes for whole ones" {
-  (version, level) = (each(1..7), each(0..4))
+  (version, level) = (each(1..26), each(0..4))
   format = Format { level: Level.all[3 - level], mask: (4 * version + level) % 8 }
   expect_whole(
-    grid_of(encode(byte_segment("pay 12"), version, level, format.mask)),
+    grid_of(encode(byte_segment("pay 12", version), version, level, format.mask)),
     version,
     format,
     "pay 12",

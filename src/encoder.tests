@@ -40,7 +40,7 @@ fn block_data(version: Int, level: Int) -> List<Int> {
   List.filled(short_count, size) + List.filled(long_count, size + 1)
 }
 
-const total_codewords = [
+pub const total_codewords = [
   26, 44, 70, 100, 134, 172, 196, 242, 292, 346, 404, 466, 532, 581, 655, 733, 815, 901, 991, 1085,
   1156, 1258, 1364, 1474, 1588,
 ]

@@ -36,7 +36,7 @@ test "a code gives the same bytes however it's drawn" (
   style: Style,
   logger: Logger,
 ) {
-  rows = logged(draw(encode(byte_segment(payload), version, level, mask), style), logger)
+  rows = logged(draw(encode(byte_segment(payload, version), version, level, mask), style), logger)
   [finding] = findings_in(rows) else panic("expected one finding")
   :decoded(frame, decoded) = finding.outcome else panic("expected a payload")
   expect decoded.payload == payload and decoded.repair_count() == 0
@@ -83,8 +83,8 @@ test "a code with too much printed over it is refused" {
 }
 
 test "a larger code is named by its version" {
-  version = each(7, 8, 21, 40)
-  rows = draw(encoder.noise_code(version), Style { turns: version % 4, is_inverted: version == 8 })
+  version = each(26, 27, 33, 40)
+  rows = draw(encoder.noise_code(version), Style { turns: version % 4, is_inverted: version == 27 })
   expect summaries(rows) == ["unsupported_version({version})"]
 }
 
@@ -104,8 +104,8 @@ test "with uneven indents, a border of ink or the lines' ends show where the row
 }
 
 test "a refused code is named once, behind any prefix" {
-  rows = draw(encoder.noise_code(7), Style { is_inverted: each(true, false), border: 1 })
-  expect summaries(logged(rows, each(Logger.all))) == ["unsupported_version(7)"]
+  rows = draw(encoder.noise_code(26), Style { is_inverted: each(true, false), border: 1 })
+  expect summaries(logged(rows, each(Logger.all))) == ["unsupported_version(26)"]
 }
 
 test "a square can be drawn with colors, hashes or shades" {
@@ -170,14 +170,14 @@ test "two equally good readings give the same bytes however they're turned" {
 
 test "a large code is named if three quarters of its timing is right" {
   (wrong, expected) =
-    each((14, "unsupported_version(7)"), (15, "lone target; lone target; lone target"))
-  var code = encoder.noise_code(7)  // Its two timing lines have 58 squares.
+    each((52, "unsupported_version(26)"), (53, "lone target; lone target; lone target"))
+  var code = encoder.noise_code(26)  // Its two timing lines have 210 squares.
   for x in 8..8 + wrong { code[6][x] = not code[6][x] }
   expect summaries(draw(code)).join("; ") == expected
 }
 
 test "four refused codes in a square are each named once, though their targets also line up" {
-  (version, gap) = each((3, 7), (7, 1), (7, 5))
+  (version, gap) = each((3, 7), (7, 1), (7, 5), (26, 3))
   code = draw(encoder.noise_code(version), Style { is_halved: false, turns: each(0..4) })
   rows = beside(code, code, gap) + List.filled(gap, "") + beside(code, code, gap)
   upper = (1, code.size)
@@ -283,8 +283,8 @@ fn with_inset(outer: Code, inner: Code, left: Int, top: Int) -> Code {
 }
 
 test "a large code is named even if a small one is printed inside it" {
-  both = with_inset(encoder.noise_code(10), code_of("inner", 1), 18, 18)
-  expect summaries(draw(both)) == ["unsupported_version(10)", "inner, 0 repaired"]
+  both = with_inset(encoder.noise_code(29), code_of("inner", 1), 18, 18)
+  expect summaries(draw(both)) == ["unsupported_version(29)", "inner, 0 repaired"]
 }
 
 type Inset = Int where 9 <= it <= 20
@@ -302,7 +302,7 @@ test "a code inside another hides neither, however they're drawn" (
   )
 
   (outer, outer_name) = each(
-    (encoder.noise_code(7), "unsupported_version(7)"),
+    (encoder.noise_code(26), "unsupported_version(26)"),
     (encoder.draw(List.filled_by(172, i => i), 6, 0, 0), "beyond_repair"),
   )
 
@@ -376,7 +376,7 @@ test "messages anywhere among a code's rows change nothing, even if a row is bla
   set_time_limit(120s)
 
   // The row or the column that runs along two targets is the one that's most often all light.
-  var code = encode(byte_segment("pay"), version, 3, mask)
+  var code = encode(byte_segment("pay", version), version, 3, mask)
   is_row = each(true, false)
   for at in 0..code.size {
     if is_row { code[7][at] = false } else { code[at][7] = false }

@@ -71,7 +71,7 @@ pub proof fn words_are_apart(a: Format, b: Format) { claim a.is_near(b.word()) =
 
 // Whether the mask flips this square.
 pub fn Format.flips(self, point: Point) -> Bool {
-  claim if point.is_within(41) { result == @is_masked(point.y, point.x) }
+  claim if point.is_within(117) { result == @is_masked(point.y, point.x) }
 
   Point { x, y } = point
   match @mask {

@@ -1,18 +1,26 @@
+import ./encoder
+
 test "each version has room for the standard's number of codewords and leftover bits" {
-  version = each(1..7)
+  version = each(1..26)
   places = data_places(version)
-  expect places.size / 8 == [26, 44, 70, 100, 134, 172][version - 1]
-  expect places.size % 8 == if version == 1 { 0 } else { 7 }
+  expect places.size / 8 == encoder.total_codewords[version - 1]
+  expect places.size % 8 == match version {
+    2..=6 => 7
+    14..=20 => 3
+    21..=25 => 4
+    else => 0
+  }
 }
 
 test "every square has exactly one job" {
-  version = each(1..7)
+  version = each(1..26)
   [first, second] = format_places(version)
-  places = data_places(version) + first + second
+  var jobs = Map<Point, Int>()
+  for point in data_places(version) + first + second { jobs.increment(point) }
   for y in 0..side_of(version) {
     for x in 0..side_of(version) {
       point = Point { x, y }
-      expect places.count(place => place == point) == Int(fixed_square(version, point) is none)
+      expect (jobs.get(point) else 0) == Int(fixed_square(version, point) is none)
     }
   }
 }

@@ -42,7 +42,7 @@ test "a code that isn't decoded gets its reason, no payload, and exit code 3" wi
   }
 
   (code, reason) = each(
-    (encoder.noise_code(7), "unsupported size: version 7 (45x45); versions 1 to 6 are read"),
+    (encoder.noise_code(26), "unsupported size: version 26 (121x121); versions 1 to 25 are read"),
     (encode("{pay}1000000000010110110011111", 1, 0, 0), "unsupported encoding: Kanji"),
     (encode("{pay}1101", 1, 0, 0), "unsupported encoding: Hanzi"),
     (encode("00110000000100000000{pay}", 1, 0, 0), "unsupported encoding: structured append"),
@@ -71,11 +71,11 @@ test "a code that isn't decoded gets its reason, no payload, and exit code 3" wi
 
 test "a refused code doesn't stop the next from being decoded" with scenarios {
   with_tool(() => {
-    result = run_on(draw(encoder.noise_code(7)) + draw(code_of("a\nb")))
+    result = run_on(draw(encoder.noise_code(26)) + draw(code_of("a\nb")))
     expect result.exit_code == 3
     expect result.stdout.lines()[1..4] == [
       "",
-      "lines 24-36: version 2 (25x25), level M, mask 3, half blocks",
+      "lines 62-74: version 2 (25x25), level M, mask 3, half blocks",
       `payload (3 bytes): "a\x0ab"`,
     ]
   })
@@ -174,6 +174,11 @@ test "a code is read when its rows end in bare carriage returns" with scenarios 
 
 test "a backslash in a prefix, or a progress bar before each row, ends no row" with scenarios {
   expect_report("not_row_ends")
+}
+
+test "a larger code is read and repaired, up to version 25" with scenarios {
+  (name, exit_code) = each(("version_7", 0), ("versions_26_and_10", 3))
+  expect_report(name, u8(exit_code))
 }
 
 const sample_in_one_line: List<u8> = sample_log.replace("\n", "\r")

@@ -16,7 +16,7 @@ fn code_for(kind: Kind) -> Code {
     }
     :ruined => encoder.draw(List.filled_by(26, i => i), 1, 0, 0)
     :kanji => encode(byte_segment("pay") + "1000000000010110110011111", 1, 0, 0)
-    :large => encoder.noise_code(7)
+    :large => encoder.noise_code(26)
     :micro => encoder.code_from_rows(encoder.micro_frame)
     :cut_off => code_of("pay")[..8].map(row => copy row[..8])
   }

@@ -44,21 +44,50 @@ spec fn shape_of(version: Version, level: Level) -> Shape {
   // No repair is so large that a block could be as near to another one that's intact.
   claim 0 <= 2 * result.rating <= result.check_count
 
-  // The data codewords, the blocks, and the checks that are kept back to catch a wrong repair.
-  by_version = match level {
-    :low => [(19, 1, 3), (34, 1, 2), (55, 1, 1), (80, 1, 0), (108, 1, 0), (136, 2, 0)]
-    :medium => [(16, 1, 2), (28, 1, 0), (44, 1, 0), (64, 2, 0), (86, 2, 0), (108, 4, 0)]
-    :quartile => [(13, 1, 1), (22, 1, 0), (34, 2, 0), (48, 2, 0), (62, 4, 0), (76, 4, 0)]
-    :high => [(9, 1, 1), (16, 1, 0), (26, 2, 0), (36, 4, 0), (46, 4, 0), (60, 4, 0)]
+  // The data codewords and the blocks, at levels L, M, Q and H.
+  by_level = match version {
+    1 => [(19, 1), (16, 1), (13, 1), (9, 1)]
+    2 => [(34, 1), (28, 1), (22, 1), (16, 1)]
+    3 => [(55, 1), (44, 1), (34, 2), (26, 2)]
+    4 => [(80, 1), (64, 2), (48, 2), (36, 4)]
+    5 => [(108, 1), (86, 2), (62, 4), (46, 4)]
+    6 => [(136, 2), (108, 4), (76, 4), (60, 4)]
+    7 => [(156, 2), (124, 4), (88, 6), (66, 5)]
+    8 => [(194, 2), (154, 4), (110, 6), (86, 6)]
+    9 => [(232, 2), (182, 5), (132, 8), (100, 8)]
+    10 => [(274, 4), (216, 5), (154, 8), (122, 8)]
+    11 => [(324, 4), (254, 5), (180, 8), (140, 11)]
+    12 => [(370, 4), (290, 8), (206, 10), (158, 11)]
+    13 => [(428, 4), (334, 9), (244, 12), (180, 16)]
+    14 => [(461, 4), (365, 9), (261, 16), (197, 16)]
+    15 => [(523, 6), (415, 10), (295, 12), (223, 18)]
+    16 => [(589, 6), (453, 10), (325, 17), (253, 16)]
+    17 => [(647, 6), (507, 11), (367, 16), (283, 19)]
+    18 => [(721, 6), (563, 13), (397, 18), (313, 21)]
+    19 => [(795, 7), (627, 14), (445, 21), (341, 25)]
+    20 => [(861, 8), (669, 16), (485, 20), (385, 25)]
+    21 => [(932, 8), (714, 17), (512, 23), (406, 25)]
+    22 => [(1006, 9), (782, 17), (568, 23), (442, 34)]
+    23 => [(1094, 9), (860, 18), (614, 25), (464, 30)]
+    24 => [(1174, 10), (914, 20), (664, 27), (514, 32)]
+    25 => [(1276, 12), (1000, 21), (718, 29), (538, 35)]
   }
 
-  (data_count, block_count, kept_back) = by_version[version - 1]
+  // The checks that are kept back to catch a wrong repair.
+  kept_back = match (version, level) {
+    (1, :low) => 3
+    (1, :medium) | (2, :low) => 2
+    (1, _) | (3, :low) => 1
+    else => 0
+  }
+
+  (data_count, block_count) = by_level[3 - Int(level)]
   check_count = (codeword_count(version) - data_count) / block_count
   Shape { block_count, data_count, check_count, rating: (check_count - kept_back) / 2 }
 }
 
 spec fn Shape.is_possible(self) -> Bool {
-  @block_count is 1 | 2 | 4 and @block_count <= @data_count <= 172 and 0 <= @check_count <= 30
+  1 <= @block_count <= @data_count <= 1276 and 0 <= @check_count <= 30
 }
 
 spec fn Shape.total(self) -> Int { @data_count + @block_count * @check_count }

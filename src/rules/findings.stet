@@ -3,7 +3,7 @@ part of findings
 
 // Whether a grid has what a code is found by. A large one is never decoded, so it needs its timing.
 spec fn is_findable(code: Grid) -> Bool {
-  frames.has_targets(code) and (code.side <= 41 or frames.has_timing_lines(code))
+  frames.has_targets(code) and (code.side <= 117 or frames.has_timing_lines(code))
 }
 
 // Whether this is what decoding the code's own grid gives, which no drawing can affect, and whether

@@ -96,7 +96,7 @@ spec fn strip_start(version: Version, strip: Int, count: Int) -> List<Point> {
 
 // The first strip runs up, and the next one down. In each row, the right square comes first.
 spec fn strip_square(version: Version, strip: Int, at: Int) -> Point {
-  require 0 <= strip < 20, 0 <= at < 82
+  require 0 <= strip < 58, 0 <= at < 234
 
   Point {
     x: strip_edge(version, strip) - at % 2,

@@ -1,0 +1,95 @@
+                                                                                                                             
+  █▀▀▀▀▀█ █▀▄█ ▄▄█▀█ █▄▀ ▀█ ▀█▀ ▀█▀ ▀█▀█▄   ▀█▀█▄   ▀█▀█▄   ▀█▀ ▀█▀█▄   ▀█▀█▄   ▀█▀█▄  █▄   ▀█▀█▄   ▀█▀█▄   ▀█▀▄█▀▄ █▀▀▀▀▀█  
+  █ ███ █   █▀▄ ▀▄▄ ▄ █▀ ▀█▄██▀ ▀█▀ ▀█▀██ ▄ ▀█▀██ ▄ ▀█▀██ ▄▄██▀ ▀█▀██ ▄ ▀█▀██ ▄ ▀█▀██ ▄██ ▄ ▀█▀██ ▄ ▀█▀██ ▄ ▀█▀ ▄██ █ ███ █  
+  █ ▀▀▀ █ █▀▄█ ▄▄█▀█ █▄▀ ▀██▄▀█▀▀▀█ ▀█▀█▄   ▀█▀█▄   ▀█▀█▄▄█▀▀▀█ ▀█▀█▄   ▀█▀█▄   ▀█▀█▄▄█▀▀▀█ ▀█▀█▄   ▀█▀█▄   ▀█▀▄▄█  █ ▀▀▀ █  
+  ▀▀▀▀▀▀▀ █▄▀ █▄▀▄█▄█▄▀ █ ▀ ▀▄█ ▀ █▄▀ ▀ ▀▄█▄▀ ▀ ▀▄█▄▀ ▀ ▀ █ ▀ █▄▀ ▀ ▀▄█▄▀ ▀ ▀▄█▄▀ ▀ ▀ █ ▀ █▄▀ ▀ ▀▄█▄▀ ▀ ▀▄█▄▀ ▀ ▀ ▀ ▀▀▀▀▀▀▀  
+  ███ ▄▀▀ ▀██▀▄▄█   ▀▀▄█▀▀  ▄▀▀█▀▀▀█▀ ▀ ▄█▄█▀ ▀ ▄█▄█▀ ▀ ▄██▀█▀▀█▀ ▀ ▄█▄█▀ ▀ ▄█▄█▀ ▀ ▄██▀████▀ ▀ ▄█▄█▀ ▀ ▄█▄█▀ ▀ ▄ ▄██▀▀▄▄▀▀  
+  █▀██▄▄▀▀ █▄ █▀ ▄██ ▄ █▀▀    ▀█▀ ▀█▀██   ▀█▀██   ▀█▀██  █▄   ▀█▀ ▀  ███▀ ▀  ███▀ ▀  █▄  ███▀ ▀  ███▀ ▀  ███▀ ▀    █▄ ▄█▄ ▄  
+     ▀▀█▀█▀▀▀▀▄▀▀  ██▀▄▄ ▀  ▄ ▀█▀ ▀█▀█▄ ▄ ▀█▀█▄ ▄ ▀█▀█▄ ▄ ▀ ▄ ▀█▀ ▀ ▄█▄█▀ ▀ ▄█▄█▀ ▀ ▄██ ▄█▄█▀ ▀ ▄█▄█▀ ▀ ▄█▄█▀ ▀ ▄ ▄██  ██    
+  ▄ ▀▄▄▄▀█▀ █ █▀█▄██ ▄ ▄ ▀    ▀█▀ ▀█▀██   ▀█▀██   ▀█▀██   ▀   ▀█▀ ▀  ███▀ ▀  ███▀ ▀  █▄   ▀█▀ ▀  ███▀ ▀  ███▀ ▀    █▄ ▄█▄ ▄  
+  ▀▀ ▄▀█▀▀█▄ ▀▄█   ▀ ▀▄▄█▀  ▄ ▀█▀ ▀█▀█▄ ▄ ▀█▀█▄ ▄ ▀█▀█▄ ▄ ▀ ▄ ▀█▀ ▀ ▄█▄█▀ ▀ ▄█▄█▀ ▀ ▄██ ▄ ▀ ▄ ▀█▀█▄ ▄ ▀█▀█▄ ▄ ▀█▀ ▄██  ██    
+  ▀▄▀▄▄▄▀ ▄ ▄ ██▀▄█▄▀▄ ██▀    ▀█▀ ▀█▀██   ▀█▀██   ▀█▀██   ▀   ▀█▀ ▀  ███▀ ▀  ███▀ ▀  █▄   ▀   ▀█▀██   ▀█▀██   ▀█▀  █▄ ▄█▄ ▄  
+  ▀▀ ▄▀█▀▄█▄ ▀▄██  ▀ ▀▄██▀  ▄ ▀ ▄ ▀█▀█▄ ▄ ▀█▀█▄ ▄ ▀█▀█▄ ▄ ▀ ▄ ▀█▀ ▀ ▄█▄█▀ ▀ ▄█▄█▀ ▀ ▄██ ▄ ▀ ▄ ▀█▀█▄ ▄ ▀█▀█▄ ▄ ▀▄▀ ▄██  ██▄▄  
+  ▀▄▀▄▄▄▀▀█▀█ ██▀▄█▄▀▄ ▀ ▀    ▀   ▀█▀██   ▀█▀██   ▀█▀██   ▀   ▀█▀██   ▀█▀██   ▀█▀██  █▄   ▀   ▀█▀██   ▀█▀██   ▀▀▀  █▄ ▄█▄▄▀  
+  ▀▀ ▄▀█▀▄█▄ ▀▄██  ▀ ▀▄██▀  ▄ ▀ ▄ ▀█▀█▄ ▄ ▀█▀█▄ ▄ ▀█▀█▄ ▄ ▀ ▄ ▀█▀█▄ ▄ ▀█▀█▄ ▄ ▀█▀█▄ ▄ ▀ ▄ ▀ ▄ ▀█▀█▄ ▄ ▀█▀█▄ ▄ ▀█▀ ▄▀▀  ██▀   
+  ▀▄▀▄▄▄▀▀█▀█ ██▀▄█▄▀▄ ▀ ▀    ▀   ▀█▀██   ▀█▀██   ▀█▀██   ▀   ▀█▀██   ▀█▀██   ▀█▀██   ▀   ▀   ▀█▀██   ▀█▀██   ▀█▀   ▀ ▄█▄ ▄  
+  ▀▀ ▄█▀▀▀█▄ ▀▄██  ▀ ▀▄██▀  ▄ █▀▀▀██▀█▄ ▄ ▀█▀█▄ ▄ ▀█▀█▄ ▄ █▀▀▀█ ▄█▄█▀ ▀ ▄█▄█▀ ▀ ▄█▄█▀ █▀▀▀█ ▄ ▀█▀█▄ ▄ ▀█▀█▄ ▄ ▀█▀▄█▀▀▀███▄   
+  ▀▄▀▄█ ▀ █▀██ █▀▄▀▄▀█▀▀ ▄   ▀█ ▀ ██▀██   ▀█▀██   ▀█▀██  ▀█ ▀ █  ███▀ ▀  ███▀ ▀  ███▀▀█ ▀ █   ▀█▀██   ▀█▀██   ▀█▀██ ▀ ██▄█▀  
+  ▀▀ ▄▀▀▀█▀▄   ███ ▀ █▄██ ▄ ▄ ▀███▀█▀█▄ ▄ ▀█▀█▄ ▄ ▀█▀█▄ ▄ ▀███▀ ▄█▄█▀ ▀ ▄█▄█▀ ▀ ▄█▄█▀ ▀███▀ ▄ ▀█▀█▄ ▄ ▀█▀█▄ ▄ ▀█▀▄▀█▀█████▀  
+  ▀▄▀▄█▄▀  ▀█▀▄█▀ █▄▀▀ ▀ ▄█  ▀ █▄█▀█▀██   ▀█▀██   ▀█▀██  ▀ █▄█▀  ███▀ ▀  ███▀ ▀  ███▀▀ █▄█▀  ███▀ ▀  ███▀ ▀  ███▀█   ███▄█▀  
+  ▀▀ ▄  ▀█ ▄ █▄██▀▄▀ ▄ ██▀  ▄▀ ███▀█▀█▄ ▄ ▀█▀█▄ ▄ ▀█▀█▄ ▄▀ ███▀ ▄█▄█▀ ▀ ▄█▄█▀ ▀ ▄█▄█▀▀ ███▀ ▄█▄█▀ ▀ ▄█▄█▀ ▀ ▄█▄█▀▄  ██▄▀▀█▀  
+  ▀▄▀▄█▄▀  ▀█▀▀█▀██▄▀▄ ▀ ▄▀  ▀ █▄█▀█▀██   ▀█▀██   ▀█▀██  ▀ █▄█▀  ███▀ ▀  ███▀ ▀  ███▀▀ █▄█▀  ███▀ ▀  ███▀ ▀  ███▀ ▄█▀█  ▀█▀  
+  ▀▀ ▄  ▀█ ▄ ▀▄███▀▀ ▀▀██▄▄ ▄▀ ███▀ ▄█▄█▀ ▀ ▄█▄█▀ ▀ ▄█▄█▀▀ ███▀ ▄█▄█▀ ▀ ▄█▄█▀ ▀ ▄█▄█▀▀ ███▀ ▄█▄█▀ ▀ ▄█▄█▀ ▀ ▄█▄█▀  █▀▀▀▄▀█▀  
+  ▀▄▀▄█▄▀  ▀█▄▀█▀▄█▄▀▀█▀ ▀█  ▀ █▄▀▀  ███▀ ▀  ███▀ ▀  ███▀▀ █▄█▀  ███▀ ▀  ███▀ ▀  ███▀▀ █▄█▀  ███▀ ▀  ███▀ ▀  ███▀█ █▀███▀█▀  
+  ▀▀ ▄  ▀█ ▄ ▄▀██  ▀ ▄ ██▀█ ▄▀ ██ ▄ ▄█▄█▀ ▀ ▄█▄█▀ ▀ ▄█▄█▀▀ ███▀ ▄█▄█▀ ▀ ▄█▄█▀ ▀ ▄█▄█▀▀ ███▀ ▄█▄█▀ ▀ ▄█▄█▀ ▀ ▄█▄█▀▄▄█▀█▄▀ █▀  
+  ▀▄▀▄█▄▀  ▀█▄▀█▀▄█▄▀▀█▀ ▀█  ▀ █▄    ███▀ ▀  ███▀ ▀  ███▀▀ █▄█▀  ███▀ ▀  ███▀ ▀  ███▀▀ █▄█▀  ███▀ ▀  ███▀ ▀  ███▀▀██▀ ▀ ▀█▀  
+  ▀▀ ▄  ▀█ ▄ ▄▀██  ▀ ▄ ██▀█ ▄▀ ██ ▄ ▄█▄█▀ ▀ ▄█▄█▀ ▀ ▄█▄█▀▀ ███▀ ▄█▄█▀ ▀ ▄█▄█▀ ▀ ▄█▄█▀▀ ▀▀█▀ ▄█▄█▀ ▀ ▄█▄█▀ ▀ ▄█▄█▀▀██▀ ▀ ▀█▀  
+  ▀▄ ▀█▄▀  ▀█▄▀█▀▄█▄▀▀█▀ ▀█  ▀██▄    ███▀ ▀  ███▀ ▀  ███▀▀ █▄█▀  ███▀ ▀  ███▀ ▀  ███▀▀  ▀█▀  ███▀ ▀  ███▀ ▀  ███▀▀██▀ ▀ ▀█▀  
+  ▄██ ▄█▀█ ▄ ▄▀██  ▀ ▄ ██▀██▀▄███ ▄ ▄█▄█▀ ▀ ▄█▄█▀ ▀ ▄█▄█▀▀ ███▀ ▄█▄█▀ ▀ ▄█▄█▀ ▀ ▄█▄█▀▀  ▀█▀ ▄█▄█▀ ▀ ▄█▄█▀ ▀ ▄█▄█▀▀██▀ ▀ ▀█▀  
+  ▀▄█▄█▀▀  ▀█▄▀█▀▄█▄▀▀█▀ ▀██▀ ██▄    ███▀ ▀  ███▀ ▀  ███▀▀ █▄▀▀  ███▀ ▀  ███▀ ▀  ███▀▀  ▀█▀  ███▀ ▀  ███▀ ▀  ███▀▀██▀ ▀ ▀█▀  
+  ▀▄▀▀█▀▀▀█▄ ▄▀█▀   ▀▄ ██▀██▀ █▀▀▀█ ▄█▄█▀ ▀ ▄█▄█▀ ▀ ▄█▄█▀██▀▀▀█ ▄█▄█▀ ▀ ▄█▄█▀ ▀ ▄█▄█▀██▀▀▀█ ▄█▄█▀ ▀ ▄█▄█▀ ▀ ▄█▄█▀▀█▀▀▀█ ▀█▀  
+   ▀▄██ ▀ █  ▄▀█▄▄██ ▀█▄ ▀██▀▄█ ▀ █   ▀█▀██   ▀█▀██   ▀█▀▀█ ▀ █  ███▀ ▀  ███▀ ▀  ███▀▀█ ▀ █  ███▀ ▀  ███▀ ▀  ███▀██ ▀ █ ▀█▀  
+  ▄ █▄▀▀▀▀██▀▄▀█▀   █▄ ▄ ▀██▀ ▀▀▀██ ▄ ▀█▀█▄ ▄ ▀█▀█▄ ▄ ▀█▀█▀▀▀██ ▄█▄█▀ ▀ ▄█▄█▀ ▀ ▄█▄█▀█▀█▀▀▀ ▄█▄█▀ ▀ ▄█▄█▀ ▀ ▄█▄█▀▀▀▀▀█▀ ▀█▀  
+   ██▀▀▀▀▄██▀▄▀▄ ▄█ █▀█▄ ▀██▀ ▄ ▄█▄   ▀█▀██   ▀█▀██   ▀█▀█▀ ▄█▄  ███▀ ▀  ███▀ ▀  ███▀█▀█▀ ▀  ███▀ ▀  ███▀ ▀  ███▀ ▀ ▀█▀ ▀█▀  
+    ▄▀▀▀▀▀██▄▄▀▀█  ▄▀▄  ▀▀██▀    ██ ▄ ▀█▀█▄ ▄ ▀█▀█▄ ▄ ▀█▀▀▀  ██ ▄█▄█▀ ▀ ▄█▄█▀ ▀ ▄█▄█▀█▀█▀ ▀█▀█▄ ▄ ▀█▀█▄ ▄ ▀█▀█▄ ▄ ▀ ▀█▀ ▀█▀  
+  ▀ █▀██▀█  ▀▄▀██▄█▄▄▀█▄ ▀██▀ ▄ ▄█▄   ▀█▀██   ▀█▀██   ▀█▀ ▄█▀█▄  ███▀ ▀  ███▀ ▀  ███▀█▀█▀ ▀█▀██   ▀█▀██   ▀█▀██   ▀ ▀█▀ ▀█▀  
+    ▄▀▀▀▀█▀▄▀▄▀ █  ▄▄▄ ██▀██▀    ██ ▄ ▀█▀█▄ ▄ ▀█▀█▄ ▄ ▀█▀  █▀██ ▄█▄█▀ ▀ ▄█▄█▀ ▀ ▄█▄█▀█▀█▀ ▀█▀█▄ ▄ ▀█▀█▄ ▄ ▀█▀█▄ ▄ ▀ ▀█▀ ▀▀▀  
+  ▀ █▀▀▀▀   ▄▄▀█▀▄███▀█▄█▀██▀ ▄ ▄█▄   ▀█▀██   ▀█▀██   ▀█▀ ▄█▀█▄   ▀█▀██   ▀█▀██   ▀█▀█▀█▀ ▀█▀██   ▀█▀██   ▀█▀██   ▀ ▀█▀ ▀▀▀  
+    ▄▀▀ ▀ ▀▄▀▄▀ █  ▄▄▄ ██▀██▀    ██ ▄ ▀█▀█▄ ▄ ▀█▀█▄ ▄ ▀█▀  █▀██ ▄ ▀█▀█▄ ▄ ▀█▀█▄ ▄ ▀█▀█▀█▀███▀█▄ ▄ ▀█▀█▄ ▄ ▀█▀█▄ ▄ ▀ ▀█▀ ▀█▀  
+  ▀ █▀▀▀▀   ▄▄▀█▀▄███▀█▄█▀██▀ ▄ ▄█▄   ▀█▀██   ▀█▀██   ▀█▀ ▄█▀█▄   ▀█▀██   ▀█▀██   ▀█▀█▀█▀█▄█▀██   ▀█▀██   ▀█▀██   ▀ ▀█▀ ▀█▀  
+    ▄▀▀ ▀▄▄▄▀▄▀ █  ▄▄▄ ██▀██▀    ██ ▄ ▀█▀█▄ ▄ ▀█▀█▄ ▄ ▀█▀  █▀███▀ ▀ ▄█▄█▀ ▀ ▄█▄█▀ ▀ ▄▀▀█▀███▀█▄ ▄ ▀█▀█▄ ▄ ▀█▀█▄ ▄ ▀ ▀█▀ ▀▀▀  
+  ▀ █▀▀▀▀ ▀ ▄ ▄█▀▄▀██▄▀▄█▀▄█▀ ▄█▀█▄   ▀█▀██   ▀█▀██   ▀█▀ ▄█▀█▄█▀ ▀  ███▀ ▀  ███▀ ▀   ▄█▀█▄█▀██   ▀█▀██   ▀█▀██   ▀ ▀█▀ ▀ ▄  
+    ▄▀▀ ▀██▄▀▀  █▄▀▄▄▀ ██▄ █▀  █▀██ ▄ ▀█▀█▄ ▄ ▀█▀█▄ ▄ ▀█▀  █▀███▀ ▀ ▄█▄█▀ ▀ ▄█▄█▀ ▀ ▄  █▀███▀█▄ ▄ ▀█▀█▄ ▄ ▀█▀█▄ ▄ ▀ ▀█▀ ▀    
+  ▀ █▀▀▀▀ ▀ ▄▀▄█▀████▀ ▄████▀ ▄█▀█▄   ▀█▀██   ▀█▀██   ▀█▀ ▄█▀█▄█▀ ▀  ███▀ ▀  ███▀ ▀   ▄█▀█▄█▀ ▀  ███▀ ▀  ███▀ ▀   ▀▄██▀ ▀ ▄  
+    ▄▀█▀▀▀█▄▀█  █ █▄▄█ ███ █▀▄█▀▀▀█ ▄ ▀█▀█▄ ▄ ▀█▀█▄ ▄ ▀█▀▄█▀▀▀██▀ ▀ ▄█▄█▀ ▀ ▄█▄█▀ ▀ ▄▄█▀▀▀██▀ ▀ ▄█▄█▀ ▀ ▄█▄█▀ ▀ ▄ █▀▀▀█▄█    
+  ▀ █▀█ ▀ █ ▄▄ █▀▄ ██ █▄██▀█▀▀█ ▀ █   ▀█▀██   ▀█▀██   ▀█▀▀█ ▀ ██▀ ▀  ███▀ ▀  ███▀ ▀  ▀█ ▀ ██▀ ▀  ███▀ ▀  ███▀ ▀  ▀█ ▀ ██▄ ▄  
+    ▄▀▀█▀▀▀▄▀▀▀ █ ▀▄▄█▀██▄▄█▀▄▀▀▀▀▀█▀ ▀ ▄█▄█▀ ▀ ▄█▄█▀ ▀ ▄▄▀▀▀▀▀█▀ ▀ ▄█▄█▀ ▀ ▄█▄█▀ ▀ ▄▄▀▀▀▀▀█▀ ▀ ▄█▄█▀ ▀ ▄█▄█▀ ▀ ▄ ▀▀█▀▀██    
+  ▀ █▀▀▀▀▄  ▄▀▀█▀▄ ███▄▄████▀▄  ▀ ▄█▀ ▀  ███▀ ▀  ███▀ ▀  ▄  ▀ ▄█▀ ▀  ███▀ ▀  ███▀ ▀  ▄  ▀ ▄█▀ ▀  ███▀ ▀  ███▀ ▀  ██   ▀▄  ▄  
+    ▄▀▀█▀▀▀▄▀██ █▀▄▄▄▄▄██ ██▀█  ▀  █▀ ▀ ▄█▄█▀ ▀ ▄█▄█▀ ▀ ▄█  ▀  █▀ ▀ ▄█▄█▀ ▀ ▄█▄█▀ ▀ ▄█  ▀  █▀ ▀ ▄█▄█▀ ▀ ▄█▄█▀ ▀ ▄█▀█▀ ▀█▄    
+  ▀ █▀▀▀▀▄  ▄▀▀█▀▄ ███▄▄████▀▄  ▀ ▄█▀ ▀  ███▀ ▀  ███▀ ▀  ▄  ▀ ▄█▀ ▀  ███▀ ▀  ███▀ ▀  ▄  ▀ ▄█▀ ▀  ███▀ ▀  ███▀ ▀  ▀ ▄█ ▀█▄ ▄  
+    ▄▀▀█▀▀▀▄▀██ █▀▄▄▄▄▄██ ██▀█  ▀  █▀ ▀ ▄█▄█▀ ▀ ▄█▄█▀ ▀ ▄█  ▀  █▀ ▀ ▄█▄█▀ ▀ ▄█▄█▀ ▀ ▄█  ▀  █▀ ▀ ▄█▄█▀ ▀ ▄█▄█▀ ▀ ▄▀  ▄▀ ██    
+  ▀ ▄ ▀▀▀▄  ▄▀▀█▀▄ ███▄▄████▀▄  ▀ ▄█▀ ▀  ███▀ ▀  ███▀ ▀  ▄  ▀ ▄█▀ ▀  ███▀ ▀  ███▀ ▀  ▄  ▀ ▄█▀ ▀  ███▀ ▀  ███▀ ▀  ▀█  ▄▄█▄ ▄  
+  ▄▀▀▄▀█▀▀▀▄▀██ █▀▄▄▄▄▄██ █ ▄█  ▀▄ █▀ ▀ ▄█▄█▀ ▀ ▄█▄█▀ ▀ ▄█  ▀  █▀ ▀ ▄█▄█▀ ▀ ▄█▄█▀ ▀ ▄█  ▀  █▀ ▀ ▄█▄█▀ ▀ ▄█▄█▀ ▀ ▄▄█ ▄ ▀██    
+   ▄▀ ▀▀▀▄  ▄▀▀█▀▄ ███▄▄███  ▄▄ ▀█▀█▀ ▀  ███▀ ▀  ███▀ ▀  ▄  ▀ ▄█▀ ▀  ███▀ ▀  ███▀ ▀  ▄  ▀ ▄█▀ ▀  ███▀ ▀  ███▀ ▀   █   ▀█▄ ▄  
+  ▄▀ ▄▀█▀▀▀ ▀██▀ ▀▄██▄▄ ▀ █ ▄▀█ ▀█▀█▀ ▀ ▄█▄█▀ ▀ ▄█▄█▀ ▀ ▄█  ▀  █▀ ▀ ▄█▄█▀ ▀ ▄█▄█▀ ▀ ▄█  ▀  █▀ ▀ ▄█▄█▀ ▀ ▄█▄█▀ ▀ ▄▄█ ▄████    
+  ▀ ▄▀▀▀▀▄ █ ▀▀█▄▄ █ █▄▄ ██  ▀█ ▀█▀█▀██   ▀█▀██   ▀█▀██  ▄  ▀ ▄█▀ ▀  ███▀ ▀  ███▀ ▀  ▄ ▄█ ▄█▀ ▀  ███▀ ▀  ███▀ ▀   █  █▄█▄ ▄  
+  ▀▀  ▀█▀▀▀█▄███▀▀▄█▀▄▄▀  ██▀▀█ ▀█▀█▀█▄ ▄ ▀█▀█▄ ▄ ▀█▀█▄ ▄█  ▀  █▀ ▀ ▄█▄█▀ ▀ ▄█▄█▀ ▀ ▄█ █▄  █▀ ▀ ▄█▄█▀ ▀ ▄█▄█▀ ▀ ▄▄█ ▄████    
+  █▀▄█▄█▀▄ █ ▀▀██▄ ▄▀█▄  ███▀▀█ ▀█▀█▀██   ▀█▀██   ▀█▀██  ▄  ▀ ▄█▀ ▀  ███▀ ▀  ███▀ ▀  ▄ ██ ▄█▀ ▀  ███▀ ▀  ███▀ ▀   █  █▄█▄ ▄  
+   ▀▀▀  ▀▀██▀██▀▄▀▄ █▄▄   █▄▄▀█▀▀▀██▀█▄ ▄ ▀█▀█▄ ▄ ▀█▀█▄ ▄██▀▀▀██▀ ▀ ▄█▄█▀ ▀ ▄█▄█▀ ▀ ▄██▀▀▀█ ▄ ▀█▀█▄ ▄ ▀█▀█▄ ▄ ▀█▀ █▀▀▀███    
+  █▀▀▀▀▀█ ▄▄▄▀▀ ▄▄ ▀██▄ ▄██████ ▀ ██▀██   ▀█▀██   ▀█▀██   █ ▀ ██▀ ▀  ███▀ ▀  ███▀ ▀   █ ▀ █   ▀█▀██   ▀█▀██   ▀█▀▄█ ▀ ██▄ ▄  
+  █ ███ █  ▀▀██  ▀▄▀▄▄▄▄▄ ██ ▀▀█▀▀▀█▀█▄ ▄ ▀█▀█▄ ▄ ▀█▀█▄ ▄▄██▀███▀ ▀ ▄█▄█▀ ▀ ▄█▄█▀ ▀ ▄▄█▀███ ▄ ▀█▀█▄ ▄ ▀█▀█▄ ▄ ▀█▀ ▀██▀▀██    
+  █ ▀▀▀ █ █▄█▀▀▀▀▄ ▄██▄ ▄██   ▀█▀ ▀█▀██   ▀█▀██   ▀█▀██   ▀█▀ ▀█▀██   ▀█▀██   ▀█▀██  ██  ██   ▀█▀██   ▀█▀██   ▀█▀ ▄█▄ ▄█▄▀▀  
+  ▀▀▀▀▀▀▀ ▀▀▀▀▀  ▀ ▀      ▀▀  ▀▀▀ ▀▀▀▀    ▀▀▀▀    ▀▀▀▀    ▀▀▀ ▀▀▀▀    ▀▀▀▀    ▀▀▀▀   ▀   ▀    ▀▀▀▀    ▀▀▀▀    ▀▀▀  ▀▀  ▀▀ ▀  
+                                                                                                                             
+next
+                                                             
+  █▀▀▀▀▀█ ▀██ █▄█▄▄▄▄▄▄█▀█▀▄  █▀ ▄ ▄▄  █▀ ▀▄▄███▀█  █▀▀▀▀▀█  
+  █ ███ █ ▀█▄▀▄▀▄▄▀█ ▀▄█▀██▄ █ ▄▄▀▄▄▀█ ▀▀█ ▄██▄▀▀█  █ ███ █  
+  █ ▀▀▀ █ ▀▀▄█▀ ▀██▀  ▀▀█▄  █▀▀▀██▀ ▀▀ ▀▀██▄██ █▄▀  █ ▀▀▀ █  
+  ▀▀▀▀▀▀▀ █▄▀▄▀ █ █ █ █▄█▄█ █ ▀ █ █▄▀ █▄█▄▀▄▀ ▀ ▀ █ ▀▀▀▀▀▀▀  
+   ▄ ▄▄▀▀▄▄  ▀▀█  ▀▀▀  ▄▀▄  ██▀█▀ ▄▀██▀▄▀█▄▄ ▀▀ ▄▄▀ ▀▄█▄▀▄█  
+   ▀██▄ ▀█▀  █▄█▀██▄█▀▄ ▄ ▄▄▄▀▀▄█ █▄█    ▀  █▀▀▄ ▄ ▀ ██▄ ▄   
+   ▄ █ ▀▀  ▄▀██▀█▀▄▄ ▀█ ▄▄▀▄ ▄▄   ▀█▄█ █  ▄ █ ▄▀▀ █ ▀█ ▀█▀▀  
+  ▄ █▄ ▀▀▀▄█▄█   ▀█▀▄  ▀█▀  ██▀▄▄ ▄▀▄ ▄▀ ▄██▀██▀▀▀██  ▄▀█ ▄  
+   █  ▀ ▀▄ █   ▄▀▀█ ██  ██▀█▄ ▄ ▄██▀ █▀ ▀ ▀▄ ▄ ▀ ▄▀▄█ ██▀▀▀  
+  █▀▄▄█▄▀▄ ▀█▀ ▀█▀ ▄█▀▄▀   █ ▀█▄▄   ██▄ ▀ ▀▀█▀▀▄██ ▀▀  █ ▀▀  
+   ▄███ ▀▄▀ ▄█ ▄█▄▄▀ ██ ▀▀▀▄▄ ▄ ▄█▀█ █ ▀▄▀▄▀█▀▀█▀▀█▀▄ ▀▄▀ ▄  
+  ▀▄▀▄▄▄▀▀█ ▀ █▀█ █▀   █  █ ▀██▀ ██ ▀███▄█ ▀██▀▀ ▀██▄▄▀▄ ▄   
+   ▀▄▀██▀█  █▀ ▄▄ ▀█ ▄█▄▄█▀▄▀ █ █▄▄▀▀ ▀█▄█▀ ██▀ ▀▀▀█▄█▀█▀█▀  
+  ██  █▀▀▀█▀ ▀█▄█▀▄███▄▄▄ ▀▄█▀▀▀█ ▀▄ █▀ ▄█▄██ ▄▄  █▀▀▀█▀█▄▄  
+  █▀███ ▀ █  ▀██▀▄ ▀ ▄▀▄ ▀▀▀█ ▀ █ █▀ ▀▄▀ █ ▀ ▀█████ ▀ █ █▄   
+  █ ▄▄█▀▀▀█▀█▄ ▀█ ▄▀ █  █▀█ █▀▀▀▀▄██▄▀█▄█▀▀█ ▄ ▀▀▄█▀▀▀▀  █▀  
+  ▀ █  ▀▀▀▄▀▄▀██▀▀ ▀ ▄█▄█▀ ▄▀▀▀▄ █▀▀▄ █▄▀ ▀▀██▄ ▄  ▄▄█  █ ▄  
+  ██▀▄▀█▀▄ ▀▄█ ▄▄▄▄  ▄▀▀▀▄ ▀▄▀▄▄▄▄▀█▀▀▄  ▄▀▄▀ █▄▄ ▀▄ ██ █▀█  
+  █  ▀▄█▀ ▄▀▀▄▀██    █▄ ▄▀█▀▄▀██▄▄  ▄▀█ ▀█▀█  ▀█▄▄▀█▀ ▀█▀▄   
+  ▀▀█▄▀█▀█ ▄█ ▀  ▀█▀▀▄▀▄█▀█▄▀█▄ ▀█▄▄▄█ ▀▄▀▄ ████ ▀▀▄▄ ▄▄ ▄▄  
+    ▀▀▄ ▀▀█▄▀█ ▄▄ █▀▀▄█▄█ ▄█▀█ ▀█▄█  ▀▀▀  █▀█▄ ███▀▄▄█▄ █    
+  ▀  ▄ ▀▀▄█ █████ ██▄██▀ ▀▄  ██  ▀ ▀ █▀▄█▄ ▄▀█▀▀▀ ▄ ██▄ █ ▄  
+    ▀▄▀▄▀ ▀▀▀█▀▄ ▀██▄▄▀ ▀▄█▄█ █ █   █ █▄▀█▄▄ ▄▄▀▄ ▄▄▀ ▄█▀██  
+  █▄█▄▄▀▀▀ ▀█ ▀▄ ▄▄  ▄█▀▄██ ▀█▀▄▄█▄▀▄▄ ▄▄█  █  ▄  ▀█▀▀▄▄ ██  
+        ▀ █▀   ▄ ▀ ▄▀▀  █████▀▀▀██▄▄  ▀█▄▀▀ █ ▄ ▀ █▀▀▀█▀█▀   
+  █▀▀▀▀▀█ ▄█▄▀ ▄▄▄   ▀ ▀ ██▄█ ▀ ██▀▀▀ █ ▄▀██▀██ ▄██ ▀ █▀█▄▄  
+  █ ███ █  ▀█ ██▀▄▄█▄   ▄▀▀▄▀████▄█▀ ▄▄ ▄▀█▄ ▄   ████▀▀▀█▀▀  
+  █ ▀▀▀ █  ▀▀▄▀ ▀▀▄▀▀▄█▀█▀▄ ▄▀██▀ ▄▀▄█▄█▄▀▀█▀▀▀▄████▄ ▄ █▀█  
+  ▀▀▀▀▀▀▀   ▀▀▀▀ ▀▀▀ ▀    ▀ ▀    ▀  ▀ ▀   ▀  ▀▀▀▀ ▀    ▀▀    
+                                                             
