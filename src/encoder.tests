@@ -166,6 +166,15 @@ fn alignment_centers(version: Int) -> List<Int> {
   List.filled_by(gaps + 1, i => if i == 0 { 6 } else { 4 * version + 10 - (gaps - i) * step })
 }
 
+// The row and column of each mark's center.
+pub fn alignment_marks(version: Int) -> List<(Int, Int)> {
+  centers = alignment_centers(version)
+  far = 4 * version + 10
+  centers
+    .flat_map(i => centers.map(j => (i, j)))
+    .filter(mark => not [(6, 6), (6, far), (far, 6)].has(mark))
+}
+
 fn is_masked(mask: Int, i: Int, j: Int) -> Bool {
   remainders = [
     (i + j) % 2,
@@ -184,12 +193,8 @@ fn is_masked(mask: Int, i: Int, j: Int) -> Bool {
 pub fn draw(words: [Int], version: Int, level: Int, mask: Int) -> Code {
   side = 17 + 4 * version
   var drawn = frame(side)
-  centers = alignment_centers(version)
-  for i in centers {
-    for j in centers {
-      if [(6, 6), (6, side - 7), (side - 7, 6)].has((i, j)) { continue }
-      stamp(edit drawn, i - 2, j - 2, "##### #...# #.#.# #...# #####")
-    }
+  for (i, j) in alignment_marks(version) {
+    stamp(edit drawn, i - 2, j - 2, "##### #...# #.#.# #...# #####")
   }
 
   if version >= 7 {

@@ -76,6 +76,57 @@ test "a code whose timing line was printed over is still read" {
   expect summaries(rows) == ["pay, 5 repaired"]
 }
 
+// The larger sizes' timing lines, version squares and alignment marks, by row and column.
+fn pattern_squares(version: Int) -> List<(Int, Int)> {
+  side = 17 + 4 * version
+  var squares = Set<(Int, Int)>()
+  for at in 8..side - 8 { squares.extend([(6, at), (at, 6)]) }
+  for at in 0..18 {
+    squares.extend([(at / 3, side - 11 + at % 3), (side - 11 + at % 3, at / 3)])
+  }
+
+  for (i, j) in encoder.alignment_marks(version) {
+    for at in 0..25 { squares.add((i - 2 + at / 5, j - 2 + at % 5)) }
+  }
+
+  squares.keys()
+}
+
+type LargerVersion = Int where 7 <= it <= 25
+
+test "a larger code is repaired though all its other patterns are wrong, however it's drawn" (
+  version: LargerVersion,
+  style: Style,
+  logger: Logger,
+) {
+  set_time_limit(120s)
+  var code = code_of("pay", version)
+  wrong = pattern_squares(version)
+  for (i, j) in wrong { code[i][j] = not code[i][j] }
+  expect summaries(logged(draw(code, style), logger)) == ["pay, {wrong.size} repaired"]
+}
+
+test "version squares that spell another version are repaired" {
+  var code = code_of("pay", 7)
+  other = code_of("pay", 8)
+  for i in 0..6 {
+    for j in 34..37 {
+      (code[i][j], code[j][i]) = (other[i][j + 4], other[j + 4][i])
+    }
+  }
+
+  expect summaries(draw(code)) == ["pay, 16 repaired"]
+}
+
+test "a larger code that lost its timing lines is read beside small ones" {
+  var code = code_of("large", 7)
+  for at in 8..37 { (code[6][at], code[at][6]) = (at % 2 == 1, at % 2 == 1) }
+  style = Style { is_halved: false, turns: each(0..4) }
+  small = draw(code_of("small", 1), style)
+  rows = beside(draw(code, style), small + List.filled(3, "") + small, 3)
+  expect summaries(rows) == ["large, 58 repaired", "small, 0 repaired", "small, 0 repaired"]
+}
+
 test "a code with too much printed over it is refused" {
   var rows = draw(code_of("pay", 1), Style { is_halved: false })
   for row in 6..21 { rows[row] = overprint(rows[row], 8, "retry, retry") }

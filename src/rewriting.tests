@@ -3,7 +3,16 @@ import ./drawing { Brush, Logger, Style, draw, logged, painted }
 import ./encoder { Code, byte_segment, code_of, encode }
 
 // There's one for each thing that a report can say.
-pub type Kind = intact | with_blank_row | scratched | ruined | kanji | large | micro | cut_off
+pub type Kind =
+  | intact
+  | with_blank_row
+  | scratched
+  | ruined
+  | kanji
+  | larger
+  | too_large
+  | micro
+  | cut_off
 
 fn code_for(kind: Kind) -> Code {
   match kind {
@@ -16,7 +25,8 @@ fn code_for(kind: Kind) -> Code {
     }
     :ruined => encoder.draw(List.filled_by(26, i => i), 1, 0, 0)
     :kanji => encode(byte_segment("pay") + "1000000000010110110011111", 1, 0, 0)
-    :large => encoder.noise_code(26)
+    :larger => code_of("pay", 10)
+    :too_large => encoder.noise_code(26)
     :micro => encoder.code_from_rows(encoder.micro_frame)
     :cut_off => code_of("pay")[..8].map(row => copy row[..8])
   }
