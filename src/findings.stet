@@ -53,7 +53,9 @@ pub fn find_all(lines: [Line]) -> List<Finding> {
   claim are_apart(result)
   claim every i in 1..result.size { result[i - 1].first_line() <= result[i].first_line() }
 
-  decide(canvas.all_of(lines).flat_map(candidates_on))
+  var candidates = List<Finding>(), owned = Set<Place>()
+  for picture in canvas.all_of(lines) { candidates.append(candidates_on(picture, edit owned)) }
+  decide(candidates)
 }
 
 // Keeps the best of the candidates that compete, and puts them in order.
@@ -105,7 +107,8 @@ fn choose(take candidates: List<Finding>) -> List<Finding> {
   findings
 }
 
-fn candidates_on(canvas: Canvas) -> List<Finding> {
+// `owned` gathers the places of the targets of nearly intact codes, from one canvas to the next.
+fn candidates_on(canvas: Canvas, edit owned: Set<Place>) -> List<Finding> {
   claim every code: Grid {
     every drawing: Drawing {
       if is_findable(code) and drawing.shows(code, canvas) {
@@ -115,16 +118,16 @@ fn candidates_on(canvas: Canvas) -> List<Finding> {
   }
 
   found = targets.find_all(canvas)
-  candidates = read_targets(found, canvas)
+  candidates = read_targets(found, canvas, edit owned)
 
   // The row beside two targets is mostly their light margins, so it can be blank in an intact code,
   // and be passed over along with other messages.
   restored = canvas.with_lines_above(targets.shared_edges(found))
   if restored.height() == canvas.height() { return candidates }
-  candidates + read_targets(targets.find_all(restored), restored)
+  candidates + read_targets(targets.find_all(restored), restored, edit owned)
 }
 
-fn read_targets(found: Set<Target>, canvas: Canvas) -> List<Finding> {
+fn read_targets(found: Set<Target>, canvas: Canvas, edit owned: Set<Place>) -> List<Finding> {
   proved require every target: Target {
     if target.is_perfect(canvas) { found.has(target) }
   }
@@ -148,7 +151,7 @@ fn read_targets(found: Set<Target>, canvas: Canvas) -> List<Finding> {
     frames.frame_stands(drawing, code, canvas, found)
   }
 
-  var candidates = standing.flat_map(frame => readings_of(frame, canvas))
+  var candidates = read_frames(standing, canvas, edit owned)
 
   // With no others to back it up, a target has to be perfect.
   spec framed = candidates
@@ -159,6 +162,30 @@ fn read_targets(found: Set<Target>, canvas: Canvas) -> List<Finding> {
   }
 
   candidates
+}
+
+// The targets of small codes side by side make many large frames, which are slow to read. From this
+// side up, a frame that lacks its timing has more wrong squares than a nearly intact code. It would
+// lose to one that has its corner, so it isn't read.
+const slow_side = 45
+const few_repairs = 14
+
+fn read_frames(standing: [Frame], canvas: Canvas, edit owned: Set<Place>) -> List<Finding> {
+  var readings = List<Finding>()
+  for frame in standing.sorted_by(frame => frame.side) {
+    is_owned = canvas.place(frame.corner.center) is some(center) and owned.has(center)
+    if frame.side >= slow_side and is_owned and not frame.has_timing(canvas) { continue }
+    for reading in readings_of(frame, canvas) {
+      if reading.is_nearly_intact() { reading.corners.add_to(edit owned) }
+      readings.push(reading)
+    }
+  }
+
+  readings
+}
+
+fn Finding.is_nearly_intact(self) -> Bool {
+  @outcome is :decoded(_, decoded) and decoded.repair_count() <= few_repairs
 }
 
 // A frame read as it stands, and then mirrored.
@@ -186,7 +213,7 @@ fn readings_of(frame: Frame, canvas: Canvas) -> List<Finding> {
 
   has_timing = frame.has_timing(canvas)
 
-  // A large frame is never decoded, so only its timing shows that it's a code.
+  // A frame that's too large is never decoded, so only its timing shows that it's a code.
   if frame.side > layout.side_of(layout.max_version) and not has_timing { return [] }
   area = area_of(frame, canvas)
   corners = corners_of(frame, canvas)

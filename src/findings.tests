@@ -127,6 +127,23 @@ test "a larger code that lost its timing lines is read beside small ones" {
   expect summaries(rows) == ["large, 58 repaired", "small, 0 repaired", "small, 0 repaired"]
 }
 
+test "a larger code that lost its timing lines still wins a target from one with more repairs" {
+  // The two share a corner target. The larger has the fewest wrong squares that lose it its timing.
+  var large = code_of("large", 7), small = code_of("small", 2)
+  for at in 8..23 { large[6][at] = not large[6][at] }
+  (wrong, expected) = each((14, "small, 14 repaired"), (16, "large, 15 repaired"))
+  for at in 8..8 + wrong / 2 {
+    (small[6][at], small[at][6]) = (not small[6][at], not small[at][6])
+  }
+
+  upper = drawing.turned(small, 2)
+  both = List.filled_by(63, y => List.filled_by(63, x => {
+    upper.get(y)?.get(x) == true or large.get(y - 18)?.get(x - 18) == true
+  }))
+
+  expect payloads(draw(both)) == [expected]
+}
+
 test "a code with too much printed over it is refused" {
   var rows = draw(code_of("pay", 1), Style { is_halved: false })
   for row in 6..21 { rows[row] = overprint(rows[row], 8, "retry, retry") }

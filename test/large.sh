@@ -18,6 +18,10 @@ done
 # 5,000 codes with no pause between them.
 yes "$(cat "$sample")" | head -n $((5000 * $(wc -l < "$sample"))) | expect_payloads 5000
 
+# 800 codes in rows of eight, whose targets also line up as those of larger codes would.
+sed -n 's/^│  \(.*[█#].*\)  │$/\1      /p' "${sample%.log}.out" | sed 's/.*/&&&&&&&&/' > row
+for _ in $(seq 100); do cat row; printf '\n\n\n'; done | expect_payloads 800
+
 # One line of two million characters.
 { yes '█ ' | head -n 1000000 | tr -d '\n'; echo; cat "$sample"; } | expect_payloads 1
 
