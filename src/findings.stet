@@ -37,12 +37,13 @@ pub fn Finding.moved(self, take area: Area, take corners: Area) -> Finding {
 // Returns the findings in the order of the log.
 pub fn find_all(lines: [Line]) -> List<Finding> {
   // However a code is drawn, its reading is reported, unless it gives way to one that's as good.
+  // A larger code with damaged timing may also give way to a nearly intact one that has its corner.
   claim every picture in canvas.all_of(lines) {
     every code: Grid {
       every drawing: Drawing {
         if is_findable(code) and drawing.shows(code, picture) {
-          any reading: Finding {
-            reading.is_reading_of(code, drawing, picture) and reading.is_settled_by(result)
+          any reading in candidates_in(lines) {
+            reading.stands_for(code, drawing, picture) and reading.is_settled_by(result)
           }
         }
       }
@@ -53,9 +54,21 @@ pub fn find_all(lines: [Line]) -> List<Finding> {
   claim are_apart(result)
   claim every i in 1..result.size { result[i - 1].first_line() <= result[i].first_line() }
 
-  var candidates = List<Finding>(), owned = Set<Place>()
-  for picture in canvas.all_of(lines) { candidates.append(candidates_on(picture, edit owned)) }
-  decide(candidates)
+  decide(candidates_in(lines))
+}
+
+fn candidates_in(lines: [Line]) -> List<Finding> {
+  claim every picture in canvas.all_of(lines) { has_every_code(result, picture) }
+
+  pictures = canvas.all_of(lines)
+  var search = Search {}
+  for at, picture in pictures {
+    invariant every i in 0..at { has_every_code(search.candidates, pictures[i]) }
+
+    search.add_candidates_on(picture)
+  }
+
+  search.candidates
 }
 
 // Keeps the best of the candidates that compete, and puts them in order.
@@ -107,40 +120,39 @@ fn choose(take candidates: List<Finding>) -> List<Finding> {
   findings
 }
 
-// `owned` gathers the places of the targets of nearly intact codes, from one canvas to the next.
-fn candidates_on(canvas: Canvas, edit owned: Set<Place>) -> List<Finding> {
-  claim every code: Grid {
-    every drawing: Drawing {
-      if is_findable(code) and drawing.shows(code, canvas) {
-        any reading in result { reading.is_reading_of(code, drawing, canvas) }
-      }
-    }
+// `owned` has the places of the targets of the candidates that are nearly intact.
+type Search { candidates: List<Finding> = [], owned: Set<Place> = Set() }
+  claim every place in @owned {
+    any candidate in @candidates { candidate.owns(place) }
   }
 
+fn Search.add(edit self, take candidate: Finding) {
+  claim @candidates == old @candidates + [old candidate]
+
+  if candidate.is_nearly_intact() { candidate.corners.add_to(edit @owned) }
+  @candidates.push(candidate)
+}
+
+fn Search.add_candidates_on(edit self, canvas: Canvas) {
+  claim (old @candidates).is_prefix_of(@candidates) and has_every_code(@candidates, canvas)
+
   found = targets.find_all(canvas)
-  candidates = read_targets(found, canvas, edit owned)
+  @read_targets(found, canvas)
 
   // The row beside two targets is mostly their light margins, so it can be blank in an intact code,
   // and be passed over along with other messages.
   restored = canvas.with_lines_above(targets.shared_edges(found))
-  if restored.height() == canvas.height() { return candidates }
-  candidates + read_targets(targets.find_all(restored), restored, edit owned)
+  if restored.height() != canvas.height() { @read_targets(targets.find_all(restored), restored) }
 }
 
-fn read_targets(found: Set<Target>, canvas: Canvas, edit owned: Set<Place>) -> List<Finding> {
+fn Search.read_targets(edit self, found: Set<Target>, canvas: Canvas) {
   proved require every target: Target {
     if target.is_perfect(canvas) { found.has(target) }
   }
 
-  claim every code: Grid {
-    every drawing: Drawing {
-      if is_findable(code) and drawing.shows(code, canvas) {
-        any reading in result { reading.is_reading_of(code, drawing, canvas) }
-      }
-    }
-  }
+  claim (old @candidates).is_prefix_of(@candidates) and has_every_code(@candidates, canvas)
 
-  standing = frames.find_all(found)
+  standing = frames.find_all(found).sorted_by(frame => frame.side)
   prove every code: Grid {
     every drawing: Drawing {
       if is_findable(code) and drawing.shows(code, canvas) {
@@ -151,17 +163,20 @@ fn read_targets(found: Set<Target>, canvas: Canvas, edit owned: Set<Place>) -> L
     frames.frame_stands(drawing, code, canvas, found)
   }
 
-  var candidates = read_frames(standing, canvas, edit owned)
+  for at, frame in standing {
+    invariant (old @candidates).is_prefix_of(@candidates)
+    invariant every i in 0..at { has_codes_in(@candidates, standing[i], canvas) }
 
-  // With no others to back it up, a target has to be perfect.
-  spec framed = candidates
-  for target in found {
-    invariant framed.is_prefix_of(candidates)
-
-    if target.matches(canvas, 0) { candidates.push(read_alone(target, canvas)) }
+    @read_frame(frame, canvas)
   }
 
-  candidates
+  // With no others to back it up, a target has to be perfect.
+  spec framed = @candidates
+  for target in found {
+    invariant framed.is_prefix_of(@candidates)
+
+    if target.matches(canvas, 0) { @add(read_alone(target, canvas)) }
+  }
 }
 
 // The targets of small codes side by side make many large frames, which are slow to read. From this
@@ -170,18 +185,27 @@ fn read_targets(found: Set<Target>, canvas: Canvas, edit owned: Set<Place>) -> L
 const slow_side = 45
 const few_repairs = 14
 
-fn read_frames(standing: [Frame], canvas: Canvas, edit owned: Set<Place>) -> List<Finding> {
-  var readings = List<Finding>()
-  for frame in standing.sorted_by(frame => frame.side) {
-    is_owned = canvas.place(frame.corner.center) is some(center) and owned.has(center)
-    if frame.side >= slow_side and is_owned and not frame.has_timing(canvas) { continue }
-    for reading in readings_of(frame, canvas) {
-      if reading.is_nearly_intact() { reading.corners.add_to(edit owned) }
-      readings.push(reading)
+fn Search.read_frame(edit self, frame: Frame, canvas: Canvas) {
+  claim (old @candidates).is_prefix_of(@candidates) and has_codes_in(@candidates, frame, canvas)
+
+  prove every code: Grid {
+    every drawing: Drawing {
+      if is_findable(code) and drawing.shows(code, canvas) {
+        drawing.frame(code.side).holds(code, canvas)
+      }
     }
+  } by {
+    frames.frame_holds(drawing, code, canvas)
   }
 
-  readings
+  is_owned = canvas.place(frame.corner.center) is some(center) and @owned.has(center)
+  if frame.side >= slow_side and is_owned and not frame.has_timing(canvas) { return }
+  readings = readings_of(frame, canvas)
+  for at, reading in readings {
+    invariant @candidates == old @candidates + readings[..at]
+
+    @add(reading)
+  }
 }
 
 fn Finding.is_nearly_intact(self) -> Bool {

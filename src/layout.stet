@@ -23,8 +23,9 @@ pub fn is_dark_in_target(x: Int, y: Int) -> Bool { distance(x, y, 3) != 2 }
 // How many rings out a square is from the one at (center, center).
 fn distance(x: Int, y: Int, center: Int) -> Int { max((x - center).abs(), (y - center).abs()) }
 
-// Whether a square is dark, if it's the same in every code of this version.
-pub fn fixed_square(version: Version, point: Point) -> Bool? {
+// Whether a square is dark, if it's the same in every code of this version. This and its helpers
+// are inline for speed, and so that the decoder's proofs can see that no point overflows.
+pub inline fn fixed_square(version: Version, point: Point) -> Bool? {
   Point { x, y } = point
   side = side_of(version)
   far = side - target_side
@@ -42,7 +43,7 @@ pub fn fixed_square(version: Version, point: Point) -> Bool? {
 }
 
 // How many rings out a square is from the center of an alignment mark, if it's part of one.
-fn alignment_ring(version: Version, point: Point) -> Int? {
+inline fn alignment_ring(version: Version, point: Point) -> Int? {
   x = try nearby_center(version, point.x)
   y = try nearby_center(version, point.y)
 
@@ -54,7 +55,7 @@ fn alignment_ring(version: Version, point: Point) -> Int? {
 
 // The row or column of alignment marks that's within two squares of this one. The first is on the
 // timing line, and the others are evenly spaced, back from the far corner.
-fn nearby_center(version: Version, at: Int) -> Int? {
+inline fn nearby_center(version: Version, at: Int) -> Int? {
   if (at - timing_line).abs() <= 2 { return timing_line }
   (count, spacing) = alignment_plan(version)
   for i in 0..count {
@@ -96,7 +97,7 @@ const version_words = [
 ]
 
 // Whether a square is dark, if it's one of those. Each copy is the other's mirror image.
-fn version_square(version: Version, point: Point) -> Bool? {
+inline fn version_square(version: Version, point: Point) -> Bool? {
   row = min(point.x, point.y)
   column = max(point.x, point.y) - (side_of(version) - 11)
   if version < first_spelled_version or not (0 <= row < 6 and 0 <= column < 3) { return none }

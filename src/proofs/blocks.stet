@@ -34,7 +34,37 @@ proof fn owner_is_next(plan: Plan, shape: Shape, at: Int) {
     shape.dealt(b, at + 1) == shape.dealt(b, at) + Int(b == owner)
   }
 
-  cases shape.block_count == 1, shape.block_count == 2
+  prove every b in 0..shape.block_count {
+    shape.dealt(b, at + 1) == shape.dealt(b, at) + Int(b == owner)
+  } by {
+    one_more_is_dealt(plan, shape, at, b)
+  }
+}
+
+proof fn one_more_is_dealt(plan: Plan, shape: Shape, at: Int, b: Int) {
+  require shape.is_possible(), plan.fits(shape), 0 <= at < shape.total(), 0 <= b < shape.block_count
+  claim shape.dealt(b, at + 1) == shape.dealt(b, at) + Int(b == plan.owner(at, shape.total()))
+
+  turn = shape.block_count
+  even_count = shape.short_size() * turn
+  if at < even_count {
+    takes_turns(turn, at, b)
+  } else if at < shape.data_count {
+    prove plan.owner(at, shape.total()) == at - shape.data_count + turn
+    prove (even_count + turn - 1 - b) / turn == shape.short_size()
+  } else {
+    takes_turns(turn, at - shape.data_count, b)
+    prove (even_count + turn - 1 - b) / turn == shape.short_size()
+  }
+}
+
+// Dealing in turn, the next codeword goes to just one block.
+proof fn takes_turns(turn: Int, count: Int, b: Int) {
+  require 0 <= b < turn, count >= 0
+  claim (count + turn - b) / turn == (count + turn - 1 - b) / turn + Int(b == count % turn)
+
+  prove (count + turn - b) / turn == count / turn + Int(b <= count % turn)
+  prove (count + turn - 1 - b) / turn == count / turn + Int(b < count % turn)
 }
 
 proof fn all_are_dealt(shape: Shape) {
@@ -46,4 +76,16 @@ proof fn sizes_add_up(shape: Shape, blocks: [List<u8>]) {
   require shape.is_possible(), blocks.size == shape.block_count
   require every b in 0..blocks.size { blocks[b].size == shape.block_size(b) }
   claim blocks.sum(block => block.size) == shape.total()
+
+  first_sizes_add_up(shape, blocks, blocks.size)
+}
+
+proof fn first_sizes_add_up(shape: Shape, blocks: [List<u8>], count: Int) {
+  require shape.is_possible(), 0 <= count <= blocks.size
+  require every b in 0..blocks.size { blocks[b].size == shape.block_size(b) }
+  decreases count
+  claim blocks[..count].sum(block => block.size)
+    == count * (shape.short_size() + shape.check_count) + max(count - shape.short_count(), 0)
+
+  if count > 0 { first_sizes_add_up(shape, blocks, count - 1) }
 }

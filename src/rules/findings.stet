@@ -1,9 +1,55 @@
 // What has to be reported of a drawn code, for the claims.
 part of findings
 
-// Whether a grid has what a code is found by. A large one is never decoded, so it needs its timing.
+// Whether a grid has what a code is found by. One that's too large to decode needs its timing.
 spec fn is_findable(code: Grid) -> Bool {
   frames.has_targets(code) and (code.side <= 117 or frames.has_timing_lines(code))
+}
+
+// Whether each code that a canvas shows has a candidate that stands for it.
+spec fn has_every_code(candidates: [Finding], canvas: Canvas) -> Bool {
+  every code: Grid {
+    every drawing: Drawing {
+      if is_findable(code) and drawing.shows(code, canvas) {
+        any candidate in candidates { candidate.stands_for(code, drawing, canvas) }
+      }
+    }
+  }
+}
+
+// The same for just the codes that are drawn in one frame.
+spec fn has_codes_in(candidates: [Finding], frame: Frame, canvas: Canvas) -> Bool {
+  every code: Grid {
+    every drawing: Drawing {
+      if is_findable(code)
+          and drawing.shows(code, canvas)
+          and frame == Frame { ..drawing.frame(code.side), is_mirrored: false } {
+        any candidate in candidates { candidate.stands_for(code, drawing, canvas) }
+      }
+    }
+  }
+}
+
+// Whether it's the code's own reading, or else a nearly intact code that took its corner.
+spec fn Finding.stands_for(self, code: Grid, drawing: Drawing, canvas: Canvas) -> Bool {
+  opaque
+
+  @is_reading_of(code, drawing, canvas)
+    or (exposed_corner(code, drawing, canvas) is some(place) and @owns(place))
+}
+
+// The middle of a code's corner target, if it's above version 6 and has damaged timing lines.
+spec fn exposed_corner(code: Grid, drawing: Drawing, canvas: Canvas) -> Place? {
+  if not 41 < code.side <= 177 or frames.has_timing_lines(code) { return none }
+  center = drawing.target_at(0, 0, code.side).center
+  canvas.place_at(center.x, center.y)
+}
+
+// Whether it's a payload that took at most 14 repairs, and has a target at this place.
+spec fn Finding.owns(self, place: Place) -> Bool {
+  opaque
+
+  @outcome is :decoded(_, decoded) and decoded.repairs() <= 14 and @corners.covers(place)
 }
 
 // Whether this is what decoding the code's own grid gives, which no drawing can affect, and whether
