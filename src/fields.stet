@@ -1,0 +1,49 @@
+// Splits a payment, or a group within one, into fields. Each is a two-digit ID, a two-digit length,
+// and that many characters.
+
+pub type Id = Int where 0 <= it <= 99
+pub data Field { id: Id, length: Int, value: List<u8> }
+
+const header_size = 4
+
+// How many bytes a field takes. Its length counts characters.
+pub fn Field.size(self) -> Int { header_size + @value.size }
+
+// The whole fields that some bytes begin with, and where those end.
+pub data Split { fields: List<Field>, end: Int }
+
+pub fn split(bytes: [u8]) -> Split {
+  var fields = List<Field>(), end = 0
+  while field_at(bytes, end) is some(field) {
+    end += field.size()
+    fields.push(field)
+  }
+
+  Split { fields, end }
+}
+
+fn field_at(bytes: [u8], start: Int) -> Field? {
+  id = try two_digits(bytes, start)
+  length = try two_digits(bytes, start + 2)
+  if length == 0 { return none }
+  var end = start + header_size
+  for _ in 0..length { end += (try bytes.decode_char(end)).1 }
+  Field { id, length, value: bytes[start + header_size..end] }
+}
+
+fn two_digits(bytes: [u8], at: Int) -> Int? {
+  (tens, ones) = (try bytes.get(at), try bytes.get(at + 1))
+  if tens.is_digit() and ones.is_digit() { 10 * Int(tens - '0') + Int(ones - '0') } else { none }
+}
+
+pub table is_group(id: Id) -> Bool {
+  26..=51 or 62 or 64 or 80..=99 => true
+  else                           => false
+}
+
+// A group's inner fields, if it splits exactly.
+pub fn Field.inner(self) -> List<Field>? {
+  if not is_group(@id) { return none }
+  Split { fields, end } = split(@value)
+  if end == @value.size { fields } else { none }
+}
