@@ -1,56 +1,83 @@
-// squarecodes [FILE]
+// squarecodes [--payment] [FILE]
 //
 // Reads a log, and prints a report on each QR code that's drawn in it.
 import cli
 import io
 import ./findings { Finding }
+import ./payment_report
+import ./payments
 import ./report
 import ./scanner { Scanner }
 
 // Finds QR codes drawn with block characters in a log, and decodes them. Reads standard input if
 // there's no FILE. Exits with 0 if every code was decoded, 1 if there were none, 2 if the log
 // couldn't be read, and 3 if a code was found but not decoded.
-data Options { file: cli.FileOrDash? }
+//
+// With --payment, it exits with 4 if a payment is invalid, or if no code is a payment. Exit codes
+// 1, 2 and 3 take precedence. "Valid" means only these rules, which README.md gives in full: the
+// payload splits into whole fields, none is repeated, an account and the needed fields are there,
+// groups and named fields have good values, and the checksum is last and right.
+data Options {
+  file: cli.FileOrDash?,
+  payment: Bool,  // show and check the fields of each EMV payment code
+}
 
 Options is cli.Cli { file as "FILE" }
 
-data Tally { found: Int = 0, decoded: Int = 0 }
+data Tally { found: Int = 0, decoded: Int = 0, payments: Int = 0, valid: Int = 0 }
 
-fn print_findings(found: [Finding], edit tally: Tally) {
+fn print_findings(found: [Finding], checks_payments: Bool, edit tally: Tally) {
   for finding in found {
+    var notes = List<Text>()
+    if finding.outcome is :decoded(_, decoded) {
+      tally.decoded += 1
+      if checks_payments { notes = check_payment(decoded.payload, edit tally) }
+    }
+
     if tally.found > 0 { Console.print("") }
-    Console.print(report.describe(finding))
+    Console.print(report.describe(finding, notes))
     tally.found += 1
-    if finding.outcome is :decoded(_, _) { tally.decoded += 1 }
   }
 }
 
-fn scan(file: cli.FileOrDash?) -> Tally {
+// Returns the lines for the report.
+fn check_payment(payload: [u8], edit tally: Tally) -> List<Text> {
+  checked = payments.check(payload)
+  if checked is some(payment) {
+    tally.payments += 1
+    if payment.is_valid() { tally.valid += 1 }
+  }
+
+  payment_report.describe(checked)
+}
+
+fn scan(options: Options) -> Tally {
   // However the reading ends, the last lines are searched, and all findings are passed on to print.
   claim after Scanner.add_line(_, _) returned _ { Scanner.finish called }
-  claim after Scanner.add_line(_, _) returned found { print_findings(found, _) called }
-  claim after Scanner.finish(_) returned found { print_findings(found, _) called }
+  claim after Scanner.add_line(_, _) returned found { print_findings(found, _, _) called }
+  claim after Scanner.finish(_) returned found { print_findings(found, _, _) called }
 
   var scanner = Scanner(), tally = Tally {}
-  var reader = io.reader_or_stdin(file?.path())
+  var reader = io.reader_or_stdin(options.file?.path())
   loop {
     line = reader.read_line() catch e {
       // The line that was cut short may hold whole codes.
-      print_findings(scanner.add_line(reader.buffered()), edit tally)
-      print_findings(scanner.finish(), edit tally)
+      print_findings(scanner.add_line(reader.buffered()), options.payment, edit tally)
+      print_findings(scanner.finish(), options.payment, edit tally)
       fail e
     }
 
-    print_findings(scanner.add_line(line else break), edit tally)
+    print_findings(scanner.add_line(line else break), options.payment, edit tally)
   }
 
-  print_findings(scanner.finish(), edit tally)
+  print_findings(scanner.finish(), options.payment, edit tally)
   tally
 }
 
 fn main() -> u8 {
   options = cli.read<Options>("squarecodes") catch e { return cli.report(e) }
-  tally = scan(options.file) catch e { return io.report(2, "squarecodes: {e}") }
+  tally = scan(options) catch e { return io.report(2, "squarecodes: {e}") }
   if tally.found == 0 { return io.report(1, "squarecodes: no QR code found") }
-  if tally.decoded == tally.found { 0 } else { 3 }
+  if tally.decoded < tally.found { return 3 }
+  if options.payment and (tally.payments == 0 or tally.valid < tally.payments) { 4 } else { 0 }
 }

@@ -3,6 +3,7 @@ import system { FakeEnv, FakeLog, FakeStdin, FakeStdout }
 import server/scenarios { CommandResult, run_command }
 import ./drawing { Style, draw, overprint }
 import ./encoder { byte_segment, code_of, encode }
+import ./paying
 
 const sample_log: [u8] = embed "../test/sample.log"
 const sample_report: [u8] = embed "../test/sample.out"
@@ -156,11 +157,11 @@ test "a code that was read before the input failed is reported"
 // Logs that testers sent in, each beside the report that it should give.
 const logs = embed "../test/logs/"
 
-fn expect_report(name: Str, exit_code: u8 = 0) {
+fn expect_report(name: Str, exit_code: u8 = 0, args: Str = "") {
   (_, log) = logs.first_where(file => file.0 == "{name}.log") else panic("no such log")
   (_, out) = logs.first_where(file => file.0 == "{name}.out") else panic("no such report")
   with_tool(() => {
-    expect run_command("", input: log) == CommandResult { exit_code, stdout: out.utf8_lossy() }
+    expect run_command(args, input: log) == CommandResult { exit_code, stdout: out.utf8_lossy() }
   })
 }
 
@@ -195,4 +196,72 @@ test "a code in a line that the failure cut short is reported"
 test "a code is read from a JSON log, and refused as it would be if it were plain" with scenarios {
   (name, exit_code) = each(("json_strings", 0), ("json_colors", 0), ("json_kanji", 3))
   expect_report(name, u8(exit_code))
+}
+
+test "--payment shows each payment's fields and problems" with scenarios {
+  (name, exit_code) = each(
+    ("payment_in_json", 0),
+    ("payment_altered", 4),
+    ("payment_problems", 4),
+    ("payment_broken", 4),
+    ("payment_none", 4),
+    ("payment_and_kanji", 3),
+  )
+
+  expect_report(name, u8(exit_code), "--payment")
+}
+
+type Printed = valid | invalid | other | refused
+type Printeds = List<Printed> where it.size <= 3
+
+fn Printed.rows(self) -> List<Text> {
+  draw(match self {
+    :valid => code_of(paying.sealed(paying.written(paying.needed)), 6)
+    :invalid => code_of("000201", 1)
+    :other => code_of("pay", 1)
+    :refused => encode("1101", 1, 0, 0)
+  })
+}
+
+test "--payment only adds lines after payloads, and exit code 4" (codes: Printeds) with scenarios {
+  log = codes.flat_map(code => code.rows()).join("\n")
+  with_tool(() => {
+    plain = run_command("", input: log)
+    checked = run_command("--payment", input: log)
+    lines = checked.stdout.lines()
+    is_added = lines.map(line => line.starts_with("payment: ") or line.starts_with("  "))
+    var kept = List<Str>()
+    for at, line in lines {
+      if not is_added[at] { kept.push(line) }
+      if at > 0 {
+        expect (is_added[at] and not is_added[at - 1]) == lines[at - 1].starts_with("payload")
+      }
+    }
+
+    expect kept == plain.stdout.lines() and checked.stderr == plain.stderr
+    expect plain.exit_code == if codes.is_empty() { 1 } else if codes.has(:refused) { 3 } else { 0 }
+    is_wrong = codes.has(:invalid) or not codes.has(:valid)
+    expect checked.exit_code == if plain.exit_code == 0 and is_wrong { 4 } else { plain.exit_code }
+  })
+}
+
+const invalid_payment_log: [u8] = embed "../test/logs/payment_broken.log"
+const invalid_payment_report: [u8] = embed "../test/logs/payment_broken.out"
+
+test "a failed read takes precedence over an invalid payment, which is still reported"
+    with Stdin = HungUp { unread: invalid_payment_log },
+      Stdout, Console = FakeStdout(),
+      Env = FakeEnv { arguments: ["--payment"] },
+      Log = FakeLog() {
+  expect main() == 2
+  expect Console.out == invalid_payment_report
+}
+
+test "the help gives exit code 4, and says what valid means" with scenarios {
+  with_tool(() => {
+    help = run_command("--help").stdout.words().list().join(" ")
+    expect help.contains("exits with 4 if a payment is invalid, or if no code is a payment")
+    expect help.contains("Exit codes 1, 2 and 3 take precedence")
+    expect help.contains(`"Valid" means only these rules`)
+  })
 }

@@ -9,7 +9,8 @@ import ./layout { Point, max_version }
 import ./quoting
 import ./segments { Encoding }
 
-pub fn describe(finding: Finding) -> Text {
+// `notes` are lines that go directly after the payload's.
+pub fn describe(finding: Finding, notes: [Text] = []) -> Text {
   // A payload and a picture are only ever made from this finding's own checked code.
   claim before quoting.escape(bytes) {
     finding.outcome is :decoded(_, decoded) and bytes == decoded.payload
@@ -21,7 +22,9 @@ pub fn describe(finding: Finding) -> Text {
   match finding.outcome {
     :decoded(frame, decoded) => {
       heading = "{place}: {details(frame, decoded)}"
-      [heading, payload_line(decoded), repairs_line(decoded), picture(decoded)].join("\n")
+      ([heading, payload_line(decoded)] + notes + [repairs_line(decoded), picture(decoded)]).join(
+        "\n"
+      )
     }
     :refused(refusal) => "{place}: not decoded: {reason(refusal)}"
     :micro_code(side) => "{place}: not decoded: unsupported size: Micro QR ({side}x{side})"

@@ -27,6 +27,10 @@ expect_exit 0 "$PROGRAM" < "$here/sample.out"
 expect_text out "$(grep payload "$here/sample.out")"
 expect_text out 'repaired: nothing'
 
+expect_exit 0 "$PROGRAM" --payment "$here/logs/payment_in_json.log"
+diff "$here/logs/payment_in_json.out" out
+expect_exit 4 "$PROGRAM" --payment "$here/sample.log"
+
 expect_exit 1 "$PROGRAM" < /dev/null
 expect_exit 2 "$PROGRAM" missing
 expect_text err 'no such file or folder'

@@ -1,0 +1,43 @@
+pay:                                          
+pay:   █▀▀▀▀▀█ ▀▄▄▄▀ █ █▄▄▀▄▀▀█▀ █ ▀ █▀▀▀▀▀█  
+pay:   █ ███ █ ███  █ ▀ ▄█▀▄   ▀█▄▀  █ ███ █  
+pay:   █ ▀▀▀ █ ▀ ▄ ▄ ▄▀█ ▀██ █ ▄▄▀▀  █ ▀▀▀ █  
+pay:   ▀▀▀▀▀▀▀ ▀ █▄▀ █ ▀▄▀ ▀ █▄█ ▀ █ ▀▀▀▀▀▀▀  
+pay:   ██▀█▄▄▀ ▀ █   ▄▀█▀ █▀██▄█▄█ ██  ▀█▀▄▀  
+pay:   ▄▄█ ▄█▀▀██▀█ ▄▀▄█▀  █ ▀▀▄▄█  █ ▄▀▀▄▀   
+pay:   ▀ ▀█▄▄▀ ▀█▀▄█▀ ▀████▄ ▄  ▀ ▄▄ █▀█ ▀ █  
+pay:   ▄█▄▀▄ ▀█  █ ▄▀ ▄▀▀▄█ ██ ▄▀ ▄▀█▄▀ ▄▀    
+pay:    ▄▀█▄ ▀█▀█ █▀██▄▄▀█  ▀ █▀██▄▀ ▄█ ▀██▄  
+pay:   ██ ▄█ ▀ ▄█▄▄█ ▀▀▄▄▀ █▀  ▀  ▀█ █    ▄▀  
+pay:   █▀   ▀▀█▀▄▄▄█▀█ ▄ ▀█▀██▄█ ▄▀█▀  ▀█ ▄   
+pay:     ▄▀▀▄▀█▀▀▀▀ ▄▀▄█▀▀▄▄▀ ▀█▄▀ █▄█▄  ▄▀   
+pay:   ▀█▀ █▀▀ ▄▀   ██████▄█▄▄  ▀ █▄██▀█ ▀ █  
+pay:   ▄▀██▀▀▀  ▀▄▄█ █▄▄ ▀▀ ▄█▄▄▀█▄▀███▀▄  ▄  
+pay:      ▀  ▀▀█▄██▀█▄▄ ▄▄  ▀ █▀  ██▀▀▀█▀██▄  
+pay:   █▀▀▀▀▀█  ▄▀ █▀▄▀▄▄█   █▄█ ▀▄█ ▀ █  ▄▀  
+pay:   █ ███ █ ▄▄█▄█ █▄▄▀ █▀▀█▄█ ▄ ▀▀████  ▀  
+pay:   █ ▀▀▀ █ █▀ ██▄  █▀ ▄▄ ▄▀ ▄▀▀ ██▄█ █    
+pay:   ▀▀▀▀▀▀▀ ▀▀▀▀▀▀▀ ▀▀▀ ▀    ▀        ▀▀▀  
+pay:                                          
+pay: amount changed
+pay:                                          
+pay:   █▀▀▀▀▀█ ▀▄█▀██▄ ▄▀ ▄█▀  ██▄   █▀▀▀▀▀█  
+pay:   █ ███ █   ▀ ▀█▄▄▄▄▄▀ █▄  █ ▄▄ █ ███ █  
+pay:   █ ▀▀▀ █  ▀▄▄▀▄▄ █▄▄▀█▀█▄▀ ▀   █ ▀▀▀ █  
+pay:   ▀▀▀▀▀▀▀ █ █ █▄█ ▀ █▄▀ █ ▀▄▀ █ ▀▀▀▀▀▀▀  
+pay:   ▀█▄█▀▄▀  ▀▀ ▀  ▄▀▀▀██ ▀▄▄▄▀█▀▄▀ ▄ ▄▄▀  
+pay:    ▄▀▀  ▀▄▄▄█▀█ ▀████▄█▀▀█▀ █▀ ▀█ ▀ ▄██  
+pay:   █▄▄▄  ▀▄██▄▀▀▄▀▀▄ ▀ █ ██▄▄▀▄██▀▄▄  █▀  
+pay:   ▄ ▄▄██▀▀██  █▀▄▀█▀██▄ ▀ █▀▄▀███▀▄▀█ ▀  
+pay:   ▀ ▄▄█ ▀ ▄▀▀▀▄▀██▄█ ▄   ▀▄▀██▀▄▀▀  █▀▀  
+pay:     ▄▄ █▀▀▀█▄▀▀█ ▀█▀██▄▀▀███▀▀▄█▀█▀ ▀▀█  
+pay:   ██▄██ ▀▄▀▀▀▄▄▀▀█   ▄█ ▀▄▄  ▄▀▀▀ █ ▄▄▀  
+pay:    █▄ ▄ ▀▄▄█▀██ ▀███▄ ▄  █  ▀▀█    ▀▄██  
+pay:   ▄▄█▀▄ ▀▀▀▀▀█▄ ▄█▄ ▀▀▄▄██▄▄▀██ ▀▄▄  █▀  
+pay:   █▀▄▀▀▄▀  ▀▄▄▄ ▀▀   ▀▄▀▀▄█▀▀▀██▄██▀▄ █  
+pay:   ▀ ▀▀▀▀▀▀██ ▀▄▀▄█  ▀▄   ▀▄▄ ▄█▀▀▀█ █▀▀  
+pay:   █▀▀▀▀▀█  ▄██▀▄█▀█▀▀█▀ ▄▀▀█ ▄█ ▀ █ ▀▀█  
+pay:   █ ███ █ █▀█▄▄ ▀▀ ▀▀██▄▀▄▄  ██▀██▀ ▄    
+pay:   █ ▀▀▀ █ ▄▀█▀   ▀███ ▄▀▄██ ▀  ▀  █▀█▄█  
+pay:   ▀▀▀▀▀▀▀ ▀ ▀ ▀     ▀▀  ▀▀  ▀ ▀▀ ▀▀   ▀  
+pay:                                          

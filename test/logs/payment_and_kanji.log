@@ -1,0 +1,33 @@
+                                     
+  █▀▀▀▀▀█  ▄▀    █▄▄ █▀  ██ █▀▀▀▀▀█  
+  █ ███ █ ▀▄ ▀▄ ▄▄  ▀▄▄ ▀▄▄ █ ███ █  
+  █ ▀▀▀ █  ▀▄▄█▄▄█   ██▄ █▀ █ ▀▀▀ █  
+  ▀▀▀▀▀▀▀ █ ▀▄▀▄▀▄█▄▀▄█▄▀ ▀ ▀▀▀▀▀▀▀  
+  ▀▀█▄▀█▀█▀▄ ▄██▀▄▄▀▀  ██  ▀█▄ ▄▀ ▄  
+  ▀▄ ▄█ ▀  ▄█▀█▄▀▄ █ ▄▀▄ ▄ ▄██▀▄▀▄█  
+  █  ▀█▀▀█  ██ ▄▄▀ ██▀ ██   ██ █  █  
+  █     ▀▀  ▄▄ ██▄▀▄▄ ▄▄▄▄▀ █▄▀█▀▄▀  
+  ▄▀█▀█ ▀  ▀█▄█▀   ██  ██   ██ █  █  
+  ▀▀▀██▄▀  ▀▄▀█▄▀▄ ▄▄▄ ▄ ▄ █▀▄▀▄▀▄▀  
+    ▄▀  ▀ ▄ ██ ▀ ▀ ▀█▀ ██▀  ██ █  █  
+  ▀▄▄█▀▄▀▀▄█ ▄ █▄▄▄▄▀  ▄█▄▀▀▀▄▀▄ ▄▀  
+  ▀   ▀ ▀ █ ▄▄██▄  ██  ██▀█▀▀▀██  █  
+  █▀▀▀▀▀█ █▄█▀█▄▀▄█▄▀▄▀▄███ ▀ ██▀▄█  
+  █ ███ █ ▀▄▄█  ▀▄▄██  ██ ██▀▀█▀ ▄▀  
+  █ ▀▀▀ █ ██▀▄ ▀ ▄▀█▀  ▄▄▀█▀ ▄▀▄ █▀  
+  ▀▀▀▀▀▀▀ ▀▀  ▀        ▀▀ ▀  ▀▀▀ ▀▀  
+                                     
+next
+                         
+  █▀▀▀▀▀█ █ ▄ ▀ █▀▀▀▀▀█  
+  █ ███ █ ▄ ▄ ▄ █ ███ █  
+  █ ▀▀▀ █  ▄▄   █ ▀▀▀ █  
+  ▀▀▀▀▀▀▀ █▄▀ ▀ ▀▀▀▀▀▀▀  
+  ▀▄██▄█▀█▄▀█ ▄ ▀▄ █ ██  
+  ▀▀ ▄██▀▄▀▀▄ ██▀▀▀▀██   
+  ▀ ▀  ▀▀▀█▄▄▀ █ ▄▀▄▄▀▀  
+  █▀▀▀▀▀█ █▄█▄▄██ ▀ ▀ ▄  
+  █ ███ █ ▄ ▀▀ ▄▀ ▄▀ ▄▀  
+  █ ▀▀▀ █ ▀ ▀█▄▀▄ █▄▀ ▄  
+  ▀▀▀▀▀▀▀ ▀▀ ▀▀  ▀   ▀▀  
+                         

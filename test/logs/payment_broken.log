@@ -1,0 +1,27 @@
+                                                     
+  █▀▀▀▀▀█   ▄▄ █▄ ▄▄█ ██   █▀ █▄██▄▄█▄█▀▄▄█ █▀▀▀▀▀█  
+  █ ███ █ ▄ ██▄▄ ▄█  ▄▄▀ █▀█▄   ▀  ▀█  ▀ █▀ █ ███ █  
+  █ ▀▀▀ █ ▄ █▀█▀ ▀██▀█ ▀█▀▀▀█ ▄███ ██▀ ▄▄   █ ▀▀▀ █  
+  ▀▀▀▀▀▀▀ █▄█▄█ █▄█ ▀ █▄█ ▀ █ ▀ ▀ ▀ ▀▄█▄▀ ▀ ▀▀▀▀▀▀▀  
+  ▄█▀▄  ▀▄▄█▀ █▀▄█▀█▀▀█ ▀█▀██▀▄▀▀ █ ▀▀▀ ▀█  ▀█ ▀ ▄▄  
+  ▀ █▀▀▄▀██ █ █ ▀ ▄▀█ ▄▄ █▄▄ █▀▄▄ █▄ ██ ▄█▄▄ ▀ █ ██  
+  █▀███▀▀█▀██  ▀▀ ▀ ▀▄█▄▀ ▄ ▀▀▄▄  ▀▀▀▄█▄▀   ▀▄▀▄▀██  
+  █▀▄ █▄▀▀  █ ▄▄▀▀▄▄██ ▀ █▄ ▀▄▀▄ █▄█ ██ ▀ ▀▄  ██▄▀▀  
+  ▄▄█▄▄▄▀▄▀▀  ▄██▀▀█▀█▄▀▀█   ▄█▀▀█▀█▀█▀ ▀█ █ ▄█▀▀██  
+   ▄▄█  ▀█ ▀█▀█ ▀▀▀█ ▄█▄█▄█▄▄ ▀▀▀▄█▀▀▄█  ▀ ▀ ██▀▀▀▀  
+  ▀██▀▄█▀█▄ ▀█▄█▄█  ▄██▄▀██▀█▄█▀ █▀ ▀█▀▀▀  ▀ ▀▀  ██  
+  ▀▀▀▄█▀▀▀█▀▄ ▀█▄▄▄▄▄██▄█▀▀▀█▀▀   █   █▄ ▀█▀▀▀█ ▀█▀  
+  ▄▄ ▄█ ▀ █  ▄▀█▄▀▄▄▄▄ ██ ▀ █ ▄█▀█▀█▀▄▀▄▀▀█ ▀ █  █▄  
+  ▀██▄█▀▀▀██ ▀▄ ▄▄▄██▀█▀█▀██▀▄▄▀ ▄█▀ ██▄ ▄▀██▀▀ ▀▀▀  
+  ▀█ ▀ ▄▀ ▀█▄▀▄▀█▄██ ███  █  ▀▀ ▀▀█▀▀▀▀▀▀▀▀▄▄▄   ██  
+  ▀█▀▀█▀▀▄▀ ▄█▄▀▄▄█ ▄▄▄▄ ███ █▀▄ ▀▀  ██▄ ▄  █ █▀▀▀▀  
+   ▄▄ █▀▀▄▄ ▄██  █▀▀██ █▄█▀ ▄█▀ ▀ █▀ ██▀▀▀▀▄     ██  
+  █▀██▄▀▀▀█▀ ▄▄▄███▀██▄▄▀    ██   █▀ ██▄ █▀███▀█▀█▀  
+  ▄ ▄▄▀▀▀▀▀ ▄▀ ▄▄▄█▀▀█▄ ▀▄▀ ▀▀█▀▀▄██▀▄▀█▀▀▄▄█   ▀▄█  
+   █▄▄ ▀▀█▄██ ▀   ▄ ▀▄███ ▄▀▀▄█▄▄██ ▀▄██ ▄ ██   ▄█▀  
+  ▀▀▀   ▀▀█▀▀ █▀█  ▀▄█▀ █▀▀▀█▀▀█▄▀██ ▀▀▀ ▀█▀▀▀█▀▀█▄  
+  █▀▀▀▀▀█  ▀█▄▀▄▄▀█▄▀ ▀▀█ ▀ ██▄▀█▄▄▀▀██  ▀█ ▀ █▀▀▀▀  
+  █ ███ █  ▀█ ▀▄▄ ▄▀ █  ▀▀▀▀▀█▀▀▀▀▀▀ ▀█ ▀██▀███▄ ▀█  
+  █ ▀▀▀ █ █▀█▄ ▄█▄ █ █▄▄▄ █▀███   █▄▄▀█ ▄▄█ ▀▀▀▄▀ ▀  
+  ▀▀▀▀▀▀▀  ▀  ▀ ▀▀▀   ▀▀    ▀ ▀ ▀ ▀▀▀ ▀▀▀    ▀▀▀  ▀  
+                                                     

@@ -1,0 +1,23 @@
+                                             
+  █▀▀▀▀▀█  █ ▄▀▄   ▄▀▀▄▀ ██ ▀██  ▀▀ █▀▀▀▀▀█  
+  █ ███ █  ▀▄▀▄██▄▀█ ▄▄███▀  ▀███▀▄ █ ███ █  
+  █ ▀▀▀ █ ▄▄█▀ ▀▀▄█ ▄▄▀▄▄▀▀▄▄█  ▀▄▀ █ ▀▀▀ █  
+  ▀▀▀▀▀▀▀ ▀ █▄█ ▀▄▀▄▀ ▀▄▀▄▀ ▀ █▄▀▄▀ ▀▀▀▀▀▀▀  
+  █ ▄▀ ▀▀▄██████▀▄▄▄█▀▀▀█▀ █▄  ▄█ ▀▀ ▀ ▄  ▄  
+  ▀  █▀ ▀    ▀▀▄▄ ▀ ██ █▀ ██ ▄█ ▀█▄ ▄▀▄██▄   
+  ▀ █ ▄▀▀▀ █ ▄▀▄▀▄███ ██▀▄ ██ ▄██▄  ▀█ ▀ ▄▀  
+  ▀█▀▀▄ ▀▄█▀▄▄██ ▄ ██▀▄▄▀█ █ ▄▀▄  █▄▀▄██▀▄▀  
+  ▄▄ ▀ ▀▀█▄█  ▀██▀▄██ ▄█▄▄ ▄█  ▀███ ▄▀ ▄▄ ▄  
+  ▀ █▄ ▀▀▀▄█▀█  ▀▄▄▀  ▀▄▀▄▀ █ ▄▄ ▄▀▀▀▄ ▄  █  
+  ▀▀ ▄█▀▀ █▄ ▀ █▀▄▄█  ▀▄█▀ ██▄▄█ ▀▀ █▄ ▄ ▀█  
+   █ █ ▄▀ ▄▀  ▀▄█ ▄ ██ █  ███▄█▀▀█  █▄  █▄   
+    ▄█ ▀▀██▄ ▀██▀ ▄██▄ █▀ ▄▀█ ▄██▄  ▀█▀   ▀  
+  █▄█▄▀▀▀█▀█▀▄▀██ ██▀▄▄▄▀█▀▄▀  ▄█▄ ▄▀█ ▄ ▄▀  
+   ▄ ▀▄▄▀  ▄▀█  ▄█▀  █▄█▄ █ ▀ ▀  ▀▄ ▄▀ ▄▄▄▄  
+  ▀ █▀▀ ▀▄ ▀█▄▀ ▄█▄▄▀  ▄█▀█▀▀  █▀ █ ██  ▀ █  
+  ▀  ▀ ▀▀▀██▀▄██▀▀ ▄█ ▀▀█  ▀▄  ▄█▄█▀▀▀██▀ █  
+  █▀▀▀▀▀█ ▄█▄▄▀▄ ▄▄ ███▀▀ ▀██▄  █▀█ ▀ ██▄    
+  █ ███ █ ▄   ▄ ▄▀▀ █▄ ▄▄▀  ▀▄ ██ ███▀█  ▄▀  
+  █ ▀▀▀ █    ▄▄  ▄ ▀▀▄ ▄▀█▀█ ▄▄██ ▄█▄█▀▄▀█▀  
+  ▀▀▀▀▀▀▀ ▀ ▀▀▀ ▀   ▀▀ ▀      ▀▀▀▀▀   ▀  ▀   
+                                             
