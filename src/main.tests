@@ -265,3 +265,14 @@ test "the help gives exit code 4, and says what valid means" with scenarios {
     expect help.contains(`"Valid" means only these rules`)
   })
 }
+
+test "a payment of 512 bytes is read and checked at the strongest level" with scenarios {
+  filler: List<(Int, Text)> = List.filled_by(4, i => (70 + i, "x".repeat(99)))
+  payload = paying.sealed(paying.written(paying.needed + filler + [(74, "x".repeat(16))]))
+  rows = draw(encode(byte_segment(payload, 25), 25, 3, 0))
+  with_tool(() => {
+    result = run_command("--payment", input: rows.join("\n"))
+    expect result.exit_code == 0
+    expect result.stdout.lines()[1..3] == ["payload (512 bytes): \"{payload}\"", "payment: valid"]
+  })
+}

@@ -8,7 +8,7 @@ test escape {
   [0xff, 0xc3, 0, 0x7f] => `\xff\xc3\x00\x7f`
 }
 
-fn unescape(text: Str) -> List<u8> {
+pub fn unescape(text: Str) -> List<u8> {
   var bytes = List<u8>(), at = 0
   while at < text.size {
     if text.bytes[at..].starts_with(`\x`) {
