@@ -1,4 +1,6 @@
 // Checks the fields of an EMV payment code.
+part rules/payments, proofs/payments
+
 import crc
 import ./fields { Field, Id }
 
@@ -32,6 +34,17 @@ pub fn Payment.is_valid(self) -> Bool { @problems.is_empty() }
 
 // Returns none if the payload isn't a payment.
 pub fn check(payload: [u8]) -> Payment? {
+  claim (result is not none) == payload.starts_with("0002")
+  claim if result is some(payment) { payment.is_valid() == is_valid_payload(payload) }
+
+  // The fields are the payload's own, and those of a valid payment leave none of it out.
+  claim if result is some(payment) { payment.fields == fields.fields_from(payload, 0) }
+  claim if result is some(payment) and payment.is_valid() {
+    fields.written(payment.fields) == payload
+  }
+
+  claim never panics
+
   if not payload.starts_with("0002") { return none }
   split = fields.split(payload)
   if split.end < payload.size {
@@ -41,14 +54,22 @@ pub fn check(payload: [u8]) -> Payment? {
   var problems = List<Problem>()
   if not split.fields.any(field => 2 <= field.id <= 51) { problems.push(:no_account) }
   for id in 0..100 {
+    invariant problems.is_empty()
+      == (has_account(split.fields)
+        and every lower in 0..id { is_verdict_on(lower, none, split.fields, payload) })
+
     if problem_with(id, split.fields, payload) is some(problem) { problems.push(problem) }
   }
 
+  proof if problems.is_empty() { no_problem_is_valid(split.fields, payload) }
   Payment { fields: split.fields, problems }
 }
 
 // The first problem that applies to an ID. `all` are the fields that make up the payload.
 fn problem_with(id: Id, all: [Field], payload: [u8]) -> Problem? {
+  proved require fields.written(all) == payload
+  claim is_verdict_on(id, result, all, payload)
+
   at = all.find_where(field => field.id == id) else {
     return if Known.of(id)?.is_needed == true { :missing(id) } else { none }
   }
@@ -64,6 +85,8 @@ fn problem_with(id: Id, all: [Field], payload: [u8]) -> Problem? {
 }
 
 fn has_good_value(field: Field) -> Bool {
+  claim result == is_good(field)
+
   if fields.is_group(field.id) {
     return field.inner() is some(inner) and has_no_repeats(inner)
   }
@@ -83,9 +106,20 @@ fn has_good_value(field: Field) -> Bool {
 }
 
 fn has_no_repeats(inner: [Field]) -> Bool {
-  every later in 0..inner.size {
-    every earlier in 0..later { inner[earlier].id != inner[later].id }
+  claim result == are_distinct(inner)
+
+  var seen = Set<Id>()
+  for at, field in inner {
+    invariant are_distinct(inner[..at])
+    invariant every id: Id {
+      seen.has(id) == any i in 0..at { inner[i].id == id }
+    }
+
+    if seen.has(field.id) { return false }
+    seen.add(field.id)
   }
+
+  true
 }
 
 fn is_amount(value: [u8]) -> Bool {
