@@ -21,7 +21,6 @@ pub fn split(bytes: [u8]) -> Split {
 
   var fields = List<Field>(), end = 0
   while field_at(bytes, end) is some(field) {
-    invariant 0 <= end <= bytes.size and written(fields) == bytes[..end]
     invariant fields + fields_from(bytes, end) == fields_from(bytes, 0)
 
     end += field.size()
@@ -40,7 +39,6 @@ fn field_at(bytes: [u8], start: Int) -> Field? {
   if length == 0 { return none }
   var end = start + header_size
   for done in 0..length {
-    invariant start + 4 <= end <= bytes.size
     invariant characters_end(bytes, end, length - done) == characters_end(bytes, start + 4, length)
 
     end += (try bytes.decode_char(end)).1

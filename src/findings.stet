@@ -60,14 +60,8 @@ pub fn find_all(lines: [Line]) -> List<Finding> {
 fn candidates_in(lines: [Line]) -> List<Finding> {
   claim every picture in canvas.all_of(lines) { has_every_code(result, picture) }
 
-  pictures = canvas.all_of(lines)
   var search = Search {}
-  for at, picture in pictures {
-    invariant every i in 0..at { has_every_code(search.candidates, pictures[i]) }
-
-    search.add_candidates_on(picture)
-  }
-
+  for picture in canvas.all_of(lines) { search.add_candidates_on(picture) }
   search.candidates
 }
 
@@ -164,17 +158,13 @@ fn Search.read_targets(edit self, found: Set<Target>, canvas: Canvas) {
   }
 
   for at, frame in standing {
-    invariant (old @candidates).is_prefix_of(@candidates)
     invariant every i in 0..at { has_codes_in(@candidates, standing[i], canvas) }
 
     @read_frame(frame, canvas)
   }
 
   // With no others to back it up, a target has to be perfect.
-  spec framed = @candidates
   for target in found {
-    invariant framed.is_prefix_of(@candidates)
-
     if target.matches(canvas, 0) { @add(read_alone(target, canvas)) }
   }
 }
@@ -187,16 +177,6 @@ const few_repairs = 14
 
 fn Search.read_frame(edit self, frame: Frame, canvas: Canvas) {
   claim (old @candidates).is_prefix_of(@candidates) and has_codes_in(@candidates, frame, canvas)
-
-  prove every code: Grid {
-    every drawing: Drawing {
-      if is_findable(code) and drawing.shows(code, canvas) {
-        drawing.frame(code.side).holds(code, canvas)
-      }
-    }
-  } by {
-    frames.frame_holds(drawing, code, canvas)
-  }
 
   is_owned = canvas.place(frame.corner.center) is some(center) and @owned.has(center)
   if frame.side >= slow_side and is_owned and not frame.has_timing(canvas) { return }

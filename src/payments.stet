@@ -110,7 +110,6 @@ fn has_no_repeats(inner: [Field]) -> Bool {
 
   var seen = Set<Id>()
   for at, field in inner {
-    invariant are_distinct(inner[..at])
     invariant every id: Id {
       seen.has(id) == any i in 0..at { inner[i].id == id }
     }

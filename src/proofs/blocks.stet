@@ -45,26 +45,18 @@ proof fn one_more_is_dealt(plan: Plan, shape: Shape, at: Int, b: Int) {
   require shape.is_possible(), plan.fits(shape), 0 <= at < shape.total(), 0 <= b < shape.block_count
   claim shape.dealt(b, at + 1) == shape.dealt(b, at) + Int(b == plan.owner(at, shape.total()))
 
+  // The blocks take turns with the data that divides evenly, and start again with the checks.
   turn = shape.block_count
   even_count = shape.short_size() * turn
-  if at < even_count {
-    takes_turns(turn, at, b)
-  } else if at < shape.data_count {
-    prove plan.owner(at, shape.total()) == at - shape.data_count + turn
-    prove (even_count + turn - 1 - b) / turn == shape.short_size()
-  } else {
-    takes_turns(turn, at - shape.data_count, b)
-    prove (even_count + turn - 1 - b) / turn == shape.short_size()
-  }
+  prove (even_count + turn - 1 - b) / turn == shape.short_size()
+  if at < even_count { takes_turns(turn, at, b) }
+  if at >= shape.data_count { takes_turns(turn, at - shape.data_count, b) }
 }
 
 // Dealing in turn, the next codeword goes to just one block.
 proof fn takes_turns(turn: Int, count: Int, b: Int) {
   require 0 <= b < turn, count >= 0
   claim (count + turn - b) / turn == (count + turn - 1 - b) / turn + Int(b == count % turn)
-
-  prove (count + turn - b) / turn == count / turn + Int(b <= count % turn)
-  prove (count + turn - 1 - b) / turn == count / turn + Int(b < count % turn)
 }
 
 proof fn all_are_dealt(shape: Shape) {

@@ -16,7 +16,6 @@ proof fn no_problem_is_valid(all: [Field], payload: [u8]) {
     is_good(all[j]) and every i in 0..j { all[i].id != all[j].id }
   } by {
     unfold is_verdict_on(all[j].id, none, all, payload)
-    unfold is_good(all[j])
   }
 
   prove ends_in_checksum(all, payload) by { unfold is_verdict_on(63, none, all, payload) }
