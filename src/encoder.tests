@@ -35,7 +35,7 @@ const block_groups = [
 ]
 
 // How many data codewords each block has.
-fn block_data(version: Int, level: Int) -> List<Int> {
+pub fn block_data(version: Int, level: Int) -> List<Int> {
   (size, short_count, long_count) = block_groups[version - 1][level]
   List.filled(short_count, size) + List.filled(long_count, size + 1)
 }

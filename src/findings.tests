@@ -457,3 +457,41 @@ test "messages anywhere among a code's rows change nothing, even if a row is bla
   for at in messages { rows.insert(Int(at) % rows.size, "worker 3 is idle") }
   expect summaries(rows) == expected
 }
+
+test "a larger code with its rated damage gives the same bytes however it's drawn" (
+  version: LargerVersion,
+  level: LevelIndex,
+  mask: Mask,
+  seed: u64,
+  style: Style,
+  logger: Logger,
+) {
+  set_time_limit(120s)
+  var rng = random.new(seed)
+  payload = rng.bytes(rng.below(65))
+  var words = encoder.codewords(byte_segment(payload, version), version, level)
+  owners = encoder.owners(version, level)
+  for block, size in encoder.block_data(version, level) {
+    members = List.filled_by(owners.size, at => at).filter(at => owners[at] == block)
+    for at in rng.sample(members, (members.size - size) / 2) { words[at] ^= rng.between(1, 255) }
+  }
+
+  [finding] = findings_in(logged(draw(encoder.draw(words, version, level, mask), style), logger))
+    else panic("expected one finding")
+  :decoded(_, decoded) = finding.outcome else panic("expected a payload")
+  expect decoded.payload == payload
+}
+
+test "no pattern in a larger code's data is reported as another code" (
+  version: LargerVersion,
+  level: LevelIndex,
+  mask: Mask,
+  pattern: [u8; 3],
+  style: Style,
+) {
+  set_time_limit(120s)
+  room = encoder.block_data(version, level).sum() - 3
+  payload = List.filled_by(room, at => pattern[at % 3])
+  code = encode(byte_segment(payload, version), version, level, mask)
+  expect findings_in(draw(code, style)).map(finding => finding.outcome is :decoded(_, _)) == [true]
+}
