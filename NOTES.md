@@ -49,6 +49,8 @@ None.
   tie, the one whose payload sorts first.
 - A code that's printed inside another is reported, and so is the other. Targets that lie within a
   reported code, and have neither timing lines nor checked data, aren't.
+- A large code's alignment marks can look like targets with light centers. So a code with two such
+  targets isn't reported from inside another, unless it took at most 14 repairs.
 - Messages between a code's rows are passed over if they have no blocks, `##` or colored background,
   and there are fewer than 20 in a row. A code may span up to 512 lines or rows. Among such
   messages, a row that's all blank is only recognized if it runs along two targets.

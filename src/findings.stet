@@ -23,6 +23,7 @@ pub type Finding {
   pub readonly area: Area,
   pub readonly corners: Area,  // the part that its targets cover
   has_timing: Bool,
+  is_hollow: Bool = false,
   pub readonly outcome: Outcome,
 }
 
@@ -31,7 +32,7 @@ pub fn Finding.last_line(self) -> Int { @area.starts[@area.starts.size - 1].line
 
 // The same finding, with its pixels given in other lines and columns.
 pub fn Finding.moved(self, take area: Area, take corners: Area) -> Finding {
-  Finding { area, corners, has_timing: @has_timing, outcome: @outcome }
+  Finding { area, corners, has_timing: @has_timing, is_hollow: @is_hollow, outcome: @outcome }
 }
 
 // Returns the findings in the order of the log.
@@ -54,8 +55,24 @@ pub fn find_all(lines: [Line]) -> List<Finding> {
   claim are_apart(result)
   claim every i in 1..result.size { result[i - 1].first_line() <= result[i].first_line() }
 
-  decide(candidates_in(lines))
+  decide(without_mirages(candidates_in(lines)))
 }
+
+// Where a larger code's data is plain, its alignment marks can pass for the targets of smaller
+// codes, complete with timing lines, and even with blocks of zeros that pass the check.
+fn without_mirages(take candidates: List<Finding>) -> List<Finding> {
+  claim every candidate in old candidates { candidate.may_be_mirage() or result.has(candidate) }
+
+  if not candidates.any(candidate => candidate.may_be_mirage()) { return candidates }
+  var covered = Set<Place>()
+  for finding in choose(candidates) {
+    if not finding.may_be_mirage() { finding.area.add_to(edit covered) }
+  }
+
+  candidates.filter(other => not (other.may_be_mirage() and other.corners.overlaps(covered)))
+}
+
+fn Finding.may_be_mirage(self) -> Bool { @is_hollow and not @is_nearly_intact() }
 
 fn candidates_in(lines: [Line]) -> List<Finding> {
   claim every picture in canvas.all_of(lines) { has_every_code(result, picture) }
@@ -219,13 +236,14 @@ fn readings_of(frame: Frame, canvas: Canvas) -> List<Finding> {
 
   // A frame that's too large is never decoded, so only its timing shows that it's a code.
   if frame.side > layout.side_of(layout.max_version) and not has_timing { return [] }
+  is_hollow = frame.is_hollow(canvas)
   area = area_of(frame, canvas)
   corners = corners_of(frame, canvas)
   plain = read(Frame { ..frame, is_mirrored: false }, canvas)
   mirrored = read(Frame { ..frame, is_mirrored: true }, canvas)
   [
-    Finding { area, corners, has_timing, outcome: plain },
-    Finding { area, corners, has_timing, outcome: mirrored },
+    Finding { area, corners, has_timing, is_hollow, outcome: plain },
+    Finding { area, corners, has_timing, is_hollow, outcome: mirrored },
   ]
 }
 

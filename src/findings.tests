@@ -495,3 +495,22 @@ test "no pattern in a larger code's data is reported as another code" (
   code = encode(byte_segment(payload, version), version, level, mask)
   expect findings_in(draw(code, style)).map(finding => finding.outcome is :decoded(_, _)) == [true]
 }
+
+test "alignment marks among zeros aren't taken for the targets of other codes" {
+  // At version 25 and level H, three of them even frame an empty payload that passes the check.
+  (version, level, mask) = each((8, 0, 1), (12, 0, 1), (21, 2, 5), (25, 3, 1))
+  code = encode("0".repeat(8 * encoder.block_data(version, level).sum()), version, level, mask)
+  rows = draw(code, Style { is_halved: each(true, false), turns: each(0..4) })
+  expect summaries(logged(rows, each(:bare, :numbered))) == [", 0 repaired"]
+}
+
+test "a code whose targets have light centers is read, by itself or inside another" {
+  var code = code_of("pay", 1)
+  (code[3][3], code[3][17], code[17][3]) = (false, false, false)
+  expect summaries(draw(code)) == ["pay, 3 repaired"]
+  expect payloads(draw(with_inset(encoder.noise_code(7), code, 12, 12))) == ["pay, 3 repaired"]
+
+  var large = code_of("pay", 7)
+  for (i, j) in pattern_squares(7) + [(3, 3), (3, 41), (41, 3)] { large[i][j] = not large[i][j] }
+  expect summaries(draw(large)) == ["pay, {pattern_squares(7).size + 3} repaired"]
+}

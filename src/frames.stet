@@ -95,6 +95,22 @@ pub fn Frame.grid(self, canvas: Canvas) -> Grid {
   read
 }
 
+// Whether two or more of the targets have a light center, as alignment marks do if they're taken
+// for inverted targets.
+pub fn Frame.is_hollow(self, canvas: Canvas) -> Bool {
+  claim every code: Grid {
+    if has_targets(code)
+        and (@holds(code, canvas)
+          or Frame { ..self, is_mirrored: not @is_mirrored }.holds(code, canvas)) {
+      not result
+    }
+  }
+
+  far = @side - 4
+  centers = [Point { x: 3, y: 3 }, Point { x: far, y: 3 }, Point { x: 3, y: far }]
+  centers.count(center => @square(canvas, center) is :light) >= 2
+}
+
 // Whether three quarters of the dotted lines between the targets are right. Targets of different
 // codes can stand as a code's would, but have no such lines between them.
 pub fn Frame.has_timing(self, canvas: Canvas) -> Bool {

@@ -58,6 +58,7 @@ spec fn Finding.is_reading_of(self, code: Grid, drawing: Drawing, canvas: Canvas
   opaque
 
   @outcome.is_for(code)
+    and not @is_hollow
     and (@has_timing or not frames.has_timing_lines(code))
     and @area.is_at(drawing, code.side, canvas)
     and @corners.is_on_targets(drawing, code.side, canvas)
