@@ -34,3 +34,7 @@ sed 's/█/\\u2588/g; s/$/\\n/' many | tr -d '\n' | expect_payloads 1000
 yes "$(printf '█\033[99999999999999999999999C█')" | head -n 50000 > moves
 cat moves "$sample" | expect_payloads 1
 cat moves "$sample" | tr '\n' '\r' | expect_payloads 1
+
+# 100 of the largest code that's read, each a valid payment of 1,273 bytes, with no pause.
+for _ in $(seq 100); do cat "$(dirname "$0")/largest.log"; done | "$PROGRAM" --payment > out
+[ "$(grep -c '^payment: valid$' out)" = 100 ] || { echo "expected 100 valid payments"; exit 1; }

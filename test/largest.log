@@ -1,0 +1,59 @@
+█▀▀▀▀▀█ █▄  ▄▀▄▀ ▀▄ ▀▀▀█ ██▄█ █▀   ▄ ▀█▄▄▄█▀▀  ▄ ▀██▄ █▀ █ █▀██ █▄▄▀▀  ▄ ▀▄█▄▄█▀ █ ▄▀ ▄▄▄ █▀ █▀█▀██▄█▀█▀▀▀▀ ▄ █▀▀▀▀▀█
+█ ███ █ █▀▄▄▄█▄▄▀▄  ▀▀▄▄ ▀▀▄█ ▀█ ▄  ▄▀█ █▄█▀ ▄▄  ▀███ ▀█ ▄ ▀ ▀▀ ▀▄█   ▄ ▄▀███▄██▄▄ █ ▀███ ▀▀ ▄ █ ▀███▄▀▀ █▀▀▀ █ ███ █
+█ ▀▀▀ █ ▄▀▀█ ▀▄▄  █  ███▄▀▄▄▄██▀▀▀██▀▀█▄█ █▀ █▀▄▀██▄██▄▄█▀▀▀█ █▄▄ █▀ █ ▄▀██▄█ ▄ ▀ █▀▀▀█▄█▄▄ ▀▄ ▄ ██▄█▄█▀▀ █▄  █ ▀▀▀ █
+▀▀▀▀▀▀▀ ▀▄▀▄▀▄█ ▀▄█ ▀ █▄█▄█▄█▄█ ▀ █▄▀▄█ █ █ ▀ ▀▄▀▄█ █ █▄█ ▀ █▄█ █ █▄▀ ▀▄▀▄█ █ █ ▀▄█ ▀ █ █ █ ▀ ▀ ▀▄█▄█ █▄▀ ▀ █ ▀▀▀▀▀▀▀
+█▀  ██▀  █  ▄▀▄▄▄█ ▄▄█▄▀▀█▄▄ █▀▀█▀▀ ▀█▄ ▄ ▀█▀ ▀ ▀▄▀ ▀ ▄▄█▀▀▀▀█▄ ▄▀███ ▀ ▀ ▀▄ ▀▀█▀▄█▀▀██▀  ▄█▀▄▀██▄  ▄ ▄▄▀▄▄██▄▄█▄▀▀▀▀
+▀ ▀▀▀█▀  ▄▀ ▀▄▀▀ ▀▄▀ ▀   ▄▄▄▄█▀▀▀▀▀ ▀▄▄▄▄ ▄▀▀▀▀ ▀█▄▄▄▀▄ ▄▀▀▄▀▄▄ ▄ ▄▄▀ ▀ ▀▄▄▄▄ ▄█▀▀▀▄▀▄▄▄▄▀▄█▀ ▀▄▀▀▄ ▄▀▄█▀ ▀▀▄█▀███ █ 
+█   █ ▀▄ ██▄▄▄ ▀  ▄ ▄▀▀ ▄▄█ ▄▄▀█▀ ▀██▀█ ▄ ▄█▀█  ▀█▄▀▄ ▄ ▄█▄▄▄█   █▀▀█▄▄▀███ ▄▄▀ ██▄▀█ █ ▄ ▄█▄   ▀█▄▄▀ ▀█▀ ▀ █▄ ▄█▀▄▀▀
+▀▄ ▄██▀█▀ ▀█ █▄▄▄█▄ ▀▄ ███▄▄▄█▀█▀▀▀▄▀█▄ ▄▀▄▀▀ ▀ ▀▄▄▄▄▀▄▀▀ ▀ ▀▄▄ ▄▀▄█▀▀▀▄▀█▄ ▄▀▄▀▀█▄ ▀█▄▄▄▀▄▀▀ ▀ ▀▄▄▄▄ ▄█▀▀▀▀█   █ ▀  
+ █▄▄ ▄▀██▀▀  ▀█ ▀▄█ ▄▄▄▄ █▄ ▄▄▀▄▄ ▀ ▀█▄▄▀▀██▀ ▀ ██▄▄▀ ▄▄▄ ▀▀█▀▄▀▄▄▄█▀ ▀ ▀█▄ ▀ ██▀▄▄ ▀█▄   ▄█▀  ▀▄▀█ ▄ ▄ ▄█  ▀ ▄▄▄▀ ▀ 
+█▀▀▀ ▄▀▀  ▄▀█  ▀█▄▄▄▀████▄▄▄▄█▀▀▀ ▀ ▀▄▄▄▄ ▄█▀▀▀ ▀█▄ ▄▀▄█▀▀▀▄▀▄▄ ▄▀▄▀▀▀▀▄▀█▄▄▄ ▄█▀ █▄▀▄▄▄▄▀▄█▀▄▀▄▀█▄ ▄▀▄▀▀ ▀ ▄█ ███ ▄ 
+▀ ▄  █▀▀▄█ ▄▄▄▄██▀▄▄▀▀▀▀ ▄▀ ▄▄▀█▀  ▀▄▀▀ ▄ ▄ ▄█▄▀▀▀▄ ▄ ▄ ▄ ▀ ▀█▄ ▄ ▄█▀ ▀▄██▄ ▄ ▄▄▄█▄ ▀ ▀ ▄ ▄██   ▀█▄▄ ▀██▀ ▀ █▄ ▄██▄▀ 
+█ ▄▄▄█▀█ ▄▀▀▄█▀█▀▀ ██▀▄███▄ ▄█▀█▀ ▀▄▀█▄ ▄▀▄▀▀ ▀ ▀█▄▄▄ ▄ ▄▀▀▄▀▄▄▄▄ ▄▀▀▀▀ ▀▄▄ ▄▀▄▀▀█▄▄▀█▄▄▄▀▄▄▀ ▀ ▀▄▄▄▄ ▄█▀▀▀▀█  █▀    
+▀ ▀▀█▄▀█ ▄██▀ ▀▀█ ▀█▀ ▀  █▄█▀▄▀▄█ ▀ ▀█▄▄ ▀▀█▀ ▀ ▀██ ▄█ ▀▄ ▀▄▄ ▀ ▄▄▄█▀ ▀ ▀█▄   ▀█▀▄▄ ▀█▄ ▄▄███ ▀▀█▀▀ ▄ ▄ ██▄ █ ▄▄▄▀ ▀ 
+██ ▄▄▄▀▀█ ▀▀▀▄▄ ▀█▄  █ █▄▄▄▄▄█ ▀▀▀▀ ▀▄▄▄▄ ▄█▀▀▀▄▀█▄▄▄ ▄  ▀▀ ▀█▄ ▄ ▄▀▀ ▀ ▀▄▄▄▄ ▄█▀ ▀▄▀█▄▄▄ ▄█▀▀▀▄▀█▄ ▄▀▄▀▀ ▀▀██▀███   
+▀ █▄▄▄▀██▀▀▀ ▄▄▄▀█▀██▀▀ ▀█▄ ▄█▀█▀ ▄▀█ █ ▄ ▄ █ ▀ ▀█▄ ▄   ▄ ▀ ▀█▄▄▀ ██▀█  █▀██  ▄▄██▄ ▀▀▄ ▄ ▄██ ▄ ▀█▄ ▀▀▀█▀ ▀ █▄ ▄██▄▀ 
+ ▄▀▄█▀▀▀█ ▀ ▄▄ ██▀▀▄▀▄▄▄▀█▄ ▄▄█▀▀▀█▄▀█▄ ▄▀▄▀▀▀▀ ▀█▄▄▄▀▄ █▀▀▀█▄▄▄▄ ▄▀▀▀▀ ▀█▄ ▄▀▄▀▀▄█▀▀▀█▄▄▀▄█▀ ▀ ▀▄▄▄▄ ▄█▀ ▀▀█▀▀▀█ ▀  
+▀   █ ▀ █▀▀██▄▀▀▄▄██▄▀█▄█▀▄█  █ ▀ █ ▀█▄ ▀ ▄█▀ ▀▄▄ █ ▄▄▄▀█ ▀ ██▄   ▄▄▀  ▀▀█▄ ▄▀██▀ █ ▀ █ ▄▄█▄▀ ▀█▀ █ ▄ ▄▄▄▄▀██ ▀ █▀ ▀ 
+█▀▀███▀▀▀ ▀ ▄▀ █▀▄█▀ ▀ ▄██▄▄▄▀▀██▀█ ▀▄▄▄▄ ▄█▀▀▀▄▀▄▄ ▄▀▄██▀█▀█▄▄ ▄ ▄▀▀ ▀▄▀▄▄▄▄ ▄▀▀▀▀▀██▀ ▄ ▄█▀▀▀▄▀█▄ ▄▀▄▀▀ ▀█▀▀▀██▀   
+█▄█▀▀█▀██  ▄▀ ▄█▀██▀▀ ▄▀███ ▄▄▄▄█▀█ ▀ ▀ ▄▄▄▄▄ ▀ ▀▀██▀ ▄██▀▀▀██▄ ▄███  ▀█▄▀▀▀▄ ▄██▀▀▀▀▄▄▄▀ ▄█▀▀  ▀█▄   ▄█▀  ▄▀ ▀ ▄▀ ▀ 
+▀▄▀█▀█▀▀██ █▀█▀▄▀▀ █ ▀█ ██▄ ▄▀▄▄███ ▀█▄ ▄ ▄▀▀ ▀ ▀█▄▄▄▀▄▄███▀▄▄▄ ▄ ▄▀▀▀▀ ▀█▄▄▄▀▄▀▀▀  ▄▄ ▄▄▀▄█▀ ▀▄▀▄▄█▄▀▄█▀ ▀▄▀▄▀▄▄  ▀▄
+▀▄ █▄█▀▀▀ ▀▀ ▄█▄█  █▄▀██▀▀█▀▀▀▄▄██▀ ██▄   ██▀  ▄██▄ ▄▀██▄▀▀███▄ ▀ ▄█▀ ▄▄▄█▄ █▀▀ ██▀ █ ▄ ▄▄▀ ▄ ▀ ▀ ▀█▄ ▄▄█▄ ▀  ▀ ▄▀▄ ▀
+ ▄██▀ ▀▄ ▀▄ ▀█▀██▄ ▀ █▀▀█▄▄▄▄▀ ▄▄▀█ ▀▄▄ ▄ ▄█▀ ▀▄▀▄▄ ▄ ▄██▀█▀██▄▄▄▀▄█▀ ▀▄▀▄▄ ▄ ▄█▀▀█▀█   ▄ ▄▀▀▀▀▄▀█▄ ▄▀▄▀▀▀▀▄   ▄▄▀   
+▄█▀█▄█▀▄█▄ ▄ █▀██▀▄▀▀▀▄▄ █▄ ▄   █▀█▀▀█▄ ▄ ▄▄█ ▀ ▀▀▀█  ▄██▀█▀██▄ ▄▄█▄▄ ▀ ▀ ██▀ ▄█▀ ▀▀█▄▄▄  ▄█▀▀▄ ▀█▄   ▄█▀  ▄▀ ▀ ▄▀▄▀ 
+   ▀▀█▀█▄█▄  █▄██▀▀▄█▄ █▄▄▄ ▄▀▄▄███ ▀▄▄▄▄ ▄▀▀▀▀ ▀█▄▄▄▀▄█▀▀█▀█▀▄ ▄ ▄▀▀▀▀ ▀█▄▄▄▀▄▀▀▀▄ ▄▄ ▄▄▀▄█▀ ▀▄▀█▄ ▄▀▄▀▀ ▀▄▀   ▄█ ▀ 
+ ▀█▄▀▀▀ ▀ ▀█  ▀  ▀▄█▄▀▄ █▀█▀ ▀▄▄██▀ ▀█▄ ▄ ▄█▀ ▄ ▄█▄ ▄▀▀██▀█ ███   ▄█▀▀ ▄██▄ ▄ ▄█▀ ▀ █▄  ▄██ █ ▀ ▀▀▄▀▄████ ▀  ▀▀▄▀▀▄ ▀
+ ▄ ▄▄█▀▄▀▀▀   ██ ▄▄█ ██▀▀█▄▄▄▀ ▄█▀▄▄▀▄▄▄▄▀▄█▀ ▀▄▀▄▄ ▄ ▄████▀██▄ █▀▄█▀ ▀▄▀▄▄ ▄▀▄▀▀▀▀▀█   ▄ ▄▀▀▀▀ ▀█▄ ▄▄▄▀▀▀▀▄   ▄▄▀   
+▄▀   █▀██ ▄▀█▀▄▀█▀▀█▄▀  ▀█▄ ▄▄ ██▀█ ▀█▄ ▄▄██▀ ▀ ▀ █▀▀ ▄▀▀█▀▀▀█▄  ▄▀▄█ ▀ ▀ ▀█ █▀█▀▀▀▀▀▄▄ ▀ ▄█▀ ▀▄▄██ ▄ ▄█▀ ▄▄▀ ▀ ▄▀ ▀ 
+████▀█▀▀ █▄ ▀ ▄▀▀▀██▀▀▄█▀▄▄▄▄▀▄▄███ ▀█▄▄▄ ▄█▀▀▀ ▀█▄▄▄▀▄▄▀▀█ ▄▄▄ ▄ ▄▀▀▀▀ ▀█▄▄▄▀▄█▀▀█▀▄▄▀▄▄▀▄█▀▀▀▄▀█▄ ▄▀▄▀▀ ▀▄▀ ▀ ▄█ ▀▄
+▀▄▀██▀▀▀█▀▀▄█▄ ▄▀  ▄ ▀█ █▀▀  ██▀▀▀█▄▄██ ▄ ▄██▀  ██▄ ▄ ▄██▀▀▀██▀ ▄ ▄█▀ █ ▄▄█ ▄ ▄▀▄▀█▀▀▀█ ▄█▀▄▄ ▀ ▀ ██▀▄██▀ ▀▀█▀▀▀█▀▄▀▀
+▀▄▀ █ ▀ █▄ ▀ ▄█▄▄▀▀▄█▄▄▀▀█▄ ▄██ ▀ █▄▀█▄ ▄▀▄█▀ ▀ ▀▄▄▄▄ ▄ █ ▀ ██▄▄▄ ▄█ ▀▀▄▀▄▄ ▄ ▄▀▀▀█ ▀ █ ▄ ▄▀▀▀▀ ▀█▄▄▄ ▄▀▀▀▀▀█ ▀ █▀▀  
+▄▀▄▄▀█▀▀█▄▄ ▄██▄▄█▀▀ ▀▄▀██▄   █▀███ ▀█▄█▀▄▀▄▀ ▀ ▀ ▀▀▄▄▄ ▀██▀█▄▀ ▄▄█▄▀▄▀ ▀█▄▀▀▄▄█▀▄▀▀█▀▀   ▄█▀ ▀▄███ ▄ ▄█▀▀ ▀███▀▀▀ ▀ 
+▄█▄█▀▄▀▄██▀  ▀▀ ██ █▀██  ▄▄ ▄▄█▄▀█▄ ▀▄▄▄▄ ▄█▀▀▀▄▀█▄▄▄ ▄▀ █▄█▄▄▄▄▄▀▄█▀▀▀ ▀▄▄▄▄▀▄█▀▄ █▄ ▀▄▄ ▄█▀▀▀▄▀█▄ ▄▀▄▀▀ ▀█▄▀▀ ▀█ ▀ 
+▀▀▄▀▀▄▀ █  ▀█ ▀▄▄▀▄ ▄▄  ▀ █▀▄▄█▄▄█▄▄██▀ ▄ ▄█▀▀▄ ▀█▄██ █ ▀▄▄▀▄▀▄ ▄█▀█▀▄▀ ██▄ ▄ ▄▀█  █▄▀▀ ▀▄▄▄█▀▀ ▀█▄█ ▄▀█▀ ▀█▄▀▄  █▄▀▀
+▀▀▀██▀▀▀▀▀▀▄ ▀ ▄█  █▄▄█ ▀█▄ ▄▄█ ▄▀▄▄▀█▄ ▄▀▄▀▀ ▀▄▀▄▄ ▄ ▄▄ ▄▀▄▄▄▄▄▄ ▄█▀ ▀  █▄ ▄▀▄▀▀ ▄█ ▀  ▄ ▄▀▀▄▀ ▀▄▄▄▄ ▄█▀▀▀█ ▀█▀ ▀ ▀▀
+▄█ ▀▀█▀▀▀  ▄█▀  ▀ █▀  ▄ ▀█▄ ▄██ ▄█▄ ▀█▄█ ███▀ ▀ ▀█▄ ▄ ▄▀ █▄▀▄▄▀ ▄ ▄██   ███▀ ▄██▀▄ ▀▄ ▀   ██▀ ▀ ▄█▀ ▄ ▄▀▄▀▄▀▄██▀▄▀  ▀
+▄▀ █ ▄▀▄█ ▀ ▀▀▄█▄█▀ ▀▀ ██▄▄▄▄▄▀▄ ██ ▀▄▄▄▄ ▄█▀▀▀▄▀▄▄ ▄ ▄ ▄█▄███▄ ▄▀▄█▀ ▀ ▀▄▄▄▄ ▄█▀▄ ▀  ▀ ▄ ▄█▀▀▀▄▀█▄ ▄▀▄▀▀ ▀█▀█▀▀▀█ ▀ 
+▄ ██▀ ▀ ▀▄  ▀▀ ▀▄█▀▀▀ ▄▄  ▀ ▄▄█▄▄█▄ ▄▄█ ▄ ▄▀▄ ▀ ▀█▄   ▀ ▀▄▄▀▄█▄█▀ ▄▄▀ ▀ ▀██ ▄ ▄█▄  █▄▀▀▀▄▄▄▀ ▄  ▀█▄▀▀███▀ ▀█▄▀█  █▄▀▀
+▄██ ▀█▀██  ▀ ▀▀▀▀█ ▄█▄█ ▀█▄ ▄ ▀ ▄█▄▄▀█▄ ▄▀▄▀▀ ▀ ▀▄▄ ▄ ▄▀ █▄█▄▄▄▄▄▀▄█▀ ▀▄▀█▄▄▄▀▄▀▀ ▄█ ▀▄ ▄▀▄▀▀ ▀ ▀▄▄▄▄ ▄█▀▀▀█ ▀█▀ ▀▀█ 
+   █▄▄▀▀███ ███▄▄█▄█▀   ██▄▄▀ ▄ ▄█▄ ▀█▄▀▀█▀█▀▄▀█▄█▄▀▄▀▀▀██▄█▄█▄▀▄ ▄█▀▄▀ ▀█▄ ▄▄▀█▀▄▀█▄ ▀ ▄ ██▀ ▀ █▄█ ▄ ▄▀█ ▀█▄██▀ ▀ ▀ 
+▀█  █▄▀█ ▀ █▄██   █ ▄▀██ ▄▄▄▄▄█ ▀█▄ ▀▄▄▄▄ ▄█▀ ▀▄▀█▄ ▄▀▄█ ▀▄█ █▄▄▄▀▄▀▀▀▀▄▀▄▄ ▄ ▄█▀▄ ▄▄ ▀ ▄ ▄▀▀▀▀▀▀█▄ ▄▀▄▀▀▀▀▄▄█▀▀▀█ ▀ 
+▄█▀▄▄█▀▄█▄▄█▄ ▀▄ ▀█ ▀ ▄███▄ ▄ █▄▄▄▄ █▄▀ ▄ ▄▀█   ▀▀▄ ▄▄▄ ▀█▄▀▄▀▄█▀ ▄█▄ ▀▀▀█▀ ▄ ▄██  █▄▀▀█▀ ▄█▀▄▄▀██▄▀ █▀█▀ ▀█▄▀▄  ▀ ▀ 
+▀█▄██▀▀▀█ ▀▀██▀▀▀████▄ ▄▀▄▄ ▄ █▀▀▀█ ▀█▄ ▄▀▄▀▀ ▀ ▀▄▄▄▄▀▄▀█▀▀▀██▄ ▄ ▄█▀▀▀▄▀█▄▄▄▀▄▀▀ █▀▀▀█▄▄▀▄▀▀ ▀ ▀▄▄▄▄ ▄█▀▀▀██▀▀▀██ █▄
+█▄█▀█ ▀ █▄█▀▀▀▀ ▄▀█▄▄▄▀ ▀█▄▄  █ ▀ █ ▀█▄▀  ▄█▀ ▀███▄ ▄▄▀██ ▀ ███▀▀▄▀█▀▄   █▄▀▄██▄▄▀█ ▀ █ ▄ ▀█▀ ▀ █▄▀ ▄ ▄█▄ ▀▄█ ▀ █▀  ▀
+ ▀  █▀▀██ ▀▀  ▀▀▀ ▄▄  █▄▀▄▄▄▄██▀▀██▄▀▄▄▄▄▀▄█▀ ▀▄▀▄▄ ▄ ▄▄████▀█▄▄▄ ▄█▀ ▀▄▀▄▄ ▄ ▄▀▀███▀▀█ ▄ ▄▀▀▀▀ ▀█▄▀▄ ▄▀▀▀▀ ██████   
+▄█▀ ▀ ▀▀▄▀ ▀▄▄██▀▀▄▄▀   ▀▀█ ▄█ ▀ █  ▀█▄ ▄ ▄█▄ ▀ ▀█▀▄▀ ▄▄█▄ ▄▀█▄ ▄ █▀█ ▀ ▀▄█ ▄ ▄▀▄█▄▄ ███  ▄█▀█ ▀▀█▄██▄▄█▀▄▀▄ █▄█▀▀ ▀ 
+▄▀ ▄ ▀▀   ██▄  ▀ ██▀  ▄▄▀▄▄ ▄█ ▀ ▄ ▄▀█▄ ▄▀▄▀▀▀▀ ▀█▄▄▄▀▄▄▄▄ ▄ █▄ ▄ ▄▀▀▀▀ ▀█▄▄▄▀▄█▀██ ▄▀█▄▄▀▄█▀ ▀ ▀▄▄▄▄ ▄█▀▀▀▀▀▄▄███ █ 
+▀▀██▄█▀▀▀▄ ▀▀▀▀▄ █▄▄▀▀▄ ▀██ ▀▀▀▀▀   ▀▀▄ ▄ ▄█▀▄ ▀▄█▄ ▄██▄█▄ ▄   ▀  ▄█▀▄▄███▄ ▄█▀▄▀▀▄█▀██ ▄▀█▀▄ ▀ ▀█▄ ▄ ███ ▀ ██▄█▀▀▄ ▀
+▀  ▀ ▄▀▄██ █  ▀▀█▀▄▄█▄ ▀ █▄▄▄▄▄▀ ▄▄▄▀█▄ ▄ ▄█▀ ▀▄▀▄▄ ▄ ▄▄▄▄▄█ █▄▄▄▀▄█▀ ▀▄▀▄▄ ▄ ▄█▀▄ █ ▀█ ▄ ▄▀▀▀▀ ▀▄▄▄▄ ▄▀▀▀▀ █▄▄▄▀█   
+█▄▀█▄█▀█▄ ▄█ ███▀▀▄█▄ █▀██▄ ▄█ ▀ █▀ ▀██   ███ ▀ ▀▄█▄  ▄▄█  ▄ █▄ ▄ ▀█▄ ▀ ▀▄▀▄▀ ▄█▀▀▄▄ ██▀▀ ▄█▀█▄█▄█▄ ▄▄▀██▄   █▄█▀▀ ▀ 
+██▀██▀▀▀▄▄█  █▄▀▄▄▄ ▀▄█ ▀▄▄ ▄█   ▄  ▀█▄ ▄ ▄█▀▀▀ ▀█▄▄▄▀▄▄▄▄ █ ▄▄█▄ ▄▀▀▀▀ ▀█▄▄▄ ▄█▀█   █▀▄▄▀▄█▀ ▀▄▀▄▄▄▄▄▄█▀ ▀▀▀▄▄█▀█ █▄
+██▄ █▀▀ ▄▀▄▄▄▀▄ ▀▀██▄█  ██▀  ▀▀▀   █▄█▄▀▄ ▄█▀▄▄▀██▄ ▄█▀▄   ▄ ▀█▄  ▄█▀█ ▀▄█▄ ▄██ ▄█▄█▀▄█ ▄▀▀▀█ ▀ ▀█▄ ▄ ███ ▀ ██▄█▀▀▄▀▀
+ ▄▀██▀▀▄▀ ▀▄▄    ██▄ █  ▀█▄▄▄██   ▄▄▀█▄ ▄▀▄▀▀ ▀▄▀▄▄ ▄ ▄▀█▄ █ █▄ ▄▀▄█▀ ▀▄▀█▄ ▄▀▄▀▀███ ▀█ ▄ ▄▀▀ ▀ ▀▄▄▄▄ ▄█▀▀▀ █▄▄ ▄    
+██ █▀▄▀▀█ █▄  ▄▄▄▄█ ██▄▀▀█▄▀▀█ ▀ █  ▀█▄ ▄ ▀█▀ ▀▀▀▄▀ ▀ ▄▄█ ▀▄ █▄ ▄  ███▄ ▀▀▄▄  ▄█▀▀▄▄ ██▀  ▄█▀▄▀███▄ ▄ ▄▄▀▄▄▄▄▀█▀▀▀ ▀ 
+▀ █ ▀█▀▄█▀▀█▄█▀ ▄▀███ ▀ ▀▄▄▄▄█   ▄  ▀▄▄▄▄ ▄▀▀▀▀ ▀█▄▄▄▀▄▄▄▄  ▄█▄ ▄▀▄▀▀▀▀ ▀▄▄▄▄ ▄█▀█▀ ▄▀▀▄▄▀▄█▀ ▀▄▀▀▄ ▄▀▄█▀ ▀▀▀▄▄█▀█ █ 
+ ▀▀   ▀ ▄ ▀▄▀▀█▀▄█ ▄▄▀█ ▀▄█ ▄▄█▀▀▀███▀█ ▄ ▄█▀█  ▀█▄▄▀ ▄ █▀▀▀█▀▄  ▄▄██▄▀▀███ ▄█▀ ███▀▀▀█ ▄ ▄█▄   ▀█▄▄▀ ▀█▀ ▀ █▀▀▀█▀▄▀▀
+█▀▀▀▀▀█ ▄▀ ▀█▀▀▄▀ ▄█▄ █▄▀█▄▄▄▄█ ▀ █▄▀█▄ ▄▀▄▀▀ ▀ ▀▄▄▀▄▀▄▄█ ▀ █▄▄ ▄▀▄█▀▀▀▄▀█▄ ▄▀▄▀▀ █ ▀ █▄▄▀▄▀▀ ▀ ▀▄▄▄▄ ▄█▀▀▀██ ▀ █ ▀  
+█ ███ █ ▀▀▀▄▀▄  ▀██▄▀   ▀█▄ ▄█▀█▀▀▀ ▀█▄▄▀▀██▀ ▀ ██▄▄  ▄▀██▀██ █▀▄ ▄█▀ ▀ ▀█▄ ▀ ██▀ ▀▀█▀██  ▄█▀█ ▀▄▀█ ▄ ▄ ▄█ █▀█▀██▀ █▄
+█ ▀▀▀ █ ▄▄▀▀██▀▀▄ ▄ █ █ ▀▄▄▄▄ ▄█▀▀▀ ▀▄▄▄▄ ▄█▀▀▀ ▀█▄ ▄▀▄▀▀▀▀▄▀█▄ ▄▀▄▀▀▀▀  █▄▄▄ ▄█▀▀▀▄▀█▄▄▄▀▄█▀█▀▄▀█▄ ▄▀▄▀▀ ▀     ██   
+▀▀▀▀▀▀▀ ▀▀▀▀    ▀  ▀  ▀   ▀      ▀ ▀ ▀▀      ▀ ▀▀▀     ▀▀ ▀ ▀▀     ▀▀ ▀  ▀▀         ▀▀     ▀▀   ▀▀   ▀▀▀▀ ▀ ▀  ▀ ▀  ▀
