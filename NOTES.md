@@ -61,6 +61,7 @@ None.
 - If reading fails partway, the codes so far are still reported, and the exit code is 2.
 - "Inverted" means that the dark squares are blank. It isn't said of a code that's drawn in colors.
 - What follows a payload's terminator isn't looked at, since encoders pad in different ways.
+- Counts of bytes and squares have commas, as in "1,273 bytes". A broken field's place has none.
 - A payment's characters are Unicode code points, so a combining accent counts as one.
 - Any outer field can be "repeated", even one without a name.
-- A checksum of the wrong length, or in small letters, gets "field 63 should be", like any wrong one.
+- A checksum of the wrong length, or in small letters, gets "field 63 should be".

@@ -46,14 +46,56 @@ Line numbers count only the log's real line feeds, so a code that's wholly in li
 The exit code is 0 if every code was decoded, 1 if there were none, 2 if the log couldn't be read,
 and 3 if a code was found but not decoded. Such a code gets one line that says why:
 
-    lines 1-23: not decoded: unsupported size: version 7 (45x45); versions 1 to 6 are read
+    lines 1-61: not decoded: unsupported size: version 26 (121x121); versions 1 to 25 are read
 
 If the report can't be written, the exit code is 101, or 141 for a closed pipe.
 
+## Checking payments
+`--payment` adds lines after each payload, and changes no others. A payload that doesn't begin with
+`0002` gets `payment: not an EMV code`. Any other gets a verdict, its fields and its problems:
+
+    payload (66 bytes): "000201021640001234567890125204541153039785402.55802PT5909Test Shop"
+    payment: invalid
+      00 format: "01"
+      02: "4000123456789012"
+      52 category: "5411"
+      53 currency: "978"
+      54 amount: ".5"
+      58 country: "PT"
+      59 merchant: "Test Shop"
+      problem: field 60 is missing
+      problem: field 63 is missing
+
+With the option, the exit code is 4 if a payment is invalid, or if no code is a payment. Exit codes
+1, 2 and 3 take precedence.
+
+**"Valid" means only the rules below.** It doesn't say that an account, a currency or a country
+exists, or that a bank would accept the payment.
+- The payload splits exactly into fields. Each is a two-digit ID, a two-digit length from 01 to 99,
+  and that many valid UTF-8 characters. If it doesn't, the only problem that's given is the byte at
+  which the broken field starts, counting from 0.
+- There's an account field, which is any from 02 to 51, and no ID is repeated.
+- Fields 26-51, 62, 64 and 80-99 are groups, which have to split exactly and repeat no inner ID.
+  Their inner fields are shown one level deep, as in `26.00`. One that doesn't split is shown whole.
+- These outer fields have further rules. Digits and capitals are ASCII.
+
+| ID | Name | Needed | Value |
+|-|-|-|-|
+| 00 | format | yes | 01 |
+| 01 | use | no | 11 or 12 |
+| 52 | category | yes | four digits |
+| 53 | currency | yes | three digits |
+| 54 | amount | no | up to 13 characters: digits, with one point at most, anywhere; above zero |
+| 58 | country | yes | two capitals |
+| 59 | merchant | yes | up to 25 characters |
+| 60 | city | yes | up to 15 characters |
+| 63 | checksum | yes | the CRC-16/CCITT-FALSE of the bytes before this field and `6304`, in four capital hex digits. It has to be the last field |
+
 ## What it reads
-- Versions 1 to 6 (21x21 to 41x41), at every level and mask, with numeric, alphanumeric and byte
+- Versions 1 to 25 (21x21 to 117x117), at every level and mask, with numeric, alphanumeric and byte
   segments. Larger codes, Micro QR, Kanji, Hanzi, FNC1, structured append and any ECI but UTF-8 are
   named and not decoded.
+- Damaged codes. Version squares, timing lines and alignment marks are repaired and marked too.
 - One or two characters for each square, in full blocks, half blocks, terminal colors or `##`.
 - Codes that are inverted, turned, mirrored, side by side, inside another, or without a border.
 - Prefixes, even of uneven width, suffixes, lost trailing spaces, and other messages between rows.
@@ -70,7 +112,10 @@ If the report can't be written, the exit code is 101, or 141 for a closed pipe.
 It has these limits. **A log that's beyond them can make an intact code look damaged, incomplete or
 absent.**
 - A code needs all three targets. One that has lost a target is called incomplete, as is a Micro QR
-  or large code that's too damaged to recognize.
+  code, or one above version 25, that's too damaged to recognize.
+- If a large code that's mostly zeros has lost a target, its alignment marks can be reported as
+  other codes.
+- A code may span up to 512 lines, counting the messages between its rows.
 - Of two codes that share a target, only one is reported.
 - A log isn't replayed as a terminal would show it. Tabs in place of spaces, twice-escaped text,
   squares over two characters wide, and two codes whose lines alternate aren't read.
@@ -94,7 +139,7 @@ A payload:
   damaged. It gives its payload, or else the first thing that's wrong with its data.
 
 A refusal:
-- A grid is refused for its size exactly when it's larger than 41x41, and with the right version.
+- A grid is refused for its size exactly when it's larger than 117x117, and with the right version.
 - A refusal names an encoding only if that's the first unsupported one in the code's checked data.
 
 The picture:
@@ -103,7 +148,7 @@ The picture:
 - The picture's rows show that grid, and mark exactly the squares that were read differently.
 
 However a code is drawn:
-- Take a code whose three targets are undamaged, as are its timing lines if it's larger than 41x41.
+- Take a code whose three targets are undamaged, as are its timing lines if it's above version 25.
   Draw it anywhere, at any of the four scales, in any two shades either way around, at any quarter
   turn, mirrored or not. It's found, and read as the same grid, so that reading gives the same
   bytes or the same refusal.
@@ -111,11 +156,21 @@ However a code is drawn:
   place. If it has neither checked data nor timing lines, any finding that overlaps it will do. A
   payload gives way only to a payload that took no more repairs, and a named encoding only to a
   reading that also passed the check.
+- There's one exception to both. A code of version 7 to 25 with damaged timing lines may go unread
+  if the middle of its corner target is in a target of a payload that took at most 14 repairs.
 - This is proved of the lines that are searched together, once their rows line up, as they do behind
   prefixes of equal width. Among those lines, no two findings share a target, and they come in
   order. A log with carriage returns or backslashes is searched in several ways, and the same choice
   is then made among their findings. Tracing those back to the log is only tested.
 - On a line without colors or control characters, each block character gives the right two pixels.
+
+A payment:
+- A payload is taken for a payment exactly when it begins with `0002`.
+- It's judged valid exactly when it meets all the rules above, with the right checksum last.
+- The fields that are found are the payload's own, in order, up to the first that's broken. Those of
+  a valid payment make up exactly its payload, and a group's inner fields make up exactly its value.
+  Turning those and the verdict into lines is only tested.
+- No payload crashes the check.
 
 The command:
 - The log's last lines are searched even if reading fails, and whatever the scanner returns is passed
@@ -135,12 +190,16 @@ Safety:
 - A version has room for the standard's number of codewords.
 
 ### Only tested
-Mostly against a separate encoder, which is checked against published codes of version 1:
+Mostly against a separate encoder. It's checked against published codes of version 1, and the
+decoder against testers' codes up to version 10. Above that, no other program's have been tried.
 - That the check's arithmetic, the formats' words and the fixed patterns are the standard's. The
   claims share these with the code.
-- That src/rules/ says what the standard does.
+- That src/rules/ says what the standard and the rules for payments do.
+- That the checksum's arithmetic is CRC-16/CCITT-FALSE, which the claims also share with the code.
+- Which problems an invalid payment is said to have, their order, and that `--payment` changes no
+  other line.
 - That damage is repaired, up to each code's rating, since the proofs would allow refusing any
-  damaged code. Likewise that the seven spare squares after the data are redrawn right.
+  damaged code. Likewise that the spare squares after the data are redrawn right.
 - Finding a code whose targets are damaged, whose prefixes are uneven, or that has other messages
   between its rows, and following color escapes and tints.
 - That a code gives the same report when its spaces are skipped, or its rows end in carriage returns
