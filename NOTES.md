@@ -1,7 +1,12 @@
 # Notes
 
 ## Open questions about the spec
-None.
+- Should `--brief` double a payload's backslashes, as the full report does? The ticket only names
+  the one before a quote. They aren't doubled, so that JSON can be pasted as it is. One that would
+  look like the start of a `\xhh` is written as `\x5c`, so the exact bytes can still be read back.
+- Is `\x6eot decoded: …` acceptable for a payload that begins with `not decoded:`? As the ticket has
+  it, that payload's brief line would pass for a refusal, against rule 6. So its first letter is
+  written as a byte.
 
 ## Rules that must always hold
 1. A payload is printed only after its error-correction check passes.
@@ -11,14 +16,17 @@ None.
 4. Damage that the code's error correction is rated for is repaired, and the picture marks exactly
    the squares that were repaired.
 5. Each whole code in a log is reported once, in the log's order, with the log's own line numbers.
-6. A payload can't control my terminal, or pass for another line of the report.
+6. A payload can't control my terminal, or pass for another line of the report, full or brief.
 7. Nothing in a log crashes the command, and no number in a cursor movement exhausts its memory.
 8. A code gives the same bytes and picture whether its spaces are printed or skipped, and whether
    its rows are lines, end in carriage returns or are written out in a string.
 9. Rules 2, 4 and 8 hold for every size that's read, which is versions 1 to 25.
 10. A payment is called valid exactly when its checksum is right and it has no other problem. Its
-    fields, as shown, then make up exactly its payload.
+    fields, as the full report shows them, then make up exactly its payload.
 11. `--payment` changes no other line of the report.
+12. The brief report has the same codes as the full one, in the same order, with the same line
+    numbers, verdicts and exit code. Each code gets one line, besides those that `--payment` adds.
+13. `--brief` changes no message on standard error, and nothing in a report that's made without it.
 
 ## Other rules
 - `▓` counts as a full block, and `░`, `▒` and a no-break space as blank. A lone `#` is text.
