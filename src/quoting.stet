@@ -37,6 +37,31 @@ pub fn escape(bytes: [u8]) -> Text {
   text
 }
 
+// For a payload that has no quotes around it. Visible UTF-8 is kept as it is, even a quote or a
+// backslash. Any other byte is written as \xhh, and so is a backslash that would look like one.
+pub fn readable(bytes: [u8]) -> Text {
+  var text = "", at = 0
+  while at < bytes.size {
+    if not looks_like_hex(bytes, at)
+        and bytes.decode_char(at) is some((character, size))
+        and is_visible(character) {
+      text.push_char(character)
+      at += size
+    } else {
+      text.add("\\x{bytes[at].hex(2)}")
+      at += 1
+    }
+  }
+
+  text
+}
+
+fn looks_like_hex(bytes: [u8], at: Size) -> Bool {
+  bytes[at..] is ['\\', 'x', high, low, ..]
+    and high.to_digit(16) is not none
+    and low.to_digit(16) is not none
+}
+
 fn is_visible(character: Char) -> Bool {
   not character.is_unsafe_to_print()
     and unicode.is_printable(character)
