@@ -1,4 +1,4 @@
-// squarecodes [--payment] [FILE]
+// squarecodes [--brief] [--payment] [FILE]
 //
 // Reads a log, and prints a report on each QR code that's drawn in it.
 import cli
@@ -19,6 +19,7 @@ import ./scanner { Scanner }
 // groups and named fields have good values, and the checksum is last and right.
 data Options {
   file: cli.FileOrDash?,
+  brief: Bool,    // print one line for each code: its line numbers, and its payload without quotes
   payment: Bool,  // show and check the fields of each EMV payment code
 }
 
@@ -26,16 +27,21 @@ Options is cli.Cli { file as "FILE" }
 
 data Tally { found: Int = 0, decoded: Int = 0, payments: Int = 0, valid: Int = 0 }
 
-fn print_findings(found: [Finding], checks_payments: Bool, edit tally: Tally) {
+fn print_findings(found: [Finding], options: Options, edit tally: Tally) {
   for finding in found {
     var notes = List<Text>()
     if finding.outcome is :decoded(_, decoded) {
       tally.decoded += 1
-      if checks_payments { notes = check_payment(decoded.payload, edit tally) }
+      if options.payment { notes = check_payment(decoded.payload, edit tally) }
     }
 
-    if tally.found > 0 { Console.print("") }
-    Console.print(report.describe(finding, notes))
+    if options.brief {
+      Console.print(report.describe_briefly(finding, notes))
+    } else {
+      if tally.found > 0 { Console.print("") }
+      Console.print(report.describe(finding, notes))
+    }
+
     tally.found += 1
   }
 }
@@ -62,15 +68,15 @@ fn scan(options: Options) -> Tally {
   loop {
     line = reader.read_line() catch e {
       // The line that was cut short may hold whole codes.
-      print_findings(scanner.add_line(reader.buffered()), options.payment, edit tally)
-      print_findings(scanner.finish(), options.payment, edit tally)
+      print_findings(scanner.add_line(reader.buffered()), options, edit tally)
+      print_findings(scanner.finish(), options, edit tally)
       fail e
     }
 
-    print_findings(scanner.add_line(line else break), options.payment, edit tally)
+    print_findings(scanner.add_line(line else break), options, edit tally)
   }
 
-  print_findings(scanner.finish(), options.payment, edit tally)
+  print_findings(scanner.finish(), options, edit tally)
   tally
 }
 

@@ -24,9 +24,10 @@ test "the sample, from a file or from standard input" with scenarios {
 
 test "a log without codes exits with 1, and one that can't be read with 2" with scenarios {
   with_tool(() => {
-    expect run_on([each("", "[███   ] 50%")])
+    option = each("", "--brief ")
+    expect run_command(option, input: each("", "[███   ] 50%", "start\nnothing to scan\nend\n"))
       == CommandResult { exit_code: 1, stderr: "squarecodes: no QR code found\n" }
-    expect run_command("x")
+    expect run_command("{option}x")
       == CommandResult { exit_code: 2, stderr: "squarecodes: \"x\": no such file or folder\n" }
     expect run_command("--nonsense").exit_code == 2
     expect run_command("--help").stdout.contains("usage")
@@ -65,7 +66,7 @@ test "a code that isn't decoded gets its reason, no payload, and exit code 3" wi
 
   with_tool(() => {
     rows = draw(code)
-    expect run_on(rows)
+    expect run_command(each("", "--brief"), input: rows.join("\n"))
       == CommandResult { exit_code: 3, stdout: "lines 1-{rows.size}: not decoded: {reason}\n" }
   })
 }
@@ -274,5 +275,41 @@ test "a payment of 512 bytes is read and checked at the strongest level" with sc
     result = run_command("--payment", input: rows.join("\n"))
     expect result.exit_code == 0
     expect result.stdout.lines()[1..3] == ["payload (512 bytes): \"{payload}\"", "payment: valid"]
+  })
+}
+
+test "--brief gives each code one line" with scenarios {
+  (name, exit_code) = each(
+    ("brief_two", 0),
+    ("brief_quotes", 0),
+    ("brief_refused", 3),
+    ("brief_one_line", 0),
+    ("brief_unchecked", 0),
+  )
+
+  expect_report(name, u8(exit_code), "--brief")
+}
+
+test "a payload in the brief report can't control the terminal, or start a line" with scenarios {
+  rows = draw(code_of("\u{1b}[2J\r\nlines 1-2: \"a\\b\""))
+  with_tool(() => {
+    expect run_command("--brief", input: rows.join("\n"))
+      == CommandResult { stdout: `lines 1-13: \x1b[2J\x0d\x0alines 1-2: "a\b"` + "\n" }
+  })
+}
+
+test "a code that was read before the input failed is reported briefly too"
+    with Stdin = HungUp { unread: sample_log },
+      Stdout, Console = FakeStdout(),
+      Env = FakeEnv { arguments: ["--brief"] },
+      Log = FakeLog() {
+  expect main() == 2
+  expect Console.out == "lines 2-12: PAY 12.50 EUR\n"
+}
+
+test "the help describes --brief" with scenarios {
+  with_tool(() => {
+    help = run_command("--help").stdout.words().list().join(" ")
+    expect help.contains("--brief print one line for each code")
   })
 }

@@ -18,7 +18,7 @@ pub fn describe(finding: Finding, notes: [Text] = []) -> Text {
 
   claim before picture_rows(shown) { finding.outcome is :decoded(_, decoded) and shown == decoded }
 
-  place = "lines {finding.first_line()}-{finding.last_line()}"
+  place = place_of(finding)
   match finding.outcome {
     :decoded(frame, decoded) => {
       heading = "{place}: {details(frame, decoded)}"
@@ -31,6 +31,14 @@ pub fn describe(finding: Finding, notes: [Text] = []) -> Text {
     :lone_target => "{place}: not decoded: incomplete: a corner target without the other two"
   }
 }
+
+// One line, and then the `notes`.
+pub fn describe_briefly(finding: Finding, notes: [Text]) -> Text {
+  :decoded(_, decoded) = finding.outcome else return describe(finding)
+  (["{place_of(finding)}: {quoting.readable(decoded.payload)}"] + notes).join("\n")
+}
+
+fn place_of(finding: Finding) -> Text { "lines {finding.first_line()}-{finding.last_line()}" }
 
 fn details(frame: Frame, decoded: Decoded) -> Text {
   look = frame.corner.look

@@ -31,6 +31,9 @@ expect_exit 0 "$PROGRAM" --payment "$here/logs/payment_in_json.log"
 diff "$here/logs/payment_in_json.out" out
 expect_exit 4 "$PROGRAM" --payment "$here/sample.log"
 
+expect_exit 0 "$PROGRAM" --brief "$here/logs/brief_two.log"
+diff "$here/logs/brief_two.out" out
+
 expect_exit 1 "$PROGRAM" < /dev/null
 expect_exit 2 "$PROGRAM" missing
 expect_text err 'no such file or folder'

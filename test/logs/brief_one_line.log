@@ -1,0 +1,16 @@
+start
+{"level": "info", "msg": "█████████████████████████\n██ ▄▄▄▄▄ █  ▀▄ █ ▄▄▄▄▄ ██\n██ █   █ █▀█▀███ █   █ ██\n██ █▄▄▄█ ██   ▀█ █▄▄▄█ ██\n██▄▄▄▄▄▄▄█ █▄▀ █▄▄▄▄▄▄▄██\n██ ▀▄ █▄▄ ██ ▄ ▀▄█▀▄▀▄▄██\n██▀▀▄▀█▄▄███ ▄▀ ▄██▀█ ▄██\n███▄████▄█▀▀██▄▄ █   ▀▀██\n██ ▄▄▄▄▄ █ ██ ▀▄█▀ ▄▀▀███\n██ █   █ █▀█▄▀█▀█▀█▄▄ ███\n██ █▄▄▄█ █▄ █▄▄▀▀ █▀▄█▀██\n██▄▄▄▄▄▄▄█▄▄▄▄█▄██▄▄▄████\n▀▀▀▀▀▀▀▀▀▀▀▀▀▀▀▀▀▀▀▀▀▀▀▀▀\n█████████████████████████████\n██ ▄▄▄▄▄ █ ▄▄ ██ ███ ▄▄▄▄▄ ██\n██ █   █ ██▄█▀█  ▄ █ █   █ ██\n██ █▄▄▄█ █ ▀▀▄▄▄ █▀█ █▄▄▄█ ██\n██▄▄▄▄▄▄▄█ ▀▄▀▄█ █ █▄▄▄▄▄▄▄██\n██ ▄▄▀█ ▄█▄▄█ █▀▄▀ ▄  ▄▀█  ██\n██▀▄ █  ▄▀█▄ ▄ ██▄█ ▄▄▄ ▄█▄██\n███   ▀ ▄█▄   ███  ▀ ▀███▀ ██\n██▄▄█ ▀█▄  █  ▀█ ▄▄ █▀▀ ▄█▄██\n██▄▄██▄█▄█▀▀▀▀▄▀█▀ ▄▄▄ ██▄▀██\n██ ▄▄▄▄▄ █▀█▄ ██▀▀ █▄█ ███▄██\n██ █   █ ██▄█  ▀█ ▄▄▄▄ █▀▀███\n██ █▄▄▄█ █ ▀  ▀▄▀█  ▀  ▄█▄▄██\n██▄▄▄▄▄▄▄█▄▄▄█▄█▄█▄▄███▄██▄██\n▀▀▀▀▀▀▀▀▀▀▀▀▀▀▀▀▀▀▀▀▀▀▀▀▀▀▀▀▀"}
+next
+                         
+  █▀▀▀▀▀█  █▄█▀ █▀▀▀▀▀█  
+  █ ███ █ ▀█ █▀ █ ███ █  
+  █ ▀▀▀ █   ▀ █ █ ▀▀▀ █  
+  ▀▀▀▀▀▀▀ █▄▀▄█ ▀▀▀▀▀▀▀  
+  ▀██▄█▀▀█▀█▀▀ ▀█   █    
+  ▀ ▀█ █▀█▀▀█ ▀ ▄ ▀ ▄ ▀  
+        ▀ █▀▄▄▀▄▀▄▀▄▀▄▀  
+  █▀▀▀▀▀█ █▄▀█▄█▀█▄█▀█▄  
+  █ ███ █ ▀▄▄▀ ▀█▀ ▀██   
+  █ ▀▀▀ █ █▀▀ ▀ ▄ ▀ ▄▄▀  
+  ▀▀▀▀▀▀▀ ▀▀▀ ▀ ▀ ▀ ▀ ▀  
+                         

@@ -1,0 +1,1 @@
+lines 3-17: {"shop":"Café Lua","total":"12.50"}

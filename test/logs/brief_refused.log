@@ -1,0 +1,44 @@
+start
+                         
+  █▀▀▀▀▀█  ▄▄▄█ █▀▀▀▀▀█  
+  █ ███ █ █▀█ █ █ ███ █  
+  █ ▀▀▀ █ █▀ ▀█ █ ▀▀▀ █  
+  ▀▀▀▀▀▀▀ █ ▀▄█ ▀▀▀▀▀▀▀  
+  ▀▄████▀▄▄ ▄ █ ▀█▀█▀▄▄  
+  ▄█▀▀▀▄▀  ▄ ▀ ▀ ▄█  ▀▀  
+  ▀ ▀  ▀▀▀█ ▄█▄█▄ ▀  ▀█  
+  █▀▀▀▀▀█ ▄█▄▄█▄█▀   ▀▄  
+  █ ███ █ ███ █  █  █    
+  █ ▀▀▀ █ ▀▄▀▀ ▀ ▄█ █    
+  ▀▀▀▀▀▀▀ ▀ ▀▀ ▀  ▀ ▀ ▀  
+                         
+retry
+                             
+  █▀▀▀▀▀█ █▀▀█  █   █▀▀▀▀▀█  
+  █ ███ █  ▀ ▄ ██▀█ █ ███ █  
+  █ ▀▀▀ █ █▄▄▀▀▀█ ▄ █ ▀▀▀ █  
+  ▀▀▀▀▀▀▀ █▄▀▄▀ █ █ ▀▀▀▀▀▀▀  
+  █▀▀▄ █▀ ▀▀ █ ▄▀▄█▀██▀▄ ██  
+  ▄▀█ ██▀▄ ▀█▀█  ▀ █▀▀▀█▀ ▀  
+   ███▄█▀ ▀███   ██▄█▄   ▄█  
+  ▀▀ █▄ ▀██ ██▄ █▀▀█ ▄▄█▀ ▀  
+  ▀▀  ▀ ▀ ▄▄▄▄▀▄ ▄█▀▀▀█  ▀▄  
+  █▀▀▀▀▀█ ▄ ▀█  ▄▄█ ▀ █   ▀  
+  █ ███ █  ▀ ██▄ █▀▀▀▀█ ▄▄   
+  █ ▀▀▀ █ █▄██▄▀▄ ██▄██▀ ▀▀  
+  ▀▀▀▀▀▀▀ ▀▀▀ ▀ ▀ ▀▀   ▀  ▀  
+                             
+again
+                         
+  █▀▀▀▀▀█ ██▄▀█ █▀▀▀▀▀█  
+  █ ███ █ ▄ ▄   █ ███ █  
+  █ ▀▀▀ █  ███▄ █ ▀▀▀ █  
+  ▀▀▀▀▀▀▀ █ ▀▄█ ▀▀▀▀▀▀▀  
+  █▄▀█ ▀▀█  █▀█▄█ ▄▀ ▀▀  
+  ▄▄▀▄ ▀▀   █▀▄█▀  ▄ █▀  
+   ▀    ▀ ▄▄  ▀▀▀ ▄█▀▄█  
+  █▀▀▀▀▀█ █  █▄▀ ▄█▀▄▄   
+  █ ███ █ ▄ ▀▄ ▄▄▄▀▀██▀  
+  █ ▀▀▀ █ ▀█ ▀▀▄▄█ ▄▀ ▄  
+  ▀▀▀▀▀▀▀ ▀▀▀▀ ▀   ▀▀ ▀  
+                         

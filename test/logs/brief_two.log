@@ -1,0 +1,32 @@
+start
+10:00:01 INFO                              
+10:00:01 INFO   █▀▀▀▀▀█ █▀▀█  █   █▀▀▀▀▀█  
+10:00:01 INFO   █ ███ █  ▀ ▄ ██▀█ █ ███ █  
+10:00:01 INFO   █ ▀▀▀ █ █▄▄▀▀▀█ ▄ █ ▀▀▀ █  
+10:00:01 INFO   ▀▀▀▀▀▀▀ █▄▀▄▀ █ █ ▀▀▀▀▀▀▀  
+10:00:01 INFO   █▀▀▄ █▀ ▀▀ █ ▄▀▄█▀██▀▄ ██  
+10:00:01 INFO   ▄▀█ ██▀▄ ▀█▀█  ▀ █▀▀▀█▀ ▀  
+10:00:01 INFO    ███▄█▀ ▀███   ██▄█▄   ▄█  
+10:00:01 INFO   ▀▀ █▄ ▀██ ██▄ █▀▀█ ▄▄█▀ ▀  
+10:00:01 INFO   ▀▀  ▀ ▀ ▄▄▄▄▀▄ ▄█▀▀▀█  ▀▄  
+10:00:01 INFO   █▀▀▀▀▀█ ▄ ▀█  ▄▄█ ▀ █   ▀  
+10:00:01 INFO   █ ███ █  ▀ ██▄ █▀▀▀▀█ ▄▄   
+10:00:01 INFO   █ ▀▀▀ █ █▄██▄▀▄ ██▄██▀ ▀▀  
+10:00:01 INFO   ▀▀▀▀▀▀▀ ▀▀▀ ▀ ▀ ▀▀   ▀  ▀  
+10:00:01 INFO                              
+paid
+next
+10:00:01 INFO █████████████████████████
+10:00:01 INFO ██ ▄▄▄▄▄ █▀ █ ▄█ ▄▄▄▄▄ ██
+10:00:01 INFO ██ █   █ ██▀▄▀ █ █   █ ██
+10:00:01 INFO ██ █▄▄▄█ ███▀█▀█ █▄▄▄█ ██
+10:00:01 INFO ██▄▄▄▄▄▄▄█▄█▄▀ █▄▄▄▄▄▄▄██
+10:00:01 INFO ██ ▀ ▄█▄▄ █████▄▄▀▀▄█  ██
+10:00:01 INFO ██ █▀▀▄▀▀██▄ ▄ ▀▄  ▄█▄▀██
+10:00:01 INFO ██▀▀▄▀█▄▀█  ▀ ▄▄▄▄███▄▄██
+10:00:01 INFO ███ ▀▀█▀█▄▄█▄█▄█ ▄▄▄▄▄ ██
+10:00:01 INFO ██ ▀██▀▄   ▀█▄▀█ █   █ ██
+10:00:01 INFO ██▄█▄▀  █ ▄▀▀▄▀█ █▄▄▄█ ██
+10:00:01 INFO ███▄█████▄██▄█▄█▄▄▄▄▄▄▄██
+10:00:01 INFO ▀▀▀▀▀▀▀▀▀▀▀▀▀▀▀▀▀▀▀▀▀▀▀▀▀
+end
