@@ -17,6 +17,8 @@ import ./scanner { Scanner }
 // 1, 2 and 3 take precedence. "Valid" means only these rules, which README.md gives in full: the
 // payload splits into whole fields, none is repeated, an account and the needed fields are there,
 // groups and named fields have good values, and the checksum is last and right.
+//
+// With both --brief and --payment, a payment's verdict and problems are shown, but not its fields.
 data Options {
   file: cli.FileOrDash?,
   brief: Bool,    // print one line for each code: its line numbers, and its payload without quotes
@@ -32,7 +34,9 @@ fn print_findings(found: [Finding], options: Options, edit tally: Tally) {
     var notes = List<Text>()
     if finding.outcome is :decoded(_, decoded) {
       tally.decoded += 1
-      if options.payment { notes = check_payment(decoded.payload, edit tally) }
+      if options.payment {
+        notes = check_payment(decoded.payload, options.brief, edit tally)
+      }
     }
 
     if options.brief {
@@ -47,14 +51,14 @@ fn print_findings(found: [Finding], options: Options, edit tally: Tally) {
 }
 
 // Returns the lines for the report.
-fn check_payment(payload: [u8], edit tally: Tally) -> List<Text> {
+fn check_payment(payload: [u8], is_brief: Bool, edit tally: Tally) -> List<Text> {
   checked = payments.check(payload)
   if checked is some(payment) {
     tally.payments += 1
     if payment.is_valid() { tally.valid += 1 }
   }
 
-  payment_report.describe(checked)
+  payment_report.describe(checked, is_brief)
 }
 
 fn scan(options: Options) -> Tally {

@@ -311,5 +311,41 @@ test "the help describes --brief" with scenarios {
   with_tool(() => {
     help = run_command("--help").stdout.words().list().join(" ")
     expect help.contains("--brief print one line for each code")
+    expect help.contains("verdict and problems are shown, but not its fields")
+  })
+}
+
+test "--brief and --payment, in either order, give verdicts and problems" with scenarios {
+  (name, exit_code) = each(("brief_valid", 0), ("brief_invalid", 4))
+  expect_report(name, u8(exit_code), each("--brief --payment", "--payment --brief"))
+}
+
+// What the brief report keeps of a full one, whose payloads have no quotes or backslashes.
+fn abridged(full: Str) -> Text {
+  var brief = ""
+  for line in full.lines() {
+    (label, some(rest)) = line.cut_text(": ") else continue
+    if label.starts_with("lines ") and rest.starts_with("version ") {
+      brief.add("{label}: ")
+    } else if label.starts_with("payload ") {
+      brief.add("{rest[1..rest.size - 1]}\n")
+    } else if label.starts_with("lines ") or label == "payment" or label == "  problem" {
+      brief.add("{line}\n")
+    }
+  }
+
+  brief
+}
+
+test "the brief report has the full one's codes, verdicts, messages and exit code" (
+  codes: Printeds,
+  checks_payments: Bool,
+) with scenarios {
+  log = codes.flat_map(code => code.rows()).join("\n")
+  option = if checks_payments { "--payment" } else { "" }
+  with_tool(() => {
+    full = run_command(option, input: log)
+    expect run_command("--brief {option}", input: log)
+      == CommandResult { ..full, stdout: abridged(full.stdout) }
   })
 }

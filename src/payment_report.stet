@@ -3,11 +3,14 @@ import ./fields { Field, Id }
 import ./payments { Known, Payment, Problem }
 import ./quoting
 
-// `checked` is none for a payload that isn't a payment.
-pub fn describe(checked: Payment?) -> List<Text> {
+// `checked` is none for a payload that isn't a payment. A brief report leaves out the fields.
+pub fn describe(checked: Payment?, is_brief: Bool = false) -> List<Text> {
   payment = checked else return ["payment: not an EMV code"]
   var lines: List<Text> = [if payment.is_valid() { "payment: valid" } else { "payment: invalid" }]
-  for field in payment.fields { lines.append(field_lines(field)) }
+  if not is_brief {
+    for field in payment.fields { lines.append(field_lines(field)) }
+  }
+
   for problem in payment.problems { lines.push("  problem: {words_for(problem)}") }
   lines
 }

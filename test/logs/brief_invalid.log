@@ -1,0 +1,60 @@
+start
+                                         
+  █▀▀▀▀▀█ ▄ █ ▀▄█▄▄▀▄▀▄█▀▀▀ ▀▄▀ █▀▀▀▀▀█  
+  █ ███ █ ▄▄▄ █▄ █ ▄█ █▀▀ ▀▄▄ ▀ █ ███ █  
+  █ ▀▀▀ █ ▄█ ▄▄▄▀▄█ ▄▀ ██▀█  ▄▄ █ ▀▀▀ █  
+  ▀▀▀▀▀▀▀ ▀▄█▄▀ █▄█ █ ▀▄█ ▀ █▄█ ▀▀▀▀▀▀▀  
+  █▀███ ▀▀▀█▄▀▄▀▄▀█▀▀▄▀▄▄▄▄██▀▄█ ▀ █ █   
+  ▀▀▀▀██▀█▀▄▄ ▄  █▄▀█ █▄▄   ▄█▄▄█  ▄  █  
+  ██ ▀▀█▀██▀  ▀▀▄▄▄  ▄▀▄▄▄▄▀▄ ▄▄▀▀▀▄▀▄▀  
+     ▀▄ ▀▀█▄▀█▀ ▀█  █ ▄█  ▀  █ ██  █  ▀  
+     ▄▀█▀ ▄▀▄▀▄ ▀▀   █ ▄▄▄▄▀▄▀█▀▀▀▀▄▀▄▀  
+  ▄▄▀   ▀  █▄ ▄▀ █▀ ▄▄ ▄▄ █ ▄██▄▀█▀▄  █  
+  ▄██▄  ▀█    ▀▀▄  ▀▀▄▀ ▄▄▄▀▄ ▄▀▀▀▀▄▀▄▀  
+  ▀▄▀▄ ▄▀▄▄ ██▀ ▄ ▀   ▀█▄▄█  █▀█  ▀█  █  
+  ▄█ ▀▀ ▀▀ ▄▀▀▄▀▄█▄█▀▄▀▄▄▄▄▀▄▀▄▀▀▀▀▄▀▄▀  
+  █ ▄▄▀▀▀▀█ ▀ ▄▀▀ ▄ ▀ █▄█   ▀█ █▄▄▀█▀ █  
+  ▀   ▀ ▀▀█▄█ ▀▀▄▀▄▀▀▄▀ ▄▄▄▀▄ █▀▀▀█▄▀▄▀  
+  █▀▀▀▀▀█ ▀ ▄█▀▀ █▀ █  █  ▄ ▀ █ ▀ █▄  ▀  
+  █ ███ █ █▀▀▀▄▄ ▀▄█▀▄▀▄▄▄▄▀▄▀▀▀███▄▀█▄  
+  █ ▀▀▀ █ █▄▄ ▄█▀▀▀ █ ▄██ ▄▀█▄▄▄  ▄█▀▀█  
+  ▀▀▀▀▀▀▀ ▀▀  ▀ ▀▀    ▀    ▀        ▀▀▀  
+                                         
+next
+                             
+  █▀▀▀▀▀█ █▀▀█  █   █▀▀▀▀▀█  
+  █ ███ █  ▀ ▄ ██▀█ █ ███ █  
+  █ ▀▀▀ █ █▄▄▀▀▀█ ▄ █ ▀▀▀ █  
+  ▀▀▀▀▀▀▀ █▄▀▄▀ █ █ ▀▀▀▀▀▀▀  
+  █▀▀▄ █▀ ▀▀ █ ▄▀▄█▀██▀▄ ██  
+  ▄▀█ ██▀▄ ▀█▀█  ▀ █▀▀▀█▀ ▀  
+   ███▄█▀ ▀███   ██▄█▄   ▄█  
+  ▀▀ █▄ ▀██ ██▄ █▀▀█ ▄▄█▀ ▀  
+  ▀▀  ▀ ▀ ▄▄▄▄▀▄ ▄█▀▀▀█  ▀▄  
+  █▀▀▀▀▀█ ▄ ▀█  ▄▄█ ▀ █   ▀  
+  █ ███ █  ▀ ██▄ █▀▀▀▀█ ▄▄   
+  █ ▀▀▀ █ █▄██▄▀▄ ██▄██▀ ▀▀  
+  ▀▀▀▀▀▀▀ ▀▀▀ ▀ ▀ ▀▀   ▀  ▀  
+                             
+next
+                                         
+  █▀▀▀▀▀█  ▄█▀██▄ █ ▄ █▀  ▀▀    █▀▀▀▀▀█  
+  █ ███ █ ▄   ▀▄▄▀▄▄█ ▀██ ▀▄ ▄█ █ ███ █  
+  █ ▀▀▀ █ ▀▀ ▀█ ▀ █ ▄▀ ▀█▀█   ▄ █ ▀▀▀ █  
+  ▀▀▀▀▀▀▀ ▀ █ █ ▀ █ █ ▀ █ ▀ █ █ ▀▀▀▀▀▀▀  
+  ██▄▄ ▀▀▀▄█ ▄▄▀ █▀▀▀▄█  ▄▄█▀█ ▄  █▀▄▄   
+  ▀ ▀▀▀▄▀▄ ▀█ █  ▀▄▀█ █ ▄   ▄▀▄▄█     █  
+  ▀ ▄█ █▀▄▄▀▄█▄ █ █▀ █  ██▄ █▄██▀    █▀  
+  ▄▄█▄ █▀  █▄ █▀█▀▄ █▄ ▀▄ ▀ ▄▀▄██ ▄▀▄ ▀  
+  ▄▀ ▀ █▀▀▄  ▄▄▄▀█   █  ▄▄▄▀▄██▀▀▀▀ ▀▄▀  
+  █▀▀ ▄ ▀█▄ █▀▀▀ ▀ ▀▄█▀ █▀█▀█▀▄█▀▄  ▀▀█  
+  █▄▄  ▄▀█▀ ▄▄▄██▄▄▀▀▄█▄ ▄▄▀ ▄ ▀▀▀█ █▄▀  
+  ▄█▀██ ▀▄▄█  █ ▄▄▀   ▀▀▄▄█  ▀▀█  ▀▀  █  
+  █▀██▄█▀██▀▄█▄ ▄▀█▄▀█  ██▄ ███ ▀    █▀  
+  █ ▄  ▀▀▀██▄▄▄▀ ▄  ▀ ▀ ▀   █▀▄█▄▄█▀█ █  
+  ▀ ▀▀▀ ▀▀▄ ▄▄▄▀▀█▄▀▀▄▀▄▄▄▄▀▄▄█▀▀▀█ ▀▄▀  
+  █▀▀▀▀▀█ █▀▀█▀ ▀▀ ▀█▀▀▀▀▀▄▀ ▄█ ▀ █ ▀▀█  
+  █ ███ █  ▀▄▄▄███ █▀▄█  ▄▄▀ ██▀██▀ █    
+  █ ▀▀▀ █ ▄▄▀ ▄▀██▀ █ ▄▀█ ▄▀█ ▄▄  ▄▀▀▀█  
+  ▀▀▀▀▀▀▀ ▀ ▀▀▀  ▀▀▀ ▀  ▀▀  ▀ ▀▀ ▀▀   ▀  
+                                         
