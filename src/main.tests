@@ -298,6 +298,20 @@ test "a payload in the brief report can't control the terminal, or start a line"
   })
 }
 
+test "a payload in the brief report can't pass for a refusal" with scenarios {
+  (payload, shown) = each(
+    ("not decoded: unsupported encoding: Kanji", `\x6eot decoded: unsupported encoding: Kanji`),
+    ("not decoded yet", "not decoded yet"),
+    ("error: not decoded: 7", "error: not decoded: 7"),
+  )
+
+  rows = draw(code_of(payload, 3))
+  with_tool(() => {
+    expect run_command("--brief", input: rows.join("\n"))
+      == CommandResult { stdout: "lines 1-15: {shown}\n" }
+  })
+}
+
 test "a code that was read before the input failed is reported briefly too"
     with Stdin = HungUp { unread: sample_log },
       Stdout, Console = FakeStdout(),

@@ -35,7 +35,14 @@ pub fn describe(finding: Finding, notes: [Text] = []) -> Text {
 // One line, and then the `notes`.
 pub fn describe_briefly(finding: Finding, notes: [Text]) -> Text {
   :decoded(_, decoded) = finding.outcome else return describe(finding)
-  (["{place_of(finding)}: {quoting.readable(decoded.payload)}"] + notes).join("\n")
+  (["{place_of(finding)}: {brief_payload(decoded.payload)}"] + notes).join("\n")
+}
+
+// With no quotes around it, a payload could pass for a refusal. So then its first letter is written
+// as a byte.
+fn brief_payload(payload: [u8]) -> Text {
+  text = quoting.readable(payload)
+  if text.starts_with("not decoded:") { `\x6e` + text[1..] } else { text }
 }
 
 fn place_of(finding: Finding) -> Text { "lines {finding.first_line()}-{finding.last_line()}" }
