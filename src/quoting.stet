@@ -40,12 +40,22 @@ pub fn escape(bytes: [u8]) -> Text {
 // For a payload that has no quotes around it. Visible UTF-8 is kept as it is, even a quote or a
 // backslash. Any other byte is written as \xhh, and so is a backslash that would look like one.
 pub fn readable(bytes: [u8]) -> Text {
+  claim every character in result.chars { not character.is_unsafe_to_print() }
+  claim bytes_in(result) == bytes
+
   var text = "", at = 0
   while at < bytes.size {
+    invariant 0 <= at <= bytes.size and bytes_in(text) == bytes[..at]
+    invariant starts_no_hex(text, bytes[at..])
+    invariant every character in text.chars { not character.is_unsafe_to_print() }
+
+    spec before = text.bytes
     if not looks_like_hex(bytes, at)
         and bytes.decode_char(at) is some((character, size))
         and is_visible(character) {
       text.push_char(character)
+      prove "{character}".bytes == bytes[at..at + size]
+      proof kept_bytes_read_back(before, bytes[at..], size)
       at += size
     } else {
       text.add("\\x{bytes[at].hex(2)}")

@@ -34,6 +34,11 @@ pub fn describe(finding: Finding, notes: [Text] = []) -> Text {
 
 // One line, and then the `notes`.
 pub fn describe_briefly(finding: Finding, notes: [Text]) -> Text {
+  // A payload is only ever taken from this finding's own checked code.
+  claim before quoting.readable(bytes) {
+    finding.outcome is :decoded(_, decoded) and bytes == decoded.payload
+  }
+
   :decoded(_, decoded) = finding.outcome else return describe(finding)
   (["{place_of(finding)}: {brief_payload(decoded.payload)}"] + notes).join("\n")
 }
@@ -41,8 +46,14 @@ pub fn describe_briefly(finding: Finding, notes: [Text]) -> Text {
 // With no quotes around it, a payload could pass for a refusal. So then its first letter is written
 // as a byte.
 fn brief_payload(payload: [u8]) -> Text {
+  claim not result.starts_with("not decoded:")
+  claim every character in result.chars { not character.is_unsafe_to_print() }
+  claim quoting.bytes_in(result) == payload
+
   text = quoting.readable(payload)
-  if text.starts_with("not decoded:") { `\x6e` + text[1..] } else { text }
+  if not text.starts_with("not decoded:") { return text }
+  proof quoting.first_letter_reads_back(text[1..])
+  `\x6e` + text[1..]
 }
 
 fn place_of(finding: Finding) -> Text { "lines {finding.first_line()}-{finding.last_line()}" }

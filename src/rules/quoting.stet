@@ -34,3 +34,18 @@ spec fn digit_of(character: u8) -> Int? {
     else => none
   }
 }
+
+// The bytes that a text without quotes stands for. Each \xhh is one, and all else is as it stands.
+pub spec fn bytes_in(text: [u8]) -> [u8] {
+  last = text.last() else return []
+  if hex_at(text, text.size - 4) is some(byte) { return bytes_in(text[..text.size - 4]) + [byte] }
+  bytes_in(text[..text.size - 1]) + [last]
+}
+
+// The byte that's written as \xhh at this place, if there is one. Its digits may be capitals.
+spec fn hex_at(text: [u8], at: Int) -> u8? {
+  if at < 0 or at + 4 > text.size or text[at] != '\\' or text[at + 1] != 'x' { return none }
+  high = try digit_of(text[at + 2].lower_ascii())
+  low = try digit_of(text[at + 3].lower_ascii())
+  u8(16 * high + low)
+}
