@@ -229,7 +229,7 @@ fn readings_of(frame: Frame, canvas: Canvas) -> List<Finding> {
       }
     }
   } by {
-    frames.frame_holds(drawing, code, canvas)
+    frames.frame_holds(drawing, code, canvas)  // It only takes the three targets.
   }
 
   has_timing = frame.has_timing(canvas)

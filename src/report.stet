@@ -106,7 +106,7 @@ fn picture_rows(decoded: Decoded) -> Text {
   side = decoded.repaired.side
   var text = ""
   for y in 0..side {
-    invariant text.bytes == rows_of(decoded, y)
+    invariant text.bytes == rows_of(decoded, y)  // The rows above this one are done.
 
     text.add("│  ")
     for x in 0..side {
