@@ -38,3 +38,8 @@ cat moves "$sample" | tr '\n' '\r' | expect_payloads 1
 # 100 of the largest code that's read, each a valid payment of 1,273 bytes, with no pause.
 for _ in $(seq 100); do cat "$(dirname "$0")/largest.log"; done | "$PROGRAM" --payment > out
 [ "$(grep -c '^payment: valid$' out)" = 100 ] || { echo "expected 100 valid payments"; exit 1; }
+
+# The same briefly, where each gets two lines, and its payload isn't shortened.
+sed -n 's/^payload (1,273 bytes): "\(.*\)"$/\1/p; /^payment: /p' out > expected
+for _ in $(seq 100); do cat "$(dirname "$0")/largest.log"; done | "$PROGRAM" --brief --payment > out
+sed 's/^lines [0-9]*-[0-9]*: //' out | cmp - expected
