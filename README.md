@@ -50,6 +50,29 @@ and 3 if a code was found but not decoded. Such a code gets one line that says w
 
 If the report can't be written, the exit code is 101, or 141 for a closed pipe.
 
+## A brief report
+`--brief` gives each code one line, with no picture and no blank lines:
+
+    lines 3-17: https://pay.example.com/c/42
+    lines 22-36: {"shop":"Café Lua","total":"12.50"}
+    lines 41-51: not decoded: unsupported encoding: Kanji
+
+The codes, their order, their line numbers, the exit code and the messages on standard error are
+those of the full report. A payload is whole and ready to paste, with no quotes around it, and no
+backslash added before a quote or a backslash. Only these bytes are written as `\xhh`:
+- A byte that isn't visible UTF-8, as in the full report. So a line feed is `\x0a`.
+- A backslash that's followed by `x` and two hex digits. It's `\x5c`, so that each `\xhh` is a byte.
+- The first letter of a payload that begins with `not decoded:`. It's `\x6e`, so that the line isn't
+  taken for a refusal.
+
+With `--payment` too, a decoded code's line is followed by its verdict and its problems, but not its
+fields:
+
+    lines 3-19: 000201021640001234567890125204541153039785402.55802PT5909Test Shop
+    payment: invalid
+      problem: field 60 is missing
+      problem: field 63 is missing
+
 ## Checking payments
 `--payment` adds lines after each payload, and changes no others. A payload that doesn't begin with
 `0002` gets `payment: not an EMV code`. Any other gets a verdict, its fields and its problems:
@@ -177,8 +200,9 @@ The command:
   to the function that prints it.
 
 Safety:
-- An escaped payload can be read back as its exact bytes. It has no bare quote, control character,
-  line separator, or mark that changes the direction of text.
+- A payload, as either report writes it, can be read back as its exact bytes. It has no control
+  character, line separator, or mark that changes the direction of text. In the full report it has
+  no bare quote, and in the brief one it never begins with `not decoded:`.
 - No number in a cursor movement crashes the code that parses it, and moves add at most 1,000 cells
   to a row that's searched.
 - No grid of a standard size crashes the decoder. The proof lets off the listing of the data's
@@ -210,4 +234,6 @@ decoder against testers' codes up to version 10. Above that, no other program's 
 - Naming Micro QR codes and lone targets.
 - The report's words and the picture's box, that the command prints each finding, the exit codes,
   and the escaping of other invisible characters.
+- That the brief report has the full one's codes, line numbers, verdicts and exit code, and that it
+  writes no more of a payload as `\xhh` than is listed above.
 - That nothing in a log crashes the rest of the command.
