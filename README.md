@@ -153,60 +153,69 @@ The claims are written against a second statement of the rules, in src/rules/. T
 need are in src/proofs/.
 
 ### Proved
+The command first finds a code and copies its squares into a grid, and then decodes that grid. The
+first three lists are about the grid. **If the wrong characters are copied into it, as when a log's
+rows are lined up wrongly, an intact code can still be called damaged, or shown with repairs.**
+
 A payload:
-- It's exactly the characters that its blocks hold, and every segment up to the end of the data is
-  valid and in a supported encoding.
-- Those blocks are the ones in the grid that was read, in a format that's within three squares of
-  one of the grid's two copies.
-- If a code's format is undamaged and its blocks pass the check as they stand, it's never called
-  damaged. It gives its payload, or else the first thing that's wrong with its data.
+- It's exactly the characters in the code's checked data, all of which is valid and in a supported
+  encoding.
+- That data comes from the grid. It's read with a level and mask that one of the grid's two copies
+  of the format gives, but for three wrong squares at most.
+- A grid whose format and data are undamaged is never called damaged. It gives its payload, or else
+  the first thing that's wrong with its data.
 
 A refusal:
 - A grid is refused for its size exactly when it's larger than 117x117, and with the right version.
 - A refusal names an encoding only if that's the first unsupported one in the code's checked data.
 
 The picture:
-- The repaired grid holds the very blocks that the payload came from, with its format, targets and
-  other patterns in place.
-- The picture's rows show that grid, and mark exactly the squares that were read differently.
+- It shows a whole code, with its targets and other patterns in place, that holds the very data that
+  the payload came from.
+- It marks exactly the squares in which that code differs from the grid.
 
-However a code is drawn:
-- Take a code whose three targets are undamaged, as are its timing lines if it's above version 25.
-  Draw it anywhere, at any of the four scales, in any two shades either way around, at any quarter
-  turn, mirrored or not. It's found, and read as the same grid, so that reading gives the same
-  bytes or the same refusal.
-- That reading is reported, unless a finding that shares one of its targets is reported in its
-  place. If it has neither checked data nor timing lines, any finding that overlaps it will do. A
-  payload gives way only to a payload that took no more repairs, and a named encoding only to a
-  reading that also passed the check.
-- There's one exception to both. A code of version 7 to 25 with damaged timing lines may go unread
-  if the middle of its corner target is in a target of a payload that took at most 14 repairs.
-- This is proved of the lines that are searched together, once their rows line up, as they do behind
-  prefixes of equal width. Among those lines, no two findings share a target, and they come in
-  order. A log with carriage returns or backslashes is searched in several ways, and the same choice
-  is then made among their findings. Tracing those back to the log is only tested.
-- On a line without colors or control characters, each block character gives the right two pixels.
+Finding a code. This is proved of one batch of lines, once their rows line up, as they do behind
+prefixes of equal width:
+- A code with three undamaged targets is found, and gives the same grid however it's drawn: anywhere,
+  at any of the four scales, in any two shades either way around, turned or mirrored. Above version
+  25, its timing lines have to be undamaged too.
+- It's then reported, unless a rival is reported in its place. A rival is anything else that was
+  found and that uses a character of one of its targets. If a code fails its check and has damaged
+  timing lines, anything that overlaps it is a rival.
+- A payload loses only to a payload that took no more repairs, and a named encoding only to a rival
+  that also passed the check. A named size can lose to any payload or refusal.
+- There's one exception. A code of version 7 to 25 with damaged timing lines may go unread, if a
+  payload that took at most 14 repairs has a target over the middle of its corner target.
+- No two findings share a target, and they come in order.
+- With no colors in force and no control characters in its line, each block character is read as the
+  right upper and lower half.
+
+**It isn't proved that a rival is a real code, and so not that every code is reported.** A code that
+was cut off can be pieced together with rows of the next one, and hide it. REVIEWS.md has examples.
 
 A payment:
 - A payload is taken for a payment exactly when it begins with `0002`.
 - It's judged valid exactly when it meets all the rules above, with the right checksum last.
 - The fields that are found are the payload's own, in order, up to the first that's broken. Those of
   a valid payment make up exactly its payload, and a group's inner fields make up exactly its value.
-  Turning those and the verdict into lines is only tested.
 - No payload crashes the check.
 
 The command:
-- The log's last lines are searched even if reading fails, and whatever the scanner returns is passed
-  to the function that prints it.
+- The log's last lines are searched even if reading fails, and all that the search returns is passed
+  on to be printed.
 
 Safety:
-- A payload, as either report writes it, can be read back as its exact bytes. It has no control
-  character, line separator, or mark that changes the direction of text. In the full report it has
-  no bare quote, and in the brief one it never begins with `not decoded:`.
+- A payload, once it's escaped for either report, can be read back as its exact bytes. It has no
+  control character, line separator, or mark that changes the direction of text. For the full report
+  it has no bare quote, and for the brief one it never begins with `not decoded:`.
 - No number in a cursor movement crashes the code that parses it, and moves add at most 1,000 cells
   to a row that's searched.
-- No grid of a standard size crashes the decoder. The proof lets off the listing of the data's
-  places and division in the field, which are tested for every version and every pair of numbers.
+- No grid of a standard size crashes the decoder. The proof leaves out two helpers, which list the
+  data's squares and divide for error correction. Those are tested for every version, and every
+  pair of numbers that can be divided.
+
+Putting the escaped payload, the picture, and a payment's verdict and fields into the report is only
+tested.
 
 ### Checked on every call, with a proof that the check can't be skipped
 - Every block of a payload passes the Reed-Solomon check.
@@ -229,8 +238,8 @@ decoder against testers' codes up to version 10. Above that, no other program's 
 - That a code gives the same report when its spaces are skipped, or its rows end in carriage returns
   or are written out in strings, and that the report has the log's own line numbers.
 - That nothing is reported where there's no code. The proofs would allow extra findings.
-- Choosing which lines to search together, and so that each code in a long log is reported once.
-  Likewise that only so many rows are held at a time.
+- Splitting a log into batches and merging what's found in them, and so that each code is reported
+  once, in the log's order. Likewise that only so many rows are held at a time.
 - Naming Micro QR codes and lone targets.
 - The report's words and the picture's box, that the command prints each finding, the exit codes,
   and the escaping of other invisible characters.
