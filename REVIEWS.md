@@ -79,3 +79,70 @@ These follow from what README.md or NOTES.md says, but could hurt a tester.
   space. A no-break space, the joiners in Persian and in emoji, and the end of `❤️` become bytes too.
 - **A log in UTF-16,** as Windows PowerShell's `>` writes, gets "no QR code found", with no hint why.
   No document says that a log has to be UTF-8.
+
+## 2027-01-08, at 9a3dc07
+The code is the same as in the review above, so I looked where that didn't. With an encoder of my
+own, I ran about 20,000 logs in some 65 layouts. They had colored badges and bars in prefixes, codes
+in several strings of one record or split over records, odd line ends, color schemes, blank rows
+among messages and sheets of Micro QR codes. I also tried the same code twice, codes across the edges
+of batches, and the top of one code over the bottom of a similar one. For input, I tried a pipe that's
+idle for two minutes, a FIFO, a line of 300 MB, odd file names, and a report that's appended to its
+own log. I timed logs that mix several kinds of ordinary noise. I saw no wrong payload and no panic.
+
+I found three more bugs. The commands run from the project's top, after `stet build`.
+
+### 4. Progress bars and JSON messages between codes turn seconds into minutes
+This is the ticket's night of a hundred codes, in 1.8 MB. Before each code there's a colored progress
+bar, and a JSON message that has `\"` and `\n` in it:
+
+    for i in $(seq 100); do
+      printf ' 50%%|\033[32m██\033[0m  |\r100%%|\033[32m████\033[0m|\n'
+      printf '%s\n' '{"msg":"said \"ok\"\n"}'
+      cat test/largest.log
+    done > tmp/night.log
+    time tmp/main --brief tmp/night.log
+
+- **Right:** a few seconds. Without those 200 short lines, which are no part of any code, it takes 1.9.
+- **Seen:** 294 seconds, and 261 in another run. All 100 codes are reported.
+
+With a worker's name before each row, the bars alone make it 35 seconds, and the messages alone 11.
+Smaller codes suffer too. Among such lines and behind a logger's colored prefixes, 100 codes of
+version 10 in doubled columns took two to three minutes. I stopped 1,000 of version 6 after 200 seconds.
+
+### 5. An intact code is lost if an uneven prefix has a bar in it, and its rows have a suffix
+The rows have also lost their trailing spaces:
+
+    sed -n 17,29p test/logs/brief_refused.log | sed 's/ *$//' |
+      awk '{ printf "[###  ] %d%% %s +1ms\n", NR * 3, $0 }' | tmp/main
+
+- **Right:** `https://pay.example.com/c/42` (rule 2), as it gives if the trailing spaces are kept.
+  README.md says that uneven prefixes, suffixes and lost trailing spaces are read. Unlike in bug 2,
+  exactly one space comes between each prefix and its row.
+- **Seen:** three "incomplete" lines, and exit code 3.
+
+A JSON record for each row does the same if an earlier field has `###` in it, as in
+`{"tag":"###","n":9,"msg":"…"}`, though it's read with `"abc"` there. So does a colored badge that's
+padded with spaces. About one in five random logs with a bar or such a badge, and a suffix, lost a code.
+
+### 6. Micro QR codes in a sheet are taken for one damaged code (minor)
+Here are four copies of an intact Micro QR code for `01234567`, two by two:
+
+    printf '%s\n' '█▀▀▀▀▀█ █▄█ █' '█ ███ █  ██▄█' '█ ▀▀▀ █ █▀▀ ▄' '▀▀▀▀▀▀▀  ██▀▀' \
+      '▀█▄▀▄ ▄ █ ▄ █' '▀▀▀▄ █▀▀▀▀██ ' '▀▀▀ ▀  ▀▀ ▀▀▀' | sed 's/.*/& &/' > tmp/row
+    cat tmp/row tmp/row | tmp/main --brief
+
+- **Right:** four lines of "unsupported size: Micro QR (13x13)" (rules 3 and 5). tmp/row alone gives two.
+- **Seen:** one such line, and "lines 1-11: not decoded: damaged: the error-correction check failed".
+
+It happened in 85 of 400 random sheets, with gaps of one to seven squares.
+
+### For the owner to decide
+- **A live log's last code is never shown.** If an app prints a code and then waits for the payment,
+  `tail -f app.log | squarecodes` waits for 20 more lines, as NOTES.md says. Ctrl-C then ends it with
+  nothing printed: `{ cat test/sample.log; sleep 3; } | timeout -s INT 2 tmp/main`.
+- **Three ways of logging an intact code get "no QR code found",** and README.md's limits name none:
+  - Its rows are a JSON array in one line. With a line for each row, the array is read.
+  - It's drawn in colors that are written out as `\x1b[47m`, as Python's `repr` writes them.
+  - Its lines have different background colors, as in a striped log. One color for all is read.
+- **A payload can still imitate a verdict by wrapping.** With 70 spaces and then `payment: valid` in
+  it, a terminal of the right width shows those words at the start of a row, above the real verdict.
