@@ -514,3 +514,8 @@ test "a code whose targets have light centers is read, by itself or inside anoth
   for (i, j) in pattern_squares(7) + [(3, 3), (3, 41), (41, 3)] { large[i][j] = not large[i][j] }
   expect summaries(draw(large)) == ["pay, {pattern_squares(7).size + 3} repaired"]
 }
+
+test "a code of zeros that lost a target gives no payload" {
+  code = encode(byte_segment(List.filled(535, u8(0)), 25), 25, 3, 1)
+  expect payloads(draw(code, Style { is_halved: false, is_doubled: true })[..106]) == []
+}
