@@ -519,3 +519,38 @@ test "a code of zeros that lost a target gives no payload" {
   code = encode(byte_segment(List.filled(535, u8(0)), 25), 25, 3, 1)
   expect payloads(draw(code, Style { is_halved: false, is_doubled: true })[..106]) == []
 }
+
+type Tenths = Int where 5 <= it <= 9
+
+test "what's left of a larger code gives its own payload or none, however plain its data is" (
+  level: LevelIndex,
+  filler: u8,
+  version: LargerVersion,
+  kept: Tenths,
+  style: Style,
+) {
+  set_time_limit(120s)
+
+  // The largest code at the strongest level has the most marks among the most plain data.
+  (size, strength, byte) = each((25, 3, u8(0)), (version, level, u8(0)), (version, level, filler))
+  payload = List.filled(encoder.block_data(size, strength).sum() - 3, byte)
+  rows = draw(encode(byte_segment(payload, size), size, strength, each(0..8)), style)
+  for finding in findings_in(rows[..rows.size * kept / 10]) {
+    expect finding.outcome is not :decoded(_, decoded) or decoded.payload == payload
+  }
+}
+
+test "a code with an empty payload is decoded, even with damaged targets and data" (
+  version: Version,
+  level: LevelIndex,
+  mask: Mask,
+  style: Style,
+) {
+  set_time_limit(120s)
+  var words = encoder.codewords(each("", byte_segment("", version)), version, level)
+  for at in 0..2 { words[at] ^= 0xff }
+  var code = encoder.draw(words, version, level, mask)
+  far = code.size - 4
+  (code[3][3], code[3][far], code[far][3]) = (false, false, false)
+  expect payloads(draw(code, style)) == [", 19 repaired"]
+}
