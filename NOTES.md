@@ -9,7 +9,8 @@
   written as a byte.
 
 ## Rules that must always hold
-1. A payload is printed only after its error-correction check passes.
+1. A payload is printed only after its error-correction check passes, and only if a code in the log
+   holds it.
 2. The same code gives identical bytes whether it's inverted, rotated, doubled, drawn in half
    blocks or printed behind prefixes.
 3. An unsupported size or encoding is named as such, and none of its payload is printed.
@@ -58,7 +59,8 @@
 - A code that's printed inside another is reported, and so is the other. Targets that lie within a
   reported code, and have neither timing lines nor checked data, aren't.
 - A large code's alignment marks can look like targets with light centers. So a code with two such
-  targets isn't reported from inside another, unless it took at most 14 repairs.
+  targets, and more than 14 repairs, isn't reported from inside another. Nor is it decoded if all of
+  its codewords are zero, which the standard's padding never leaves them.
 - Messages between a code's rows are passed over if they have no blocks, `##` or colored background,
   and there are fewer than 20 in a row. A code may span up to 512 lines or rows. Among such
   messages, a row that's all blank is only recognized if it runs along two targets.

@@ -137,7 +137,7 @@ absent.**
 - A code needs all three targets. One that has lost a target is called incomplete, as is a Micro QR
   code, or one above version 25, that's too damaged to recognize.
 - If a large code that's mostly zeros has lost a target, its alignment marks can be reported as
-  other codes.
+  other codes that weren't decoded.
 - A code may span up to 512 lines, counting the messages between its rows.
 - Of two codes that share a target, only one is reported.
 - A log isn't replayed as a terminal would show it. Tabs in place of spaces, twice-escaped text,

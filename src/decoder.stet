@@ -107,6 +107,11 @@ pub fn Decoded.repair_count(self) -> Int {
   @received.count_differences(@repaired)
 }
 
+// Any patch of a bare mask reads as zeros, and those pass the check at every size and level.
+pub fn Decoded.is_all_zeros(self) -> Bool {
+  @checked.blocks.all(block => block.all(codeword => codeword == 0))
+}
+
 fn read_formats(received: Grid, version: Version) -> List<Format> {
   proved require received.side == layout.side_of(version)
   claim every format in result { has_format(received, version, format) }

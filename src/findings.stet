@@ -69,10 +69,19 @@ fn without_mirages(take candidates: List<Finding>) -> List<Finding> {
     if not finding.may_be_mirage() { finding.area.add_to(edit covered) }
   }
 
-  candidates.filter(other => not (other.may_be_mirage() and other.corners.overlaps(covered)))
+  candidates.filter(other => not other.is_mirage(covered))
 }
 
 fn Finding.may_be_mirage(self) -> Bool { @is_hollow and not @is_nearly_intact() }
+
+// `covered` has the places of the other findings. The larger code isn't among them if it lost a
+// target, so zeros alone are no evidence.
+fn Finding.is_mirage(self, covered: Set<Place>) -> Bool {
+  claim if result { @may_be_mirage() }
+
+  if not @may_be_mirage() { return false }
+  (@outcome is :decoded(_, decoded) and decoded.is_all_zeros()) or @corners.overlaps(covered)
+}
 
 fn candidates_in(lines: [Line]) -> List<Finding> {
   claim every picture in canvas.all_of(lines) { has_every_code(result, picture) }
