@@ -363,3 +363,8 @@ test "the brief report has the full one's codes, verdicts, messages and exit cod
       == CommandResult { ..full, stdout: abridged(full.stdout) }
   })
 }
+
+test "a code without its trailing spaces is read behind an uneven prefix" with scenarios {
+  (name, args) = each(("trimmed_go_test", ""), ("trimmed_prefixes", "--brief"))
+  expect_report(name, 0, args)
+}

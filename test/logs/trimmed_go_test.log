@@ -1,0 +1,13 @@
+    pay_test.go:12: █▀▀▀▀▀█ █▀▀█  █   █▀▀▀▀▀█
+        █ ███ █  ▀ ▄ ██▀█ █ ███ █
+        █ ▀▀▀ █ █▄▄▀▀▀█ ▄ █ ▀▀▀ █
+        ▀▀▀▀▀▀▀ █▄▀▄▀ █ █ ▀▀▀▀▀▀▀
+        █▀▀▄ █▀ ▀▀ █ ▄▀▄█▀██▀▄ ██
+        ▄▀█ ██▀▄ ▀█▀█  ▀ █▀▀▀█▀ ▀
+         ███▄█▀ ▀███   ██▄█▄   ▄█
+        ▀▀ █▄ ▀██ ██▄ █▀▀█ ▄▄█▀ ▀
+        ▀▀  ▀ ▀ ▄▄▄▄▀▄ ▄█▀▀▀█  ▀▄
+        █▀▀▀▀▀█ ▄ ▀█  ▄▄█ ▀ █   ▀
+        █ ███ █  ▀ ██▄ █▀▀▀▀█ ▄▄
+        █ ▀▀▀ █ █▄██▄▀▄ ██▄██▀ ▀▀
+        ▀▀▀▀▀▀▀ ▀▀▀ ▀ ▀ ▀▀   ▀  ▀
