@@ -126,6 +126,62 @@ pub fn logged(rows: [Text], logger: Logger) -> List<Text> {
   })
 }
 
+// The parts that loggers put together into formats of their own.
+pub type Field =
+  | time
+  | counter
+  | thread
+  | level
+  | padded_level
+  | bracketed_level
+  | hashes
+  | bar
+  | badge
+  | centered_badge
+
+fn Field.text(self, i: Int) -> Text {
+  level = ["INFO", "DEBUG", "WARN", "OK"][i % 4]
+  match self {
+    :time => "09:14:02.{7.pow(i % 5)}"
+    :counter => "{i + 95}%"
+    :thread => "[t-{3 * i}]"
+    :level => level
+    :padded_level => level.pad_end(5)
+    :bracketed_level => "[{level}]".pad_end(7)
+    :hashes => "###"
+    :bar => "[{"█".repeat(i % 9).pad_end(8)}]"
+    :badge => "\u{1b}[44m   {level.pad_end(5)}   \u{1b}[0m"
+    :centered_badge => "\u{1b}[42m{level.pad_start(5 + level.size / 2).pad_end(10)}\u{1b}[0m"
+  }
+}
+
+type Fields = List<Field> where it.size <= 3
+
+// What comes between the fields and a row, and after it.
+pub type Wrapping = plain | suffixed | quoted | indented | tab_indented
+
+// `is_joined` leaves no space between a thread's name and the last field.
+pub data Pattern { fields: Fields, is_joined: Bool, wrapping: Wrapping }
+
+pub fn Pattern.prefix(self, i: Int) -> Text {
+  var texts = @fields.map(field => field.text(i) + " ")
+  if @is_joined and not texts.is_empty() { texts.insert(texts.size - 1, Field.thread.text(i)) }
+  texts.join("")
+}
+
+pub fn Pattern.wrap(self, rows: [Text]) -> List<Text> {
+  List.filled_by(
+    rows.size,
+    i => @prefix(i) + match @wrapping {
+      :plain => rows[i]
+      :suffixed => "{rows[i]} +{i}ms"
+      :quoted => "msg=\"{rows[i]}\" seq={i}"
+      :indented => (if i == 0 { "    pay_test.go:12: " } else { "        " }) + rows[i]
+      :tab_indented => (if i == 0 { "\tpay_test.go:12: " } else { "\t\t" }) + rows[i]
+    },
+  )
+}
+
 pub fn read_lines(rows: [Text]) -> List<Line> {
   var pen = Pen {}, read = List<Line>()
   for index, row in rows {

@@ -554,3 +554,20 @@ test "a code with an empty payload is decoded, even with damaged targets and dat
   (code[3][3], code[3][far], code[far][3]) = (false, false, false)
   expect payloads(draw(code, style)) == [", 19 repaired"]
 }
+
+type SmallVersion = Int where 1 <= it <= 4
+
+test "trimming a code's trailing spaces changes neither its bytes nor its repairs" (
+  version: SmallVersion,
+  mask: Mask,
+  style: Style,
+  pattern: drawing.Pattern,
+  is_scratched: Bool,
+) {
+  set_time_limit(120s)
+  var code = encode(byte_segment("pay"), version, 1, mask)
+  if is_scratched { code[10][10] = not code[10][10] }
+  rows = draw(code, Style { ..style, is_trimmed: each(false, true) })
+  expect summaries(drawing.Pattern { ..pattern, wrapping: each(drawing.Wrapping.all) }.wrap(rows))
+    == ["pay, {Int(is_scratched)} repaired"]
+}
