@@ -121,7 +121,9 @@ exists, or that a bank would accept the payment.
 - Damaged codes. Version squares, timing lines and alignment marks are repaired and marked too.
 - One or two characters for each square, in full blocks, half blocks, terminal colors or `##`.
 - Codes that are inverted, turned, mirrored, side by side, inside another, or without a border.
-- Prefixes, even of uneven width, suffixes, lost trailing spaces, and other messages between rows.
+- Prefixes, even of uneven width or with bars and badges in them, suffixes, lost trailing spaces, and
+  a first row that follows a heading while the others are only indented.
+- Other messages between rows.
 - Cursor movements in place of spaces. `ESC[nC` leaves n columns with no color, and directly after
   `ESC[nX` with the same n, it leaves them in the current colors. A missing or zero n is 1. Moves
   fill a row to 1,000 columns at most, and other movements are ignored.
@@ -143,8 +145,11 @@ absent.**
 - A log isn't replayed as a terminal would show it. Tabs in place of spaces, twice-escaped text,
   squares over two characters wide, and two codes whose lines alternate aren't read.
 - A written-out `\r` with no `\n` after it is text, and doesn't end a row.
-- A code that lost its trailing spaces may not be read on a colored background, or behind an uneven
-  prefix whose padded last field has wide characters or several words.
+- A code that lost its trailing spaces may be refused, or shown with repairs that it didn't need:
+  - on a colored background, or before a suffix that has ink in it;
+  - behind uneven indents, or an uneven prefix that ends in a bar of changing length;
+  - behind an uneven prefix whose padded last field has wide characters or several words. If no space
+    comes before that field, it has to be one run of ASCII letters and digits, such as `INFO`.
 - If a code's first row is damaged, and is in the same line as the rows of a similar code, that other
   code may be missed.
 

@@ -1,5 +1,5 @@
 // Lines of a log, lined up and stacked into one picture.
-import ./alignment { Alignment, Prefix }
+import ./alignment
 import ./layout { Point }
 import ./lines { Line, Palette, Shade }
 
@@ -32,18 +32,12 @@ fn layouts_of(lines: [Line]) -> List<List<Row>> {
   claim is_blank or any rows in result { are_as_printed(rows, lines) }
 
   var layouts = List<List<Row>>()
-  for tried, alignment in Alignment.all {
+  for tried, anchors in alignment.all_anchors(lines) {
     invariant tried == 0 or is_blank or (layouts.size > 0 and are_as_printed(layouts[0], lines))
 
-    for guessed, prefix in Prefix.all {
-      invariant tried + guessed == 0
-        or is_blank
-        or (layouts.size > 0 and are_as_printed(layouts[0], lines))
-
-      rows = rows_of(lines, alignment, prefix)
-      layouts.push_unique(rows)
-      layouts.push_unique(rows.filter(row => lines[row.index].has_ink()))
-    }
+    rows = rows_of(lines, anchors)
+    layouts.push_unique(rows)
+    layouts.push_unique(rows.filter(row => lines[row.index].has_ink()))
   }
 
   layouts
@@ -84,16 +78,14 @@ spec fn are_as_printed(rows: [Row], lines: [Line]) -> Bool {
 }
 
 // Shifts are counted from the first line's, so that alignments which agree give equal rows.
-fn rows_of(lines: [Line], alignment: Alignment, prefix: Prefix) -> List<Row> {
-  claim if alignment is :margin and lines.any(line => line.has_ink()) {
+fn rows_of(lines: [Line], anchors: [Int]) -> List<Row> {
+  claim if anchors.all(anchor => anchor == 0) and lines.any(line => line.has_ink()) {
     are_as_printed(result, lines)
   }
 
-  first = lines.first_where(line => line.has_ink()) else return []
-  origin = alignment.anchor(first, prefix)
+  first = lines.find_where(line => line.has_ink()) else return []
   List.filled_by(lines.size, index => {
-    line = lines[index]
-    Row { index, shift: if line.has_ink() { alignment.anchor(line, prefix) - origin } else { 0 } }
+    Row { index, shift: if lines[index].has_ink() { anchors[index] - anchors[first] } else { 0 } }
   })
 }
 

@@ -3,6 +3,7 @@
 part rules/lines
 
 import ./escapes { Color, Pen }
+import ./outlines { Outline }
 
 // What a pixel shows. Any two shades but text can be a code's dark and light, either way around.
 pub type Shade = paper | ink | colored(Color) | text
@@ -15,7 +16,16 @@ pub fn Palette.shade(self, printed: Shade) -> Shade {
   if self is :all_colors or (self is :black_and_ink and color.is_black()) { printed } else { :ink }
 }
 
-pub data Cell { top: Shade, bottom: Shade }
+// What a cell of text holds, which shows where a field of a prefix starts.
+pub type Kind = letter | digit | other
+
+table kind_of(character: Char) -> Kind {
+  'a'..='z' or 'A'..='Z' => :letter
+  '0'..='9'              => :digit
+  else                   => :other
+}
+
+pub data Cell { top: Shade, bottom: Shade, kind: Kind = :other }
 
 pub fn Cell.is_text(self) -> Bool { @top is :text }
 
@@ -33,6 +43,7 @@ pub type Line {
   pub readonly source: Source,
   pub readonly cells: List<Cell>,
   pub readonly text_end: Int,  // the column after the last text, even if that was dropped
+  pub readonly outline: Outline = Outline {},
 }
 
 // Text after the last ink is dropped, since a logger may have put it in place of trailing spaces.
@@ -50,7 +61,7 @@ pub fn Line.new(number: Int, cells: [Cell], source: Source) -> Line {
     else return Line { number, source, cells: [], text_end }
   var end = last_ink + 1
   while end < cells.size and not cells[end].is_text() { end += 1 }
-  Line { number, source, cells: cells[..end], text_end }
+  Line { number, source, cells: cells[..end], text_end, outline: Outline(cells) }
 }
 
 pub fn Line.has_ink(self) -> Bool { not @cells.is_empty() }
@@ -139,7 +150,7 @@ inline fn Cursor.advance(edit self, edit pen: Pen) -> (Cell, Int) {
     glyph: Glyph = if is_in_hash_run(@bytes, @at) { :full } else { glyph_of(character) }
     @at += size
     @column += 1
-    return (paint(glyph, pen), 1)
+    return (Cell { ..paint(glyph, pen), kind: kind_of(character) }, 1)
   }
 
   if escapes.move_at(@bytes[@at..]) is some(move) {

@@ -31,6 +31,6 @@ spec fn plain_cell(character: Char) -> Cell {
     '▀' => Cell { top: :ink, bottom: :paper }
     '▄' => Cell { top: :paper, bottom: :ink }
     ' ' | '\u{a0}' | '░' | '▒' => Cell { top: :paper, bottom: :paper }
-    else => Cell { top: :text, bottom: :text }
+    else => Cell { top: :text, bottom: :text, kind: kind_of(character) }
   }
 }
