@@ -368,3 +368,8 @@ test "a code without its trailing spaces is read behind an uneven prefix" with s
   (name, args) = each(("trimmed_go_test", ""), ("trimmed_prefixes", "--brief"))
   expect_report(name, 0, args)
 }
+
+test "messages with hashes, bars or badges are passed over" with scenarios {
+  (name, exit_code, args) = each(("inked_messages", 0, ""), ("badges", 4, " --payment"))
+  expect_report(name, u8(exit_code), "--brief{args}")
+}
