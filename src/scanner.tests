@@ -1,5 +1,6 @@
 import ./drawing { Style, draw, painted }
 import ./encoder { code_of }
+import ./formats
 import ./report
 import ./rewriting { Sample, Spelling, skipped, written_out }
 
@@ -344,4 +345,82 @@ test "a code behind progress bars is reported, though it starts in the line of a
 
   log = packed(first.rows(), :returns) + packed(second.rows(), :after_progress_bars)
   expect payloads_in(log.join("")) == ["pay", expected]
+}
+
+type Message =
+  | debug
+  | card
+  | card_in_groups
+  | card_with_dashes
+  | title
+  | rule
+  | bar
+  | bare_bar
+  | labeled_bar
+  | redrawn_bar
+  | gradient_bar
+  | badge
+  | highlighted
+  | plain
+
+table text_of(message: Message) -> Text {
+  :debug            => "##[debug]ok"
+  :card             => "card ############1111"
+  :card_in_groups   => "card #### #### #### 1111"
+  :card_with_dashes => "####-####-####-1111"
+  :title            => "### Checkout ###"
+  :rule             => "-- " + "#".repeat(60)
+  :bar              => " 50%|█████     | 5/10"
+  :bare_bar         => "█████░░░░░ 50%"
+  :labeled_bar      => "sending: ████████"
+  :redrawn_bar      => " 50%|\u{1b}[32m██\u{1b}[0m  |\r100%|\u{1b}[32m████\u{1b}[0m|"
+  :gradient_bar     => List.filled_by(20, i => "\u{1b}[38;5;{20 + i}m█").join("") + "\u{1b}[m 9%"
+  :badge            => "\u{1b}[41m ERROR \u{1b}[0m no answer"
+  :highlighted      => "\u{1b}[44mwaiting for the terminal\u{1b}[0m"
+  :plain            => "waiting for the terminal"
+}
+
+type SmallVersion = Int where 1 <= it <= 4
+type EvenLogger = bare | timed | badged
+
+table prefix_of(logger: EvenLogger) -> Str {
+  :bare   => ""
+  :timed  => "10:00:01 INFO "
+  :badged => "\u{1b}[42m INFO \u{1b}[0m "
+}
+
+data Interruption { at: u8, message: Message, has_prefix: Bool }
+
+test "any messages between a code's rows give the report that plain ones do" (
+  version: SmallVersion,
+  mask: formats.Mask,
+  style: Style,
+  logger: EvenLogger,
+  interruptions: [Interruption; 3],
+  is_scratched: Bool,
+) {
+  set_time_limit(120s)
+  var code = encoder.encode(encoder.byte_segment("pay"), version, 1, mask)
+  if is_scratched { code[10][10] = not code[10][10] }
+  var plain = draw(code, style).map(row => prefix_of(logger) + row)
+  var log = copy plain
+  for Interruption { at, message, has_prefix } in interruptions {
+    line = 1 + Int(at) % (log.size - 1)
+    log.insert(
+      line,
+      if has_prefix { prefix_of(logger) + text_of(message) } else { text_of(message) },
+    )
+    plain.insert(line, "waiting")
+  }
+
+  expect reports(log) == reports(plain) and scan(log, 64) == ["pay"]
+}
+
+test "fewer than 20 messages of any kind may come in a row" {
+  rows = draw(code_of("pay"), Style { is_halved: each(true, false) })
+  (count, is_read) = each((19, true), (20, false))
+  message = text_of(each(Message.all))
+  messages: List<Text> = List.filled_by(count, i => if i % 3 == 1 { "waiting" } else { message })
+  expect scan([copy rows[..9], messages, copy rows[9..]].flat_map(part => part), 64).has("pay")
+    == is_read
 }
