@@ -28,6 +28,8 @@
 12. The brief report has the same codes as the full one, in the same order, with the same line
     numbers, verdicts and exit code. Each code gets one line, besides those that `--payment` adds.
 13. `--brief` changes no message on standard error, and nothing in a report that's made without it.
+14. Trimming trailing spaces, or adding messages between rows, changes neither a code's bytes nor its
+    repairs, within the limits that README.md gives.
 
 ## Other rules
 - `▓` counts as a full block, and `░`, `▒` and a no-break space as blank. A lone `#` is text.
@@ -61,9 +63,9 @@
 - A large code's alignment marks can look like targets with light centers. So a code with two such
   targets, and more than 14 repairs, isn't reported from inside another. Nor is it decoded if all of
   its codewords are zero, which the standard's padding never leaves them.
-- Messages between a code's rows are passed over if they have no blocks, `##` or colored background,
-  and there are fewer than 20 in a row. A code may span up to 512 lines or rows. Among such
-  messages, a row that's all blank is only recognized if it runs along two targets.
+- Messages between a code's rows are passed over, with or without ink, if there are fewer than 20 in
+  a row. A code may span up to 512 lines or rows. Among such messages, a row that's all blank is only
+  recognized if it runs along two targets.
 - When prefixes are uneven, text that's printed over the start of a row can be taken for part of its
   prefix. That row is then left to error correction.
 - A code is reported once 20 lines without ink have followed it, or the log ends, or about 4,000

@@ -123,7 +123,7 @@ exists, or that a bank would accept the payment.
 - Codes that are inverted, turned, mirrored, side by side, inside another, or without a border.
 - Prefixes, even of uneven width or with bars and badges in them, suffixes, lost trailing spaces, and
   a first row that follows a heading while the others are only indented.
-- Other messages between rows.
+- Up to 19 other messages in a row between a code's rows, even with bars, badges or `##` in them.
 - Cursor movements in place of spaces. `ESC[nC` leaves n columns with no color, and directly after
   `ESC[nX` with the same n, it leaves them in the current colors. A missing or zero n is 1. Moves
   fill a row to 1,000 columns at most, and other movements are ignored.
@@ -141,6 +141,10 @@ absent.**
 - If a large code that's mostly zeros has lost a target, its alignment marks can be reported as
   other codes that weren't decoded.
 - A code may span up to 512 lines, counting the messages between its rows.
+- A message that looks like a row is taken for one. That's so if it has five runs of ink with no text
+  between them, or two runs of half blocks. A code that has one row of squares in each line can have
+  rows with less than that. It may then be misread if a message with ink is laid out as its rows
+  are, or has ink after seven or more spaces, or if such a row has words that the others lack.
 - Of two codes that share a target, only one is reported.
 - A log isn't replayed as a terminal would show it. Tabs in place of spaces, twice-escaped text,
   squares over two characters wide, and two codes whose lines alternate aren't read.

@@ -53,7 +53,7 @@ fn Prefix.sizes(self, lines: [Line]) -> List<Int> {
   models = outlines.models(lines)
   List.filled_by(lines.size, at => {
     size = detail_start(lines[at], models[at])
-    if self is :through_badge { badge_end(lines[at].cells, size) } else { size }
+    if self is :through_badge { outlines.badge_end(lines[at].cells, size) } else { size }
   })
 }
 
@@ -97,13 +97,6 @@ fn detail_start(line: Line, models: [Outline]) -> Int {
   model = models.first_where(other => other.words == own.words) else (models.first() else own)
   if own.is_busy() or own.words < model.picture.words_before { return own.picture.start }
   outlines.end_of_words(line.cells, model.picture.words_before + max(own.words - model.words, 0))
-}
-
-// A badge's color goes on after its word.
-fn badge_end(cells: [Cell], word_end: Int) -> Int {
-  if word_end == 0 or cells.get(word_end)?.top is not some(:colored(_)) { return word_end }
-  rest = cells[word_end..]
-  word_end + (rest.find_where(cell => cell != rest[0]) else rest.size)
 }
 
 // A prefix may have a bar or a bullet in it, but a stretch with this much ink is a picture.

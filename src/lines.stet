@@ -64,6 +64,8 @@ pub fn Line.new(number: Int, cells: [Cell], source: Source) -> Line {
   Line { number, source, cells: cells[..end], text_end, outline: Outline(cells) }
 }
 
+pub fn Line.cleared(self) -> Line { Line(@number, [], @source) }
+
 pub fn Line.has_ink(self) -> Bool { not @cells.is_empty() }
 
 // Beyond the line's ends there's paper, since logs often lose their trailing spaces.

@@ -2,6 +2,7 @@
 import ./findings { Finding }
 import ./lines { Line }
 import ./readings { Entry, Pens, Reading }
+import ./sieves
 import ./sightings { Sighting }
 import ./window { Due, Window }
 
@@ -49,6 +50,11 @@ fn sightings_in(entries: [Entry], reading: Reading, reach: Size) -> List<Sightin
 
 fn search_rows(rows: [Line], due: Due, reading: Reading, entries: [Entry]) -> List<Sighting> {
   var found = findings.find_all(rows)
+  for fates in sieves.siftings(rows) {
+    if fates.all(fate => fate is :kept) { continue }
+    found.append(sieves.parts(rows, fates).flat_map(findings.find_all))
+  }
+
   found.retain(finding => due.has(finding.first_line()))
   sightings.trace_back(found, rows, reading, entries)
 }

@@ -1,7 +1,7 @@
 // Takes a log's lines one at a time, and keeps only those that could still be part of a code.
 
 // This many lines in a row without ink end a picture.
-const max_gap = 20
+pub const max_gap = 20
 
 // Lines are counted from 1, in the order that they're added.
 pub type Window<T> {
