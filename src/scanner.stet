@@ -49,12 +49,7 @@ fn sightings_in(entries: [Entry], reading: Reading, reach: Size) -> List<Sightin
 }
 
 fn search_rows(rows: [Line], due: Due, reading: Reading, entries: [Entry]) -> List<Sighting> {
-  var found = findings.find_all(rows)
-  for fates in sieves.siftings(rows) {
-    if fates.all(fate => fate is :kept) { continue }
-    found.append(sieves.parts(rows, fates).flat_map(findings.find_all))
-  }
-
+  var found = sieves.find_all(rows)
   found.retain(finding => due.has(finding.first_line()))
   sightings.trace_back(found, rows, reading, entries)
 }

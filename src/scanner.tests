@@ -424,3 +424,14 @@ test "fewer than 20 messages of any kind may come in a row" {
   expect scan([copy rows[..9], messages, copy rows[9..]].flat_map(part => part), 64).has("pay")
     == is_read
 }
+
+test "a damaged first or last row isn't taken for a message, though a blank one would fit better" {
+  code = encoder.encode(encoder.byte_segment("pay"), 1, 1, each(0..8))
+  (turns, edge) = each((0, 0), (2, 20))
+  var rows = draw(code, Style { is_halved: false, is_inverted: true, turns })
+  rows[edge] = drawing.overprint(rows[edge], 0, "timeout")
+  rows.insert(0, "[█]")
+  rows.insert(1, "start")
+  [(first, last, text)] = reports(rows + ["done"]) else panic("expected one finding")
+  expect (first, last) == (3, 23) and text.contains("repaired: 7 squares")
+}
