@@ -1,0 +1,32 @@
+#!/bin/sh
+# Times the built program, $PROGRAM, on a night's worth of the largest code. It runs in an empty folder.
+set -eu
+code=$(dirname "$0")/largest.log
+"$PROGRAM" --brief "$code" | sed 's/^lines [0-9-]*: //' > payload
+
+noise() {
+  printf ' 50%%|\033[32m██\033[0m  |\r100%%|\033[32m████\033[0m|\n'
+  printf '%s\n' '{"msg":"said \"ok\"\n"}'
+}
+
+# Puts rows into lines in one of three ways.
+packed() {
+  case $(($1 % 3)) in
+    0) cat ;;
+    1) tr '\n' '\r'; echo ;;
+    2) printf '{"msg":"'; sed 's/\x1b/\\u001b/g; s/$/\\n/' | tr -d '\n'; echo '"}' ;;
+  esac
+}
+
+# Checks that the file log gives the payload this many times, and nothing else, in time.
+expect_payloads() {
+  timeout "$2" "$PROGRAM" --brief log > out || { echo "$3: failed, or took over $2 seconds"; exit 1; }
+  for _ in $(seq "$1"); do cat payload; done > expected
+  sed 's/^lines [0-9-]*: //' out | cmp - expected
+}
+
+for _ in $(seq 100); do noise; cat "$code"; done > log
+expect_payloads 100 10 'noise before each code'
+
+for i in $(seq 100); do packed "$i" < "$code"; done > log
+expect_payloads 100 10 'lines, carriage returns and strings by turns'
