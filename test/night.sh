@@ -30,3 +30,39 @@ expect_payloads 100 10 'noise before each code'
 
 for i in $(seq 100); do packed "$i" < "$code"; done > log
 expect_payloads 100 10 'lines, carriage returns and strings by turns'
+
+# Whatever is around and among the codes, the time stays in proportion to that of a quiet log.
+count=24
+for _ in $(seq $count); do cat "$code"; done > log
+start=$(date +%s%N)
+expect_payloads $count 10 'a quiet log'
+limit=$((3 + 15 * ($(date +%s%N) - start) / 1000000000))
+
+worn() {
+  case $1 in
+    whole) cat ;;
+    scratched) sed '20,24s/▀/▄/3' ;;
+    cut_off) sed '$d' ;;
+  esac
+}
+
+logged() {
+  case $1 in
+    bare) cat ;;
+    workers) awk '{ sub(/ *$/, ""); print "worker-" NR * NR % 150, $0 }' ;;
+    colors) awk '{ printf "\033[42m INFO \033[0m %d \033[3%dm%s\033[0m\n", NR + 70, 1 + NR % 6, $0 }' ;;
+  esac
+}
+
+for wear in whole scratched cut_off; do
+  for logger in bare workers colors; do
+    worn $wear < "$code" | logged $logger > rows
+    for i in $(seq $count); do
+      noise
+      head -n 30 rows | packed "$i"
+      noise
+      tail -n +31 rows | packed "$i"
+    done > log
+    expect_payloads $count $limit "$wear codes from a $logger logger"
+  done
+done
