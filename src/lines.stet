@@ -27,6 +27,8 @@ table kind_of(character: Char) -> Kind {
 
 pub data Cell { top: Shade, bottom: Shade, kind: Kind = :other }
 
+pub const paper = Cell { top: :paper, bottom: :paper }
+
 pub fn Cell.is_text(self) -> Bool { @top is :text }
 
 pub fn Cell.has_ink(self) -> Bool {

@@ -1,6 +1,6 @@
 // How a line's text and ink are laid out, which shows where a row of a code could be in it.
 import ./layout
-import ./lines { Cell, Line }
+import ./lines { Cell, Line, paper }
 
 // Text cuts a line into stretches. One's detail is how often its cells change, so a bar has 2.
 pub data Stretch { start: Int = 0, words_before: Int = 0, indent: Int = 0, detail: Int = 0 }
@@ -67,8 +67,6 @@ pub fn end_of_words(cells: [Cell], count: Int) -> Int {
 
   at
 }
-
-const paper = Cell { top: :paper, bottom: :paper }
 
 fn detail_of(stretch: [Cell]) -> Int {
   var detail = 0, last = paper, before_last = paper

@@ -16,6 +16,8 @@ pub data Reading { returns: Returns, backslashes: Backslashes }
 // Each line is one row, of the characters that are in the log.
 const literal = Reading { returns: :ignored, backslashes: :nothing }
 
+const fullest = Reading { returns: :end, backslashes: :characters_and_line_feeds }
+
 // The colors in force, without and with those that were written out.
 pub data Pens { literal: Pen = Pen {}, unescaped: Pen = Pen {} }
 
@@ -26,10 +28,11 @@ data Signs { has_return: Bool = false, has_character: Bool = false, has_line_fee
 pub type Entry {
   pub readonly number: Int,
   pub readonly has_ink: Bool,  // in any reading
-  has_stacked_ink: Bool,       // in two or more rows, if it's split
-  bytes: List<u8>,
+  pub readonly is_left_out: Bool = false,
+  inked_rows: Int,  // if it's split
+  pub readonly bytes: List<u8>,
   signs: Signs,
-  pens: Pens,  // before the line
+  pub readonly pens: Pens,  // before the line
 }
 
 // Leaves `pens` as they are after the line.
@@ -39,7 +42,6 @@ pub fn Entry.new(number: Int, bytes: [u8], edit pens: Pens) -> Entry {
   has_literal_ink = lines.has_ink(bytes, edit pens.literal)
   var inked_rows = 0
   if signs != Signs {} {
-    fullest = Reading { returns: :end, backslashes: :characters_and_line_feeds }
     fullest.each_span(bytes, (start, end, _) => {
       text = unescaping.unescaped(bytes[start..end])
       if lines.has_ink(text, edit pens.unescaped) { inked_rows += 1 }
@@ -51,8 +53,29 @@ pub fn Entry.new(number: Int, bytes: [u8], edit pens: Pens) -> Entry {
   }
 
   has_ink = has_literal_ink or inked_rows > 0
-  Entry { number, has_ink, has_stacked_ink: inked_rows > 1, bytes, signs, pens: before }
+  Entry { number, has_ink, inked_rows, bytes, signs, pens: before }
 }
+
+// A message without ink, in place of this line.
+pub fn Entry.left_out(self) -> Entry {
+  Entry {
+    number: @number,
+    has_ink: false,
+    is_left_out: true,
+    inked_rows: 0,
+    bytes: [],
+    signs: Signs {},
+    pens: @pens,
+  }
+}
+
+// A `\n` that's outside any string, and doesn't part many rows, may be text over a row.
+fn Entry.likely_reading(self) -> Reading {
+  is_packed = @bytes.has('"') or (@inked_rows > 2 and not @signs.has_return)
+  if is_packed { fullest } else { Reading { ..fullest, backslashes: :characters } }
+}
+
+pub fn Entry.is_stacked(self) -> Bool { @inked_rows > 1 }
 
 fn signs_in(bytes: [u8]) -> Signs {
   var signs = Signs { has_return: bytes.has('\r') }, at = bytes.find_or_end('\\')
@@ -78,7 +101,10 @@ pub fn all_for(entries: [Entry]) -> List<Reading> {
 
   var tried = List<Backslashes>()
   if entries.any(entry => entry.signs.has_line_feed) { tried.push(:characters_and_line_feeds) }
-  if entries.any(entry => entry.signs.has_character) { tried.push(:characters) }
+  if entries.any(entry => entry.signs.has_character or entry.pens.unescaped != entry.pens.literal) {
+    tried.push(:characters)
+  }
+
   tried.push(:nothing)
   has_return = entries.any(entry => entry.signs.has_return)
   var all = tried.flat_map(backslashes => {
@@ -88,7 +114,7 @@ pub fn all_for(entries: [Entry]) -> List<Reading> {
   })
 
   // With no rows to take apart, splitting would only put scraps of text between a code's rows.
-  if not entries.any(entry => entry.has_stacked_ink) { all.sort_by(reading => reading.splits()) }
+  if not entries.any(entry => entry.is_stacked()) { all.sort_by(reading => reading.splits()) }
   all
 }
 
@@ -98,20 +124,26 @@ fn Reading.splits(self) -> Bool {
 
 // Passes on the rows one at a time, since moves can make them far larger than their bytes.
 pub fn Reading.each_row(self, entries: [Entry], handle: fn(List<Cell>, Source)) {
-  first = entries.first() else return
-  var pen = if @backslashes is :nothing { first.pens.literal } else { first.pens.unescaped }
-  for index, entry in entries {
-    @each_span(entry.bytes, (start, end, role) => {
-      text = @text_of(entry.bytes[start..end])
-      cells = lines.read_cells(text, edit pen)
-      if role is :overwritten { return }
+  for index, entry in entries { @each_row_of(entry, index, handle) }
+}
 
-      // The rest of a record doesn't come between the rows of one string and those of the next.
-      var fresh_pen = Pen {}
-      if role is :outside_string and not lines.has_ink(text, edit fresh_pen) { return }
-      handle(cells, Source { index, start, end })
-    })
-  }
+// The same, with each line read in the way that's most likely right for it.
+pub fn each_likely_row(entries: [Entry], handle: fn(List<Cell>, Source)) {
+  for index, entry in entries { entry.likely_reading().each_row_of(entry, index, handle) }
+}
+
+fn Reading.each_row_of(self, entry: Entry, index: Int, handle: fn(List<Cell>, Source)) {
+  var pen = if @backslashes is :nothing { entry.pens.literal } else { entry.pens.unescaped }
+  @each_span(entry.bytes, (start, end, role) => {
+    text = @text_of(entry.bytes[start..end])
+    cells = lines.read_cells(text, edit pen)
+    if role is :overwritten { return }
+
+    // The rest of a record doesn't come between the rows of one string and those of the next.
+    var fresh_pen = Pen {}
+    if role is :outside_string and not lines.has_ink(text, edit fresh_pen) { return }
+    handle(cells, Source { index, start, end })
+  })
 }
 
 fn Reading.text_of(self, row: [u8]) -> List<u8> {

@@ -2,6 +2,7 @@
 import ./findings { Finding }
 import ./lines { Line }
 import ./readings { Entry, Pens, Reading }
+import ./sections
 import ./sieves
 import ./sightings { Sighting }
 import ./window { Due, Window }
@@ -29,8 +30,12 @@ pub fn Scanner.finish(edit self) -> List<Finding> {
 }
 
 fn search(entries: [Entry], due: Due, reach: Size) -> List<Finding> {
-  seen = readings.all_for(entries).flat_map(reading => sightings_in(entries, reading, reach))
-  var found = sightings.merge(seen)
+  var found = List<Finding>()
+  sections.each_in(entries, reach, section => {
+    seen = readings.all_for(section).flat_map(reading => sightings_in(section, reading, reach))
+    found.append(sightings.merge(seen))
+  })
+
   found.retain(finding => due.has(finding.first_line()))
   found
 }
@@ -41,7 +46,9 @@ fn sightings_in(entries: [Entry], reading: Reading, reach: Size) -> List<Sightin
   var window = Window<Line>(reach + 1), seen = List<Sighting>()
   reading.each_row(entries, (cells, source) => {
     row = Line(window.line_count + 1, cells, source)
-    has_ink = row.has_ink()
+
+    // A line that was left out can stand for a lost first row, so the window has to keep it.
+    has_ink = row.has_ink() or entries[source.index].is_left_out
     seen.append(window.add(row, has_ink, (rows, due) => search_rows(rows, due, reading, entries)))
   })
 

@@ -435,3 +435,12 @@ test "a damaged first or last row isn't taken for a message, though a blank one 
   [(first, last, text)] = reports(rows + ["done"]) else panic("expected one finding")
   expect (first, last) == (3, 23) and text.contains("repaired: 7 squares")
 }
+
+test "a code isn't cut in two by a smaller one beside it, though they line up in different ways" {
+  style = Style { is_halved: false, is_trimmed: each(true, false) }
+  (large, small) =
+    (draw(code_of("large", 7), style), draw(code_of("small", 1), Style { is_halved: false }))
+  rows =
+    List.filled_by(large.size, i => "{i + 65}: {small.get(i - 10) else " ".repeat(21)}  {large[i]}")
+  expect scan(rows, 64) == ["large", "small"]
+}
