@@ -99,18 +99,23 @@ fn signs_in(bytes: [u8]) -> Signs {
 pub fn all_for(entries: [Entry]) -> List<Reading> {
   claim result.has(literal)
 
-  var tried = List<Backslashes>()
-  if entries.any(entry => entry.signs.has_line_feed) { tried.push(:characters_and_line_feeds) }
-  if entries.any(entry => entry.signs.has_character or entry.pens.unescaped != entry.pens.literal) {
-    tried.push(:characters)
+  // A line without ink is a message in every reading, though it may set colors for the others.
+  var signs = Signs {}
+  for entry in entries {
+    if not entry.has_ink { continue }
+    signs.has_return |= entry.signs.has_return
+    signs.has_line_feed |= entry.signs.has_line_feed
+    signs.has_character |= entry.signs.has_character or entry.pens.unescaped != entry.pens.literal
   }
 
+  var tried = List<Backslashes>()
+  if signs.has_line_feed { tried.push(:characters_and_line_feeds) }
+  if signs.has_character { tried.push(:characters) }
   tried.push(:nothing)
-  has_return = entries.any(entry => entry.signs.has_return)
   var all = tried.flat_map(backslashes => {
     Returns.all
       .map(returns => Reading { returns, backslashes })
-      .filter(reading => has_return or reading.returns is :ignored)
+      .filter(reading => signs.has_return or reading.returns is :ignored)
   })
 
   // With no rows to take apart, splitting would only put scraps of text between a code's rows.

@@ -5,6 +5,7 @@ import ./canvas { Canvas }
 import ./grid { Square, square_of }
 import ./layout { Point, target_side }
 import ./lines { Shade }
+import ./raster { Raster }
 
 // The ways to draw a square, with its size in pixels.
 pub table Scale       | width: Int | height: Int | label: Str {
@@ -74,6 +75,23 @@ pub fn Target.matches(self, canvas: Canvas, limit: Int) -> Bool {
   true
 }
 
+// A quick test that nearly every other patch fails. It looks at just one pixel of each square.
+fn Target.may_match(self, pixels: Raster) -> Bool {
+  (dark, light) = (raster.number_of(@look.dark), raster.number_of(@look.light))
+  (corner, width, height) = (@pixel(-3, -3), @look.scale.width, @look.scale.height)
+  var flaws = 0
+  for y in 0..target_side {
+    for x in 0..target_side {
+      expected = if layout.is_dark_in_target(x, y) { dark } else { light }
+      flaws += Int(pixels.at(corner.x + x * width, corner.y + y * height) != expected)
+    }
+
+    if flaws > max_flaws { return false }
+  }
+
+  true
+}
+
 // A target is found from any of its three middle rows or columns, where it has a stripe of three
 // dark squares between light ones. Both are searched, so that turning a damaged one can't hide it.
 pub fn find_all(canvas: Canvas) -> Set<Target> {
@@ -82,20 +100,21 @@ pub fn find_all(canvas: Canvas) -> Set<Target> {
     if target.is_perfect(canvas) { result.has(target) }
   }
 
+  pixels = Raster(canvas)
   var found = Set<Target>()
   for y in 0..canvas.height() {
     invariant every target: Target {
       if target.is_perfect(canvas) and target.center.y < y { found.has(target) }
     }
 
-    add_targets_on_row(canvas, y, edit found)
-    add_targets_down_from(canvas, y, edit found)
+    add_targets_on_row(canvas, pixels, y, edit found)
+    add_targets_down_from(canvas, pixels, y, edit found)
   }
 
   found
 }
 
-fn add_targets_on_row(canvas: Canvas, y: Int, edit found: Set<Target>) {
+fn add_targets_on_row(canvas: Canvas, pixels: Raster, y: Int, edit found: Set<Target>) {
   proved require 0 <= y < canvas.height()
   claim every target: Target {
     if (old found).has(target) or (target.is_perfect(canvas) and target.center.y == y) {
@@ -117,20 +136,30 @@ fn add_targets_on_row(canvas: Canvas, y: Int, edit found: Set<Target>) {
       }
     }
 
-    dark = canvas.shade(Point { x: start, y })
+    dark = pixels.at(start, y)
     var after = start + 1
-    while after < end and canvas.shade(Point { x: after, y }) == dark {
-      invariant start < after <= end and every x in start..after { canvas.shade_at(x, y) == dark }
+    while after < end and pixels.at(after, y) == dark {
+      invariant start < after <= end
+        and every x in start..after { canvas.shade_at(x, y) == canvas.shade_at(start, y) }
 
       after += 1
     }
 
-    add_targets_on_stripe(canvas, Point { x: start, y }, after - start, edit found)
+    if after - start is 3 | 6 {
+      add_targets_on_stripe(canvas, pixels, Point { x: start, y }, after - start, edit found)
+    }
+
     start = after
   }
 }
 
-fn add_targets_on_stripe(canvas: Canvas, start: Point, length: Int, edit found: Set<Target>) {
+fn add_targets_on_stripe(
+  canvas: Canvas,
+  pixels: Raster,
+  start: Point,
+  length: Int,
+  edit found: Set<Target>,
+) {
   claim every target: Target {
     if (old found).has(target) { found.has(target) }
   }
@@ -163,13 +192,13 @@ fn add_targets_on_stripe(canvas: Canvas, start: Point, length: Int, edit found: 
 
       center = Point { x: start.x + scale.width, y: start.y + rows_down * scale.height }
       target = Target { center, look: Look { scale, dark, light } }
-      if target.matches(canvas, max_flaws) { found.add(target) }
+      if target.may_match(pixels) and target.matches(canvas, max_flaws) { found.add(target) }
     }
   }
 }
 
 // Adds the targets of the stripes that run down from this row of pixels.
-fn add_targets_down_from(canvas: Canvas, y: Int, edit found: Set<Target>) {
+fn add_targets_down_from(canvas: Canvas, pixels: Raster, y: Int, edit found: Set<Target>) {
   proved require 0 <= y < canvas.height()
   claim every target: Target {
     if (old found).has(target) { found.has(target) }
@@ -180,21 +209,24 @@ fn add_targets_down_from(canvas: Canvas, y: Int, edit found: Set<Target>) {
   // An inverted stripe can be beyond the end of its line, but then the ink above it isn't.
   (above, here) = (canvas.span(y - 1), canvas.span(y))
   for x in min(above.0, here.0)..max(above.1, here.1) {
-    dark = canvas.shade(Point { x, y })
-    light = canvas.shade(Point { x, y: y - 1 })
-    if dark is :text or light is :text or light == dark { continue }
-    var length = 1
-    while length <= longest_stripe and canvas.shade(Point { x, y: y + length }) == dark {
-      length += 1
+    (stripe, edge) = (pixels.at(x, y), pixels.at(x, y - 1))
+    if (stripe == edge) | (pixels.at(x, y + 1) != stripe) | (pixels.at(x, y + 2) != stripe) {
+      continue
     }
 
-    if canvas.shade(Point { x, y: y + length }) != light { continue }
+    var length = 3
+    while length <= longest_stripe and pixels.at(x, y + length) == stripe { length += 1 }
+    if pixels.at(x, y + length) != edge { continue }
+
+    dark = canvas.shade(Point { x, y })
+    light = canvas.shade(Point { x, y: y - 1 })
+    if dark is :text or light is :text { continue }
     for scale in Scale.all {
       if length != 3 * scale.height or y % scale.height != 0 { continue }
       for columns_right in -1..2 {
         center = Point { x: x + columns_right * scale.width, y: y + scale.height }
         target = Target { center, look: Look { scale, dark, light } }
-        if not found.has(target) and target.matches(canvas, max_flaws) { found.add(target) }
+        if target.may_match(pixels) and target.matches(canvas, max_flaws) { found.add(target) }
       }
     }
   }
