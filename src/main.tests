@@ -373,3 +373,9 @@ test "messages with hashes, bars or badges are passed over" with scenarios {
   (name, exit_code, args) = each(("inked_messages", 0, ""), ("badges", 4, " --payment"))
   expect_report(name, u8(exit_code), "--brief{args}")
 }
+
+test "a code that lost its last line doesn't hide the next" with scenarios {
+  (name, exit_code, args) =
+    each(("cut_off_payments", 4, " --payment"), ("cut_off_and_kanji", 3, ""))
+  expect_report(name, u8(exit_code), "--brief{args}")
+}
