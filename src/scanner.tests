@@ -444,3 +444,52 @@ test "a code isn't cut in two by a smaller one beside it, though they line up in
     List.filled_by(large.size, i => "{i + 65}: {small.get(i - 10) else " ".repeat(21)}  {large[i]}")
   expect scan(rows, 64) == ["large", "small"]
 }
+
+type Content = payment | scratched | kanji | too_large | ruined | micro
+type LostLines = Int where 0 <= it <= 8
+type Pause = Int where 0 <= it <= 3
+
+data Printing {
+  content: Content,
+  version: SmallVersion,
+  mask: formats.Mask,
+  lost: LostLines,
+  pause: Pause,
+}
+
+fn Printing.rows(self, name: Str, style: Style) -> List<Text> {
+  pay = encoder.byte_segment(name)
+  var code = match @content {
+    :payment | :scratched => encoder.encode(pay, @version, 3, @mask)
+    :kanji => encoder.encode(pay + "1000000000010110110011111", @version, 3, @mask)
+    :too_large => encoder.noise_code(26)
+    :ruined => encoder.draw(List.filled_by(26, i => i), 1, 0, @mask)
+    :micro => encoder.code_from_rows(encoder.micro_frame)
+  }
+
+  if @content is :scratched {
+    for x in 9..13 { code[12][x] = not code[12][x] }
+  }
+
+  rows = draw(code, style)
+  copy rows[..max(rows.size - @lost, 4)]
+}
+
+test "each code is reported as it would be if the others' rows were plain messages" (
+  first: Printing,
+  second: Printing,
+  style: Style,
+  logger: EvenLogger,
+) {
+  set_time_limit(120s)
+  borderless = Style { ..style, border: 0 }
+  printings = [Printing { ..first, lost: each(1, first.lost) }, second]
+  parts = List.filled_by(2, i => {
+    messages: List<Text> = List.filled(printings[i].pause, "retry")
+    (printings[i].rows("p{i}", borderless) + messages).map(row => prefix_of(logger) + row)
+  })
+
+  silenced: List<List<Text>> = parts.map(part => List.filled(part.size, "waiting"))
+  expect reports(parts[0] + parts[1])
+    == reports(parts[0] + silenced[1]) + reports(silenced[0] + parts[1])
+}
