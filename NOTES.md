@@ -1,12 +1,7 @@
 # Notes
 
 ## Open questions about the spec
-- Should `--brief` double a payload's backslashes, as the full report does? The ticket only names
-  the one before a quote. They aren't doubled, so that JSON can be pasted as it is. One that would
-  look like the start of a `\xhh` is written as `\x5c`, so the exact bytes can still be read back.
-- Is `\x6eot decoded: …` acceptable for a payload that begins with `not decoded:`? As the ticket has
-  it, that payload's brief line would pass for a refusal, against rule 6. So its first letter is
-  written as a byte.
+None.
 
 ## Rules that must always hold
 1. A payload is printed only after its error-correction check passes, and only if a code in the log
@@ -30,6 +25,8 @@
 13. `--brief` changes no message on standard error, and nothing in a report that's made without it.
 14. Trimming trailing spaces, or adding messages between rows, changes neither a code's bytes nor its
     repairs, within the limits that README.md gives.
+15. A code that's read when it's alone is also reported when other codes, whole or cut off, come
+    before or after it.
 
 ## Other rules
 - `▓` counts as a full block, and `░`, `▒` and a no-break space as blank. A lone `#` is text.
@@ -56,7 +53,10 @@
   one needs none of them.
 - A perfect target that belongs to no whole code is reported as incomplete, one line for each. So a
   code that was cut off usually gets two.
-- Where two readings share a target, only one is reported: the one with fewer repairs, or if they
+- Each code is read as if the rows of the codes before and after it were plain messages. One of those
+  can stand for its lost first or last row, so two codes can be given the same line number.
+- A row that two codes could have goes to the one that it fits better, or else to the later one.
+- Otherwise, where two readings share a target, only one is reported: the one with fewer repairs, or if they
   tie, the one whose payload sorts first.
 - A code that's printed inside another is reported, and so is the other. Targets that lie within a
   reported code, and have neither timing lines nor checked data, aren't.

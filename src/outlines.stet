@@ -3,7 +3,13 @@ import ./layout
 import ./lines { Cell, Line, paper }
 
 // Text cuts a line into stretches. One's detail is how often its cells change, so a bar has 2.
-pub data Stretch { start: Int = 0, words_before: Int = 0, indent: Int = 0, detail: Int = 0 }
+pub data Stretch {
+  start: Int = 0,
+  words_before: Int = 0,
+  indent: Int = 0,
+  ink: Int = 0,
+  detail: Int = 0,
+}
 
 pub data Outline {
   words: Int = 0,
@@ -27,6 +33,11 @@ pub fn Outline.is_bar(self) -> Bool {
   @picture.detail <= bar_detail and @picture.indent < layout.target_side
 }
 
+// As a first or last row is, if the rest of it was printed over.
+pub fn Outline.is_target_edge(self) -> Bool {
+  @picture.ink == layout.target_side or @picture.ink == 2 * layout.target_side
+}
+
 pub fn Outline.new(cells: [Cell]) -> Outline {
   var outline = Outline {}, start = 0
   while start < cells.size {
@@ -35,7 +46,8 @@ pub fn Outline.new(cells: [Cell]) -> Outline {
     detail = detail_of(stretch)
     if not outline.is_busy() and detail >= outline.picture.detail {
       indent = stretch.find_where(cell => cell.has_ink()) else 0
-      outline.picture = Stretch { start, words_before: outline.words, indent, detail }
+      ink = stretch.count(cell => cell.has_ink())
+      outline.picture = Stretch { start, words_before: outline.words, indent, ink, detail }
     }
 
     outline.detail += detail

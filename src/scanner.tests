@@ -490,6 +490,48 @@ test "each code is reported as it would be if the others' rows were plain messag
   })
 
   silenced: List<List<Text>> = parts.map(part => List.filled(part.size, "waiting"))
-  expect reports(parts[0] + parts[1])
-    == reports(parts[0] + silenced[1]) + reports(silenced[0] + parts[1])
+  alone = [reports(parts[0] + silenced[1]), reports(silenced[0] + parts[1])]
+  together = reports(parts[0] + parts[1])
+
+  // A scrap is what's left of a code that's incomplete, or of a Micro QR code.
+  is_cut_micro = printings.map(printing => printing.content is :micro and printing.lost > 0)
+  is_whole = alone.map(found => found.any(((_, _, text)) => not text.contains("incomplete")))
+  if not is_whole.has(false) and not is_cut_micro.has(true) {
+    expect together == alone[0] + alone[1]
+  } else if printings[0].lost <= 1 or not is_cut_micro[1] {
+    // A scrap may pass for damaged rows of the other code, as README.md says. That only hides one
+    // that lost several rows, and only if the scrap has no target on that side.
+    for i, found in alone {
+      expect is_cut_micro[i] or what_is_read(found).all(line => what_is_read(together).has(line))
+    }
+  }
+}
+
+// The lines that give a payload, or name a size or an encoding.
+fn what_is_read(found: [(Int, Int, Text)]) -> List<Text> {
+  found.flat_map(((_, _, text)) => {
+    text.lines()
+      .filter(line => line.starts_with("payload") or line.contains("unsupported"))
+      .map(line => copy line)
+  })
+}
+
+test "a code that lost its last line takes none from the top half of the next" {
+  style = Style { is_halved: each(true, false), turns: each(0..4) }
+  rows = draw(encoder.encode(encoder.byte_segment("pay"), 2, 3, 0), style)
+  var log = copy rows
+  _ = log.pop()
+  log.grow_by(each(0, 2), "retry")
+  top: List<Text> = copy draw(code_of("next", 3), style)[..9]
+  waiting: List<Text> = List.filled(log.size, "waiting")
+  expect reports(log + top) == reports(log + waiting) + reports(waiting + top)
+}
+
+test "a last row that's printed over, but for its target's edge, is still the code's" {
+  code = encoder.encode(encoder.byte_segment("pay"), 1, 3, 0)
+  var rows = draw(code, Style { is_halved: false })
+  rows[20] = drawing.overprint(rows[20], 8, "retry, retry!")
+  [(first, last, text)] = reports(rows + each([], ["done"])) else panic("expected one finding")
+  expect (first, last) == (1, 21)
+  expect text.contains("repaired: {code[20][8..].count(is_dark => is_dark)} squares")
 }

@@ -4,7 +4,7 @@
 import ./lines { Line, Source }
 import ./plots { Band, Plot }
 import ./readings { Entry, Pens }
-import ./surveys
+import ./surveys { most_lost_rows }
 import ./unescaping
 import ./window { Due, Window }
 
@@ -15,7 +15,7 @@ type Position = (Int, Int)
 pub fn each_in(entries: [Entry], reach: Size, handle: fn([Entry])) {
   last = entries.last() else return
   var cutter = Cutter { entries }, done: Position = (0, 0)
-  for bands in plots.grouped(plots_in(entries, reach)) {
+  for bands in plots.grouped(plots.untangled(plots_in(entries, reach))) {
     start = start_of(bands[0].source, entries)
     end = end_of(bands[bands.size - 1].source, entries)
     used = Set.of(bands.map(band => band.source.index))
@@ -53,10 +53,6 @@ fn end_of(row: Source, entries: [Entry]) -> Position {
   if not entry.is_stacked() { return (row.index, entry.bytes.size) }
   (row.index, row.end + (unescaping.character_at(entry.bytes[row.end..])?.1 else 0))
 }
-
-// A code can be found without this many of its first or last rows, if there are messages in their
-// place.
-const most_lost_rows = 3
 
 // `pens` are the colors in force at `at`, which saves reading a long line again for each code in
 // it.

@@ -46,7 +46,7 @@ fn Sieve.fate(self, line: Line, models: [Outline]) -> Fate {
   is_alike = peers.any(peer => peer.picture.words_before == own.picture.words_before)
   if own.is_bar() and not is_alike and not peers.is_empty() { return :cleared }
   is_kept = match self {
-    :all_but_lone_bars => is_alike or not own.is_bar() or own.is_speckled()
+    :all_but_lone_bars => is_alike or not own.is_bar() or own.is_speckled() or own.is_target_edge()
     :all_but_bars => not own.is_bar()
     :alike => is_alike
     :alike_but_bars => is_alike and not own.is_bar()

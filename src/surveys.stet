@@ -6,21 +6,51 @@ import ./frames { Frame }
 import ./grid { Grid, Square, square_of }
 import ./layout { Point, target_side }
 import ./lines { Line }
+import ./micro
 import ./outlines { Outline }
 import ./plots { Band, Plot }
 import ./sieves
-import ./targets
+import ./targets { Target }
+
+// A code can be found without this many of its first or last rows, if messages take their place.
+pub const most_lost_rows = 3
 
 // `rows` are consecutive. One code may get several plots, which don't all have the right rows.
 pub fn plots_in(rows: [Line]) -> List<Plot> {
   if not rows.any(row => row.outline.is_busy()) { return [] }
-  var survey = Survey {}, settled = List<Plot>()
-  for fates in sieves.siftings(rows) {
-    for part in sieves.parts(rows, fates) { settled.append(survey.look_over(part)) }
-    if not settled.is_empty() { return with_plots_between(settled, rows) }
+  var survey = Survey {}
+  settled = survey.look_over_siftings(rows)
+  if not settled.is_empty() { return with_plots_between(settled, rows) }
+
+  // What follows a lone target may be a code that only messages would make whole.
+  var tops = plots.lone_targets(survey.plots.keys()).map(plot => plot.first() - rows[0].number)
+  tops.sort()
+  tops.dedup()
+  for i, top in tops {
+    scrap = rows[top..tops.get(i + 1) else rows.size]
+    size = 1 + (scrap.find_last_where(row => not row.outline.is_bar()) else continue)
+    messages = rows[top + size..].first_items(most_lost_rows).map(row => row.cleared())
+    survey.plots.extend(survey.look_over_siftings(scrap[..size] + messages))
   }
 
-  survey.plots
+  found = survey.plots.keys()
+  found.map(plot => {
+    if plot.standing is :target { return plot }
+    Plot { ..plot, bands: plot.bands.filter(band => not is_stray(band, plot, found, rows)) }
+  })
+}
+
+// Whether it's a first or last row that fits badly, and begins a picture that has no plot there:
+// another code's border, or what's left of a code that has no target on that side.
+fn is_stray(band: Band, plot: Plot, found: [Plot], rows: [Line]) -> Bool {
+  if band.row != plot.first() and band.row != plot.last() { return false }
+  step = if band.row == plot.first() { -1 } else { 1 }
+  at = band.row - rows[0].number
+  next = rows.get(at + step)  // If there's none, a settled code may be there.
+  if rows[at].outline.is_bar() { return band.target_flaws > 0 and next?.has_ink() != false }
+  band.target_flaws > 1
+    and next?.outline.is_busy() == true
+    and not found.any(other => other.spans(band.row + step))
 }
 
 // The rows between the settled plots have fewer ways to be read than all of them together.
@@ -38,28 +68,43 @@ fn with_plots_between(take settled: List<Plot>, rows: [Line]) -> List<Plot> {
 type Verdict = repaired(Grid) | passed | failed
 
 type Survey {
-  plots: List<Plot> = [],
+  plots: Set<Plot> = Set(),
   verdicts: Map<Grid, Verdict> = Map(),  // since many canvases show the same grid
+}
+
+// Returns the settled plots of the first sifting that has any.
+fn Survey.look_over_siftings(edit self, rows: [Line]) -> List<Plot> {
+  var settled = List<Plot>()
+  for fates in sieves.siftings(rows) {
+    for part in sieves.parts(rows, fates) { settled.append(@look_over(part)) }
+    if not settled.is_empty() { break }
+  }
+
+  settled
 }
 
 // Adds the plots on each canvas, until one has some that are settled. Returns those.
 fn Survey.look_over(edit self, part: [Line]) -> List<Plot> {
   if not part.any(line => line.outline.is_busy()) { return [] }
   for picture in canvas.all_of(part) {
-    found = @plots_on(picture, part)
+    sighted = targets.find_all(picture)
+    found = @plots_on(sighted, picture, part)
     alone = found.filter(plot => is_alone(plot, found, part))
-    settled = alone.filter(plot => plot.is_settled)
+    settled = alone.filter(plot => plot.standing is :settled)
     if not settled.is_empty() { return settled }
-    for plot in alone { @plots.push_unique(plot) }
+    @plots.extend(alone)
+    for corner in sighted {
+      if corner.matches(picture, 0) { @plots.add(plot_at(corner, picture, part)) }
+    }
   }
 
   []
 }
 
 // A frame is a code if it has its timing or passes the check.
-fn Survey.plots_on(edit self, picture: Canvas, part: [Line]) -> List<Plot> {
+fn Survey.plots_on(edit self, sighted: Set<Target>, picture: Canvas, part: [Line]) -> List<Plot> {
   var found = List<Plot>(), decoded = Set<Point>()
-  for standing in frames.find_all(targets.find_all(picture)).sorted_by(frame => frame.side) {
+  for standing in frames.find_all(sighted).sorted_by(frame => frame.side) {
     has_timing = standing.has_timing(picture)
     if standing.is_hollow(picture) or (not has_timing and decoded.has(standing.corner.center)) {
       continue
@@ -73,8 +118,7 @@ fn Survey.plots_on(edit self, picture: Canvas, part: [Line]) -> List<Plot> {
 
     if verdict is :failed and not has_timing { continue }
     if verdict is :repaired(_) {
-      decoded.extend(target_corners(frame)
-        .map(at => frame.pixel(Point { x: at.x + 3, y: at.y + 3 })))
+      decoded.extend(target_centers(frame).map(center => frame.pixel(center)))
     }
 
     found.push(plot_of(frame, verdict, picture, part))
@@ -93,29 +137,29 @@ fn Survey.verdict_on(edit self, take received: Grid) -> Verdict {
   })
 }
 
-// The top left square of each target.
-fn target_corners(frame: Frame) -> [Point; 3] {
-  far = frame.side - target_side
-  [Point { x: 0, y: 0 }, Point { x: far, y: 0 }, Point { x: 0, y: far }]
+// A frame that's smaller than version 1 has just one.
+fn target_centers(frame: Frame) -> List<Point> {
+  far = frame.side - 4
+  if frame.side < layout.side_of(1) { return [Point { x: 3, y: 3 }] }
+  [Point { x: 3, y: 3 }, Point { x: far, y: 3 }, Point { x: 3, y: far }]
 }
 
-// The squares that we know the right shade of, which are just the targets' unless it was decoded.
-fn each_known_square(frame: Frame, verdict: Verdict, handle: fn(Point, Square)) {
-  if verdict is :repaired(code) {
-    for y in 0..frame.side {
-      for x in 0..frame.side { handle(Point { x, y }, code.at(Point { x, y })) }
-    }
+// Passes on the squares that we know the right shade of, and whether each is in a target or its
+// light margin. Those are all that we know, unless the code was decoded.
+fn each_known_square(frame: Frame, verdict: Verdict, handle: fn(Point, Square, Bool)) {
+  centers = target_centers(frame)
+  for y in 0..frame.side {
+    for x in 0..frame.side {
+      point = Point { x, y }
+      var ring = frame.side
+      for center in centers {
+        ring = min(ring, max((x - center.x).abs(), (y - center.y).abs()))
+      }
 
-    return
-  }
-
-  for corner in target_corners(frame) {
-    for y in 0..target_side {
-      for x in 0..target_side {
-        handle(
-          Point { x: corner.x + x, y: corner.y + y },
-          square_of(layout.is_dark_in_target(x, y)),
-        )
+      if ring <= 4 {
+        handle(point, square_of(ring is 0 | 1 | 3), true)
+      } else if verdict is :repaired(code) {
+        handle(point, code.at(point), false)
       }
     }
   }
@@ -138,9 +182,11 @@ fn plot_of(frame: Frame, verdict: Verdict, picture: Canvas, part: [Line]) -> Plo
     some(Band { row: line.number, source: line.source, start: place.column, end })
   })
 
-  each_known_square(frame, verdict, (point, square) => {
+  each_known_square(frame, verdict, (point, square, is_in_target) => {
     if edit bands[frame.pixel(point).y.floor_div(2) - top] is some(band) {
-      if frame.square(picture, point) == square { band.right += 1 } else { band.wrong += 1 }
+      is_right = frame.square(picture, point) == square
+      if is_right { band.right += 1 } else { band.wrong += 1 }
+      if is_in_target and not is_right { band.target_flaws += 1 }
     }
   })
 
@@ -148,7 +194,21 @@ fn plot_of(frame: Frame, verdict: Verdict, picture: Canvas, part: [Line]) -> Plo
     edge is some(band) and band.wrong * squares_for_each_flaw <= band.right
   })
 
-  Plot { bands: bands.filter_map(band => band), is_settled }
+  Plot {
+    bands: bands.filter_map(band => band),
+    standing: if is_settled { :settled } else if verdict is :failed { :timed } else { :checked },
+  }
+}
+
+// A perfect target may be a Micro QR code's.
+fn plot_at(corner: Target, picture: Canvas, part: [Line]) -> Plot {
+  if micro.frame_at(corner, picture) is some(frame) {
+    plot = plot_of(frame, :failed, picture, part)
+    if is_alone(plot, [plot], part) { return plot }
+  }
+
+  frame = Frame { corner, turn: :upright, side: target_side }
+  Plot { ..plot_of(frame, :failed, picture, part), standing: :target }
 }
 
 fn line_at(part: [Line], number: Int) -> read Line {
