@@ -15,31 +15,50 @@ pub fn number_of(shade: Shade) -> u32 {
 }
 
 const paper: u32 = 0
-pub const text: u32 = 1
+const text: u32 = 1
 
 // One row of pixels, from `start`. There's paper on both sides of it.
-pub data Row { start: Int, pixels: List<u32> }
+data Row { start: Int, pixels: List<u32> }
 
-pub inline fn Row.at(self, x: Int) -> u32 { @pixels.get(x - @start) else paper }
-
-pub type Raster { pub readonly rows: List<Row> }
+pub type Raster { rows: List<Row> }
 
 pub fn Raster.new(canvas: Canvas) -> Raster {
-  Raster {
-    rows: List.filled_by(canvas.height(), y => {
-      (start, end) = canvas.span(y)
-      Row {
-        start,
-        pixels: List.filled_by(end - start, i => number_of(canvas.shade(Point {
-          x: start + i,
-          y,
-        }))),
-      }
-    }),
-  }
+  claim result.shows(canvas)
+
+  Raster { rows: List.filled_by(canvas.height(), y => row_of(canvas, y)) }
+}
+
+fn row_of(canvas: Canvas, y: Int) -> Row {
+  proved require 0 <= y < canvas.height()
+  claim every x: Int { result.number_at(x) == number_of(canvas.shade_at(x, y)) }
+
+  (start, end) = canvas.span(y)
+  pixels = List.filled_by(end - start, i => number_of(canvas.shade(Point { x: start + i, y })))
+  Row { start, pixels }
 }
 
 pub inline fn Raster.at(self, x: Int, y: Int) -> u32 {
+  claim result == @number_at(x, y)
+
   row = @rows.get(y) else return text
-  row.at(x)
+  row.pixels.get(x - row.start) else paper
+}
+
+// The same for the claims, whose numbers have no limit.
+pub spec fn Raster.number_at(self, x: Int, y: Int) -> u32 {
+  if 0 <= y < @rows.size { @rows[y].number_at(x) } else { text }
+}
+
+spec fn Row.number_at(self, x: Int) -> u32 {
+  if 0 <= x - @start < @pixels.size { @pixels[x - @start] } else { paper }
+}
+
+pub spec fn Raster.shows(self, canvas: Canvas) -> Bool {
+  every y: Int {
+    every x: Int { @number_at(x, y) == number_of(canvas.shade_at(x, y)) }
+  }
+}
+
+pub proof fn numbers_are_apart(a: Shade, b: Shade) {
+  claim (number_of(a) == number_of(b)) == (a == b)
 }

@@ -77,11 +77,17 @@ pub fn Target.matches(self, canvas: Canvas, limit: Int) -> Bool {
 
 // A quick test that nearly every other patch fails. It looks at just one pixel of each square.
 fn Target.may_match(self, pixels: Raster) -> Bool {
+  claim if @is_perfect_in(pixels) { result }
+
   (dark, light) = (raster.number_of(@look.dark), raster.number_of(@look.light))
   (corner, width, height) = (@pixel(-3, -3), @look.scale.width, @look.scale.height)
   var flaws = 0
   for y in 0..target_side {
+    invariant flaws == 0 or not @is_perfect_in(pixels)
+
     for x in 0..target_side {
+      invariant flaws == 0 or not @is_perfect_in(pixels)
+
       expected = if layout.is_dark_in_target(x, y) { dark } else { light }
       flaws += Int(pixels.at(corner.x + x * width, corner.y + y * height) != expected)
     }
@@ -115,7 +121,7 @@ pub fn find_all(canvas: Canvas) -> Set<Target> {
 }
 
 fn add_targets_on_row(canvas: Canvas, pixels: Raster, y: Int, edit found: Set<Target>) {
-  proved require 0 <= y < canvas.height()
+  proved require 0 <= y < canvas.height() and pixels.shows(canvas)
   claim every target: Target {
     if (old found).has(target) or (target.is_perfect(canvas) and target.center.y == y) {
       found.has(target)
@@ -126,6 +132,12 @@ fn add_targets_on_row(canvas: Canvas, pixels: Raster, y: Int, edit found: Set<Ta
     if target.is_perfect(canvas) { target.has_stripe(canvas) }
   } by {
     perfect_has_stripe(target, canvas)
+  }
+
+  prove every a: Shade {
+    every b: Shade { (raster.number_of(a) == raster.number_of(b)) == (a == b) }
+  } by {
+    raster.numbers_are_apart(a, b)
   }
 
   var (start, end) = canvas.span(y)
@@ -160,6 +172,7 @@ fn add_targets_on_stripe(
   length: Int,
   edit found: Set<Target>,
 ) {
+  proved require pixels.shows(canvas)
   claim every target: Target {
     if (old found).has(target) { found.has(target) }
   }
@@ -172,6 +185,12 @@ fn add_targets_on_stripe(
     if target.is_perfect(canvas) { target.has_stripe(canvas) }
   } by {
     perfect_has_stripe(target, canvas)
+  }
+
+  prove every target: Target {
+    if target.is_perfect(canvas) { target.is_perfect_in(pixels) }
+  } by {
+    perfect_in_raster(target, canvas, pixels)
   }
 
   dark = canvas.shade(start)

@@ -25,3 +25,45 @@ spec fn Target.is_on_stripe(self, canvas: Canvas, start: Point, length: Int) -> 
 proof fn perfect_has_stripe(target: Target, canvas: Canvas) {
   claim if target.is_perfect(canvas) { target.has_stripe(canvas) }
 }
+
+// Whether the top left pixel of each of the target's squares is right.
+spec fn Target.is_perfect_in(self, pixels: Raster) -> Bool {
+  opaque
+
+  every y in 0..7 {
+    every x in 0..7 { @is_right_in(pixels, x, y) }
+  }
+}
+
+spec fn Target.is_right_in(self, pixels: Raster, x: Int, y: Int) -> Bool {
+  shade = if target_square(x, y) is :dark { @look.dark } else { @look.light }
+  (left, top) = (@center.x + (x - 3) * @look.width(), @center.y + (y - 3) * @look.height())
+  not (fits(left) and fits(top)) or pixels.number_at(left, top) == raster.number_of(shade)
+}
+
+// The code can only ask for a pixel whose numbers are Ints.
+spec fn fits(number: Int) -> Bool { Int.min_value() <= number <= Int.max_value() }
+
+proof fn perfect_in_raster(target: Target, canvas: Canvas, pixels: Raster) {
+  require pixels.shows(canvas), target.is_perfect(canvas)
+  claim target.is_perfect_in(pixels)
+
+  prove every y in 0..7 {
+    every x in 0..7 { target.is_right_in(pixels, x, y) }
+  } by {
+    square_in_raster(target, canvas, pixels, x, y)
+  }
+}
+
+proof fn square_in_raster(target: Target, canvas: Canvas, pixels: Raster, x: Int, y: Int) {
+  require pixels.shows(canvas), target.is_perfect(canvas), 0 <= x < 7, 0 <= y < 7
+  claim target.is_right_in(pixels, x, y)
+
+  prove target.square_at(canvas, x, y) == target_square(x, y)
+
+  left = target.center.x + (x - 3) * target.look.width()
+  top = target.center.y + (y - 3) * target.look.height()
+  unfold target.look.square_at(canvas, left, top)
+  prove not (fits(left) and fits(top))
+    or pixels.number_at(left, top) == raster.number_of(canvas.shade_at(left, top))
+}
