@@ -146,6 +146,18 @@ absent.**
   rows with less than that. It may then be misread if a message with ink is laid out as its rows
   are, or has ink after seven or more spaces, or if such a row has words that the others lack.
 - Of two codes that share a target, only one is reported.
+- A row that two codes could have goes to the one that it fits better, or else to the later one. Two
+  codes that are side by side, and don't start and end in the same lines, aren't kept apart from the
+  codes above and below them in this way.
+- What's left of an incomplete code, or of a cut-off Micro QR code, may pass for damaged rows of the
+  code next to it. That can change the other's repairs and lines, and seldom loses it. Two such scraps
+  can be reported as one code.
+- A code whose first row is blank or lost gets the next line's number, and marks on all of that row,
+  unless a line with ink comes shortly before it.
+- In a sheet of Micro QR codes, three may be reported as one damaged code.
+- A log has to be UTF-8. One in UTF-16 gets "no QR code found".
+- Rows in a one-line JSON array, colors that are written out as `\x1b[47m`, and striped backgrounds
+  aren't read.
 - A log isn't replayed as a terminal would show it. Tabs in place of spaces, twice-escaped text,
   squares over two characters wide, and two codes whose lines alternate aren't read.
 - A written-out `\r` with no `\n` after it is text, and doesn't end a row.
@@ -156,6 +168,14 @@ absent.**
     comes before that field, it has to be one run of ASCII letters and digits, such as `INFO`.
 - If a code's first row is damaged, and is in the same line as the rows of a similar code, that other
   code may be missed.
+
+These don't change what's found:
+- On a live log, the last code waits for 20 more lines without ink, and Ctrl-C drops it.
+- In a payload, a wide or no-break space, or a joiner, is shown as bytes.
+- Look-alike letters, a leading space or a wrapped line can make a payload resemble a refusal or a
+  verdict to the eye.
+- A long run of incomplete codes among mixed noise is slower, at about 15 seconds for a hundred of the
+  largest. A hundred whole ones take about 2.
 
 ## What's proved, and what isn't
 The claims are written against a second statement of the rules, in src/rules/. The lemmas that they
@@ -183,8 +203,8 @@ The picture:
   the payload came from.
 - It marks exactly the squares in which that code differs from the grid.
 
-Finding a code. This is proved of one batch of lines, once their rows line up, as they do behind
-prefixes of equal width:
+Finding a code. A log is cut into sections, most of which hold one code. This is proved of the search
+of one section, once its rows line up, as they do behind prefixes of equal width:
 - A code with three undamaged targets is found, and gives the same grid however it's drawn: anywhere,
   at any of the four scales, in any two shades either way around, turned or mirrored. Above version
   25, its timing lines have to be undamaged too.
@@ -199,8 +219,8 @@ prefixes of equal width:
 - With no colors in force and no control characters in its line, each block character is read as the
   right upper and lower half.
 
-**It isn't proved that a rival is a real code, and so not that every code is reported.** A code that
-was cut off can be pieced together with rows of the next one, and hide it. REVIEWS.md has examples.
+**It isn't proved that a rival is a real code, or that a section has all of a code's rows, and so not
+that every code is reported.** Those are only tested.
 
 A payment:
 - A payload is taken for a payment exactly when it begins with `0002`.
@@ -243,10 +263,15 @@ decoder against testers' codes up to version 10. Above that, no other program's 
 - That damage is repaired, up to each code's rating, since the proofs would allow refusing any
   damaged code. Likewise that the spare squares after the data are redrawn right.
 - Finding a code whose targets are damaged, whose prefixes are uneven, or that has other messages
-  between its rows, and following color escapes and tints.
+  between its rows, and following color escapes and tints. Likewise that trimming trailing spaces or
+  adding messages changes neither its bytes nor its repairs.
+- Cutting a log into sections, so that a code is reported as it would be if the codes before and after
+  it, whole or cut off, were plain messages.
+- That a hundred of the largest codes take under ten seconds among ordinary noise.
 - That a code gives the same report when its spaces are skipped, or its rows end in carriage returns
   or are written out in strings, and that the report has the log's own line numbers.
-- That nothing is reported where there's no code. The proofs would allow extra findings.
+- That nothing is reported where there's no code, and no payload from a part of a larger code. The
+  proofs would allow extra findings.
 - Splitting a log into batches and merging what's found in them, and so that each code is reported
   once, in the log's order. Likewise that only so many rows are held at a time.
 - Naming Micro QR codes and lone targets.

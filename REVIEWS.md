@@ -1,4 +1,6 @@
 # Reviews
+Bugs 1, 2, 4 and 5 below have been fixed, and messages with ink are now passed over. The other findings
+stand, and README.md gives them as limits.
 
 ## 2027-01-08, at f587153
 I ran the built program on about 40,000 logs from an encoder that I wrote for this review. They had
