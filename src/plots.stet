@@ -27,6 +27,7 @@ pub fn Plot.first(self) -> Int { @bands[0].row }
 pub fn Plot.last(self) -> Int { @bands[@bands.size - 1].row }
 
 fn Plot.middle(self) -> Int { @bands[@bands.size / 2].row }
+fn Plot.has(self, row: Int) -> Bool { @bands.any(band => band.row == row) }
 pub fn Plot.spans(self, row: Int) -> Bool { @first() <= row <= @last() }
 
 // The targets that are part of no code's plot. A code's own may have taken one row from outside it.
@@ -35,7 +36,7 @@ pub fn lone_targets(plots: [Plot]) -> List<Plot> {
     not plots.any(code => {
       code.standing is not :target
         and code.overlaps(plot)
-        and plot.bands.count(band => not code.spans(band.row)) <= 1
+        and plot.bands.count(band => not code.has(band.row)) <= 1
     })
   })
 }
@@ -65,7 +66,7 @@ fn Plot.is_patchwork(self, plots: [Plot]) -> Bool {
   @standing is :timed and plots.any(other => {
     other.standing is not :target
       and @overlaps(other)
-      and other.bands.any(band => @spans(band.row) and not @bands.any(own => own.row == band.row))
+      and other.bands.any(band => @spans(band.row) and not @has(band.row))
   })
 }
 
