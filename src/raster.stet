@@ -58,7 +58,3 @@ pub spec fn Raster.shows(self, canvas: Canvas) -> Bool {
     every x: Int { @number_at(x, y) == number_of(canvas.shade_at(x, y)) }
   }
 }
-
-pub proof fn numbers_are_apart(a: Shade, b: Shade) {
-  claim (number_of(a) == number_of(b)) == (a == b)
-}

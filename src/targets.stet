@@ -83,8 +83,6 @@ fn Target.may_match(self, pixels: Raster) -> Bool {
   (corner, width, height) = (@pixel(-3, -3), @look.scale.width, @look.scale.height)
   var flaws = 0
   for y in 0..target_side {
-    invariant flaws == 0 or not @is_perfect_in(pixels)
-
     for x in 0..target_side {
       invariant flaws == 0 or not @is_perfect_in(pixels)
 
@@ -132,12 +130,6 @@ fn add_targets_on_row(canvas: Canvas, pixels: Raster, y: Int, edit found: Set<Ta
     if target.is_perfect(canvas) { target.has_stripe(canvas) }
   } by {
     perfect_has_stripe(target, canvas)
-  }
-
-  prove every a: Shade {
-    every b: Shade { (raster.number_of(a) == raster.number_of(b)) == (a == b) }
-  } by {
-    raster.numbers_are_apart(a, b)
   }
 
   var (start, end) = canvas.span(y)

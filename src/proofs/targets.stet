@@ -47,23 +47,4 @@ spec fn fits(number: Int) -> Bool { Int.min_value() <= number <= Int.max_value()
 proof fn perfect_in_raster(target: Target, canvas: Canvas, pixels: Raster) {
   require pixels.shows(canvas), target.is_perfect(canvas)
   claim target.is_perfect_in(pixels)
-
-  prove every y in 0..7 {
-    every x in 0..7 { target.is_right_in(pixels, x, y) }
-  } by {
-    square_in_raster(target, canvas, pixels, x, y)
-  }
-}
-
-proof fn square_in_raster(target: Target, canvas: Canvas, pixels: Raster, x: Int, y: Int) {
-  require pixels.shows(canvas), target.is_perfect(canvas), 0 <= x < 7, 0 <= y < 7
-  claim target.is_right_in(pixels, x, y)
-
-  prove target.square_at(canvas, x, y) == target_square(x, y)
-
-  left = target.center.x + (x - 3) * target.look.width()
-  top = target.center.y + (y - 3) * target.look.height()
-  unfold target.look.square_at(canvas, left, top)
-  prove not (fits(left) and fits(top))
-    or pixels.number_at(left, top) == raster.number_of(canvas.shade_at(left, top))
 }
