@@ -1,7 +1,8 @@
 # Notes
 
 ## Open questions about the spec
-None.
+- Should a cut-off code be decoded if only a row of the next code lets it pass the check, by luck? It
+  used to be. Now it's reported as it would be alone, which is as damaged or incomplete.
 
 ## Rules that must always hold
 1. A payload is printed only after its error-correction check passes, and only if a code in the log
