@@ -20,7 +20,7 @@ pub data Outline {
 // Five runs of ink are more than a bar, a badge or a masked number has. Most rows of a code have
 // that much, but not all.
 const busy_detail = 10
-const bar_detail = 2
+pub const bar_detail = 2
 
 pub fn Outline.is_busy(self) -> Bool { @picture.detail >= busy_detail }
 

@@ -546,3 +546,14 @@ test "a lone target between two codes isn't passed over as messages" {
   expect reports(samples.flat_map(sample => sample.rows())).map(((first, last, _)) => (first, last))
     == [(1, 7), (9, 15), (17, 37)]
 }
+
+test "codes side by side are read alike, however few lines they have in common" {
+  style = Style { is_halved: each(true, false) }
+  (left, right) = (draw(code_of("a", 1), style), draw(code_of("b", 2), style))
+  drop = each(1, 2, left.size - 2, left.size - 1)
+  rows = List.filled_by(drop + right.size, i => {
+    "{left.get(i) else " ".repeat(21)}   {right.get(i - drop) else ""}"
+  })
+
+  expect reports(rows).map(((_, _, text)) => text) == [reports(left)[0].2, reports(right)[0].2]
+}

@@ -215,18 +215,30 @@ fn line_at(part: [Line], number: Int) -> read Line {
   part[part.partition_point(line => line.number < number)]
 }
 
-// Whether no other picture is beside or around a plot, unless that's a plot within its rows. The
-// other might run on past them, and be cut in two. The first and last rows may be another code's.
+// Whether no other picture is beside or around a plot, unless that's a plot in the same rows or
+// well within them. The other might run on past them, and be cut in two.
 fn is_alone(plot: Plot, found: [Plot], part: [Line]) -> Bool {
-  within = found.filter(other => plot.first() <= other.first() and other.last() <= plot.last())
+  within = found.filter(other => {
+    (plot.first() == other.first() and other.last() == plot.last())
+      or (plot.first() < other.first() and other.last() < plot.last())
+  })
+
   covered = within.flat_map(other => other.bands).group_by(band => band.row)
-  plot.bands.all(band => {
-    if band.row == plot.first() or band.row == plot.last() { return true }
+  rest = plot.bands.map(band => {
+    // A first or last row that fits a checked code badly may be a wider code's.
+    is_edge = band.row == plot.first() or band.row == plot.last()
+    if is_edge and band.wrong > 1 and plot.standing is not :timed { return Outline {} }
     var cells = copy line_at(part, band.row).cells
     for other in covered[band.row] {
       for at in max(other.start, 0)..min(other.end, cells.size) { cells[at] = lines.paper }
     }
 
-    not Outline(cells).is_busy()
+    Outline(cells)
   })
+
+  // A picture that has only one row in common with it needn't be busy there.
+  usual = rest[rest.size / 2].detail + outlines.bar_detail
+  not rest.any(outline => outline.is_busy())
+    and rest[0].detail <= usual
+    and rest[rest.size - 1].detail <= usual
 }
