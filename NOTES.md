@@ -1,8 +1,8 @@
 # Notes
 
 ## Open questions about the spec
-- Should a cut-off code be decoded if only a row of the next code lets it pass the check, by luck? It
-  used to be. Now it's reported as it would be alone, which is as damaged or incomplete.
+- Should a cut-off code be decoded if only a row of the next code lets it pass the check, by luck?
+  It used to be. Now it's reported as it would be alone, which is as damaged or incomplete.
 
 ## Rules that must always hold
 1. A payload is printed only after its error-correction check passes, and only if a code in the log
@@ -24,8 +24,8 @@
 12. The brief report has the same codes as the full one, in the same order, with the same line
     numbers, verdicts and exit code. Each code gets one line, besides those that `--payment` adds.
 13. `--brief` changes no message on standard error, and nothing in a report that's made without it.
-14. Trimming trailing spaces, or adding messages between rows, changes neither a code's bytes nor its
-    repairs, within the limits that README.md gives.
+14. Trimming trailing spaces, or adding messages between rows, changes neither a code's bytes nor
+    its repairs, within the limits that README.md gives.
 15. A code that's read when it's alone is also reported when other codes, whole or cut off, come
     before or after it.
 
@@ -54,19 +54,19 @@
   one needs none of them.
 - A perfect target that belongs to no whole code is reported as incomplete, one line for each. So a
   code that was cut off usually gets two.
-- Each code is read as if the rows of the codes before and after it were plain messages. One of those
-  can stand for its lost first or last row, so two codes can be given the same line number.
+- Each code is read as if the rows of the codes before and after it were plain messages. One of
+  those can stand for its lost first or last row, so two codes can be given the same line number.
 - A row that two codes could have goes to the one that it fits better, or else to the later one.
-- Otherwise, where two readings share a target, only one is reported: the one with fewer repairs, or if they
-  tie, the one whose payload sorts first.
+- Otherwise, where two readings share a target, only one is reported: the one with fewer repairs, or
+  if they tie, the one whose payload sorts first.
 - A code that's printed inside another is reported, and so is the other. Targets that lie within a
   reported code, and have neither timing lines nor checked data, aren't.
 - A large code's alignment marks can look like targets with light centers. So a code with two such
   targets, and more than 14 repairs, isn't reported from inside another. Nor is it decoded if all of
   its codewords are zero, which the standard's padding never leaves them.
 - Messages between a code's rows are passed over, with or without ink, if there are fewer than 20 in
-  a row. A code may span up to 512 lines or rows. Among such messages, a row that's all blank is only
-  recognized if it runs along two targets.
+  a row. A code may span up to 512 lines or rows. Among such messages, a row that's all blank is
+  only recognized if it runs along two targets.
 - When prefixes are uneven, text that's printed over the start of a row can be taken for part of its
   prefix. That row is then left to error correction.
 - A code is reported once 20 lines without ink have followed it, or the log ends, or about 4,000

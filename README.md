@@ -121,8 +121,8 @@ exists, or that a bank would accept the payment.
 - Damaged codes. Version squares, timing lines and alignment marks are repaired and marked too.
 - One or two characters for each square, in full blocks, half blocks, terminal colors or `##`.
 - Codes that are inverted, turned, mirrored, side by side, inside another, or without a border.
-- Prefixes, even of uneven width or with bars and badges in them, suffixes, lost trailing spaces, and
-  a first row that follows a heading while the others are only indented.
+- Prefixes, even of uneven width or with bars and badges in them, suffixes, lost trailing spaces,
+  and a first row that follows a heading while the others are only indented.
 - Up to 19 other messages in a row between a code's rows, even with bars, badges or `##` in them.
 - Cursor movements in place of spaces. `ESC[nC` leaves n columns with no color, and directly after
   `ESC[nX` with the same n, it leaves them in the current colors. A missing or zero n is 1. Moves
@@ -131,8 +131,8 @@ exists, or that a bank would accept the payment.
 - JSON logs, with one row or whole codes in a string. A written-out `\n` or `\r\n` can end a row,
   `\u` and four hex digits can stand for any character, and `\\` is one backslash. The line needn't
   be valid JSON, and a prefix such as `C:\new\run.exe: ` does no harm.
-- Logs of any length, since it keeps only a window of about 4,000 lines. Those take about ten bytes
-  of memory for each character or skipped column, and a line's length isn't limited.
+- Logs of any length, since it keeps only a window of about 4,000 lines. Those take up to about 30
+  bytes of memory for each character or skipped column, and a line's length isn't limited.
 
 It has these limits. **A log that's beyond them can make an intact code look damaged, incomplete or
 absent.**
@@ -141,17 +141,17 @@ absent.**
 - If a large code that's mostly zeros has lost a target, its alignment marks can be reported as
   other codes that weren't decoded.
 - A code may span up to 512 lines, counting the messages between its rows.
-- A message that looks like a row is taken for one. That's so if it has five runs of ink with no text
-  between them, or two runs of half blocks. A code that has one row of squares in each line can have
-  rows with less than that. It may then be misread if a message with ink is laid out as its rows
-  are, or has ink after seven or more spaces, or if such a row has words that the others lack.
+- A message that looks like a row is taken for one. That's so if it has five runs of ink with no
+  text between them, or two runs of half blocks. A code that has one row of squares in each line can
+  have rows with less than that. It may then be misread if a message with ink is laid out as its
+  rows are, or has ink after seven or more spaces, or if such a row has words that the others lack.
 - Of two codes that share a target, only one is reported.
 - A row that two codes could have goes to the one that it fits better, or else to the later one. Two
   codes that are side by side, and don't start and end in the same lines, aren't kept apart from the
   codes above and below them in this way.
 - What's left of an incomplete code, or of a cut-off Micro QR code, may pass for damaged rows of the
-  code next to it. That can change the other's repairs and lines, and seldom loses it. Two such scraps
-  can be reported as one code.
+  code next to it. That can change the other's repairs and lines, and seldom loses it. Two such
+  scraps can be reported as one code.
 - A code whose first row is blank or lost gets the next line's number, and marks on all of that row,
   unless a line with ink comes shortly before it.
 - In a sheet of Micro QR codes, three may be reported as one damaged code.
@@ -164,18 +164,18 @@ absent.**
 - A code that lost its trailing spaces may be refused, or shown with repairs that it didn't need:
   - on a colored background, or before a suffix that has ink in it;
   - behind uneven indents, or an uneven prefix that ends in a bar of changing length;
-  - behind an uneven prefix whose padded last field has wide characters or several words. If no space
-    comes before that field, it has to be one run of ASCII letters and digits, such as `INFO`.
-- If a code's first row is damaged, and is in the same line as the rows of a similar code, that other
-  code may be missed.
+  - behind an uneven prefix whose padded last field has wide characters or several words. If no
+    space comes before that field, it has to be one run of ASCII letters and digits, such as `INFO`.
+- If a code's first row is damaged, and is in the same line as the rows of a similar code, that
+  other code may be missed.
 
 These don't change what's found:
 - On a live log, the last code waits for 20 more lines without ink, and Ctrl-C drops it.
 - In a payload, a wide or no-break space, or a joiner, is shown as bytes.
 - Look-alike letters, a leading space or a wrapped line can make a payload resemble a refusal or a
   verdict to the eye.
-- A long run of incomplete codes among mixed noise is slower, at about 15 seconds for a hundred of the
-  largest. A hundred whole ones take about 2.
+- A long run of incomplete codes among mixed noise is slower, at about 15 seconds for a hundred of
+  the largest. A hundred whole ones take about 2.
 
 ## What's proved, and what isn't
 The claims are written against a second statement of the rules, in src/rules/. The lemmas that they
@@ -203,11 +203,11 @@ The picture:
   the payload came from.
 - It marks exactly the squares in which that code differs from the grid.
 
-Finding a code. A log is cut into sections, most of which hold one code. This is proved of the search
-of one section, once its rows line up, as they do behind prefixes of equal width:
-- A code with three undamaged targets is found, and gives the same grid however it's drawn: anywhere,
-  at any of the four scales, in any two shades either way around, turned or mirrored. Above version
-  25, its timing lines have to be undamaged too.
+Finding a code. A log is cut into sections, most of which hold one code. This is proved of the
+search of one section, once its rows line up, as they do behind prefixes of equal width:
+- A code with three undamaged targets is found, and gives the same grid however it's drawn:
+  anywhere, at any of the four scales, in any two shades either way around, turned or mirrored.
+  Above version 25, its timing lines have to be undamaged too.
 - It's then reported, unless a rival is reported in its place. A rival is anything else that was
   found and that uses a character of one of its targets. If a code fails its check and has damaged
   timing lines, anything that overlaps it is a rival.
@@ -219,8 +219,8 @@ of one section, once its rows line up, as they do behind prefixes of equal width
 - With no colors in force and no control characters in its line, each block character is read as the
   right upper and lower half.
 
-**It isn't proved that a rival is a real code, or that a section has all of a code's rows, and so not
-that every code is reported.** Those are only tested.
+**It isn't proved that a rival is a real code, or that a section has all of a code's rows, and so
+not that every code is reported.** Those are only tested.
 
 A payment:
 - A payload is taken for a payment exactly when it begins with `0002`.
@@ -265,8 +265,8 @@ decoder against testers' codes up to version 10. Above that, no other program's 
 - Finding a code whose targets are damaged, whose prefixes are uneven, or that has other messages
   between its rows, and following color escapes and tints. Likewise that trimming trailing spaces or
   adding messages changes neither its bytes nor its repairs.
-- Cutting a log into sections, so that a code is reported as it would be if the codes before and after
-  it, whole or cut off, were plain messages.
+- Cutting a log into sections, so that a code is reported as it would be if the codes before and
+  after it, whole or cut off, were plain messages.
 - That a hundred of the largest codes take under ten seconds among ordinary noise.
 - That a code gives the same report when its spaces are skipped, or its rows end in carriage returns
   or are written out in strings, and that the report has the log's own line numbers.
