@@ -379,3 +379,14 @@ test "a code that lost its last line doesn't hide the next" with scenarios {
     each(("cut_off_payments", 4, " --payment"), ("cut_off_and_kanji", 3, ""))
   expect_report(name, u8(exit_code), "--brief{args}")
 }
+
+test "codes side by side are read whole, though they start in different lines" with scenarios {
+  (name, args) = each(
+    ("a_line_lower", "--brief"),
+    ("a_line_lower_full", ""),
+    ("in_the_last_line", "--brief"),
+    ("sheet_of_seven", "--brief"),
+  )
+
+  expect_report(name, 0, args)
+}

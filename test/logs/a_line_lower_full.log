@@ -1,0 +1,24 @@
+start
+███████ ██ █  ███████
+█     █  █    █     █    ███████ ██    ███████
+█ ███ █    ██ █ ███ █    █     █ █ █ █ █     █
+█ ███ █ █ █ █ █ ███ █    █ ███ █ █ █   █ ███ █
+█ ███ █ █████ █ ███ █    █ ███ █  █    █ ███ █
+█     █ █ █ █ █     █    █ ███ █ █   █ █ ███ █
+███████ █ █ █ ███████    █     █   ███ █     █
+        ███              ███████ █ █ █ ███████
+█   █ ███ █ ██████  █             ████
+        █   █ ███ ███    █  ███████  ██  █ ███
+█   ████ █  █████  █       █     ███ █ ██  █ █
+  █    █ █ ██             ██   █  █    ██  ███
+█████ █  █ █ ███ ████      █     ████    █ █
+        █████  ██   █     █ █ ██  █   ████ ███
+███████ █  █  ███  █             █  ██  ██   █
+█     █      █████       ███████ █   ███████
+█ ███ █ ██  ███ █  █     █     █ ██████ █  █ █
+█ ███ █     █████ ███    █ ███ █ ██ ██ █  █
+█ ███ █     ██ ███       █ ███ █ █████  █ ██
+█     █  █ ██    █       █ ███ █  ██   ███████
+███████ █ ██  █  █  █    █     █   █  ███  ███
+                         ███████ █  █   ███
+done

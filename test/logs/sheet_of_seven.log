@@ -1,0 +1,71 @@
+start
+  █▀▀▀▀▀█ ▀▀▀█▀ █▀▀ █▀▀▀▀▀█            █▀▀▀▀▀█ ▀█▄▄▀▀ ██ ▄██▄▄██  █▄█▀▄ ▀▀▀▄▀▄  ▄▀  ▀▄ █            █▀▀▀▀▀█ █ ▄▀█▄▄ █▀█▄  █▀▀▀▀▀█
+  █ ███ █ █  █▀█▄▄  █ ███ █            █ ███ █ █  ▀▀█ ▀  ▄ ▄▄▄▀  ▄▄ ▄██▀▀▀▄▄ █▄▄▀  █▀▀▄▄            █ ███ █ ▄ ▀ ▄ █  ▄█▀█ █ ███ █
+  █ ▀▀▀ █  ▄  ▄█ ▀  █ ▀▀▀ █            █ ▀▀▀ █ ▀▀▄  █▄▄▀  ▀▀▀█▀▀▀██▀▀▀▄  █▄▄▀  █▀▀▀█ ▄██            █ ▀▀▀ █ █ ███▄█▀  ▀█▀ █ ▀▀▀ █
+  ▀▀▀▀▀▀▀ ▀▄█ ▀ █▄▀ ▀▀▀▀▀▀▀            ▀▀▀▀▀▀▀ ▄▄▄█ ▀ ▀  █▄▄▀█ ▀ ██▀▀▄▄█ ▀ ▀  ██ ▀ █▀  █            ▀▀▀▀▀▀▀ ▀▄▀▄▀ ▀▄▀▄█ ▀ ▀▀▀▀▀▀▀
+  █  ▄▄▄ ▀▄▄█▀  █ ▀█▀▄ ▀██▄            ▀██▄  ▀█▀▀▀▄  █▄▄▀  ▀▀▀█▀█▀█▄▄▀  ▄▀▀█ ▀██▀▀██▄█ ▀             ▄▄▀  ▀   █▄█▄▄█ ▀█▄▀  █▀█ ▀█
+  ▄▀▀▀██▀ ▀ ▀▀  ▀▄▄▀▀▄▀▄ █             ▄▀ ▄ █▀▀  █▄▄▀ █ ▀ ▄██▀▄▄▀  █▄▄▄██▀▀▀▄▄ █▄▄▀  █▀▀            ▀███▀▄▀▀▄ ▀▄▄▄█▄██▄█▄▄ ▀▀▄█▄
+  ██▄█  █ ▀█▄█▄▀  ▀█▀▄█   █             ▀▄▀  ▀  █▄ ▄██▀▀▀▄  █▄▄▀  ▀▀▀▄▄█ ▀▄▀  █▄▄▀▄█ ▀ ▄              ▄▀ ▄▀ █▄▀█▄██▀▀▀█ █▄██ █▀▄█
+  ▄▄▀  ██ █▀█▀▀█ ▀█ ▀▀██▀▄█            ▀ ▄██▀▀ █▄▄▀  █▀▀▄▄█ ▀ ▀  █▄▄▀ █ ▀ ▄██▀▄▄▀  █▄▄▄█            ▀▄█▄█▀▀██▄▀▄█▀██  █▀▄█▄▀▀█ █▄
+  ▀ ▀▄█▀▀▀█▀█▄▄█  ▄ ▀▀  ▀              ▀▄  █▄▀█▄▄▀▄█ ▀ ▄███▄▄▀  █▄ ▄██▀▀▀▄  █▄▄▀  ▀▀▀▄▄█            ▀▄ ▀▄█▀ ▀▀▄█▀█▄▀ ▄▀▄▀█▀▄█  ▀█
+  ▀▀█ █ ▀ █ ▄▀▀█▀█▀ █▀▀▀▀▀█            ▄▄█ ▀ ▀▄▄▀  █▄▄▄██▀▀▀▄▄ █▄▄▀  █▀▀▄▄█ ▀ ▀  █▄▄▀ █             ▀ ▀ ▀█▀ █ █▀▄▄▀▀  ▄███  ▄▄▄█▀
+  ▄▀██▀▀▀▀▀▀  ▀▀▀▄▄ █ ███ █            ███▄▄▀▀▄▀  ▀▀▀▄▄█ ▀▄▀  █▄▄▀▄█ ▀ ▄███▄▄▀  █▄ ▄██▀▀            ▀  ▀ ▀▀ ▄▄▀▄█▀ ▀█▀█▀█▀▀▀█▄▄▀▀
+  ▀ ▀▀█ ▀█▀▀ ▄▄▄ ██ █ ▀▀▀ █            █▀▀▀█▀▀▀██▀▄▄▀  █▄▄▄███▀▀▀█ ▄██▀▄▄▀  █▄▄█▀▀▀██ ▀             █▀▀▀▀▀█   ▄ █▀ █▀▄ ██ ▀ ███
+  ▀▀▀▀▀ ▀ ▀▀▀ ▀ ▀   ▀▀▀▀▀▀▀             ▀ ▄█ ▀ █ ▀▄▀  █▄▄▀▄█ █ ▀ █▄▄█ ▀▄▀  █▄▄▀█ ▀ █▀▀▀▄            █ ███ █ ▄ █ █▀███ █▄▀▀▀▀█▀ ▄█
+                                       ▀ ▀ ▀▀▀▀█▄▄▀ █ ▀ ▄██▀▄▀██▀▀█  ▄█▄ ▀█▀▄ ▄▀▀▀▀▀  █▄            █ ▀▀▀ █  ▄▀▄▄▄ █▄█   ▄▀▀▀█ ▄▀
+                                        █▄▄▀ ▀▀▄█ ▀ ▄███▄▄▀  █▄ ▄██▀▀▀▄  █▄▄▀  ▀▀▀▄▄█ ▀▄            ▀▀▀▀▀▀▀  ▀  ▀ ▀▀▀▀ ▀▀▀ ▀▀ ▀▀
+                                       █▀▀▄▄█▀██▀▄▄▀  █▄▄▄██▀▀▀▄▄ █▄▄▀  █▀▀▄▄█ ▀ ▀  █▄▄▀
+                                       ▄▄▀  █▀ ▀▀▀▄▄█ ▀▄▀  █▄▄▀▄█ ▀ ▄███▄▄▀  █▄ ▄██▀▀▀▄
+                                       ▄▄██▀▀▀ ▀ ▀  █▄▄▀ █ ▀ ▄██▀▄▄▀  █▄▄▄██▀▀▀▄▄ █▄▄▀
+                                       ▄█ ▀▄█▀ ▀█▀ ▀ ▄▀██▄ ▄ ▀▀█  ██▀▄▄  ▀▄█▄▄▀▄█ ▀ ▄███
+                                       ▀▀▀▀▀▀▀█ █▄ ▀██ ██ █▀▄▀█▄     ▀▀█▀▄▀▄▄ █  ▄▄ ███▀
+                                       ▀ ▀▀▀ ▀ ▀██ █▀▀█▀▄▄█▀██▀▀▀█▄ ▄▄▀▄█ ███▄▀█▀   ▀▀▀▀
+                                       █▀▀▀▀▀█ ▀ █▄█▄▀▄█ █▄█ █ ▀ █▄▀ █ ▀ ▀ █ █ ▀ █▀▀▀▀▀█
+                                       █ ███ █ ▄▀▀▄ ██▀▀ ▄ ▀ ██▀▀█ ▀   █▄█▀▀▄ ▄  █ ███ █
+                                       █ ▀▀▀ █ █ ▄  ▀█ ▄ █▄▀ █ ▄▄ █ ▀█▀█▄▀ ▀▄▄██ █ ▀▀▀ █
+                                       ▀▀▀▀▀▀▀ ▀ ▀ ▀ ▀▀▀▀▀ ▀  ▀▀  ▀▀       ▀▀  ▀ ▀▀▀▀▀▀▀
+
+
+  █▀▀▀▀▀█ ▄█  █ ▀█▀▄▄█▀█▄▄▄▀▀█ ▄▄▀█ █▀▀▀▀▀█            █▀▀▀▀▀█ █▄ ▄ █▄▄▄ █▀█▄ ▄  █▀█   ▄
+  █ ███ █ ██▀ █  █▀ ▀ ▀▄▀▄▀▀ ▄▄ █▀▀ █ ███ █            █ ███ █ ▀▄ ▄▀▀█▀█▀▀▀▄▄ ▄▀▀█▀█▄ ▄▀
+  █ ▀▀▀ █ █▀▄ ▀▄▀██ ██▀▄▀▄▀  ▀█▄██  █ ▀▀▀ █            █ ▀▀▀ █ ▄▄ ▄ ▄ ▄▄▀█▀ ▄ ▄█▀▀▀█▀▄ █
+  ▀▀▀▀▀▀▀ ▀ █▄▀ ▀ ▀▄█▄█▄█▄█▄█ ▀▄▀▄█ ▀▀▀▀▀▀▀            ▀▀▀▀▀▀▀ ███▀█  ▄ ▄█▀█ ▄██ ▀ █ █ ▄
+  ▄▄▀  ▀▀█▀▀▀▀▄█▄▄▀▄  ▀▄ ███ ▀█▀   █ ▀▀▀▀▀              █▄█ █▀▄▄▀ ▀▀ █▄█▀ █ ▀ ▀▀▀▀██ ▄█▀
+   ▄▄ █▀▀  █ █ ▄ █ █▀  ██▀█▀▀▄█▀█▀  ▄ ▀▀▀ ▄            ▄▄█▄▀▀▀ █▄▄█▄█▄█▄▀▀ █▄▄█▄▀▀ █ █▄▀
+   ▀▄▀▀▄▀▀▄▄▄█▄ █▄█▀ ▀█▀ ▄▀ █ ███▀   ██  ▄             ▄▄▄   ▀█ ▀▀    █ ▀█▄▄▀▀█ █ ▀▄▀▀█
+  ▀██▄▀ ▀ ▀█▀█▀█▄ ██▀██▄▄▀▀ ▀▄█▄ ▀ ███▄ ▀█▀            ▄▀▀█▄ ▀ ██▀▀█▄█▀█▀▀  ▄█▄▀ ▀   █▄█
+  ▄█▄▀▀▀▀█▀▀▄█▀▄ ▄███  ▄▀▄█▄▄  ▀ ▀███  ▄█▀▀            ▀▄█▄▀▄▀▄  ▄ ▄▀▄▄ ▀▄█  ▀ ▄ ▀▄  ▀ █
+  ▀▀▀▄█ ▀▄▄█ ▀▄▄ ▄██▀█████ ▀▀▀ ▀█▄██▀ ██▄ ▄            ▀▀  ▄ ▀▀▀ ▀  ▄▄▀ ▀█▄█▄  █▀█▄█▄
+  ██▀██▄▀▄█ ▄▄▄ █▄█▀ ▀██ ▄▀ █▀█▀█  █▀ ▀▀▀▄▄             ▀█▀ ▄▀ ▄  ██ ▄ ▄   ▄█▀ ▀█▄ ▄█▀
+  ▄▀▀ ▀▄▀▀█▄ █▀   ██ ██▄▄▀▀ ▀▄█▀█▀  ▄ ▀ ▀ █            ▀▀ █▀ ▀   ▀ ██▄▀▄█ ██▄██ ▄ ██   ▀
+  █▀█▄▀▀▀ █ ▄▀█ ▄  █▀▄▀▀▄ ▄█▄  ██▀█  ██ █▄▀            ▀▀▀  ▀▀▀▀▀▀█ ▄▀▄▄█▄  ▄▀▄▄▀  ▀▀▀
+  ▀▀▄▄█ ▀█▀▄▄▀ ▄▀█▀▄█▀▄█▀ ▄▄█▀ ▄ ▄██▀█▄▀▀█▀            █▀▀▀▀▀█ ▀ ▀ ▀▄▀ █ ▀ ▀▄▀▄▀ █▀▀▀▀▀█
+  ▀█▀██▄▀████▀ ▄ ▄▄ ▄██▀█▄▄▄▀▀ ▀  ██▀ ▀▄▄▀▀            █ ███ █ ██▀▀ ▀▀▀▀█▀▀ ▀    █ ███ █
+  ▀▀▀ █ ▀▀█ ▄▀▀▄▀ ▄▄ ▀▀█  ▀ █▀ ▀█▄█▀█ ▀█▄ ▄            █ ▀▀▀ █ ▀▄▄██▀█ █▄▄▄█▀▀ ▀ █ ▀▀▀ █
+  ▀▀▀  ▀▀ █▀ ▀▄▀▄▄█▄ ▄▄    █ ▀███▄█▀▀▀█▀▀▄             ▀▀▀▀▀▀▀  ▀     ▀▀▀   ▀▀▀▀ ▀▀▀▀▀▀▀
+  █▀▀▀▀▀█ █▄▄█ ▄▀ ▀▄██▀█▀▀▀▄█▄█▄ ▀█ ▀ █ ▀█▀
+  █ ███ █  ██    ▄▄ ▄█████▄▄▀  █ █▀▀▀██▄█▀▀
+  █ ▀▀▀ █ ▀█▀▀▀▄▀ ▄█▄▀▀▄█ ▀ █▀ ▄ ▀▀██▀▀█▄▀▀
+  ▀▀▀▀▀▀▀    ▀     ▀  ▀ ▀  ▀▀▀▀▀   ▀ ▀▀▀▀ ▀
+
+
+  █▀▀▀▀▀█ ▄█▀█▄ ▄█▀ █▀▀▀▀▀█            ▀ ▀ ▄ ▀ ▀█ █▀▀ █▀▀ █▀▀  █ █▀▀▀▀▀█
+  █ ███ █ ▀▀▀▄▀▀▀▀▄ █ ███ █            ▀▀▀   ██▄ ▄▄ ▀▄▄ ▀▄▄ ▀  ▀ █ ███ █
+  █ ▀▀▀ █  ████▀▄   █ ▀▀▀ █            █ ███▀▀▀█▄█▀▄▄█▀▄▄█▀▄▄  ▄ █ ▀▀▀ █
+  ▀▀▀▀▀▀▀ ▀ ▀▄▀▄█ ▀ ▀▀▀▀▀▀▀            █▄▄██ ▀ █▀▀▀█ ▀▀█ ▀▀█ ▄ ▄ ▀▀▀▀▀▀▀
+   ▀▀█▄▀▀   ▀▀ ▀▀▄█ ▄▄▄▄██             ▀▀▀ ▀▀█▀▀▀ █▀▀ █▀▀ █▀▀██ ▀▀ ▀██▀▀
+  ▄▄█ ▀ ▀  ▀▀▄ ▄██ █  ▄ ▄▀▄            ██▀ ▀  ▄ ▀▄▄ ▀▄▄ ▀▄▄ ▀  ▀█▀▀   ▀▀
+   ▀▄  ▀▀   ▀▀▀   ▀ ▀▀▄ ▀▀█             ████▄▀█▄▄█▀▄▄█▀▄▄█▀▄▄ ██▄▀▀▄█▄▀▄
+  ▄▀████▀█▄ ▀▀▀▀ ▄ ▀▀  █  ▄            ██▄█▄█▀▀█ ▀▀█ ▀▀█ ▀▀█ ▀█▀█▀▀▀ ▀
+     ▀▀ ▀▀▄█ ▄▀█▀ █▀▀▀████▄            █▀▀▀▀▀▄ ▀▀ █▀▀ █▀▀ █▀▀▄▀██▀██  ▀█
+  █▀▀▀▀▀█ ▄  █▄▀▀██ ▀ █▀▀██            ███▀▀  ▄ ▀▄▄ ▀▄▄ ▀▄▄ ▀██▄▄▀▄  ▄▄█
+  █ ███ █ ▄ ▄▄█  ███▀▀▀█ ▀▄            ▀█  █▄▀█▄▄█▀▄▄█▀▄▄█▀▄▄█▀▀█▀▄▄▀▄▀▀
+  █ ▀▀▀ █ █▄▄███▀██▀ █▄ ▄▀             ██ ▀▄█▀▀█ ▀▀█ ▀▀█ ▀▀█ ▀▀▄█▀▄ ▄▀ █
+  ▀▀▀▀▀▀▀  ▀  ▀▀▀▀ ▀▀▀▀▀ ▀▀            ▀▀  ▀▀▀▀▀▀ █▀▀ █▀▀ █▀▀ ██ ▀▀  ▀▀▀
+                                       █▀▀▀▀▀█ █ █▄█ █▄█ █▄█ █▄█ █▀▀▀▀▀█
+                                       █ ███ █ ██  ██  ██  ██  ▀ █ ███ █
+                                       █ ▀▀▀ █  ▄ ▀ ▄ ▀ ▄ ▀ ▄ ▀▄ █ ▀▀▀ █
+                                       ▀▀▀▀▀▀▀  ▀▀▀ ▀▀▀ ▀▀▀ ▀▀▀▀ ▀▀▀▀▀▀▀
+
+
+done
