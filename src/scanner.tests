@@ -557,3 +557,70 @@ test "codes side by side are read alike, however few lines they have in common" 
 
   expect reports(rows).map(((_, _, text)) => text) == [reports(left)[0].2, reports(right)[0].2]
 }
+
+// Something that's printed in a log, with the line and the column at which it starts.
+data Patch { rows: List<Text>, top: Int, left: Int }
+
+fn Patch.bottom(self) -> Int { @top + @rows.size }
+fn Patch.right(self) -> Int { @left + (@rows.map(row => row.char_count()).max() else 0) }
+
+// The patches that share a line have to come from left to right.
+fn printed(patches: [Patch], logger: EvenLogger) -> List<Text> {
+  var log: List<Text> = List.filled(patches.map(patch => patch.bottom()).max() else 0, "")
+  for patch in patches {
+    for i, row in patch.rows {
+      log[patch.top + i] = log[patch.top + i].pad_end(patch.left) + row
+    }
+  }
+
+  (["start"] + log + ["done"]).map(row => prefix_of(logger) + row)
+}
+
+// What's reported of each patch when the log has nothing else.
+fn reports_alone(patches: [Patch], logger: EvenLogger) -> List<(Int, Int, Text)> {
+  patches.flat_map(patch => reports(printed([patch], logger))).sorted_by(found => found.0)
+}
+
+// Where a patch starts, against the one to its left.
+type Drop = none_at_all | one_line | two_lines | to_its_last_line | lines(Edge)
+
+fn Drop.top(self, neighbor: Patch) -> Int {
+  match self {
+    :none_at_all => neighbor.top
+    :one_line => neighbor.top + 1
+    :two_lines => neighbor.top + 2
+    :to_its_last_line => neighbor.bottom() - 1
+    :lines(count) => neighbor.top + count
+  }
+}
+
+type Gap = Int where 1 <= it <= 12
+type LevelIndex = Int where 0 <= it <= 3
+
+data Stamp { version: SmallVersion, level: LevelIndex, turns: drawing.Turns, drop: Drop, gap: Gap }
+data Shelf { stamps: [Stamp; 2], pause: Pause }
+type Shelves = List<Shelf> where 1 <= it.size <= 3
+
+test "each code in a sheet is reported as it is alone, wherever its neighbors start and end" (
+  shelves: Shelves,
+  style: Style,
+  logger: EvenLogger,
+  is_scratched: Bool,
+) {
+  set_time_limit(120s)
+  var patches = List<Patch>(), top = 0
+  mask = each(0..8)
+  for shelf in shelves {
+    var neighbor = Patch { rows: [""], top, left: 0 }
+    for Stamp { version, level, turns, drop, gap } in shelf.stamps {
+      var code = encoder.encode(encoder.byte_segment("p{patches.size}"), version, level, mask)
+      if is_scratched { code[10][10] = not code[10][10] }
+      rows = draw(code, Style { ..style, turns })
+      neighbor = Patch { rows, top: drop.top(neighbor), left: neighbor.right() + gap }
+      patches.push(neighbor)
+      top = max(top, neighbor.bottom() + shelf.pause)
+    }
+  }
+
+  expect reports(printed(patches, logger)) == reports_alone(patches, logger)
+}
