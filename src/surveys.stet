@@ -90,7 +90,8 @@ fn Survey.look_over(edit self, part: [Line]) -> List<Plot> {
     sighted = targets.find_all(picture)
     found = @plots_on(sighted, picture, part)
     alone = found.filter(plot => is_alone(plot, found, part))
-    settled = alone.filter(plot => plot.standing is :settled)
+    var settled = alone.filter(plot => plot.standing is :settled)
+    if settled.is_empty() { settled = settled_together(found, part) }
     if not settled.is_empty() { return settled }
     @plots.extend(alone)
     for corner in sighted {
@@ -213,6 +214,16 @@ fn plot_at(corner: Target, picture: Canvas, part: [Line]) -> Plot {
 
 fn line_at(part: [Line], number: Int) -> read Line {
   part[part.partition_point(line => line.number < number)]
+}
+
+// Codes that are side by side, and start or end in different rows, may be alone as a group.
+fn settled_together(found: [Plot], part: [Line]) -> List<Plot> {
+  settled = found.filter(plot => plot.standing is :settled)
+  plots.grouped(settled).flat_map(bands => {
+    group = Plot { bands, standing: :settled }
+    if not is_alone(group, [group] + found, part) { return [] }
+    settled.filter(plot => group.spans(plot.first()))
+  })
 }
 
 // Whether no other picture is beside or around a plot, unless that's a plot in the same rows or
