@@ -390,3 +390,7 @@ test "codes side by side are read whole, though they start in different lines" w
 
   expect_report(name, 0, args)
 }
+
+test "a code beside a chart or a masked number needs no repairs" with scenarios {
+  expect_report(each("beside_a_chart", "beside_a_card"))
+}
