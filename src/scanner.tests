@@ -1,3 +1,4 @@
+import random
 import ./drawing { Style, draw, painted }
 import ./encoder { code_of }
 import ./formats
@@ -623,4 +624,45 @@ test "each code in a sheet is reported as it is alone, wherever its neighbors st
   }
 
   expect reports(printed(patches, logger)) == reports_alone(patches, logger)
+}
+
+type Ornament = chart | bars | progress | caption(Message) | logo | static
+
+// What else a program prints, in about as many lines as a small code has.
+fn Ornament.rows(self, seed: u64) -> List<Text> {
+  var rng = random.new(seed)
+  List.filled_by(1 + rng.below(24), i => match self {
+    :chart => "{i.zero_pad(2)}:00 {"█".repeat(rng.below(20))}"
+    :bars => "█".repeat(rng.below(20))
+    :progress => "{"#".repeat(2 + rng.below(9))} {rng.below(100)}%"
+    :caption(message) => if i % 3 == 1 { text_of(message) } else { "Scan to pay" }
+    :logo => List.filled_by(if i < 3 { 12 } else { 0 }, _ => ["▀", "▄", "█"][rng.below(3)]).join("")
+    :static => List.filled_by(30, _ => if rng.chance(0.5) { "█" } else { " " }).join("")
+  })
+}
+
+test "a code is reported as it is alone, whatever is printed beside it" (
+  stamp: Stamp,
+  ornament: Ornament,
+  seed: u64,
+  style: Style,
+  logger: EvenLogger,
+  is_scratched: Bool,
+) {
+  set_time_limit(120s)
+  var code = encoder.encode(encoder.byte_segment("pay"), stamp.version, stamp.level, each(0..8))
+  if is_scratched { code[10][10] = not code[10][10] }
+  (own, other) = (draw(code, Style { ..style, turns: stamp.turns }), ornament.rows(seed))
+
+  // Escapes take no room, so a caption that may have them stays on the right.
+  is_on_left = each(false, ornament is not :caption(_))
+  first = Patch { rows: if is_on_left { other } else { own }, top: 0, left: 0 }
+  second = Patch {
+    rows: if is_on_left { own } else { other },
+    top: stamp.drop.top(first),
+    left: first.right() + stamp.gap,
+  }
+
+  expect reports(printed([first, second], logger))
+    == reports_alone([if is_on_left { second } else { first }], logger)
 }
