@@ -20,7 +20,7 @@ pub type Standing =
   | timed    // It only has timing lines.
   | target   // It's just a target, which keeps codes from taking its rows.
 
-// It has no band in a row without ink.
+// Its first and last bands are in rows that have ink.
 pub data Plot { bands: List<Band>, standing: Standing } where bands.size > 0
 
 pub fn Plot.first(self) -> Int { @bands[0].row }

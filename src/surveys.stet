@@ -178,10 +178,16 @@ fn plot_of(frame: Frame, verdict: Verdict, picture: Canvas, part: [Line]) -> Plo
   var bands = List.filled_by(max(a.y, b.y) / 2 + 1 - top, i => {
     place = try picture.place(Point { x: min(a.x, b.x), y: 2 * (top + i) })
     line = line_at(part, place.line)
-    if not line.has_ink() { return none }
     end = place.column + frame.side * frame.corner.look.scale.width
     some(Band { row: line.number, source: line.source, start: place.column, end })
   })
+
+  // A blank line that's inside a code stays in it, since it may have been cleared for a bar that's
+  // only beside the code.
+  is_inked = bands.map(edge => edge is some(band) and line_at(part, band.row).has_ink())
+  for i, edit band in bands {
+    if not is_inked[..i + 1].has(true) or not is_inked[i..].has(true) { band = none }
+  }
 
   each_known_square(frame, verdict, (point, square, is_in_target) => {
     if edit bands[frame.pixel(point).y.floor_div(2) - top] is some(band) {
