@@ -25,6 +25,12 @@ pub fn all_of(lines: [Line]) -> List<Canvas> {
   palettes_for(lines).flat_map(palette => layouts.map(rows => Canvas { lines, rows, palette }))
 }
 
+// The lines just as they're printed, in each palette.
+pub fn all_as_printed(lines: [Line]) -> List<Canvas> {
+  rows = List.filled_by(lines.size, index => Row { index, shift: 0 })
+  palettes_for(lines).map(palette => Canvas { lines, rows, palette })
+}
+
 // A line without ink may be a blank row of a code, or another message that came between two of its
 // rows, so both are tried.
 fn layouts_of(lines: [Line]) -> List<List<Row>> {

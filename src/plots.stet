@@ -18,13 +18,17 @@ pub type Standing =
   | settled  // It was decoded, and its first and last rows are surely its own.
   | checked  // It passed the error-correction check.
   | timed    // It only has timing lines.
-  | target   // It's just a target, which keeps codes from taking its rows.
+  | crowded  // It's as sure as a settled one, but it's beside something that has no plot.
+  | target   // It's just a target.
 
 // Its first and last bands are in rows that have ink.
 pub data Plot { bands: List<Band>, standing: Standing } where bands.size > 0
 
 pub fn Plot.first(self) -> Int { @bands[0].row }
 pub fn Plot.last(self) -> Int { @bands[@bands.size - 1].row }
+
+// The others get no section, and only keep codes from taking their rows.
+pub fn Plot.is_placed(self) -> Bool { @standing is not :crowded | :target }
 
 fn Plot.middle(self) -> Int { @bands[@bands.size / 2].row }
 fn Plot.has(self, row: Int) -> Bool { @bands.any(band => band.row == row) }
@@ -33,8 +37,8 @@ pub fn Plot.spans(self, row: Int) -> Bool { @first() <= row <= @last() }
 // The targets that are part of no code's plot. A code's own may have taken one row from outside it.
 pub fn lone_targets(plots: [Plot]) -> List<Plot> {
   plots.filter(plot => {
-    not plots.any(code => {
-      code.standing is not :target
+    plot.standing is :target and not plots.any(code => {
+      code.is_placed()
         and code.overlaps(plot)
         and plot.bands.count(band => not code.has(band.row)) <= 1
     })
@@ -44,8 +48,8 @@ pub fn lone_targets(plots: [Plot]) -> List<Plot> {
 // A code that was cut off can be made whole with rows of the one before or after it. This takes
 // those rows from it again, and returns the codes' plots.
 pub fn untangled(plots: [Plot]) -> List<Plot> {
-  codes = plots.filter(plot => plot.standing is not :target and not plot.is_patchwork(plots))
-  rivals = codes + lone_targets(plots)
+  codes = plots.filter(plot => plot.is_placed() and not plot.is_patchwork(plots))
+  rivals = codes + lone_targets(plots) + plots.filter(plot => plot.standing is :crowded)
   codes.map(plot => {
     var (first, last) = (plot.first(), plot.last())
     for other in rivals {
@@ -64,7 +68,7 @@ pub fn untangled(plots: [Plot]) -> List<Plot> {
 // With some rows passed over, the targets of two codes can stand as one code's would.
 fn Plot.is_patchwork(self, plots: [Plot]) -> Bool {
   @standing is :timed and plots.any(other => {
-    other.standing is not :target
+    other.is_placed()
       and @overlaps(other)
       and other.bands.any(band => @spans(band.row) and not @has(band.row))
   })

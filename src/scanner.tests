@@ -666,3 +666,87 @@ test "a code is reported as it is alone, whatever is printed beside it" (
   expect reports(printed([first, second], logger))
     == reports_alone([if is_on_left { second } else { first }], logger)
 }
+
+test "a code keeps its first line, though a logo or a caption with escapes is in it too" {
+  code = encoder.encode(encoder.byte_segment("pay"), 1, 0, each(0..8))
+  logo = Patch { rows: ["▄▄▀▄▀██▀▄▀█ █", "▀██▀▀▀ ▄ █ █▄", " ▄▄ ▄▀▀█ ▄▀ █"], top: 0, left: 0 }
+  caption = Patch { rows: each([], [`say "a\nb" ##`]), top: 2, left: 16 }
+  (border, top) = each((0, 2), (1, 2), (2, 1))
+  own = Patch { rows: draw(code, Style { border }), top, left: 34 }
+  logger = each(EvenLogger.all)
+  expect reports(printed([logo, caption, own], logger)) == reports_alone([own], logger)
+}
+
+test "codes with one line in common are each read whole, whatever they hold and however rows end" {
+  style = Style { is_halved: false, is_inverted: true }
+  (kanji, is_scratched) = each(("", false), ("", true), ("1000000000010110110011111", false))
+  mask = each(0..8)
+  rows = List.filled_by(2, i => {
+    var code = encoder.encode(encoder.byte_segment("p{i}") + kanji, 1, i, mask)
+    if is_scratched { code[10][10] = not code[10][10] }
+    draw(code, style)
+  })
+
+  left = Patch { rows: rows[0], top: 1, left: 1 }
+  right = Patch { rows: rows[1], top: left.bottom() - 1, left: left.right() + 1 }
+  packing = each(Packing.lines, :after_progress_bars, :records(:all_but_ascii, 1), :returns)
+  log = packed(printed([left, right], :timed), packing).join("").lines().map(line => copy line)
+  expect reports(log).map(found => found.2)
+    == reports_alone([left, right], :timed).map(found => found.2)
+}
+
+test "an intact code needs no repairs, whatever is above, below and beside it" (
+  stamp: Stamp,
+  mask: formats.Mask,
+  above: Printing,
+  lost_below: LostLines,
+  ornament: Ornament,
+  seed: u64,
+  style: Style,
+) {
+  set_time_limit(120s)
+  code = encoder.encode(encoder.byte_segment("pay"), stamp.version, stamp.level, mask)
+  rows = draw(code, Style { ..style, turns: stamp.turns, border: 0 })
+
+  // The codes above and below lose the lines that are next to it. They're too wide for one of its
+  // rows to fit them by luck, which would have them share a target.
+  plain = Style { ..style, border: 0 }
+  upper = Patch { rows: Printing { ..above, version: 4 }.rows("above", plain), top: 0, left: 0 }
+  own = Patch { rows, top: upper.bottom(), left: 0 }
+  whole = draw(encoder.encode(encoder.byte_segment("below"), 5, 3, above.mask), plain)
+  lower = Patch { rows: whole[each(1, lost_below)..], top: own.bottom(), left: 0 }
+  beside = Patch {
+    rows: ornament.rows(seed),
+    top: stamp.drop.top(own) - 2,
+    left: max(upper.right(), lower.right()) + stamp.gap,
+  }
+
+  expect reports(printed([upper, own, lower, beside], :timed)).has(reports_alone([own], :timed)[0])
+}
+
+test "a cut-off code is reported as it is alone, though the next one's first row makes it intact" {
+  style = Style { is_halved: each(true, false) }
+  upper = draw(code_of("a", 1), Style { ..style, turns: 2 })
+  last = drawing.turned(code_of("a", 1), 2)[20]
+  var name = 0
+  while code_of("{name}", 1)[0] != last { name += 1 }
+  var next = code_of("{name}", 1)
+  if each(false, true) { next[10][10] = not next[10][10] }
+  patches = [
+    Patch { rows: upper[..upper.size - 1], top: 0, left: 0 },
+    Patch { rows: draw(next, style), top: upper.size - 1, left: 0 },
+  ]
+
+  expect reports(printed(patches, :bare)) == reports_alone(patches, :bare)
+}
+
+test "a cut-off code is reported as it is alone, though the next one has a logo beside it" {
+  upper = draw(encoder.encode(encoder.byte_segment("above"), 2, 3, each(0..8)), Style { turns: 2 })
+  patches = [
+    Patch { rows: upper[..upper.size - 1], top: 0, left: 0 },
+    Patch { rows: draw(code_of("pay", each(1, 2))), top: upper.size - 1, left: 0 },
+  ]
+
+  logo = Patch { rows: Ornament.logo.rows(1), top: upper.size + 2, left: 30 }
+  expect reports(printed(patches + [logo], :bare)) == reports_alone(patches, :bare)
+}

@@ -1,9 +1,11 @@
 // Cuts a batch of lines into sections: one for each code that a survey finds, and one for whatever
 // is between two of those. A section is searched only in the ways that its own lines call for,
-// where the whole batch would be searched in every combination that any of them do.
+// where the whole batch would be searched in every combination that any of them do. No cut is made
+// through a code that the whole batch shows as it's printed.
 import ./lines { Line, Source }
-import ./plots { Band, Plot }
-import ./readings { Entry, Pens }
+import ./plots { Plot }
+import ./printed { Extent }
+import ./readings { Entry, Pens, Reading }
 import ./surveys { most_lost_rows }
 import ./unescaping
 import ./window { Due, Window }
@@ -14,17 +16,75 @@ type Position = (Int, Int)
 // Passes on the sections that have ink, in order.
 pub fn each_in(entries: [Entry], reach: Size, handle: fn([Entry])) {
   last = entries.last() else return
-  var cutter = Cutter { entries }, done: Position = (0, 0)
-  for bands in plots.grouped(plots.untangled(plots_in(entries, reach))) {
-    start = start_of(bands[0].source, entries)
-    end = end_of(bands[bands.size - 1].source, entries)
-    used = Set.of(bands.map(band => band.source.index))
-    cutter.cut(done, start, _ => true, handle)
-    cutter.cut(start, end, index => used.has(index), handle)
+  var plan = surveyed_plan(entries, reach)
+  for span in divided_codes(plan, entries, reach) { plan.keep_whole(span) }
+
+  var cutter = Cutter { entries, left_out: plan.left_out }, done: Position = (0, 0)
+  for end in plan.cuts + [(entries.size - 1, last.bytes.size)] {
+    cutter.cut(done, end, handle)
     done = end
   }
+}
 
-  cutter.cut(done, (entries.size - 1, last.bytes.size), _ => true, handle)
+// Where one section ends and the next starts, and the indexes of the lines that are in none.
+data Plan { cuts: List<Position> = [], left_out: Set<Int> = Set() }
+
+data Span { start: Position, end: Position }
+
+fn Plan.divides(self, span: Span) -> Bool {
+  @cuts.any(cut => span.start < cut < span.end)
+    or any index in span.start.0..span.end.0 + 1 { @left_out.has(index) }
+}
+
+fn Plan.keep_whole(edit self, span: Span) {
+  @cuts.retain(cut => not span.start < cut < span.end)
+  @left_out.retain(index => not span.start.0 <= index <= span.end.0)
+}
+
+// A group of plots gets a section, without the lines in which it has no band.
+fn surveyed_plan(entries: [Entry], reach: Size) -> Plan {
+  var plan = Plan {}
+  for bands in plots.grouped(plots.untangled(plots_in(entries, reach))) {
+    (first, last) = (bands[0].source, bands[bands.size - 1].source)
+    plan.cuts.extend([start_of(first, entries), end_of(last, entries)])
+    used = Set.of(bands.map(band => band.source.index))
+    for index in first.index..last.index {
+      if not used.has(index) { plan.left_out.add(index) }
+    }
+  }
+
+  plan
+}
+
+// The survey only guesses. These are the codes that the whole batch shows it to be wrong about.
+fn divided_codes(plan: Plan, entries: [Entry], reach: Size) -> List<Span> {
+  if plan.cuts.is_empty() { return [] }
+  readings.all_for(entries).flat_map(reading => {
+    var window = Window<Line>(reach + 1), found = List<Span>()
+    reading.each_row(entries, (cells, source) => {
+      row = Line(window.line_count + 1, cells, source)
+      has_ink = row.has_ink()
+      found.append(window.add(row, has_ink, (rows, _) => divided_in(rows, plan, reading, entries)))
+    })
+
+    found + window.finish((rows, _) => divided_in(rows, plan, reading, entries))
+  })
+}
+
+fn divided_in(rows: [Line], plan: Plan, reading: Reading, entries: [Entry]) -> List<Span> {
+  printed
+    .find_all(rows, extent => plan.divides(span_of(extent, rows, reading, entries)))
+    .map(extent => span_of(extent, rows, reading, entries))
+}
+
+// It needn't have a progress bar that its first row is printed over, even if this reading does.
+fn span_of(extent: Extent, rows: [Line], reading: Reading, entries: [Entry]) -> Span {
+  (first, last) = (rows[extent.first].source, rows[extent.last].source)
+  origins = reading.origins(entries, first)
+  prefix =
+    entries[first.index].bytes[first.start..origins[extent.column.clamp(0, origins.size - 1)]]
+  start = first.start + if prefix.find_last('\r') is some(at) { at + 1 } else { 0 }
+  Span { start: (first.index, start), end: (last.index, last.end) }
 }
 
 // A line can hold any number of rows, so those go through a window.
@@ -56,17 +116,11 @@ fn end_of(row: Source, entries: [Entry]) -> Position {
 
 // `pens` are the colors in force at `at`, which saves reading a long line again for each code in
 // it.
-type Cutter { entries: [Entry], at: Position = (-1, 0), pens: Pens = Pens {} }
+type Cutter { entries: [Entry], left_out: Set<Int>, at: Position = (-1, 0), pens: Pens = Pens {} }
 
-// Passes on the section from `start` to `end`. The lines around it, and those in it that aren't
-// used, are left out, so that they're just messages.
-fn Cutter.cut(
-  edit self,
-  start: Position,
-  end: Position,
-  is_used: fn(Int) -> Bool,
-  handle: fn([Entry]),
-) {
+// Passes on the section from `start` to `end`. The lines around it are left out too, so that
+// they're just messages.
+fn Cutter.cut(edit self, start: Position, end: Position, handle: fn([Entry])) {
   var section = List<Entry>(), first = start.0, last = end.0
   if start.1 == @entries[first].bytes.size and start.1 > 0 { first += 1 }
   if end.1 == 0 { last -= 1 }
@@ -83,7 +137,8 @@ fn Cutter.cut(
     size = @entries[index].bytes.size
     from = if index == start.0 { start.1 } else { 0 }
     to = if index == end.0 { end.1 } else { size }
-    section.push(if is_used(index) { @piece(index, from, to) } else { @entries[index].left_out() })
+    is_used = not @left_out.has(index)
+    section.push(if is_used { @piece(index, from, to) } else { @entries[index].left_out() })
   }
 
   ends_inside = last == end.0 and end.1 < @entries[last].bytes.size

@@ -35,7 +35,7 @@ pub fn plots_in(rows: [Line]) -> List<Plot> {
 
   found = survey.plots.keys()
   found.map(plot => {
-    if plot.standing is :target { return plot }
+    if not plot.is_placed() { return plot }
     Plot { ..plot, bands: plot.bands.filter(band => not is_stray(band, plot, found, rows)) }
   })
 }
@@ -94,6 +94,10 @@ fn Survey.look_over(edit self, part: [Line]) -> List<Plot> {
     if settled.is_empty() { settled = settled_together(found, part) }
     if not settled.is_empty() { return settled }
     @plots.extend(alone)
+    for plot in found {
+      if plot.standing is :settled { @plots.add(Plot { ..plot, standing: :crowded }) }
+    }
+
     for corner in sighted {
       if corner.matches(picture, 0) { @plots.add(plot_at(corner, picture, part)) }
     }
