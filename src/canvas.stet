@@ -27,6 +27,8 @@ pub fn all_of(lines: [Line]) -> List<Canvas> {
 
 // The lines just as they're printed, in each palette.
 pub fn all_as_printed(lines: [Line]) -> List<Canvas> {
+  claim any canvas in result { canvas.is_printed_by(lines) }
+
   rows = List.filled_by(lines.size, index => Row { index, shift: 0 })
   palettes_for(lines).map(palette => Canvas { lines, rows, palette })
 }

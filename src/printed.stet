@@ -1,8 +1,11 @@
 // Finds the codes that a whole batch shows beyond doubt, with its lines just as they're printed.
 // Nothing here is a guess, so whatever else is in those lines makes no difference.
+part rules/printed
+
 import ./canvas { Canvas }
 import ./decoder { Decoded }
-import ./frames { Frame }
+import ./frames { Drawing, Frame }
+import ./grid { Grid }
 import ./layout { Point }
 import ./lines { Line }
 import ./targets { Target }
@@ -13,30 +16,123 @@ pub data Extent { first: Int, last: Int, column: Int }
 // Returns the intact codes, and any others that can't have been made whole with another's lines.
 // Decoding is slow, so it's only done for the extents that are wanted.
 pub fn find_all(lines: [Line], is_wanted: fn(Extent) -> Bool) -> List<Extent> {
-  var extents = List<Extent>()
-  for picture in canvas.all_as_printed(lines) {
-    found = targets.find_all(picture)
-    timed = frames.find_all(found).filter(frame => frame.has_timing(picture))
-    for frame in timed {
-      extent = extent_of(frame, picture) else continue
-      if not is_wanted(extent) { continue }
-      seen = look_at(frame, picture)
-      if seen is :decoded(_, decoded) and decoded.repaired == decoded.received {
-        extents.push(without_shared_lines(frame, extent, timed, picture))
-      } else if seen is not :damaged
-          and has_own_targets(frame, found, timed)
-          and fits(frame, seen, extent.first, picture)
-          and fits(frame, seen, extent.last, picture) {
-        extents.push(extent)
+  // However an intact code is drawn, and whatever is around it, it's found with all of its lines,
+  // unless another target overlaps one of its own.
+  claim every picture in canvas.all_as_printed(lines) {
+    every code: Grid {
+      every drawing: Drawing {
+        if is_clear(code, drawing, picture) and is_wanted(extent_drawn(drawing, code.side)) {
+          result.has(extent_drawn(drawing, code.side))
+        }
       }
     }
+  }
+
+  canvas.all_as_printed(lines).flat_map(picture => find_on(picture, is_wanted))
+}
+
+fn find_on(picture: Canvas, is_wanted: fn(Extent) -> Bool) -> List<Extent> {
+  claim every code: Grid {
+    every drawing: Drawing {
+      if is_clear(code, drawing, picture) and is_wanted(extent_drawn(drawing, code.side)) {
+        result.has(extent_drawn(drawing, code.side))
+      }
+    }
+  }
+
+  found = targets.find_all(picture)
+  timed = frames.find_all(found).filter(frame => frame.has_timing(picture))
+  prove every code: Grid {
+    every drawing: Drawing {
+      if is_clear(code, drawing, picture) {
+        timed.has(standing(drawing, code.side)) and has_no_rival(drawing, code.side, timed)
+      }
+    }
+  } by {
+    frames.frame_stands(drawing, code, picture, found)
+    frames.frame_holds(drawing, code, picture)
+  }
+
+  var extents = List<Extent>()
+  for at, frame in timed {
+    invariant every code: Grid {
+      every drawing: Drawing {
+        if is_clear(code, drawing, picture)
+            and is_wanted(extent_drawn(drawing, code.side))
+            and timed[..at].has(standing(drawing, code.side)) {
+          extents.has(extent_drawn(drawing, code.side))
+        }
+      }
+    }
+
+    extent = extent_of(frame, picture) else continue
+    if not is_wanted(extent) { continue }
+    if sure_part(extent, frame, found, timed, picture) is some(part) { extents.push(part) }
   }
 
   extents
 }
 
+fn sure_part(
+  extent: Extent,
+  frame: Frame,
+  found: Set<Target>,
+  timed: [Frame],
+  picture: Canvas,
+) -> Extent? {
+  claim every code: Grid {
+    every drawing: Drawing {
+      if is_intact(code)
+          and drawing.shows(code, picture)
+          and frame == standing(drawing, code.side)
+          and has_no_rival(drawing, code.side, timed) {
+        result == extent
+      }
+    }
+  }
+
+  prove every code: Grid {
+    every drawing: Drawing {
+      if is_intact(code) and drawing.shows(code, picture) {
+        drawing.frame(code.side).holds(code, picture)
+      }
+    }
+  } by {
+    frames.frame_holds(drawing, code, picture)
+  }
+
+  seen = look_at(frame, picture)
+  if seen.is_intact() { return without_shared_lines(frame, extent, timed, picture) }
+
+  is_sure = seen is not :damaged
+    and has_own_targets(frame, found, timed)
+    and fits(frame, seen, extent.first, picture)
+    and fits(frame, seen, extent.last, picture)
+  if is_sure { extent } else { none }
+}
+
 // Returns none if a damaged target puts the frame beyond the lines.
 fn extent_of(frame: Frame, picture: Canvas) -> Extent? {
+  claim every code: Grid {
+    every drawing: Drawing {
+      if is_intact(code)
+          and drawing.shows(code, picture)
+          and frame == standing(drawing, code.side) {
+        result == extent_drawn(drawing, code.side)
+      }
+    }
+  }
+
+  prove every code: Grid {
+    every drawing: Drawing {
+      if is_intact(code) and drawing.shows(code, picture) {
+        0 <= drawing.top and drawing.top + code.side * drawing.look.height() <= picture.height()
+      }
+    }
+  } by {
+    frames.drawing_is_within(drawing, code, picture)
+  }
+
   a = frame.pixel(Point { x: 0, y: 0 })
   b = frame.pixel(Point { x: frame.side - 1, y: frame.side - 1 })
   (top, bottom) = (min(a.y, b.y), max(a.y, b.y))
@@ -53,9 +149,17 @@ fn has_own_targets(frame: Frame, found: Set<Target>, timed: [Frame]) -> Bool {
 // By luck, a code that was cut off can be made intact with a line of the next one, or of the one
 // before. If that fits both, the log doesn't show whose it is.
 fn without_shared_lines(frame: Frame, extent: Extent, timed: [Frame], picture: Canvas) -> Extent {
+  claim every drawing: Drawing {
+    if 21 <= frame.side <= 177
+        and frame == standing(drawing, frame.side)
+        and has_no_rival(drawing, frame.side, timed) {
+      result == extent
+    }
+  }
+
   var own = copy extent
   for other in timed {
-    if not targets_of(other).any(target => overlaps(target, frame)) { continue }
+    if not shares_a_target(other, frame) { continue }
     theirs = extent_of(other, picture) else continue
     seen = look_at(other, picture)
     if theirs.first == extent.last and fits(other, seen, theirs.first, picture) {
@@ -76,19 +180,35 @@ fn without_shared_lines(frame: Frame, extent: Extent, timed: [Frame], picture: C
 // `named` is a code whose size or data isn't read, through no fault of its squares.
 type Seen = decoded(Frame, Decoded) | named | damaged
 
-fn look_at(frame: Frame, picture: Canvas) -> Seen {
-  var seen: Seen = :damaged
-  for is_mirrored in [false, true] {
-    tried = Frame { ..frame, is_mirrored }
-    decoded = decoder.decode(tried.grid(picture)) catch refusal {
-      if refusal is not :beyond_repair | :unreadable_format { seen = :named }
-      continue
-    }
+fn Seen.is_intact(self) -> Bool {
+  self is :decoded(_, decoded) and decoded.repaired == decoded.received
+}
 
-    return :decoded(tried, decoded)
+fn look_at(frame: Frame, picture: Canvas) -> Seen {
+  claim every code: Grid {
+    every is_mirrored: Bool {
+      if is_intact(code) and Frame { ..frame, is_mirrored }.holds(code, picture) {
+        result.is_intact()
+      }
+    }
   }
 
-  seen
+  plain = read(Frame { ..frame, is_mirrored: false }, picture)
+  if plain.is_intact() { return plain }
+  mirrored = read(Frame { ..frame, is_mirrored: true }, picture)
+  if mirrored.is_intact() or plain is :damaged { mirrored } else { plain }
+}
+
+fn read(frame: Frame, picture: Canvas) -> Seen {
+  claim every code: Grid {
+    if is_intact(code) and frame.holds(code, picture) { result.is_intact() }
+  }
+
+  decoded = decoder.decode(frame.grid(picture)) catch refusal {
+    return if refusal is :beyond_repair | :unreadable_format { :damaged } else { :named }
+  }
+
+  :decoded(frame, decoded)
 }
 
 // Whether none of a code's squares in one line is known to be wrong.
@@ -112,6 +232,16 @@ fn targets_of(frame: Frame) -> [Target; 3] {
     Target { ..frame.corner, center: frame.pixel(Point { x: far, y: 3 }) },
     Target { ..frame.corner, center: frame.pixel(Point { x: 3, y: far }) },
   ]
+}
+
+fn shares_a_target(other: Frame, frame: Frame) -> Bool {
+  claim every drawing: Drawing {
+    if result and 21 <= frame.side <= 177 and frame == standing(drawing, frame.side) {
+      any target in targets_of(other) { is_on_a_target_of(target, drawing, frame.side) }
+    }
+  }
+
+  targets_of(other).any(target => overlaps(target, frame))
 }
 
 // Whether a target has some of the pixels of one of the frame's.

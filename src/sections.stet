@@ -17,7 +17,7 @@ type Position = (Int, Int)
 pub fn each_in(entries: [Entry], reach: Size, handle: fn([Entry])) {
   last = entries.last() else return
   var plan = surveyed_plan(entries, reach)
-  for span in divided_codes(plan, entries, reach) { plan.keep_whole(span) }
+  plan.keep_whole(divided_codes(plan, entries, reach))
 
   var cutter = Cutter { entries, left_out: plan.left_out }, done: Position = (0, 0)
   for end in plan.cuts + [(entries.size - 1, last.bytes.size)] {
@@ -32,13 +32,25 @@ data Plan { cuts: List<Position> = [], left_out: Set<Int> = Set() }
 data Span { start: Position, end: Position }
 
 fn Plan.divides(self, span: Span) -> Bool {
+  claim result or @leaves_whole(span)
+
   @cuts.any(cut => span.start < cut < span.end)
     or any index in span.start.0..span.end.0 + 1 { @left_out.has(index) }
 }
 
-fn Plan.keep_whole(edit self, span: Span) {
-  @cuts.retain(cut => not span.start < cut < span.end)
-  @left_out.retain(index => not span.start.0 <= index <= span.end.0)
+fn Plan.keep_whole(edit self, spans: [Span]) {
+  // These end up whole, and so do all that were.
+  claim every span: Span {
+    if spans.has(span) or (old self).leaves_whole(span) { @leaves_whole(span) }
+  }
+
+  @cuts.retain(cut => not spans.any(span => span.start < cut < span.end))
+  @left_out.retain(index => not spans.any(span => span.start.0 <= index <= span.end.0))
+}
+
+spec fn Plan.leaves_whole(self, span: Span) -> Bool {
+  (every cut in @cuts { cut <= span.start or span.end <= cut })
+    and every index in @left_out { index < span.start.0 or span.end.0 < index }
 }
 
 // A group of plots gets a section, without the lines in which it has no band.

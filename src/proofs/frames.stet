@@ -112,3 +112,24 @@ pub proof fn frame_stands(drawing: Drawing, code: Grid, canvas: Canvas, found: S
   target_is_perfect(drawing, code, canvas, far, 0)
   target_is_perfect(drawing, code, canvas, 0, far)
 }
+
+// There's a target in a code's top row and in its bottom one, and none can be beyond the canvas.
+pub proof fn drawing_is_within(drawing: Drawing, code: Grid, canvas: Canvas) {
+  require has_targets(code), drawing.shows(code, canvas)
+  claim 0 <= drawing.top and drawing.top + code.side * drawing.look.height() <= canvas.height()
+
+  last = code.side - 1
+  corner_is_within(drawing, code, canvas, Point { x: last, y: 0 })
+  corner_is_within(drawing, code, canvas, Point { x: 0, y: last })
+}
+
+proof fn corner_is_within(drawing: Drawing, code: Grid, canvas: Canvas, point: Point) {
+  require has_targets(code), drawing.shows(code, canvas)
+  require point.is_within(code.side), code.square(point) is :dark
+
+  spec pixel = drawing.pixel_of(point.x, point.y, code.side)
+  claim 0 <= pixel.1 and pixel.1 + drawing.look.height() <= canvas.height()
+
+  unfold drawing.shows(code, canvas)
+  unfold drawing.look.square_at(canvas, pixel.0, pixel.1)
+}
