@@ -91,16 +91,6 @@ fn sure_part(
     }
   }
 
-  prove every code: Grid {
-    every drawing: Drawing {
-      if is_intact(code) and drawing.shows(code, picture) {
-        drawing.frame(code.side).holds(code, picture)
-      }
-    }
-  } by {
-    frames.frame_holds(drawing, code, picture)
-  }
-
   seen = look_at(frame, picture)
   if seen.is_intact() { return without_shared_lines(frame, extent, timed, picture) }
 

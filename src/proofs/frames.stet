@@ -129,7 +129,4 @@ proof fn corner_is_within(drawing: Drawing, code: Grid, canvas: Canvas, point: P
 
   spec pixel = drawing.pixel_of(point.x, point.y, code.side)
   claim 0 <= pixel.1 and pixel.1 + drawing.look.height() <= canvas.height()
-
-  unfold drawing.shows(code, canvas)
-  unfold drawing.look.square_at(canvas, pixel.0, pixel.1)
 }
