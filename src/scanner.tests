@@ -750,3 +750,12 @@ test "a cut-off code is reported as it is alone, though the next one has a logo 
   logo = Patch { rows: Ornament.logo.rows(1), top: upper.size + 2, left: 30 }
   expect reports(printed(patches + [logo], :bare)) == reports_alone(patches, :bare)
 }
+
+test "a code may start in the bottom half of the line in whose top half another ends" {
+  (upper, lower) = (code_of("a", 1), code_of("b", 1))
+  indent: List<Bool> = List.filled(each(0, 5, 21), false)
+  both = upper + lower.map(row => indent + row)
+  square = List.filled_by(42, y => List.filled_by(42, x => both[y].get(x) == true))
+  expect reports(draw(square))
+    == reports(draw(upper)) + reports(draw(lower)).map(((_, _, text)) => (11, 21, text))
+}

@@ -31,6 +31,17 @@ expect_payloads 100 10 'noise before each code'
 for i in $(seq 100); do packed "$i" < "$code"; done > log
 expect_payloads 100 10 'lines, carriage returns and strings by turns'
 
+# The same in pairs, each with its right code a line lower, and then each beside a chart.
+{ echo; cat "$code"; } > lower
+{ cat "$code"; sed 's/▀/ /g; s/▄/ /g; s/█/ /g; q' "$code"; } | paste -d ' ' - lower > pair
+for _ in $(seq 50); do noise; cat pair; done > log
+expect_payloads 100 10 'pairs that start in different lines'
+
+awk '{ printf "%s    %02d:00 ", $0, NR; for (i = 0; i < NR * 7 % 19; i++) printf "█"; print "" }' \
+  "$code" > charted
+for _ in $(seq 100); do noise; cat charted; done > log
+expect_payloads 100 10 'a chart beside each code'
+
 # Whatever is around and among the codes, the time stays in proportion to that of a quiet log.
 count=24
 for _ in $(seq $count); do cat "$code"; done > log
