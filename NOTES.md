@@ -1,8 +1,7 @@
 # Notes
 
 ## Open questions about the spec
-- Should a cut-off code be decoded if only a row of the next code lets it pass the check, by luck?
-  It used to be. Now it's reported as it would be alone, which is as damaged or incomplete.
+None.
 
 ## Rules that must always hold
 1. A payload is printed only after its error-correction check passes, and only if a code in the log
@@ -28,6 +27,10 @@
     its repairs, within the limits that README.md gives.
 15. A code that's read when it's alone is also reported when other codes, whole or cut off, come
     before or after it.
+16. An intact code whose rows are consecutive lines, lined up as they're printed, is decoded with
+    nothing repaired, whatever is beside, above or below it, unless another code shares one of its
+    targets.
+17. A hundred of the largest codes among ordinary noise take under ten seconds.
 
 ## Other rules
 - `▓` counts as a full block, and `░`, `▒` and a no-break space as blank. A lone `#` is text.
@@ -56,6 +59,8 @@
   code that was cut off usually gets two.
 - Each code is read as if the rows of the codes before and after it were plain messages. One of
   those can stand for its lost first or last row, so two codes can be given the same line number.
+- A cut-off code is reported as it would be alone, even if a row of the next code would let it pass
+  the check, or make it intact.
 - A row that two codes could have goes to the one that it fits better, or else to the later one.
 - Otherwise, where two readings share a target, only one is reported: the one with fewer repairs, or
   if they tie, the one whose payload sorts first.

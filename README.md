@@ -134,24 +134,31 @@ exists, or that a bank would accept the payment.
 - Logs of any length, since it keeps only a window of about 4,000 lines. Those take up to about 30
   bytes of memory for each character or skipped column, and a line's length isn't limited.
 
+**An intact code whose rows are consecutive lines, lined up as they're printed, is decoded with
+nothing repaired, whatever is beside, above or below it, unless another code shares one of its
+targets.** Rows line up if they have equally many characters before them.
+
 It has these limits. **A log that's beyond them can make an intact code look damaged, incomplete or
-absent.**
+absent.** Those on messages, scraps and neighbors make no exception to the promise above.
 - A code needs all three targets. One that has lost a target is called incomplete, as is a Micro QR
   code, or one above version 25, that's too damaged to recognize.
 - If a large code that's mostly zeros has lost a target, its alignment marks can be reported as
   other codes that weren't decoded.
 - A code may span up to 512 lines, counting the messages between its rows.
-- A message that looks like a row is taken for one. That's so if it has five runs of ink with no
-  text between them, or two runs of half blocks. A code that has one row of squares in each line can
-  have rows with less than that. It may then be misread if a message with ink is laid out as its
-  rows are, or has ink after seven or more spaces, or if such a row has words that the others lack.
+- A message between a code's rows is taken for a row if it looks like one. That's so if it has five
+  runs of ink with no text between them, or two runs of half blocks. A code that has one row of
+  squares in each line can have rows with less than that. If there are messages between its rows, it
+  may then be misread if one with ink is laid out as its rows are, or has ink after seven or more
+  spaces, or if such a row has words that the others lack.
 - Of two codes that share a target, only one is reported.
-- A row that two codes could have goes to the one that it fits better, or else to the later one. Two
-  codes that are side by side, and don't start and end in the same lines, aren't kept apart from the
-  codes above and below them in this way.
-- What's left of an incomplete code, or of a cut-off Micro QR code, may pass for damaged rows of the
-  code next to it. That can change the other's repairs and lines, and seldom loses it. Two such
-  scraps can be reported as one code.
+- A row that two codes could have goes to the one that it fits better, or else to the later one.
+  Where another picture is beside them, they may not be kept apart in this way. A cut-off code can
+  then take a target's row from the other, so that only the one with fewer repairs is reported.
+- A code that's beside another picture may be misread if its first or last row is damaged, or if its
+  rows don't line up as they're printed.
+- What's left of an incomplete code, or of a cut-off Micro QR code, may pass for rows of a code next
+  to it that has lost or damaged its own. That can change the other's repairs and lines, and seldom
+  loses it. Two such scraps can be reported as one code.
 - A code whose first row is blank or lost gets the next line's number, and marks on all of that row,
   unless a line with ink comes shortly before it.
 - In a sheet of Micro QR codes, three may be reported as one damaged code.
@@ -162,7 +169,7 @@ absent.**
   squares over two characters wide, and two codes whose lines alternate aren't read.
 - A written-out `\r` with no `\n` after it is text, and doesn't end a row.
 - A code that lost its trailing spaces may be refused, or shown with repairs that it didn't need:
-  - on a colored background, or before a suffix that has ink in it;
+  - on a colored background, or if a suffix that has ink in it has moved into their place;
   - behind uneven indents, or an uneven prefix that ends in a bar of changing length;
   - behind an uneven prefix whose padded last field has wide characters or several words. If no
     space comes before that field, it has to be one run of ASCII letters and digits, such as `INFO`.
@@ -175,7 +182,8 @@ These don't change what's found:
 - Look-alike letters, a leading space or a wrapped line can make a payload resemble a refusal or a
   verdict to the eye.
 - A long run of incomplete codes among mixed noise is slower, at about 15 seconds for a hundred of
-  the largest. A hundred whole ones take about 2.
+  the largest. A hundred whole ones take about 2, but about 10 if every row follows a progress bar,
+  and over a minute if each code has a logo beside it.
 
 ## What's proved, and what isn't
 The claims are written against a second statement of the rules, in src/rules/. The lemmas that they
@@ -203,24 +211,33 @@ The picture:
   the payload came from.
 - It marks exactly the squares in which that code differs from the grid.
 
-Finding a code. A log is cut into sections, most of which hold one code. This is proved of the
-search of one section, once its rows line up, as they do behind prefixes of equal width:
+Finding a code. A batch of lines is cut into sections, most of which hold one code, and each section
+is searched. This is proved of the whole batch, once a code's rows line up, as they do behind
+prefixes of equal width:
+- An intact code, which is one that gives a payload and has nothing to repair, is found in the whole
+  batch with all of its lines, wherever a cut would divide it. That holds however it's drawn and
+  whatever else is in the batch, unless a target of another code overlaps one of its own.
+- No cut is then left in a code that was found, none of its lines is left out, and no other code is
+  newly divided.
+
+This is proved of the search of any lines in which a code's rows line up, and so of its section:
 - A code with three undamaged targets is found, and gives the same grid however it's drawn:
   anywhere, at any of the four scales, in any two shades either way around, turned or mirrored.
   Above version 25, its timing lines have to be undamaged too.
 - It's then reported, unless a rival is reported in its place. A rival is anything else that was
   found and that uses a character of one of its targets. If a code fails its check and has damaged
   timing lines, anything that overlaps it is a rival.
-- A payload loses only to a payload that took no more repairs, and a named encoding only to a rival
-  that also passed the check. A named size can lose to any payload or refusal.
+- A payload loses only to a payload that took no more repairs, so an intact code only to another. A
+  named encoding loses only to a rival that also passed the check. A named size can lose to any
+  payload or refusal.
 - There's one exception. A code of version 7 to 25 with damaged timing lines may go unread, if a
   payload that took at most 14 repairs has a target over the middle of its corner target.
 - No two findings share a target, and they come in order.
 - With no colors in force and no control characters in its line, each block character is read as the
   right upper and lower half.
 
-**It isn't proved that a rival is a real code, or that a section has all of a code's rows, and so
-not that every code is reported.** Those are only tested.
+**It isn't proved that a rival is a real code, or that a code's lines are passed on unchanged from
+the batch to its section, and so not that every code is reported.** Those are only tested.
 
 A payment:
 - A payload is taken for a payment exactly when it begins with `0002`.
@@ -267,6 +284,8 @@ decoder against testers' codes up to version 10. Above that, no other program's 
   adding messages changes neither its bytes nor its repairs.
 - Cutting a log into sections, so that a code is reported as it would be if the codes before and
   after it, whole or cut off, were plain messages.
+- That no cut divides a code that's scratched, or has an unsupported size or encoding. Likewise that
+  an intact code keeps a row in which a cut-off one overlaps its target, unless the row fits both.
 - That a hundred of the largest codes take under ten seconds among ordinary noise.
 - That a code gives the same report when its spaces are skipped, or its rows end in carriage returns
   or are written out in strings, and that the report has the log's own line numbers.
