@@ -6,31 +6,32 @@ None.
 ## Rules that must always hold
 1. A payload is printed only after its error-correction check passes, and only if a code in the log
    holds it.
-2. The same code gives identical bytes whether it's inverted, rotated, doubled, drawn in half
-   blocks or printed behind prefixes.
+2. How a code is drawn doesn't matter, at any size that's read, which is versions 1 to 25.
+   - It gives identical bytes whether it's inverted, rotated, doubled, drawn in half blocks or
+     printed behind prefixes.
+   - It gives the same bytes and picture whether its spaces are printed or skipped, and whether its
+     rows are lines, end in carriage returns or are written out in a string.
+   - Trimming trailing spaces, or adding messages between its rows, changes neither its bytes nor
+     its repairs, within the limits that README.md gives.
 3. An unsupported size or encoding is named as such, and none of its payload is printed.
-4. Damage that the code's error correction is rated for is repaired, and the picture marks exactly
-   the squares that were repaired.
+4. At any size that's read, damage that the code's error correction is rated for is repaired, and
+   the picture marks exactly the squares that were repaired.
 5. Each whole code in a log is reported once, in the log's order, with the log's own line numbers.
+   - A code that's read when it's alone is also reported when other codes, whole or cut off, come
+     before or after it, within the limits that README.md gives.
+   - An intact code whose rows are consecutive lines, lined up as they're printed, is decoded with
+     nothing repaired, whatever is beside, above or below it, unless another code shares one of its
+     targets.
 6. A payload can't control my terminal, or pass for another line of the report, full or brief.
 7. Nothing in a log crashes the command, and no number in a cursor movement exhausts its memory.
-8. A code gives the same bytes and picture whether its spaces are printed or skipped, and whether
-   its rows are lines, end in carriage returns or are written out in a string.
-9. Rules 2, 4 and 8 hold for every size that's read, which is versions 1 to 25.
-10. A payment is called valid exactly when its checksum is right and it has no other problem. Its
-    fields, as the full report shows them, then make up exactly its payload.
-11. `--payment` changes no other line of the report.
-12. The brief report has the same codes as the full one, in the same order, with the same line
-    numbers, verdicts and exit code. Each code gets one line, besides those that `--payment` adds.
-13. `--brief` changes no message on standard error, and nothing in a report that's made without it.
-14. Trimming trailing spaces, or adding messages between rows, changes neither a code's bytes nor
-    its repairs, within the limits that README.md gives.
-15. A code that's read when it's alone is also reported when other codes, whole or cut off, come
-    before or after it.
-16. An intact code whose rows are consecutive lines, lined up as they're printed, is decoded with
-    nothing repaired, whatever is beside, above or below it, unless another code shares one of its
-    targets.
-17. A hundred of the largest codes among ordinary noise take under ten seconds.
+8. A payment is called valid exactly when its checksum is right and it has no other problem. Its
+   fields, as the full report shows them, then make up exactly its payload.
+9. `--payment` changes no other line of the report.
+10. The brief report has the same codes as the full one, in the same order, with the same line
+    numbers, verdicts, exit code and messages on standard error. Each code gets one line, besides
+    those that `--payment` adds.
+11. A hundred of the largest codes among ordinary noise take under ten seconds, within the limits
+    that README.md gives.
 
 ## Other rules
 - `▓` counts as a full block, and `░`, `▒` and a no-break space as blank. A lone `#` is text.
@@ -61,17 +62,16 @@ None.
   those can stand for its lost first or last row, so two codes can be given the same line number.
 - A cut-off code is reported as it would be alone, even if a row of the next code would let it pass
   the check, or make it intact.
-- A row that two codes could have goes to the one that it fits better, or else to the later one.
-- Otherwise, where two readings share a target, only one is reported: the one with fewer repairs, or
-  if they tie, the one whose payload sorts first.
+- Of two codes that share a target, the one that's reported is the one with fewer repairs, or if
+  they tie, the one whose payload sorts first.
 - A code that's printed inside another is reported, and so is the other. Targets that lie within a
   reported code, and have neither timing lines nor checked data, aren't.
 - A large code's alignment marks can look like targets with light centers. So a code with two such
   targets, and more than 14 repairs, isn't reported from inside another. Nor is it decoded if all of
   its codewords are zero, which the standard's padding never leaves them.
-- Messages between a code's rows are passed over, with or without ink, if there are fewer than 20 in
-  a row. A code may span up to 512 lines or rows. Among such messages, a row that's all blank is
-  only recognized if it runs along two targets.
+- The 512 lines that a code may span are counted as rows where one line holds several.
+- If there are messages between a code's rows, a row that's all blank is only recognized if it runs
+  along two targets.
 - When prefixes are uneven, text that's printed over the start of a row can be taken for part of its
   prefix. That row is then left to error correction.
 - A code is reported once 20 lines without ink have followed it, or the log ends, or about 4,000
