@@ -27,8 +27,12 @@ test "a log without codes exits with 1, and one that can't be read with 2" with 
     option = each("", "--brief ")
     expect run_command(option, input: each("", "[███   ] 50%", "start\nnothing to scan\nend\n"))
       == CommandResult { exit_code: 1, stderr: "squarecodes: no QR code found\n" }
-    expect run_command("{option}x")
-      == CommandResult { exit_code: 2, stderr: "squarecodes: \"x\": no such file or folder\n" }
+    missing = each("x", "missing.log")
+    expect run_command("{option}{missing}") == CommandResult {
+      exit_code: 2,
+      stderr: "squarecodes: \"{missing}\": no such file or folder\n",
+    }
+
     expect run_command("--nonsense").exit_code == 2
     expect run_command("--help").stdout.contains("usage")
   })
@@ -155,7 +159,7 @@ test "a code that was read before the input failed is reported"
   expect Console.out == sample_report
 }
 
-// Logs that testers sent in, each beside the report that it should give.
+// The tickets' cases, which were made with a separate encoder. Each log is beside its report.
 const logs = embed "../test/logs/"
 
 fn expect_report(name: Str, exit_code: u8 = 0, args: Str = "") {
@@ -393,4 +397,21 @@ test "codes side by side are read whole, though they start in different lines" w
 
 test "a code beside a chart or a masked number needs no repairs" with scenarios {
   expect_report(each("beside_a_chart", "beside_a_card"))
+}
+
+test "a mirrored code is repaired, and one in hashes has its payload escaped" with scenarios {
+  expect_report(each("mirrored_and_repaired", "hashes"))
+}
+
+test "the brief report gives each reason, and no payment verdict on a refused code" with scenarios {
+  (name, args) = each(("brief_encodings", ""), ("micro_and_no_format", " --payment"))
+  expect_report(name, 3, "--brief{args}")
+}
+
+test "half of a code is called incomplete, and the code after it is decoded" with scenarios {
+  expect_report("cut_off_at_half", 3)
+}
+
+test "the brief report escapes what could pass for a refusal, a byte or a line" with scenarios {
+  expect_report("brief_escapes", 0, "--brief")
 }

@@ -1,0 +1,31 @@
+start
+  ########        ####  ##    ####    ####  ##############
+####  ####    ####      ##    ##########    ##          ##
+  ##    ########  ####        ############  ##  ######  ##
+  ######  ##    ##  ##  ####      ########  ##  ######  ##
+  ####  ############      ####    ##    ##  ##  ######  ##
+##      ##      ########  ##  ######  ####  ##          ##
+      ####  ##  ##    ############    ##    ##############
+  ##    ##      ##    ##  ########      ##                
+        ##########  ##  ##      ####  ##  ####  ##  ##  ##
+        ##  ##    ##    ##  ##  ########          ####  ##
+  ##########  ########            ##  ##  ####  ####    ##
+##    ##      ##  ####  ####    ########  ##  ############
+                  ##      ####  ##    ####  ########  ##  
+  ##    ########    ####  ##  ####    ######    ##    ##  
+####    ##    ####    ########################    ########
+####  ####  ####  ##  ##  ######        ####  ######  ##  
+##      ##    ##    ##  ##        ##  ########      ##  ##
+##  ####      ##  ##    ##  ##  ######  ##      ######  ##
+  ##      ##  ##    ##              ####  ##########  ####
+##  ##  ##  ######  ##  ####          ####      ##        
+    ##########  ####      ####  ##          ##########  ##
+                ##  ####  ##  ####      ##                
+##############  ##  ##  ##  ##  ##  ##  ##  ##############
+##          ##        ##############  ####  ##          ##
+##  ######  ##      ####  ######        ##  ##  ######  ##
+##  ######  ##  ######  ##      ##  ##  ##  ##  ######  ##
+##  ######  ##    ####  ##  ##  ######  ##  ##  ######  ##
+##          ##  ##  ####                    ##          ##
+##############      ########      ####      ##############
+done

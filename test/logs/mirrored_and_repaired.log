@@ -1,0 +1,15 @@
+start
+10:00:01 INFO ██▀▀▀▀▀▀▀▀▀▀██  ▄▄██  ▄▄▀▀██▀▀▀▀▀▀▀▀▄▄▀▀██      ██
+10:00:01 INFO ██  ██████  ██      ██  ▀▀      ▀▀████▄▄  ██▀▀  ██
+10:00:01 INFO ██  ▀▀▀▀▀▀  ██    ▀▀  ▄▄████  ▄▄██▀▀▀▀▀▀██▀▀▀▀▀▀▄▄
+10:00:01 INFO ▀▀▀▀▀▀▀▀▀▀▀▀▀▀  ██▀▀  ▀▀  ▀▀▀▀▀▀██  ▀▀  ██▄▄  ▄▄██
+10:00:01 INFO ██  ▀▀▀▀▄▄██▀▀  ██▄▄    ▀▀▄▄██▀▀██████▀▀██  ██  ██
+10:00:01 INFO ██▄▄████▀▀  ▀▀▀▀██▄▄▀▀▄▄████▄▄▀▀▀▀████    ▀▀  ▀▀██
+10:00:01 INFO ▄▄██  ▀▀▄▄▄▄▀▀▀▀  ▄▄  ▀▀▀▀▀▀██▄▄▄▄▄▄██▀▀  ▀▀  ██▄▄
+10:00:01 INFO ▄▄  ▀▀    ██▀▀  ▄▄██▄▄▄▄▄▄  ▄▄    ▀▀██▄▄▄▄    ▄▄██
+10:00:01 INFO   ▀▀        ▀▀▀▀▀▀▄▄████▀▀▄▄▀▀▀▀  ▀▀          ▀▀▀▀
+10:00:01 INFO ██▀▀▀▀▀▀▀▀▀▀██  ▀▀  ██▄▄██  ██  ██  ██▀▀▀▀▀▀▀▀▀▀██
+10:00:01 INFO ██  ██████  ██      ████  ▀▀████    ██  ██████  ██
+10:00:01 INFO ██  ▀▀▀▀▀▀  ██  ▄▄  ▀▀██    ▀▀▄▄▀▀  ██  ▀▀▀▀▀▀  ██
+10:00:01 INFO ▀▀▀▀▀▀▀▀▀▀▀▀▀▀  ▀▀  ▀▀    ▀▀▀▀▀▀    ▀▀▀▀▀▀▀▀▀▀▀▀▀▀
+done
