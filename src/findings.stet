@@ -2,19 +2,13 @@
 part rules/findings
 
 import ./canvas { Canvas, Place }
-import ./decoder { Decoded, Refusal }
 import ./frames { Drawing, Frame }
 import ./grid { Grid }
 import ./layout { Point }
 import ./lines { Line }
 import ./micro
+import ./outcomes { Outcome }
 import ./targets { Target }
-
-pub type Outcome =
-  | decoded(Frame, Decoded)
-  | refused(Refusal)
-  | micro_code(side: Int)
-  | lone_target  // What's left of a code that was cut off, or whose rows don't line up.
 
 // Equally wide runs of pixels, by the place in the log at which each starts.
 pub data Area { starts: List<Place>, width: Int } where starts.size > 0
@@ -22,6 +16,7 @@ pub data Area { starts: List<Place>, width: Int } where starts.size > 0
 pub type Finding {
   pub readonly area: Area,
   pub readonly corners: Area,  // the part that its targets cover
+  pub readonly frame: Frame,   // on the canvas where it was found
   has_timing: Bool,
   is_hollow: Bool = false,
   pub readonly outcome: Outcome,
@@ -32,7 +27,7 @@ pub fn Finding.last_line(self) -> Int { @area.starts[@area.starts.size - 1].line
 
 // The same finding, with its pixels given in other lines and columns.
 pub fn Finding.moved(self, take area: Area, take corners: Area) -> Finding {
-  Finding { area, corners, has_timing: @has_timing, is_hollow: @is_hollow, outcome: @outcome }
+  Finding { ..self, area, corners }
 }
 
 // Returns the findings in the order of the log.
@@ -80,7 +75,7 @@ fn Finding.is_mirage(self, covered: Set<Place>) -> Bool {
   claim if result { @may_be_mirage() }
 
   if not @may_be_mirage() { return false }
-  (@outcome is :decoded(_, decoded) and decoded.is_all_zeros()) or @corners.overlaps(covered)
+  (@outcome is :decoded(decoded) and decoded.is_all_zeros()) or @corners.overlaps(covered)
 }
 
 fn candidates_in(lines: [Line]) -> List<Finding> {
@@ -215,7 +210,7 @@ fn Search.read_frame(edit self, frame: Frame, canvas: Canvas) {
 }
 
 fn Finding.is_nearly_intact(self) -> Bool {
-  @outcome is :decoded(_, decoded) and decoded.repair_count() <= few_repairs
+  @outcome is :decoded(decoded) and decoded.repair_count() <= few_repairs
 }
 
 // A frame read as it stands, and then mirrored.
@@ -248,21 +243,14 @@ fn readings_of(frame: Frame, canvas: Canvas) -> List<Finding> {
   is_hollow = frame.is_hollow(canvas)
   area = area_of(frame, canvas)
   corners = corners_of(frame, canvas)
-  plain = read(Frame { ..frame, is_mirrored: false }, canvas)
-  mirrored = read(Frame { ..frame, is_mirrored: true }, canvas)
+  plain = Frame { ..frame, is_mirrored: false }
+  mirrored = Frame { ..frame, is_mirrored: true }
+  as_plain = outcomes.of_frame(plain, canvas)
+  as_mirrored = outcomes.of_frame(mirrored, canvas)
   [
-    Finding { area, corners, has_timing, is_hollow, outcome: plain },
-    Finding { area, corners, has_timing, is_hollow, outcome: mirrored },
+    Finding { area, corners, frame: plain, has_timing, is_hollow, outcome: as_plain },
+    Finding { area, corners, frame: mirrored, has_timing, is_hollow, outcome: as_mirrored },
   ]
-}
-
-fn read(frame: Frame, canvas: Canvas) -> Outcome {
-  claim every code: Grid {
-    if frame.holds(code, canvas) { result.is_for(code) }
-  }
-
-  decoded = decoder.decode(frame.grid(canvas)) catch refusal { return :refused(refusal) }
-  :decoded(frame, decoded)
 }
 
 fn read_alone(target: Target, canvas: Canvas) -> Finding {
@@ -271,31 +259,28 @@ fn read_alone(target: Target, canvas: Canvas) -> Finding {
     return Finding {
       area: area_of(frame, canvas),
       corners,
+      frame,
       has_timing: true,
       outcome: :micro_code(frame.side),
     }
   }
 
-  Finding { area: corners, corners, has_timing: false, outcome: :lone_target }
+  frame = frames.around(target)
+  Finding { area: corners, corners, frame, has_timing: false, outcome: :lone_target }
 }
 
 // Whether nothing but targets shows that it's a code, so that it could be a part of another.
-fn Finding.is_doubtful(self) -> Bool {
-  match @outcome {
-    :decoded(_, _) | :refused(:unsupported_encoding(_) | :malformed) => false
-    else => not @has_timing
-  }
-}
+fn Finding.is_doubtful(self) -> Bool { @outcome.check() is not :passed and not @has_timing }
 
 // Where candidates compete, the one with the best evidence, and so the lowest rank, is the finding.
 // A tie between payloads goes by their bytes, since the order of the search depends on the drawing.
 fn Finding.rank(self) -> (Int, Int, [u8]) {
   match @outcome {
-    :decoded(_, decoded) => (0, decoded.repair_count(), decoded.payload)
-    :refused(:unsupported_encoding(_) | :malformed) => (1, 0, [])  // The check passed.
-    :refused(:unsupported_version(_) | :beyond_repair | :unreadable_format) => {
+    :decoded(decoded) => (0, decoded.repair_count(), decoded.payload)
+    :refused(_) if @outcome.check() is :passed => (1, 0, [])
+    :refused(refusal) => {
       // The smaller frame comes first, and of its two readings, the one that found a format.
-      lacks_format = @outcome is :refused(:unreadable_format)
+      lacks_format = refusal is :unreadable_format
       (if @has_timing { 2 } else { 4 }, 2 * @area.width + Int(lacks_format), [])
     }
     :micro_code(_) => (3, 0, [])
@@ -343,7 +328,7 @@ fn corners_of(frame: Frame, canvas: Canvas) -> Area {
 fn target_area(target: Target, canvas: Canvas) -> Area {
   claim result.width == 7 * target.look.width() and result.starts == left_edge(target, canvas)
 
-  area_of(Frame { corner: target, turn: :upright, side: layout.target_side }, canvas)
+  area_of(frames.around(target), canvas)
 }
 
 fn Area.overlaps(self, places: Set<Place>) -> Bool {

@@ -11,7 +11,7 @@ fn findings_in(rows: [Text]) -> List<Finding> { find_all(drawing.read_lines(rows
 
 fn summary(finding: Finding) -> Text {
   match finding.outcome {
-    :decoded(_, decoded) => "{decoded.payload.utf8_lossy()}, {decoded.repair_count()} repaired"
+    :decoded(decoded) => "{decoded.payload.utf8_lossy()}, {decoded.repair_count()} repaired"
     :refused(refusal) => "{refusal}"
     :micro_code(side) => "micro {side}"
     :lone_target => "lone target"
@@ -21,7 +21,7 @@ fn summary(finding: Finding) -> Text {
 fn summaries(rows: [Text]) -> List<Text> { findings_in(rows).map(summary) }
 
 fn payloads(rows: [Text]) -> List<Text> {
-  findings_in(rows).filter(finding => finding.outcome is :decoded(_, _)).map(summary)
+  findings_in(rows).filter(finding => finding.outcome is :decoded(_)).map(summary)
 }
 
 fn beside(left: [Text], right: [Text], gap: Int) -> List<Text> {
@@ -38,9 +38,10 @@ test "a code gives the same bytes however it's drawn" (
 ) {
   rows = logged(draw(encode(byte_segment(payload, version), version, level, mask), style), logger)
   [finding] = findings_in(rows) else panic("expected one finding")
-  :decoded(frame, decoded) = finding.outcome else panic("expected a payload")
+  :decoded(decoded) = finding.outcome else panic("expected a payload")
   expect decoded.payload == payload and decoded.repair_count() == 0
-  expect frame.turn.degrees == 90 * style.turns and frame.is_mirrored == style.is_mirrored
+  expect finding.frame.turn.degrees == 90 * style.turns
+  expect finding.frame.is_mirrored == style.is_mirrored
 }
 
 test "every style is read" {
@@ -299,7 +300,7 @@ test "a full code with wrong codewords gives the same bytes however it's drawn" 
   for at in wrong { words[Int(at) % words.size] ^= 0xff }
   [finding] = findings_in(logged(draw(encoder.draw(words, 5, 3, mask), style), logger))
     else panic("expected one finding")
-  :decoded(_, decoded) = finding.outcome else panic("expected a payload")
+  :decoded(decoded) = finding.outcome else panic("expected a payload")
   expect decoded.payload == payload
 }
 
@@ -478,7 +479,7 @@ test "a larger code with its rated damage gives the same bytes however it's draw
 
   [finding] = findings_in(logged(draw(encoder.draw(words, version, level, mask), style), logger))
     else panic("expected one finding")
-  :decoded(_, decoded) = finding.outcome else panic("expected a payload")
+  :decoded(decoded) = finding.outcome else panic("expected a payload")
   expect decoded.payload == payload
 }
 
@@ -493,7 +494,7 @@ test "no pattern in a larger code's data is reported as another code" (
   room = encoder.block_data(version, level).sum() - 3
   payload = List.filled_by(room, at => pattern[at % 3])
   code = encode(byte_segment(payload, version), version, level, mask)
-  expect findings_in(draw(code, style)).map(finding => finding.outcome is :decoded(_, _)) == [true]
+  expect findings_in(draw(code, style)).map(finding => finding.outcome is :decoded(_)) == [true]
 }
 
 test "alignment marks among zeros aren't taken for the targets of other codes" {
@@ -536,7 +537,7 @@ test "what's left of a larger code gives its own payload or none, however plain 
   payload = List.filled(encoder.block_data(size, strength).sum() - 3, byte)
   rows = draw(encode(byte_segment(payload, size), size, strength, each(0..8)), style)
   for finding in findings_in(rows[..rows.size * kept / 10]) {
-    expect finding.outcome is not :decoded(_, decoded) or decoded.payload == payload
+    expect finding.outcome is not :decoded(decoded) or decoded.payload == payload
   }
 }
 

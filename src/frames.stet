@@ -18,6 +18,11 @@ pub table Turn  | degrees: Int | right: Int | down: Int {
 // mirrored code has its rows and columns swapped, which its targets don't show.
 pub data Frame { corner: Target, turn: Turn, side: Size, is_mirrored: Bool = false }
 
+// The frame of a target by itself.
+pub fn around(target: Target) -> Frame {
+  Frame { corner: target, turn: :upright, side: target_side }
+}
+
 const largest_standard_version = 40
 
 // Every three targets that are drawn alike, and stand as they would in a code of some version.

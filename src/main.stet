@@ -32,7 +32,7 @@ data Tally { found: Int = 0, decoded: Int = 0, payments: Int = 0, valid: Int = 0
 fn print_findings(found: [Finding], options: Options, edit tally: Tally) {
   for finding in found {
     var notes = List<Text>()
-    if finding.outcome is :decoded(_, decoded) {
+    if finding.outcome is :decoded(decoded) {
       tally.decoded += 1
       if options.payment {
         notes = check_payment(decoded.payload, options.brief, edit tally)

@@ -3,11 +3,12 @@
 part rules/printed
 
 import ./canvas { Canvas }
-import ./decoder { Decoded }
+import ./decoder
 import ./frames { Drawing, Frame }
 import ./grid { Grid }
 import ./layout { Point }
 import ./lines { Line }
+import ./outcomes { Outcome }
 import ./targets { Target }
 
 // The indexes of a code's first and last lines, and the column where it starts.
@@ -91,13 +92,13 @@ fn sure_part(
     }
   }
 
-  seen = look_at(frame, picture)
-  if seen.is_intact() { return without_shared_lines(frame, extent, timed, picture) }
+  (tried, outcome) = look_at(frame, picture)
+  if outcome.is_intact() { return without_shared_lines(frame, extent, timed, picture) }
 
-  is_sure = seen is not :damaged
+  is_sure = outcome.check() is not :failed
     and has_own_targets(frame, found, timed)
-    and fits(frame, seen, extent.first, picture)
-    and fits(frame, seen, extent.last, picture)
+    and fits(tried, outcome, extent.first, picture)
+    and fits(tried, outcome, extent.last, picture)
   if is_sure { extent } else { none }
 }
 
@@ -151,15 +152,15 @@ fn without_shared_lines(frame: Frame, extent: Extent, timed: [Frame], picture: C
   for other in timed {
     if not shares_a_target(other, frame) { continue }
     theirs = extent_of(other, picture) else continue
-    seen = look_at(other, picture)
-    if theirs.first == extent.last and fits(other, seen, theirs.first, picture) {
+    (tried, outcome) = look_at(other, picture)
+    if theirs.first == extent.last and fits(tried, outcome, theirs.first, picture) {
       own.last = extent.last - 1
     }
 
     // Such a line goes to the later code, so the earlier one needs more than its targets to show.
     if theirs.last == extent.first
-        and seen is :decoded(_, _)
-        and fits(other, seen, theirs.last, picture) {
+        and outcome is :decoded(_)
+        and fits(tried, outcome, theirs.last, picture) {
       own.first = extent.first + 1
     }
   }
@@ -167,50 +168,35 @@ fn without_shared_lines(frame: Frame, extent: Extent, timed: [Frame], picture: C
   own
 }
 
-// `named` is a code whose size or data isn't read, through no fault of its squares.
-type Seen = decoded(Frame, Decoded) | named | damaged
-
-fn Seen.is_intact(self) -> Bool {
-  self is :decoded(_, decoded) and decoded.repaired == decoded.received
-}
-
-fn look_at(frame: Frame, picture: Canvas) -> Seen {
+// Returns the frame, mirrored if it reads better that way, and what came of it.
+fn look_at(frame: Frame, picture: Canvas) -> (Frame, Outcome) {
   claim every code: Grid {
     every is_mirrored: Bool {
       if is_intact(code) and Frame { ..frame, is_mirrored }.holds(code, picture) {
-        result.is_intact()
+        result.1.is_intact()
       }
     }
   }
 
-  plain = read(Frame { ..frame, is_mirrored: false }, picture)
-  if plain.is_intact() { return plain }
-  mirrored = read(Frame { ..frame, is_mirrored: true }, picture)
-  if mirrored.is_intact() or plain is :damaged { mirrored } else { plain }
-}
-
-fn read(frame: Frame, picture: Canvas) -> Seen {
-  claim every code: Grid {
-    if is_intact(code) and frame.holds(code, picture) { result.is_intact() }
-  }
-
-  decoded = decoder.decode(frame.grid(picture)) catch refusal {
-    return if refusal is :beyond_repair | :unreadable_format { :damaged } else { :named }
-  }
-
-  :decoded(frame, decoded)
+  plain = Frame { ..frame, is_mirrored: false }
+  as_plain = outcomes.of_frame(plain, picture)
+  if as_plain.is_intact() { return (plain, as_plain) }
+  mirrored = Frame { ..frame, is_mirrored: true }
+  as_mirrored = outcomes.of_frame(mirrored, picture)
+  is_better = as_mirrored.is_intact() or as_plain.check() is :failed
+  if is_better { (mirrored, as_mirrored) } else { (plain, as_plain) }
 }
 
 // Whether none of a code's squares in one line is known to be wrong.
-fn fits(frame: Frame, seen: Seen, line: Int, picture: Canvas) -> Bool {
-  :decoded(tried, decoded) = seen else return targets_of(frame).all(target => {
+fn fits(frame: Frame, outcome: Outcome, line: Int, picture: Canvas) -> Bool {
+  :decoded(decoded) = outcome else return targets_of(frame).all(target => {
     not target.pixel(-3, -3).y / 2 <= line <= target.pixel(3, 3).y / 2 or target.matches(picture, 0)
   })
 
   every y in 0..frame.side {
     every x in 0..frame.side {
       point = Point { x, y }
-      decoded.received.at(point) == decoded.repaired.at(point) or tried.pixel(point).y / 2 != line
+      decoded.received.at(point) == decoded.repaired.at(point) or frame.pixel(point).y / 2 != line
     }
   }
 }

@@ -13,15 +13,15 @@ import ./segments { Encoding }
 pub fn describe(finding: Finding, notes: [Text] = []) -> Text {
   // A payload and a picture are only ever made from this finding's own checked code.
   claim before quoting.escape(bytes) {
-    finding.outcome is :decoded(_, decoded) and bytes == decoded.payload
+    finding.outcome is :decoded(decoded) and bytes == decoded.payload
   }
 
-  claim before picture_rows(shown) { finding.outcome is :decoded(_, decoded) and shown == decoded }
+  claim before picture_rows(shown) { finding.outcome is :decoded(decoded) and shown == decoded }
 
   place = place_of(finding)
   match finding.outcome {
-    :decoded(frame, decoded) => {
-      heading = "{place}: {details(frame, decoded)}"
+    :decoded(decoded) => {
+      heading = "{place}: {details(finding.frame, decoded)}"
       ([heading, payload_line(decoded)] + notes + [repairs_line(decoded), picture(decoded)]).join(
         "\n"
       )
@@ -36,10 +36,10 @@ pub fn describe(finding: Finding, notes: [Text] = []) -> Text {
 pub fn describe_briefly(finding: Finding, notes: [Text]) -> Text {
   // A payload is only ever taken from this finding's own checked code.
   claim before quoting.readable(bytes) {
-    finding.outcome is :decoded(_, decoded) and bytes == decoded.payload
+    finding.outcome is :decoded(decoded) and bytes == decoded.payload
   }
 
-  :decoded(_, decoded) = finding.outcome else return describe(finding)
+  :decoded(decoded) = finding.outcome else return describe(finding)
   (["{place_of(finding)}: {brief_payload(decoded.payload)}"] + notes).join("\n")
 }
 

@@ -10,7 +10,7 @@ type Part = code(Style) | progress(Length) | messages(Length)
 type Parts = List<Part> where it.size <= 12
 
 fn summary(finding: Finding) -> Text {
-  :decoded(_, decoded) = finding.outcome else return "not decoded"
+  :decoded(decoded) = finding.outcome else return "not decoded"
   decoded.payload.utf8_lossy()
 }
 

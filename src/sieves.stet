@@ -22,7 +22,7 @@ pub fn find_all(lines: [Line]) -> List<Finding> {
 // A blank line can take fewer repairs than a first or last row that was printed over, but that
 // doesn't make the row a message.
 fn only_drops_an_edge(finding: Finding, earlier: Finding, lines: [Line]) -> Bool {
-  earlier.outcome is :decoded(_, _)
+  earlier.outcome is :decoded(_)
     and (finding.first_line() == earlier.first_line())
       != (finding.last_line() == earlier.last_line())
     and finding.area.starts.all(start => {

@@ -1,12 +1,12 @@
 // A first look at a log's rows, which finds where its codes are, so that each can be searched by
 // itself. It may miss a code, which is then searched with the rows around it.
 import ./canvas { Canvas }
-import ./decoder
 import ./frames { Frame }
 import ./grid { Grid, Square, square_of }
-import ./layout { Point, target_side }
+import ./layout { Point }
 import ./lines { Line }
 import ./micro
+import ./outcomes { Outcome }
 import ./outlines { Outline }
 import ./plots { Band, Plot }
 import ./sieves
@@ -64,12 +64,9 @@ fn with_plots_between(take settled: List<Plot>, rows: [Line]) -> List<Plot> {
   settled + between + plots_in(rows[start..])
 }
 
-// What a grid's error-correction check shows. A code that isn't decoded has no repaired grid.
-type Verdict = repaired(Grid) | passed | failed
-
 type Survey {
   plots: Set<Plot> = Set(),
-  verdicts: Map<Grid, Verdict> = Map(),  // since many canvases show the same grid
+  outcomes: Map<Grid, Outcome> = Map(),  // since many canvases show the same grid
 }
 
 // Returns the settled plots of the first sifting that has any.
@@ -115,31 +112,25 @@ fn Survey.plots_on(edit self, sighted: Set<Target>, picture: Canvas, part: [Line
       continue
     }
 
-    var frame = copy standing, verdict = @verdict_on(standing.grid(picture))
-    if verdict is :failed {
+    var frame = copy standing, outcome = @outcome_of(standing.grid(picture))
+    if outcome.check() is not :passed {
       frame.is_mirrored = true
-      verdict = @verdict_on(frame.grid(picture))
+      outcome = @outcome_of(frame.grid(picture))
     }
 
-    if verdict is :failed and not has_timing { continue }
-    if verdict is :repaired(_) {
+    if outcome.check() is not :passed and not has_timing { continue }
+    if outcome is :decoded(_) {
       decoded.extend(target_centers(frame).map(center => frame.pixel(center)))
     }
 
-    found.push(plot_of(frame, verdict, picture, part))
+    found.push(plot_of(frame, outcome, picture, part))
   }
 
   found
 }
 
-fn Survey.verdict_on(edit self, take received: Grid) -> Verdict {
-  @verdicts.get_or_insert_by(received, () => {
-    decoded = decoder.decode(received) catch refusal {
-      return if refusal is :unsupported_encoding(_) | :malformed { :passed } else { :failed }
-    }
-
-    :repaired(decoded.repaired)
-  })
+fn Survey.outcome_of(edit self, take received: Grid) -> Outcome {
+  @outcomes.get_or_insert_by(received, () => outcomes.of_grid(received))
 }
 
 // A frame that's smaller than version 1 has just one.
@@ -151,7 +142,7 @@ fn target_centers(frame: Frame) -> List<Point> {
 
 // Passes on the squares that we know the right shade of, and whether each is in a target or its
 // light margin. Those are all that we know, unless the code was decoded.
-fn each_known_square(frame: Frame, verdict: Verdict, handle: fn(Point, Square, Bool)) {
+fn each_known_square(frame: Frame, outcome: Outcome, handle: fn(Point, Square, Bool)) {
   centers = target_centers(frame)
   for y in 0..frame.side {
     for x in 0..frame.side {
@@ -163,8 +154,8 @@ fn each_known_square(frame: Frame, verdict: Verdict, handle: fn(Point, Square, B
 
       if ring <= 4 {
         handle(point, square_of(ring is 0 | 1 | 3), true)
-      } else if verdict is :repaired(code) {
-        handle(point, code.at(point), false)
+      } else if outcome is :decoded(decoded) {
+        handle(point, decoded.repaired.at(point), false)
       }
     }
   }
@@ -173,7 +164,7 @@ fn each_known_square(frame: Frame, verdict: Verdict, handle: fn(Point, Square, B
 // In a row that's from another code, about half of the squares would be wrong.
 const squares_for_each_flaw = 32
 
-fn plot_of(frame: Frame, verdict: Verdict, picture: Canvas, part: [Line]) -> Plot {
+fn plot_of(frame: Frame, outcome: Outcome, picture: Canvas, part: [Line]) -> Plot {
   a = frame.pixel(Point { x: 0, y: 0 })
   b = frame.pixel(Point { x: frame.side - 1, y: frame.side - 1 })
 
@@ -193,7 +184,7 @@ fn plot_of(frame: Frame, verdict: Verdict, picture: Canvas, part: [Line]) -> Plo
     if not is_inked[..i + 1].has(true) or not is_inked[i..].has(true) { band = none }
   }
 
-  each_known_square(frame, verdict, (point, square, is_in_target) => {
+  each_known_square(frame, outcome, (point, square, is_in_target) => {
     if edit bands[frame.pixel(point).y.floor_div(2) - top] is some(band) {
       is_right = frame.square(picture, point) == square
       if is_right { band.right += 1 } else { band.wrong += 1 }
@@ -201,25 +192,30 @@ fn plot_of(frame: Frame, verdict: Verdict, picture: Canvas, part: [Line]) -> Plo
     }
   })
 
-  is_settled = verdict is :repaired(_) and [bands[0], bands[bands.size - 1]].all(edge => {
+  is_settled = outcome is :decoded(_) and [bands[0], bands[bands.size - 1]].all(edge => {
     edge is some(band) and band.wrong * squares_for_each_flaw <= band.right
   })
 
   Plot {
     bands: bands.filter_map(band => band),
-    standing: if is_settled { :settled } else if verdict is :failed { :timed } else { :checked },
+    standing: if is_settled {
+      :settled
+    } else if outcome.check() is :passed {
+      :checked
+    } else {
+      :timed
+    },
   }
 }
 
 // A perfect target may be a Micro QR code's.
 fn plot_at(corner: Target, picture: Canvas, part: [Line]) -> Plot {
   if micro.frame_at(corner, picture) is some(frame) {
-    plot = plot_of(frame, :failed, picture, part)
+    plot = plot_of(frame, :micro_code(frame.side), picture, part)
     if is_alone(plot, [plot], part) { return plot }
   }
 
-  frame = Frame { corner, turn: :upright, side: target_side }
-  Plot { ..plot_of(frame, :failed, picture, part), standing: :target }
+  Plot { ..plot_of(frames.around(corner), :lone_target, picture, part), standing: :target }
 }
 
 fn line_at(part: [Line], number: Int) -> read Line {

@@ -49,7 +49,7 @@ spec fn exposed_corner(code: Grid, drawing: Drawing, canvas: Canvas) -> Place? {
 spec fn Finding.owns(self, place: Place) -> Bool {
   opaque
 
-  @outcome is :decoded(_, decoded) and decoded.repairs() <= 14 and @corners.covers(place)
+  @outcome is :decoded(decoded) and decoded.repairs() <= 14 and @corners.covers(place)
 }
 
 // Whether this is what decoding the code's own grid gives, which no drawing can affect, and whether
@@ -62,14 +62,6 @@ spec fn Finding.is_reading_of(self, code: Grid, drawing: Drawing, canvas: Canvas
     and (@has_timing or not frames.has_timing_lines(code))
     and @area.is_at(drawing, code.side, canvas)
     and @corners.is_on_targets(drawing, code.side, canvas)
-}
-
-spec fn Outcome.is_for(self, code: Grid) -> Bool {
-  match self {
-    :decoded(_, decoded) => decoder.decode(code) returns own and own == decoded
-    :refused(refusal) => decoder.decode(code) fails refusal
-    :micro_code(_) | :lone_target => false
-  }
 }
 
 spec fn Area.is_at(self, drawing: Drawing, side: Int, canvas: Canvas) -> Bool {
@@ -109,7 +101,7 @@ spec fn Finding.is_settled_by(self, reported: [Finding]) -> Bool {
 // A code that passed the check, or that has its timing, isn't hidden by a finding that merely lies
 // in or around it. That has to lay claim to one of its targets.
 spec fn Finding.may_give_way_to(self, other: Finding) -> Bool {
-  passed = @outcome is :decoded(_, _) | :refused(:unsupported_encoding(_) | :malformed)
+  passed = @outcome is :decoded(_) | :refused(:unsupported_encoding(_) | :malformed)
   other.corners.meets(@corners) or (not passed and not @has_timing and other.area.meets(@area))
 }
 
@@ -119,12 +111,12 @@ spec fn Finding.is_as_good_as(self, other: Finding) -> Bool {
   opaque
 
   match other.outcome {
-    :decoded(_, theirs) => @outcome is :decoded(_, ours)
+    :decoded(theirs) => @outcome is :decoded(ours)
       and (ours.repairs(), ours.payload) <= (theirs.repairs(), theirs.payload)
     :refused(:unsupported_encoding(_) | :malformed) =>
-      @outcome is :decoded(_, _) | :refused(:unsupported_encoding(_) | :malformed)
+      @outcome is :decoded(_) | :refused(:unsupported_encoding(_) | :malformed)
     :refused(:unsupported_version(_)) =>
-      not other.has_timing or @outcome is :decoded(_, _) | :refused(_)
+      not other.has_timing or @outcome is :decoded(_) | :refused(_)
     else => true
   }
 }
