@@ -142,6 +142,18 @@ pub spec fn Canvas.shade_at(self, x: Int, y: Int) -> Shade {
   @palette.shade(lines.shade_in(line.cells, x + row.shift, y % 2 == 0))
 }
 
+// A rectangle of pixels, which may reach beyond its canvas. `right` and `bottom` are just past it.
+pub data Bounds { left: Int, top: Int, right: Int, bottom: Int }
+
+// A canvas has two rows of pixels for each of its lines, which these count from 0.
+pub fn line_of(y: Int) -> Int { y.floor_div(2) }
+pub fn Bounds.first_line(self) -> Int { line_of(@top) }
+pub fn Bounds.last_line(self) -> Int { line_of(@bottom - 1) }
+
+pub fn Bounds.overlaps(self, other: Bounds) -> Bool {
+  @left < other.right and other.left < @right and @top < other.bottom and other.top < @bottom
+}
+
 // Where a pixel is in the lines, which is the same on every canvas.
 pub data Place { line: Int, is_bottom: Bool, column: Int }
 

@@ -1,17 +1,15 @@
 // Finds the codes in some lines, and decides between readings that claim the same characters.
 part rules/findings
 
+import ./areas { Area }
 import ./canvas { Canvas, Place }
 import ./frames { Drawing, Frame }
 import ./grid { Grid }
-import ./layout { Point }
+import ./layout
 import ./lines { Line }
 import ./micro
 import ./outcomes { Outcome }
 import ./targets { Target }
-
-// Equally wide runs of pixels, by the place in the log at which each starts.
-pub data Area { starts: List<Place>, width: Int } where starts.size > 0
 
 pub type Finding {
   pub readonly area: Area,
@@ -241,8 +239,8 @@ fn readings_of(frame: Frame, canvas: Canvas) -> List<Finding> {
   // A frame that's too large is never decoded, so only its timing shows that it's a code.
   if frame.side > layout.side_of(layout.max_version) and not has_timing { return [] }
   is_hollow = frame.is_hollow(canvas)
-  area = area_of(frame, canvas)
-  corners = corners_of(frame, canvas)
+  area = areas.of_frame(frame, canvas)
+  corners = areas.of_targets(frame, canvas)
   plain = Frame { ..frame, is_mirrored: false }
   mirrored = Frame { ..frame, is_mirrored: true }
   as_plain = outcomes.of_frame(plain, canvas)
@@ -254,10 +252,10 @@ fn readings_of(frame: Frame, canvas: Canvas) -> List<Finding> {
 }
 
 fn read_alone(target: Target, canvas: Canvas) -> Finding {
-  corners = target_area(target, canvas)
+  corners = areas.of_target(target, canvas)
   if micro.frame_at(target, canvas) is some(frame) {
     return Finding {
-      area: area_of(frame, canvas),
+      area: areas.of_frame(frame, canvas),
       corners,
       frame,
       has_timing: true,
@@ -285,73 +283,5 @@ fn Finding.rank(self) -> (Int, Int, [u8]) {
     }
     :micro_code(_) => (3, 0, [])
     :lone_target => (5, 0, [])
-  }
-}
-
-fn area_of(frame: Frame, canvas: Canvas) -> Area {
-  claim every drawing: Drawing {
-    if 21 <= frame.side <= 177
-        and frame == Frame { ..drawing.frame(frame.side), is_mirrored: false } {
-      result.is_at(drawing, frame.side, canvas)
-    }
-  }
-
-  scale = frame.corner.look.scale
-  a = frame.pixel(Point { x: 0, y: 0 })
-  b = frame.pixel(Point { x: frame.side - 1, y: frame.side - 1 })
-  var starts = List<Place>()
-  for y in min(a.y, b.y)..max(a.y, b.y) + scale.height {
-    invariant starts == canvas.places_down(min(a.x, b.x), min(a.y, b.y), y)
-
-    if canvas.place(Point { x: min(a.x, b.x), y }) is some(place) { starts.push(place) }
-  }
-
-  Area { starts, width: frame.side * scale.width }
-}
-
-fn corners_of(frame: Frame, canvas: Canvas) -> Area {
-  claim every drawing: Drawing {
-    if 21 <= frame.side <= 177
-        and frame == Frame { ..drawing.frame(frame.side), is_mirrored: false } {
-      result.is_on_targets(drawing, frame.side, canvas)
-    }
-  }
-
-  far = frame.side - 4
-  right = Target { ..frame.corner, center: frame.pixel(Point { x: far, y: 3 }) }
-  below = Target { ..frame.corner, center: frame.pixel(Point { x: 3, y: far }) }
-  corner = target_area(frame.corner, canvas)
-  starts = corner.starts + target_area(right, canvas).starts + target_area(below, canvas).starts
-  Area { starts, width: corner.width }
-}
-
-fn target_area(target: Target, canvas: Canvas) -> Area {
-  claim result.width == 7 * target.look.width() and result.starts == left_edge(target, canvas)
-
-  area_of(frames.around(target), canvas)
-}
-
-fn Area.overlaps(self, places: Set<Place>) -> Bool {
-  claim result == any place: Place { @covers(place) and places.has(place) }
-
-  @starts.any(start => any i in 0..@width {
-    places.has(Place { ..start, column: start.column + i })
-  })
-}
-
-fn Area.add_to(self, edit places: Set<Place>) {
-  claim every place: Place {
-    places.has(place) == ((old places).has(place) or @covers(place))
-  }
-
-  for start in @starts {
-    spec before = places
-    for i in 0..@width {
-      invariant every place: Place {
-        places.has(place) == (before.has(place) or is_in_run(place, start, i))
-      }
-
-      places.add(Place { ..start, column: start.column + i })
-    }
   }
 }

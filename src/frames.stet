@@ -1,7 +1,7 @@
 // Joins three corner targets into the frame of a code, and rebuilds its grid.
 part rules/frames, proofs/frames
 
-import ./canvas { Canvas }
+import ./canvas { Bounds, Canvas }
 import ./grid { Grid, Square, square_of }
 import ./layout { Point, target_side, timing_line }
 import ./targets { Look, Target }
@@ -62,11 +62,8 @@ fn add_frames_at(corner: Target, found: Set<Target>, edit frames: List<Frame>) {
       }
 
       frame = Frame { corner, turn, side: layout.side_of(version) }
-      far = frame.side - 4
-      if found.has(Target { ..corner, center: frame.pixel(Point { x: far, y: 3 }) })
-          and found.has(Target { ..corner, center: frame.pixel(Point { x: 3, y: far }) }) {
-        frames.push(frame)
-      }
+      [_, right, below] = frame.targets()
+      if found.has(right) and found.has(below) { frames.push(frame) }
     }
   }
 }
@@ -77,6 +74,47 @@ pub fn Frame.pixel(self, square: Point) -> Point {
 
   (x, y) = if @is_mirrored { (square.y - 3, square.x - 3) } else { (square.x - 3, square.y - 3) }
   @corner.pixel(x * @turn.right - y * @turn.down, x * @turn.down + y * @turn.right)
+}
+
+// The pixels that the code covers.
+pub fn Frame.bounds(self) -> Bounds {
+  scale = @corner.look.scale
+  a = @pixel(Point { x: 0, y: 0 })
+  b = @pixel(Point { x: @side - 1, y: @side - 1 })
+  Bounds {
+    left: min(a.x, b.x),
+    top: min(a.y, b.y),
+    right: max(a.x, b.x) + scale.width,
+    bottom: max(a.y, b.y) + scale.height,
+  }
+}
+
+// The middle squares of the targets: the corner's, the one to its right, and the one below it.
+fn Frame.target_centers(self) -> [Point; 3] {
+  far = @side - 4
+  [Point { x: 3, y: 3 }, Point { x: far, y: 3 }, Point { x: 3, y: far }]
+}
+
+// The targets on the canvas, in that order.
+pub fn Frame.targets(self) -> [Target; 3] {
+  [_, right, below] = @target_centers()
+  [
+    @corner,
+    Target { ..@corner, center: @pixel(right) },
+    Target { ..@corner, center: @pixel(below) },
+  ]
+}
+
+// What a square should be, if it's in a target or in the light margin around one. A frame that's
+// smaller than version 1 has just its corner's.
+pub fn Frame.target_square(self, point: Point) -> Square? {
+  centers = @target_centers()
+  for center in centers.first_items(if @side < layout.side_of(1) { 1 } else { 3 }) {
+    ring = max((point.x - center.x).abs(), (point.y - center.y).abs())
+    if ring <= 4 { return square_of(ring is 0 | 1 | 3) }
+  }
+
+  none
 }
 
 pub fn Frame.square(self, canvas: Canvas, point: Point) -> Square {
@@ -111,9 +149,7 @@ pub fn Frame.is_hollow(self, canvas: Canvas) -> Bool {
     }
   }
 
-  far = @side - 4
-  centers = [Point { x: 3, y: 3 }, Point { x: far, y: 3 }, Point { x: 3, y: far }]
-  centers.count(center => @square(canvas, center) is :light) >= 2
+  @target_centers().count(center => @square(canvas, center) is :light) >= 2
 }
 
 // Whether three quarters of the dotted lines between the targets are right. Targets of different

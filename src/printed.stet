@@ -124,16 +124,14 @@ fn extent_of(frame: Frame, picture: Canvas) -> Extent? {
     frames.drawing_is_within(drawing, code, picture)
   }
 
-  a = frame.pixel(Point { x: 0, y: 0 })
-  b = frame.pixel(Point { x: frame.side - 1, y: frame.side - 1 })
-  (top, bottom) = (min(a.y, b.y), max(a.y, b.y))
-  if top < 0 or bottom >= picture.height() { return none }
-  Extent { first: top / 2, last: bottom / 2, column: min(a.x, b.x) }
+  bounds = frame.bounds()
+  if bounds.top < 0 or bounds.bottom > picture.height() { return none }
+  Extent { first: bounds.first_line(), last: bounds.last_line(), column: bounds.left }
 }
 
 fn has_own_targets(frame: Frame, found: Set<Target>, timed: [Frame]) -> Bool {
   not found.any(other => overlaps(other, frame)) and timed.all(other => {
-    other == frame or not targets_of(other).any(target => targets_of(frame).has(target))
+    other == frame or not other.targets().any(target => frame.targets().has(target))
   })
 }
 
@@ -189,42 +187,32 @@ fn look_at(frame: Frame, picture: Canvas) -> (Frame, Outcome) {
 
 // Whether none of a code's squares in one line is known to be wrong.
 fn fits(frame: Frame, outcome: Outcome, line: Int, picture: Canvas) -> Bool {
-  :decoded(decoded) = outcome else return targets_of(frame).all(target => {
-    not target.pixel(-3, -3).y / 2 <= line <= target.pixel(3, 3).y / 2 or target.matches(picture, 0)
+  :decoded(decoded) = outcome else return frame.targets().all(target => {
+    bounds = target.bounds()
+    not bounds.first_line() <= line <= bounds.last_line() or target.matches(picture, 0)
   })
 
   every y in 0..frame.side {
     every x in 0..frame.side {
       point = Point { x, y }
-      decoded.received.at(point) == decoded.repaired.at(point) or frame.pixel(point).y / 2 != line
+      decoded.received.at(point) == decoded.repaired.at(point)
+        or canvas.line_of(frame.pixel(point).y) != line
     }
   }
-}
-
-fn targets_of(frame: Frame) -> [Target; 3] {
-  far = frame.side - 4
-  [
-    frame.corner,
-    Target { ..frame.corner, center: frame.pixel(Point { x: far, y: 3 }) },
-    Target { ..frame.corner, center: frame.pixel(Point { x: 3, y: far }) },
-  ]
 }
 
 fn shares_a_target(other: Frame, frame: Frame) -> Bool {
   claim every drawing: Drawing {
     if result and 21 <= frame.side <= 177 and frame == standing(drawing, frame.side) {
-      any target in targets_of(other) { is_on_a_target_of(target, drawing, frame.side) }
+      any target in other.targets() { is_on_a_target_of(target, drawing, frame.side) }
     }
   }
 
-  targets_of(other).any(target => overlaps(target, frame))
+  other.targets().any(target => overlaps(target, frame))
 }
 
 // Whether a target has some of the pixels of one of the frame's.
 fn overlaps(target: Target, frame: Frame) -> Bool {
-  (a, a_end) = (target.pixel(-3, -3), target.pixel(4, 4))
-  targets_of(frame).any(own => {
-    (b, b_end) = (own.pixel(-3, -3), own.pixel(4, 4))
-    own != target and a.x < b_end.x and b.x < a_end.x and a.y < b_end.y and b.y < a_end.y
-  })
+  bounds = target.bounds()
+  frame.targets().any(own => own != target and bounds.overlaps(own.bounds()))
 }

@@ -1,7 +1,8 @@
 // Several readings of a log can see the same code, or pieces of it, each in its own rows and
 // columns. We trace what they saw back to the log's bytes, and decide between them there.
+import ./areas { Area }
 import ./canvas { Place }
-import ./findings { Area, Finding }
+import ./findings { Finding }
 import ./lines { Line }
 import ./readings { Entry, Reading }
 

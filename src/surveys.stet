@@ -2,7 +2,7 @@
 // itself. It may miss a code, which is then searched with the rows around it.
 import ./canvas { Canvas }
 import ./frames { Frame }
-import ./grid { Grid, Square, square_of }
+import ./grid { Grid, Square }
 import ./layout { Point }
 import ./lines { Line }
 import ./micro
@@ -119,9 +119,7 @@ fn Survey.plots_on(edit self, sighted: Set<Target>, picture: Canvas, part: [Line
     }
 
     if outcome.check() is not :passed and not has_timing { continue }
-    if outcome is :decoded(_) {
-      decoded.extend(target_centers(frame).map(center => frame.pixel(center)))
-    }
+    if outcome is :decoded(_) { decoded.extend(frame.targets().map(target => target.center)) }
 
     found.push(plot_of(frame, outcome, picture, part))
   }
@@ -133,27 +131,14 @@ fn Survey.outcome_of(edit self, take received: Grid) -> Outcome {
   @outcomes.get_or_insert_by(received, () => outcomes.of_grid(received))
 }
 
-// A frame that's smaller than version 1 has just one.
-fn target_centers(frame: Frame) -> List<Point> {
-  far = frame.side - 4
-  if frame.side < layout.side_of(1) { return [Point { x: 3, y: 3 }] }
-  [Point { x: 3, y: 3 }, Point { x: far, y: 3 }, Point { x: 3, y: far }]
-}
-
 // Passes on the squares that we know the right shade of, and whether each is in a target or its
 // light margin. Those are all that we know, unless the code was decoded.
 fn each_known_square(frame: Frame, outcome: Outcome, handle: fn(Point, Square, Bool)) {
-  centers = target_centers(frame)
   for y in 0..frame.side {
     for x in 0..frame.side {
       point = Point { x, y }
-      var ring = frame.side
-      for center in centers {
-        ring = min(ring, max((x - center.x).abs(), (y - center.y).abs()))
-      }
-
-      if ring <= 4 {
-        handle(point, square_of(ring is 0 | 1 | 3), true)
+      if frame.target_square(point) is some(square) {
+        handle(point, square, true)
       } else if outcome is :decoded(decoded) {
         handle(point, decoded.repaired.at(point), false)
       }
@@ -165,15 +150,12 @@ fn each_known_square(frame: Frame, outcome: Outcome, handle: fn(Point, Square, B
 const squares_for_each_flaw = 32
 
 fn plot_of(frame: Frame, outcome: Outcome, picture: Canvas, part: [Line]) -> Plot {
-  a = frame.pixel(Point { x: 0, y: 0 })
-  b = frame.pixel(Point { x: frame.side - 1, y: frame.side - 1 })
-
-  // A row of the log is two rows of pixels.
-  top = min(a.y, b.y).floor_div(2)
-  var bands = List.filled_by(max(a.y, b.y) / 2 + 1 - top, i => {
-    place = try picture.place(Point { x: min(a.x, b.x), y: 2 * (top + i) })
+  bounds = frame.bounds()
+  top = bounds.first_line()
+  var bands = List.filled_by(bounds.last_line() + 1 - top, i => {
+    place = try picture.place(Point { x: bounds.left, y: 2 * (top + i) })
     line = line_at(part, place.line)
-    end = place.column + frame.side * frame.corner.look.scale.width
+    end = place.column + bounds.right - bounds.left
     some(Band { row: line.number, source: line.source, start: place.column, end })
   })
 
@@ -185,7 +167,7 @@ fn plot_of(frame: Frame, outcome: Outcome, picture: Canvas, part: [Line]) -> Plo
   }
 
   each_known_square(frame, outcome, (point, square, is_in_target) => {
-    if edit bands[frame.pixel(point).y.floor_div(2) - top] is some(band) {
+    if edit bands[canvas.line_of(frame.pixel(point).y) - top] is some(band) {
       is_right = frame.square(picture, point) == square
       if is_right { band.right += 1 } else { band.wrong += 1 }
       if is_in_target and not is_right { band.target_flaws += 1 }

@@ -1,7 +1,7 @@
 // Finds corner targets: the nested squares in three corners of every code.
 part rules/targets, proofs/targets
 
-import ./canvas { Canvas }
+import ./canvas { Bounds, Canvas }
 import ./grid { Square, square_of }
 import ./layout { Point, target_side }
 import ./lines { Shade }
@@ -30,6 +30,11 @@ const longest_stripe = 6
 // The top left pixel of the square that's this many squares right of and below the center.
 pub fn Target.pixel(self, right: Int, down: Int) -> Point {
   Point { x: @center.x + right * @look.scale.width, y: @center.y + down * @look.scale.height }
+}
+
+pub fn Target.bounds(self) -> Bounds {
+  (start, end) = (@pixel(-3, -3), @pixel(4, 4))
+  Bounds { left: start.x, top: start.y, right: end.x, bottom: end.y }
 }
 
 // Reads the square whose top left pixel is `corner`. All of its pixels have to agree.

@@ -64,33 +64,6 @@ spec fn Finding.is_reading_of(self, code: Grid, drawing: Drawing, canvas: Canvas
     and @corners.is_on_targets(drawing, code.side, canvas)
 }
 
-spec fn Area.is_at(self, drawing: Drawing, side: Int, canvas: Canvas) -> Bool {
-  opaque
-
-  @width == side * drawing.look.width()
-    and @starts
-      == canvas.places_down(drawing.left, drawing.top, drawing.top + side * drawing.look.height())
-}
-
-// Whether it's just the drawing's three targets, which mirroring doesn't move.
-spec fn Area.is_on_targets(self, drawing: Drawing, side: Int, canvas: Canvas) -> Bool {
-  opaque
-
-  plain = Drawing { ..drawing, is_mirrored: false }
-  7 <= side <= 177
-    and @width == 7 * drawing.look.width()
-    and @starts
-      == left_edge(plain.target_at(0, 0, side), canvas)
-        + left_edge(plain.target_at(side - 7, 0, side), canvas)
-        + left_edge(plain.target_at(0, side - 7, side), canvas)
-}
-
-spec fn left_edge(target: Target, canvas: Canvas) -> List<Place> {
-  Point { x, y } = target.center
-  (width, height) = (target.look.width(), target.look.height())
-  canvas.places_down(x - 3 * width, y - 3 * height, y + 4 * height)
-}
-
 // Whether it's reported, or else gives way to another finding that's as good.
 spec fn Finding.is_settled_by(self, reported: [Finding]) -> Bool {
   any other in reported {
@@ -119,22 +92,6 @@ spec fn Finding.is_as_good_as(self, other: Finding) -> Bool {
       not other.has_timing or @outcome is :decoded(_) | :refused(_)
     else => true
   }
-}
-
-spec fn Area.meets(self, other: Area) -> Bool {
-  opaque
-
-  any place: Place { @covers(place) and other.covers(place) }
-}
-
-spec fn Area.covers(self, place: Place) -> Bool {
-  any start in @starts { is_in_run(place, start, @width) }
-}
-
-spec fn is_in_run(place: Place, start: Place, width: Int) -> Bool {
-  place.line == start.line
-    and place.is_bottom == start.is_bottom
-    and start.column <= place.column < start.column + width
 }
 
 spec fn are_apart(findings: [Finding]) -> Bool {

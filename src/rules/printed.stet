@@ -12,7 +12,7 @@ spec fn has_no_rival(drawing: Drawing, side: Size, others: [Frame]) -> Bool {
   require 21 <= side <= 177
 
   every other in others {
-    every target in targets_of(other) { not is_on_a_target_of(target, drawing, side) }
+    every target in other.targets() { not is_on_a_target_of(target, drawing, side) }
   }
 }
 
