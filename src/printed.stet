@@ -46,7 +46,7 @@ fn find_on(picture: Canvas, is_wanted: fn(Extent) -> Bool) -> List<Extent> {
   prove every code: Grid {
     every drawing: Drawing {
       if is_clear(code, drawing, picture) {
-        timed.has(standing(drawing, code.side)) and has_no_rival(drawing, code.side, timed)
+        timed.has(unmirrored(drawing, code.side)) and has_no_rival(drawing, code.side, timed)
       }
     }
   } by {
@@ -60,7 +60,7 @@ fn find_on(picture: Canvas, is_wanted: fn(Extent) -> Bool) -> List<Extent> {
       every drawing: Drawing {
         if is_clear(code, drawing, picture)
             and is_wanted(extent_drawn(drawing, code.side))
-            and timed[..at].has(standing(drawing, code.side)) {
+            and timed[..at].has(unmirrored(drawing, code.side)) {
           extents.has(extent_drawn(drawing, code.side))
         }
       }
@@ -85,7 +85,7 @@ fn sure_part(
     every drawing: Drawing {
       if is_intact(code)
           and drawing.shows(code, picture)
-          and frame == standing(drawing, code.side)
+          and frame == unmirrored(drawing, code.side)
           and has_no_rival(drawing, code.side, timed) {
         result == extent
       }
@@ -108,7 +108,7 @@ fn extent_of(frame: Frame, picture: Canvas) -> Extent? {
     every drawing: Drawing {
       if is_intact(code)
           and drawing.shows(code, picture)
-          and frame == standing(drawing, code.side) {
+          and frame == unmirrored(drawing, code.side) {
         result == extent_drawn(drawing, code.side)
       }
     }
@@ -140,7 +140,7 @@ fn has_own_targets(frame: Frame, found: Set<Target>, timed: [Frame]) -> Bool {
 fn without_shared_lines(frame: Frame, extent: Extent, timed: [Frame], picture: Canvas) -> Extent {
   claim every drawing: Drawing {
     if 21 <= frame.side <= 177
-        and frame == standing(drawing, frame.side)
+        and frame == unmirrored(drawing, frame.side)
         and has_no_rival(drawing, frame.side, timed) {
       result == extent
     }
@@ -203,7 +203,7 @@ fn fits(frame: Frame, outcome: Outcome, line: Int, picture: Canvas) -> Bool {
 
 fn shares_a_target(other: Frame, frame: Frame) -> Bool {
   claim every drawing: Drawing {
-    if result and 21 <= frame.side <= 177 and frame == standing(drawing, frame.side) {
+    if result and 21 <= frame.side <= 177 and frame == unmirrored(drawing, frame.side) {
       any target in other.targets() { is_on_a_target_of(target, drawing, frame.side) }
     }
   }

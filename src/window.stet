@@ -9,7 +9,7 @@ pub type Window<T> {
   pub readonly lines: List<T> = [],
   pub readonly line_count: Int = 0,
   last_ink_line: Int = 0,
-  settled_through: Int = 0,
+  due_through: Int = 0,
 }
 
 pub fn Window.new(reach: Size) -> Window<T> { Window { reach } }
@@ -33,22 +33,22 @@ pub fn Window.add<T, R: Owned>(
   if @line_count - @last_ink_line >= max_gap { return @finish(search) }
   if @lines.size < 8 * @reach { return [] }
 
-  // The ink goes on, as it does with progress bars. We keep the lines that aren't settled, and as
+  // The ink goes on, as it does with progress bars. We keep the lines that aren't due, and as
   // many before those, so that the end of a code that's been returned isn't taken for another.
-  due = @settle_through(@line_count - @reach)
-  settled = search(@lines, due)
+  due = @make_due(@line_count - @reach)
+  found = search(@lines, due)
   @lines.remove_range(0, @lines.size - 2 * @reach)
-  settled
+  found
 }
 
 // Searches the rest of the lines.
 pub fn Window.finish<T, R: Owned>(edit self, search: fn([T], Due) -> List<R>) -> List<R> {
-  due = @settle_through(@line_count)
+  due = @make_due(@line_count)
   rest = search(@lines, due)
   @lines.clear()
   rest
 }
 
-fn Window.settle_through(edit self, through: Int) -> Due {
-  Due { after: replace(edit @settled_through, through), through }
+fn Window.make_due(edit self, through: Int) -> Due {
+  Due { after: replace(edit @due_through, through), through }
 }

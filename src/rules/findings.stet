@@ -65,7 +65,7 @@ spec fn Finding.is_reading_of(self, code: Grid, drawing: Drawing, canvas: Canvas
 }
 
 // Whether it's reported, or else gives way to another finding that's as good.
-spec fn Finding.is_settled_by(self, reported: [Finding]) -> Bool {
+spec fn Finding.is_accounted_for_by(self, reported: [Finding]) -> Bool {
   any other in reported {
     other == self or (@may_give_way_to(other) and other.is_as_good_as(self))
   }

@@ -42,7 +42,7 @@ spec fn is_intact(code: Grid) -> Bool {
     and own.repaired == code
 }
 
-spec fn standing(drawing: Drawing, side: Size) -> Frame {
+spec fn unmirrored(drawing: Drawing, side: Size) -> Frame {
   require 7 <= side <= 177
 
   Frame { ..drawing.frame(side), is_mirrored: false }
