@@ -70,7 +70,7 @@ pub fn Entry.left_out(self) -> Entry {
 }
 
 // A `\n` that's outside any string, and doesn't part many rows, may be text over a row.
-fn Entry.likely_reading(self) -> Reading {
+pub fn Entry.likely_reading(self) -> Reading {
   is_packed = @bytes.has('"') or (@inked_rows > 2 and not @signs.has_return)
   if is_packed { fullest } else { Reading { ..fullest, backslashes: :characters } }
 }
@@ -128,16 +128,7 @@ fn Reading.splits(self) -> Bool {
 }
 
 // Passes on the rows one at a time, since moves can make them far larger than their bytes.
-pub fn Reading.each_row(self, entries: [Entry], handle: fn(List<Cell>, Source)) {
-  for index, entry in entries { @each_row_of(entry, index, handle) }
-}
-
-// The same, with each line read in the way that's most likely right for it.
-pub fn each_likely_row(entries: [Entry], handle: fn(List<Cell>, Source)) {
-  for index, entry in entries { entry.likely_reading().each_row_of(entry, index, handle) }
-}
-
-fn Reading.each_row_of(self, entry: Entry, index: Int, handle: fn(List<Cell>, Source)) {
+pub fn Reading.each_row(self, entry: Entry, index: Int, handle: fn(List<Cell>, Source)) {
   var pen = if @backslashes is :nothing { entry.pens.literal } else { entry.pens.unescaped }
   @each_span(entry.bytes, (start, end, role) => {
     text = @text_of(entry.bytes[start..end])

@@ -1,7 +1,7 @@
 // Takes a log a line at a time, and returns each finding once.
 import ./findings { Finding }
-import ./lines { Line }
 import ./readings { Entry, Pens, Reading }
+import ./row_search
 import ./sections
 import ./sieves
 import ./sightings { Sighting }
@@ -40,23 +40,15 @@ fn search(entries: [Entry], due: Due, reach: Size) -> List<Finding> {
   found
 }
 
-// A line can hold any number of rows, so those go through a window of their own.
 fn sightings_in(entries: [Entry], reading: Reading, reach: Size) -> List<Sighting> {
-  // It's a little larger, so that lines of one row each are searched in one go.
-  var window = Window<Line>(reach + 1), seen = List<Sighting>()
-  reading.each_row(entries, (cells, source) => {
-    row = Line(window.line_count + 1, cells, source)
-
-    // A line that was left out can stand for a lost first row, so the window has to keep it.
-    has_ink = row.has_ink() or entries[source.index].is_left_out
-    seen.append(window.add(row, has_ink, (rows, due) => search_rows(rows, due, reading, entries)))
-  })
-
-  seen + window.finish((rows, due) => search_rows(rows, due, reading, entries))
-}
-
-fn search_rows(rows: [Line], due: Due, reading: Reading, entries: [Entry]) -> List<Sighting> {
-  var found = sieves.find_all(rows)
-  found.retain(finding => due.has(finding.first_line()))
-  sightings.trace_back(found, rows, reading, entries)
+  row_search.run(
+    entries,
+    reach,
+    _ => reading,
+    (rows, due) => {
+      var found = sieves.find_all(rows)
+      found.retain(finding => due.has(finding.first_line()))
+      sightings.trace_back(found, rows, reading, entries)
+    },
+  )
 }

@@ -6,9 +6,9 @@ import ./lines { Line, Source }
 import ./plots { Plot }
 import ./printed { Extent }
 import ./readings { Entry, Pens, Reading }
+import ./row_search
 import ./surveys { most_lost_rows }
 import ./unescaping
-import ./window { Due, Window }
 
 // An entry by its index, and an offset in its bytes.
 type Position = (Int, Int)
@@ -72,21 +72,17 @@ fn surveyed_plan(entries: [Entry], reach: Size) -> Plan {
 fn divided_codes(plan: Plan, entries: [Entry], reach: Size) -> List<Span> {
   if plan.cuts.is_empty() { return [] }
   readings.all_for(entries).flat_map(reading => {
-    var window = Window<Line>(reach + 1), found = List<Span>()
-    reading.each_row(entries, (cells, source) => {
-      row = Line(window.line_count + 1, cells, source)
-      has_ink = row.has_ink()
-      found.append(window.add(row, has_ink, (rows, _) => divided_in(rows, plan, reading, entries)))
-    })
-
-    found + window.finish((rows, _) => divided_in(rows, plan, reading, entries))
+    row_search.run(
+      entries,
+      reach,
+      _ => reading,
+      (rows, _) => {
+        printed
+          .find_all(rows, extent => plan.divides(span_of(extent, rows, reading, entries)))
+          .map(extent => span_of(extent, rows, reading, entries))
+      },
+    )
   })
-}
-
-fn divided_in(rows: [Line], plan: Plan, reading: Reading, entries: [Entry]) -> List<Span> {
-  printed
-    .find_all(rows, extent => plan.divides(span_of(extent, rows, reading, entries)))
-    .map(extent => span_of(extent, rows, reading, entries))
 }
 
 // It needn't have a progress bar that its first row is printed over, even if this reading does.
@@ -99,20 +95,13 @@ fn span_of(extent: Extent, rows: [Line], reading: Reading, entries: [Entry]) -> 
   Span { start: (first.index, start), end: (last.index, last.end) }
 }
 
-// A line can hold any number of rows, so those go through a window.
 fn plots_in(entries: [Entry], reach: Size) -> List<Plot> {
-  var window = Window<Line>(reach + 1), found = List<Plot>()
-  readings.each_likely_row(entries, (cells, source) => {
-    row = Line(window.line_count + 1, cells, source)
-    has_ink = row.has_ink()
-    found.append(window.add(row, has_ink, due_plots))
-  })
-
-  found + window.finish(due_plots)
-}
-
-fn due_plots(rows: [Line], due: Due) -> List<Plot> {
-  surveys.plots_in(rows).filter(plot => due.has(plot.first()))
+  row_search.run(
+    entries,
+    reach,
+    entry => entry.likely_reading(),
+    (rows, due) => { surveys.plots_in(rows).filter(plot => due.has(plot.first())) },
+  )
 }
 
 fn start_of(row: Source, entries: [Entry]) -> Position {
