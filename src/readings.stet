@@ -39,21 +39,34 @@ pub type Entry {
 pub fn Entry.new(number: Int, bytes: [u8], edit pens: Pens) -> Entry {
   before = copy pens
   signs = signs_in(bytes)
-  has_literal_ink = lines.has_ink(bytes, edit pens.literal)
+  Ink { is_literal, inked_rows } = pens.draw(bytes, signs)
+  has_ink = is_literal or inked_rows > 0
+  Entry { number, has_ink, inked_rows, bytes, signs, pens: before }
+}
+
+// Leaves the pens as they are after these bytes.
+pub fn Pens.skip(edit self, bytes: [u8]) { _ = @draw(bytes, signs_in(bytes)) }
+
+// Whether some bytes have ink as they are, and how many rows with ink they can be split into.
+data Ink { is_literal: Bool, inked_rows: Int }
+
+// Follows the colors that the bytes set, since those decide what's ink.
+fn Pens.draw(edit self, bytes: [u8], signs: Signs) -> Ink {
+  were_alike = @unescaped == @literal
+  is_literal = lines.has_ink(bytes, edit @literal)
   var inked_rows = 0
   if signs != Signs {} {
     fullest.each_span(bytes, (start, end, _) => {
       text = unescaping.unescaped(bytes[start..end])
-      if lines.has_ink(text, edit pens.unescaped) { inked_rows += 1 }
+      if lines.has_ink(text, edit @unescaped) { inked_rows += 1 }
     })
-  } else if before.unescaped == before.literal {
-    pens.unescaped = pens.literal
+  } else if were_alike {
+    @unescaped = @literal
   } else {
-    _ = lines.has_ink(bytes, edit pens.unescaped)
+    _ = lines.has_ink(bytes, edit @unescaped)
   }
 
-  has_ink = has_literal_ink or inked_rows > 0
-  Entry { number, has_ink, inked_rows, bytes, signs, pens: before }
+  Ink { is_literal, inked_rows }
 }
 
 // A message without ink, in place of this line.

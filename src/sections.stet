@@ -26,18 +26,15 @@ type Cutter {
 // Passes on the section from `start` to `end`. The lines around it are left out too, so that
 // they're just messages.
 fn Cutter.cut(edit self, start: Position, end: Position, handle: fn([Entry])) {
-  var section = List<Entry>(), first = start.index, last = end.index
+  var first = start.index, last = end.index
   if start.offset == @entries[first].bytes.size and start.offset > 0 { first += 1 }
   if end.offset == 0 { last -= 1 }
   if start >= end or not @entries[first..last + 1].any(entry => entry.has_ink) { return }
 
   starts_inside = first == start.index and start.offset > 0
-  for back in reverse 1..most_lost_rows + 1 {
-    if @entries.get(if starts_inside { first } else { first - back }) is some(entry) {
-      section.push(entry.left_out())
-    }
-  }
-
+  ends_inside = last == end.index and end.offset < @entries[last].bytes.size
+  var section = @padding(first, if starts_inside { 0 } else { -1 })
+  section.reverse()
   for index in first..last + 1 {
     size = @entries[index].bytes.size
     from = if index == start.index { start.offset } else { 0 }
@@ -46,14 +43,19 @@ fn Cutter.cut(edit self, start: Position, end: Position, handle: fn([Entry])) {
     section.push(if is_used { @piece(index, from, to) } else { @entries[index].left_out() })
   }
 
-  ends_inside = last == end.index and end.offset < @entries[last].bytes.size
-  for ahead in 1..most_lost_rows + 1 {
-    if @entries.get(if ends_inside { last } else { last + ahead }) is some(entry) {
-      section.push(entry.left_out())
-    }
+  section.append(@padding(last, if ends_inside { 0 } else { 1 }))
+  handle(section)
+}
+
+// Messages in place of the lines beyond a section's first or last, nearest first. If the cut is
+// inside that line, the step is 0, since the rows beyond it are in the same line.
+fn Cutter.padding(self, edge: Int, step: Int) -> List<Entry> {
+  var messages = List<Entry>()
+  for distance in 1..most_lost_rows + 1 {
+    if @entries.get(edge + step * distance) is some(entry) { messages.push(entry.left_out()) }
   }
 
-  handle(section)
+  messages
 }
 
 fn Cutter.piece(edit self, index: Int, from: Int, to: Int) -> Entry {
@@ -63,7 +65,7 @@ fn Cutter.piece(edit self, index: Int, from: Int, to: Int) -> Entry {
     (@at, @pens) = (Position { index, offset: 0 }, entry.pens)
   }
 
-  _ = Entry(entry.number, entry.bytes[@at.offset..from], edit @pens)
+  @pens.skip(entry.bytes[@at.offset..from])
   @at = Position { index, offset: to }
   Entry(entry.number, entry.bytes[from..to], edit @pens)
 }
