@@ -14,21 +14,21 @@ pub data Band {
 }
 
 // What shows that a plot is a code's.
-pub type Standing =
-  | settled  // It was decoded, and its first and last rows are surely its own.
+pub type Evidence =
+  | certain  // It was decoded, and its first and last rows are surely its own.
   | checked  // It passed the error-correction check.
   | timed    // It only has timing lines.
-  | crowded  // It's as sure as a settled one, but it's beside something that has no plot.
+  | crowded  // It would be certain, but it's beside something that has no plot.
   | target   // It's just a target.
 
 // Its first and last bands are in rows that have ink.
-pub data Plot { bands: List<Band>, standing: Standing } where bands.size > 0
+pub data Plot { bands: List<Band>, evidence: Evidence } where bands.size > 0
 
 pub fn Plot.first(self) -> Int { @bands[0].row }
 pub fn Plot.last(self) -> Int { @bands[@bands.size - 1].row }
 
 // The others get no section, and only keep codes from taking their rows.
-pub fn Plot.is_placed(self) -> Bool { @standing is not :crowded | :target }
+pub fn Plot.is_placed(self) -> Bool { @evidence is not :crowded | :target }
 
 fn Plot.middle(self) -> Int { @bands[@bands.size / 2].row }
 fn Plot.has(self, row: Int) -> Bool { @bands.any(band => band.row == row) }
@@ -37,7 +37,7 @@ pub fn Plot.spans(self, row: Int) -> Bool { @first() <= row <= @last() }
 // The targets that are part of no code's plot. A code's own may have taken one row from outside it.
 pub fn lone_targets(plots: [Plot]) -> List<Plot> {
   plots.filter(plot => {
-    plot.standing is :target and not plots.any(code => {
+    plot.evidence is :target and not plots.any(code => {
       code.is_placed()
         and code.overlaps(plot)
         and plot.bands.count(band => not code.has(band.row)) <= 1
@@ -49,7 +49,7 @@ pub fn lone_targets(plots: [Plot]) -> List<Plot> {
 // those rows from it again, and returns the codes' plots.
 pub fn untangled(plots: [Plot]) -> List<Plot> {
   codes = plots.filter(plot => plot.is_placed() and not plot.is_patchwork(plots))
-  rivals = codes + lone_targets(plots) + plots.filter(plot => plot.standing is :crowded)
+  rivals = codes + lone_targets(plots) + plots.filter(plot => plot.evidence is :crowded)
   codes.map(plot => {
     var (first, last) = (plot.first(), plot.last())
     for other in rivals {
@@ -67,7 +67,7 @@ pub fn untangled(plots: [Plot]) -> List<Plot> {
 
 // With some rows passed over, the targets of two codes can stand as one code's would.
 fn Plot.is_patchwork(self, plots: [Plot]) -> Bool {
-  @standing is :timed and plots.any(other => {
+  @evidence is :timed and plots.any(other => {
     other.is_placed()
       and @overlaps(other)
       and other.bands.any(band => @spans(band.row) and not @has(band.row))
@@ -81,7 +81,7 @@ fn Plot.overlaps(self, other: Plot) -> Bool {
 // A plot that has this one's middle is of the same code.
 fn Plot.is_tangled_with(self, other: Plot) -> Bool {
   if not @overlaps(other) or other.spans(@middle()) { return false }
-  other.standing is :target or @meets(other)
+  other.evidence is :target or @meets(other)
 }
 
 // The first row that goes to the lower plot. The rows that both have are divided where they fit

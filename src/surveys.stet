@@ -1,5 +1,7 @@
 // A first look at a log's rows, which finds where its codes are, so that each can be searched by
 // itself. It may miss a code, which is then searched with the rows around it.
+part surveys/plotting
+
 import ./canvas { Canvas }
 import ./frames { Frame }
 import ./grid { Grid, Square }
@@ -8,7 +10,7 @@ import ./lines { Line }
 import ./micro
 import ./outcomes { Outcome }
 import ./outlines { Outline }
-import ./plots { Band, Plot }
+import ./plots { Band, Evidence, Plot }
 import ./sieves
 import ./targets { Target }
 
@@ -87,16 +89,16 @@ fn Survey.look_over(edit self, part: [Line]) -> List<Plot> {
     sighted = targets.find_all(picture)
     found = @plots_on(sighted, picture, part)
     alone = found.filter(plot => is_alone(plot, found, part))
-    var settled = alone.filter(plot => plot.standing is :settled)
+    var settled = alone.filter(plot => plot.evidence is :certain)
     if settled.is_empty() { settled = settled_together(found, part) }
     if not settled.is_empty() { return settled }
     @plots.extend(alone)
     for plot in found {
-      if plot.standing is :settled { @plots.add(Plot { ..plot, standing: :crowded }) }
+      if plot.evidence is :certain { @plots.add(Plot { ..plot, evidence: :crowded }) }
     }
 
     for corner in sighted {
-      if corner.matches(picture, 0) { @plots.add(plot_at(corner, picture, part)) }
+      if corner.matches(picture, 0) { @plots.add(plot_of_target(corner, picture, part)) }
     }
   }
 
@@ -106,13 +108,13 @@ fn Survey.look_over(edit self, part: [Line]) -> List<Plot> {
 // A frame is a code if it has its timing or passes the check.
 fn Survey.plots_on(edit self, sighted: Set<Target>, picture: Canvas, part: [Line]) -> List<Plot> {
   var found = List<Plot>(), decoded = Set<Point>()
-  for standing in frames.find_all(sighted).sorted_by(frame => frame.side) {
-    has_timing = standing.has_timing(picture)
-    if standing.is_hollow(picture) or (not has_timing and decoded.has(standing.corner.center)) {
+  for unmirrored in frames.find_all(sighted).sorted_by(frame => frame.side) {
+    has_timing = unmirrored.has_timing(picture)
+    if unmirrored.is_hollow(picture) or (not has_timing and decoded.has(unmirrored.corner.center)) {
       continue
     }
 
-    var frame = copy standing, outcome = @outcome_of(standing.grid(picture))
+    var frame = copy unmirrored, outcome = @outcome_of(unmirrored.grid(picture))
     if outcome.check() is not :passed {
       frame.is_mirrored = true
       outcome = @outcome_of(frame.grid(picture))
@@ -131,84 +133,15 @@ fn Survey.outcome_of(edit self, take received: Grid) -> Outcome {
   @outcomes.get_or_insert_by(received, () => outcomes.of_grid(received))
 }
 
-// Passes on the squares that we know the right shade of, and whether each is in a target or its
-// light margin. Those are all that we know, unless the code was decoded.
-fn each_known_square(frame: Frame, outcome: Outcome, handle: fn(Point, Square, Bool)) {
-  for y in 0..frame.side {
-    for x in 0..frame.side {
-      point = Point { x, y }
-      if frame.target_square(point) is some(square) {
-        handle(point, square, true)
-      } else if outcome is :decoded(decoded) {
-        handle(point, decoded.repaired.at(point), false)
-      }
-    }
-  }
-}
-
-// In a row that's from another code, about half of the squares would be wrong.
-const squares_for_each_flaw = 32
-
-fn plot_of(frame: Frame, outcome: Outcome, picture: Canvas, part: [Line]) -> Plot {
-  bounds = frame.bounds()
-  top = bounds.first_line()
-  var bands = List.filled_by(bounds.last_line() + 1 - top, i => {
-    place = try picture.place(Point { x: bounds.left, y: 2 * (top + i) })
-    line = line_at(part, place.line)
-    end = place.column + bounds.right - bounds.left
-    some(Band { row: line.number, source: line.source, start: place.column, end })
-  })
-
-  // A blank line that's inside a code stays in it, since it may have been cleared for a bar that's
-  // only beside the code.
-  is_inked = bands.map(edge => edge is some(band) and line_at(part, band.row).has_ink())
-  for i, edit band in bands {
-    if not is_inked[..i + 1].has(true) or not is_inked[i..].has(true) { band = none }
-  }
-
-  each_known_square(frame, outcome, (point, square, is_in_target) => {
-    if edit bands[canvas.line_of(frame.pixel(point).y) - top] is some(band) {
-      is_right = frame.square(picture, point) == square
-      if is_right { band.right += 1 } else { band.wrong += 1 }
-      if is_in_target and not is_right { band.target_flaws += 1 }
-    }
-  })
-
-  is_settled = outcome is :decoded(_) and [bands[0], bands[bands.size - 1]].all(edge => {
-    edge is some(band) and band.wrong * squares_for_each_flaw <= band.right
-  })
-
-  Plot {
-    bands: bands.filter_map(band => band),
-    standing: if is_settled {
-      :settled
-    } else if outcome.check() is :passed {
-      :checked
-    } else {
-      :timed
-    },
-  }
-}
-
-// A perfect target may be a Micro QR code's.
-fn plot_at(corner: Target, picture: Canvas, part: [Line]) -> Plot {
-  if micro.frame_at(corner, picture) is some(frame) {
-    plot = plot_of(frame, :micro_code(frame.side), picture, part)
-    if is_alone(plot, [plot], part) { return plot }
-  }
-
-  Plot { ..plot_of(frames.around(corner), :lone_target, picture, part), standing: :target }
-}
-
 fn line_at(part: [Line], number: Int) -> read Line {
   part[part.partition_point(line => line.number < number)]
 }
 
 // Codes that are side by side, and start or end in different rows, may be alone as a group.
 fn settled_together(found: [Plot], part: [Line]) -> List<Plot> {
-  settled = found.filter(plot => plot.standing is :settled)
+  settled = found.filter(plot => plot.evidence is :certain)
   plots.grouped(settled).flat_map(bands => {
-    group = Plot { bands, standing: :settled }
+    group = Plot { bands, evidence: :certain }
     if not is_alone(group, [group] + found, part) { return [] }
     settled.filter(plot => group.spans(plot.first()))
   })
@@ -226,7 +159,7 @@ fn is_alone(plot: Plot, found: [Plot], part: [Line]) -> Bool {
   rest = plot.bands.map(band => {
     // A first or last row that fits a checked code badly may be a wider code's.
     is_edge = band.row == plot.first() or band.row == plot.last()
-    if is_edge and band.wrong > 1 and plot.standing is not :timed { return Outline {} }
+    if is_edge and band.wrong > 1 and plot.evidence is not :timed { return Outline {} }
     var cells = copy line_at(part, band.row).cells
     for other in covered[band.row] {
       for at in max(other.start, 0)..min(other.end, cells.size) { cells[at] = lines.paper }
