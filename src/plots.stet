@@ -33,6 +33,7 @@ pub fn Plot.is_placed(self) -> Bool { @evidence is not :crowded | :target }
 fn Plot.middle(self) -> Int { @bands[@bands.size / 2].row }
 fn Plot.has(self, row: Int) -> Bool { @bands.any(band => band.row == row) }
 pub fn Plot.spans(self, row: Int) -> Bool { @first() <= row <= @last() }
+pub fn Plot.has_edge_at(self, row: Int) -> Bool { row == @first() or row == @last() }
 
 // The targets that are part of no code's plot. A code's own may have taken one row from outside it.
 pub fn lone_targets(plots: [Plot]) -> List<Plot> {
@@ -109,8 +110,7 @@ fn Plot.meets(self, other: Plot) -> Bool {
 // does.
 fn Plot.fit(self, row: Int) -> Int {
   band = @bands.first_where(other => other.row == row) else return 0
-  max(band.right, layout.target_side + 1)
-    - band.wrong * if row == @first() or row == @last() { 6 } else { 3 }
+  max(band.right, layout.target_side + 1) - band.wrong * if @has_edge_at(row) { 6 } else { 3 }
 }
 
 // Joins the plots that have rows in common, as those of one code or of codes side by side do.

@@ -1,6 +1,6 @@
 // A first look at a log's rows, which finds where its codes are, so that each can be searched by
 // itself. It may miss a code, which is then searched with the rows around it.
-part surveys/plotting
+part surveys/plotting, surveys/neighbors
 
 import ./canvas { Canvas }
 import ./frames { Frame }
@@ -35,24 +35,7 @@ pub fn plots_in(rows: [Line]) -> List<Plot> {
     survey.plots.extend(survey.look_over_siftings(scrap[..size] + messages))
   }
 
-  found = survey.plots.keys()
-  found.map(plot => {
-    if not plot.is_placed() { return plot }
-    Plot { ..plot, bands: plot.bands.filter(band => not is_stray(band, plot, found, rows)) }
-  })
-}
-
-// Whether it's a first or last row that fits badly, and begins a picture that has no plot there:
-// another code's border, or what's left of a code that has no target on that side.
-fn is_stray(band: Band, plot: Plot, found: [Plot], rows: [Line]) -> Bool {
-  if band.row != plot.first() and band.row != plot.last() { return false }
-  step = if band.row == plot.first() { -1 } else { 1 }
-  at = band.row - rows[0].number
-  next = rows.get(at + step)  // If there's none, a settled code may be there.
-  if rows[at].outline.is_bar() { return band.target_flaws > 0 and next?.has_ink() != false }
-  band.target_flaws > 1
-    and next?.outline.is_busy() == true
-    and not found.any(other => other.spans(band.row + step))
+  without_strays(survey.plots.keys(), rows)
 }
 
 // The rows between the settled plots have fewer ways to be read than all of them together.
@@ -90,7 +73,7 @@ fn Survey.look_over(edit self, part: [Line]) -> List<Plot> {
     found = @plots_on(sighted, picture, part)
     alone = found.filter(plot => is_alone(plot, found, part))
     var settled = alone.filter(plot => plot.evidence is :certain)
-    if settled.is_empty() { settled = settled_together(found, part) }
+    if settled.is_empty() { settled = alone_in_groups(found, part) }
     if not settled.is_empty() { return settled }
     @plots.extend(alone)
     for plot in found {
@@ -135,42 +118,4 @@ fn Survey.outcome_of(edit self, take received: Grid) -> Outcome {
 
 fn line_at(part: [Line], number: Int) -> read Line {
   part[part.partition_point(line => line.number < number)]
-}
-
-// Codes that are side by side, and start or end in different rows, may be alone as a group.
-fn settled_together(found: [Plot], part: [Line]) -> List<Plot> {
-  settled = found.filter(plot => plot.evidence is :certain)
-  plots.grouped(settled).flat_map(bands => {
-    group = Plot { bands, evidence: :certain }
-    if not is_alone(group, [group] + found, part) { return [] }
-    settled.filter(plot => group.spans(plot.first()))
-  })
-}
-
-// Whether no other picture is beside or around a plot, unless that's a plot in the same rows or
-// well within them. The other might run on past them, and be cut in two.
-fn is_alone(plot: Plot, found: [Plot], part: [Line]) -> Bool {
-  within = found.filter(other => {
-    (plot.first() == other.first() and other.last() == plot.last())
-      or (plot.first() < other.first() and other.last() < plot.last())
-  })
-
-  covered = within.flat_map(other => other.bands).group_by(band => band.row)
-  rest = plot.bands.map(band => {
-    // A first or last row that fits a checked code badly may be a wider code's.
-    is_edge = band.row == plot.first() or band.row == plot.last()
-    if is_edge and band.wrong > 1 and plot.evidence is not :timed { return Outline {} }
-    var cells = copy line_at(part, band.row).cells
-    for other in covered[band.row] {
-      for at in max(other.start, 0)..min(other.end, cells.size) { cells[at] = lines.paper }
-    }
-
-    Outline(cells)
-  })
-
-  // A picture that has only one row in common with it needn't be busy there.
-  usual = rest[rest.size / 2].detail + outlines.bar_detail
-  not rest.any(outline => outline.is_busy())
-    and rest[0].detail <= usual
-    and rest[rest.size - 1].detail <= usual
 }
