@@ -1,5 +1,5 @@
-// A first look at a log's rows, which finds where its codes are, so that each can be searched by
-// itself. It may miss a code, which is then searched with the rows around it.
+// The survey is a first look at a log's rows, which guesses where its codes are, so that each can
+// be searched by itself. It may miss a code, which is then searched with the rows around it.
 part surveys/plotting, surveys/neighbors
 
 import ./canvas { Canvas }
@@ -19,97 +19,130 @@ pub const most_lost_rows = 3
 
 // `rows` are consecutive. One code may get several plots, which don't all have the right rows.
 pub fn plots_in(rows: [Line]) -> List<Plot> {
-  if not rows.any(row => row.outline.is_busy()) { return [] }
+  if not has_busy_row(rows) { return [] }
   var survey = Survey {}
-  settled = survey.look_over_siftings(rows)
-  if not settled.is_empty() { return with_plots_between(settled, rows) }
-
-  // What follows a lone target may be a code that only messages would make whole.
-  var tops = plots.lone_targets(survey.plots.keys()).map(plot => plot.first() - rows[0].number)
-  tops.sort()
-  tops.dedup()
-  for i, top in tops {
-    scrap = rows[top..tops.get(i + 1) else rows.size]
-    size = 1 + (scrap.find_last_where(row => not row.outline.is_bar()) else continue)
-    messages = rows[top + size..].first_items(most_lost_rows).map(row => row.cleared())
-    survey.plots.extend(survey.look_over_siftings(scrap[..size] + messages))
-  }
-
-  without_strays(survey.plots.keys(), rows)
+  Haul { final, tentative } = survey.look_over(rows)
+  if not final.is_empty() { return with_plots_between(final, rows) }
+  without_strays(survey.with_scraps_retried(tentative, rows), rows)
 }
 
-// The rows between the settled plots have fewer ways to be read than all of them together.
-fn with_plots_between(take settled: List<Plot>, rows: [Line]) -> List<Plot> {
+fn has_busy_row(rows: [Line]) -> Bool { rows.any(row => row.outline.is_busy()) }
+
+// The rows between the final plots have fewer ways to be read than all of them together, so each
+// run of those gets a survey of its own.
+fn with_plots_between(take final: List<Plot>, rows: [Line]) -> List<Plot> {
   var between = List<Plot>(), start = 0
-  for plot in settled.sorted_by(plot => plot.first()) {
+  for plot in final.sorted_by(plot => plot.first()) {
     between.append(plots_in(rows[start..max(plot.first() - rows[0].number, start)]))
     start = max(plot.last() + 1 - rows[0].number, start)
   }
 
-  settled + between + plots_in(rows[start..])
+  final + between + plots_in(rows[start..])
 }
 
-type Survey {
-  plots: Set<Plot> = Set(),
-  outcomes: Map<Grid, Outcome> = Map(),  // since many canvases show the same grid
+// The plots that a look gave. A final one is certain and alone, so its rows needn't be tried in any
+// other way. The tentative ones are from the ways that gave no final plot.
+data Haul { final: List<Plot> = [], tentative: Set<Plot> = Set() }
+
+fn Haul.add(edit self, take other: Haul) {
+  @tentative.add_all(other.tentative)
+  @final.append(take other.final)
 }
 
-// Returns the settled plots of the first sifting that has any.
-fn Survey.look_over_siftings(edit self, rows: [Line]) -> List<Plot> {
-  var settled = List<Plot>()
+// It keeps what came of each grid, since many canvases show the same one.
+type Survey { outcomes: Map<Grid, Outcome> = Map() }
+
+// Tries each sifting of the rows, until one gives a final plot.
+fn Survey.look_over(edit self, rows: [Line]) -> Haul {
+  var haul = Haul {}
   for fates in sieves.siftings(rows) {
-    for part in sieves.parts(rows, fates) { settled.append(@look_over(part)) }
-    if not settled.is_empty() { break }
+    for part in sieves.parts(rows, fates) { haul.add(@look_over_part(part)) }
+    if not haul.final.is_empty() { break }
   }
 
-  settled
+  haul
 }
 
-// Adds the plots on each canvas, until one has some that are settled. Returns those.
-fn Survey.look_over(edit self, part: [Line]) -> List<Plot> {
-  if not part.any(line => line.outline.is_busy()) { return [] }
+// Tries each canvas of the part, until one gives a final plot.
+fn Survey.look_over_part(edit self, part: [Line]) -> Haul {
+  var haul = Haul {}
+  if not has_busy_row(part) { return haul }
   for picture in canvas.all_of(part) {
-    sighted = targets.find_all(picture)
-    found = @plots_on(sighted, picture, part)
-    alone = found.filter(plot => is_alone(plot, found, part))
-    var settled = alone.filter(plot => plot.evidence is :certain)
-    if settled.is_empty() { settled = alone_in_groups(found, part) }
-    if not settled.is_empty() { return settled }
-    @plots.extend(alone)
-    for plot in found {
-      if plot.evidence is :certain { @plots.add(Plot { ..plot, evidence: :crowded }) }
-    }
-
-    for corner in sighted {
-      if corner.matches(picture, 0) { @plots.add(plot_of_target(corner, picture, part)) }
-    }
+    haul.add(@look_over_canvas(picture, part))
+    if not haul.final.is_empty() { break }
   }
 
-  []
+  haul
 }
 
-// A frame is a code if it has its timing or passes the check.
-fn Survey.plots_on(edit self, sighted: Set<Target>, picture: Canvas, part: [Line]) -> List<Plot> {
-  var found = List<Plot>(), decoded = Set<Point>()
+fn Survey.look_over_canvas(edit self, picture: Canvas, part: [Line]) -> Haul {
+  sighted = targets.find_all(picture)
+  codes = @plot_codes(sighted, picture, part)
+  alone = codes.filter(plot => is_alone(plot, codes, part))
+  var final = alone.filter(plot => plot.evidence is :certain)
+  if final.is_empty() { final = alone_in_groups(codes, part) }
+  if not final.is_empty() { return Haul { final } }
+
+  var tentative = Set.of(alone)
+  for plot in codes {
+    if plot.evidence is :certain { tentative.add(Plot { ..plot, evidence: :crowded }) }
+  }
+
+  for corner in sighted {
+    if corner.matches(picture, 0) { tentative.add(plot_of_target(corner, picture, part)) }
+  }
+
+  Haul { tentative }
+}
+
+// Adds the plots that each scrap gives by itself.
+fn Survey.with_scraps_retried(edit self, take tentative: Set<Plot>, rows: [Line]) -> List<Plot> {
+  each_scrap(plots.lone_targets(tentative.keys()), rows, scrap => {
+    haul = @look_over(scrap)
+    tentative.add_all(haul.tentative)
+    tentative.extend(haul.final)
+  })
+
+  tentative.keys()
+}
+
+// A scrap runs from a lone target to the next, without any bars at its end. It may be a code that
+// only messages would make whole, so the rows after it are passed on too, without their ink.
+fn each_scrap(lone_targets: [Plot], rows: [Line], handle: fn([Line])) {
+  var tops = lone_targets.map(plot => plot.first() - rows[0].number)
+  tops.sort()
+  tops.dedup()
+  for i, top in tops {
+    run = rows[top..tops.get(i + 1) else rows.size]
+    size = 1 + (run.find_last_where(row => not row.outline.is_bar()) else continue)
+    messages = rows[top + size..].first_items(most_lost_rows).map(row => row.cleared())
+    handle(run[..size] + messages)
+  }
+}
+
+// A frame is a code if it has its timing or passes the check. `owned` has the centers of the
+// targets of the codes that were decoded.
+fn Survey.plot_codes(edit self, sighted: Set<Target>, picture: Canvas, part: [Line]) -> List<Plot> {
+  var codes = List<Plot>(), owned = Set<Point>()
   for unmirrored in frames.find_all(sighted).sorted_by(frame => frame.side) {
     has_timing = unmirrored.has_timing(picture)
-    if unmirrored.is_hollow(picture) or (not has_timing and decoded.has(unmirrored.corner.center)) {
-      continue
-    }
-
-    var frame = copy unmirrored, outcome = @outcome_of(unmirrored.grid(picture))
-    if outcome.check() is not :passed {
-      frame.is_mirrored = true
-      outcome = @outcome_of(frame.grid(picture))
-    }
-
-    if outcome.check() is not :passed and not has_timing { continue }
-    if outcome is :decoded(_) { decoded.extend(frame.targets().map(target => target.center)) }
-
-    found.push(plot_of(frame, outcome, picture, part))
+    if unmirrored.is_hollow(picture) { continue }
+    if not has_timing and owned.has(unmirrored.corner.center) { continue }
+    (frame, outcome) = @read_either_way(unmirrored, picture)
+    if not has_timing and outcome.check() is not :passed { continue }
+    if outcome is :decoded(_) { owned.extend(frame.targets().map(target => target.center)) }
+    codes.push(plot_of(frame, outcome, picture, part))
   }
 
-  found
+  codes
+}
+
+// Returns the frame, mirrored unless it passes the check as it is, and what came of it.
+fn Survey.read_either_way(edit self, unmirrored: Frame, picture: Canvas) -> (Frame, Outcome) {
+  outcome = @outcome_of(unmirrored.grid(picture))
+  if outcome.check() is :passed { return (unmirrored, outcome) }
+  mirrored = Frame { ..unmirrored, is_mirrored: true }
+  (mirrored, @outcome_of(mirrored.grid(picture)))
 }
 
 fn Survey.outcome_of(edit self, take received: Grid) -> Outcome {
