@@ -2,7 +2,7 @@
 part rules/decoder, proofs/decoder
 
 import ./blocks { Checked }
-import ./field
+import ./galois_field
 import ./formats { Format }
 import ./grid { Grid, square_of }
 import ./layout { Point, Version }
@@ -47,7 +47,7 @@ pub fn decode(received: Grid) -> Decoded {
   claim if succeeds { result.received == received }
 
   // No grid crashes the decoder. The two that are let off have few inputs, and tests try them all.
-  claim never panics except [layout.data_places, field.divide]
+  claim never panics except [layout.data_places, galois_field.divide]
 
   // A refusal names an encoding only if the code's checked data has that one.
   claim if fails Refusal.unsupported_encoding(named) { has_problem(received, :unsupported(named)) }

@@ -1,5 +1,5 @@
 // The lines that --payment adds after a payload.
-import ./fields { Field, Id }
+import ./payment_fields { Field, Id }
 import ./payments { Known, Payment, Problem }
 import ./quoting
 

@@ -2,7 +2,7 @@
 part rules/payments, proofs/payments
 
 import crc
-import ./fields { Field, Id }
+import ./payment_fields { Field, Id }
 
 // The outer fields that have names and further rules.
 pub table Known | id: Id | is_needed: Bool {
@@ -38,15 +38,15 @@ pub fn check(payload: [u8]) -> Payment? {
   claim if result is some(payment) { payment.is_valid() == is_valid_payload(payload) }
 
   // The fields are the payload's own, and those of a valid payment leave none of it out.
-  claim if result is some(payment) { payment.fields == fields.fields_from(payload, 0) }
+  claim if result is some(payment) { payment.fields == payment_fields.fields_from(payload, 0) }
   claim if result is some(payment) and payment.is_valid() {
-    fields.written(payment.fields) == payload
+    payment_fields.written(payment.fields) == payload
   }
 
   claim never panics
 
   if not payload.starts_with("0002") { return none }
-  split = fields.split(payload)
+  split = payment_fields.split(payload)
   if split.end < payload.size {
     return Payment { fields: split.fields, problems: [:no_whole_field(split.end)] }
   }
@@ -67,7 +67,7 @@ pub fn check(payload: [u8]) -> Payment? {
 
 // The first problem that applies to an ID. `all` are the fields that make up the payload.
 fn problem_with(id: Id, all: [Field], payload: [u8]) -> Problem? {
-  proved require fields.written(all) == payload
+  proved require payment_fields.written(all) == payload
   claim is_verdict_on(id, result, all, payload)
 
   at = all.find_where(field => field.id == id) else {
@@ -87,7 +87,7 @@ fn problem_with(id: Id, all: [Field], payload: [u8]) -> Problem? {
 fn has_good_value(field: Field) -> Bool {
   claim result == is_good(field)
 
-  if fields.is_group(field.id) {
+  if payment_fields.is_group(field.id) {
     return field.inner() is some(inner) and has_no_repeats(inner)
   }
 

@@ -1,5 +1,5 @@
 // Checks and repairs one block of codewords: its data, followed by its check codewords.
-import ./field
+import ./galois_field
 
 // The error-correction check. Read as a polynomial, an intact block has the first `check_count`
 // powers of 2 as roots.
@@ -7,7 +7,9 @@ pub fn passes_check(block: [u8], check_count: Size) -> Bool {
   every i in 0..check_count { syndrome(block, i) == 0 }
 }
 
-fn syndrome(block: [u8], i: Int) -> u8 { field.evaluate(block, field.power_of_two(i)) }
+fn syndrome(block: [u8], i: Int) -> u8 {
+  galois_field.evaluate(block, galois_field.power_of_two(i))
+}
 
 // Whether the blocks have the same size, and differ in at most `limit` codewords.
 pub spec fn differs_by_at_most(a: [u8], b: [u8], limit: Int) -> Bool {
@@ -45,7 +47,7 @@ pub fn repair(received: [u8], check_count: Size, limit: Size) -> List<u8>? {
 fn propose_repair(received: [u8], check_count: Size) -> List<u8>? {
   proved require check_count <= 255
   claim if passes_check(received, check_count) { result == received }
-  claim never panics except [field.divide]
+  claim never panics except [galois_field.divide]
 
   syndromes = List.filled_by(check_count, i => syndrome(received, i))
   locator = error_locator(syndromes)
@@ -60,12 +62,12 @@ fn propose_repair(received: [u8], check_count: Size) -> List<u8>? {
   var block = copy received
   for at in 0..block.size {
     degree = block.size - 1 - at
-    x = field.power_of_two(-degree)
-    if field.evaluate(highest_first, x) != 0 { continue }
-    slope = field.evaluate(derivative, x)
+    x = galois_field.power_of_two(-degree)
+    if galois_field.evaluate(highest_first, x) != 0 { continue }
+    slope = galois_field.evaluate(derivative, x)
     if slope == 0 { return none }  // No real set of errors gives a repeated root.
-    error = field.divide(field.evaluate(evaluator, x), slope)
-    block[at] ^= field.multiply(field.power_of_two(degree), error)
+    error = galois_field.divide(galois_field.evaluate(evaluator, x), slope)
+    block[at] ^= galois_field.multiply(galois_field.power_of_two(degree), error)
   }
 
   block
@@ -85,9 +87,9 @@ fn error_locator(syndromes: [u8]) -> List<u8> {
 
     var next = copy locator
     next.grow_to(max(locator.size, correction.size), 0)
-    for i, coefficient in correction { next[i] ^= field.multiply(discrepancy, coefficient) }
+    for i, coefficient in correction { next[i] ^= galois_field.multiply(discrepancy, coefficient) }
     if 2 * error_count <= step {
-      correction = locator.map(coefficient => field.divide(coefficient, discrepancy))
+      correction = locator.map(coefficient => galois_field.divide(coefficient, discrepancy))
       error_count = step + 1 - error_count
     }
 
@@ -104,7 +106,7 @@ fn product_coefficient(a: [u8], b: [u8], degree: Int) -> u8 {
 
   var sum: u8 = 0
   for i, coefficient in a.first_items(degree + 1) {
-    sum ^= field.multiply(coefficient, b[degree - i])
+    sum ^= galois_field.multiply(coefficient, b[degree - i])
   }
 
   sum

@@ -2,7 +2,9 @@
 part of payments
 
 proof fn no_problem_is_valid(all: [Field], payload: [u8]) {
-  require all == fields.fields_from(payload, 0), fields.splits_exactly(payload), has_account(all)
+  require all == payment_fields.fields_from(payload, 0),
+    payment_fields.splits_exactly(payload),
+    has_account(all)
   require every id in 0..100 { is_verdict_on(id, none, all, payload) }
   claim is_valid_payload(payload)
 

@@ -2,8 +2,8 @@
 part of payments
 
 spec fn is_valid_payload(payload: [u8]) -> Bool {
-  all = fields.fields_from(payload, 0)
-  fields.splits_exactly(payload)
+  all = payment_fields.fields_from(payload, 0)
+  payment_fields.splits_exactly(payload)
     and has_account(all)
     and every id in [0, 52, 53, 58, 59, 60] {
       any field in all { field.id == id }
@@ -46,7 +46,7 @@ spec fn is_good(field: Field) -> Bool {
     59 => length <= 25
     60 => length <= 15
     26..=51 | 62 | 64 | 80..=99 =>
-      fields.splits_exactly(value) and are_distinct(fields.fields_from(value, 0))
+      payment_fields.splits_exactly(value) and are_distinct(payment_fields.fields_from(value, 0))
     else => true
   }
 }

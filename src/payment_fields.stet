@@ -1,6 +1,6 @@
 // Splits a payment, or a group within one, into fields. Each is a two-digit ID, a two-digit length,
 // and that many characters.
-part rules/fields
+part rules/payment_fields
 
 pub type Id = Int where 0 <= it <= 99
 pub data Field { id: Id, length: Int, value: List<u8> }

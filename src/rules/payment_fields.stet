@@ -1,5 +1,5 @@
 // What a payment's fields are, for the claims. It uses none of the splitter's code.
-part of fields
+part of payment_fields
 
 // The whole fields from this byte on, up to the first that's broken.
 pub spec fn fields_from(bytes: [u8], at: Int) -> List<Field> {
