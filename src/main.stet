@@ -29,6 +29,21 @@ Options is cli.Cli { file as "FILE" }
 
 data Tally { found: Int = 0, decoded: Int = 0, payments: Int = 0, valid: Int = 0 }
 
+table Exit          | code: u8 {
+  all_decoded       | 0
+  no_codes          | 1
+  unreadable_log    | 2
+  some_not_decoded  | 3
+  bad_or_no_payment | 4
+}
+
+fn Tally.exit(self, checks_payments: Bool) -> Exit {
+  if @found == 0 { return :no_codes }
+  if @decoded < @found { return :some_not_decoded }
+  if checks_payments and (@payments == 0 or @valid < @payments) { return :bad_or_no_payment }
+  :all_decoded
+}
+
 fn print_findings(found: [Finding], options: Options, edit tally: Tally) {
   for finding in found {
     var notes = List<Text>()
@@ -86,8 +101,11 @@ fn scan(options: Options) -> Tally {
 
 fn main() -> u8 {
   options = cli.read<Options>("squarecodes") catch e { return cli.report(e) }
-  tally = scan(options) catch e { return io.report(2, "squarecodes: {e}") }
-  if tally.found == 0 { return io.report(1, "squarecodes: no QR code found") }
-  if tally.decoded < tally.found { return 3 }
-  if options.payment and (tally.payments == 0 or tally.valid < tally.payments) { 4 } else { 0 }
+  tally = scan(options) catch e {
+    return io.report(Exit.unreadable_log.code, "squarecodes: {e}")
+  }
+
+  exit = tally.exit(options.payment)
+  if exit is :no_codes { return io.report(exit.code, "squarecodes: no QR code found") }
+  exit.code
 }
