@@ -1,5 +1,5 @@
-// Finds the codes that a whole batch shows beyond doubt, with its lines just as they're printed.
-// Nothing here is a guess, so whatever else is in those lines makes no difference.
+// The printed search finds the codes that a whole batch shows beyond doubt, with its lines just as
+// they're printed. Nothing here is a guess, so whatever else is in those lines makes no difference.
 part rules/printed
 
 import ./canvas { Canvas }
