@@ -213,6 +213,12 @@ fn shares_a_target(other: Frame, frame: Frame) -> Bool {
 
 // Whether a target has some of the pixels of one of the frame's.
 fn overlaps(target: Target, frame: Frame) -> Bool {
+  claim every drawing: Drawing {
+    if result and 21 <= frame.side <= 177 and frame == unmirrored(drawing, frame.side) {
+      is_on_a_target_of(target, drawing, frame.side)
+    }
+  }
+
   bounds = target.bounds()
   frame.targets().any(own => own != target and bounds.overlaps(own.bounds()))
 }
