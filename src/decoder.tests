@@ -1,8 +1,7 @@
 import random
-import ./encoder { Code, byte_segment, code_of, encode }
+import ./encoder { Code, LevelIndex, byte_segment, code_of, encode }
 import ./formats { Level, Mask }
-
-type LevelIndex = Int where 0 <= it <= 3
+import ./samples { Kind }
 
 // From the standard's tables, by version and then by L, M, Q and H.
 const byte_capacity = [
@@ -157,9 +156,7 @@ test "with both copies lost, the format is unreadable" {
 
 test "what can't be read is refused by name" {
   expect decode(Grid.filled_by(121, _ => :dark)) fails Refusal.unsupported_version(26)
-  expect read(
-    encode(byte_segment("pay") + "1000000000010110110011111", 1, 0, 0)
-  ) fails Refusal.unsupported_encoding(:kanji)
+  expect read(Kind.kanji.code()) fails Refusal.unsupported_encoding(:kanji)
   expect read(encode("010011111111", 1, 0, 0)) fails Refusal.malformed
 }
 

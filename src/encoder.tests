@@ -3,6 +3,7 @@
 import random
 
 pub type Code = List<List<Bool>>
+pub type LevelIndex = Int where 0 <= it <= 3
 
 // For each version and level: the data codewords in a short block, how many blocks are short, and
 // how many have one codeword more.
@@ -49,6 +50,9 @@ pub fn byte_segment(bytes: [u8], version: Int = 1) -> Text {
   count = bytes.size.to_radix(2, if version < 10 { 8 } else { 16 })
   "0100" + count + bytes.map(byte => Int(byte).to_radix(2, 8)).join("")
 }
+
+// The mode, a count of 1, and the 13 bits of one character.
+pub const kanji_segment = "1000" + "00000001" + "0110110011111"
 
 // A code for a text, at level M.
 pub fn code_of(text: Str, version: Int = 2) -> Code {

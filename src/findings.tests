@@ -1,10 +1,10 @@
 import random
 import ./drawing { Logger, Style, draw, logged, overprint, painted }
-import ./encoder { Code, byte_segment, code_of, encode }
+import ./encoder { Code, LevelIndex, byte_segment, code_of, encode }
 import ./formats { Mask }
 import ./layout { Version }
+import ./samples { Kind, SmallVersion, add_scratch, ruined_code }
 
-type LevelIndex = Int where 0 <= it <= 3
 type Payload = List<u8> where it.size <= 7  // This fits any version at any level.
 
 fn findings_in(rows: [Text]) -> List<Finding> { find_all(drawing.read_lines(rows)) }
@@ -221,7 +221,7 @@ test "each target of a code that was cut off is reported" {
 }
 
 test "a Micro QR code is named, however it's drawn" (style: Style, logger: Logger) {
-  code = encoder.code_from_rows(encoder.micro_frame)
+  code = Kind.micro.code()
   expect summaries(logged(draw(code, style), logger)) == ["micro 13"]
 }
 
@@ -305,7 +305,7 @@ test "a full code with wrong codewords gives the same bytes however it's drawn" 
 }
 
 test "an unsupported encoding is named however it's drawn" (style: Style, logger: Logger) {
-  code = encode(byte_segment("pay") + "1000000000010110110011111", 1, 0, 0)
+  code = Kind.kanji.code()
   expect summaries(logged(draw(code, style), logger)) == ["unsupported_encoding(kanji)"]
 }
 
@@ -365,14 +365,12 @@ test "a code inside another hides neither, however they're drawn" (
   style: Style,
   logger: Logger,
 ) {
-  (inner, inner_name) = each(
-    (code_of("inner", 1), "inner, 0 repaired"),
-    (encoder.code_from_rows(encoder.micro_frame), "micro 13"),
-  )
+  (inner, inner_name) =
+    each((code_of("inner", 1), "inner, 0 repaired"), (Kind.micro.code(), "micro 13"))
 
   (outer, outer_name) = each(
     (encoder.noise_code(26), "unsupported_version(26)"),
-    (encoder.draw(List.filled_by(172, i => i), 6, 0, 0), "beyond_repair"),
+    (ruined_code(6, 0, 0), "beyond_repair"),
   )
 
   both = with_inset(outer, drawing.turned(inner, turns), left, top)
@@ -381,13 +379,13 @@ test "a code inside another hides neither, however they're drawn" (
 }
 
 test "a mirrored code whose data is damaged isn't said to have lost its format" {
-  code = encoder.draw(List.filled_by(26, i => i), 1, 0, 0)
+  code = Kind.ruined.code()
   expect summaries(draw(code, Style { is_mirrored: true })) == ["beyond_repair"]
 }
 
 test "damaged data is named as that in every format, however it's drawn" (style: Style) {
   set_time_limit(120s)
-  code = encoder.draw(List.filled_by(26, i => i), 1, each(0..4), each(0..8))
+  code = ruined_code(1, each(0..4), each(0..8))
   rows = draw(code, Style { ..style, is_mirrored: each(true, false) })
   expect summaries(rows) == ["beyond_repair"]
 }
@@ -429,7 +427,7 @@ test "a code is read behind a colored badge and a number that grows" {
 }
 
 test "an intact code with a blank row is read, though a message comes between its rows" {
-  var rows = draw(encode(byte_segment("pay"), 1, 1, 6), Style { is_halved: false })
+  var rows = draw(Kind.with_blank_row.code(), Style { is_halved: false })
   expect rows[7].is_blank()
   rows.insert(12, "worker 3 is idle")
   expect summaries(rows) == ["pay, 0 repaired"]
@@ -556,8 +554,6 @@ test "a code with an empty payload is decoded, even with damaged targets and dat
   expect payloads(draw(code, style)) == [", 19 repaired"]
 }
 
-type SmallVersion = Int where 1 <= it <= 4
-
 test "trimming a code's trailing spaces changes neither its bytes nor its repairs" (
   version: SmallVersion,
   mask: Mask,
@@ -567,7 +563,7 @@ test "trimming a code's trailing spaces changes neither its bytes nor its repair
 ) {
   set_time_limit(120s)
   var code = encode(byte_segment("pay"), version, 1, mask)
-  if is_scratched { code[10][10] = not code[10][10] }
+  if is_scratched { add_scratch(edit code) }
   rows = draw(code, Style { ..style, is_trimmed: each(false, true) })
   expect summaries(drawing.Pattern { ..pattern, wrapping: each(drawing.Wrapping.all) }.wrap(rows))
     == ["pay, {Int(is_scratched)} repaired"]

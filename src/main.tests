@@ -4,6 +4,7 @@ import server/scenarios { CommandResult, run_command }
 import ./drawing { Style, draw, overprint }
 import ./encoder { byte_segment, code_of, encode }
 import ./paying
+import ./samples { Kind }
 
 const sample_log: [u8] = embed "../test/sample.log"
 const sample_report: [u8] = embed "../test/sample.out"
@@ -49,7 +50,7 @@ test "a code that isn't decoded gets its reason, no payload, and exit code 3" wi
 
   (code, reason) = each(
     (encoder.noise_code(26), "unsupported size: version 26 (121x121); versions 1 to 25 are read"),
-    (encode("{pay}1000000000010110110011111", 1, 0, 0), "unsupported encoding: Kanji"),
+    (Kind.kanji.code(), "unsupported encoding: Kanji"),
     (encode("{pay}1101", 1, 0, 0), "unsupported encoding: Hanzi"),
     (encode("00110000000100000000{pay}", 1, 0, 0), "unsupported encoding: structured append"),
     (encode("0101{pay}", 1, 0, 0), "unsupported encoding: FNC1"),
@@ -59,11 +60,8 @@ test "a code that isn't decoded gets its reason, no payload, and exit code 3" wi
       encode("{pay}010011111111", 1, 0, 0),
       "malformed: the error-correction check passed, but the data isn't valid",
     ),
-    (encoder.code_from_rows(encoder.micro_frame), "unsupported size: Micro QR (13x13)"),
-    (
-      code_of("pay")[..8].map(row => copy row[..8]),
-      "incomplete: a corner target without the other two",
-    ),
+    (Kind.micro.code(), "unsupported size: Micro QR (13x13)"),
+    (Kind.cut_off.code(), "incomplete: a corner target without the other two"),
     (without_format, "damaged: neither copy of the format can be read"),
     (encoder.draw(words, 1, 0, 0), "damaged: the error-correction check failed"),
   )

@@ -1,42 +1,12 @@
 // Codes as programs print them, and the ways that a terminal or a logger then rewrites their rows.
 import ./drawing { Brush, Logger, Style, draw, logged, painted }
-import ./encoder { Code, byte_segment, code_of, encode }
-
-// There's one for each thing that a report can say.
-pub type Kind =
-  | intact
-  | with_blank_row
-  | scratched
-  | ruined
-  | kanji
-  | larger
-  | too_large
-  | micro
-  | cut_off
-
-fn code_for(kind: Kind) -> Code {
-  match kind {
-    :intact => code_of("pay")
-    :with_blank_row => encode(byte_segment("pay"), 1, 1, 6)
-    :scratched => {
-      var code = code_of("pay", 1)
-      for x in 9..13 { code[12][x] = not code[12][x] }
-      code
-    }
-    :ruined => encoder.draw(List.filled_by(26, i => i), 1, 0, 0)
-    :kanji => encode(byte_segment("pay") + "1000000000010110110011111", 1, 0, 0)
-    :larger => code_of("pay", 10)
-    :too_large => encoder.noise_code(26)
-    :micro => encoder.code_from_rows(encoder.micro_frame)
-    :cut_off => code_of("pay")[..8].map(row => copy row[..8])
-  }
-}
+import ./samples { Kind }
 
 pub type Finish = blocks(Style) | colors(Brush)
 pub data Sample { kind: Kind, finish: Finish, logger: Logger }
 
 pub fn Sample.rows(self) -> List<Text> {
-  code = code_for(@kind)
+  code = @kind.code()
   rows = match @finish {
     :blocks(style) => draw(code, style)
     :colors(brush) => painted(code, 0, 7, brush)

@@ -1,9 +1,10 @@
 import random
 import ./drawing { Style, draw, painted }
-import ./encoder { code_of }
+import ./encoder { LevelIndex, code_of }
 import ./formats
 import ./report
 import ./rewriting { Sample, Spelling, skipped, written_out }
+import ./samples { Kind, Recipe, SmallVersion, add_scratch }
 
 type Length = Int where 0 <= it <= 70
 type Part = code(Style) | progress(Length) | messages(Length)
@@ -381,7 +382,6 @@ table text_of(message: Message) -> Text {
   :plain            => "waiting for the terminal"
 }
 
-type SmallVersion = Int where 1 <= it <= 4
 type EvenLogger = bare | timed | badged
 
 table prefix_of(logger: EvenLogger) -> Str {
@@ -402,7 +402,7 @@ test "any messages between a code's rows give the report that plain ones do" (
 ) {
   set_time_limit(120s)
   var code = encoder.encode(encoder.byte_segment("pay"), version, 1, mask)
-  if is_scratched { code[10][10] = not code[10][10] }
+  if is_scratched { add_scratch(edit code) }
   var plain = draw(code, style).map(row => prefix_of(logger) + row)
   var log = copy plain
   for Interruption { at, message, has_prefix } in interruptions {
@@ -446,12 +446,13 @@ test "a code isn't cut in two by a smaller one beside it, though they line up in
   expect scan(rows, 64) == ["large", "small"]
 }
 
-type Content = payment | scratched | kanji | too_large | ruined | micro
+// A printing has a size and a cut of its own, so it leaves out the kinds that are about those.
+type PrintedKind = Kind where it is not :with_blank_row | :larger | :cut_off
 type LostLines = Int where 0 <= it <= 8
 type Pause = Int where 0 <= it <= 3
 
 data Printing {
-  content: Content,
+  kind: PrintedKind,
   version: SmallVersion,
   mask: formats.Mask,
   lost: LostLines,
@@ -459,20 +460,8 @@ data Printing {
 }
 
 fn Printing.rows(self, name: Str, style: Style) -> List<Text> {
-  pay = encoder.byte_segment(name)
-  var code = match @content {
-    :payment | :scratched => encoder.encode(pay, @version, 3, @mask)
-    :kanji => encoder.encode(pay + "1000000000010110110011111", @version, 3, @mask)
-    :too_large => encoder.noise_code(26)
-    :ruined => encoder.draw(List.filled_by(26, i => i), 1, 0, @mask)
-    :micro => encoder.code_from_rows(encoder.micro_frame)
-  }
-
-  if @content is :scratched {
-    for x in 9..13 { code[12][x] = not code[12][x] }
-  }
-
-  rows = draw(code, style)
+  recipe = Recipe { text: name, version: @version, level: 3, mask: @mask }
+  rows = draw(@kind.code_from(recipe), style)
   copy rows[..max(rows.size - @lost, 4)]
 }
 
@@ -495,7 +484,7 @@ test "each code is reported as it would be if the others' rows were plain messag
   together = reports(parts[0] + parts[1])
 
   // A scrap is what's left of a code that's incomplete, or of a Micro QR code.
-  is_cut_micro = printings.map(printing => printing.content is :micro and printing.lost > 0)
+  is_cut_micro = printings.map(printing => printing.kind is :micro and printing.lost > 0)
   is_whole = alone.map(found => found.any(((_, _, text)) => not text.contains("incomplete")))
   if not is_whole.has(false) and not is_cut_micro.has(true) {
     expect together == alone[0] + alone[1]
@@ -596,7 +585,6 @@ fn Drop.top(self, neighbor: Patch) -> Int {
 }
 
 type Gap = Int where 1 <= it <= 12
-type LevelIndex = Int where 0 <= it <= 3
 
 data Stamp { version: SmallVersion, level: LevelIndex, turns: drawing.Turns, drop: Drop, gap: Gap }
 data Shelf { stamps: [Stamp; 2], pause: Pause }
@@ -615,7 +603,7 @@ test "each code in a sheet is reported as it is alone, wherever its neighbors st
     var neighbor = Patch { rows: [""], top, left: 0 }
     for Stamp { version, level, turns, drop, gap } in shelf.stamps {
       var code = encoder.encode(encoder.byte_segment("p{patches.size}"), version, level, mask)
-      if is_scratched { code[10][10] = not code[10][10] }
+      if is_scratched { add_scratch(edit code) }
       rows = draw(code, Style { ..style, turns })
       neighbor = Patch { rows, top: drop.top(neighbor), left: neighbor.right() + gap }
       patches.push(neighbor)
@@ -651,7 +639,7 @@ test "a code is reported as it is alone, whatever is printed beside it" (
 ) {
   set_time_limit(120s)
   var code = encoder.encode(encoder.byte_segment("pay"), stamp.version, stamp.level, each(0..8))
-  if is_scratched { code[10][10] = not code[10][10] }
+  if is_scratched { add_scratch(edit code) }
   (own, other) = (draw(code, Style { ..style, turns: stamp.turns }), ornament.rows(seed))
 
   // Escapes take no room, so a caption that may have them stays on the right.
@@ -679,11 +667,11 @@ test "a code keeps its first line, though a logo or a caption with escapes is in
 
 test "codes with one line in common are each read whole, whatever they hold and however rows end" {
   style = Style { is_halved: false, is_inverted: true }
-  (kanji, is_scratched) = each(("", false), ("", true), ("1000000000010110110011111", false))
+  (kanji, is_scratched) = each(("", false), ("", true), (encoder.kanji_segment, false))
   mask = each(0..8)
   rows = List.filled_by(2, i => {
     var code = encoder.encode(encoder.byte_segment("p{i}") + kanji, 1, i, mask)
-    if is_scratched { code[10][10] = not code[10][10] }
+    if is_scratched { add_scratch(edit code) }
     draw(code, style)
   })
 
@@ -731,7 +719,7 @@ test "a cut-off code is reported as it is alone, though the next one's first row
   var name = 0
   while code_of("{name}", 1)[0] != last { name += 1 }
   var next = code_of("{name}", 1)
-  if each(false, true) { next[10][10] = not next[10][10] }
+  if each(false, true) { add_scratch(edit next) }
   patches = [
     Patch { rows: upper[..upper.size - 1], top: 0, left: 0 },
     Patch { rows: draw(next, style), top: upper.size - 1, left: 0 },

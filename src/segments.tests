@@ -39,7 +39,7 @@ test "the marker for UTF-8 is accepted, and any other is named" {
 
 test "an unsupported segment refuses the whole payload, wherever it is" {
   before = each("", letter_a)
-  expect text_of("{before} 1000 00000001 0110110011111") fails Problem.unsupported(:kanji)
+  expect text_of("{before} {encoder.kanji_segment}") fails Problem.unsupported(:kanji)
   expect text_of("{before} 0011 0000 0001 00000000") fails Problem.unsupported(:structured_append)
   expect text_of("{before} 0101 {letter_a}") fails Problem.unsupported(:fnc1)
   expect text_of("{before} 1001 00100101 {letter_a}") fails Problem.unsupported(:fnc1)

@@ -1,0 +1,56 @@
+// The sample codes that the tests share, and the ways that they're damaged.
+import ./encoder { Code, byte_segment, encode, kanji_segment }
+
+pub type SmallVersion = Int where 1 <= it <= 4
+
+// There's one for each thing that a report can say.
+pub type Kind =
+  | intact
+  | with_blank_row
+  | scratched
+  | ruined
+  | kanji
+  | larger
+  | too_large
+  | micro
+  | cut_off
+
+pub data Recipe { text: Text = "pay", version: Int = 2, level: Int = 1, mask: Int = 3 }
+
+table usual_recipe(kind: Kind) -> Recipe {
+  :with_blank_row   => Recipe { version: 1, mask: 6 }
+  :scratched        => Recipe { version: 1 }
+  :ruined or :kanji => Recipe { version: 1, level: 0, mask: 0 }
+  :larger           => Recipe { version: 10 }
+  else              => Recipe {}
+}
+
+pub fn Kind.code(self) -> Code { @code_from(usual_recipe(self)) }
+
+// A ruined code takes only its mask from the recipe, and a Micro QR or too large one takes nothing.
+pub fn Kind.code_from(self, recipe: Recipe) -> Code {
+  Recipe { text, version, level, mask } = recipe
+  bits = byte_segment(text, version)
+  match self {
+    :intact | :with_blank_row | :larger => encode(bits, version, level, mask)
+    :scratched => with_long_scratch(encode(bits, version, level, mask))
+    :ruined => ruined_code(1, 0, mask)
+    :kanji => encode(bits + kanji_segment, version, level, mask)
+    :too_large => encoder.noise_code(26)
+    :micro => encoder.code_from_rows(encoder.micro_frame)
+    :cut_off => encode(bits, version, level, mask)[..8].map(row => copy row[..8])
+  }
+}
+
+// Its patterns and format are right, but its codewords just count up.
+pub fn ruined_code(version: Int, level: Int, mask: Int) -> Code {
+  encoder.draw(List.filled_by(encoder.total_codewords[version - 1], i => i), version, level, mask)
+}
+
+// Makes one square of the data wrong, which any code can repair.
+pub fn add_scratch(edit code: Code) { code[10][10] = not code[10][10] }
+
+fn with_long_scratch(take code: Code) -> Code {
+  for x in 9..13 { code[12][x] = not code[12][x] }
+  code
+}
