@@ -56,3 +56,38 @@ pub fn written_out(text: Str, spelling: Spelling) -> Text {
 
   written
 }
+
+// How a part of a log is put into lines.
+pub type Packing =
+  | lines
+  | returns
+  | mixed_returns
+  | after_progress_bars
+  | one_string(Spelling, has_returns: Bool)
+  | records(Spelling, rows_each: RowsEach)
+
+pub type RowsEach = Int where 1 <= it <= 9
+
+// Each row, with what ends it.
+pub fn packed(rows: [Text], packing: Packing) -> List<Text> {
+  List.filled_by(rows.size, i => match packing {
+    :lines => "{rows[i]}\n"
+    :returns => "{rows[i]}\r"
+    :mixed_returns => "{rows[i]}{if i % 9 == 8 { "\n" } else { "\r" }}"
+    :after_progress_bars => "[█   ] 9%\r[██  ] 45%\r\u{1b}[K{rows[i]}\n"
+    :one_string(spelling, has_returns) => {
+      end = if i == rows.size - 1 { "" } else if has_returns { "\r\n" } else { "\n" }
+      in_record(written_out(rows[i] + end, spelling), i == 0, i == rows.size - 1)
+    }
+    :records(spelling, rows_each) => {
+      is_last = (i + 1) % rows_each == 0 or i == rows.size - 1
+      in_record(written_out("{rows[i]}\n", spelling), i % rows_each == 0, is_last)
+    }
+  })
+}
+
+fn in_record(text: Str, is_first: Bool, is_last: Bool) -> Text {
+  opening = if is_first { `{"level": "info", "msg": "` } else { "" }
+  closing = if is_last { `", "id": 7}` + "\n" } else { "" }
+  "{opening}{text}{closing}"
+}
