@@ -3,7 +3,7 @@ import ./drawing { Logger, Style, draw, logged, overprint, painted }
 import ./encoder { Code, LevelIndex, byte_segment, code_of, encode }
 import ./formats { Mask }
 import ./layout { Version }
-import ./samples { Kind, SmallVersion, add_scratch, ruined_code }
+import ./samples { Kind, Shape, SmallVersion, add_scratch, ruined_code }
 
 type Payload = List<u8> where it.size <= 7  // This fits any version at any level.
 
@@ -427,7 +427,7 @@ test "a code is read behind a colored badge and a number that grows" {
 }
 
 test "an intact code with a blank row is read, though a message comes between its rows" {
-  var rows = draw(Kind.with_blank_row.code(), Style { is_halved: false })
+  var rows = draw(Shape.with_blank_row.code(), Style { is_halved: false })
   expect rows[7].is_blank()
   rows.insert(12, "worker 3 is idle")
   expect summaries(rows) == ["pay, 0 repaired"]

@@ -4,7 +4,7 @@ import server/scenarios { CommandResult, run_command }
 import ./drawing { Style, draw, overprint }
 import ./encoder { byte_segment, code_of, encode }
 import ./paying
-import ./samples { Kind }
+import ./samples { Kind, Shape }
 
 const sample_log: [u8] = embed "../test/sample.log"
 const sample_report: [u8] = embed "../test/sample.out"
@@ -221,7 +221,7 @@ test "a code that isn't decoded gets its reason, no payload, and exit code 3" wi
       "malformed: the error-correction check passed, but the data isn't valid",
     ),
     (Kind.micro.code(), "unsupported size: Micro QR (13x13)"),
-    (Kind.cut_off.code(), "incomplete: a corner target without the other two"),
+    (Shape.cut_off.code(), "incomplete: a corner target without the other two"),
     (without_format, "damaged: neither copy of the format can be read"),
     (encoder.draw(words, 1, 0, 0), "damaged: the error-correction check failed"),
   )

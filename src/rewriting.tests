@@ -1,12 +1,12 @@
 // Codes as programs print them, and the ways that a terminal or a logger then rewrites their rows.
 import ./drawing { Brush, Logger, Style, draw, logged, painted }
-import ./samples { Kind }
+import ./samples { Specimen }
 
 pub type Finish = blocks(Style) | colors(Brush)
-pub data Sample { kind: Kind, finish: Finish, logger: Logger }
+pub data Sample { specimen: Specimen, finish: Finish, logger: Logger }
 
 pub fn Sample.rows(self) -> List<Text> {
-  code = @kind.code()
+  code = @specimen.code()
   rows = match @finish {
     :blocks(style) => draw(code, style)
     :colors(brush) => painted(code, 0, 7, brush)

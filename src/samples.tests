@@ -3,25 +3,13 @@ import ./encoder { Code, byte_segment, encode, kanji_segment }
 
 pub type SmallVersion = Int where 1 <= it <= 4
 
-// There's one for each thing that a report can say.
-pub type Kind =
-  | intact
-  | with_blank_row
-  | scratched
-  | ruined
-  | kanji
-  | larger
-  | too_large
-  | micro
-  | cut_off
+pub type Kind = intact | scratched | kanji | too_large | ruined | micro
 
 pub data Recipe { text: Text = "pay", version: Int = 2, level: Int = 1, mask: Int = 3 }
 
 table usual_recipe(kind: Kind) -> Recipe {
-  :with_blank_row   => Recipe { version: 1, mask: 6 }
   :scratched        => Recipe { version: 1 }
   :ruined or :kanji => Recipe { version: 1, level: 0, mask: 0 }
-  :larger           => Recipe { version: 10 }
   else              => Recipe {}
 }
 
@@ -32,13 +20,32 @@ pub fn Kind.code_from(self, recipe: Recipe) -> Code {
   Recipe { text, version, level, mask } = recipe
   bits = byte_segment(text, version)
   match self {
-    :intact | :with_blank_row | :larger => encode(bits, version, level, mask)
+    :intact => encode(bits, version, level, mask)
     :scratched => with_long_scratch(encode(bits, version, level, mask))
-    :ruined => ruined_code(1, 0, mask)
     :kanji => encode(bits + kanji_segment, version, level, mask)
     :too_large => encoder.noise_code(26)
+    :ruined => ruined_code(1, 0, mask)
     :micro => encoder.code_from_rows(encoder.micro_frame)
-    :cut_off => encode(bits, version, level, mask)[..8].map(row => copy row[..8])
+  }
+}
+
+// Any of those kinds, or an intact code in an unusual shape. Between them, they give each sort of
+// report.
+pub type Specimen = usual(Kind) | unusual(Shape)
+pub type Shape = with_blank_row | larger | cut_off
+
+pub fn Specimen.code(self) -> Code {
+  match self {
+    :usual(kind) => kind.code()
+    :unusual(shape) => shape.code()
+  }
+}
+
+pub fn Shape.code(self) -> Code {
+  match self {
+    :with_blank_row => Kind.intact.code_from(Recipe { version: 1, mask: 6 })
+    :larger => Kind.intact.code_from(Recipe { version: 10 })
+    :cut_off => Kind.intact.code()[..8].map(row => copy row[..8])
   }
 }
 

@@ -99,3 +99,14 @@ test "a cut-off code is reported as it is alone, though the next one has a logo 
   logo = Patch { rows: Ornament.logo.rows(1), top: upper.size + 2, left: 30 }
   expect reports(printed(patches + [logo], :bare)) == reports_alone(patches, :bare)
 }
+
+// The badged case is a limit in README.md. The upper code's corner target and the lower one's top
+// two frame a false code, which hides the lower one from the survey. It should be read too.
+test "a cut-off code after a ruined, cut-off one is read, unless the messages after it have ink" {
+  style = Style { is_inverted: true }
+  upper = Printing { kind: :ruined, version: 1, mask: 0, lost: 2, pause: 0 }.rows("p0", style)
+  lower = Printing { kind: :scratched, version: 2, mask: 0, lost: 2, pause: 2 }.rows("p1", style)
+  logger = each(EvenLogger.all)
+  log = (upper + lower + ["retry", "retry"]).map(row => prefix_of(logger) + row)
+  expect scan(log, 64) == if logger is :badged { ["not decoded"] } else { ["not decoded", "p1"] }
+}

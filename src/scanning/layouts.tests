@@ -47,15 +47,12 @@ pub table text_of(message: Message) -> Text {
   :plain            => "waiting for the terminal"
 }
 
-// A printing has a size and a cut of its own, so it leaves out the kinds that are about those.
-type PrintedKind = Kind where it is not :with_blank_row | :larger | :cut_off
-
 pub type LostLines = Int where 0 <= it <= 8
 pub type Pause = Int where 0 <= it <= 3
 
 // A code that may have lost its last lines, and how many messages follow it.
 pub data Printing {
-  kind: PrintedKind,
+  kind: Kind,
   version: SmallVersion,
   mask: formats.Mask,
   lost: LostLines,

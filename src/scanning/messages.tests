@@ -75,9 +75,21 @@ test "a last row that's printed over, but for its target's edge, is still the co
 
 test "a lone target between two codes isn't passed over as messages" {
   samples = [
-    Sample { kind: :micro, finish: :blocks(Style { is_inverted: true, border: 1 }), logger: :bare },
-    Sample { kind: :cut_off, finish: :blocks(Style { is_halved: false }), logger: :wide_names },
-    Sample { kind: :kanji, finish: :colors(:full_blocks), logger: :first_line_only_without_space },
+    Sample {
+      specimen: :usual(:micro),
+      finish: :blocks(Style { is_inverted: true, border: 1 }),
+      logger: :bare,
+    },
+    Sample {
+      specimen: :unusual(:cut_off),
+      finish: :blocks(Style { is_halved: false }),
+      logger: :wide_names,
+    },
+    Sample {
+      specimen: :usual(:kanji),
+      finish: :colors(:full_blocks),
+      logger: :first_line_only_without_space,
+    },
   ]
 
   expect reports(samples.flat_map(sample => sample.rows())).map(((first, last, _)) => (first, last))

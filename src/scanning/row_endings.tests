@@ -103,7 +103,7 @@ test "the carriage return after a line's last row doesn't add a blank one" {
 
 test "a code is reported each time, though its next copy starts in the line where it ends" {
   rows = Sample {
-    kind: each(:intact, :ruined),
+    specimen: :usual(each(:intact, :ruined)),
     finish: :colors(:upper_halves),
     logger: each(:bare, :first_line_only),
   }.rows()
@@ -114,13 +114,16 @@ test "a code is reported each time, though its next copy starts in the line wher
 
 test "a code behind progress bars is reported, though it starts in the line of another" {
   first = Sample {
-    kind: :with_blank_row,
+    specimen: :unusual(:with_blank_row),
     finish: :blocks(Style { is_halved: false }),
     logger: :padded_level,
   }
 
   (second, expected) = each(
-    (Sample { kind: :ruined, finish: :colors(:backgrounds), logger: :tinted }, "not decoded"),
+    (
+      Sample { specimen: :usual(:ruined), finish: :colors(:backgrounds), logger: :tinted },
+      "not decoded",
+    ),
     (first, "pay"),
   )
 
