@@ -13,7 +13,8 @@ None.
      rows are lines, end in carriage returns or are written out in a string.
    - Trimming trailing spaces, or adding messages between its rows, changes neither its bytes nor
      its repairs, within the limits that README.md gives.
-3. An unsupported size or encoding is named as such, and none of its payload is printed.
+3. An unsupported size or encoding is named as such, and none of its payload is printed. README.md
+   gives the limits on naming a size.
 4. At any size that's read, damage that the code's error correction is rated for is repaired, and
    the picture marks exactly the squares that were repaired.
 5. Each whole code in a log is reported once, in the log's order, with the log's own line numbers.
