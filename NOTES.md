@@ -1,7 +1,12 @@
 # Notes
 
 ## Open questions about the spec
-None.
+Should these two faults be fixed, or stay as limits in README.md? A fix would change answers, so the
+ticket that found them couldn't make one.
+- A cut-off code can be missed after another that's cut off and too damaged to decode, which is an
+  exception to rule 5. The last test in src/scanning/cut_off.tests has such a log.
+- A cut-off code can get more repairs before another code than it does alone. Given new inputs by
+  `stet test --for`, the test there that compares each code with itself alone finds such a log.
 
 ## Rules that must always hold
 1. A payload is printed only after its error-correction check passes, and only if a code in the log
@@ -62,7 +67,7 @@ None.
 - Each code is read as if the rows of the codes before and after it were plain messages. One of
   those can stand for its lost first or last row, so two codes can be given the same line number.
 - A cut-off code is reported as it would be alone, even if a row of the next code would let it pass
-  the check, or make it intact.
+  the check, or make it intact. README.md gives the limits on that.
 - Of two codes that share a target, the one that's reported is the one with fewer repairs, or if
   they tie, the one whose payload sorts first.
 - A code that's printed inside another is reported, and so is the other. Targets that lie within a

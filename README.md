@@ -189,6 +189,8 @@ bold above.
   then take a target's row from the other, so that only the one with fewer repairs is reported.
 - If a code's first row is damaged, and is in the same line as the rows of a similar code, that
   other code may be missed.
+- A cut-off code may be missed if it directly follows another that's cut off and too damaged to
+  decode, and the messages after it have ink, such as a colored badge.
 
 ### A code is called incomplete or damaged
 - A code needs all three targets. One that has lost a target is called incomplete, as is a Micro QR
@@ -214,6 +216,7 @@ bold above.
   rows don't line up as they're printed.
 - A scrap may pass for rows of a code next to it that has lost or damaged its own. That can change
   the other's repairs and lines, and seldom loses it.
+- A cut-off code that's directly before another may be shown with more repairs than it needs alone.
 - A code whose first row is blank or lost gets the next line's number, and marks on all of that row,
   unless a line with ink comes shortly before it.
 
