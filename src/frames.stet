@@ -62,8 +62,13 @@ fn add_frames_at(corner: Target, found: Set<Target>, edit frames: List<Frame>) {
       }
 
       frame = Frame { corner, turn, side: layout.side_of(version) }
-      [_, right, below] = frame.targets()
-      if found.has(right) and found.has(below) { frames.push(frame) }
+
+      // Nearly every frame lacks its second target, so it's quicker not to ask for all three.
+      [_, right, below] = frame.target_centers()
+      if found.has(Target { ..corner, center: frame.pixel(right) })
+          and found.has(Target { ..corner, center: frame.pixel(below) }) {
+        frames.push(frame)
+      }
     }
   }
 }
@@ -108,8 +113,8 @@ pub fn Frame.targets(self) -> [Target; 3] {
 // What a square should be, if it's in a target or in the light margin around one. A frame that's
 // smaller than version 1 has just its corner's.
 pub fn Frame.target_square(self, point: Point) -> Square? {
-  centers = @target_centers()
-  for center in centers.first_items(if @side < layout.side_of(1) { 1 } else { 3 }) {
+  for at, center in @target_centers() {
+    if at > 0 and @side < layout.side_of(1) { break }
     ring = max((point.x - center.x).abs(), (point.y - center.y).abs())
     if ring <= 4 { return square_of(ring is 0 | 1 | 3) }
   }

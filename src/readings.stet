@@ -50,8 +50,8 @@ pub fn Pens.skip(edit self, bytes: [u8]) { _ = @draw(bytes, signs_in(bytes)) }
 // Whether some bytes have ink as they are, and how many rows with ink they can be split into.
 data Ink { is_literal: Bool, inked_rows: Int }
 
-// Follows the colors that the bytes set, since those decide what's ink.
-fn Pens.draw(edit self, bytes: [u8], signs: Signs) -> Ink {
+// Follows the colors that the bytes set, since those decide what's ink. It's inline for speed.
+inline fn Pens.draw(edit self, bytes: [u8], signs: Signs) -> Ink {
   were_alike = @unescaped == @literal
   is_literal = lines.has_ink(bytes, edit @literal)
   var inked_rows = 0
