@@ -139,14 +139,16 @@ exists, or that a bank would accept the payment.
 - A *scrap* is what's left of a code that has lost a target, or of a cut-off Micro QR code.
 
 ## What it reads
-**An intact code whose rows are consecutive lines, lined up as they're printed, is decoded with
-nothing repaired, whatever is beside, above or below it, unless another code shares one of its
-targets.**
-
 It reads versions 1 to 25 (21x21 to 117x117), at every level and mask, with numeric, alphanumeric
 and byte segments. Larger codes, Micro QR, Kanji, Hanzi, FNC1, structured append and any ECI but
 UTF-8 are named and not decoded. Damage is repaired and marked, even in version squares, timing
 lines and alignment marks.
+
+For the sizes and encodings that are read, it makes this promise:
+
+**An intact code whose rows are consecutive lines, lined up as they're printed, is decoded with
+nothing repaired, whatever is beside, above or below it, unless another code shares one of its
+targets.**
 
 A code can be drawn in these ways:
 - Each square can be one or two characters wide, in full blocks, half blocks, terminal colors or
@@ -280,9 +282,8 @@ This is proved of searching any lines, and so of searching a section:
 - It's then reported, unless a rival is reported in its place. A rival is anything else that was
   found and that uses a character of one of its targets. If a code fails its check and has damaged
   timing lines, anything that overlaps it is a rival.
-- A payload loses only to a payload that took no more repairs, so an intact code only to another. A
-  named encoding loses only to a rival that also passed the check. A named size can lose to any
-  payload or refusal.
+- A payload loses only to a payload that took no more repairs. A named encoding loses only to a
+  rival that also passed the check. A named size can lose to any payload or refusal.
 - There's one exception. A code of version 7 to 25 with damaged timing lines may go unread, if a
   payload that took at most 14 repairs has a target over the middle of its corner target.
 - No two codes that are found share a target, and they come in order.
