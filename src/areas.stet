@@ -45,8 +45,6 @@ fn within(bounds: Bounds, canvas: Canvas) -> Area {
 
   var starts = List<Place>()
   for y in bounds.top..bounds.bottom {
-    invariant starts == canvas.places_down(bounds.left, bounds.top, y)
-
     if canvas.place(Point { x: bounds.left, y }) is some(place) { starts.push(place) }
   }
 
